@@ -1,0 +1,81 @@
+fn shown_cases(cases: Cases) -> Text { cases.names.map(name => name.text).join("|") }
+
+// Writes an expression with all its parentheses.
+fn shown(all: [Expression], id: ExpressionId) -> Text {
+  match all[id].form {
+    :integer => "int"
+    :decimal => "real"
+    :named(name) => name.text
+    :apply(operator, ids) => "({operator.spelling} {ids.map(at => shown(all, at)).join(" ")})"
+    :previous(value) => "(pre {shown(all, value)})"
+    :initialize(first, rest) => "(-> {shown(all, first)} {shown(all, rest)})"
+    :sample(value, condition) => {
+      test: Str = if condition.is_negated { "!=" } else { "==" }
+      "(when {shown(all, value)} {condition.signal.text}{test}{shown_cases(condition.cases)})"
+    }
+    :merge(signal, arms) => {
+      parts = arms.map(arm => "{shown_cases(arm.cases)}:{shown(all, arm.value)}")
+      "(merge {signal.text} {parts.join(" ")})"
+    }
+    :call(name, ids) => "{name.text}[{ids.map(at => shown(all, at)).join(" ")}]"
+  }
+}
+
+// Returns the expression's shape, or the first error's message.
+fn parsed(expression: Str) -> Text {
+  var found = List<Problem>()
+  program = parse([Source("a", "block b() returns () \{ y = {expression}; }".bytes)], edit found)
+  if found.first() is some(problem) { return problem.message }
+  shown(program.blocks[0].expressions, program.blocks[0].equations[0].value)
+}
+
+test "operators bind as README.md says" {
+  expect parsed("0 -> pre n + 1.5 * -k") == "(-> int (+ (pre n) (* real (- k))))"
+  expect parsed("a - b - c mod d") == "(- (- a b) (mod c d))"
+  expect parsed("not a < b and c or d") == "(or (and (not (< a b)) c) d)"
+  expect parsed("a -> b -> c") == "(-> a (-> b c))"
+  expect parsed("0 -> if r then a else b + c") == "(-> int (if r a (+ b c)))"
+  expect parsed("real(f(a, b,)) / g()") == "(/ (real f[a b]) g[])"
+}
+
+test "`when` applies to everything on its left" {
+  expect parsed("0 -> a + b when c") == "(when (-> int (+ a b)) c==true)"
+  expect parsed("if a then b else c when not d") == "(when (if a b c) d!=true)"
+  expect parsed("a when m is A | B when n is not C") == "(when (when a m==A|B) n!=C)"
+  expect parsed("merge m \{ A | B => x when c, C => 0 }") == "(merge m A|B:(when x c==true) C:int)"
+}
+
+test "what could be misread is refused" {
+  expect parsed("x when a and b") == "expected the condition to end, but found `and`"
+  expect parsed("x when c + 1") == "expected the condition to end, but found `+`"
+  expect parsed("a < b < c") == "expected the comparison to end, but found `<`"
+  expect parsed("a $ b") == "expected `;`, but found `$`"
+  expect parsed("merge c \{}") == "expected a case, but found `}`"
+  expect parsed("f(a b)") == "expected `,` or `)`, but found `b`"
+}
+
+test "deep nesting is refused, and doesn't overflow the stack" {
+  for (opener, closer) in [("(", ")"), ("f(", ")"), ("merge c \{ A => ", "}"), ("pre ", "")] {
+    var found = List<Problem>()
+    for depth in [1999, 2000] {
+      text = "block b() returns () \{ y = {opener.repeat(depth)}x{closer.repeat(depth)}; }"
+      _ = parse([Source("a", text.bytes)], edit found)
+      expect found.size == depth - 1999
+    }
+
+    expect found[0].message == "this is nested more than 2000 levels deep"
+  }
+}
+
+test "each declaration reports its own error" {
+  var found = List<Problem>()
+  text = "oops type A = ; const k = -2.0; block b( block c() returns () \{"
+  program = parse([Source("a", text.bytes)], edit found)
+  expect program.constants.size == 1
+  expect found.map(problem => problem.message) == [
+    "expected `block`, `type` or `const`, but found `oops`",
+    "expected a case, but found `;`",
+    "expected a signal's name, but found `block`",
+    "expected an equation or `}`, but found the end of the file",
+  ]
+}
