@@ -1,0 +1,295 @@
+// Looks up each name, and turns a syntax.Program into a network.Program.
+import ./network { Arm, Call, Clock, Condition, Enumeration, Node, NodeId, Op, Port, Type }
+import ./problems { Label, Problem, Span }
+import ./syntax { ExpressionId, Name }
+
+// `span` is none for a name that's built in.
+data Entry<T> { meaning: T, span: Span? }
+
+type Scope<T> { entries: Map<Text, Entry<T>> = Map() }
+
+fn Scope.get(self, name: Name) -> read T? { @entries.get(name.text)?.meaning }
+
+fn Scope.declare(edit self, name: Name, take meaning: T, edit found: List<Problem>) {
+  if @entries.get(name.text) is some(earlier) { return found.push(clash(name, earlier.span)) }
+  @entries[name.text] = Entry { meaning, span: name.span }
+}
+
+fn clash(name: Name, earlier: Span?) -> Problem {
+  first = earlier else return misuse(name.span, "`{name.text}` is built in")
+  Problem {
+    ..misuse(name.span, "`{name.text}` is defined twice"),
+    labels: [Label { span: first, text: "here" }, Label { span: name.span, text: "and here" }],
+  }
+}
+
+fn misuse(span: Span, take message: Text) -> Problem { Problem { kind: :naming, span, message } }
+
+fn unknown(name: Name, sort: Str) -> Problem {
+  misuse(name.span, "there's no {sort} named `{name.text}`")
+}
+
+type Value = case(enumeration: Size, position: Size) | constant(Type)
+
+fn Value.value_type(self) -> Type {
+  match self {
+    :case(enumeration, _) => :enumeration(enumeration)
+    :constant(value_type) => value_type
+  }
+}
+
+data Header { block: Size, input_count: Size, output_count: Size }
+
+type Globals {
+  enumerations: List<Enumeration> = [],
+  types: Scope<Type> = Scope {},
+  values: Scope<Value> = Scope {},
+  blocks: Scope<Header> = Scope {},
+}
+
+fn built_in_globals() -> Globals {
+  var globals = Globals { enumerations: [Enumeration { name: "bool", cases: ["true", "false"] }] }
+  globals.types.entries["int"] = Entry { meaning: :int, span: none }
+  globals.types.entries["real"] = Entry { meaning: :real, span: none }
+  globals.types.entries["bool"] = Entry { meaning: network.bool_type, span: none }
+  for position, case in globals.enumerations[0].cases {
+    globals.values.entries[case] = Entry { meaning: :case(0, position), span: none }
+  }
+
+  globals
+}
+
+fn Globals.case(self, name: Name) -> (Size, Size) {
+  some(:case(enumeration, position)) = @values.get(name) else fail unknown(name, "case")
+  (enumeration, position)
+}
+
+fn declare_globals(program: syntax.Program, edit found: List<Problem>) -> Globals {
+  var globals = built_in_globals()
+  for declared in program.enumerations {
+    id = globals.enumerations.size
+    globals.types.declare(declared.name, :enumeration(id), edit found)
+    for at, case in declared.cases { globals.values.declare(case, :case(id, at), edit found) }
+    cases = declared.cases.map(case => case.text)
+    globals.enumerations.push(Enumeration { name: declared.name.text, cases })
+  }
+
+  for constant in program.constants {
+    value_type: Type = match constant.value {
+      :integer => :int
+      :decimal => :real
+      :case(name) => :enumeration(globals.case(name).0)
+    } catch problem {
+      found.push(problem)
+      continue
+    }
+
+    globals.values.declare(constant.name, :constant(value_type), edit found)
+  }
+
+  for at, block in program.blocks {
+    header = Header { block: at, input_count: block.inputs.size, output_count: block.outputs.size }
+    globals.blocks.declare(block.name, header, edit found)
+  }
+
+  globals
+}
+
+// Builds one block's nodes.
+type Builder {
+  globals: read Globals,
+  scope: Scope<NodeId> = Scope {},
+  signals: List<Name> = [],
+  nodes: List<Node> = [],
+  node_of: List<NodeId> = [],  // for each expression so far
+}
+
+fn Builder.add(edit self, take op: Op, span: Span) -> NodeId {
+  @nodes.push(Node { op, span })
+  @nodes.size - 1
+}
+
+// Every signal starts as an input, until its equation has been built.
+fn Builder.declare(edit self, name: Name, edit found: List<Problem>) -> NodeId {
+  if @globals.values.entries.get(name.text) is some(global) { found.push(clash(name, global.span)) }
+  signal = @add(:input, name.span)
+  @scope.declare(name, signal, edit found)
+  @signals.push(name)
+  signal
+}
+
+fn Builder.signal(self, name: Name) -> NodeId { @scope.get(name) else fail unknown(name, "signal") }
+
+fn Builder.condition(self, signal: Name, cases: syntax.Cases, is_negated: Bool) -> Condition {
+  (enumeration, _) = @globals.case(cases.names[0])
+  declared = @globals.enumerations[enumeration]
+  var listed = Set<Size>()
+  for name in cases.names {
+    (owner, position) = @globals.case(name)
+    if owner != enumeration {
+      fail misuse(name.span, "`{name.text}` isn't a case of `{declared.name}`")
+    }
+
+    if listed.has(position) { fail misuse(name.span, "`{name.text}` is listed twice") }
+    listed.add(position)
+  }
+
+  var kept = listed.keys().sorted()
+  if is_negated {
+    kept = List.filled_by(declared.cases.size, at => Size(at)).filter(at => not listed.has(at))
+  }
+
+  if kept.is_empty() {
+    fail misuse(cases.span, "this rules out every case of `{declared.name}`")
+  }
+
+  Condition { signal: @signal(signal), enumeration, cases: kept }
+}
+
+fn Builder.port(self, port: syntax.Port) -> Port {
+  value_type = @globals.types.get(port.type_name) else fail unknown(port.type_name, "type")
+  clock: Clock? = match port.clock {
+    none => none
+    some(:always(_)) => :always
+    some(:when(test)) => :when(@condition(test.signal, test.cases, test.is_negated))
+  }
+
+  Port { name: port.name, value_type, clock }
+}
+
+fn Builder.mention(edit self, name: Name) -> NodeId { @add(:mention(@signal(name)), name.span) }
+
+// Returns the first result. `targets` are the signals that the call defines, if it's all of an
+// equation's right side, and otherwise a single none.
+fn Builder.call(
+  edit self,
+  name: Name,
+  take arguments: List<NodeId>,
+  targets: [NodeId?],
+  span: Span,
+) -> NodeId {
+  header = @globals.blocks.get(name) else fail unknown(name, "block")
+  if arguments.size != header.input_count {
+    inputs = header.input_count.with_noun("input", "inputs")
+    fail misuse(span, "`{name.text}` has {inputs}, but is given {arguments.size}")
+  }
+
+  if targets.size != header.output_count {
+    outputs = header.output_count.with_noun("output", "outputs")
+    fail misuse(span, "`{name.text}` has {outputs}, but is used for {targets.size}")
+  }
+
+  var signals = List<NodeId?>()
+  for argument in arguments {
+    signals.push(if @nodes[argument].op is :mention(signal) { signal } else { none })
+  }
+
+  signals.extend(targets)
+  call = @add(:call(Call { block: header.block, arguments, signals }), span)
+  for output in 0..targets.size { _ = @add(:result(call, output), span) }
+  call + 1
+}
+
+fn Builder.expression(edit self, expression: syntax.Expression, targets: [NodeId?]) -> NodeId {
+  span = expression.span
+  if targets.size > 1 and expression.form is not :call(_, _) {
+    fail misuse(span, "only a call can define several signals at once")
+  }
+
+  op: Op = match expression.form {
+    :integer => :constant(:int)
+    :decimal => :constant(:real)
+    :named(name) if @globals.values.get(name) is some(value) => :constant(value.value_type())
+    :named(name) => :mention(@signal(name))
+    :apply(operator, operands) => :apply(operator, operands.map(id => @node_of[id]))
+    :previous(value) => :previous(@node_of[value])
+    :initialize(first, rest) => :initialize(@node_of[first], @node_of[rest])
+    :sample(value, test) => {
+      condition = @condition(test.signal, test.cases, test.is_negated)
+      :sample(@node_of[value], @mention(test.signal), condition)
+    }
+    :merge(signal, written) => {
+      arms = written.map(arm => Arm {
+        condition: @condition(signal, arm.cases, false),
+        value: @node_of[arm.value],
+        span: arm.cases.span,
+      })
+
+      :merge(@mention(signal), arms)
+    }
+    :call(name, arguments) => return @call(name, arguments.map(id => @node_of[id]), targets, span)
+  }
+
+  @add(op, span)
+}
+
+// Declares the locals, and returns the signals that each right side defines.
+fn Builder.declare_targets(
+  edit self,
+  block: syntax.Block,
+  edit found: List<Problem>,
+) -> Map<ExpressionId, List<NodeId?>> {
+  var defined = Scope<Bool> {}, targets = Map<ExpressionId, List<NodeId?>>()
+  for equation in block.equations {
+    for name in equation.targets {
+      defined.declare(name, true, edit found)
+      signal = @scope.get(name) else @declare(name, edit found)
+      if signal < block.inputs.size {
+        found.push(misuse(name.span, "`{name.text}` is an input, so it can't have an equation"))
+      }
+
+      @nodes[signal].span = name.span
+      targets.get_or_insert(equation.value, []).push(signal)
+    }
+  }
+
+  for output in block.outputs {
+    if defined.get(output.name) is none {
+      found.push(misuse(output.name.span, "the output `{output.name.text}` has no equation"))
+    }
+  }
+
+  targets
+}
+
+// If this finds a problem, the block that it returns is incomplete.
+fn build_block(globals: Globals, block: syntax.Block, edit found: List<Problem>) -> network.Block {
+  var builder = Builder { globals }, ports = List<Port>()
+  declared = block.inputs + block.outputs
+  for port in declared { _ = builder.declare(port.name, edit found) }
+  targets = builder.declare_targets(block, edit found)
+  for port in declared {
+    ports.push(builder.port(port)) catch problem { found.push(problem) }
+  }
+
+  no_target: List<NodeId?> = [none]
+  for id, expression in block.expressions {
+    signals = targets.get(id) else no_target
+    node = builder.expression(expression, signals) catch problem {
+      found.push(problem)
+      builder.add(:input, expression.span)  // This stands in, so that later names get looked up.
+    }
+
+    builder.node_of.push(node)
+    for offset, target in signals {
+      if target is some(signal) { builder.nodes[signal].op = :defined(node + offset) }
+    }
+  }
+
+  network.Block {
+    name: block.name,
+    input_count: block.inputs.size,
+    ports,
+    signals: builder.signals,
+    nodes: builder.nodes,
+  }
+}
+
+// Returns none if it finds a problem.
+pub fn resolve(program: syntax.Program, edit found: List<Problem>) -> network.Program? {
+  found_before = found.size
+  globals = declare_globals(program, edit found)
+  blocks = program.blocks.map(block => build_block(globals, block, edit found))
+  if found.size > found_before { return none }
+  network.Program { enumerations: globals.enumerations, blocks }
+}

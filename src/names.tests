@@ -1,0 +1,47 @@
+import ./helpers { faults, in_block }
+
+test "declarations and equations may come in any order" {
+  later = "block late(a: Gear) returns (b: int) \{ b = top; } const top = 5; type Gear = Low;"
+  expect faults(in_block("y = z; z = late(Low);") + later).is_empty()
+}
+
+test "every unknown name is reported" {
+  expect faults(in_block("y = a + f(x) + (x when m is On) + (x when e);")) == [
+    "a: there's no signal named `a`",
+    "f: there's no block named `f`",
+    "On: there's no case named `On`",
+    "e: there's no signal named `e`",
+  ]
+  expect faults("const k = Up; block b(x: float) returns () \{}")
+    == ["Up: there's no case named `Up`", "float: there's no type named `float`"]
+}
+
+test "each signal has exactly one definition" {
+  expect faults(in_block("y = 1; y = 2;")) == ["y: `y` is defined twice"]
+  expect faults(in_block("z = 1;")) == ["y: the output `y` has no equation"]
+  expect faults(in_block("y = 1; x = 2;")) == ["x: `x` is an input, so it can't have an equation"]
+  expect faults("block b(x: int, x: int) returns () \{}") == ["x: `x` is defined twice"]
+}
+
+test "a name has one meaning" {
+  expect faults(in_block("y = 1; Off = 2;")) == ["Off: `Off` is defined twice"]
+  expect faults(in_block("y = 1; true = c;")) == ["true: `true` is built in"]
+  expect faults("type A = Off; type B = Off;") == ["Off: `Off` is defined twice"]
+  expect faults("block b() returns () \{} ".repeat(2)) == ["b: `b` is defined twice"]
+}
+
+test "a call has to match its block's inputs and outputs" {
+  pair = "block pair(a: int) returns (p: int, q: int) \{ p = a; q = a; }"
+  expect faults(in_block("y, z = pair(x);") + pair).is_empty()
+  expect faults(in_block("y, z = pair();") + pair) == ["pair(): `pair` has 1 input, but is given 0"]
+  expect faults(in_block("y = 1 + pair(x);") + pair)
+    == ["pair(x): `pair` has 2 outputs, but is used for 1"]
+  expect faults(in_block("y, z = x;")) == ["x: only a call can define several signals at once"]
+}
+
+test "a condition lists different cases of one type, and leaves at least one" {
+  expect faults(in_block("y = x when m is Off | true;")) == ["true: `true` isn't a case of `Mode`"]
+  expect faults(in_block("y = x when m is Off | Off;")) == ["Off: `Off` is listed twice"]
+  expect faults(in_block("y = x when c is not true | false;"))
+    == ["true | false: this rules out every case of `bool`"]
+}

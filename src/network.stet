@@ -1,0 +1,61 @@
+// A program with its names looked up. Each block is a network of nodes, one for each signal and
+// each expression, which is what all the checks read.
+import ./problems { Span }
+import ./syntax { Name, Operator }
+
+// An index into a block's `nodes`. The signals come first: inputs, outputs and then locals.
+pub type NodeId = Size
+
+pub type Type = int | real | enumeration(Size)
+
+// `bool` is an enumeration like any other, and is the first of each program's.
+pub const bool_type: Type = :enumeration(0)
+
+pub data Enumeration { name: Text, cases: List<Text> }
+
+// Holds on the ticks when `signal` is present and has one of `cases`. They're in ascending order,
+// so that two ways to write one condition are equal.
+pub data Condition { signal: NodeId, enumeration: Size, cases: List<Size> }
+
+// When a node is present. `always` means on each tick of its block. A condition's signal has a
+// clock of its own, so clocks form a tree.
+pub type Clock = always | when(Condition)
+
+pub data Arm { condition: Condition, value: NodeId, span: Span }
+
+pub data Call {
+  block: Size,
+  arguments: List<NodeId>,
+  // For each of the callee's inputs and outputs, the caller's signal that it's joined to, if any.
+  signals: List<NodeId?>,
+}
+
+// A `test` is the node that mentions the condition's signal. A call is followed at once by its
+// results, one for each output.
+pub type Op =
+  | input
+  | defined(NodeId)
+  | mention(NodeId)
+  | constant(Type)
+  | apply(Operator, List<NodeId>)
+  | previous(NodeId)
+  | initialize(first: NodeId, rest: NodeId)
+  | sample(value: NodeId, test: NodeId, condition: Condition)
+  | merge(test: NodeId, arms: List<Arm>)
+  | call(Call)
+  | result(call: NodeId, output: Size)
+
+pub data Node { op: Op, span: Span }
+
+// An input or an output, as it's declared.
+pub data Port { name: Name, value_type: Type, clock: Clock? }
+
+pub data Block {
+  name: Name,
+  input_count: Size,
+  ports: List<Port>,
+  signals: List<Name>,
+  nodes: List<Node>,
+}
+
+pub data Program { enumerations: List<Enumeration>, blocks: List<Block> }
