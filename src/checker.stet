@@ -2,6 +2,7 @@
 import ./names
 import ./parser
 import ./problems { Problem, Source }
+import ./types
 
 pub data Report { problems: List<Problem> = [] }
 
@@ -9,7 +10,10 @@ pub data Report { problems: List<Problem> = [] }
 pub fn check_program(sources: [Source]) -> Report {
   var report = Report {}
   written = parser.parse(sources, edit report.problems)
-  if report.problems.is_empty() { _ = names.resolve(written, edit report.problems) }
+  if report.problems.is_empty() and names.resolve(written, edit report.problems) is some(program) {
+    for block in program.blocks { _ = types.infer(program, block, edit report.problems) }
+  }
+
   report.problems.sort_by(problem => (problem.span.file, problem.span.start))
   report
 }

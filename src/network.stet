@@ -1,5 +1,6 @@
 // A program with its names looked up. Each block is a network of nodes, one for each signal and
 // each expression, which is what all the checks read.
+import graph
 import ./problems { Span }
 import ./syntax { Name, Operator }
 
@@ -59,3 +60,43 @@ pub data Block {
 }
 
 pub data Program { enumerations: List<Enumeration>, blocks: List<Block> }
+
+pub fn Op.operands(self) -> List<NodeId> {
+  match self {
+    :input | :constant(_) => []
+    :defined(value) | :mention(value) | :previous(value) | :result(value, _) => [value]
+    :apply(_, operands) => operands
+    :initialize(first, rest) => [first, rest]
+    :sample(value, test, _) => [value, test]
+    :merge(test, arms) => {
+      var operands: List<NodeId> = [test]
+      for arm in arms { operands.push(arm.value) }
+      operands
+    }
+    :call(call) => call.arguments
+  }
+}
+
+// Every node, after its operands wherever a cycle allows. Inferring in this order finds a conflict
+// where signals are combined, and not at the equation of one that was used before it was defined.
+pub fn Block.operands_first(self) -> List<NodeId> {
+  uses = graph.Graph.of(@nodes, (edges, node) => {
+    for operand in node.op.operands() { edges.add(operand) }
+  })
+
+  uses.postorder(List.filled_by(@nodes.size, id => id)).map(id => NodeId(id))
+}
+
+// Returns the call that a `result` node comes from.
+pub fn Block.call_at(self, id: NodeId) -> read Call {
+  :call(call) = @nodes[id].op else panic("a result comes from a call")
+  call
+}
+
+pub fn Program.type_name(self, value_type: Type) -> Str {
+  match value_type {
+    :int => "int"
+    :real => "real"
+    :enumeration(id) => @enumerations[id].name
+  }
+}

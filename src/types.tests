@@ -1,0 +1,33 @@
+import ./helpers { faults, in_block }
+
+test "a local's type is inferred, even through feedback" {
+  expect faults(in_block("y = int(sum); sum = r -> pre sum + real(x mod 2);")).is_empty()
+  expect faults(in_block("y = z; z = r -> pre z;")) == ["z: expected int, but this is real"]
+  expect faults(in_block("y = 1; a = pre b + 1; b = 0.5 -> pre a;"))
+    == ["1: expected real, but this is int"]
+}
+
+test "operators take their own types" {
+  expect faults(in_block("y = if m == Off or r < 1.0 then -x else x / 2;")).is_empty()
+  expect faults(in_block("y = x + r;")) == ["r: expected int, but this is real"]
+  expect faults(in_block("y = if x then 1 else c;"))
+    == ["x: expected bool, but this is int", "c: expected int, but this is bool"]
+  expect faults(in_block("y = 1; z = m < Active;")) == ["m: expected a number, but this is Mode"]
+  expect faults(in_block("y = 1; z = c + d;")) == ["c: expected a number, but this is bool"]
+  expect faults(in_block("y = int(x);")) == ["x: expected real, but this is int"]
+}
+
+test "a condition's cases have to be its signal's" {
+  expect faults(in_block("y = x when r;")) == ["r: `r` is tested as bool, but it's real"]
+  expect faults(in_block("y = x when c is Off;")) == ["c: `c` is tested as Mode, but it's bool"]
+  expect faults(in_block("y = merge c \{ true => 1, Standby => 2 };"))
+    == ["Standby: `c` is tested as Mode, but it's bool"]
+  expect faults("block b(n: int, x: int when n) returns () \{}")
+    == ["x: `n` is tested as bool, but it's int"]
+}
+
+test "a call's arguments and results have the declared types" {
+  half = "block half(a: real) returns (b: real) \{ b = a / 2.0; }"
+  expect faults(in_block("y = half(x);") + half)
+    == ["half(x): expected int, but this is real", "x: expected real, but this is int"]
+}
