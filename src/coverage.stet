@@ -1,0 +1,47 @@
+// A merge has to cover each case exactly once.
+import ./network { Arm, Block, Enumeration, Program }
+import ./problems { Label, Problem, Span }
+
+// The cases that no arm covers, and those that several do.
+pub data Coverage { missing: List<Size>, repeated: List<Size> }
+
+pub spec fn arms_for(arms: [Arm], case: Int) -> Int {
+  arms.count(arm => arm.condition.cases.any(listed => listed == case))
+}
+
+pub fn coverage_of(arms: [Arm], case_count: Size) -> Coverage {
+  claim every case in 0..case_count { result.missing.has(case) == (arms_for(arms, case) == 0) }
+  claim every case in 0..case_count { result.repeated.has(case) == (arms_for(arms, case) > 1) }
+  claim every case in result.missing + result.repeated { case < case_count }
+
+  var coverage = Coverage { missing: [], repeated: [] }
+  for case in 0..case_count {
+    count = arms.count(arm => arm.condition.cases.has(case))
+    if count == 0 { coverage.missing.push(case) }
+    if count > 1 { coverage.repeated.push(case) }
+  }
+
+  coverage
+}
+
+fn check_merge(arms: [Arm], enumeration: Enumeration, span: Span, edit found: List<Problem>) {
+  coverage = coverage_of(arms, enumeration.cases.size)
+  if not coverage.missing.is_empty() {
+    missing = coverage.missing.map(case => "`{enumeration.cases[case]}`").join(", ")
+    found.push(Problem { kind: :coverage, span, message: "no arm covers {missing}" })
+  }
+
+  for case in coverage.repeated {
+    labels = arms.filter(arm => arm.condition.cases.has(case)).map(arm => Label { span: arm.span })
+    message = "`{enumeration.cases[case]}` is covered by {labels.size} arms"
+    found.push(Problem { kind: :coverage, span: labels[1].span, message, labels })
+  }
+}
+
+// The block's types have to be right, so that all the arms of a merge have cases of one type.
+pub fn check_merges(program: Program, block: Block, edit found: List<Problem>) {
+  for node in block.nodes {
+    :merge(_, arms) = node.op else continue
+    check_merge(arms, program.enumerations[arms[0].condition.enumeration], node.span, edit found)
+  }
+}
