@@ -1,4 +1,5 @@
 // Runs each check over a program.
+import ./call_order
 import ./coverage
 import ./names
 import ./network { Block, Program }
@@ -21,7 +22,9 @@ pub fn check_program(sources: [Source]) -> Report {
   var report = Report {}
   written = parser.parse(sources, edit report.problems)
   if report.problems.is_empty() and names.resolve(written, edit report.problems) is some(program) {
-    for block in program.blocks { check_block(program, block, edit report) }
+    for id in call_order.callees_first(program, edit report.problems) {
+      check_block(program, program.blocks[id], edit report)
+    }
   }
 
   report.problems.sort_by(problem => (problem.span.file, problem.span.start))

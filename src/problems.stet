@@ -7,6 +7,7 @@ pub data Span { file: Size, start: Size, end: Size }
 pub table Kind | title: Str {
   syntax       | "syntax error"
   naming       | "name error"
+  recursion    | "recursive block"
   typing       | "type error"
   coverage     | "bad merge"
   clock        | "clock mismatch"
