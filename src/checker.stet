@@ -1,29 +1,48 @@
 // Runs each check over a program.
 import ./call_order
+import ./clock_rules { PortClocks }
+import ./clocks
 import ./coverage
 import ./names
-import ./network { Block, Program }
+import ./network { Program }
 import ./parser
 import ./problems { Problem, Source }
 import ./types
 
-pub data Report { problems: List<Problem> = [] }
+// A block that couldn't be checked in full, since one that it calls didn't pass.
+pub data Skipped { block: Text, callee: Text }
 
-fn check_block(program: Program, block: Block, edit report: Report) {
+pub data Report { problems: List<Problem> = [], skipped: List<Skipped> = [] }
+
+// What a call needs to know of each block that has passed.
+type Summaries { clocks: PortClocks = Map() }
+
+fn check_block(program: Program, id: Size, edit summaries: Summaries, edit report: Report) {
+  block = program.blocks[id]
   found_before = report.problems.size
   _ = types.infer(program, block, edit report.problems)
   if report.problems.size > found_before { return }
 
   coverage.check_merges(program, block, edit report.problems)
+  calls = call_order.calls_in(block)
+  if calls.first_where(call => not summaries.clocks.has(call.callee)) is some(call) {
+    callee = program.blocks[call.callee].name.text
+    return report.skipped.push(Skipped { block: block.name.text, callee })
+  }
+
+  node_clocks = clocks.infer(program, block, summaries.clocks, edit report.problems) else return
+  if report.problems.size > found_before { return }
+
+  summaries.clocks[id] = node_clocks[..block.ports.size]
 }
 
 // Returns the problems in the order of the source.
 pub fn check_program(sources: [Source]) -> Report {
-  var report = Report {}
+  var report = Report {}, summaries = Summaries {}
   written = parser.parse(sources, edit report.problems)
   if report.problems.is_empty() and names.resolve(written, edit report.problems) is some(program) {
     for id in call_order.callees_first(program, edit report.problems) {
-      check_block(program, program.blocks[id], edit report)
+      check_block(program, id, edit summaries, edit report)
     }
   }
 

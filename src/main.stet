@@ -25,6 +25,10 @@ fn main() -> u8 {
   if report.problems.is_empty() { return 0 }
 
   for problem in report.problems { io.print_error(problem.render(sources)) }
+  for skipped in report.skipped {
+    io.print_error("`{skipped.block}` can't be checked in full until `{skipped.callee}` passes")
+  }
+
   io.print_error("{report.problems.size.with_noun("problem", "problems")} found")
   1
 }

@@ -1,0 +1,93 @@
+// What each construct demands of clocks. The solver proposes clocks that meet these demands, and a
+// block is accepted only if none of them is left unmet.
+import ./network { Block, Call, Clock, Condition, NodeId }
+
+// The clock of another node, or a particular one.
+pub type Term = like(NodeId) | exactly(Clock)
+
+// This only chooses the words of a report.
+pub type Reason =
+  | own_clock
+  | declaration
+  | equation
+  | combination
+  | sampling
+  | arm
+  | argument(input: Size)
+
+// `owner` is the node that makes the demand.
+pub data Demand { owner: NodeId, node: NodeId, term: Term, reason: Reason }
+
+// For each block that has passed, the clocks of its inputs and outputs. They only mention each
+// other.
+pub type PortClocks = Map<Size, List<Clock>>
+
+// A call runs its block on a clock of its own, which is what `always` means inside that block.
+fn at_call(clock: Clock, id: NodeId, call: Call) -> Term {
+  :when(condition) = clock else return :like(id)
+  signal = call.signals[condition.signal] else panic("a condition is passed by name")
+  :exactly(:when(Condition { ..condition, signal }))
+}
+
+fn own_clock(id: NodeId, take term: Term) -> Demand {
+  Demand { owner: id, node: id, term, reason: :own_clock }
+}
+
+fn combination(id: NodeId, operands: [NodeId]) -> List<Demand> {
+  first = operands[0]
+  others =
+    operands[1..].map(node => Demand { owner: id, node, term: :like(first), reason: :combination })
+  [own_clock(id, :like(first))] + others
+}
+
+pub fn demands_of(block: Block, id: NodeId, callees: PortClocks) -> List<Demand> {
+  match block.nodes[id].op {
+    // A constant is there whenever it's wanted.
+    :input | :constant(_) => []
+    :defined(value) => [Demand { owner: id, node: value, term: :like(id), reason: :equation }]
+    :mention(value) | :previous(value) => [own_clock(id, :like(value))]
+    :apply(_, operands) => combination(id, operands)
+    :initialize(first, rest) => combination(id, [first, rest])
+    :sample(value, _, condition) => [
+      own_clock(id, :exactly(:when(condition))),
+      Demand { owner: id, node: value, term: :like(condition.signal), reason: :sampling },
+    ]
+    :merge(test, arms) => [own_clock(id, :like(test))] + arms.map(arm => Demand {
+      owner: id,
+      node: arm.value,
+      term: :exactly(:when(arm.condition)),
+      reason: :arm,
+    })
+    :call(call) => List.filled_by(call.arguments.size, input => Demand {
+      owner: id,
+      node: call.arguments[input],
+      term: at_call(callees[call.block][input], id, call),
+      reason: :argument(input),
+    })
+    :result(source, output) => {
+      call = block.call_at(source)
+      [own_clock(id, at_call(callees[call.block][call.arguments.size + output], source, call))]
+    }
+  }
+}
+
+// Where demands conflict, the earlier one wins, so the declared clocks come first.
+pub fn demands_in(block: Block, callees: PortClocks) -> List<Demand> {
+  var demands = List<Demand>()
+  for id, port in block.ports {
+    clock = port.clock else continue
+    demands.push(Demand { owner: id, node: id, term: :exactly(clock), reason: :declaration })
+  }
+
+  for id in block.operands_first() { demands.append(demands_of(block, id, callees)) }
+  demands
+}
+
+pub fn Term.clock(self, clocks: [Clock]) -> Clock {
+  match self {
+    :like(node) => clocks[node]
+    :exactly(clock) => clock
+  }
+}
+
+pub fn Demand.is_met(self, clocks: [Clock]) -> Bool { clocks[@node] == @term.clock(clocks) }

@@ -1,0 +1,183 @@
+// Infers a block's clocks, and explains where they don't agree.
+import ./clock_rules { Demand, PortClocks }
+import ./clock_solver { Solution }
+import ./network { Block, Clock, Condition, NodeId, Program }
+import ./problems { Label, Problem, Span }
+
+fn describe_condition(program: Program, block: Block, condition: Condition) -> Text {
+  signal = block.signals[condition.signal].text
+  names = program.enumerations[condition.enumeration].cases
+  match condition.cases.map(case => names[case]).join(" | ")[..] {
+    "true" => signal
+    "false" => "not {signal}"
+    cases => "{signal} is {cases}"
+  }
+}
+
+// Gives the whole condition, as in "when mode is Active and not braking".
+pub fn describe(program: Program, block: Block, clocks: [Clock], clock: Clock) -> Text {
+  :when(innermost) = clock else return "always"
+  var parts: List<Text> = [describe_condition(program, block, innermost)]
+  var signal = innermost.signal
+  while clocks[signal] is :when(condition) {
+    parts.push(describe_condition(program, block, condition))
+    signal = condition.signal
+  }
+
+  "when {parts.reversed().join(" and ")}"
+}
+
+type Explainer { program: read Program, block: read Block, solution: read Solution }
+
+fn Explainer.span(self, node: NodeId) -> Span { @block.nodes[node].span }
+
+fn Explainer.describe(self, clock: Clock) -> Text {
+  describe(@program, @block, @solution.clocks, clock)
+}
+
+fn Explainer.label(self, node: NodeId) -> Label {
+  Label { span: @span(node), text: "exists {@describe(@solution.clocks[node])}" }
+}
+
+// A clock can be inferred from a far-off line, which may be the one that's really wrong.
+fn Explainer.origin(self, node: NodeId, shown: Span) -> Label? {
+  origin = try @solution.origins[node]
+  is_declared = origin < @block.ports.size
+  span = if is_declared { @block.ports[origin].name.span } else { @span(origin) }
+  if shown.start <= span.start and span.end <= shown.end { return none }
+  source: Str = if is_declared { "is declared" } else { "comes from" }
+  Label { span, text: "`{@describe(@solution.clocks[node])}` {source} here" }
+}
+
+fn Explainer.message(self, demand: Demand) -> Text {
+  wanted = @describe(demand.term.clock(@solution.clocks))
+  match (demand.reason, @block.nodes[demand.owner].op) {
+    (:declaration, _) => "the clock of `{@block.signals[demand.node].text}` depends on itself"
+    (:equation, _) => "`{@block.signals[demand.owner].text}` and its equation have different clocks"
+    (:combination, :apply(operator, _)) => "`{operator.spelling}` combines different clocks"
+    (:combination, _) => "`->` combines different clocks"
+    (:sampling, _) => "a signal and the condition that samples it have different clocks"
+    (:arm, _) => "this arm has to exist {wanted}"
+    (:argument(input), :call(call)) => {
+      callee = @program.blocks[call.block]
+      "the input `{callee.ports[input].name.text}` of `{callee.name.text}` has to exist {wanted}"
+    }
+    else => "this has to exist {wanted}"
+  }
+}
+
+// If sampling one side would mend a mismatch, says how.
+fn Explainer.advice(self, fast: Clock, slow: Clock) -> Text? {
+  :when(condition) = slow else return none
+  if @solution.clocks[condition.signal] != fast { return none }
+  test = describe_condition(@program, @block, condition)
+  "sample the faster signal with `when {test}`, or fill in the slower one with `merge`"
+}
+
+fn Explainer.mismatch(self, demand: Demand) -> Problem {
+  message = @message(demand)
+  if demand.reason is :declaration {
+    return Problem { kind: :clock, span: @block.ports[demand.node].name.span, message }
+  }
+
+  sides: List<NodeId> = match (@block.nodes[demand.owner].op, demand.term) {
+    (:sample(_, test, _), _) => [demand.node, test]
+    (:call(_), _) | (_, :exactly(_)) => [demand.node]
+    (_, :like(other)) => [other, demand.node]
+  }
+
+  is_pair = demand.reason is :combination | :sampling
+  span = @span(if is_pair { demand.owner } else { demand.node })
+  var labels = sides.map(side => @label(side))
+  labels.append(sides.filter_map(side => @origin(side, span)))
+
+  actual = @solution.clocks[demand.node]
+  wanted = demand.term.clock(@solution.clocks)
+  help = @advice(actual, wanted) else @advice(wanted, actual)
+  Problem { kind: :clock, span, message, labels, help }
+}
+
+// Leaves out a mismatch that only follows from an earlier one.
+fn mismatches(demands: [Demand], clocks: [Clock]) -> List<Demand> {
+  claim result.is_empty() == every demand in demands { demand.is_met(clocks) }
+
+  var unmet = List<Demand>(), in_doubt = Set<NodeId>()
+  for demand in demands {
+    if in_doubt.has(demand.node) or (demand.term is :like(other) and in_doubt.has(other)) {
+      in_doubt.add(demand.owner)
+    } else if not demand.is_met(clocks) {
+      unmet.push(demand)
+      in_doubt.add(demand.owner)
+    }
+  }
+
+  unmet
+}
+
+// A clock names its condition, so a caller has to have a name for each one in a signature.
+fn unnamed_conditions(program: Program, block: Block, callees: PortClocks) -> List<Problem> {
+  var found = List<Problem>()
+  for node in block.nodes {
+    :call(call) = node.op else continue
+    callee = program.blocks[call.block]
+    var conditions = Set<NodeId>()
+    for clock in callees[call.block] {
+      if clock is :when(condition) { conditions.add(condition.signal) }
+    }
+
+    for port in conditions.filter(port => call.signals[port] is none) {
+      name = callee.ports[port].name.text
+      found.push(Problem {
+        kind: :clock,
+        span: if call.arguments.get(port) is some(id) { block.nodes[id].span } else { node.span },
+        message: "`{callee.name.text}` uses `{name}` as a clock, so this has to be a named signal",
+        help: "give it an equation of its own",
+      })
+    }
+  }
+
+  found
+}
+
+// A caller can't see a local, so it couldn't tell when an input or output that's sampled on one
+// exists.
+fn Explainer.hidden_conditions(self) -> List<Problem> {
+  var found = List<Problem>()
+  for id, port in @block.ports {
+    :when(condition) = @solution.clocks[id] else continue
+    if condition.signal < @block.ports.size { continue }
+    local = @block.signals[condition.signal].text
+    var labels: List<Label> = [Label { ..@label(id), span: port.name.span }]
+    if @origin(id, port.name.span) is some(label) { labels.push(label) }
+    found.push(Problem {
+      kind: :clock,
+      span: port.name.span,
+      message: "the clock of `{port.name.text}` depends on `{local}`, which a caller can't see",
+      labels,
+      help: "make `{local}` an output",
+    })
+  }
+
+  found
+}
+
+// Returns each node's clock, or none if it finds a problem.
+pub fn infer(
+  program: Program,
+  block: Block,
+  callees: PortClocks,
+  edit found: List<Problem>,
+) -> List<Clock>? {
+  var faults = unnamed_conditions(program, block, callees)
+  if faults.is_empty() {
+    demands = clock_rules.demands_in(block, callees)
+    solution = clock_solver.solve(block.nodes.size, demands)
+    explainer = Explainer { program, block, solution }
+    faults = mismatches(demands, solution.clocks).map(demand => explainer.mismatch(demand))
+    if faults.is_empty() { faults = explainer.hidden_conditions() }
+    if faults.is_empty() { return solution.clocks }
+  }
+
+  found.append(faults)
+  none
+}
