@@ -7,12 +7,23 @@ import ./names
 import ./network { Program }
 import ./parser
 import ./problems { Problem, Source }
+import ./signatures { Signature }
 import ./types
 
 // A block that couldn't be checked in full, since one that it calls didn't pass.
 pub data Skipped { block: Text, callee: Text }
 
-pub data Report { problems: List<Problem> = [], skipped: List<Skipped> = [] }
+// Problems and signatures are in the order of the source.
+pub data Report {
+  program: Program = Program { enumerations: [], blocks: [] },
+  signatures: List<Signature> = [],
+  problems: List<Problem> = [],
+  skipped: List<Skipped> = [],
+}
+
+pub fn Report.listing(self, with_locals: Bool) -> Text {
+  @signatures.map(signature => signature.render(@program, with_locals)).join("\n")
+}
 
 // What a call needs to know of each block that has passed.
 type Summaries { clocks: PortClocks = Map() }
@@ -20,7 +31,7 @@ type Summaries { clocks: PortClocks = Map() }
 fn check_block(program: Program, id: Size, edit summaries: Summaries, edit report: Report) {
   block = program.blocks[id]
   found_before = report.problems.size
-  _ = types.infer(program, block, edit report.problems)
+  signal_types = types.infer(program, block, edit report.problems)
   if report.problems.size > found_before { return }
 
   coverage.check_merges(program, block, edit report.problems)
@@ -34,9 +45,13 @@ fn check_block(program: Program, id: Size, edit summaries: Summaries, edit repor
   if report.problems.size > found_before { return }
 
   summaries.clocks[id] = node_clocks[..block.ports.size]
+  report.signatures.push(Signature {
+    block: id,
+    types: signal_types,
+    clocks: node_clocks[..block.signals.size],
+  })
 }
 
-// Returns the problems in the order of the source.
 pub fn check_program(sources: [Source]) -> Report {
   var report = Report {}, summaries = Summaries {}
   written = parser.parse(sources, edit report.problems)
@@ -44,8 +59,11 @@ pub fn check_program(sources: [Source]) -> Report {
     for id in call_order.callees_first(program, edit report.problems) {
       check_block(program, id, edit summaries, edit report)
     }
+
+    report.program = program
   }
 
+  report.signatures.sort_by(signature => signature.block)
   report.problems.sort_by(problem => (problem.span.file, problem.span.start))
   report
 }

@@ -1,5 +1,5 @@
 // These tests run the real main on a simulated machine.
-import server/scenarios { CommandResult, run_command }
+import server/scenarios { CommandResult, run_command, start_command, write_file }
 
 fn with_tool(scene: fn()) {
   scenarios.run(main, autostart: false, files: [("empty", "")], scene)
@@ -26,5 +26,39 @@ test "a file that can't be read, or a wrong option, gives exit code 2" with scen
       == CommandResult { exit_code: 2, stderr: "ticks: \"x\": no such file or folder\n" }
     expect run_command("--wrong").exit_code == 2
     expect run_command("--help").stdout.contains("usage")
+  })
+}
+
+test "files make one program, and a block that passes is printed even if another doesn't"
+    with scenarios {
+  with_tool(() => {
+    write_file("lib", "block one() returns (n: int) \{ k = 1; n = k; }")
+    write_file(
+      "app",
+      "block two() returns (n: real) \{ n = one(); }\nblock top() returns () \{ z = two(); }",
+    )
+    expect run_command("lib --locals").stdout
+      == "block one\n  out    n  int  always\n  local  k  int  always\n"
+
+    stderr = """
+      app:1:37: type error: expected real, but this is int
+          1 | block two() returns (n: real) \{ n = one(); }
+            |                                     ^^^^^
+
+      `top` can't be checked in full until `two` passes
+      1 problem found
+
+      """
+    expect run_command("app lib")
+      == CommandResult { exit_code: 1, stdout: "block one\n  out  n  int  always\n", stderr }
+  })
+}
+
+test "output that's lost gives exit code 3" with scenarios {
+  with_tool(() => {
+    write_file("lib", "block nothing() returns () \{}")
+    process = start_command("lib")
+    process.close_output()
+    expect process.wait_for_exit(1m) == 3
   })
 }

@@ -1,0 +1,46 @@
+// What's known of a block that has passed, and how that's printed.
+import ./clocks
+import ./network { Block, Clock, NodeId, Program, Type }
+
+// `types` and `clocks` have an item for each signal.
+pub data Signature { block: Size, types: List<Type?>, clocks: List<Clock> }
+
+fn role(block: Block, signal: NodeId) -> Str {
+  if signal < block.input_count {
+    "in"
+  } else if signal < block.ports.size {
+    "out"
+  } else {
+    "local"
+  }
+}
+
+fn Signature.row(self, program: Program, signal: NodeId) -> List<Text> {
+  block = program.blocks[@block]
+  type_name: Str = if @types[signal] is some(known) { program.type_name(known) } else { "any" }
+  clock = clocks.describe(program, block, @clocks, @clocks[signal])
+  [role(block, signal), block.signals[signal].text, type_name, clock]
+}
+
+fn aligned(rows: [List<Text>]) -> Text {
+  var widths = List<Size>(), output = ""
+  for row in rows {
+    widths.grow_to(row.size, 0)
+    for column, cell in row { widths[column] = max(widths[column], cell.size) }
+  }
+
+  for row in rows {
+    for column, cell in row {
+      output.add("  ")
+      output.add(if column + 1 < row.size { cell.pad_end(widths[column]) } else { cell + "\n" })
+    }
+  }
+
+  output
+}
+
+pub fn Signature.render(self, program: Program, with_locals: Bool) -> Text {
+  block = program.blocks[@block]
+  count = if with_locals { block.signals.size } else { block.ports.size }
+  "block {block.name.text}\n" + aligned(List.filled_by(count, signal => @row(program, signal)))
+}
