@@ -3,6 +3,7 @@ import ./call_order
 import ./clock_rules { PortClocks }
 import ./clocks
 import ./coverage
+import ./feedback { Feedthrough }
 import ./names
 import ./network { Program }
 import ./parser
@@ -26,7 +27,7 @@ pub fn Report.listing(self, with_locals: Bool) -> Text {
 }
 
 // What a call needs to know of each block that has passed.
-type Summaries { clocks: PortClocks = Map() }
+type Summaries { clocks: PortClocks = Map(), feedthrough: Map<Size, Feedthrough> = Map() }
 
 fn check_block(program: Program, id: Size, edit summaries: Summaries, edit report: Report) {
   block = program.blocks[id]
@@ -41,14 +42,18 @@ fn check_block(program: Program, id: Size, edit summaries: Summaries, edit repor
     return report.skipped.push(Skipped { block: block.name.text, callee })
   }
 
+  if_no_loop = feedback.check_feedback(program, block, summaries.feedthrough, edit report.problems)
   node_clocks = clocks.infer(program, block, summaries.clocks, edit report.problems) else return
+  feedthrough = if_no_loop else return
   if report.problems.size > found_before { return }
 
   summaries.clocks[id] = node_clocks[..block.ports.size]
+  summaries.feedthrough[id] = feedthrough
   report.signatures.push(Signature {
     block: id,
     types: signal_types,
     clocks: node_clocks[..block.signals.size],
+    feedthrough,
   })
 }
 

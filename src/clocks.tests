@@ -51,8 +51,10 @@ test "no clock depends on itself" {
     == ["d: the clock of `d` depends on itself"]
   expect faults("block b(c: bool, x: int) returns (y: int) \{ y = x + (x when c); }")
     == ["x + (x when c): `+` combines different clocks"]
-  expect faults("block b() returns (c: bool) \{ c = true when c; }")[0]
-    == "true when c: `c` and its equation have different clocks"
+  expect faults("block b() returns (c: bool) \{ c = true when c; }") == [
+    "c: `c` needs its own value on the same tick",
+    "true when c: `c` and its equation have different clocks",
+  ]
 }
 
 test "a mismatch is reported once, and not again by all that uses it" {

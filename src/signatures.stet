@@ -1,9 +1,15 @@
 // What's known of a block that has passed, and how that's printed.
 import ./clocks
+import ./feedback { Feedthrough }
 import ./network { Block, Clock, NodeId, Program, Type }
 
 // `types` and `clocks` have an item for each signal.
-pub data Signature { block: Size, types: List<Type?>, clocks: List<Clock> }
+pub data Signature {
+  block: Size,
+  types: List<Type?>,
+  clocks: List<Clock>,
+  feedthrough: Feedthrough,
+}
 
 fn role(block: Block, signal: NodeId) -> Str {
   if signal < block.input_count {
@@ -19,7 +25,12 @@ fn Signature.row(self, program: Program, signal: NodeId) -> List<Text> {
   block = program.blocks[@block]
   type_name: Str = if @types[signal] is some(known) { program.type_name(known) } else { "any" }
   clock = clocks.describe(program, block, @clocks, @clocks[signal])
-  [role(block, signal), block.signals[signal].text, type_name, clock]
+  var row: List<Text> = [role(block, signal), block.signals[signal].text, type_name, clock]
+  if @feedthrough.get(signal - block.input_count) is some(inputs) and not inputs.is_empty() {
+    row.push("needs {inputs.map(input => block.signals[input].text).join(", ")}")
+  }
+
+  row
 }
 
 fn aligned(rows: [List<Text>]) -> Text {

@@ -15,14 +15,14 @@ test "a signature gives each signal's whole condition, in the order of the sourc
       in     mode          Mode  always
       in     brake         bool  when mode is Standby | Active
       in     speed         real  always
-      out    push          real  when mode is Standby | Active and not brake
+      out    push          real  when mode is Standby | Active and not brake  needs mode, brake, speed
       local  active_speed  real  when mode is Standby | Active
       local  unused        any   always
 
     block gate
       in   stop  bool  always
       in   x     real  always
-      out  y     real  when not stop
+      out  y     real  when not stop  needs stop, x
 
     """
 }

@@ -1,0 +1,64 @@
+// Every feedback cycle has to pass through a delay.
+import ./loops
+import ./network { Block, NodeId, Program }
+import ./problems { Label, Problem }
+
+// For each output of a block, the inputs that it needs on the same tick. So a caller may feed an
+// output back to any other input, without a delay of its own.
+pub type Feedthrough = List<List<NodeId>>
+
+// The nodes that a node needs on the same tick. It also needs the conditions of its clock, but a
+// value can only get back to one of those through a merge, which reads that condition itself.
+fn instant_reads(block: Block, id: NodeId, callees: Map<Size, Feedthrough>) -> List<NodeId> {
+  match block.nodes[id].op {
+    :previous(_) => []
+    :result(source, output) => {
+      call = block.call_at(source)
+      callees[call.block][output].map(input => call.arguments[input])
+    }
+    else => block.nodes[id].op.operands()
+  }
+}
+
+// `path` begins and ends at a signal.
+fn explain(program: Program, block: Block, path: [Int]) -> Problem {
+  var labels = List<Label>(), reader = path[0], through = ""
+  for id in path {
+    node = block.nodes[id]
+    if node.op is :result(source, _) {
+      through.add(", through `{program.blocks[block.call_at(source).block].name.text}`")
+    } else if node.op is :mention(signal) {
+      text = "`{block.signals[reader].text}` needs `{block.signals[signal].text}`{through}"
+      labels.push(Label { span: node.span, text })
+      reader = signal
+      through.clear()
+    }
+  }
+
+  Problem {
+    kind: :feedback,
+    span: block.nodes[path[0]].span,
+    message: "`{block.signals[path[0]].text}` needs its own value on the same tick",
+    labels,
+    help: "delay one step of the cycle with `pre`",
+  }
+}
+
+// Returns none if it finds a problem.
+pub fn check_feedback(
+  program: Program,
+  block: Block,
+  callees: Map<Size, Feedthrough>,
+  edit found: List<Problem>,
+) -> Feedthrough? {
+  reads = List.filled_by(block.nodes.size, id => instant_reads(block, id, callees))
+  paths = loops.find_loops(reads)
+  for path in paths { found.push(explain(program, block, path)) }
+  if not paths.is_empty() { return none }
+
+  needs = loops.graph_of(reads)
+  List.filled_by(block.ports.size - block.input_count, output => {
+    reached = needs.reachable([block.input_count + output])
+    reached.map(id => NodeId(id)).filter(id => id < block.input_count).sorted()
+  })
+}
