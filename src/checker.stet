@@ -4,6 +4,7 @@ import ./clock_rules { PortClocks }
 import ./clocks
 import ./coverage
 import ./feedback { Feedthrough }
+import ./history
 import ./names
 import ./network { Program }
 import ./parser
@@ -27,44 +28,62 @@ pub fn Report.listing(self, with_locals: Bool) -> Text {
 }
 
 // What a call needs to know of each block that has passed.
-type Summaries { clocks: PortClocks = Map(), feedthrough: Map<Size, Feedthrough> = Map() }
+type Callees {
+  clocks: PortClocks = Map(),
+  feedthrough: Map<Size, Feedthrough> = Map(),
+  history: Map<Size, history.Summary> = Map(),
+}
 
-fn check_block(program: Program, id: Size, edit summaries: Summaries, edit report: Report) {
+// Returns the block's signature, if it passes.
+fn check_block(program: Program, id: Size, callees: Callees, edit report: Report) -> Signature? {
   block = program.blocks[id]
   found_before = report.problems.size
   signal_types = types.infer(program, block, edit report.problems)
-  if report.problems.size > found_before { return }
+  if report.problems.size > found_before { return none }
 
   coverage.check_merges(program, block, edit report.problems)
   calls = call_order.calls_in(block)
-  if calls.first_where(call => not summaries.clocks.has(call.callee)) is some(call) {
+  if calls.first_where(call => not callees.clocks.has(call.callee)) is some(call) {
     callee = program.blocks[call.callee].name.text
-    return report.skipped.push(Skipped { block: block.name.text, callee })
+    report.skipped.push(Skipped { block: block.name.text, callee })
+    return none
   }
 
-  if_no_loop = feedback.check_feedback(program, block, summaries.feedthrough, edit report.problems)
-  node_clocks = clocks.infer(program, block, summaries.clocks, edit report.problems) else return
-  feedthrough = if_no_loop else return
-  if report.problems.size > found_before { return }
+  feedthrough = feedback.check_feedback(program, block, callees.feedthrough, edit report.problems)
+  node_clocks = try clocks.infer(program, block, callees.clocks, edit report.problems)
+  history.check_history(program, block, callees.history, edit report.problems)
+  if report.problems.size > found_before { return none }
 
-  summaries.clocks[id] = node_clocks[..block.ports.size]
-  summaries.feedthrough[id] = feedthrough
-  report.signatures.push(Signature {
+  Signature {
     block: id,
     types: signal_types,
     clocks: node_clocks[..block.signals.size],
-    feedthrough,
-  })
+    feedthrough: try feedthrough,
+  }
+}
+
+fn check_blocks(program: Program, edit report: Report) {
+  called =
+    Set.of(program.blocks.flat_map(block => call_order.calls_in(block)).map(call => call.callee))
+  var callees = Callees {}
+  for id in call_order.callees_first(program, edit report.problems) {
+    signature = check_block(program, id, callees, edit report) else continue
+    if called.has(id) {
+      block = program.blocks[id]
+      callees.clocks[id] = signature.clocks[..block.ports.size]
+      callees.feedthrough[id] = signature.feedthrough
+      callees.history[id] = history.summarize(block, callees.history)
+    }
+
+    report.signatures.push(signature)
+  }
 }
 
 pub fn check_program(sources: [Source]) -> Report {
-  var report = Report {}, summaries = Summaries {}
+  var report = Report {}
   written = parser.parse(sources, edit report.problems)
   if report.problems.is_empty() and names.resolve(written, edit report.problems) is some(program) {
-    for id in call_order.callees_first(program, edit report.problems) {
-      check_block(program, id, edit summaries, edit report)
-    }
-
+    check_blocks(program, edit report)
     report.program = program
   }
 

@@ -1,0 +1,106 @@
+// On which ticks a node's value is needed, and how that spreads back from readers to operands.
+import ./network { NodeId }
+
+// `after_first(0)` is every tick but the first of the node's own clock. `after_first(n)` only lets
+// off the first tick of the clock that's n samplings faster, on which the node may not even exist,
+// so a larger n asks for more.
+pub type Need = after_first(Size) | every_tick
+
+pub fn Need.is_within(self, other: Need) -> Bool {
+  match (self, other) {
+    (_, :every_tick) => true
+    (:every_tick, _) => false
+    (:after_first(own), :after_first(others)) => own <= others
+  }
+}
+
+fn stricter(a: Need, b: Need) -> Need {
+  if a.is_within(b) { b } else { a }
+}
+
+// Turns what's needed of a reader into what's needed of an operand. That's always at least `least`.
+// If the reader's need gets through too, the operand's clock is `shift` samplings slower. A chain
+// of passages or a choice of them is again a passage, so one can stand for a whole block.
+pub data Passage { least: Need = :after_first(0), shift: Int? }
+
+pub const unchanged = Passage { shift: 0 }
+
+// The passage that asks for `need`, whatever is needed of the reader.
+pub fn fixed(need: Need) -> Passage { Passage { least: need, shift: none } }
+
+fn Passage.apply(self, need: Need) -> Need {
+  shift = @shift else return @least
+  :after_first(levels) = need else return :every_tick
+  stricter(@least, :after_first(max(levels + shift, 0)))
+}
+
+fn Passage.then(self, next: Passage) -> Passage {
+  shift: Int? = if @shift is some(first) and next.shift is some(second) {
+    first + second
+  } else {
+    none
+  }
+
+  Passage { least: next.apply(@least), shift }
+}
+
+fn Passage.join(self, other: Passage) -> Passage {
+  shift: Int? = match (@shift, other.shift) {
+    (some(own), some(others)) => max(own, others)
+    else => @shift else other.shift
+  }
+
+  Passage { least: stricter(@least, other.least), shift }
+}
+
+pub data Link { operand: NodeId, passage: Passage }
+
+// `passage` stands for all the routes from the seeds to a node. The rest describes a strictest one,
+// for a report: `sink` is what needs the value, and `spoiler` is the node, if any, that makes it
+// needed on its first tick in spite of a `->`.
+pub data Reach { passage: Passage, sink: NodeId, spoiler: NodeId? = none }
+
+pub data Seed { node: NodeId, reach: Reach }
+
+pub fn Reach.includes_first_tick(self) -> Bool { @passage.least != :after_first(0) }
+
+fn Reach.extend(self, reader: NodeId, link: Link) -> Reach {
+  spoiler: NodeId? = if @includes_first_tick() { @spoiler } else { reader }
+  Reach { passage: @passage.then(link.passage), sink: @sink, spoiler }
+}
+
+// Adds a route to a node, and queues the node if that asks more of it.
+fn offer(
+  edit reached: Map<NodeId, Reach>,
+  edit pending: Deque<NodeId>,
+  node: NodeId,
+  route: Reach,
+) {
+  var merged = route
+  if reached.get(node) is some(earlier) {
+    passage = earlier.passage.join(route.passage)
+    if passage == earlier.passage { return }
+    merged = Reach {
+      ..if passage.least == earlier.passage.least { earlier } else { route },
+      passage,
+    }
+  }
+
+  reached[node] = merged
+  pending.push_back(node)
+}
+
+// Returns each node that the seeds depend on. `links[n]` leads to the operands of n. This ends if
+// the block's clocks agree, since the shifts around any cycle then add up to nothing.
+pub fn spread(links: [List<Link>], seeds: [Seed]) -> Map<NodeId, Reach> {
+  var reached = Map<NodeId, Reach>(), pending = Deque<NodeId>()
+  for seed in seeds { offer(edit reached, edit pending, seed.node, seed.reach) }
+  while pending.pop_front() is some(reader) {
+    reach = reached[reader]
+    for link in links[reader] {
+      offer(edit reached, edit pending, link.operand, reach.extend(reader, link))
+    }
+  }
+
+  reached
+}
