@@ -1,6 +1,7 @@
 // Tries the whole checker on generated programs.
-import ./generated { generate, source_of }
+import ./generated { Block, Term, Test, generate, source_of }
 import ./helpers { report_on }
+import ./model { Claimed }
 
 test "a program whose clocks and merges are right is never refused for them" (seed: Int) {
   for problem in report_on(source_of(generate(seed, is_sloppy: false))).problems {
@@ -30,4 +31,93 @@ test "damaged input is reported, and each block is accounted for" (
   report = check_program(sources)
   for problem in report.problems { expect problem.render(sources).starts_with("a:") }
   expect report.problems.is_empty() == (report.signatures.size == 3)
+}
+
+// The generator's signal 3 is named s3.
+fn number_of(name: Str) -> Int { name[1..].to_int() else panic("not a generated name") }
+
+fn claimed_clocks(report: Report) -> Claimed {
+  var claimed: Claimed = List.filled(3, [])
+  for signature in report.signatures {
+    numbers = report.program.blocks[signature.block].signals.map(name => number_of(name.text))
+    claimed[signature.block] = List.filled(numbers.size, none)
+    for at, clock in signature.clocks {
+      :when(condition) = clock else continue
+      cases = condition.cases.map(case => Int(case))
+      claimed[signature.block][numbers[at]] = Test { signal: numbers[condition.signal], cases }
+    }
+  }
+
+  claimed
+}
+
+// Compares the checker with the model on each block of one program, and returns its verdicts.
+fn compare_with_model(seed: Int, is_sloppy: Bool) -> List<Text> {
+  blocks = generate(seed, is_sloppy)
+  report = report_on(source_of(blocks))
+  claimed = claimed_clocks(report)
+  starts = report.program.blocks.map(block => block.name.span.start)
+  var verdicts = List<Text>()
+  for id, block in blocks {
+    if block.calls.any(call => claimed[call.callee].is_empty()) { continue }
+    kinds = report.problems
+      .filter(problem => starts.find_last_where(start => start <= problem.span.start) == id)
+      .map(problem => problem.kind)
+    verdicts.append(kinds.map(kind => copy kind.name))
+
+    expansion = model.expand(blocks, id, claimed)
+    expect kinds.has(:feedback) == expansion.has_cycle()
+    if not kinds.has(:clock) { expect kinds.has(:history) == expansion.has_gap() }
+    expect kinds.is_empty() == report.signatures.any(signature => signature.block == id)
+
+    signature = report.signatures.first_where(each => each.block == id) else continue
+    verdicts.push(if block.calls.is_empty() { "passed" } else { "passed with calls" })
+    for run in 0..3 { expansion.run(claimed, run) }
+    inputs = block.with_role(:input)
+    for at, output in block.with_role(:output) {
+      needed = expansion.needed_by(output)
+      expect signature.feedthrough[at].map(input => inputs[input])
+        == inputs.filter(input => needed.has(input))
+    }
+  }
+
+  verdicts
+}
+
+test "agrees with the model, and nothing that passes goes wrong when it runs" (
+  seed: Int,
+  is_sloppy: Bool,
+) {
+  _ = compare_with_model(seed, is_sloppy)
+}
+
+test "the generated programs meet every verdict often" {
+  set_time_limit(120s)
+  var counts = Map<Text, Int>()
+  for seed in 0..10_000 {
+    for verdict in compare_with_model(seed, seed % 2 == 0) { counts.increment(verdict) }
+  }
+
+  for verdict in ["passed", "passed with calls", "clock", "coverage", "feedback", "history"] {
+    expect counts[verdict] >= 500
+  }
+}
+
+test "a run notices each accident" {
+  test = Test { signal: 0, cases: [0] }
+  wrong: List<(Term, model.Accident)> = [
+    (:sample(:signal(0), test), :wrong_presence),
+    (:merge(0, [generated.Arm { cases: [0], term: :case(0) }]), :not_one_arm),
+    (:signal(1), :cycle),
+    (:initialize(:case(0), :previous(:previous(:signal(0)))), :undefined_output),
+  ]
+  claimed: Claimed = [[none, none]]
+  for (term, accident) in wrong {
+    input = generated.Signal { role: :input, clock: none }
+    output = generated.Signal { role: :output, clock: none, term }
+    expansion = model.expand([Block { port_count: 2, signals: [input, output] }], 0, claimed)
+    var noticed: model.Accident? = none
+    expansion.run(claimed, 0) catch e { noticed = e }
+    expect noticed == accident
+  }
 }

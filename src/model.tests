@@ -1,0 +1,236 @@
+// A slow, plain model of the language, which calls nothing of the checker's. It expands every call,
+// and then either runs the equations tick by tick, or looks for cycles and gaps in them.
+import random { Rng }
+import ./generated { Block, Term, Test }
+
+// A signal of one use of a block. Its term and clock count signals from `first`, where that use's
+// variables begin. `anchor` is a variable that's present exactly when that use runs.
+data Variable { block: Int, first: Int, anchor: Int?, term: Term?, is_declared_test: Bool }
+
+pub type Expansion { variables: List<Variable> = [], top: Block }
+
+// For each block, the clock that each signal is said to have.
+pub type Claimed = List<List<Test?>>
+
+fn copy_of(variable: Int, first: Int) -> Term { :signal(variable - first) }
+
+fn Expansion.add_use(edit self, blocks: [Block], id: Int, anchor: Int?, claimed: Claimed) -> Int {
+  block = blocks[id]
+  first = @variables.size
+  for at, signal in block.signals {
+    is_declared_test = block.signals.any(other => other.is_declared and other.clock?.signal == at)
+    @variables.push(Variable { block: id, first, anchor, term: signal.term, is_declared_test })
+  }
+
+  for call in block.calls {
+    callee = blocks[call.callee]
+    on_base = claimed[call.callee].find_where(clock => clock is none) else panic("no base clock")
+    inner = @add_use(blocks, call.callee, first + call.first + on_base, claimed)
+    for port in 0..callee.port_count {
+      outer = first + call.first + port
+      if callee.signals[port].role is :input {
+        @variables[inner + port].term = copy_of(outer, inner)
+      } else {
+        @variables[outer].term = copy_of(inner + port, first)
+      }
+    }
+  }
+
+  first
+}
+
+// `claimed` is only needed for the blocks that `top` calls.
+pub fn expand(blocks: [Block], top: Int, claimed: Claimed) -> Expansion {
+  var expansion = Expansion { top: blocks[top] }
+  _ = expansion.add_use(blocks, top, none, claimed)
+  expansion
+}
+
+fn Term.parts(self) -> List<Term> {
+  match self {
+    :case(_) | :signal(_) => []
+    :choose(a, b) | :initialize(a, b) => [a, b]
+    :previous(a) => [a]
+    :sample(a, test) => [a, :signal(test.signal)]
+    :merge(signal, arms) => arms.map(arm => arm.term) + [Term.signal(signal)]
+  }
+}
+
+fn Term.instant_signals(self) -> List<Int> {
+  if self is :signal(signal) { return [signal] }
+  if self is :previous(_) { return [] }
+  @parts().flat_map(part => part.instant_signals())
+}
+
+// The variables that one needs on the same tick, however indirectly.
+pub fn Expansion.needed_by(self, start: Int) -> Set<Int> {
+  var needed = Set<Int>(), pending: List<Int> = [start]
+  while pending.pop() is some(at) {
+    term = @variables[at].term else continue
+    for signal in term.instant_signals() {
+      other = @variables[at].first + signal
+      if not needed.has(other) { pending.push(other) }
+      needed.add(other)
+    }
+  }
+
+  needed
+}
+
+pub fn Expansion.has_cycle(self) -> Bool {
+  List.filled_by(@variables.size, at => @needed_by(at).has(at)).has(true)
+}
+
+// The checker works back from outputs, so this works forward from each `pre`. A gap of n may be on
+// the first tick of the clock that's n samplings faster.
+const anywhere = -1
+const no_gap = 1000
+
+fn gap_of(term: Term, gaps: [Int], first: Int, edit has_bad_test: Bool) -> Int {
+  inner = term.parts().map(part => gap_of(part, gaps, first, edit has_bad_test))
+  if term is :sample(_, _) | :merge(_, _) and inner.last() != no_gap { has_bad_test = true }
+  worst = inner.min() else no_gap
+  is_on_first_tick = anywhere < worst < no_gap
+  match term {
+    :signal(signal) => gaps[first + signal]
+    :previous(_) => if worst == no_gap { 0 } else { anywhere }
+    :initialize(_, _) => if inner[1] == anywhere { anywhere } else { inner[0] }
+    :sample(_, _) if is_on_first_tick => worst + 1
+    :merge(_, _) if is_on_first_tick => worst - 1
+    else => worst
+  }
+}
+
+pub fn Expansion.has_gap(self) -> Bool {
+  var gaps = List.filled(@variables.size, no_gap), has_bad_test = false
+  loop {
+    before = copy gaps
+    for at, variable in @variables {
+      term = variable.term else continue
+      gaps[at] = min(gaps[at], gap_of(term, before, variable.first, edit has_bad_test))
+      if variable.is_declared_test and gaps[at] != no_gap { return true }
+    }
+
+    if gaps == before { break }
+  }
+
+  has_bad_test or @top.with_role(:output).any(output => gaps[output] != no_gap)
+}
+
+pub type Accident = wrong_presence | not_one_arm | cycle | undefined_test | undefined_output
+
+// A term is known by its variable, followed by the way down to it.
+type Place = List<Int>
+
+// A value of none is undefined.
+type Run {
+  expansion: read Expansion,
+  claimed: read Claimed,
+  rng: Rng,
+  memory: Map<Place, Int?> = Map(),
+  next_memory: Map<Place, Int?> = Map(),
+  values: Map<Int, Int?> = Map(),
+  started: Set<Int> = Set(),
+}
+
+fn Run.holds(edit self, test: Test, first: Int) -> Bool {
+  if not @is_present(first + test.signal) { return false }
+  test.cases.has(@value(first + test.signal) else fail Accident.undefined_test)
+}
+
+fn Run.is_present(edit self, at: Int) -> Bool {
+  variable = @expansion.variables[at]
+  if @claimed[variable.block][at - variable.first] is some(test) {
+    return @holds(test, variable.first)
+  }
+
+  variable.anchor is not some(anchor) or @is_present(anchor)
+}
+
+fn Run.value(edit self, at: Int) -> Int? {
+  if @values.has(at) { return @values[at] }
+  if @started.has(at) { fail Accident.cycle }
+  @started.add(at)
+  if not @is_present(at) { fail Accident.wrong_presence }
+  value = if @expansion.variables[at].term is some(term) {
+    @compute(term, [at])
+  } else {
+    @rng.below(3)
+  }
+
+  @values[at] = value
+  value
+}
+
+fn below(place: [Int], step: Int) -> Place { copy place + [step] }
+
+fn Run.compute(edit self, term: Term, place: Place) -> Int? {
+  first = @expansion.variables[place[0]].first
+  match term {
+    :case(case) => case
+    :signal(signal) => @value(first + signal)
+    :choose(test, value) => {
+      both = (@compute(test, below(place, 0)), @compute(value, below(place, 1)))
+      if try both.0 == 0 { both.1 } else { both.1.map(_ => 2) }
+    }
+    :previous(_) => if @memory.has(place) { @memory[place] } else { none }
+    :initialize(start, rest) => {
+      both = (@compute(start, below(place, 0)), @compute(rest, below(place, 1)))
+      if @memory.has(place) { both.1 } else { both.0 }
+    }
+    :sample(value, _) => @compute(value, below(place, 0))
+    :merge(signal, arms) => {
+      for at, arm in arms {
+        if @holds(Test { signal, cases: arm.cases }, first) {
+          return @compute(arm.term, below(place, at))
+        }
+      }
+
+      fail Accident.not_one_arm
+    }
+  }
+}
+
+// Checks that a term is present just when it should be, and has its delays remember this tick.
+fn Run.step(edit self, term: Term, place: Place, is_present: Bool) {
+  first = @expansion.variables[place[0]].first
+  match term {
+    :signal(signal) => if @is_present(first + signal) != is_present { fail Accident.wrong_presence }
+    :sample(value, test) => {
+      if @holds(test, first) != is_present { fail Accident.wrong_presence }
+      is_tested = @is_present(first + test.signal)
+      @step(value, below(place, 0), is_tested)
+    }
+    :merge(signal, arms) => {
+      if @is_present(first + signal) != is_present { fail Accident.wrong_presence }
+      chosen = arms.map(arm => @holds(Test { signal, cases: arm.cases }, first))
+      if is_present and chosen.count(each => each) != 1 { fail Accident.not_one_arm }
+      for at, arm in arms { @step(arm.term, below(place, at), chosen[at]) }
+    }
+    else => for at, part in term.parts() { @step(part, below(place, at), is_present) }
+  }
+
+  if is_present and term is :initialize(_, _) { @next_memory[place] = none }
+  if is_present and term is :previous(value) {
+    remembered = @compute(value, below(place, 0))
+    @next_memory[place] = remembered
+  }
+}
+
+// Runs some ticks on random inputs, supposing that each signal has the clock that's claimed for it.
+// It fails with the first Accident.
+pub fn Expansion.run(self, claimed: Claimed, seed: Int) {
+  var run = Run { expansion: self, claimed, rng: random.new(seed) }
+  for _ in 0..8 {
+    for at, variable in @variables {
+      is_present = run.is_present(at)
+      if variable.term is some(term) { run.step(term, [at], is_present) }
+      is_undefined = is_present and run.value(at) is none
+      if is_undefined and @top.with_role(:output).has(at) { fail Accident.undefined_output }
+    }
+
+    run.memory = run.next_memory
+    run.values.clear()
+    run.started.clear()
+  }
+}
