@@ -29,12 +29,13 @@ pub data Block { port_count: Int, signals: List<Signal> = [], calls: List<Call> 
 
 const partitions: List<List<List<Int>>> = [[[0], [1, 2]], [[1, 2], [0]], [[0], [1], [2]]]
 
-// If it's sloppy, it sometimes picks the wrong clock or the wrong cases.
-type Generator { rng: Rng, is_sloppy: Bool, signals: List<Signal> = [] }
+// If it's sloppy, it sometimes picks the wrong clock or the wrong cases. `risk` is how often it
+// takes a chance on a cycle or a gap, which is seldom in a callee, so that its callers get checked.
+type Generator { rng: Rng, is_sloppy: Bool, risk: F64 = 0.0, signals: List<Signal> = [] }
 
 fn Generator.pick<T: Copy>(edit self, items: [T]) -> T { items[@rng.below(items.size)] }
 
-fn Generator.slips(edit self) -> Bool { @is_sloppy and @rng.chance(0.03) }
+fn Generator.slips(edit self) -> Bool { @is_sloppy and @rng.chance(0.08 * @risk) }
 
 fn Generator.cases(edit self) -> List<Int> {
   partition = @pick(partitions)
@@ -46,11 +47,21 @@ fn Generator.clock(edit self) -> Test? {
   Test { signal: @rng.below(@signals.size), cases: @cases() }
 }
 
-// Unless it's behind a delay, this mostly picks a signal that can't close a cycle.
+// Outputs are thought of as coming after the locals, and inputs before them.
+fn Generator.rank(self, at: Int) -> (Int, Int) {
+  if at == @signals.size { return (3, 0) }
+  match @signals[at].role {
+    :input => (0, at)
+    :local | :call_result => (1, at)
+    :output => (2, at)
+  }
+}
+
+// This mostly picks a signal that ranks before `before`, which is unlikely to close a cycle.
 fn Generator.signal_on(edit self, clock: Test?, before: Int) -> Int? {
-  may_loop = @rng.chance(0.06)
+  may_loop = @rng.chance(0.03 * @risk)
   choices = List.filled_by(@signals.size, at => Int(at)).filter(at => {
-    @signals[at].clock == clock and (may_loop or at < before or @signals[at].role is :input)
+    @signals[at].clock == clock and (may_loop or @rank(at) < @rank(before))
   })
 
   @rng.choice(choices)
@@ -72,7 +83,7 @@ fn Generator.term(edit self, meant: Test?, before: Int, depth: Int) -> Term {
   below = depth - 1
   match if depth > 0 { @rng.below(12) } else { 11 } {
     0 => return :choose(@term(clock, before, below), @term(clock, before, below))
-    1 => return :previous(@term(clock, anywhere, below))
+    1 if @rng.chance(@risk) => return :previous(@term(clock, anywhere, below))
     2 | 3 => return :initialize(@term(clock, before, 0), @term(clock, before, below))
     4 => return :initialize(@term(clock, before, 0), :previous(@term(clock, anywhere, below)))
     5..=7 => if clock is some(test) {
@@ -102,6 +113,7 @@ fn Generator.call(edit self, callee: Int, ports: [Signal]) -> Call {
 fn Generator.block(edit self, earlier: [Block], is_last: Bool) -> Block {
   var block = Block { port_count: @rng.between(1, 4) }
   @signals.clear()
+  @risk = if is_last { 1.0 } else { 0.1 }
   an_output = @rng.below(block.port_count)
   for at in 0..block.port_count {
     role: Role = if at == an_output or @rng.chance(0.25) { :output } else { :input }
@@ -118,8 +130,7 @@ fn Generator.block(edit self, earlier: [Block], is_last: Bool) -> Block {
   }
 
   for at, signal in copy @signals {
-    before = if signal.role is :output and @rng.chance(0.5) { @signals.size } else { at }
-    if signal.role is :output | :local { @signals[at].term = @term(signal.clock, before, 3) }
+    if signal.role is :output | :local { @signals[at].term = @term(signal.clock, at, 3) }
   }
 
   block.signals = @signals

@@ -7,6 +7,7 @@ const library = """
   block fill(k: bool, a: int) returns (b: int) \{ b = merge k \{ true => a, false => 0 }; }
   block test_sign(a: int) returns (b: int) \{ k = a > 0; z = 1 when k; b = 0; }
   block declares(k: bool, a: int when k) returns (b: int) \{ b = 0; }
+  block twice(a: int) returns (b: int) \{ b = (0 -> a) + same(same(a)); }
   block both(a: int) returns (p: int, q: int) \{ p = same(a); q = late(a); }
   """
 
@@ -55,6 +56,7 @@ test "a block passes a gap on, delays it or covers it, as its equations do" {
   expect gaps("y = same(pre x);") == ["pre x"]
   expect gaps("y = 0 -> late(pre x);") == ["pre x"]
   expect gaps("y = start(pre x);").is_empty()
+  expect gaps("y = twice(pre x);") == ["pre x"]
   expect gaps("y = 0 -> fill(c, pre x when c);").is_empty()
   expect gaps("y = 0 -> fill(c, pre (x when c));") == ["pre (x when c)"]
   expect gaps("p, q = both(pre x); y = 0 -> p;").is_empty()
