@@ -66,12 +66,32 @@ fn Explainer.message(self, demand: Demand) -> Text {
   }
 }
 
-// If sampling one side would mend a mismatch, says how.
-fn Explainer.advice(self, fast: Clock, slow: Clock) -> Text? {
+// The condition that gives the clock `slow` if it samples the clock `fast`.
+fn Explainer.step_between(self, fast: Clock, slow: Clock) -> Text? {
   :when(condition) = slow else return none
   if @solution.clocks[condition.signal] != fast { return none }
-  test = describe_condition(@program, @block, condition)
-  "sample the faster signal with `when {test}`, or fill in the slower one with `merge`"
+  describe_condition(@program, @block, condition)
+}
+
+// If the two clocks are one sampling apart, says how to get from one to the other.
+fn Explainer.advice(self, demand: Demand) -> Text? {
+  actual = @solution.clocks[demand.node]
+  wanted = demand.term.clock(@solution.clocks)
+  if_too_fast = @step_between(actual, wanted)
+  if_too_slow = @step_between(wanted, actual)
+  if demand.reason is :combination {
+    step = try (if_too_fast else if_too_slow)
+    return "sample the faster signal with `when {step}`, or fill in the slower one with `merge`"
+  }
+
+  if if_too_fast is some(step) { return "sample it with `when {step}`" }
+  step = try if_too_slow
+  if demand.reason is not :sampling { return "fill in its other ticks with `merge`" }
+  if actual is :when(condition) and demand.term == :like(condition.signal) {
+    return "the signal is already sampled on this condition"
+  }
+
+  "sample the condition with `when {step}` too, in an equation of its own"
 }
 
 fn Explainer.mismatch(self, demand: Demand) -> Problem {
@@ -90,11 +110,7 @@ fn Explainer.mismatch(self, demand: Demand) -> Problem {
   span = @span(if is_pair { demand.owner } else { demand.node })
   var labels = sides.map(side => @label(side))
   labels.append(sides.filter_map(side => @origin(side, span)))
-
-  actual = @solution.clocks[demand.node]
-  wanted = demand.term.clock(@solution.clocks)
-  help = @advice(actual, wanted) else @advice(wanted, actual)
-  Problem { kind: :clock, span, message, labels, help }
+  Problem { kind: :clock, span, message, labels, help: @advice(demand) }
 }
 
 // Leaves out a mismatch that only follows from an earlier one.

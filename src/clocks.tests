@@ -91,3 +91,16 @@ test "a caller of a block that didn't pass is named, and not blamed" {
   expect report.problems.size == 1
   expect report.skipped.map(skipped => "{skipped.block} {skipped.callee}") == ["test bad"]
 }
+
+fn advice_on(equations: Str) -> Text? { report_on(in_block(equations)).problems[0].help }
+
+test "the advice fits the place of the mismatch" {
+  expect advice_on("y = x + (x when not c);")
+    == "sample the faster signal with `when not c`, or fill in the slower one with `merge`"
+  expect advice_on("y = merge c \{ true => x, false => 0 };") == "sample it with `when c`"
+  expect advice_on("y = (x -> pre y) when c;") == "fill in its other ticks with `merge`"
+  expect advice_on("y = x when c when c;") == "the signal is already sampled on this condition"
+  expect advice_on("y = x when c when d;")
+    == "sample the condition with `when c` too, in an equation of its own"
+  expect advice_on("y = (x when c) + (x when d);") is none
+}

@@ -45,6 +45,12 @@ test "a gap that's sampled and merged again is still on the first tick" {
   expect gaps("y = merge c \{ true => pre x when c, false => 0 };") == ["pre x"]
 }
 
+test "a gap is on the first tick of the clock where its `pre` is, however deep the merges" {
+  inner = "y = 0 -> merge c \{ true => merge e \{ true => z when e, false => 0 }, false => 0 };"
+  expect gaps("{inner} e = d when c; z = pre x when c;").is_empty()
+  expect gaps("{inner} e = d when c; z = pre (x when c);") == ["pre (x when c)"]
+}
+
 test "a condition always needs a value, but the test of an `if` is an ordinary operand" {
   expect gaps("y = 0 -> merge e \{ true => 1, false => 0 }; e = pre c;") == ["pre c"]
   expect gaps("y = 0; z = x when e; e = pre c;") == ["pre c"]

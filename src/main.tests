@@ -62,3 +62,18 @@ test "output that's lost gives exit code 3" with scenarios {
     expect process.wait_for_exit(1m) == 3
   })
 }
+
+const cruise: [u8] = embed "../examples/cruise.tick"
+const cruise_output: [u8] = embed "../examples/cruise.out"
+const mistakes: [u8] = embed "../examples/mistakes.tick"
+const mistakes_output: [u8] = embed "../examples/mistakes.out"
+
+test "the examples print what's saved beside them" with scenarios {
+  with_tool(() => {
+    write_file("cruise.tick", cruise)
+    write_file("mistakes.tick", mistakes)
+    expect run_command("cruise.tick") == CommandResult { stdout: cruise_output.utf8_lossy() }
+    expect run_command("mistakes.tick")
+      == CommandResult { exit_code: 1, stderr: mistakes_output.utf8_lossy() }
+  })
+}
