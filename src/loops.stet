@@ -2,19 +2,61 @@
 import graph
 import ./network { NodeId }
 
+// Each node of a walk reads the next.
+pub spec fn is_walk(reads: [List<NodeId>], walk: [NodeId]) -> Bool {
+  every at in 1..walk.size {
+    walk[at - 1] < reads.size and reads[walk[at - 1]].has(walk[at])
+  }
+}
+
+pub spec fn is_loop(reads: [List<NodeId>], walk: [NodeId]) -> Bool {
+  walk.size > 1 and walk[0] == walk[walk.size - 1] and is_walk(reads, walk)
+}
+
+spec fn reads_lower(reads: [List<NodeId>], ranks: [u32], node: Int) -> Bool {
+  0 <= node < reads.size
+    and node < ranks.size
+    and every other in reads[node] { other < ranks.size and ranks[other] < ranks[node] }
+}
+
+proof fn walks_descend(reads: [List<NodeId>], ranks: [u32], walk: [NodeId]) {
+  require every node in 0..reads.size { reads_lower(reads, ranks, node) }
+  require walk.size > 1 and is_walk(reads, walk)
+  claim walk[0] < ranks.size and walk[walk.size - 1] < ranks.size
+  claim ranks[walk[walk.size - 1]] < ranks[walk[0]]
+
+  if walk.size > 2 { walks_descend(reads, ranks, walk[..walk.size - 1]) }
+}
+
 // Returns one shortest loop for each group of nodes that all read each other. A loop begins and
 // ends with its group's lowest node.
 pub fn find_loops(reads: [List<NodeId>]) -> List<List<Int>> {
+  claim if result.is_empty() {
+    every walk: List<NodeId> { not is_loop(reads, walk) }
+  }
+
   whole = graph_of(reads)
   groups = whole.strongly_connected_components().labels
   within_groups = whole.filter_edges((from, edge) => groups[from] == groups[edge.target])
   var loops = List<List<Int>>(), seen = Set<u32>()
   for node in 0..reads.size {
+    invariant if loops.is_empty() {
+      seen.is_empty() and every done in 0..node { reads_lower(reads, groups, done) }
+    }
+
     // Groups are numbered after those that they read, so only a loop can break this order.
     if reads[node].all(other => groups[other] < groups[node]) or seen.has(groups[node]) { continue }
     seen.add(groups[node])
     path = within_groups.shortest_path(node, other => other == node)
     loops.push(path else panic("a node that reads its own group is on a loop"))
+  }
+
+  prove if loops.is_empty() {
+    every walk: List<NodeId> { not is_loop(reads, walk) }
+  } by {
+    prove every walk: List<NodeId> { not is_loop(reads, walk) } by {
+      if is_loop(reads, walk) { walks_descend(reads, groups, walk) }
+    }
   }
 
   loops
