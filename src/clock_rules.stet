@@ -1,6 +1,7 @@
 // What each construct demands of clocks. The solver proposes clocks that meet these demands, and a
 // block is accepted only if none of them is left unmet.
 import ./network { Block, Call, Clock, Condition, NodeId }
+import ./presence { agrees }
 
 // The clock of another node, or a particular one.
 pub type Term = like(NodeId) | exactly(Clock)
@@ -18,6 +19,17 @@ pub type Reason =
 // `owner` is the node that makes the demand.
 pub data Demand { owner: NodeId, node: NodeId, term: Term, reason: Reason }
 
+pub spec fn meets(clocks: [Clock], demand: Demand) -> Bool {
+  match demand.term {
+    :like(other) => clocks.get(demand.node) == clocks.get(other)
+    :exactly(clock) => clocks.get(demand.node) == clock
+  }
+}
+
+pub spec fn meets_all(clocks: [Clock], demands: [Demand]) -> Bool {
+  every demand in demands { meets(clocks, demand) }
+}
+
 // For each block that has passed, the clocks of its inputs and outputs. They only mention each
 // other.
 pub type PortClocks = Map<Size, List<Clock>>
@@ -34,13 +46,23 @@ fn own_clock(id: NodeId, take term: Term) -> Demand {
 }
 
 fn combination(id: NodeId, operands: [NodeId]) -> List<Demand> {
+  claim every clocks: List<Clock> {
+    if meets_all(clocks, result) {
+      every operand in operands { clocks.get(operand) == clocks.get(id) }
+    }
+  }
+
   first = operands[0]
   others =
     operands[1..].map(node => Demand { owner: id, node, term: :like(first), reason: :combination })
   [own_clock(id, :like(first))] + others
 }
 
-pub fn demands_of(block: Block, id: NodeId, callees: PortClocks) -> List<Demand> {
+fn demands_of(block: Block, id: NodeId, callees: PortClocks) -> List<Demand> {
+  claim every clocks: List<Clock> {
+    if meets_all(clocks, result) { agrees(block, callees, clocks, id) }
+  }
+
   match block.nodes[id].op {
     // A constant is there whenever it's wanted.
     :input | :constant(_) => []
@@ -73,13 +95,29 @@ pub fn demands_of(block: Block, id: NodeId, callees: PortClocks) -> List<Demand>
 
 // Where demands conflict, the earlier one wins, so the declared clocks come first.
 pub fn demands_in(block: Block, callees: PortClocks) -> List<Demand> {
+  claim every clocks: List<Clock> {
+    if meets_all(clocks, result) {
+      every id in 0..block.nodes.size { agrees(block, callees, clocks, id) }
+    }
+  }
+
   var demands = List<Demand>()
   for id, port in block.ports {
     clock = port.clock else continue
     demands.push(Demand { owner: id, node: id, term: :exactly(clock), reason: :declaration })
   }
 
-  for id in block.operands_first() { demands.append(demands_of(block, id, callees)) }
+  order = block.operands_first()
+  for at, id in order {
+    invariant every clocks: List<Clock> {
+      if meets_all(clocks, demands) {
+        every done in order[..at] { agrees(block, callees, clocks, done) }
+      }
+    }
+
+    demands.append(demands_of(block, id, callees))
+  }
+
   demands
 }
 
@@ -90,4 +128,8 @@ pub fn Term.clock(self, clocks: [Clock]) -> Clock {
   }
 }
 
-pub fn Demand.is_met(self, clocks: [Clock]) -> Bool { clocks[@node] == @term.clock(clocks) }
+pub fn Demand.is_met(self, clocks: [Clock]) -> Bool {
+  claim result == meets(clocks, self)
+
+  clocks[@node] == @term.clock(clocks)
+}

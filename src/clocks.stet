@@ -2,6 +2,7 @@
 import ./clock_rules { Demand, PortClocks }
 import ./clock_solver { Solution }
 import ./network { Block, Clock, Condition, NodeId, Program }
+import ./presence { agrees }
 import ./problems { Label, Problem, Span }
 
 fn describe_condition(program: Program, block: Block, condition: Condition) -> Text {
@@ -115,10 +116,13 @@ fn Explainer.mismatch(self, demand: Demand) -> Problem {
 
 // Leaves out a mismatch that only follows from an earlier one.
 fn mismatches(demands: [Demand], clocks: [Clock]) -> List<Demand> {
-  claim result.is_empty() == every demand in demands { demand.is_met(clocks) }
+  claim result.is_empty() == clock_rules.meets_all(clocks, demands)
 
   var unmet = List<Demand>(), in_doubt = Set<NodeId>()
-  for demand in demands {
+  for at, demand in demands {
+    invariant unmet.is_empty() == clock_rules.meets_all(clocks, demands[..at])
+    invariant if unmet.is_empty() { in_doubt.is_empty() }
+
     if in_doubt.has(demand.node) or (demand.term is :like(other) and in_doubt.has(other)) {
       in_doubt.add(demand.owner)
     } else if not demand.is_met(clocks) {
@@ -184,6 +188,14 @@ pub fn infer(
   callees: PortClocks,
   edit found: List<Problem>,
 ) -> List<Clock>? {
+  claim if result is some(clocks) {
+    clocks.size == block.nodes.size
+      and every id in 0..block.nodes.size { agrees(block, callees, clocks, id) }
+  }
+
+  claim (result is none) == (found.size > old found.size)
+  claim found.size >= old found.size
+
   var faults = unnamed_conditions(program, block, callees)
   if faults.is_empty() {
     demands = clock_rules.demands_in(block, callees)

@@ -1,5 +1,5 @@
 // A merge has to cover each case exactly once.
-import ./network { Arm, Block, Enumeration, Program }
+import ./network { Arm, Block, Enumeration, Op, Program }
 import ./problems { Label, Problem, Span }
 
 // The cases that no arm covers, and those that several do.
@@ -25,6 +25,10 @@ pub fn coverage_of(arms: [Arm], case_count: Size) -> Coverage {
 }
 
 fn check_merge(arms: [Arm], enumeration: Enumeration, span: Span, edit found: List<Problem>) {
+  claim found.size >= old found.size
+  claim (found.size == old found.size)
+    == every case in 0..enumeration.cases.size { arms_for(arms, case) == 1 }
+
   coverage = coverage_of(arms, enumeration.cases.size)
   if not coverage.missing.is_empty() {
     missing = coverage.missing.map(case => "`{enumeration.cases[case]}`").join(", ")
@@ -38,8 +42,19 @@ fn check_merge(arms: [Arm], enumeration: Enumeration, span: Span, edit found: Li
   }
 }
 
+pub spec fn covers_each_case_once(program: Program, op: Op) -> Bool {
+  :merge(_, arms) = op else return true
+  arms.size > 0
+    and program.enumerations.get(arms[0].condition.enumeration) is some(enumeration)
+    and every case in 0..enumeration.cases.size { arms_for(arms, case) == 1 }
+}
+
 // The block's types have to be right, so that all the arms of a merge have cases of one type.
 pub fn check_merges(program: Program, block: Block, edit found: List<Problem>) {
+  claim found.size >= old found.size
+  claim (found.size == old found.size)
+    == every node in block.nodes { covers_each_case_once(program, node.op) }
+
   for node in block.nodes {
     :merge(_, arms) = node.op else continue
     check_merge(arms, program.enumerations[arms[0].condition.enumeration], node.span, edit found)

@@ -80,6 +80,8 @@ pub fn Op.operands(self) -> List<NodeId> {
 // Every node, after its operands wherever a cycle allows. Inferring in this order finds a conflict
 // where signals are combined, and not at the equation of one that was used before it was defined.
 pub fn Block.operands_first(self) -> List<NodeId> {
+  claim every id in 0..@nodes.size { result.has(id) }
+
   uses = graph.Graph.of(@nodes, (edges, node) => {
     for operand in node.op.operands() { edges.add(operand) }
   })

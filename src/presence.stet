@@ -1,0 +1,93 @@
+// What clocks mean on a single tick, and the proof that clocks which agree keep every operator
+// supplied. Nothing here runs.
+import ./coverage { arms_for }
+import ./network { Arm, Block, Call, Clock, NodeId }
+
+// Whether a node of the caller has the clock that the callee's signature gives a port. `id` is the
+// call, whose own clock stands for the callee's `always`.
+pub spec fn fits_port(clocks: [Clock], id: NodeId, call: Call, port: Clock?, node: NodeId) -> Bool {
+  match port {
+    none => false
+    some(:always) => clocks.get(node) == clocks.get(id)
+    some(:when(inner)) => clocks.get(node) is some(:when(outer))
+      and outer.cases == inner.cases
+      and call.signals.get(inner.signal) is some(some(signal))
+      and outer.signal == signal
+  }
+}
+
+// The clock rule of each construct.
+pub spec fn agrees(
+  block: Block,
+  callees: Map<Size, List<Clock>>,
+  clocks: [Clock],
+  id: NodeId,
+) -> Bool {
+  own = clocks.get(id)
+  id < block.nodes.size and match block.nodes[id].op {
+    :input | :constant(_) => true
+    :defined(value) | :mention(value) | :previous(value) => clocks.get(value) == own
+    :apply(_, operands) => every operand in operands { clocks.get(operand) == own }
+    :initialize(first, rest) => clocks.get(first) == own and clocks.get(rest) == own
+    :sample(value, _, condition) =>
+      own == Clock.when(condition) and clocks.get(value) == clocks.get(condition.signal)
+    :merge(test, arms) => clocks.get(test) == own
+      and every arm in arms { clocks.get(arm.value) == Clock.when(arm.condition) }
+    :call(call) => every input, argument in call.arguments {
+      callees.get(call.block) is some(ports)
+        and fits_port(clocks, id, call, ports.get(input), argument)
+    }
+    :result(source, output) => block.nodes.get(source)?.op is some(:call(call))
+      and callees.get(call.block) is some(ports)
+      and fits_port(clocks, source, call, ports.get(call.arguments.size + output), id)
+  }
+}
+
+// One tick of a block: the case that each condition's signal has, if it's present.
+pub data Tick { cases: Map<NodeId, Size> }
+
+pub spec fn is_present(clocks: [Clock], tick: Tick, node: NodeId) -> Bool {
+  match clocks.get(node) {
+    none => false
+    some(:always) => true
+    some(:when(condition)) =>
+      tick.cases.get(condition.signal) is some(case) and condition.cases.has(case)
+  }
+}
+
+pub proof fn operands_are_present_together(
+  block: Block,
+  callees: Map<Size, List<Clock>>,
+  clocks: [Clock],
+  id: NodeId,
+  tick: Tick,
+) {
+  require agrees(block, callees, clocks, id)
+  claim if block.nodes[id].op is :apply(_, operands) {
+    every operand in operands {
+      is_present(clocks, tick, operand) == is_present(clocks, tick, id)
+    }
+  }
+
+  claim if block.nodes[id].op is :initialize(first, rest) {
+    is_present(clocks, tick, first) == is_present(clocks, tick, rest)
+  }
+}
+
+// On a tick when its signal is present, a merge has exactly one value to take, and otherwise none.
+pub proof fn a_merge_has_one_value(
+  block: Block,
+  callees: Map<Size, List<Clock>>,
+  clocks: [Clock],
+  id: NodeId,
+  signal: NodeId,
+  arms: List<Arm>,
+  tick: Tick,
+) {
+  require agrees(block, callees, clocks, id)
+  require block.nodes[id].op is :merge(_, own_arms) and own_arms == arms
+  require every arm in arms { arm.condition.signal == signal }
+  require if tick.cases.get(signal) is some(case) { arms_for(arms, case) == 1 }
+  claim arms.count(arm => is_present(clocks, tick, arm.value))
+    == if tick.cases.has(signal) { 1 } else { 0 }
+}
