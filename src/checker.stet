@@ -6,8 +6,9 @@ import ./coverage
 import ./feedback { Feedthrough }
 import ./history
 import ./names
-import ./network { Program }
+import ./network { Clock, NodeId, Program }
 import ./parser
+import ./presence
 import ./problems { Problem, Source }
 import ./signatures { Signature }
 import ./types
@@ -34,8 +35,26 @@ type Callees {
   history: Map<Size, history.Summary> = Map(),
 }
 
+spec fn keeps_the_rules(program: Program, id: Size, callees: Callees, inferred: [Clock]) -> Bool {
+  block = program.blocks.get(id) else return false
+  inferred.size == block.nodes.size
+    and every node in 0..block.nodes.size { presence.agrees(block, callees.clocks, inferred, node) }
+    and every node in block.nodes { coverage.covers_each_case_once(program, node.op) }
+    and every walk: List<NodeId> {
+      not feedback.is_instant_cycle(block, callees.feedthrough, walk)
+    }
+}
+
 // Returns the block's signature, if it passes.
 fn check_block(program: Program, id: Size, callees: Callees, edit report: Report) -> Signature? {
+  claim if result is some(signature) { keeps_the_rules(program, id, callees, signature.clocks) }
+  claim if result is not none {
+    history.no_output_reads_a_gap(
+      program.blocks[id],
+      history.links_in(program.blocks[id], callees.history),
+    )
+  }
+
   block = program.blocks[id]
   found_before = report.problems.size
   signal_types = types.infer(program, block, edit report.problems)
@@ -54,12 +73,7 @@ fn check_block(program: Program, id: Size, callees: Callees, edit report: Report
   history.check_history(program, block, callees.history, edit report.problems)
   if report.problems.size > found_before { return none }
 
-  Signature {
-    block: id,
-    types: signal_types,
-    clocks: node_clocks[..block.signals.size],
-    feedthrough: try feedthrough,
-  }
+  Signature { block: id, types: signal_types, clocks: node_clocks, feedthrough: try feedthrough }
 }
 
 fn check_blocks(program: Program, edit report: Report) {

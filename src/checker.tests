@@ -41,7 +41,7 @@ fn claimed_clocks(report: Report) -> Claimed {
   for signature in report.signatures {
     numbers = report.program.blocks[signature.block].signals.map(name => number_of(name.text))
     claimed[signature.block] = List.filled(numbers.size, none)
-    for at, clock in signature.clocks {
+    for at, clock in signature.clocks[..numbers.size] {
       :when(condition) = clock else continue
       cases = condition.cases.map(case => Int(case))
       claimed[signature.block][numbers[at]] = Test { signal: numbers[condition.signal], cases }

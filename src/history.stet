@@ -2,6 +2,7 @@
 import ./needs { Link, Need, Passage, Reach, Seed }
 import ./network { Block, NodeId, Program }
 import ./problems { Label, Problem }
+import ./routes { end_of, is_route, need_along }
 
 // What a block needs of its inputs: for each output, a link to each input that it depends on, and
 // for each input, what the block's conditions need of it.
@@ -30,7 +31,7 @@ fn links_of(block: Block, id: NodeId, callees: Map<Size, Summary>) -> List<Link>
   }
 }
 
-fn links_in(block: Block, callees: Map<Size, Summary>) -> List<List<Link>> {
+pub fn links_in(block: Block, callees: Map<Size, Summary>) -> List<List<Link>> {
   List.filled_by(block.nodes.size, id => links_of(block, id, callees))
 }
 
@@ -93,6 +94,38 @@ fn explain(program: Program, block: Block, previous: NodeId, reach: Reach) -> Pr
   }
 }
 
+// Whether a route from `start` ends at a `pre`, and needs it on its first tick.
+spec fn reads_a_gap(block: Block, links: [List<Link>], start: NodeId, route: [Link]) -> Bool {
+  is_route(links, start, route)
+    and block.nodes.get(end_of(start, route))?.op is some(:previous(_))
+    and not routes.at_most(need_along(route, none), 0)
+}
+
+pub spec fn no_output_reads_a_gap(block: Block, links: [List<Link>]) -> Bool {
+  every output in block.input_count..block.ports.size {
+    every route: List<Link> { not reads_a_gap(block, links, output, route) }
+  }
+}
+
+proof fn no_gap_is_reached(block: Block, links: [List<Link>], reached: Map<NodeId, Reach>) {
+  require every node: NodeId { routes.is_settled(links, reached, node) }
+  require every output in block.input_count..block.ports.size {
+    reached.get(output) is some(reach) and reach.passage.least is :every_tick
+  }
+
+  require every id, reach in reached {
+    block.nodes.get(id)?.op is not some(:previous(_)) or not reach.includes_first_tick()
+  }
+
+  claim no_output_reads_a_gap(block, links)
+
+  prove every output in block.input_count..block.ports.size {
+    every route: List<Link> { not reads_a_gap(block, links, output, route) }
+  } by {
+    if is_route(links, output, route) { routes.no_route_is_missed(links, reached, output, route) }
+  }
+}
+
 // The block's clocks have to agree. This reports each `pre` whose first value may be needed.
 pub fn check_history(
   program: Program,
@@ -100,16 +133,26 @@ pub fn check_history(
   callees: Map<Size, Summary>,
   edit found: List<Problem>,
 ) {
-  var seeds = List<Seed>()
+  claim found.size >= old found.size
+  claim if found.size == old found.size { no_output_reads_a_gap(block, links_in(block, callees)) }
+
+  var seeds = condition_seeds(block, callees)
   for output in block.input_count..block.ports.size {
+    invariant every done in block.input_count..output { seeds.has(seed(done, :every_tick, done)) }
+
     seeds.push(seed(output, :every_tick, output))
   }
 
-  seeds.append(condition_seeds(block, callees))
-  for id, reach in needs.spread(links_in(block, callees), seeds) {
+  links = links_in(block, callees)
+  reached = needs.spread(links, seeds)
+  for id, reach in reached {
     if block.nodes[id].op is :previous(_) and reach.includes_first_tick() {
       found.push(explain(program, block, id, reach))
     }
+  }
+
+  prove if found.size == old found.size { no_output_reads_a_gap(block, links) } by {
+    no_gap_is_reached(block, links, reached)
   }
 }
 

@@ -1,12 +1,13 @@
 // On which ticks a node's value is needed, and how that spreads back from readers to operands.
 import ./network { NodeId }
+import ./routes { includes, is_passed_on, is_settled }
 
 // `after_first(0)` is every tick but the first of the node's own clock. `after_first(n)` only lets
 // off the first tick of the clock that's n samplings faster, on which the node may not even exist,
 // so a larger n asks for more.
 pub type Need = after_first(Size) | every_tick
 
-pub fn Need.is_within(self, other: Need) -> Bool {
+fn Need.is_within(self, other: Need) -> Bool {
   match (self, other) {
     (_, :every_tick) => true
     (:every_tick, _) => false
@@ -69,6 +70,14 @@ fn Reach.extend(self, reader: NodeId, link: Link) -> Reach {
   Reach { passage: @passage.then(link.passage), sink: @sink, spoiler }
 }
 
+pub spec fn asks_all_of(passage: Passage, other: Passage) -> Bool {
+  includes(passage, other, unchanged)
+}
+
+pub spec fn is_seeded(reached: Map<NodeId, Reach>, node: NodeId, passage: Passage) -> Bool {
+  reached.get(node) is some(reach) and asks_all_of(reach.passage, passage)
+}
+
 // Adds a route to a node, and queues the node if that asks more of it.
 fn offer(
   edit reached: Map<NodeId, Reach>,
@@ -76,6 +85,16 @@ fn offer(
   node: NodeId,
   route: Reach,
 ) {
+  claim is_seeded(reached, node, route.passage)
+  claim every other: NodeId {
+    if (old reached).get(other) is some(earlier) { is_seeded(reached, other, earlier.passage) }
+  }
+
+  claim every other: NodeId {
+    pending.items().has(other)
+      or (reached.get(other) == (old reached).get(other) and not (old pending).items().has(other))
+  }
+
   var merged = route
   if reached.get(node) is some(earlier) {
     passage = earlier.passage.join(route.passage)
@@ -93,11 +112,33 @@ fn offer(
 // Returns each node that the seeds depend on. `links[n]` leads to the operands of n. This ends if
 // the block's clocks agree, since the shifts around any cycle then add up to nothing.
 pub fn spread(links: [List<Link>], seeds: [Seed]) -> Map<NodeId, Reach> {
+  claim every seed in seeds { is_seeded(result, seed.node, seed.reach.passage) }
+  claim every node: NodeId { is_settled(links, result, node) }
+
   var reached = Map<NodeId, Reach>(), pending = Deque<NodeId>()
-  for seed in seeds { offer(edit reached, edit pending, seed.node, seed.reach) }
+  for at, seed in seeds {
+    invariant every done in seeds[..at] { is_seeded(reached, done.node, done.reach.passage) }
+    invariant every node: NodeId { pending.items().has(node) or not reached.has(node) }
+
+    offer(edit reached, edit pending, seed.node, seed.reach)
+  }
+
   while pending.pop_front() is some(reader) {
+    invariant every seed in seeds { is_seeded(reached, seed.node, seed.reach.passage) }
+    invariant every node: NodeId {
+      pending.items().has(node) or is_settled(links, reached, node)
+    }
+
     reach = reached[reader]
-    for link in links[reader] {
+    for at, link in links[reader] {
+      invariant every seed in seeds { is_seeded(reached, seed.node, seed.reach.passage) }
+      invariant every node: NodeId {
+        node == reader or pending.items().has(node) or is_settled(links, reached, node)
+      }
+
+      invariant pending.items().has(reader) or reached.get(reader) == reach
+      invariant every done in links[reader][..at] { is_passed_on(reached, reach.passage, done) }
+
       offer(edit reached, edit pending, link.operand, reach.extend(reader, link))
     }
   }

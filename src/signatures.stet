@@ -3,7 +3,7 @@ import ./clocks
 import ./feedback { Feedthrough }
 import ./network { Block, Clock, NodeId, Program, Type }
 
-// `types` and `clocks` have an item for each signal.
+// `types` has an item for each signal, and `clocks` for each node.
 pub data Signature {
   block: Size,
   types: List<Type?>,
