@@ -41,7 +41,7 @@ pub fn Source.new(name: Str, bytes: [u8]) -> Source {
 // Lines are numbered from 1.
 fn Source.line_number(self, at: Size) -> Int { @line_starts.partition_point(start => start <= at) }
 
-// Only ASCII can come before a token on its line, so a column is a count of bytes.
+// Anything but ASCII is a syntax error outside a comment, so a column is a count of bytes.
 fn Source.location(self, at: Size) -> Text {
   line = @line_number(at)
   "{@name}:{line}:{at - @line_starts[line - 1] + 1}"

@@ -1,0 +1,64 @@
+#!/bin/sh
+# Runs the built program, $PROGRAM, on programs that are large in each direction.
+set -eu
+
+# Checks the program that some awk statements print. It has to end with the given exit code, and
+# its last line of output has to contain the given text.
+try() {
+  awk "BEGIN { $4 }" > "$1.tick"
+  code=0
+  "$PROGRAM" "$1.tick" > out 2>&1 || code=$?
+  if [ "$code" != "$2" ] || ! tail -n 1 out | grep -qF -- "$3"; then
+    echo "$1: exit code $code: $(tail -n 3 out | cut -c 1-200)"
+    exit 1
+  fi
+}
+
+header='print "block b(c: bool, s0: int) returns (y: int) {"'
+
+try equations 0 'needs c, s0' "$header"'
+  for (i = 1; i <= 100000; i++)
+    printf "s%d = merge c { true => s%d when c, false => 0 -> pre s%d when not c };\n", i, i - 1, i
+  print "y = s100000; }"'
+
+try long_sum 0 'needs s0' "$header"'
+  printf "y = s0"; for (i = 0; i < 500000; i++) printf " + s0"; print "; }"'
+
+try nesting 0 'needs c, s0' "$header"'
+  printf "y = "; for (i = 0; i < 1999; i++) printf "if c then 0 else "; print "s0; }"'
+
+try long_cycle 1 '1 problem found' "$header"'
+  for (i = 1; i <= 100000; i++) printf "s%d = s%d;\n", i, i % 100000 + 1
+  print "y = s0; }"'
+
+try many_problems 1 '60,000 problems found' "$header"'
+  for (i = 1; i <= 30000; i++) printf "s%d = s%d + (s0 when c) + s0;\n", i, i
+  print "y = s0; }"'
+
+try many_gaps 1 '50,000 problems found' "$header"'
+  for (i = 1; i <= 50000; i++) printf "s%d = pre s%d;\n", i, i - 1
+  print "y = s50000; }"'
+
+# Each condition is sampled on the one before it, and the merges come all the way back up.
+try deep_clocks 0 'needs c0' '
+  print "block b(c0: bool) returns (m0: bool) {"
+  for (i = 1; i <= 30000; i++) {
+    printf "c%d = c%d when c%d;\n", i, i - 1, i - 1
+    printf "m%d = merge c%d { true => m%d, false => false };\n", i - 1, i - 1, i
+  }
+  print "m30000 = c30000; }"'
+
+# Expanding these calls would give 2^30000 copies of b0.
+try deep_calls 0 'needs x' '
+  print "block b0(x: int) returns (y: int) { y = x + (0 -> pre y); }"
+  for (i = 1; i <= 30000; i++)
+    printf "block b%d(x: int) returns (y: int) { y = b%d(b%d(x)); }\n", i, i - 1, i - 1'
+
+# Each of 1,000 outputs depends on each of 1,000 inputs.
+try wide 0 'needs x' '
+  printf "block b("; for (i = 0; i < 1000; i++) printf "x%d: int, ", i
+  printf ") returns ("; for (i = 0; i < 1000; i++) printf "y%d: int, ", i
+  printf ") { sum = 0"; for (i = 0; i < 1000; i++) printf " + x%d", i
+  print ";"; for (i = 0; i < 1000; i++) printf "y%d = sum;\n", i
+  printf "} block top(x: int) returns (y0: int) { y0"; for (i = 1; i < 1000; i++) printf ", y%d", i
+  printf " = b("; for (i = 0; i < 1000; i++) printf "x, "; print "); }"'
