@@ -25,3 +25,19 @@ SPEC.md is a brief, so each of these was decided here. The owner may want anothe
    points at the place in my source.
 
 ## Other rules that a user would notice
+- Syntax errors are reported alone, one for each declaration, and then so are name errors. Nothing
+  else is checked, and no signature is printed, until the whole program is free of both.
+- A block with a type error gets no other check, and one with a clock mismatch isn't checked for
+  first values. A block whose callee didn't pass is only checked for types and merges, and is named
+  after the problems.
+- Problems come in the order of the source. Signals that all feed each other are reported as one
+  cycle, and a mismatch that only follows from another isn't reported.
+- A clock that nothing decides is `always`. So an input that a block never uses has to be passed on
+  that block's own clock, unless it's declared otherwise.
+- An input may be sampled on an output, so a block can say when it wants a value.
+- A cycle is refused even if no output uses it, but a missing first value that nothing uses isn't.
+- A local that no value ever enters, as in `x = pre x`, is listed with the type `any`.
+- A signal can't have the name of a constant or a case.
+- A condition can't list a case twice, or rule out every case.
+- Numbers are never evaluated, so their range isn't checked, and nor is division by zero.
+- Comments may be in any encoding, and lines may end with CR LF. Columns count bytes.
