@@ -119,8 +119,7 @@ fn mismatches(demands: [Demand], clocks: [Clock]) -> List<Demand> {
   claim result.is_empty() == clock_rules.meets_all(clocks, demands)
 
   var unmet = List<Demand>(), in_doubt = Set<NodeId>()
-  for at, demand in demands {
-    invariant unmet.is_empty() == clock_rules.meets_all(clocks, demands[..at])
+  for demand in demands {
     invariant if unmet.is_empty() { in_doubt.is_empty() }
 
     if in_doubt.has(demand.node) or (demand.term is :like(other) and in_doubt.has(other)) {

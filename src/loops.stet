@@ -19,6 +19,8 @@ spec fn reads_lower(reads: [List<NodeId>], ranks: [u32], node: Int) -> Bool {
     and every other in reads[node] { other < ranks.size and ranks[other] < ranks[node] }
 }
 
+// If every node reads lower ranks, a walk can't get back to where it began. That holds for any
+// ranks, so the proof doesn't rely on the library's components being right.
 proof fn walks_descend(reads: [List<NodeId>], ranks: [u32], walk: [NodeId]) {
   require every node in 0..reads.size { reads_lower(reads, ranks, node) }
   require walk.size > 1 and is_walk(reads, walk)
@@ -55,6 +57,7 @@ pub fn find_loops(reads: [List<NodeId>]) -> List<List<Int>> {
     every walk: List<NodeId> { not is_loop(reads, walk) }
   } by {
     prove every walk: List<NodeId> { not is_loop(reads, walk) } by {
+      // A loop would end on a lower rank than its own start.
       if is_loop(reads, walk) { walks_descend(reads, groups, walk) }
     }
   }

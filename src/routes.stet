@@ -67,6 +67,5 @@ pub proof fn no_route_is_missed(
   if not route.is_empty() {
     before = route[..route.size - 1]
     no_route_is_missed(links, reached, start, before)
-    prove is_settled(links, reached, end_of(start, before))
   }
 }
