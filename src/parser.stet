@@ -83,7 +83,6 @@ fn Parser.cases(edit self) -> Cases {
 }
 
 fn Parser.condition(edit self) -> Condition {
-  first = @peek().span
   var is_negated = @eat(:not_word)
   signal = @name("a signal's name")
   var cases = Cases { names: [Name { text: "true", span: signal.span }], span: signal.span }
@@ -99,7 +98,7 @@ fn Parser.condition(edit self) -> Condition {
     }
   }
 
-  Condition { signal, cases, is_negated, span: @since(first) }
+  Condition { signal, cases, is_negated }
 }
 
 fn Parser.add(edit self, first: Span, take form: Form) -> ExpressionId {

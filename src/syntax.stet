@@ -28,7 +28,7 @@ pub table Operator | spelling: Str {
 pub data Cases { names: List<Name>, span: Span }
 
 // What follows `when`. A plain `c` is read as `c is true`, and `not c` as `c is not true`.
-pub data Condition { signal: Name, cases: Cases, is_negated: Bool, span: Span }
+pub data Condition { signal: Name, cases: Cases, is_negated: Bool }
 
 // An index into a block's `expressions`.
 pub type ExpressionId = Size
