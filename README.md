@@ -85,12 +85,12 @@ The checker doesn't reason about values.
 
 ## What's proved, and what's tested
 
-These are proved of each block that gets a signature. They're about the block once it has been
-parsed and its names looked up, and they take what was inferred of the blocks that it calls as given.
+These are proved of each block that gets a signature. They take its parsing, its names and its types
+as given, and also what was inferred of the blocks that it calls.
 
 - **Its clocks agree** at every operator, sampling, merge and call, so signals that it combines are
-  present on the same ticks. The inference itself isn't proved: its answer is checked on every run,
-  and that check is.
+  present on the same ticks. The inference itself isn't proved. Its answer is checked on every run,
+  by a check that's proved.
 - **Each merge covers each case exactly once,** and the merge check refuses no merge that does.
 - **It has no cycle without a delay.**
 - **No route from an output back to a `pre` is overlooked** in the search for missing first values.
@@ -99,7 +99,7 @@ parsed and its names looked up, and they take what was inferred of the blocks th
 The rest is only tested: parsing, names, types, what a block's callers are told about it, the
 printed text, and that correct programs pass. Besides examples, 10,000 generated programs are
 compared with a separate model that expands every call, and the blocks that pass are run tick by tick
-to see that no signal is missing, early or undefined.
+to see that each signal is present just when its clock says, and that no output is undefined.
 
 test/large.sh runs huge programs. 100,000 equations take about a second and 600 MB. A block's time
 grows with its outputs times its size, so 20,000 outputs in one chain take about 4 seconds.
