@@ -13,6 +13,8 @@ SPEC.md is a brief, so each of these was decided here. The owner may want anothe
    read as the outputs of every block, and not just those of the outermost.
 5. **May a condition lack a first value if no output depends on it?** No. Nobody could say whether
    the signals that it samples exist on that tick.
+6. **Should `needs` list the conditions of an output's clock?** It doesn't, unless the output takes
+   their values. The clock beside it already shows them, and README.md says how they limit feedback.
 
 ## Rules that must always hold
 1. Signals that I combine directly are present on exactly the same ticks, also through a block.

@@ -29,7 +29,9 @@ The signature says that `value` has to exist just on the ticks when `fresh` is t
       out  held   real  always      needs fresh, value
 
 `always` means on every tick of the block, and each call may run it on a slower clock. `needs` lists
-the inputs whose values an output takes on the same tick. A caller may feed it back to any other.
+the inputs whose values an output takes on the same tick, so feeding it back to one takes a delay. So
+does feeding it back to a condition of its own clock, or to an input that such a condition needs: the
+way there leads through a merge, which reads that condition. Any other input can have it at once.
 
 Without the `0.0 ->`, the checker says:
 

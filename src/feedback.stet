@@ -3,8 +3,8 @@ import ./loops
 import ./network { Block, NodeId, Program }
 import ./problems { Label, Problem }
 
-// For each output of a block, the inputs that it needs on the same tick. So a caller may feed an
-// output back to any other input, without a delay of its own.
+// For each output of a block, the inputs whose values it takes on the same tick. The conditions of
+// its clock aren't listed for that alone, since a caller's merge reads those itself.
 pub type Feedthrough = List<List<NodeId>>
 
 // Whether a node takes the current value of another. A call's result does that through the inputs

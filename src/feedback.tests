@@ -35,3 +35,24 @@ test "a cycle is found through blocks in blocks, and each step is shown" {
   expect report.problems.flat_map(problem => problem.labels.map(label => label.text))
     == ["`y` needs `z`", "`z` needs `y`, through `wrap`"]
 }
+
+// Feeds a block's output `b`, which exists `when k`, back through `back`.
+fn fed_back(call: Str, delay: Str) -> Text {
+  in_block("y = 0; back = {delay} merge k \{ true => b > 0, false => false }; {call}")
+}
+
+test "an output can't be fed back to its own condition, though `needs` doesn't list that" {
+  gate = "block f(k: bool, a: int when k) returns (b: int when k) \{ b = a; }"
+  expect report_on(gate).listing(false).ends_with("when k  needs a\n")
+
+  call = "k = back; b = f(k, 1);"
+  expect faults(fed_back(call, "") + gate) == [loop_at("back")]
+  expect faults(fed_back(call, "true -> pre") + gate).is_empty()
+}
+
+test "nor to an input that its condition needs, but it can to any other" {
+  gate = "block f(p: bool, q: bool) returns (k: bool, b: int when k) \{ k = p; b = 1; }"
+  expect faults(fed_back("k, b = f(back, c);", "") + gate) == [loop_at("back")]
+  expect faults(fed_back("k, b = f(back, c);", "true -> pre") + gate).is_empty()
+  expect faults(fed_back("k, b = f(c, back);", "") + gate).is_empty()
+}
