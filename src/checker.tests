@@ -1,9 +1,10 @@
 // Tries the whole checker on generated programs.
-import ./generated { Block, Term, Test, generate, source_of }
+import ./generated { Block, Sort, Term, Test, generate }
 import ./helpers { report_on }
 import ./model { Claimed }
+import ./written { source_of }
 
-test "a program whose clocks and merges are right is never refused for them" (seed: Int) {
+test "a program whose types, clocks and merges are right is never refused for them" (seed: Int) {
   for problem in report_on(source_of(generate(seed, is_sloppy: false))).problems {
     expect problem.kind is :feedback | :history
   }
@@ -36,6 +37,20 @@ test "damaged input is reported, and each block is accounted for" (
 // The generator's signal 3 is named s3.
 fn number_of(name: Str) -> Int { name[1..].to_int() else panic("not a generated name") }
 
+fn sort_named(name: Str) -> Sort {
+  Sort.from_name(name.lower_ascii()) else panic("no such type")
+}
+
+fn claimed_sorts(program: Program, signature: Signature) -> List<Sort?> {
+  var sorts = List<Sort?>.filled(signature.types.size, none)
+  for at, name in program.blocks[signature.block].signals {
+    sorts[number_of(name.text)] =
+      signature.types[at].map(known => sort_named(program.type_name(known)))
+  }
+
+  sorts
+}
+
 fn claimed_clocks(report: Report) -> Claimed {
   var claimed: Claimed = List.filled(3, [])
   for signature in report.signatures {
@@ -44,7 +59,12 @@ fn claimed_clocks(report: Report) -> Claimed {
     for at, clock in signature.clocks[..numbers.size] {
       :when(condition) = clock else continue
       cases = condition.cases.map(case => Int(case))
-      claimed[signature.block][numbers[at]] = Test { signal: numbers[condition.signal], cases }
+      sort = sort_named(report.program.enumerations[condition.enumeration].name)
+      claimed[signature.block][numbers[at]] = Test {
+        signal: numbers[condition.signal],
+        sort,
+        cases,
+      }
     }
   }
 
@@ -65,13 +85,16 @@ fn compare_with_model(seed: Int, is_sloppy: Bool) -> List<Text> {
       .map(problem => problem.kind)
     verdicts.append(kinds.map(kind => copy kind.name))
 
+    expect kinds.is_empty() == report.signatures.any(signature => signature.block == id)
+    if kinds.has(:typing) { continue }
+
     expansion = model.expand(blocks, id, claimed)
     expect kinds.has(:feedback) == expansion.has_cycle()
     if not kinds.has(:clock) { expect kinds.has(:history) == expansion.has_gap() }
-    expect kinds.is_empty() == report.signatures.any(signature => signature.block == id)
 
     signature = report.signatures.first_where(each => each.block == id) else continue
     verdicts.push(if block.calls.is_empty() { "passed" } else { "passed with calls" })
+    model.check_types(blocks, id, claimed_sorts(report.program, signature))
     for run in 0..3 { expansion.run(claimed, run) }
     inputs = block.with_role(:input)
     for at, output in block.with_role(:output) {
@@ -98,7 +121,9 @@ test "the generated programs meet every verdict often" {
     for verdict in compare_with_model(seed, seed % 2 == 0) { counts.increment(verdict) }
   }
 
-  for verdict in ["passed", "passed with calls", "clock", "coverage", "feedback", "history"] {
+  for verdict in [
+    "passed", "passed with calls", "typing", "clock", "coverage", "feedback", "history",
+  ] {
     expect counts[verdict] >= 500
   }
 }
@@ -107,17 +132,19 @@ test "a run notices each accident" {
   test = Test { signal: 0, cases: [0] }
   wrong: List<(Term, model.Accident)> = [
     (:sample(:signal(0), test), :wrong_presence),
-    (:merge(0, [generated.Arm { cases: [0], term: :case(0) }]), :not_one_arm),
+    (:merge(0, [generated.Arm { test, term: :literal(:mode, 0) }]), :not_one_arm),
     (:signal(1), :cycle),
-    (:initialize(:case(0), :previous(:previous(:signal(0)))), :undefined_output),
+    (:apply(:add, [:signal(0), :signal(0)]), :wrong_type),
+    (:initialize(:literal(:mode, 0), :previous(:previous(:signal(0)))), :undefined_output),
   ]
   claimed: Claimed = [[none, none]]
   for (term, accident) in wrong {
     input = generated.Signal { role: :input, clock: none }
     output = generated.Signal { role: :output, clock: none, term }
-    expansion = model.expand([Block { port_count: 2, signals: [input, output] }], 0, claimed)
+    blocks = [Block { port_count: 2, signals: [input, output] }]
     var noticed: model.Accident? = none
-    expansion.run(claimed, 0) catch e { noticed = e }
+    model.check_types(blocks, 0, [Sort.mode, Sort.mode]) catch e { noticed = e }
+    model.expand(blocks, 0, claimed).run(claimed, 0) catch e { noticed = e }
     expect noticed == accident
   }
 }

@@ -1,25 +1,62 @@
-// Makes random programs, in a form of their own that shares nothing with the checker. Every signal
-// has the type `Mode = A | B | C`, so any of them can be a condition.
+// Makes random programs, in a form of their own that shares nothing with the checker.
 import random { Rng }
 
+// A type, with some of its values. The last is the name of a constant.
+pub table Sort | spelling: Str | case_count: Int | literals: Str {
+  mode         | "Mode"        | 3               | "A B C start"
+  bool         | "bool"        | 2               | "true false yes"
+  int          | "int"         | 0               | "0 12 limit"
+  real         | "real"        | 0               | "0.5 1e3 gain"
+}
+
+// What an operator takes and gives.
+pub type Typing = arithmetic | ordering | equality | choice | converts(from: Sort, to: Sort)
+
+pub table Operator | spelling: Str | arity: Int | typing: Typing {
+  choose           | "if"          | 3          | :choice
+  either           | "or"          | 2          | :converts(:bool, :bool)
+  both             | "and"         | 2          | :converts(:bool, :bool)
+  invert           | "not"         | 1          | :converts(:bool, :bool)
+  equal            | "=="          | 2          | :equality
+  unequal          | "!="          | 2          | :equality
+  less             | "<"           | 2          | :ordering
+  at_most          | "<="          | 2          | :ordering
+  greater          | ">"           | 2          | :ordering
+  at_least         | ">="          | 2          | :ordering
+  add              | "+"           | 2          | :arithmetic
+  subtract         | "-"           | 2          | :arithmetic
+  multiply         | "*"           | 2          | :arithmetic
+  divide           | "/"           | 2          | :arithmetic
+  modulo           | "mod"         | 2          | :converts(:int, :int)
+  negate           | "-"           | 1          | :arithmetic
+  to_int           | "int"         | 1          | :converts(:real, :int)
+  to_real          | "real"        | 1          | :converts(:int, :real)
+}
+
 // `cases` are in ascending order. A clock is a Test?, where none is the block's own.
-pub data Test { signal: Int, cases: List<Int> }
+pub data Test { signal: Int, sort: Sort = :mode, cases: List<Int> }
 
 pub type Term =
-  | case(Int)
+  | literal(Sort, Int)
   | signal(Int)
-  | choose(Term, Term)  // if the first is A then the second else C
+  | apply(Operator, List<Term>)
   | previous(Term)
   | initialize(Term, Term)
   | sample(Term, Test)
   | merge(Int, List<Arm>)
 
-pub data Arm { cases: List<Int>, term: Term }
+pub data Arm { test: Test, term: Term }
 
 pub type Role = input | output | local | call_result
 
-// `clock` is the one that the generator meant, and `term` is none if there's no equation.
-pub data Signal { role: Role, clock: Test?, is_declared: Bool = false, term: Term? = none }
+// `sort` and `clock` are those that the generator meant, and `term` is none if there's no equation.
+pub data Signal {
+  role: Role,
+  sort: Sort = :mode,
+  clock: Test?,
+  is_declared: Bool = false,
+  term: Term? = none,
+}
 
 // The callee's ports are joined to the caller's signals from `first` on.
 pub data Call { callee: Int, first: Int }
@@ -27,24 +64,39 @@ pub data Call { callee: Int, first: Int }
 // The ports come first, with inputs and outputs mixed.
 pub data Block { port_count: Int, signals: List<Signal> = [], calls: List<Call> = [] }
 
-const partitions: List<List<List<Int>>> = [[[0], [1, 2]], [[1, 2], [0]], [[0], [1], [2]]]
+pub fn Block.with_role(self, role: Role) -> List<Int> {
+  List.filled_by(@port_count, at => Int(at)).filter(at => @signals[at].role == role)
+}
 
-// If it's sloppy, it sometimes picks the wrong clock or the wrong cases. `risk` is how often it
-// takes a chance on a cycle or a gap, which is seldom in a callee, so that its callers get checked.
+const mode_partitions: List<List<List<Int>>> = [[[0], [1, 2]], [[1, 2], [0]], [[0], [1], [2]]]
+const bool_partitions: List<List<List<Int>>> = [[[0], [1]], [[1], [0]]]
+
+// Most signals can be conditions.
+const sorts: List<Sort> = [:mode, :mode, :mode, :bool, :bool, :bool, :int, :real]
+
+// If it's sloppy, it sometimes picks the wrong type, clock or cases. `risk` is how often it takes a
+// chance on a cycle or a gap, which is seldom in a callee, so that its callers get checked.
 type Generator { rng: Rng, is_sloppy: Bool, risk: F64 = 0.0, signals: List<Signal> = [] }
 
 fn Generator.pick<T: Copy>(edit self, items: [T]) -> T { items[@rng.below(items.size)] }
 
-fn Generator.slips(edit self) -> Bool { @is_sloppy and @rng.chance(0.08 * @risk) }
+fn Generator.slips(edit self, rate: F64 = 0.08) -> Bool { @is_sloppy and @rng.chance(rate * @risk) }
 
-fn Generator.cases(edit self) -> List<Int> {
-  partition = @pick(partitions)
+fn Generator.partition(edit self, sort: Sort) -> List<List<Int>> {
+  if sort is :bool { @pick(bool_partitions) } else { @pick(mode_partitions) }
+}
+
+fn Generator.cases(edit self, sort: Sort) -> List<Int> {
+  partition = @partition(sort)
   @pick(partition)
 }
 
 fn Generator.clock(edit self) -> Test? {
-  if @signals.is_empty() or @rng.chance(0.6) { return none }
-  Test { signal: @rng.below(@signals.size), cases: @cases() }
+  if @signals.is_empty() or @rng.chance(0.5) { return none }
+  signal = @rng.below(@signals.size)
+  sort = if @slips(0.02) { @pick(sorts) } else { copy @signals[signal].sort }
+  if sort.case_count == 0 { return none }
+  Test { signal, sort, cases: @cases(sort) }
 }
 
 // Outputs are thought of as coming after the locals, and inputs before them.
@@ -67,34 +119,73 @@ fn Generator.signal_on(edit self, clock: Test?, before: Int) -> Int? {
   @rng.choice(choices)
 }
 
-fn Generator.merge(edit self, signal: Int, before: Int, depth: Int) -> Term {
-  var arms = List<Arm>()
-  for meant in @pick(partitions) {
-    cases = if @slips() { @cases() } else { meant }
-    arms.push(Arm { cases, term: @term(Test { signal, cases }, before, depth) })
-  }
+// What a term is meant to be, and how deep it may be.
+data Goal { sort: Sort, clock: Test?, before: Int, depth: Int }
 
-  :merge(signal, arms)
+fn Generator.literal(edit self, sort: Sort) -> Term {
+  :literal(sort, @rng.below(sort.literals.words().count()))
 }
 
-fn Generator.term(edit self, meant: Test?, before: Int, depth: Int) -> Term {
-  clock = if @slips() { @clock() } else { meant }
-  anywhere = @signals.size
-  below = depth - 1
-  match if depth > 0 { @rng.below(12) } else { 11 } {
-    0 => return :choose(@term(clock, before, below), @term(clock, before, below))
-    1 if @rng.chance(@risk) => return :previous(@term(clock, anywhere, below))
-    2 | 3 => return :initialize(@term(clock, before, 0), @term(clock, before, below))
-    4 => return :initialize(@term(clock, before, 0), :previous(@term(clock, anywhere, below)))
-    5..=7 => if clock is some(test) {
-      faster = copy @signals[test.signal].clock
-      return :sample(@term(faster, before, below), test)
+// A signal of another type is read through a comparison.
+fn Generator.leaf(edit self, goal: Goal) -> Term {
+  signal = @signal_on(goal.clock, goal.before) else return @literal(goal.sort)
+  sort = copy @signals[signal].sort
+  if sort == goal.sort { return :signal(signal) }
+  test = Term.apply(:equal, [:signal(signal), @literal(sort)])
+  if goal.sort is :bool { return test }
+  :apply(:choose, [test, @literal(goal.sort), @literal(goal.sort)])
+}
+
+fn Generator.apply(edit self, goal: Goal) -> Term {
+  loop {
+    operator = @pick(Operator.all)
+    number: Sort = if @slips() { @pick(sorts) } else if @rng.chance(0.5) { :int } else { :real }
+    (from, to): (Sort, Sort) = match operator.typing {
+      :arithmetic => (number, number)
+      :ordering => (number, :bool)
+      :equality => (@pick(sorts), :bool)
+      :choice => (goal.sort, goal.sort)
+      :converts(given, made) => (given, made)
     }
-    8 | 9 => if @signal_on(clock, before) is some(signal) { return @merge(signal, before, below) }
+
+    if to != goal.sort { continue }
+    return :apply(operator, List.filled_by(operator.arity, at => {
+      @term(Goal { ..goal, sort: if operator is :choose and at == 0 { :bool } else { from } })
+    }))
+  }
+}
+
+fn Generator.merge(edit self, goal: Goal) -> Term? {
+  signal = try @signal_on(goal.clock, goal.before)
+  sort = copy @signals[signal].sort
+  if sort.case_count == 0 { return none }
+  var arms = List<Arm>()
+  for meant in @partition(sort) {
+    test = Test { signal, sort, cases: if @slips(0.12) { @cases(sort) } else { meant } }
+    arms.push(Arm { test, term: @term(Goal { ..goal, clock: test }) })
+  }
+
+  Term.merge(signal, arms)
+}
+
+fn Generator.term(edit self, meant: Goal) -> Term {
+  sort = if @slips(0.01) { @pick(sorts) } else { meant.sort }
+  clock = if @slips() { @clock() } else { meant.clock }
+  below = Goal { ..meant, sort, clock, depth: meant.depth - 1 }
+  delayed = Goal { ..below, before: @signals.size }
+  match if meant.depth > 0 { @rng.below(13) } else { 12 } {
+    0 | 1 => return @apply(below)
+    2 if @rng.chance(@risk) => return :previous(@term(delayed))
+    3 | 4 => return :initialize(@term(Goal { ..below, depth: @rng.below(2) }), @term(below))
+    5 => return :initialize(@leaf(below), :previous(@term(delayed)))
+    6..=8 => if clock is some(test) {
+      return :sample(@term(Goal { ..below, clock: @signals[test.signal].clock }), test)
+    }
+    9 | 10 => if @merge(below) is some(merge) { return merge }
     else => {}
   }
 
-  if @signal_on(clock, before) is some(signal) { :signal(signal) } else { :case(@rng.below(3)) }
+  @leaf(below)
 }
 
 fn Generator.call(edit self, callee: Int, ports: [Signal]) -> Call {
@@ -102,7 +193,8 @@ fn Generator.call(edit self, callee: Int, ports: [Signal]) -> Call {
   first = @signals.size
   for port in ports {
     clock = port.clock.map(test => Test { ..test, signal: first + test.signal }) else base
-    @signals.push(Signal { role: if port.role is :input { :local } else { :call_result }, clock })
+    role: Role = if port.role is :input { :local } else { :call_result }
+    @signals.push(Signal { role, sort: port.sort, clock })
   }
 
   Call { callee, first }
@@ -117,12 +209,13 @@ fn Generator.block(edit self, earlier: [Block], is_last: Bool) -> Block {
   an_output = @rng.below(block.port_count)
   for at in 0..block.port_count {
     role: Role = if at == an_output or @rng.chance(0.25) { :output } else { :input }
-    @signals.push(Signal { role, clock: @clock(), is_declared: not is_last or @rng.chance(0.3) })
+    is_declared = not is_last or @rng.chance(0.3)
+    @signals.push(Signal { role, sort: @pick(sorts), clock: @clock(), is_declared })
   }
 
   for _ in 0..@rng.below(4) {
     if earlier.is_empty() or @rng.chance(0.3) {
-      @signals.push(Signal { role: :local, clock: @clock() })
+      @signals.push(Signal { role: :local, sort: @pick(sorts), clock: @clock() })
     } else {
       callee = @rng.below(earlier.size)
       block.calls.push(@call(callee, earlier[callee].signals[..earlier[callee].port_count]))
@@ -130,69 +223,18 @@ fn Generator.block(edit self, earlier: [Block], is_last: Bool) -> Block {
   }
 
   for at, signal in copy @signals {
-    if signal.role is :output | :local { @signals[at].term = @term(signal.clock, at, 3) }
+    if signal.role is :input | :call_result { continue }
+    @signals[at].term = @term(Goal { sort: signal.sort, clock: signal.clock, before: at, depth: 3 })
   }
 
   block.signals = @signals
   block
 }
 
-// Unless it's sloppy, the program's clocks and merges are right. It may have any other fault.
+// Unless it's sloppy, the program's types, clocks and merges are right. It may have any other
+// fault.
 pub fn generate(seed: Int, is_sloppy: Bool) -> List<Block> {
   var generator = Generator { rng: random.new(seed), is_sloppy }, blocks = List<Block>()
   for at in 0..3 { blocks.push(generator.block(blocks, at == 2)) }
   blocks
-}
-
-fn cases_text(cases: [Int]) -> Text { cases.map(case => copy "ABC"[case..case + 1]).join(" | ") }
-
-fn Test.source(self) -> Text { "when s{@signal} is {cases_text(@cases)}" }
-
-fn Term.source(self) -> Text {
-  match self {
-    :case(case) => cases_text([case])
-    :signal(signal) => "s{signal}"
-    :choose(test, value) => "(if {test.source()} == A then {value.source()} else C)"
-    :previous(value) => "(pre {value.source()})"
-    :initialize(first, rest) => "({first.source()} -> {rest.source()})"
-    :sample(value, test) => "({value.source()} {test.source()})"
-    :merge(signal, arms) => {
-      parts = arms.map(arm => "{cases_text(arm.cases)} => {arm.term.source()}")
-      "merge s{signal} \{ {parts.join(", ")} }"
-    }
-  }
-}
-
-pub fn Block.with_role(self, role: Role) -> List<Int> {
-  List.filled_by(@port_count, at => Int(at)).filter(at => @signals[at].role == role)
-}
-
-fn Block.header(self, role: Role) -> Text {
-  ports = @with_role(role).map(at => {
-    signal = @signals[at]
-    clock = signal.clock.map(test => test.source()) else "always"
-    if signal.is_declared { "s{at}: Mode {clock}" } else { "s{at}: Mode" }
-  })
-
-  ports.join(", ")
-}
-
-pub fn source_of(blocks: [Block]) -> Text {
-  var text = "type Mode = A | B | C;\n"
-  for id, block in blocks {
-    text.add("block b{id}({block.header(:input)}) returns ({block.header(:output)}) \{\n")
-    for at, signal in block.signals {
-      if signal.term is some(term) { text.add("  s{at} = {term.source()};\n") }
-    }
-
-    for call in block.calls {
-      targets = blocks[call.callee].with_role(:output).map(at => "s{call.first + at}")
-      arguments = blocks[call.callee].with_role(:input).map(at => "s{call.first + at}")
-      text.add("  {targets.join(", ")} = b{call.callee}({arguments.join(", ")});\n")
-    }
-
-    text.add("}\n")
-  }
-
-  text
 }

@@ -1,7 +1,7 @@
 // A slow, plain model of the language, which calls nothing of the checker's. It expands every call,
 // and then either runs the equations tick by tick, or looks for cycles and gaps in them.
 import random { Rng }
-import ./generated { Block, Term, Test }
+import ./generated { Block, Sort, Term, Test }
 
 // A signal of one use of a block. Its term and clock count signals from `first`, where that use's
 // variables begin. `anchor` is a variable that's present exactly when that use runs.
@@ -48,8 +48,9 @@ pub fn expand(blocks: [Block], top: Int, claimed: Claimed) -> Expansion {
 
 fn Term.parts(self) -> List<Term> {
   match self {
-    :case(_) | :signal(_) => []
-    :choose(a, b) | :initialize(a, b) => [a, b]
+    :literal(_, _) | :signal(_) => []
+    :apply(_, operands) => operands
+    :initialize(a, b) => [a, b]
     :previous(a) => [a]
     :sample(a, test) => [a, :signal(test.signal)]
     :merge(signal, arms) => arms.map(arm => arm.term) + [Term.signal(signal)]
@@ -117,7 +118,63 @@ pub fn Expansion.has_gap(self) -> Bool {
   has_bad_test or @top.with_role(:output).any(output => gaps[output] != no_gap)
 }
 
-pub type Accident = wrong_presence | not_one_arm | cycle | undefined_test | undefined_output
+pub type Accident =
+  | wrong_type
+  | wrong_presence
+  | not_one_arm
+  | cycle
+  | undefined_test
+  | undefined_output
+
+// The type that all of these have. None is the type of a signal that no value ever enters.
+fn shared_sort(sorts: [Sort?]) -> Sort? {
+  if sorts.any(sort => sort != sorts[0]) { fail Accident.wrong_type }
+  sorts[0]
+}
+
+fn sort_of(term: Term, sorts: [Sort?]) -> Sort? {
+  inner = term.parts().map(part => sort_of(part, sorts))
+  match term {
+    :literal(sort, _) => sort
+    :signal(signal) => sorts[signal]
+    :previous(_) | :initialize(_, _) => shared_sort(inner)
+    :sample(_, test) => {
+      _ = shared_sort([inner[1], test.sort])
+      inner[0]
+    }
+    :merge(signal, arms) => {
+      for arm in arms { _ = shared_sort([sorts[signal], arm.test.sort]) }
+      shared_sort(inner[..arms.size])
+    }
+    :apply(:choose, _) if inner[0] == Sort.bool => shared_sort(inner[1..])
+    :apply(operator, _) => match (operator.typing, shared_sort(inner)) {
+      (:arithmetic, some(:int | :real) | none) => inner[0]
+      (:ordering, some(:int | :real) | none) | (:equality, _) => Sort.bool
+      (:converts(from, to), given) if given == from => to
+      else => fail Accident.wrong_type
+    }
+  }
+}
+
+// Fails unless a block is right in its types, supposing that its signals have these.
+pub fn check_types(blocks: [Block], id: Int, sorts: [Sort?]) {
+  for at, signal in blocks[id].signals {
+    if at < blocks[id].port_count { _ = shared_sort([sorts[at], signal.sort]) }
+    if signal.term is some(term) { _ = shared_sort([sorts[at], sort_of(term, sorts)]) }
+    if signal.is_declared and signal.clock is some(test) {
+      _ = shared_sort([sorts[test.signal], test.sort])
+    }
+  }
+
+  for call in blocks[id].calls {
+    for at in 0..blocks[call.callee].port_count {
+      _ = shared_sort([sorts[call.first + at], blocks[call.callee].signals[at].sort])
+    }
+  }
+}
+
+// Values go from 0 to this, whatever their type. Each type's count of cases divides it.
+const value_count = 6
 
 // A term is known by its variable, followed by the way down to it.
 type Place = List<Int>
@@ -135,7 +192,8 @@ type Run {
 
 fn Run.holds(edit self, test: Test, first: Int) -> Bool {
   if not @is_present(first + test.signal) { return false }
-  test.cases.has(@value(first + test.signal) else fail Accident.undefined_test)
+  value = @value(first + test.signal) else fail Accident.undefined_test
+  test.cases.has(value % test.sort.case_count)
 }
 
 fn Run.is_present(edit self, at: Int) -> Bool {
@@ -155,7 +213,7 @@ fn Run.value(edit self, at: Int) -> Int? {
   value = if @expansion.variables[at].term is some(term) {
     @compute(term, [at])
   } else {
-    @rng.below(3)
+    @rng.below(value_count)
   }
 
   @values[at] = value
@@ -167,11 +225,14 @@ fn below(place: [Int], step: Int) -> Place { copy place + [step] }
 fn Run.compute(edit self, term: Term, place: Place) -> Int? {
   first = @expansion.variables[place[0]].first
   match term {
-    :case(case) => case
+    :literal(_, at) => at
     :signal(signal) => @value(first + signal)
-    :choose(test, value) => {
-      both = (@compute(test, below(place, 0)), @compute(value, below(place, 1)))
-      if try both.0 == 0 { both.1 } else { both.1.map(_ => 2) }
+    // The checker doesn't reason about values, so any result that needs all the operands will do.
+    :apply(operator, operands) => {
+      values = List.filled_by(operands.size, at => @compute(operands[at], below(place, at)))
+      var total = Int(operator)
+      for value in values { total += try value }
+      total % value_count
     }
     :previous(_) => if @memory.has(place) { @memory[place] } else { none }
     :initialize(start, rest) => {
@@ -179,11 +240,9 @@ fn Run.compute(edit self, term: Term, place: Place) -> Int? {
       if @memory.has(place) { both.1 } else { both.0 }
     }
     :sample(value, _) => @compute(value, below(place, 0))
-    :merge(signal, arms) => {
+    :merge(_, arms) => {
       for at, arm in arms {
-        if @holds(Test { signal, cases: arm.cases }, first) {
-          return @compute(arm.term, below(place, at))
-        }
+        if @holds(arm.test, first) { return @compute(arm.term, below(place, at)) }
       }
 
       fail Accident.not_one_arm
@@ -203,7 +262,7 @@ fn Run.step(edit self, term: Term, place: Place, is_present: Bool) {
     }
     :merge(signal, arms) => {
       if @is_present(first + signal) != is_present { fail Accident.wrong_presence }
-      chosen = arms.map(arm => @holds(Test { signal, cases: arm.cases }, first))
+      chosen = arms.map(arm => @holds(arm.test, first))
       if is_present and chosen.count(each => each) != 1 { fail Accident.not_one_arm }
       for at, arm in arms { @step(arm.term, below(place, at), chosen[at]) }
     }
