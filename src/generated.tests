@@ -47,6 +47,20 @@ pub type Term =
 
 pub data Arm { test: Test, term: Term }
 
+// A term's operands, and then its condition, if it has one.
+pub fn Term.parts(self) -> List<Term> {
+  match self {
+    :literal(_, _) | :signal(_) => []
+    :apply(_, operands) => operands
+    :initialize(a, b) => [a, b]
+    :previous(a) => [a]
+    :sample(a, test) => [a, :signal(test.signal)]
+    :merge(signal, arms) => arms.map(arm => arm.term) + [Term.signal(signal)]
+  }
+}
+
+pub fn Term.size(self) -> Int { 1 + @parts().sum(part => part.size()) }
+
 pub type Role = input | output | local | call_result
 
 // `sort` and `clock` are those that the generator meant, and `term` is none if there's no equation.

@@ -46,17 +46,6 @@ pub fn expand(blocks: [Block], top: Int, claimed: Claimed) -> Expansion {
   expansion
 }
 
-fn Term.parts(self) -> List<Term> {
-  match self {
-    :literal(_, _) | :signal(_) => []
-    :apply(_, operands) => operands
-    :initialize(a, b) => [a, b]
-    :previous(a) => [a]
-    :sample(a, test) => [a, :signal(test.signal)]
-    :merge(signal, arms) => arms.map(arm => arm.term) + [Term.signal(signal)]
-  }
-}
-
 fn Term.instant_signals(self) -> List<Int> {
   if self is :signal(signal) { return [signal] }
   if self is :previous(_) { return [] }

@@ -1,3 +1,6 @@
+import ./generated { generate }
+import ./written { Style, source_of }
+
 fn shown_cases(cases: Cases) -> Text { cases.names.map(name => name.text).join("|") }
 
 // Writes an expression with all its parentheses.
@@ -43,6 +46,22 @@ test "`when` applies to everything on its left" {
   expect parsed("if a then b else c when not d") == "(when (if a b c) d!=true)"
   expect parsed("a when m is A | B when n is not C") == "(when (when a m==A|B) n!=C)"
   expect parsed("merge m \{ A | B => x when c, C => 0 }") == "(merge m A|B:(when x c==true) C:int)"
+}
+
+fn shapes_in(text: Str) -> List<Text> {
+  var found = List<Problem>()
+  program = parse([Source("a", text.bytes)], edit found)
+  expect found.is_empty()
+  program.blocks.flat_map(
+    block => block.equations.map(each => shown(block.expressions, each.value))
+  )
+}
+
+test "leaving out the parentheses that README.md makes needless changes nothing" {
+  for seed in 0..2000 {
+    blocks = generate(seed, is_sloppy: true)
+    expect shapes_in(source_of(blocks, Style { is_bare: true })) == shapes_in(source_of(blocks))
+  }
 }
 
 test "what could be misread is refused" {

@@ -1,5 +1,5 @@
 // Writes a generated program as source text.
-import ./generated { Block, Role, Sort, Term, Test }
+import ./generated { Arm, Block, Operator, Role, Sort, Term, Test }
 
 const declarations =
   "type Mode = A | B | C; const start = B; const yes = true; const limit = -3; const gain = 0.8;\n"
@@ -21,26 +21,75 @@ fn test_text(test: Test, variety: Int) -> Text {
   }
 }
 
-fn term_text(term: Term) -> Text {
+// The rows of README.md's table of expressions, from the loosest to the tightest.
+type Level = sampled | initialized | either | both | inverted | compared | sum | product | tight
+
+// An operator's own level, and the least that its left and right operands may have.
+table levels(operator: Operator) -> (Level, Level, Level) {
+  :either                         => (:either, :either, :both)
+  :both                           => (:both, :both, :inverted)
+  :invert                         => (:inverted, :inverted, :inverted)
+  :add or :subtract               => (:sum, :sum, :product)
+  :multiply or :divide or :modulo => (:product, :product, :tight)
+  :negate                         => (:tight, :tight, :tight)
+  :to_int or :to_real or :choose  => (:tight, :sampled, :sampled)
+  else                            => (:compared, :sum, :sum)
+}
+
+pub data Style { is_bare: Bool = false }  // A bare text only has the parentheses that it needs.
+
+// `is_open` means that it ends with an `else` branch, which would take in an operator after it.
+data Phrase { text: Text, level: Level = :tight, is_open: Bool = false }
+
+type Writer { style: Style }
+
+fn Writer.operand(self, term: Term, least: Level, is_followed: Bool = false) -> Phrase {
+  phrase = @phrase(term)
+  is_needed = Int(phrase.level) < Int(least) or (is_followed and phrase.is_open)
+  is_harmless = term is not :literal(_, _) | :signal(_)
+  if is_needed or (is_harmless and not @style.is_bare) { return Phrase { text: "({phrase.text})" } }
+  phrase
+}
+
+fn Writer.text(self, term: Term) -> Text { @operand(term, :sampled).text }
+
+fn Writer.ending_in(self, start: Str, last: Term, least: Level, level: Level) -> Phrase {
+  end = @operand(last, least)
+  Phrase { text: "{start} {end.text}", level, is_open: end.is_open }
+}
+
+fn Writer.apply(self, operator: Operator, operands: [Term]) -> Phrase {
+  (level, left, right) = levels(operator)
+  match operands {
+    [a] if operator is :to_int | :to_real => Phrase { text: "{operator.spelling}({@text(a)})" }
+    [a] => @ending_in(operator.spelling, a, right, level)
+    [a, b] => @ending_in("{@operand(a, left, true).text} {operator.spelling}", b, right, level)
+    [a, b, c] => Phrase {
+      ..@ending_in("if {@text(a)} then {@text(b)} else", c, :initialized, level),
+      is_open: true,
+    }
+    else => panic("an operator has up to three operands")
+  }
+}
+
+fn Writer.arm(self, arm: Arm) -> Text {
+  "{cases_text(arm.test.sort, arm.test.cases)} => {@text(arm.term)}"
+}
+
+fn Writer.phrase(self, term: Term) -> Phrase {
   match term {
-    :literal(sort, at) => literal_text(sort, at)
-    :signal(signal) => "s{signal}"
-    :apply(operator, operands) => match operands.map(operand => term_text(operand))[..] {
-      [a] => "({operator.spelling}({a}))"
-      [a, b] => "({a} {operator.spelling} {b})"
-      [a, b, c] => "(if {a} then {b} else {c})"
-      else => panic("an operator has up to three operands")
+    :literal(sort, at) => Phrase { text: literal_text(sort, at) }
+    :signal(signal) => Phrase { text: "s{signal}" }
+    :apply(operator, operands) => @apply(operator, operands)
+    :previous(value) => @ending_in("pre", value, :tight, :tight)
+    :initialize(first, rest) =>
+      @ending_in("{@operand(first, :either, true).text} ->", rest, :initialized, :initialized)
+    :sample(value, test) => Phrase {
+      text: "{@text(value)} {test_text(test, value.size())}",
+      level: :sampled,
     }
-    :previous(value) => "(pre {term_text(value)})"
-    :initialize(first, rest) => "({term_text(first)} -> {term_text(rest)})"
-    :sample(value, test) => {
-      sampled = term_text(value)
-      "({sampled} {test_text(test, sampled.size)})"
-    }
-    :merge(signal, arms) => {
-      parts =
-        arms.map(arm => "{cases_text(arm.test.sort, arm.test.cases)} => {term_text(arm.term)}")
-      "merge s{signal} \{ {parts.join(", ")} }"
+    :merge(signal, arms) => Phrase {
+      text: "merge s{signal} \{ {arms.map(arm => @arm(arm)).join(", ")} }",
     }
   }
 }
@@ -56,12 +105,13 @@ fn header(block: Block, role: Role) -> Text {
   ports.join(", ")
 }
 
-pub fn source_of(blocks: [Block]) -> Text {
+pub fn source_of(blocks: [Block], style: Style = Style {}) -> Text {
+  writer = Writer { style }
   var text: Text = declarations
   for id, block in blocks {
     text.add("block b{id}({header(block, :input)}) returns ({header(block, :output)}) \{\n")
     for at, signal in block.signals {
-      if signal.term is some(term) { text.add("  s{at} = {term_text(term)};\n") }
+      if signal.term is some(term) { text.add("  s{at} = {writer.text(term)};\n") }
     }
 
     for call in block.calls {
