@@ -2,7 +2,8 @@
 import ./generated { Block, Sort, Term, Test, generate }
 import ./helpers { report_on }
 import ./model { Claimed }
-import ./written { source_of }
+import ./problems { Kind }
+import ./written { Style, source_of }
 
 test "a program whose types, clocks and merges are right is never refused for them" (seed: Int) {
   for problem in report_on(source_of(generate(seed, is_sloppy: false))).problems {
@@ -24,8 +25,9 @@ test "damaged input is reported, and each block is accounted for" (
   cut: u16,
   cut_size: u8,
   patch: u16,
+  style: Style,
 ) {
-  words = source_of(generate(seed, is_sloppy: true)).split(' ').list()
+  words = source_of(generate(seed, is_sloppy: true), style).split(' ').list()
   at = Int(cut) % words.size
   kept = words[..at].join(" ") + " " + words[Int(patch) % words.size] + " "
   sources = [Source("a", (kept + words[min(at + cut_size % 4, words.size)..].join(" ")).bytes)]
@@ -71,18 +73,23 @@ fn claimed_clocks(report: Report) -> Claimed {
   claimed
 }
 
+// The kinds of the problems that are inside a block.
+fn kinds_in(report: Report, id: Int) -> List<Kind> {
+  starts = report.program.blocks.map(block => block.name.span.start)
+  report.problems
+    .filter(problem => starts.find_last_where(start => start <= problem.span.start) == id)
+    .map(problem => problem.kind)
+}
+
 // Compares the checker with the model on each block of one program, and returns its verdicts.
 fn compare_with_model(seed: Int, is_sloppy: Bool) -> List<Text> {
   blocks = generate(seed, is_sloppy)
   report = report_on(source_of(blocks))
   claimed = claimed_clocks(report)
-  starts = report.program.blocks.map(block => block.name.span.start)
   var verdicts = List<Text>()
   for id, block in blocks {
     if block.calls.any(call => claimed[call.callee].is_empty()) { continue }
-    kinds = report.problems
-      .filter(problem => starts.find_last_where(start => start <= problem.span.start) == id)
-      .map(problem => problem.kind)
+    kinds = kinds_in(report, id)
     verdicts.append(kinds.map(kind => copy kind.name))
 
     expect kinds.is_empty() == report.signatures.any(signature => signature.block == id)
@@ -126,6 +133,34 @@ test "the generated programs meet every verdict often" {
   ] {
     expect counts[verdict] >= 500
   }
+}
+
+// Whether a call's result is an operand or an argument.
+fn has_inner_call(block: network.Block) -> Bool {
+  block.nodes.any(node => {
+    node.op is not :defined(_) and node.op.operands().any(id => block.nodes[id].op is :result(_, _))
+  })
+}
+
+// The model only knows calls that are whole equations, so this carries its verdicts over.
+test "nesting calls and their arguments changes no verdict and no signature" {
+  set_time_limit(120s)
+  var passed_with_inner_calls = 0
+  for seed in 0..10_000 {
+    blocks = generate(seed, is_sloppy: seed % 2 == 0)
+    plain = report_on(source_of(blocks))
+    nested = report_on(source_of(blocks, Style { is_bare: true, is_nested: true }))
+    expect nested.listing(false) == plain.listing(false)
+    for id in 0..blocks.size {
+      expect Set.of(kinds_in(nested, id)) == Set.of(kinds_in(plain, id))
+    }
+
+    passed_with_inner_calls += nested.signatures.count(
+      signature => has_inner_call(nested.program.blocks[signature.block])
+    )
+  }
+
+  expect passed_with_inner_calls >= 500
 }
 
 test "a run notices each accident" {

@@ -1,5 +1,5 @@
 // Writes a generated program as source text.
-import ./generated { Arm, Block, Operator, Role, Sort, Term, Test }
+import ./generated { Arm, Block, Call, Operator, Role, Sort, Term, Test }
 
 const declarations =
   "type Mode = A | B | C; const start = B; const yes = true; const limit = -3; const gain = 0.8;\n"
@@ -36,12 +36,54 @@ table levels(operator: Operator) -> (Level, Level, Level) {
   else                            => (:compared, :sum, :sum)
 }
 
-pub data Style { is_bare: Bool = false }  // A bare text only has the parentheses that it needs.
+pub data Style {
+  is_bare: Bool = false,    // It only has the parentheses that it needs.
+  is_nested: Bool = false,  // Calls are inside expressions, and expressions inside calls.
+}
+
+fn mentions_in(term: Term) -> List<Int> {
+  match term {
+    :signal(signal) => [signal]
+    // A condition counts twice, so that it keeps its name.
+    :sample(_, Test { signal, .. }) | :merge(signal, _) =>
+      [signal] + term.parts().flat_map(part => mentions_in(part))
+    else => term.parts().flat_map(part => mentions_in(part))
+  }
+}
+
+// The arguments and results of calls that can be written in the one place that reads them.
+fn nestable(blocks: [Block], block: Block) -> Set<Int> {
+  var readers = List.filled(block.signals.size, List<Int>()), nested = Set<Int>()
+  for reader, signal in block.signals {
+    if signal.term is some(term) {
+      for other in mentions_in(term) { readers[other].push(reader) }
+    }
+  }
+
+  for call in block.calls {
+    callee = blocks[call.callee]
+    ports = callee.signals[..callee.port_count]
+    for at, port in ports {
+      if ports.any(other => other.clock?.signal == at) { continue }
+      fits = match readers[call.first + at][..] {
+        [] => port.role is :input
+        // An earlier local might be one of this call's own arguments.
+        [reader] => callee.with_role(:output) == [at]
+          and (reader < block.port_count or reader >= call.first + ports.size)
+        else => false
+      }
+
+      if fits { nested.add(call.first + at) }
+    }
+  }
+
+  nested
+}
 
 // `is_open` means that it ends with an `else` branch, which would take in an operator after it.
 data Phrase { text: Text, level: Level = :tight, is_open: Bool = false }
 
-type Writer { style: Style }
+type Writer { style: Style, blocks: [Block], block: read Block, nested: Set<Int> }
 
 fn Writer.operand(self, term: Term, least: Level, is_followed: Bool = false) -> Phrase {
   phrase = @phrase(term)
@@ -76,10 +118,25 @@ fn Writer.arm(self, arm: Arm) -> Text {
   "{cases_text(arm.test.sort, arm.test.cases)} => {@text(arm.term)}"
 }
 
+fn Writer.ports(self, call: Call, role: Role) -> List<Int> {
+  @blocks[call.callee].with_role(role).map(at => call.first + at)
+}
+
+fn Writer.call(self, call: Call) -> Text {
+  "b{call.callee}({@ports(call, :input).map(argument => @text(:signal(argument))).join(", ")})"
+}
+
+fn Writer.signal(self, signal: Int) -> Phrase {
+  if not @nested.has(signal) { return Phrase { text: "s{signal}" } }
+  if @block.signals[signal].term is some(term) { return @operand(term, :sampled) }
+  call = @block.calls.last_where(each => each.first <= signal) else panic("a result has a call")
+  Phrase { text: @call(call) }
+}
+
 fn Writer.phrase(self, term: Term) -> Phrase {
   match term {
     :literal(sort, at) => Phrase { text: literal_text(sort, at) }
-    :signal(signal) => Phrase { text: "s{signal}" }
+    :signal(signal) => @signal(signal)
     :apply(operator, operands) => @apply(operator, operands)
     :previous(value) => @ending_in("pre", value, :tight, :tight)
     :initialize(first, rest) =>
@@ -105,22 +162,27 @@ fn header(block: Block, role: Role) -> Text {
   ports.join(", ")
 }
 
+fn Writer.equations(self) -> Text {
+  var text = ""
+  for at, signal in @block.signals {
+    if signal.term is some(term) and not @nested.has(at) { text.add("  s{at} = {@text(term)};\n") }
+  }
+
+  for call in @block.calls {
+    targets = @ports(call, :output)
+    if @nested.has(targets[0]) { continue }
+    text.add("  {targets.map(target => "s{target}").join(", ")} = {@call(call)};\n")
+  }
+
+  text
+}
+
 pub fn source_of(blocks: [Block], style: Style = Style {}) -> Text {
-  writer = Writer { style }
   var text: Text = declarations
   for id, block in blocks {
+    nested = if style.is_nested { nestable(blocks, block) } else { Set<Int>() }
     text.add("block b{id}({header(block, :input)}) returns ({header(block, :output)}) \{\n")
-    for at, signal in block.signals {
-      if signal.term is some(term) { text.add("  s{at} = {writer.text(term)};\n") }
-    }
-
-    for call in block.calls {
-      targets = blocks[call.callee].with_role(:output).map(at => "s{call.first + at}")
-      arguments = blocks[call.callee].with_role(:input).map(at => "s{call.first + at}")
-      text.add("  {targets.join(", ")} = b{call.callee}({arguments.join(", ")});\n")
-    }
-
-    text.add("}\n")
+    text.add(Writer { style, blocks, block, nested }.equations() + "}\n")
   }
 
   text
