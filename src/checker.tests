@@ -1,4 +1,5 @@
 // Tries the whole checker on generated programs.
+import ./chains { Step, block_of, caller_of, chains_from, contexts_for, level_after }
 import ./generated { Block, Sort, Term, Test, generate }
 import ./helpers { report_on }
 import ./model { Claimed }
@@ -54,7 +55,7 @@ fn claimed_sorts(program: Program, signature: Signature) -> List<Sort?> {
 }
 
 fn claimed_clocks(report: Report) -> Claimed {
-  var claimed: Claimed = List.filled(3, [])
+  var claimed: Claimed = List.filled(report.program.blocks.size, [])
   for signature in report.signatures {
     numbers = report.program.blocks[signature.block].signals.map(name => number_of(name.text))
     claimed[signature.block] = List.filled(numbers.size, none)
@@ -82,8 +83,7 @@ fn kinds_in(report: Report, id: Int) -> List<Kind> {
 }
 
 // Compares the checker with the model on each block of one program, and returns its verdicts.
-fn compare_with_model(seed: Int, is_sloppy: Bool) -> List<Text> {
-  blocks = generate(seed, is_sloppy)
+fn compare_with_model(blocks: [Block]) -> List<Text> {
   report = report_on(source_of(blocks))
   claimed = claimed_clocks(report)
   var verdicts = List<Text>()
@@ -118,14 +118,14 @@ test "agrees with the model, and nothing that passes goes wrong when it runs" (
   seed: Int,
   is_sloppy: Bool,
 ) {
-  _ = compare_with_model(seed, is_sloppy)
+  _ = compare_with_model(generate(seed, is_sloppy))
 }
 
 test "the generated programs meet every verdict often" {
   set_time_limit(120s)
   var counts = Map<Text, Int>()
   for seed in 0..10_000 {
-    for verdict in compare_with_model(seed, seed % 2 == 0) { counts.increment(verdict) }
+    for verdict in compare_with_model(generate(seed, seed % 2 == 0)) { counts.increment(verdict) }
   }
 
   for verdict in [
@@ -133,6 +133,41 @@ test "the generated programs meet every verdict often" {
   ] {
     expect counts[verdict] >= 500
   }
+}
+
+test "agrees with the model on every short chain of steps from a `pre`" {
+  set_time_limit(120s)
+  var counts = Map<Text, Int>()
+  for level in 0..=chains.deepest {
+    for steps in chains_from(level, 5) {
+      block = block_of(level, [List.filled(1, Step.delay) + steps])
+      for verdict in compare_with_model([block]) { counts.increment(verdict) }
+    }
+  }
+
+  expect counts.keys().sorted() == ["history", "passed"]
+  expect counts.all((_, count) => count >= 500)
+}
+
+test "agrees with the model on a gap that takes two short routes through a block" {
+  set_time_limit(120s)
+  level = each(0..=2)
+  routes = chains_from(level, 2)
+  var counts = Map<Text, Int>()
+  for at, first in routes {
+    end = level_after(level, first)
+    for second in routes[at..].filter(route => level_after(level, route) == end) {
+      callee = block_of(level, [first, second])
+      if compare_with_model([callee]) != ["passed"] { continue }
+      for context in contexts_for(level, end) {
+        verdicts = compare_with_model([callee, caller_of(level, end, context)])
+        counts.increment(verdicts[1])
+      }
+    }
+  }
+
+  expect counts.keys().sorted() == ["history", "passed with calls"]
+  expect counts.all((_, count) => count >= 100)
 }
 
 // Whether a call's result is an operand or an argument.

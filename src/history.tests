@@ -8,6 +8,7 @@ const library = """
   block test_sign(a: int) returns (b: int) \{ k = a > 0; z = 1 when k; b = 0; }
   block declares(k: bool, a: int when k) returns (b: int) \{ b = 0; }
   block twice(a: int) returns (b: int) \{ b = (0 -> a) + same(same(a)); }
+  block mirrored(a: int) returns (b: int) \{ b = a + (0 -> same(same(a))); }
   block both(a: int) returns (p: int, q: int) \{ p = same(a); q = late(a); }
   """
 
@@ -63,6 +64,7 @@ test "a block passes a gap on, delays it or covers it, as its equations do" {
   expect gaps("y = 0 -> late(pre x);") == ["pre x"]
   expect gaps("y = start(pre x);").is_empty()
   expect gaps("y = twice(pre x);") == ["pre x"]
+  expect gaps("y = mirrored(pre x);") == ["pre x"]
   expect gaps("y = 0 -> fill(c, pre x when c);").is_empty()
   expect gaps("y = 0 -> fill(c, pre (x when c));") == ["pre (x when c)"]
   expect gaps("p, q = both(pre x); y = 0 -> p;").is_empty()
