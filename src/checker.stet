@@ -37,8 +37,7 @@ type Callees {
 
 spec fn keeps_the_rules(program: Program, id: Size, callees: Callees, inferred: [Clock]) -> Bool {
   block = program.blocks.get(id) else return false
-  inferred.size == block.nodes.size
-    and every node in 0..block.nodes.size { presence.agrees(block, callees.clocks, inferred, node) }
+  presence.is_well_clocked(block, callees.clocks, inferred)
     and every node in block.nodes { coverage.covers_each_case_once(program, node.op) }
     and every walk: List<NodeId> {
       not feedback.is_instant_cycle(block, callees.feedthrough, walk)

@@ -1,7 +1,7 @@
 // What each construct demands of clocks. The solver proposes clocks that meet these demands, and a
 // block is accepted only if none of them is left unmet.
 import ./network { Block, Call, Clock, Condition, NodeId }
-import ./presence { agrees }
+import ./presence { agrees, keeps_declared_clocks }
 
 // The clock of another node, or a particular one.
 pub type Term = like(NodeId) | exactly(Clock)
@@ -93,25 +93,44 @@ fn demands_of(block: Block, id: NodeId, callees: PortClocks) -> List<Demand> {
   }
 }
 
-// Where demands conflict, the earlier one wins, so the declared clocks come first.
-pub fn demands_in(block: Block, callees: PortClocks) -> List<Demand> {
+fn declarations(block: Block) -> List<Demand> {
   claim every clocks: List<Clock> {
-    if meets_all(clocks, result) {
-      every id in 0..block.nodes.size { agrees(block, callees, clocks, id) }
-    }
+    if meets_all(clocks, result) { keeps_declared_clocks(block, clocks) }
   }
 
   var demands = List<Demand>()
   for id, port in block.ports {
+    invariant every clocks: List<Clock> {
+      if meets_all(clocks, demands) {
+        every done in 0..id {
+          if block.ports[done].clock is some(clock) { clocks.get(done) == clock }
+        }
+      }
+    }
+
     clock = port.clock else continue
     demands.push(Demand { owner: id, node: id, term: :exactly(clock), reason: :declaration })
   }
 
+  demands
+}
+
+// Where demands conflict, the earlier one wins, so the declared clocks come first.
+pub fn demands_in(block: Block, callees: PortClocks) -> List<Demand> {
+  claim every clocks: List<Clock> {
+    if meets_all(clocks, result) {
+      keeps_declared_clocks(block, clocks)
+        and every id in 0..block.nodes.size { agrees(block, callees, clocks, id) }
+    }
+  }
+
+  var demands = declarations(block)
   order = block.operands_first()
   for at, id in order {
     invariant every clocks: List<Clock> {
       if meets_all(clocks, demands) {
-        every done in order[..at] { agrees(block, callees, clocks, done) }
+        keeps_declared_clocks(block, clocks)
+          and every done in order[..at] { agrees(block, callees, clocks, done) }
       }
     }
 

@@ -1,8 +1,9 @@
 // Infers a block's clocks, and explains where they don't agree.
 import ./clock_rules { Demand, PortClocks }
 import ./clock_solver { Solution }
+import ./loops
 import ./network { Block, Clock, Condition, NodeId, Program }
-import ./presence { agrees }
+import ./presence { is_clock_cycle, is_well_clocked, ports_mention_only_ports }
 import ./problems { Label, Problem, Span }
 
 fn describe_condition(program: Program, block: Block, condition: Condition) -> Text {
@@ -161,6 +162,8 @@ fn unnamed_conditions(program: Program, block: Block, callees: PortClocks) -> Li
 // A caller can't see a local, so it couldn't tell when an input or output that's sampled on one
 // exists.
 fn Explainer.hidden_conditions(self) -> List<Problem> {
+  claim result.is_empty() == ports_mention_only_ports(@block, @solution.clocks)
+
   var found = List<Problem>()
   for id, port in @block.ports {
     :when(condition) = @solution.clocks[id] else continue
@@ -180,6 +183,31 @@ fn Explainer.hidden_conditions(self) -> List<Problem> {
   found
 }
 
+// Only a signal can be a condition, so the search for a cycle leaves out the other nodes.
+fn is_tree(clocks: [Clock], signal_count: Size) -> Bool {
+  claim if result {
+    every walk: List<NodeId> { not is_clock_cycle(clocks, walk) }
+  }
+
+  if clocks.any(clock => clock is :when(condition) and condition.signal >= signal_count) {
+    return false
+  }
+
+  conditions = List<List<NodeId>>.filled_by(signal_count, signal => {
+    if clocks[signal] is :when(condition) { [condition.signal] } else { [] }
+  })
+
+  prove every walk: List<NodeId> {
+    if is_clock_cycle(clocks, walk) { loops.is_loop(conditions, walk) }
+  } by {
+    prove every at in 1..walk.size { walk[at] < signal_count }
+    prove walk[0] < signal_count
+    prove every at in 0..walk.size { walk[at] < signal_count }
+  }
+
+  loops.find_loops(conditions).is_empty()
+}
+
 // Returns each node's clock, or none if it finds a problem.
 pub fn infer(
   program: Program,
@@ -187,11 +215,7 @@ pub fn infer(
   callees: PortClocks,
   edit found: List<Problem>,
 ) -> List<Clock>? {
-  claim if result is some(clocks) {
-    clocks.size == block.nodes.size
-      and every id in 0..block.nodes.size { agrees(block, callees, clocks, id) }
-  }
-
+  claim if result is some(clocks) { is_well_clocked(block, callees, clocks) }
   claim (result is none) == (found.size > old found.size)
   claim found.size >= old found.size
 
@@ -199,6 +223,7 @@ pub fn infer(
   if faults.is_empty() {
     demands = clock_rules.demands_in(block, callees)
     solution = clock_solver.solve(block.nodes.size, demands)
+    if not is_tree(solution.clocks, block.signals.size) { panic("the solver never makes a cycle") }
     explainer = Explainer { program, block, solution }
     faults = mismatches(demands, solution.clocks).map(demand => explainer.mismatch(demand))
     if faults.is_empty() { faults = explainer.hidden_conditions() }

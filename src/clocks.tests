@@ -57,6 +57,15 @@ test "no clock depends on itself" {
   ]
 }
 
+fn sampled_on(signal: NodeId) -> Clock { :when(Condition { signal, enumeration: 0, cases: [0] }) }
+
+test "the check of the solver's answer notices a cycle" {
+  expect is_tree([sampled_on(1), :always, sampled_on(0)], 2)
+  expect not is_tree([sampled_on(0)], 1)
+  expect not is_tree([sampled_on(1), sampled_on(0)], 2)
+  expect not is_tree([:always, sampled_on(1)], 1)
+}
+
 test "a mismatch is reported once, and not again by all that uses it" {
   expect faults(in_block("y = z + x; z = (x when c) + x;")).size == 1
 }

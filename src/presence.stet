@@ -43,6 +43,39 @@ pub spec fn agrees(
   }
 }
 
+pub spec fn keeps_declared_clocks(block: Block, clocks: [Clock]) -> Bool {
+  every id, port in block.ports {
+    if port.clock is some(declared) { clocks.get(id) == declared }
+  }
+}
+
+// A caller can only see the ports.
+pub spec fn ports_mention_only_ports(block: Block, clocks: [Clock]) -> Bool {
+  every id in 0..block.ports.size {
+    if clocks.get(id) is some(:when(condition)) { condition.signal < block.ports.size }
+  }
+}
+
+// Whether each node of a walk is sampled on the next, and the last is the first.
+pub spec fn is_clock_cycle(clocks: [Clock], walk: [NodeId]) -> Bool {
+  walk.size > 1 and walk[0] == walk[walk.size - 1] and every at in 1..walk.size {
+    clocks.get(walk[at - 1]) is some(:when(condition)) and condition.signal == walk[at]
+  }
+}
+
+// All that's asked of a block's clocks.
+pub spec fn is_well_clocked(
+  block: Block,
+  callees: Map<Size, List<Clock>>,
+  clocks: [Clock],
+) -> Bool {
+  clocks.size == block.nodes.size
+    and every id in 0..block.nodes.size { agrees(block, callees, clocks, id) }
+    and keeps_declared_clocks(block, clocks)
+    and ports_mention_only_ports(block, clocks)
+    and every walk: List<NodeId> { not is_clock_cycle(clocks, walk) }
+}
+
 // One tick of a block: the case that each condition's signal has, if it's present.
 pub data Tick { cases: Map<NodeId, Size> }
 
