@@ -38,6 +38,7 @@ type Callees {
 spec fn keeps_the_rules(program: Program, id: Size, callees: Callees, inferred: [Clock]) -> Bool {
   block = program.blocks.get(id) else return false
   presence.is_well_clocked(block, callees.clocks, inferred)
+    and network.each_tests_one_signal(block.nodes)
     and every node in block.nodes { coverage.covers_each_case_once(program, node.op) }
     and every walk: List<NodeId> {
       not feedback.is_instant_cycle(block, callees.feedthrough, walk)
@@ -46,6 +47,7 @@ spec fn keeps_the_rules(program: Program, id: Size, callees: Callees, inferred: 
 
 // Returns the block's signature, if it passes.
 fn check_block(program: Program, id: Size, callees: Callees, edit report: Report) -> Signature? {
+  proved require every block in program.blocks { network.each_tests_one_signal(block.nodes) }
   claim if result is some(signature) { keeps_the_rules(program, id, callees, signature.clocks) }
   claim if result is not none {
     history.no_output_reads_a_gap(
@@ -76,6 +78,8 @@ fn check_block(program: Program, id: Size, callees: Callees, edit report: Report
 }
 
 fn check_blocks(program: Program, edit report: Report) {
+  proved require every block in program.blocks { network.each_tests_one_signal(block.nodes) }
+
   called =
     Set.of(program.blocks.flat_map(block => call_order.calls_in(block)).map(call => call.callee))
   var callees = Callees {}

@@ -103,8 +103,29 @@ type Builder {
   nodes: List<Node> = [],
   node_of: List<NodeId> = [],  // for each expression so far
 }
+  claim network.each_tests_one_signal(@nodes)
+  // So giving a signal its equation never overwrites a test.
+  claim every _, entry in @scope.entries { is_signal(@nodes, entry.meaning) }
+
+spec fn is_signal(nodes: [Node], id: NodeId) -> Bool {
+  nodes.get(id)?.op is some(:input | :defined(_))
+}
+
+spec fn keeps_signals(before: [Node], after: [Node]) -> Bool {
+  every id: NodeId {
+    if is_signal(before, id) { is_signal(after, id) }
+  }
+}
+
+spec fn are_signals(nodes: [Node], ids: [NodeId?]) -> Bool {
+  every id in ids {
+    if id is some(signal) { is_signal(nodes, signal) }
+  }
+}
 
 fn Builder.add(edit self, take op: Op, span: Span) -> NodeId {
+  proved require network.tests_one_signal(@nodes, op)
+
   @nodes.push(Node { op, span })
   @nodes.size - 1
 }
@@ -118,9 +139,22 @@ fn Builder.declare(edit self, name: Name, edit found: List<Problem>) -> NodeId {
   signal
 }
 
+fn Builder.define(edit self, signal: NodeId, value: NodeId) {
+  proved require is_signal(@nodes, signal)
+  claim keeps_signals(old @nodes, @nodes)
+
+  spec before = @nodes
+  @nodes[signal].op = :defined(value)
+  prove every id: NodeId, named: NodeId {
+    if network.mentions(before, id, named) { network.mentions(@nodes, id, named) }
+  }
+}
+
 fn Builder.signal(self, name: Name) -> NodeId { @scope.get(name) else fail unknown(name, "signal") }
 
 fn Builder.condition(self, signal: Name, cases: syntax.Cases, is_negated: Bool) -> Condition {
+  claim if succeeds { @scope.entries.get(signal.text)?.meaning == result.signal }
+
   (enumeration, _) = @globals.case(cases.names[0])
   declared = @globals.enumerations[enumeration]
   var listed = Set<Size>()
@@ -168,6 +202,8 @@ fn Builder.call(
   targets: [NodeId?],
   span: Span,
 ) -> NodeId {
+  claim (old @nodes).is_prefix_of(@nodes)
+
   header = @globals.blocks.get(name) else fail unknown(name, "block")
   if arguments.size != header.input_count {
     inputs = header.input_count.with_noun("input", "inputs")
@@ -191,6 +227,8 @@ fn Builder.call(
 }
 
 fn Builder.expression(edit self, expression: syntax.Expression, targets: [NodeId?]) -> NodeId {
+  claim (old @nodes).is_prefix_of(@nodes)
+
   span = expression.span
   if targets.size > 1 and expression.form is not :call(_, _) {
     fail misuse(span, "only a call can define several signals at once")
@@ -229,6 +267,8 @@ fn Builder.declare_targets(
   block: syntax.Block,
   edit found: List<Problem>,
 ) -> Map<ExpressionId, List<NodeId?>> {
+  claim every _, signals in result { are_signals(@nodes, signals) }
+
   var defined = Scope<Bool> {}, targets = Map<ExpressionId, List<NodeId?>>()
   for equation in block.equations {
     for name in equation.targets {
@@ -254,17 +294,23 @@ fn Builder.declare_targets(
 
 // If this finds a problem, the block that it returns is incomplete.
 fn build_block(globals: Globals, block: syntax.Block, edit found: List<Problem>) -> network.Block {
+  claim network.each_tests_one_signal(result.nodes)
+
   var builder = Builder { globals }, ports = List<Port>()
   declared = block.inputs + block.outputs
   for port in declared { _ = builder.declare(port.name, edit found) }
   targets = builder.declare_targets(block, edit found)
+  spec declared_nodes = builder.nodes
   for port in declared {
     ports.push(builder.port(port)) catch problem { found.push(problem) }
   }
 
   no_target: List<NodeId?> = [none]
   for id, expression in block.expressions {
+    invariant keeps_signals(declared_nodes, builder.nodes)
+
     signals = targets.get(id) else no_target
+    prove are_signals(declared_nodes, signals)
     node = builder.expression(expression, signals) catch problem {
       found.push(problem)
       builder.add(:input, expression.span)  // This stands in, so that later names get looked up.
@@ -272,7 +318,9 @@ fn build_block(globals: Globals, block: syntax.Block, edit found: List<Problem>)
 
     builder.node_of.push(node)
     for offset, target in signals {
-      if target is some(signal) { builder.nodes[signal].op = :defined(node + offset) }
+      invariant keeps_signals(declared_nodes, builder.nodes)
+
+      if target is some(signal) { builder.define(signal, node + offset) }
     }
   }
 
@@ -287,6 +335,13 @@ fn build_block(globals: Globals, block: syntax.Block, edit found: List<Problem>)
 
 // Returns none if it finds a problem.
 pub fn resolve(program: syntax.Program, edit found: List<Problem>) -> network.Program? {
+  claim if result is some(resolved) {
+    resolved.blocks.size == program.blocks.size
+      and every block in resolved.blocks { network.each_tests_one_signal(block.nodes) }
+  }
+
+  claim if result is none { found.size > old found.size }
+
   found_before = found.size
   globals = declare_globals(program, edit found)
   blocks = program.blocks.map(block => build_block(globals, block, edit found))

@@ -61,6 +61,24 @@ pub data Block {
 
 pub data Program { enumerations: List<Enumeration>, blocks: List<Block> }
 
+pub spec fn mentions(nodes: [Node], id: NodeId, signal: NodeId) -> Bool {
+  nodes.get(id)?.op is some(:mention(named)) and named == signal
+}
+
+// A condition's signal is stored twice. The clocks read it from the condition, or from each arm of
+// a merge, and the other checks read it through the `test`.
+pub spec fn tests_one_signal(nodes: [Node], op: Op) -> Bool {
+  match op {
+    :sample(_, test, condition) => mentions(nodes, test, condition.signal)
+    :merge(test, arms) => every arm in arms { mentions(nodes, test, arm.condition.signal) }
+    else => true
+  }
+}
+
+pub spec fn each_tests_one_signal(nodes: [Node]) -> Bool {
+  every node in nodes { tests_one_signal(nodes, node.op) }
+}
+
 pub fn Op.operands(self) -> List<NodeId> {
   match self {
     :input | :constant(_) => []

@@ -1,7 +1,7 @@
 // What clocks mean on a single tick, and the proof that clocks which agree keep every operator
 // supplied. Nothing here runs.
-import ./coverage { arms_for }
-import ./network { Arm, Block, Call, Clock, NodeId }
+import ./coverage { covers_each_case_once }
+import ./network { Block, Call, Clock, Condition, NodeId, Program }
 
 // Whether a node of the caller has the clock that the callee's signature gives a port. `id` is the
 // call, whose own clock stands for the callee's `always`.
@@ -107,20 +107,47 @@ pub proof fn operands_are_present_together(
   }
 }
 
-// On a tick when its signal is present, a merge has exactly one value to take, and otherwise none.
+// Whether a condition's signal has one of its type's cases if it's present, and otherwise none.
+pub spec fn can_be_tested(
+  program: Program,
+  clocks: [Clock],
+  tick: Tick,
+  condition: Condition,
+) -> Bool {
+  is_there = is_present(clocks, tick, condition.signal)
+  case = tick.cases.get(condition.signal) else return not is_there
+  is_there
+    and program.enumerations.get(condition.enumeration) is some(enumeration)
+    and case < enumeration.cases.size
+}
+
+// On a tick when a merge is present, it has exactly one value to take, and otherwise none.
 pub proof fn a_merge_has_one_value(
+  program: Program,
   block: Block,
   callees: Map<Size, List<Clock>>,
   clocks: [Clock],
   id: NodeId,
-  signal: NodeId,
-  arms: List<Arm>,
   tick: Tick,
 ) {
-  require agrees(block, callees, clocks, id)
-  require block.nodes[id].op is :merge(_, own_arms) and own_arms == arms
-  require every arm in arms { arm.condition.signal == signal }
-  require if tick.cases.get(signal) is some(case) { arms_for(arms, case) == 1 }
-  claim arms.count(arm => is_present(clocks, tick, arm.value))
-    == if tick.cases.has(signal) { 1 } else { 0 }
+  require is_well_clocked(block, callees, clocks) and network.each_tests_one_signal(block.nodes)
+  require every node in block.nodes { covers_each_case_once(program, node.op) }
+  claim if block.nodes.get(id)?.op is some(:merge(_, arms))
+      and every arm in arms { can_be_tested(program, clocks, tick, arm.condition) } {
+    arms.count(arm => is_present(clocks, tick, arm.value))
+      == if is_present(clocks, tick, id) { 1 } else { 0 }
+  }
+
+  if block.nodes.get(id)?.op is some(:merge(test, arms)) {
+    prove covers_each_case_once(program, block.nodes[id].op)
+    prove network.tests_one_signal(block.nodes, block.nodes[id].op)
+    signal = arms[0].condition.signal
+    prove network.mentions(block.nodes, test, signal)
+    prove agrees(block, callees, clocks, id) and agrees(block, callees, clocks, test)
+    prove clocks.get(id) == clocks.get(signal)
+    prove every arm in arms { arm.condition.signal == signal }
+    if tick.cases.get(signal) is some(case) {
+      prove arms.count(arm => is_present(clocks, tick, arm.value)) == coverage.arms_for(arms, case)
+    }
+  }
 }
