@@ -4,6 +4,7 @@ import ./clock_rules { PortClocks }
 import ./clocks
 import ./coverage
 import ./feedback { Feedthrough }
+import ./flow
 import ./history
 import ./names
 import ./network { Clock, NodeId, Program }
@@ -40,14 +41,17 @@ spec fn keeps_the_rules(program: Program, id: Size, callees: Callees, inferred: 
   presence.is_well_clocked(block, callees.clocks, inferred)
     and network.each_tests_one_signal(block.nodes)
     and every node in block.nodes { coverage.covers_each_case_once(program, node.op) }
-    and every walk: List<NodeId> {
-      not feedback.is_instant_cycle(block, callees.feedthrough, walk)
-    }
+    and flow.has_no_instant_cycle(program, block)
 }
 
 // Returns the block's signature, if it passes.
 fn check_block(program: Program, id: Size, callees: Callees, edit report: Report) -> Signature? {
   proved require every block in program.blocks { network.each_tests_one_signal(block.nodes) }
+  proved require feedback.are_true(program, callees.feedthrough)
+  claim if result is some(signature) {
+    feedback.lists_every_need(program, program.blocks[id], signature.feedthrough)
+  }
+
   claim if result is some(signature) { keeps_the_rules(program, id, callees, signature.clocks) }
   claim if result is not none {
     history.no_output_reads_a_gap(
@@ -84,6 +88,8 @@ fn check_blocks(program: Program, edit report: Report) {
     Set.of(program.blocks.flat_map(block => call_order.calls_in(block)).map(call => call.callee))
   var callees = Callees {}
   for id in call_order.callees_first(program, edit report.problems) {
+    invariant feedback.are_true(program, callees.feedthrough)
+
     signature = check_block(program, id, callees, edit report) else continue
     if called.has(id) {
       block = program.blocks[id]

@@ -1,4 +1,5 @@
 // Every feedback cycle has to pass through a delay.
+import ./flow { Route, end_of, has_no_instant_cycle, is_instant, is_output, op_at, start_of }
 import ./loops
 import ./network { Block, NodeId, Program }
 import ./problems { Label, Problem }
@@ -7,45 +8,90 @@ import ./problems { Label, Problem }
 // its clock aren't listed for that alone, since a caller's merge reads those itself.
 pub type Feedthrough = List<List<NodeId>>
 
-// Whether a node takes the current value of another. A call's result does that through the inputs
-// that its block's summary lists.
-spec fn reads_at_once(
-  block: Block,
-  callees: Map<Size, Feedthrough>,
-  id: NodeId,
-  other: NodeId,
-) -> Bool {
-  id < block.nodes.size and match block.nodes[id].op {
-    :input | :constant(_) | :previous(_) => false
-    :defined(value) | :mention(value) => other == value
-    :apply(_, operands) => operands.has(other)
-    :initialize(first, rest) => other == first or other == rest
-    :sample(value, test, _) => other == value or other == test
-    :merge(test, arms) => other == test or any arm in arms { other == arm.value }
-    :call(call) => call.arguments.has(other)
-    :result(source, output) => block.nodes.get(source)?.op is some(:call(call))
-      and callees.get(call.block) is some(outputs)
-      and output < outputs.size
-      and any input in outputs[output] { call.arguments.get(input) == other }
+// Whether `needs` leaves out no input that an output takes on the same tick.
+pub spec fn lists_every_need(program: Program, block: Block, needs: Feedthrough) -> Bool {
+  every route: Route {
+    if is_instant(program, block, route)
+        and is_output(block, start_of(route))
+        and end_of(route) < block.input_count {
+      needs.get(start_of(route) - block.input_count) is some(inputs) and inputs.has(end_of(route))
+    }
   }
 }
 
-pub spec fn is_instant_cycle(
+pub spec fn are_true(program: Program, callees: Map<Size, Feedthrough>) -> Bool {
+  every id, needs in callees {
+    program.blocks.get(id) is some(block) and lists_every_need(program, block, needs)
+  }
+}
+
+// Whether `reads` has each node that an instant route can go to next from `id`.
+spec fn has_every_hop(program: Program, block: Block, id: NodeId, reads: [NodeId]) -> Bool {
+  every route: Route {
+    if route is :step(before, to) | :through(before, _, to)
+        and end_of(before) == id
+        and is_instant(program, block, route) {
+      reads.has(to)
+    }
+  }
+}
+
+spec fn has_all_hops(program: Program, block: Block, reads: [List<NodeId>]) -> Bool {
+  reads.size == block.nodes.size
+    and every id in 0..reads.size { has_every_hop(program, block, id, reads[id]) }
+}
+
+proof fn routes_descend(
+  program: Program,
   block: Block,
-  callees: Map<Size, Feedthrough>,
-  walk: [NodeId],
-) -> Bool {
-  walk.size > 1
-    and walk[0] == walk[walk.size - 1]
-    and every at in 1..walk.size { reads_at_once(block, callees, walk[at - 1], walk[at]) }
+  reads: [List<NodeId>],
+  ranks: [u32],
+  route: Route,
+) {
+  require has_all_hops(program, block, reads) and loops.is_ranked(reads, ranks)
+  require is_instant(program, block, route)
+  claim route is :at(_)
+    or (ranks.get(start_of(route)) is some(first)
+      and ranks.get(end_of(route)) is some(last)
+      and last < first)
+
+  if route is :step(before, to) | :through(before, _, to) {
+    routes_descend(program, block, reads, ranks, before)
+    prove end_of(before) < reads.size
+    prove has_every_hop(program, block, end_of(before), reads[end_of(before)])
+    prove reads[end_of(before)].has(to)
+  }
+}
+
+proof fn routes_stay_reached(
+  program: Program,
+  block: Block,
+  reads: [List<NodeId>],
+  reached: [NodeId],
+  route: Route,
+) {
+  require has_all_hops(program, block, reads) and loops.is_closed(reads, reached)
+  require is_instant(program, block, route) and reached.has(start_of(route))
+  claim reached.has(end_of(route))
+
+  if route is :step(before, to) | :through(before, _, to) {
+    routes_stay_reached(program, block, reads, reached, before)
+    prove end_of(before) < reads.size
+    prove has_every_hop(program, block, end_of(before), reads[end_of(before)])
+    prove reads[end_of(before)].has(to)
+  }
 }
 
 // The nodes that a node needs on the same tick. It also needs the conditions of its clock, but a
 // value can only get back to one of those through a merge, which reads that condition itself.
-fn instant_reads(block: Block, id: NodeId, callees: Map<Size, Feedthrough>) -> List<NodeId> {
-  claim every other: NodeId {
-    result.has(other) == reads_at_once(block, callees, id, other)
-  }
+fn instant_reads(
+  program: Program,
+  block: Block,
+  id: NodeId,
+  callees: Map<Size, Feedthrough>,
+) -> List<NodeId> {
+  proved require are_true(program, callees)
+  claim has_every_hop(program, block, id, result)
 
   match block.nodes[id].op {
     :previous(_) => []
@@ -81,6 +127,32 @@ fn explain(program: Program, block: Block, path: [Int]) -> Problem {
   }
 }
 
+// The inputs that a node takes on the same tick.
+fn inputs_read(
+  program: Program,
+  block: Block,
+  reads: [List<NodeId>],
+  node: NodeId,
+) -> List<NodeId> {
+  proved require has_all_hops(program, block, reads)
+  claim every route: Route {
+    if is_instant(program, block, route)
+        and start_of(route) == node
+        and end_of(route) < block.input_count {
+      result.has(end_of(route))
+    }
+  }
+
+  reached = loops.reached_from(reads, node)
+  prove every route: Route {
+    if is_instant(program, block, route) and start_of(route) == node { reached.has(end_of(route)) }
+  } by {
+    routes_stay_reached(program, block, reads, reached, route)
+  }
+
+  reached.filter(id => id < block.input_count).sorted()
+}
+
 // Returns none if it finds a problem.
 pub fn check_feedback(
   program: Program,
@@ -88,22 +160,31 @@ pub fn check_feedback(
   callees: Map<Size, Feedthrough>,
   edit found: List<Problem>,
 ) -> Feedthrough? {
-  claim if result is not none {
-    every walk: List<NodeId> { not is_instant_cycle(block, callees, walk) }
+  proved require are_true(program, callees)
+  claim if result is some(needs) {
+    has_no_instant_cycle(program, block) and lists_every_need(program, block, needs)
   }
 
   claim (result is none) == (found.size > old found.size)
   claim found.size >= old found.size
 
-  reads = List.filled_by(block.nodes.size, id => instant_reads(block, id, callees))
+  reads = List.filled_by(block.nodes.size, id => instant_reads(program, block, id, callees))
+  prove has_all_hops(program, block, reads)
   paths = loops.find_loops(reads)
   for path in paths { found.push(explain(program, block, path)) }
   if not paths.is_empty() { return none }
 
-  needs = loops.graph_of(reads)
+  prove every ranks: List<u32> {
+    if loops.is_ranked(reads, ranks) { has_no_instant_cycle(program, block) }
+  } by {
+    prove every route: Route {
+      if is_instant(program, block, route) and start_of(route) == end_of(route) { route is :at(_) }
+    } by {
+      routes_descend(program, block, reads, ranks, route)
+    }
+  }
+
   List.filled_by(block.ports.size - block.input_count, output => {
-    // allow(slow-guard): the list that's checked has one item.
-    reached = needs.reachable([block.input_count + output])
-    reached.map(id => NodeId(id)).filter(id => id < block.input_count).sorted()
+    inputs_read(program, block, reads, block.input_count + output)
   })
 }

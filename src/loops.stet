@@ -19,10 +19,14 @@ spec fn reads_lower(reads: [List<NodeId>], ranks: [u32], node: Int) -> Bool {
     and every other in reads[node] { other < ranks.size and ranks[other] < ranks[node] }
 }
 
+pub spec fn is_ranked(reads: [List<NodeId>], ranks: [u32]) -> Bool {
+  every node in 0..reads.size { reads_lower(reads, ranks, node) }
+}
+
 // If every node reads lower ranks, a walk can't get back to where it began. That holds for any
 // ranks, so the proof doesn't rely on the library's components being right.
 proof fn walks_descend(reads: [List<NodeId>], ranks: [u32], walk: [NodeId]) {
-  require every node in 0..reads.size { reads_lower(reads, ranks, node) }
+  require is_ranked(reads, ranks)
   require walk.size > 1 and is_walk(reads, walk)
   claim walk[0] < ranks.size and walk[walk.size - 1] < ranks.size
   claim ranks[walk[walk.size - 1]] < ranks[walk[0]]
@@ -37,7 +41,11 @@ pub fn find_loops(reads: [List<NodeId>]) -> List<List<Int>> {
     every walk: List<NodeId> { not is_loop(reads, walk) }
   }
 
-  whole = graph_of(reads)
+  claim if result.is_empty() {
+    any ranks: List<u32> { is_ranked(reads, ranks) }
+  }
+
+  whole = graph.Graph.of(reads, (edges, others) => for other in others { edges.add(other) })
   groups = whole.strongly_connected_components().labels
   within_groups = whole.filter_edges((from, edge) => groups[from] == groups[edge.target])
   var loops = List<List<Int>>(), seen = Set<u32>()
@@ -53,6 +61,7 @@ pub fn find_loops(reads: [List<NodeId>]) -> List<List<Int>> {
     loops.push(path else panic("a node that reads its own group is on a loop"))
   }
 
+  prove if loops.is_empty() { is_ranked(reads, groups) }
   prove if loops.is_empty() {
     every walk: List<NodeId> { not is_loop(reads, walk) }
   } by {
@@ -65,6 +74,47 @@ pub fn find_loops(reads: [List<NodeId>]) -> List<List<Int>> {
   loops
 }
 
-pub fn graph_of(reads: [List<NodeId>]) -> graph.Graph {
-  graph.Graph.of(reads, (edges, others) => for other in others { edges.add(other) })
+spec fn reads_among(reads: [List<NodeId>], nodes: [NodeId], node: NodeId) -> Bool {
+  node < reads.size and every other in reads[node] { nodes.has(other) }
+}
+
+// Whether the nodes only read each other.
+pub spec fn is_closed(reads: [List<NodeId>], nodes: [NodeId]) -> Bool {
+  every node in nodes { reads_among(reads, nodes, node) }
+}
+
+// Returns `start`, and each node that it reads, however indirectly.
+pub fn reached_from(reads: [List<NodeId>], start: NodeId) -> List<NodeId> {
+  claim result.has(start) and is_closed(reads, result)
+
+  var is_marked = List.filled(reads.size, false), reached: List<NodeId> = [start], done: Size = 0
+  is_marked[start] = true
+  while done < reached.size {
+    invariant done <= reached.size and reached.has(start)
+    invariant every node in 0..is_marked.size {
+      if is_marked[node] { reached.has(node) }
+    }
+
+    invariant every at in 0..done { reads_among(reads, reached, reached[at]) }
+
+    reader = reached[done]
+    for position, other in reads[reader] {
+      invariant done < reached.size and reached[done] == reader and reached.has(start)
+      invariant every node in 0..is_marked.size {
+        if is_marked[node] { reached.has(node) }
+      }
+
+      invariant every at in 0..done { reads_among(reads, reached, reached[at]) }
+      invariant every earlier in reads[reader][..position] { reached.has(earlier) }
+
+      if not is_marked[other] {
+        is_marked[other] = true
+        reached.push(other)
+      }
+    }
+
+    done += 1
+  }
+
+  reached
 }
