@@ -5,6 +5,7 @@ import ./clocks
 import ./coverage
 import ./feedback { Feedthrough }
 import ./flow
+import ./gaps
 import ./history
 import ./names
 import ./network { Clock, NodeId, Program }
@@ -42,23 +43,19 @@ spec fn keeps_the_rules(program: Program, id: Size, callees: Callees, inferred: 
     and network.each_tests_one_signal(block.nodes)
     and every node in block.nodes { coverage.covers_each_case_once(program, node.op) }
     and flow.has_no_instant_cycle(program, block)
+    and gaps.no_output_reads_a_gap(program, block)
 }
 
 // Returns the block's signature, if it passes.
 fn check_block(program: Program, id: Size, callees: Callees, edit report: Report) -> Signature? {
   proved require every block in program.blocks { network.each_tests_one_signal(block.nodes) }
   proved require feedback.are_true(program, callees.feedthrough)
+  proved require history.are_true(program, callees.history)
   claim if result is some(signature) {
     feedback.lists_every_need(program, program.blocks[id], signature.feedthrough)
   }
 
   claim if result is some(signature) { keeps_the_rules(program, id, callees, signature.clocks) }
-  claim if result is not none {
-    history.no_output_reads_a_gap(
-      program.blocks[id],
-      history.links_in(program.blocks[id], callees.history),
-    )
-  }
 
   block = program.blocks[id]
   found_before = report.problems.size
@@ -89,13 +86,14 @@ fn check_blocks(program: Program, edit report: Report) {
   var callees = Callees {}
   for id in call_order.callees_first(program, edit report.problems) {
     invariant feedback.are_true(program, callees.feedthrough)
+    invariant history.are_true(program, callees.history)
 
     signature = check_block(program, id, callees, edit report) else continue
     if called.has(id) {
       block = program.blocks[id]
       callees.clocks[id] = signature.clocks[..block.ports.size]
       callees.feedthrough[id] = signature.feedthrough
-      callees.history[id] = history.summarize(block, callees.history)
+      callees.history[id] = history.summarize(program, block, callees.history)
     }
 
     report.signatures.push(signature)

@@ -1,14 +1,66 @@
 // `pre x` has no value on the first tick of its clock. No output or condition may need it then.
+import ./flow { Route, end_of, is_output, start_of }
+import ./gaps { Level, carries_value, need_along, no_output_reads_a_gap, reads_a_gap }
 import ./needs { Link, Need, Passage, Reach, Seed }
 import ./network { Block, NodeId, Program }
 import ./problems { Label, Problem }
-import ./routes { end_of, is_route, need_along }
+import ./routes { asks, cover_block, is_settled }
 
 // What a block needs of its inputs: for each output, a link to each input that it depends on, and
 // for each input, what the block's conditions need of it.
 pub data Summary { outputs: List<List<Link>>, conditions: List<Need?> }
 
-fn links_of(block: Block, id: NodeId, callees: Map<Size, Summary>) -> List<Link> {
+// Whether some links ask of each input all that the routes from an output need of it.
+spec fn cover_output(links: [Link], program: Program, block: Block, output: Int) -> Bool {
+  every route: Route, level: Level {
+    if carries_value(program, block, route)
+        and start_of(route) == output
+        and end_of(route) < block.input_count {
+      asks(links, level, end_of(route), need_along(program, block, route, level))
+    }
+  }
+}
+
+pub spec fn is_true(program: Program, block: Block, summary: Summary) -> Bool {
+  every at, links in summary.outputs { cover_output(links, program, block, block.input_count + at) }
+}
+
+pub spec fn are_true(program: Program, callees: Map<Size, Summary>) -> Bool {
+  every id, summary in callees {
+    program.blocks.get(id) is some(block) and is_true(program, block, summary)
+  }
+}
+
+// Leads from a call's result to the arguments that it depends on.
+fn links_through(
+  program: Program,
+  block: Block,
+  source: NodeId,
+  output: Size,
+  callees: Map<Size, Summary>,
+) -> List<Link> {
+  proved require are_true(program, callees)
+  claim routes.cover_arguments(result, program, block, :result(source, output))
+
+  call = block.call_at(source)
+  inner = callees[call.block].outputs[output]
+  links = inner.map(link => Link { ..link, operand: call.arguments[link.operand] })
+  spec callee = program.blocks[call.block]
+  prove cover_output(inner, program, callee, callee.input_count + output)
+  prove every level: Level, needed: Level, input: NodeId {
+    if asks(inner, level, input, needed) {
+      call.arguments.get(input) is some(argument) and asks(links, level, argument, needed)
+    }
+  }
+
+  links
+}
+
+fn links_of(program: Program, block: Block, id: NodeId, callees: Map<Size, Summary>) -> List<Link> {
+  proved require are_true(program, callees)
+  claim routes.cover_operands(result, block.nodes[id].op)
+  claim routes.cover_arguments(result, program, block, block.nodes[id].op)
+
   match block.nodes[id].op {
     // Any value may be the one that's read on the next tick, even the first.
     :previous(operand) => [Link { operand, passage: needs.fixed(:every_tick) }]
@@ -18,21 +70,18 @@ fn links_of(block: Block, id: NodeId, callees: Map<Size, Summary>) -> List<Link>
     ]
     :sample(operand, _, _) => [Link { operand, passage: Passage { shift: -1 } }]
     :merge(_, arms) => arms.map(arm => Link { operand: arm.value, passage: Passage { shift: 1 } })
-    :result(source, output) => {
-      call = block.call_at(source)
-      callees[call.block].outputs[output].map(link => Link {
-        ..link,
-        operand: call.arguments[link.operand],
-      })
-    }
+    :result(source, output) => links_through(program, block, source, output, callees)
     :call(_) => []
     :input | :constant(_) | :defined(_) | :mention(_) | :apply(_, _) =>
       block.nodes[id].op.operands().map(operand => Link { operand, passage: needs.unchanged })
   }
 }
 
-pub fn links_in(block: Block, callees: Map<Size, Summary>) -> List<List<Link>> {
-  List.filled_by(block.nodes.size, id => links_of(block, id, callees))
+fn links_in(program: Program, block: Block, callees: Map<Size, Summary>) -> List<List<Link>> {
+  proved require are_true(program, callees)
+  claim cover_block(result, program, block)
+
+  List.filled_by(block.nodes.size, id => links_of(program, block, id, callees))
 }
 
 fn seed(node: NodeId, need: Need, sink: NodeId) -> Seed {
@@ -94,35 +143,32 @@ fn explain(program: Program, block: Block, previous: NodeId, reach: Reach) -> Pr
   }
 }
 
-// Whether a route from `start` ends at a `pre`, and needs it on its first tick.
-spec fn reads_a_gap(block: Block, links: [List<Link>], start: NodeId, route: [Link]) -> Bool {
-  is_route(links, start, route)
-    and block.nodes.get(end_of(start, route))?.op is some(:previous(_))
-    and not routes.at_most(need_along(route, none), 0)
-}
-
-pub spec fn no_output_reads_a_gap(block: Block, links: [List<Link>]) -> Bool {
-  every output in block.input_count..block.ports.size {
-    every route: List<Link> { not reads_a_gap(block, links, output, route) }
-  }
-}
-
-proof fn no_gap_is_reached(block: Block, links: [List<Link>], reached: Map<NodeId, Reach>) {
-  require every node: NodeId { routes.is_settled(links, reached, node) }
-  require every output in block.input_count..block.ports.size {
-    reached.get(output) is some(reach) and reach.passage.least is :every_tick
+proof fn no_gap_is_reached(
+  program: Program,
+  block: Block,
+  links: [List<Link>],
+  reached: Map<NodeId, Reach>,
+) {
+  require cover_block(links, program, block)
+    and every node: NodeId { is_settled(links, reached, node) }
+  require every output: NodeId {
+    if is_output(block, output) { routes.has_reached(reached, none, output, :every_tick) }
   }
 
   require every id, reach in reached {
     block.nodes.get(id)?.op is not some(:previous(_)) or not reach.includes_first_tick()
   }
 
-  claim no_output_reads_a_gap(block, links)
+  claim no_output_reads_a_gap(program, block)
 
-  prove every output in block.input_count..block.ports.size {
-    every route: List<Link> { not reads_a_gap(block, links, output, route) }
+  prove every route: Route {
+    if is_output(block, start_of(route)) { not reads_a_gap(program, block, route) }
   } by {
-    if is_route(links, output, route) { routes.no_route_is_missed(links, reached, output, route) }
+    if carries_value(program, block, route) {
+      prove is_output(block, start_of(route))
+      prove routes.has_reached(reached, none, start_of(route), :every_tick)
+      routes.no_route_is_missed(program, block, links, reached, none, route, :every_tick)
+    }
   }
 }
 
@@ -133,8 +179,9 @@ pub fn check_history(
   callees: Map<Size, Summary>,
   edit found: List<Problem>,
 ) {
+  proved require are_true(program, callees)
   claim found.size >= old found.size
-  claim if found.size == old found.size { no_output_reads_a_gap(block, links_in(block, callees)) }
+  claim if found.size == old found.size { no_output_reads_a_gap(program, block) }
 
   var seeds = condition_seeds(block, callees)
   for output in block.input_count..block.ports.size {
@@ -143,7 +190,7 @@ pub fn check_history(
     seeds.push(seed(output, :every_tick, output))
   }
 
-  links = links_in(block, callees)
+  links = links_in(program, block, callees)
   reached = needs.spread(links, seeds)
   for id, reach in reached {
     if block.nodes[id].op is :previous(_) and reach.includes_first_tick() {
@@ -151,20 +198,54 @@ pub fn check_history(
     }
   }
 
-  prove if found.size == old found.size { no_output_reads_a_gap(block, links) } by {
-    no_gap_is_reached(block, links, reached)
+  prove if found.size == old found.size { no_output_reads_a_gap(program, block) } by {
+    no_gap_is_reached(program, block, links, reached)
   }
 }
 
-pub fn summarize(block: Block, callees: Map<Size, Summary>) -> Summary {
-  links = links_in(block, callees)
-  var outputs = List<List<Link>>()
-  for output in block.input_count..block.ports.size {
-    start = Seed { node: output, reach: Reach { passage: needs.unchanged, sink: output } }
-    outputs.push(needs.spread(links, [start]).filter_map((operand, reach) => {
-      if operand < block.input_count { Link { operand, passage: reach.passage } } else { none }
-    }))
+// Leads from an output straight to the inputs that it depends on.
+fn links_to_inputs(
+  program: Program,
+  block: Block,
+  links: [List<Link>],
+  output: NodeId,
+) -> List<Link> {
+  proved require cover_block(links, program, block)
+  claim cover_output(result, program, block, output)
+
+  start = Seed { node: output, reach: Reach { passage: needs.unchanged, sink: output } }
+  reached = needs.spread(links, [start])
+  found = reached.filter_map((operand, reach) => {
+    if operand < block.input_count { Link { operand, passage: reach.passage } } else { none }
+  })
+
+  prove every operand, reach in reached {
+    if operand < block.input_count { found.has(Link { operand, passage: reach.passage }) }
   }
+
+  prove needs.is_seeded(reached, output, needs.unchanged)
+  prove every route: Route, level: Level {
+    if carries_value(program, block, route)
+        and start_of(route) == output
+        and end_of(route) < block.input_count {
+      asks(found, level, end_of(route), need_along(program, block, route, level))
+    }
+  } by {
+    routes.no_route_is_missed(program, block, links, reached, level, route, level)
+    prove found.has(Link { operand: end_of(route), passage: reached[end_of(route)].passage })
+  }
+
+  found
+}
+
+pub fn summarize(program: Program, block: Block, callees: Map<Size, Summary>) -> Summary {
+  proved require are_true(program, callees)
+  claim is_true(program, block, result)
+
+  links = links_in(program, block, callees)
+  outputs = List.filled_by(block.ports.size - block.input_count, output => {
+    links_to_inputs(program, block, links, block.input_count + output)
+  })
 
   reached = needs.spread(links, condition_seeds(block, callees))
   conditions = List<Need?>.filled_by(block.input_count, input => reached.get(input)?.passage.least)

@@ -1,19 +1,18 @@
-// What a single route of links needs, and the proof that `needs.spread` misses no route. Nothing
-// here runs. A level is a Need with exact arithmetic, where none stands for every tick.
+// What a passage means, and the proof that `needs.spread` misses no route, if it's given links that
+// ask for all that the operators need. Nothing here runs.
+import ./flow { Route, callee_at, comes_out, end_of, goes_in, op_at, start_of }
+import ./gaps { Level, at_most, carries_value, need_along, need_of, takes_value }
 import ./needs { Link, Need, Passage, Reach }
-import ./network { NodeId }
+import ./network { Block, NodeId, Op, Program }
 
-pub spec fn level_of(need: Need) -> Int? {
-  if need is :after_first(levels) { levels } else { none }
+pub spec fn level_of(need: Need) -> Level {
+  if need is :after_first(levels) { :after_first(levels) } else { :every_tick }
 }
 
-pub spec fn at_most(level: Int?, limit: Int?) -> Bool {
-  limit is not some(highest) or (level is some(own) and own <= highest)
-}
-
-pub spec fn through(passage: Passage, level: Int?) -> Int? {
+pub spec fn through(passage: Passage, level: Level) -> Level {
   shift = passage.shift else return level_of(passage.least)
-  max(try level_of(passage.least), try level + shift)
+  (:after_first(least), :after_first(own)) = (passage.least, level) else return :every_tick
+  :after_first(max(Int(least), own + shift))
 }
 
 // Whether `operand` asks for all that `reader` and then `link` do.
@@ -36,36 +35,115 @@ pub spec fn is_settled(links: [List<Link>], reached: Map<NodeId, Reach>, node: N
   node < links.size and every link in links[node] { is_passed_on(reached, reach.passage, link) }
 }
 
-pub spec fn end_of(start: NodeId, route: [Link]) -> NodeId { route.last()?.operand else start }
-
-pub spec fn is_route(links: [List<Link>], start: NodeId, route: [Link]) -> Bool {
-  last = route.last() else return true
-  before = route[..route.size - 1]
-  is_route(links, start, before) and links.get(end_of(start, before)) is some(all) and all.has(last)
+// Whether one of a reader's links asks at least `needed` of `operand`, if `level` is asked of it.
+pub spec fn asks(links: [Link], level: Level, operand: NodeId, needed: Level) -> Bool {
+  any link in links {
+    link.operand == operand and at_most(needed, through(link.passage, level))
+  }
 }
 
-// What a route needs of its end, if `level` is needed of its start.
-pub spec fn need_along(route: [Link], level: Int?) -> Int? {
-  last = route.last() else return level
-  through(last.passage, need_along(route[..route.size - 1], level))
+pub spec fn cover_operands(links: [Link], op: Op) -> Bool {
+  every operand: NodeId, level: Level {
+    if takes_value(op, operand) { asks(links, level, operand, need_of(op, operand, level)) }
+  }
+}
+
+pub spec fn cover_arguments(links: [Link], program: Program, block: Block, op: Op) -> Bool {
+  :result(call, output) = op else return true
+  callee = callee_at(program, block, call) else return true
+  every inside: Route, argument: NodeId, level: Level {
+    if goes_in(callee, output, inside)
+        and carries_value(program, callee, inside)
+        and comes_out(program, block, call, inside, argument) {
+      asks(links, level, argument, need_along(program, callee, inside, level))
+    }
+  }
+}
+
+// Whether each node's links ask for all that it needs.
+pub spec fn cover_block(links: [List<Link>], program: Program, block: Block) -> Bool {
+  links.size == block.nodes.size and every id, node in block.nodes {
+    cover_operands(links[id], node.op) and cover_arguments(links[id], program, block, node.op)
+  }
+}
+
+// What a passage asks for if `level` is needed of its start, or with none, whatever is.
+spec fn asked_by(passage: Passage, level: Level?) -> Level {
+  if level is some(known) { through(passage, known) } else { level_of(passage.least) }
+}
+
+// Whether at least `needed` has reached a node, if `level` is needed of the seeds.
+pub spec fn has_reached(
+  reached: Map<NodeId, Reach>,
+  level: Level?,
+  node: NodeId,
+  needed: Level,
+) -> Bool {
+  reached.get(node) is some(reach) and at_most(needed, asked_by(reach.passage, level))
+}
+
+proof fn passages_compose(
+  operand: Passage,
+  reader: Passage,
+  link: Passage,
+  level: Level?,
+  own: Level,
+) {
+  require includes(operand, reader, link) and at_most(own, asked_by(reader, level))
+  claim at_most(through(link, own), asked_by(operand, level))
+}
+
+proof fn a_link_is_followed(
+  links: [List<Link>],
+  reached: Map<NodeId, Reach>,
+  level: Level?,
+  reader: NodeId,
+  own: Level,
+  operand: NodeId,
+  needed: Level,
+) {
+  require has_reached(reached, level, reader, own) and is_settled(links, reached, reader)
+  require reader < links.size and asks(links[reader], own, operand, needed)
+  claim has_reached(reached, level, operand, needed)
+
+  prove every link in links[reader] {
+    has_reached(reached, level, link.operand, through(link.passage, own))
+  } by {
+    prove is_passed_on(reached, reached[reader].passage, link)
+    passages_compose(
+      reached[link.operand].passage,
+      reached[reader].passage,
+      link.passage,
+      level,
+      own,
+    )
+  }
 }
 
 pub proof fn no_route_is_missed(
+  program: Program,
+  block: Block,
   links: [List<Link>],
   reached: Map<NodeId, Reach>,
-  start: NodeId,
-  route: [Link],
+  level: Level?,
+  route: Route,
+  first: Level,
 ) {
-  require every node: NodeId { is_settled(links, reached, node) }
-  require reached.has(start) and is_route(links, start, route)
-  claim reached.get(end_of(start, route)) is some(reach)
-    and at_most(
-      need_along(route, level_of(reached[start].passage.least)),
-      level_of(reach.passage.least),
-    )
+  require cover_block(links, program, block)
+    and every node: NodeId { is_settled(links, reached, node) }
+  require carries_value(program, block, route)
+    and has_reached(reached, level, start_of(route), first)
+  claim has_reached(reached, level, end_of(route), need_along(program, block, route, first))
 
-  if not route.is_empty() {
-    before = route[..route.size - 1]
-    no_route_is_missed(links, reached, start, before)
+  if route is :step(before, to) | :through(before, _, to) {
+    no_route_is_missed(program, block, links, reached, level, before, first)
+    reader = end_of(before)
+    own = need_along(program, block, before, first)
+    needed = need_along(program, block, route, first)
+    prove reader < links.size
+    prove cover_operands(links[reader], block.nodes[reader].op)
+    prove cover_arguments(links[reader], program, block, block.nodes[reader].op)
+    prove asks(links[reader], own, to, needed) by { cases route }
+    a_link_is_followed(links, reached, level, reader, own, to, needed)
   }
 }

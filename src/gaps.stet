@@ -1,0 +1,81 @@
+// The rule for first values, stated on the program itself: what each operator needs of its
+// operands, and so what a route needs of the node where it ends. Nothing here runs, or uses the
+// checker's code.
+import ./flow { Route, callee_at, comes_out, end_of, goes_in, is_output, op_at, start_of }
+import ./network { Block, NodeId, Op, Program }
+
+// On which ticks a value is needed. `after_first(n)` lets off just the first tick of the clock
+// that's n samplings faster than the node's own.
+pub spec type Level = after_first(Int) | every_tick
+
+pub spec fn at_most(level: Level, limit: Level) -> Bool {
+  :after_first(highest) = limit else return true
+  level is :after_first(own) and own <= highest
+}
+
+// Whether an operator's value is made from a node's, on the same tick or an earlier one.
+pub spec fn takes_value(op: Op, other: NodeId) -> Bool {
+  match op {
+    :input | :constant(_) | :call(_) | :result(_, _) => false
+    :defined(value) | :mention(value) | :previous(value) | :sample(value, _, _) => other == value
+    :apply(_, operands) => operands.has(other)
+    :initialize(first, rest) => other == first or other == rest
+    :merge(_, arms) => any arm in arms { other == arm.value }
+  }
+}
+
+// What an operator needs of an operand, if `level` is needed of the operator.
+pub spec fn need_of(op: Op, operand: NodeId, level: Level) -> Level {
+  match (op, level) {
+    (:previous(_), _) => :every_tick
+    (:initialize(first, _), _) if operand != first => :after_first(0)
+    (:sample(_, _, _), :after_first(samplings)) => :after_first(max(samplings - 1, 0))
+    (:merge(_, _), :after_first(samplings)) => :after_first(samplings + 1)
+    else => level
+  }
+}
+
+// Whether a route is in the block, and each node on it takes the value of the next.
+pub spec fn carries_value(program: Program, block: Block, route: Route) -> Bool {
+  match route {
+    :at(_) => true
+    :step(before, to) => carries_value(program, block, before)
+      and op_at(block, end_of(before)) is some(op)
+      and takes_value(op, to)
+    :through(before, inside, to) => carries_value(program, block, before)
+      and op_at(block, end_of(before)) is some(:result(call, output))
+      and callee_at(program, block, call) is some(callee)
+      and goes_in(callee, output, inside)
+      and carries_value(program, callee, inside)
+      and comes_out(program, block, call, inside, to)
+  }
+}
+
+// What a route needs of its end, if `level` is needed of its start.
+pub spec fn need_along(program: Program, block: Block, route: Route, level: Level) -> Level {
+  match route {
+    :at(_) => level
+    :step(before, to) => {
+      op = op_at(block, end_of(before)) else return level
+      need_of(op, to, need_along(program, block, before, level))
+    }
+    :through(before, inside, _) => {
+      some(:result(call, _)) = op_at(block, end_of(before)) else return level
+      callee = callee_at(program, block, call) else return level
+      need_along(program, callee, inside, need_along(program, block, before, level))
+    }
+  }
+}
+
+// Whether a route ends at a `pre`, and needs it on its first tick.
+pub spec fn reads_a_gap(program: Program, block: Block, route: Route) -> Bool {
+  carries_value(program, block, route)
+    and op_at(block, end_of(route)) is some(:previous(_))
+    and not at_most(need_along(program, block, route, :every_tick), :after_first(0))
+}
+
+pub spec fn no_output_reads_a_gap(program: Program, block: Block) -> Bool {
+  every route: Route {
+    if is_output(block, start_of(route)) { not reads_a_gap(program, block, route) }
+  }
+}
