@@ -44,6 +44,7 @@ spec fn keeps_the_rules(program: Program, id: Size, callees: Callees, inferred: 
     and every node in block.nodes { coverage.covers_each_case_once(program, node.op) }
     and flow.has_no_instant_cycle(program, block)
     and gaps.no_output_reads_a_gap(program, block)
+    and gaps.no_condition_reads_a_gap(program, block)
 }
 
 // Returns the block's signature, if it passes.

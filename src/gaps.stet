@@ -68,14 +68,57 @@ pub spec fn need_along(program: Program, block: Block, route: Route, level: Leve
 }
 
 // Whether a route ends at a `pre`, and needs it on its first tick.
-pub spec fn reads_a_gap(program: Program, block: Block, route: Route) -> Bool {
+pub spec fn reads_a_gap(program: Program, block: Block, route: Route, level: Level) -> Bool {
   carries_value(program, block, route)
     and op_at(block, end_of(route)) is some(:previous(_))
-    and not at_most(need_along(program, block, route, :every_tick), :after_first(0))
+    and not at_most(need_along(program, block, route, level), :after_first(0))
 }
 
 pub spec fn no_output_reads_a_gap(program: Program, block: Block) -> Bool {
   every route: Route {
-    if is_output(block, start_of(route)) { not reads_a_gap(program, block, route) }
+    if is_output(block, start_of(route)) { not reads_a_gap(program, block, route, :every_tick) }
+  }
+}
+
+// Whether a node decides which signals exist, for a `when`, a merge or a declared clock.
+pub spec fn is_condition(block: Block, id: NodeId) -> Bool {
+  (any node in block.nodes {
+    node.op is :sample(_, test, _) | :merge(test, _) and test == id
+  })
+    or any port in block.ports {
+      port.clock is some(:when(condition)) and condition.signal == id
+    }
+}
+
+// The way from a condition, which may be inside a callee, to a node. It has a route in each block.
+pub spec type Trail = own(Route) | from_callee(call: NodeId, inside: Trail, rest: Route)
+
+pub spec fn last_route(trail: Trail) -> Route {
+  match trail {
+    :own(route) | :from_callee(_, _, route) => route
+  }
+}
+
+pub spec fn is_trail(program: Program, block: Block, trail: Trail) -> Bool {
+  carries_value(program, block, last_route(trail)) and match trail {
+    :own(route) => is_condition(block, start_of(route))
+    :from_callee(call, inside, rest) => callee_at(program, block, call) is some(callee)
+      and is_trail(program, callee, inside)
+      and comes_out(program, block, call, last_route(inside), start_of(rest))
+  }
+}
+
+// What a trail's condition needs of the node where its last route begins.
+pub spec fn need_on_entry(program: Program, block: Block, trail: Trail) -> Level {
+  :from_callee(call, inside, _) = trail else return :every_tick
+  callee = callee_at(program, block, call) else return :every_tick
+  need_along(program, callee, last_route(inside), need_on_entry(program, callee, inside))
+}
+
+pub spec fn no_condition_reads_a_gap(program: Program, block: Block) -> Bool {
+  every trail: Trail {
+    if is_trail(program, block, trail) {
+      not reads_a_gap(program, block, last_route(trail), need_on_entry(program, block, trail))
+    }
   }
 }

@@ -1,10 +1,15 @@
 // `pre x` has no value on the first tick of its clock. No output or condition may need it then.
+part history_lemmas
+
 import ./flow { Route, end_of, is_output, start_of }
-import ./gaps { Level, carries_value, need_along, no_output_reads_a_gap, reads_a_gap }
+import ./gaps {
+  Level, Trail, at_most, carries_value, is_trail, last_route, need_along, need_on_entry,
+  no_condition_reads_a_gap, no_output_reads_a_gap, reads_a_gap,
+}
 import ./needs { Link, Need, Passage, Reach, Seed }
-import ./network { Block, NodeId, Program }
+import ./network { Block, Call, NodeId, Op, Port, Program }
 import ./problems { Label, Problem }
-import ./routes { asks, cover_block, is_settled }
+import ./routes { asks, cover_block, has_reached, is_settled, level_of }
 
 // What a block needs of its inputs: for each output, a link to each input that it depends on, and
 // for each input, what the block's conditions need of it.
@@ -21,8 +26,23 @@ spec fn cover_output(links: [Link], program: Program, block: Block, output: Int)
   }
 }
 
+// Whether each input is asked for all that the conditions need of it.
+spec fn cover_conditions(asked: [Need?], program: Program, block: Block) -> Bool {
+  every trail: Trail {
+    if is_trail(program, block, trail) and end_of(last_route(trail)) < block.input_count {
+      asked.get(end_of(last_route(trail))) is some(some(need))
+        and at_most(
+          need_along(program, block, last_route(trail), need_on_entry(program, block, trail)),
+          level_of(need),
+        )
+    }
+  }
+}
+
 pub spec fn is_true(program: Program, block: Block, summary: Summary) -> Bool {
-  every at, links in summary.outputs { cover_output(links, program, block, block.input_count + at) }
+  cover_conditions(summary.conditions, program, block) and every at, links in summary.outputs {
+    cover_output(links, program, block, block.input_count + at)
+  }
 }
 
 pub spec fn are_true(program: Program, callees: Map<Size, Summary>) -> Bool {
@@ -89,25 +109,53 @@ fn seed(node: NodeId, need: Need, sink: NodeId) -> Seed {
 }
 
 // A condition decides which signals exist, so it's needed even where they aren't.
-fn condition_seeds(block: Block, callees: Map<Size, Summary>) -> List<Seed> {
+fn condition_seeds(program: Program, block: Block, callees: Map<Size, Summary>) -> List<Seed> {
+  proved require are_true(program, callees)
+  claim seed_trails(result, program, block)
+
   var seeds = List<Seed>()
-  for port in block.ports {
+  for at, port in block.ports {
+    invariant seed_ports(seeds, block.ports[..at])
+
     some(:when(condition)) = port.clock else continue
     seeds.push(seed(condition.signal, :every_tick, condition.signal))
   }
 
   for id, node in block.nodes {
-    if node.op is :sample(_, test, _) | :merge(test, _) {
-      seeds.push(seed(test, :every_tick, test))
-    }
+    invariant seed_ports(seeds, block.ports)
+    invariant every done in block.nodes[..id] { seed_node(seeds, callees, done.op) }
 
-    :call(call) = node.op else continue
-    for input, need in callees[call.block].conditions {
-      if need is some(known) { seeds.push(seed(call.arguments[input], known, id)) }
+    add_seeds(edit seeds, id, node.op, callees)
+  }
+
+  prove every trail: Trail {
+    if is_trail(program, block, trail) {
+      has_seed(seeds, start_of(last_route(trail)), need_on_entry(program, block, trail))
     }
+  } by {
+    a_trail_is_seeded(program, block, callees, seeds, trail)
   }
 
   seeds
+}
+
+fn add_seeds(edit seeds: List<Seed>, id: NodeId, op: Op, callees: Map<Size, Summary>) {
+  claim seed_node(seeds, callees, op)
+  claim every node: NodeId, needed: Level {
+    if has_seed(old seeds, node, needed) { has_seed(seeds, node, needed) }
+  }
+
+  if op is :sample(_, test, _) | :merge(test, _) { seeds.push(seed(test, :every_tick, test)) }
+  :call(call) = op else return
+  asked = callees[call.block].conditions
+  for input, need in asked {
+    invariant seed_inputs(seeds, call, asked[..input])
+    invariant every node: NodeId, needed: Level {
+      if has_seed(old seeds, node, needed) { has_seed(seeds, node, needed) }
+    }
+
+    if need is some(known) { seeds.push(seed(call.arguments[input], known, id)) }
+  }
 }
 
 fn spoiler_label(program: Program, block: Block, spoiler: NodeId) -> Label {
@@ -143,35 +191,6 @@ fn explain(program: Program, block: Block, previous: NodeId, reach: Reach) -> Pr
   }
 }
 
-proof fn no_gap_is_reached(
-  program: Program,
-  block: Block,
-  links: [List<Link>],
-  reached: Map<NodeId, Reach>,
-) {
-  require cover_block(links, program, block)
-    and every node: NodeId { is_settled(links, reached, node) }
-  require every output: NodeId {
-    if is_output(block, output) { routes.has_reached(reached, none, output, :every_tick) }
-  }
-
-  require every id, reach in reached {
-    block.nodes.get(id)?.op is not some(:previous(_)) or not reach.includes_first_tick()
-  }
-
-  claim no_output_reads_a_gap(program, block)
-
-  prove every route: Route {
-    if is_output(block, start_of(route)) { not reads_a_gap(program, block, route) }
-  } by {
-    if carries_value(program, block, route) {
-      prove is_output(block, start_of(route))
-      prove routes.has_reached(reached, none, start_of(route), :every_tick)
-      routes.no_route_is_missed(program, block, links, reached, none, route, :every_tick)
-    }
-  }
-}
-
 // The block's clocks have to agree. This reports each `pre` whose first value may be needed.
 pub fn check_history(
   program: Program,
@@ -182,9 +201,12 @@ pub fn check_history(
   proved require are_true(program, callees)
   claim found.size >= old found.size
   claim if found.size == old found.size { no_output_reads_a_gap(program, block) }
+  claim if found.size == old found.size { no_condition_reads_a_gap(program, block) }
 
-  var seeds = condition_seeds(block, callees)
+  var seeds = condition_seeds(program, block, callees)
+  spec of_conditions = seeds
   for output in block.input_count..block.ports.size {
+    invariant every each in of_conditions { seeds.has(each) }
     invariant every done in block.input_count..output { seeds.has(seed(done, :every_tick, done)) }
 
     seeds.push(seed(output, :every_tick, output))
@@ -200,6 +222,16 @@ pub fn check_history(
 
   prove if found.size == old found.size { no_output_reads_a_gap(program, block) } by {
     no_gap_is_reached(program, block, links, reached)
+  }
+
+  prove if found.size == old found.size { no_condition_reads_a_gap(program, block) } by {
+    prove every trail: Trail {
+      if is_trail(program, block, trail) {
+        not reads_a_gap(program, block, last_route(trail), need_on_entry(program, block, trail))
+      }
+    } by {
+      no_trail_is_missed(program, block, links, of_conditions, reached, trail)
+    }
   }
 }
 
@@ -238,6 +270,33 @@ fn links_to_inputs(
   found
 }
 
+fn needs_of_conditions(
+  program: Program,
+  block: Block,
+  links: [List<Link>],
+  callees: Map<Size, Summary>,
+) -> List<Need?> {
+  proved require are_true(program, callees) and cover_block(links, program, block)
+  claim cover_conditions(result, program, block)
+
+  seeds = condition_seeds(program, block, callees)
+  reached = needs.spread(links, seeds)
+  prove every trail: Trail {
+    if is_trail(program, block, trail) {
+      has_reached(
+        reached,
+        none,
+        end_of(last_route(trail)),
+        need_along(program, block, last_route(trail), need_on_entry(program, block, trail)),
+      )
+    }
+  } by {
+    no_trail_is_missed(program, block, links, seeds, reached, trail)
+  }
+
+  List<Need?>.filled_by(block.input_count, input => reached.get(input)?.passage.least)
+}
+
 pub fn summarize(program: Program, block: Block, callees: Map<Size, Summary>) -> Summary {
   proved require are_true(program, callees)
   claim is_true(program, block, result)
@@ -247,7 +306,5 @@ pub fn summarize(program: Program, block: Block, callees: Map<Size, Summary>) ->
     links_to_inputs(program, block, links, block.input_count + output)
   })
 
-  reached = needs.spread(links, condition_seeds(block, callees))
-  conditions = List<Need?>.filled_by(block.input_count, input => reached.get(input)?.passage.least)
-  Summary { outputs, conditions }
+  Summary { outputs, conditions: needs_of_conditions(program, block, links, callees) }
 }

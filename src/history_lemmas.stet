@@ -1,0 +1,117 @@
+// Why the search from outputs and conditions finds every gap. Nothing here runs.
+part of history
+
+spec fn has_seed(seeds: [Seed], node: NodeId, needed: Level) -> Bool {
+  any each in seeds {
+    each.node == node and at_most(needed, level_of(each.reach.passage.least))
+  }
+}
+
+// Whether the seeds ask for all that a node's condition needs, or those of the block that it calls.
+spec fn seed_node(seeds: [Seed], callees: Map<Size, Summary>, op: Op) -> Bool {
+  match op {
+    :sample(_, test, _) | :merge(test, _) => has_seed(seeds, test, :every_tick)
+    :call(call) =>
+      callees.get(call.block) is some(summary) and seed_inputs(seeds, call, summary.conditions)
+    else => true
+  }
+}
+
+spec fn seed_inputs(seeds: [Seed], call: Call, asked: [Need?]) -> Bool {
+  every input, need in asked {
+    if need is some(known) {
+      call.arguments.get(input) is some(argument) and has_seed(seeds, argument, level_of(known))
+    }
+  }
+}
+
+spec fn seed_ports(seeds: [Seed], ports: [Port]) -> Bool {
+  every port in ports {
+    if port.clock is some(:when(condition)) { has_seed(seeds, condition.signal, :every_tick) }
+  }
+}
+
+spec fn seed_trails(seeds: [Seed], program: Program, block: Block) -> Bool {
+  every trail: Trail {
+    if is_trail(program, block, trail) {
+      has_seed(seeds, start_of(last_route(trail)), need_on_entry(program, block, trail))
+    }
+  }
+}
+
+proof fn a_trail_is_seeded(
+  program: Program,
+  block: Block,
+  callees: Map<Size, Summary>,
+  seeds: [Seed],
+  trail: Trail,
+) {
+  require are_true(program, callees) and is_trail(program, block, trail)
+  require seed_ports(seeds, block.ports)
+    and every node in block.nodes { seed_node(seeds, callees, node.op) }
+  claim has_seed(seeds, start_of(last_route(trail)), need_on_entry(program, block, trail))
+
+  if trail is :from_callee(id, inside, _) and block.nodes[id].op is :call(call) {
+    prove seed_node(seeds, callees, block.nodes[id].op)
+    asked = callees[call.block].conditions
+    prove cover_conditions(asked, program, program.blocks[call.block])
+    prove is_trail(program, program.blocks[call.block], inside)
+    prove asked.get(end_of(last_route(inside))) is some(some(need))
+      and at_most(need_on_entry(program, block, trail), level_of(need))
+      and has_seed(seeds, start_of(last_route(trail)), level_of(need))
+  }
+}
+
+proof fn no_trail_is_missed(
+  program: Program,
+  block: Block,
+  links: [List<Link>],
+  seeds: [Seed],
+  reached: Map<NodeId, Reach>,
+  trail: Trail,
+) {
+  require cover_block(links, program, block)
+    and every node: NodeId { is_settled(links, reached, node) }
+  require seed_trails(seeds, program, block) and is_trail(program, block, trail)
+  require every each in seeds { needs.is_seeded(reached, each.node, each.reach.passage) }
+  claim has_reached(
+    reached,
+    none,
+    end_of(last_route(trail)),
+    need_along(program, block, last_route(trail), need_on_entry(program, block, trail)),
+  )
+
+  needed = need_on_entry(program, block, trail)
+  prove has_seed(seeds, start_of(last_route(trail)), needed)
+  prove has_reached(reached, none, start_of(last_route(trail)), needed)
+  routes.no_route_is_missed(program, block, links, reached, none, last_route(trail), needed)
+}
+
+proof fn no_gap_is_reached(
+  program: Program,
+  block: Block,
+  links: [List<Link>],
+  reached: Map<NodeId, Reach>,
+) {
+  require cover_block(links, program, block)
+    and every node: NodeId { is_settled(links, reached, node) }
+  require every output: NodeId {
+    if is_output(block, output) { has_reached(reached, none, output, :every_tick) }
+  }
+
+  require every id, reach in reached {
+    block.nodes.get(id)?.op is not some(:previous(_)) or not reach.includes_first_tick()
+  }
+
+  claim no_output_reads_a_gap(program, block)
+
+  prove every route: Route {
+    if is_output(block, start_of(route)) { not reads_a_gap(program, block, route, :every_tick) }
+  } by {
+    if carries_value(program, block, route) {
+      prove is_output(block, start_of(route))
+      prove has_reached(reached, none, start_of(route), :every_tick)
+      routes.no_route_is_missed(program, block, links, reached, none, route, :every_tick)
+    }
+  }
+}
