@@ -4,14 +4,12 @@ import ./clock_rules { PortClocks }
 import ./clocks
 import ./coverage
 import ./feedback { Feedthrough }
-import ./flow
-import ./gaps
 import ./history
 import ./names
-import ./network { Clock, NodeId, Program }
+import ./network { Program }
 import ./parser
-import ./presence
 import ./problems { Problem, Source }
+import ./rules
 import ./signatures { Signature }
 import ./types
 
@@ -37,26 +35,16 @@ type Callees {
   history: Map<Size, history.Summary> = Map(),
 }
 
-spec fn keeps_the_rules(program: Program, id: Size, callees: Callees, inferred: [Clock]) -> Bool {
-  block = program.blocks.get(id) else return false
-  presence.is_well_clocked(block, callees.clocks, inferred)
-    and network.each_tests_one_signal(block.nodes)
-    and every node in block.nodes { coverage.covers_each_case_once(program, node.op) }
-    and flow.has_no_instant_cycle(program, block)
-    and gaps.no_output_reads_a_gap(program, block)
-    and gaps.no_condition_reads_a_gap(program, block)
-}
-
 // Returns the block's signature, if it passes.
 fn check_block(program: Program, id: Size, callees: Callees, edit report: Report) -> Signature? {
   proved require every block in program.blocks { network.each_tests_one_signal(block.nodes) }
   proved require feedback.are_true(program, callees.feedthrough)
   proved require history.are_true(program, callees.history)
   claim if result is some(signature) {
-    feedback.lists_every_need(program, program.blocks[id], signature.feedthrough)
+    signature.block == id and rules.keeps_the_rules(program, callees.clocks, signature)
   }
 
-  claim if result is some(signature) { keeps_the_rules(program, id, callees, signature.clocks) }
+  claim report.signatures == old report.signatures
 
   block = program.blocks[id]
   found_before = report.problems.size
@@ -81,15 +69,21 @@ fn check_block(program: Program, id: Size, callees: Callees, edit report: Report
 
 fn check_blocks(program: Program, edit report: Report) {
   proved require every block in program.blocks { network.each_tests_one_signal(block.nodes) }
+  proved require report.signatures.is_empty()
+  claim rules.are_true(program, report.signatures)
 
   called =
     Set.of(program.blocks.flat_map(block => call_order.calls_in(block)).map(call => call.callee))
   var callees = Callees {}
-  for id in call_order.callees_first(program, edit report.problems) {
+  order = call_order.callees_first(program, edit report.problems)
+  for at, id in order {
+    invariant rules.hold_together(program, callees.clocks, report.signatures)
+    invariant every signature in report.signatures { order[..at].has(signature.block) }
     invariant feedback.are_true(program, callees.feedthrough)
     invariant history.are_true(program, callees.history)
 
     signature = check_block(program, id, callees, edit report) else continue
+    spec earlier = callees.clocks
     if called.has(id) {
       block = program.blocks[id]
       callees.clocks[id] = signature.clocks[..block.ports.size]
@@ -97,19 +91,26 @@ fn check_blocks(program: Program, edit report: Report) {
       callees.history[id] = history.summarize(program, block, callees.history)
     }
 
+    proof rules.one_more_signature(program, earlier, callees.clocks, report.signatures, signature)
     report.signatures.push(signature)
   }
 }
 
 pub fn check_program(sources: [Source]) -> Report {
+  claim rules.are_true(result.program, result.signatures)
+
   var report = Report {}
+  spec no_callees: PortClocks = Map()
+  prove rules.hold_together(report.program, no_callees, report.signatures)
   written = parser.parse(sources, edit report.problems)
   if report.problems.is_empty() and names.resolve(written, edit report.problems) is some(program) {
     check_blocks(program, edit report)
     report.program = program
   }
 
+  spec unsorted = report.signatures
   report.signatures.sort_by(signature => signature.block)
+  proof rules.order_changes_nothing(report.program, unsorted, report.signatures)
   report.problems.sort_by(problem => (problem.span.file, problem.span.start))
   report
 }
