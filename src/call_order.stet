@@ -5,6 +5,10 @@ import ./problems { Problem, Span }
 
 pub data Use { callee: Size, span: Span }
 
+pub spec fn calls(block: Block, callee: Int) -> Bool {
+  any node in block.nodes { node.op is :call(call) and call.block == callee }
+}
+
 pub fn calls_in(block: Block) -> List<Use> {
   claim every node in block.nodes {
     if node.op is :call(call) {
@@ -12,10 +16,22 @@ pub fn calls_in(block: Block) -> List<Use> {
     }
   }
 
+  claim every use in result { calls(block, use.callee) }
+
   block.nodes.filter_map(node => {
     :call(call) = node.op else return none
     Use { callee: call.block, span: node.span }
   })
+}
+
+pub fn called_blocks(program: Program) -> Set<Size> {
+  claim every block in program.blocks {
+    every node in block.nodes {
+      if node.op is :call(call) { result.has(call.block) }
+    }
+  }
+
+  Set.of(program.blocks.flat_map(block => calls_in(block)).map(use => use.callee))
 }
 
 // The library's order isn't proved, so this checks it. It returns each block's place in the order.
@@ -32,16 +48,28 @@ fn places_in(order: [Size], block_count: Size) -> List<Size> {
   places
 }
 
+pub spec fn has_callees_first(program: Program, order: [Size]) -> Bool {
+  every at, id in order {
+    program.blocks.get(id) is some(block) and every node in block.nodes {
+      if node.op is :call(call) { order[..at].has(call.block) }
+    }
+  }
+}
+
 // Returns every block, after its callees. Those that are recursive are reported, and come after
 // all their other callees.
 pub fn callees_first(program: Program, edit found: List<Problem>) -> List<Size> {
   claim every at, id in result { not result[..at].has(id) }
+  claim every id in 0..program.blocks.size { result.has(id) }
+  claim found.size >= old found.size
+  claim if found.size == old found.size { has_callees_first(program, result) }
 
-  calls = program.blocks.map(block => calls_in(block))
+  found_before = found.size
+  uses_of = program.blocks.map(block => calls_in(block))
   components = graph.Graph
-    .of(calls, (edges, uses) => edges.add_all(uses.map(use => Int(use.callee))))
+    .of(uses_of, (edges, uses) => edges.add_all(uses.map(use => Int(use.callee))))
     .strongly_connected_components()
-  for caller, uses in calls {
+  for caller, uses in uses_of {
     use = uses.first_where(each => components.labels[each.callee] == components.labels[caller])
       else continue
     var message = "`{program.blocks[caller].name.text}` calls itself"
@@ -54,6 +82,28 @@ pub fn callees_first(program: Program, edit found: List<Problem>) -> List<Size> 
   }
 
   order = components.order.map(block => Size(block))
-  _ = places_in(order, calls.size)
+  places = places_in(order, uses_of.size)
+  if found.size == found_before {
+    is_in_order = every caller, uses in uses_of {
+      uses.all(use => places[use.callee] < places[caller])
+    }
+
+    if not is_in_order {
+      panic("without recursion, each block comes after its callees")
+    }
+
+    prove every at, id in order {
+      every node in program.blocks[id].nodes {
+        if node.op is :call(call) { order[..at].has(call.block) }
+      }
+    } by {
+      prove every use in uses_of[id] {
+        places[use.callee] < at and order[places[use.callee]] == use.callee
+      }
+
+      prove every use in uses_of[id] { order[..at].has(use.callee) }
+    }
+  }
+
   order
 }

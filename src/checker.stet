@@ -44,6 +44,14 @@ fn check_block(program: Program, id: Size, callees: Callees, edit report: Report
     signature.block == id and rules.keeps_the_rules(program, callees.clocks, signature)
   }
 
+  // No block is left out without a reason.
+  claim if result is none and report.problems.size == old report.problems.size {
+    any node in program.blocks[id].nodes {
+      node.op is :call(call) and not callees.clocks.has(call.block)
+    }
+  }
+
+  claim report.problems.size >= old report.problems.size
   claim report.signatures == old report.signatures
 
   block = program.blocks[id]
@@ -71,14 +79,22 @@ fn check_blocks(program: Program, edit report: Report) {
   proved require every block in program.blocks { network.each_tests_one_signal(block.nodes) }
   proved require report.signatures.is_empty()
   claim rules.are_true(program, report.signatures)
+  claim if report.problems.is_empty() { rules.all_passed(program, report.signatures) }
 
-  called =
-    Set.of(program.blocks.flat_map(block => call_order.calls_in(block)).map(call => call.callee))
+  called = call_order.called_blocks(program)
   var callees = Callees {}
   order = call_order.callees_first(program, edit report.problems)
   for at, id in order {
     invariant rules.hold_together(program, callees.clocks, report.signatures)
     invariant every signature in report.signatures { order[..at].has(signature.block) }
+    invariant if report.problems.is_empty() { call_order.has_callees_first(program, order) }
+    invariant if report.problems.is_empty() {
+      every done in order[..at] {
+        rules.has_signature(report.signatures, done)
+          and (callees.clocks.has(done) or not called.has(done))
+      }
+    }
+
     invariant feedback.are_true(program, callees.feedthrough)
     invariant history.are_true(program, callees.history)
 
@@ -98,6 +114,10 @@ fn check_blocks(program: Program, edit report: Report) {
 
 pub fn check_program(sources: [Source]) -> Report {
   claim rules.are_true(result.program, result.signatures)
+  claim if result.problems.is_empty() { rules.all_passed(result.program, result.signatures) }
+  claim if result.problems.is_empty() {
+    last parser.parse returned parsed and result.program.blocks.size == parsed.blocks.size
+  }
 
   var report = Report {}
   spec no_callees: PortClocks = Map()

@@ -50,6 +50,10 @@ pub spec fn are_true(program: Program, signatures: [Signature]) -> Bool {
   any callees: PortClocks { hold_together(program, callees, signatures) }
 }
 
+pub spec fn all_passed(program: Program, signatures: [Signature]) -> Bool {
+  every id in 0..program.blocks.size { has_signature(signatures, id) }
+}
+
 spec fn extends(later: PortClocks, earlier: PortClocks) -> Bool {
   every id, ports in earlier { later.get(id) == ports }
 }
@@ -95,6 +99,7 @@ pub proof fn one_more_signature(
 pub proof fn order_changes_nothing(program: Program, before: [Signature], after: [Signature]) {
   require are_true(program, before) and is_permutation(after, before)
   claim are_true(program, after)
+  claim if all_passed(program, before) { all_passed(program, after) }
 
   prove every callees: PortClocks {
     if hold_together(program, callees, before) { hold_together(program, callees, after) }
