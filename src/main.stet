@@ -6,6 +6,7 @@ import cli
 import io
 import ./checker
 import ./problems { Source }
+import ./rules
 
 // Checks the clocks, feedback and first values of a synchronous program, and prints each block's
 // signature. The files make up one program. With no file, it reads standard input.
@@ -22,6 +23,31 @@ fn read_sources(files: [cli.File]) -> List<Source> {
 }
 
 fn main() -> u8 {
+  // All that's printed on standard output, but for the help, is signatures that keep the rules.
+  claim never uses Stdout except [io.write_stdout, cli.read, cli.report]
+  claim before io.write_stdout(printed) {
+    last checker.check_program returned checked
+      and rules.are_true(checked.program, checked.signatures)
+      and last cli.read<Options>(_, _, _, _, _) returned given
+      and printed == checked.listing(given.locals).bytes
+  }
+
+  // What's checked is what was read.
+  claim before checker.check_program(given) { last read_sources returned found and given == found }
+
+  // Unless it only printed the help, 0 means that every block passed, and that the listing got out.
+  claim if result == 0 and cli.report never called {
+    io.write_stdout returned _
+      and last checker.check_program returned checked
+      and checked.problems.is_empty()
+      and rules.all_passed(checked.program, checked.signatures)
+  }
+
+  // And 1 means that there's a problem to show.
+  claim if result == 1 and cli.report never called {
+    last checker.check_program returned checked and not checked.problems.is_empty()
+  }
+
   options = cli.read<Options>("ticks") catch e { return cli.report(e) }
   sources = read_sources(options.files) catch e { return io.report(2, "ticks: {e}") }
   report = checker.check_program(sources)
