@@ -37,7 +37,7 @@ type Callees {
 
 // Returns the block's signature, if it passes.
 fn check_block(program: Program, id: Size, callees: Callees, edit report: Report) -> Signature? {
-  proved require every block in program.blocks { network.each_tests_one_signal(block.nodes) }
+  proved require every block in program.blocks { network.is_wired(program, block) }
   proved require feedback.are_true(program, callees.feedthrough)
   proved require history.are_true(program, callees.history)
   claim if result is some(signature) {
@@ -76,7 +76,7 @@ fn check_block(program: Program, id: Size, callees: Callees, edit report: Report
 }
 
 fn check_blocks(program: Program, edit report: Report) {
-  proved require every block in program.blocks { network.each_tests_one_signal(block.nodes) }
+  proved require every block in program.blocks { network.is_wired(program, block) }
   proved require report.signatures.is_empty()
   claim rules.are_true(program, report.signatures)
   claim if report.problems.is_empty() { rules.all_passed(program, report.signatures) }

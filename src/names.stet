@@ -337,7 +337,7 @@ fn build_block(globals: Globals, block: syntax.Block, edit found: List<Problem>)
 pub fn resolve(program: syntax.Program, edit found: List<Problem>) -> network.Program? {
   claim if result is some(resolved) {
     resolved.blocks.size == program.blocks.size
-      and every block in resolved.blocks { network.each_tests_one_signal(block.nodes) }
+      and every block in resolved.blocks { network.is_wired(resolved, block) }
   }
 
   claim if result is none { found.size > old found.size }
@@ -346,5 +346,10 @@ pub fn resolve(program: syntax.Program, edit found: List<Problem>) -> network.Pr
   globals = declare_globals(program, edit found)
   blocks = program.blocks.map(block => build_block(globals, block, edit found))
   if found.size > found_before { return none }
-  network.Program { enumerations: globals.enumerations, blocks }
+  resolved = network.Program { enumerations: globals.enumerations, blocks }
+  if not resolved.blocks.all(block => resolved.has_joined_calls(block)) {
+    panic("a call's signals are its own arguments and targets")
+  }
+
+  resolved
 }

@@ -1,4 +1,4 @@
-import ./helpers { faults, in_block }
+import ./helpers { faults, in_block, report_on }
 
 test "declarations and equations may come in any order" {
   later = "block late(a: Gear) returns (b: int) \{ b = top; } const top = 5; type Gear = Low;"
@@ -44,4 +44,16 @@ test "a condition lists different cases of one type, and leaves at least one" {
   expect faults(in_block("y = x when m is Off | Off;")) == ["Off: `Off` is listed twice"]
   expect faults(in_block("y = x when c is not true | false;"))
     == ["true | false: this rules out every case of `bool`"]
+}
+
+test "the check of a call's signals notices one that's in the wrong place" {
+  swap_block = "block two(a: int, b: int) returns (p: int, q: int) \{ p = b; q = a; }"
+  program = report_on(in_block("y, z = two(x, w); w = 1;") + swap_block).program
+  var block = copy program.blocks[0]
+  expect program.has_joined_calls(block)
+
+  at = block.nodes.find_where(node => node.op is :call(_)) else panic("there's a call")
+  (one, other) = each((0, 1), (2, 3), (0, 2))
+  if edit block.nodes[at].op is :call(call) { call.signals.swap(one, other) }
+  expect not program.has_joined_calls(block)
 }

@@ -113,6 +113,37 @@ pub fn Block.call_at(self, id: NodeId) -> read Call {
   call
 }
 
+// Whether a signal is what the call `id` passes to one of the callee's ports, or gets from it.
+pub fn Block.joins(self, id: NodeId, call: Call, port: Size, signal: NodeId) -> Bool {
+  if call.arguments.get(port) is some(argument) {
+    return @nodes.get(argument)?.op is some(:mention(named)) and named == signal
+  }
+
+  @nodes.get(signal)?.op is some(:defined(value))
+    and @nodes.get(value)?.op is some(:result(source, output))
+    and source == id
+    and output == port - call.arguments.size
+}
+
+// A callee's conditions are renamed by its call's `signals`, so clocks only agree through a block
+// if those are the call's own arguments and targets.
+pub fn Program.has_joined_calls(self, block: Block) -> Bool {
+  every id, node in block.nodes {
+    node.op is not :call(call)
+      or (@blocks.get(call.block) is some(callee)
+        and call.arguments.size == callee.input_count
+        and call.signals.size == callee.ports.size
+        and every port, joined in call.signals {
+          joined is not some(signal) or block.joins(id, call, port, signal)
+        })
+  }
+}
+
+// What the checks rely on of a program whose names have been looked up.
+pub spec fn is_wired(program: Program, block: Block) -> Bool {
+  each_tests_one_signal(block.nodes) and program.has_joined_calls(block)
+}
+
 pub fn Program.type_name(self, value_type: Type) -> Str {
   match value_type {
     :int => "int"

@@ -2,6 +2,8 @@
 // supplied. Nothing here runs.
 import ./coverage { covers_each_case_once }
 import ./network { Block, Call, Clock, Condition, NodeId, Program }
+import ./rules
+import ./signatures { Signature }
 
 // Whether a node of the caller has the clock that the callee's signature gives a port. `id` is the
 // call, whose own clock stands for the callee's `always`.
@@ -76,16 +78,41 @@ pub spec fn is_well_clocked(
     and every walk: List<NodeId> { not is_clock_cycle(clocks, walk) }
 }
 
-// One tick of a block: the case that each condition's signal has, if it's present.
-pub data Tick { cases: Map<NodeId, Size> }
+// One tick: whether the block runs, and the case that each condition's signal has, if it's present.
+pub data Tick { is_running: Bool, cases: Map<NodeId, Size> }
 
-pub spec fn is_present(clocks: [Clock], tick: Tick, node: NodeId) -> Bool {
-  match clocks.get(node) {
+pub spec fn is_on(tick: Tick, clock: Clock?) -> Bool {
+  match clock {
     none => false
-    some(:always) => true
+    some(:always) => tick.is_running
     some(:when(condition)) =>
       tick.cases.get(condition.signal) is some(case) and condition.cases.has(case)
   }
+}
+
+pub spec fn is_present(clocks: [Clock], tick: Tick, node: NodeId) -> Bool {
+  is_on(tick, clocks.get(node))
+}
+
+// Whether `inner` is what the callee of the call `id` sees of a tick of its caller.
+pub spec fn is_seen_as(clocks: [Clock], tick: Tick, id: NodeId, call: Call, inner: Tick) -> Bool {
+  inner.is_running == is_present(clocks, tick, id) and every port, joined in call.signals {
+    if joined is some(signal) { inner.cases.get(port) == tick.cases.get(signal) }
+  }
+}
+
+// An argument or a result is present just when the callee's signature says that its port is.
+pub proof fn ports_are_present_together(
+  clocks: [Clock],
+  id: NodeId,
+  call: Call,
+  port: Clock?,
+  node: NodeId,
+  tick: Tick,
+  inner: Tick,
+) {
+  require fits_port(clocks, id, call, port, node) and is_seen_as(clocks, tick, id, call, inner)
+  claim is_present(clocks, tick, node) == is_on(inner, port)
 }
 
 pub proof fn operands_are_present_together(
@@ -124,14 +151,15 @@ pub spec fn can_be_tested(
 // On a tick when a merge is present, it has exactly one value to take, and otherwise none.
 pub proof fn a_merge_has_one_value(
   program: Program,
-  block: Block,
   callees: Map<Size, List<Clock>>,
+  signature: Signature,
+  block: Block,
   clocks: [Clock],
   id: NodeId,
   tick: Tick,
 ) {
-  require is_well_clocked(block, callees, clocks) and network.each_tests_one_signal(block.nodes)
-  require every node in block.nodes { covers_each_case_once(program, node.op) }
+  require rules.keeps_the_rules(program, callees, signature)
+  require block == program.blocks[signature.block] and clocks == signature.clocks
   claim if block.nodes.get(id)?.op is some(:merge(_, arms))
       and every arm in arms { can_be_tested(program, clocks, tick, arm.condition) } {
     arms.count(arm => is_present(clocks, tick, arm.value))

@@ -10,7 +10,7 @@ import ./signatures { Signature }
 
 // The rules that don't mention the clocks that were inferred.
 pub spec fn is_sound(program: Program, block: Block) -> Bool {
-  network.each_tests_one_signal(block.nodes)
+  network.is_wired(program, block)
     and every node in block.nodes { coverage.covers_each_case_once(program, node.op) }
     and flow.has_no_instant_cycle(program, block)
     and gaps.no_output_reads_a_gap(program, block)
