@@ -1,0 +1,172 @@
+// What the rule for first values is for: when a program runs, no output or condition takes the
+// value of a `pre` that has never ticked before. The definitions here are about ticks, and don't
+// use that rule, so a mistake in it would break these proofs. Nothing here runs.
+part runs_lemmas
+
+import ./clock_rules { PortClocks }
+import ./flow { Route, callee_at, end_of, is_output, op_at, start_of }
+import ./gaps { Level, Trail, carries_value, is_trail, last_route, need_along, need_on_entry }
+import ./network { Block, Call, Clock, NodeId, Op, Program }
+import ./presence { Tick, fits_port, is_on, is_present, is_seen_as }
+import ./rules
+import ./signatures { Signature }
+
+// A block's ticks from the start, under the clocks of its signature. `calls` has an item for each
+// node, and a call's is the run of its callee.
+pub spec data Run { signature: Signature, ticks: List<Tick>, calls: List<Run> }
+
+// The program, and what the checker reported of it.
+pub spec data Checked { program: Program, callees: PortClocks, signatures: List<Signature> }
+
+// Only a signal that's present has a case.
+spec fn is_possible(clocks: [Clock], tick: Tick) -> Bool {
+  every signal, _ in tick.cases { is_present(clocks, tick, signal) }
+}
+
+spec fn is_run_of_call(run: Run, id: NodeId, call: Call, inner: Run) -> Bool {
+  inner.signature.block == call.block
+    and inner.ticks.size == run.ticks.size
+    and every at, tick in run.ticks {
+      is_seen_as(run.signature.clocks, tick, id, call, inner.ticks[at])
+    }
+}
+
+// The conditions may have any cases, since the checker doesn't reason about values.
+pub spec fn is_run(checked: Checked, block: Block, run: Run) -> Bool {
+  checked.signatures.has(run.signature)
+    and checked.program.blocks.get(run.signature.block) == block
+    and run.calls.size == block.nodes.size
+    and every tick in run.ticks { is_possible(run.signature.clocks, tick) }
+    and every id, inner in run.calls {
+      if op_at(block, id) is some(:call(call)) {
+        checked.program.blocks.get(call.block) is some(callee)
+          and is_run_of_call(run, id, call, inner)
+          and is_run(checked, callee, inner)
+      }
+    }
+}
+
+// Whether a clock has ticked before the tick `now`.
+pub spec fn has_ticked(run: Run, clock: Clock?, now: Int) -> Bool {
+  any at, tick in run.ticks { at < now and is_on(tick, clock) }
+}
+
+pub spec fn clock_of(run: Run, node: NodeId) -> Clock? { run.signature.clocks.get(node) }
+
+// The tick on which a node reads an operand, to get its value for the tick `now`. It's none if the
+// value doesn't come from that operand.
+spec fn tick_read(run: Run, node: NodeId, op: Op, operand: NodeId, now: Int) -> Int? {
+  if now < 0 or now >= run.ticks.size { return none }
+  match op {
+    :previous(_) => try run.ticks[..now].find_last_where(tick => is_on(tick, clock_of(run, node)))
+    :initialize(first, rest) => {
+      chosen = if has_ticked(run, clock_of(run, node), now) { rest } else { first }
+      if operand == chosen { now } else { none }
+    }
+    :merge(_, _) => if is_on(run.ticks[now], clock_of(run, operand)) { now } else { none }
+    else => now
+  }
+}
+
+// The tick on which a route's end is read, to get the value that its start has on the tick `now`.
+pub spec fn tick_along(program: Program, block: Block, run: Run, route: Route, now: Int) -> Int? {
+  match route {
+    :at(_) => now
+    :step(before, to) => {
+      node = end_of(before)
+      tick_read(
+        run,
+        node,
+        try op_at(block, node),
+        to,
+        try tick_along(program, block, run, before, now),
+      )
+    }
+    :through(before, inside, _) => {
+      some(:result(call, _)) = op_at(block, end_of(before)) else return none
+      entered = try tick_along(program, block, run, before, now)
+      tick_along(
+        program,
+        try callee_at(program, block, call),
+        try run.calls.get(call),
+        inside,
+        entered,
+      )
+    }
+  }
+}
+
+// The same, for the value that a trail's condition has.
+pub spec fn tick_along_trail(
+  program: Program,
+  block: Block,
+  run: Run,
+  trail: Trail,
+  now: Int,
+) -> Int? {
+  match trail {
+    :own(route) => tick_along(program, block, run, route, now)
+    :from_callee(call, inside, rest) => {
+      callee = try callee_at(program, block, call)
+      left = try tick_along_trail(program, callee, try run.calls.get(call), inside, now)
+      tick_along(program, block, run, rest, left)
+    }
+  }
+}
+
+// Whether a node is a `pre` that has no previous value on the tick `read_on`.
+pub spec fn is_missing(block: Block, run: Run, node: NodeId, read_on: Int?) -> Bool {
+  op_at(block, node) is some(:previous(_))
+    and read_on is some(now)
+    and not has_ticked(run, clock_of(run, node), now)
+}
+
+pub proof fn no_output_takes_a_missing_value(
+  checked: Checked,
+  block: Block,
+  run: Run,
+  route: Route,
+  now: Int,
+) {
+  require rules.hold_together(checked.program, checked.callees, checked.signatures)
+  require is_run(checked, block, run)
+  require carries_value(checked.program, block, route) and is_output(block, start_of(route))
+  claim not is_missing(
+    block,
+    run,
+    end_of(route),
+    tick_along(checked.program, block, run, route, now),
+  )
+
+  prove rules.keeps_the_rules(checked.program, checked.callees, run.signature)
+  prove not gaps.reads_a_gap(checked.program, block, route, :every_tick)
+
+  routes_keep_needs(checked, [], block, run, route, now, :every_tick)
+}
+
+pub proof fn no_condition_takes_a_missing_value(
+  checked: Checked,
+  block: Block,
+  run: Run,
+  trail: Trail,
+  now: Int,
+) {
+  require rules.hold_together(checked.program, checked.callees, checked.signatures)
+  require is_run(checked, block, run) and is_trail(checked.program, block, trail)
+  claim not is_missing(
+    block,
+    run,
+    end_of(last_route(trail)),
+    tick_along_trail(checked.program, block, run, trail, now),
+  )
+
+  prove rules.keeps_the_rules(checked.program, checked.callees, run.signature)
+  prove not gaps.reads_a_gap(
+    checked.program,
+    block,
+    last_route(trail),
+    need_on_entry(checked.program, block, trail),
+  )
+
+  trails_keep_needs(checked, [], block, run, trail, now)
+}

@@ -1,0 +1,355 @@
+// What a level means in a run, and why a route only reads its end on ticks that its level asks for.
+part of runs
+
+// One of the calls that a run is inside.
+spec data Caller { run: Run, call: NodeId }
+
+// Whether the clock that's some samplings faster than `clock` has ticked. It may be a caller's.
+spec fn has_ticked_above(
+  callers: [Caller],
+  run: Run,
+  clock: Clock?,
+  samplings: Int,
+  now: Int,
+) -> Bool {
+  decreases (max(samplings, 0), callers.size)
+
+  if samplings <= 0 { return has_ticked(run, clock, now) }
+  if clock is some(:when(condition)) {
+    return has_ticked_above(callers, run, clock_of(run, condition.signal), samplings - 1, now)
+  }
+
+  caller = callers.last() else return false
+  has_ticked_above(
+    callers[..callers.size - 1],
+    caller.run,
+    clock_of(caller.run, caller.call),
+    samplings,
+    now,
+  )
+}
+
+// Whether `level` asks for a node's value on a tick, if there is one.
+spec fn is_asked(callers: [Caller], run: Run, node: NodeId, read_on: Int?, level: Level) -> Bool {
+  now = read_on else return true
+  :after_first(samplings) = level else return true
+  samplings >= 0 and has_ticked_above(callers, run, clock_of(run, node), samplings, now)
+}
+
+proof fn a_faster_clock_has_ticked(run: Run, condition: network.Condition, now: Int) {
+  require every tick in run.ticks { is_possible(run.signature.clocks, tick) }
+  claim if has_ticked(run, Clock.when(condition), now) {
+    has_ticked(run, clock_of(run, condition.signal), now)
+  }
+
+  prove every tick in run.ticks {
+    if is_on(tick, Clock.when(condition)) { is_on(tick, clock_of(run, condition.signal)) }
+  }
+}
+
+proof fn steps_keep_needs(
+  checked: Checked,
+  callers: [Caller],
+  block: Block,
+  run: Run,
+  node: NodeId,
+  op: Op,
+  operand: NodeId,
+  now: Int,
+  level: Level,
+) {
+  require rules.keeps_the_rules(checked.program, checked.callees, run.signature)
+    and is_run(checked, block, run)
+  require op_at(block, node) == op and gaps.takes_value(op, operand)
+  require is_asked(callers, run, node, now, level)
+  claim is_asked(
+    callers,
+    run,
+    operand,
+    tick_read(run, node, op, operand, now),
+    gaps.need_of(op, operand, level),
+  )
+
+  prove presence.agrees(block, checked.callees, run.signature.clocks, node)
+
+  match op {
+    :sample(_, _, condition) => a_faster_clock_has_ticked(run, condition, now)
+    :merge(test, _) => {
+      prove network.tests_one_signal(block.nodes, op)
+      prove clock_of(run, operand) is some(:when(condition))
+        and network.mentions(block.nodes, test, condition.signal)
+      prove presence.agrees(block, checked.callees, run.signature.clocks, test)
+      prove clock_of(run, operand) is some(:when(condition))
+        and clock_of(run, condition.signal) == clock_of(run, node)
+    }
+    else => {}
+  }
+}
+
+// Whether a callee's port and a node of its caller have the same clock.
+spec fn is_joined(
+  run: Run,
+  id: NodeId,
+  call: Call,
+  inner: Run,
+  port: NodeId,
+  node: NodeId,
+) -> Bool {
+  fits_port(run.signature.clocks, id, call, clock_of(inner, port), node)
+}
+
+spec fn joins_conditions(run: Run, id: NodeId, call: Call, inner: Run) -> Bool {
+  every port, joined in call.signals {
+    if joined is some(signal) { is_joined(run, id, call, inner, port, signal) }
+  }
+}
+
+proof fn ports_tick_together(
+  callers: [Caller],
+  run: Run,
+  id: NodeId,
+  call: Call,
+  inner: Run,
+  port: NodeId,
+  node: NodeId,
+  samplings: Int,
+  now: Int,
+) {
+  decreases max(samplings, 0)
+  require is_run_of_call(run, id, call, inner) and joins_conditions(run, id, call, inner)
+  require is_joined(run, id, call, inner, port, node)
+  claim has_ticked_above(
+    callers + [Caller { run, call: id }],
+    inner,
+    clock_of(inner, port),
+    samplings,
+    now,
+  ) == has_ticked_above(callers, run, clock_of(run, node), samplings, now)
+
+  within = callers + [Caller { run, call: id }]
+  if samplings <= 0 {
+    prove every at in 0..run.ticks.size {
+      is_on(run.ticks[at], clock_of(run, node)) == is_on(inner.ticks[at], clock_of(inner, port))
+    } by {
+      presence.ports_are_present_together(
+        run.signature.clocks,
+        id,
+        call,
+        clock_of(inner, port),
+        node,
+        run.ticks[at],
+        inner.ticks[at],
+      )
+    }
+
+    prove has_ticked(inner, clock_of(inner, port), now) == has_ticked(run, clock_of(run, node), now)
+  } else if clock_of(inner, port) is some(:when(own))
+      and clock_of(run, node) is some(:when(outer)) {
+    ports_tick_together(callers, run, id, call, inner, own.signal, outer.signal, samplings - 1, now)
+  } else {
+    prove within[..within.size - 1] == callers
+  }
+}
+
+// The clocks of a call's arguments and results are those of its callee's ports.
+proof fn a_call_is_joined(
+  checked: Checked,
+  block: Block,
+  run: Run,
+  id: NodeId,
+  call: Call,
+  callee: Block,
+  inner: Run,
+) {
+  require rules.hold_together(checked.program, checked.callees, checked.signatures)
+  require is_run(checked, block, run) and op_at(block, id) == Op.call(call)
+  require callee_at(checked.program, block, id) == callee
+    and id < run.calls.size
+    and identical(run.calls[id], inner)
+  claim is_run(checked, callee, inner) and is_run_of_call(run, id, call, inner)
+  claim every input, argument in call.arguments { is_joined(run, id, call, inner, input, argument) }
+  claim every node: NodeId, output: Size, port: NodeId {
+    if op_at(block, node) == Op.result(id, output) and port == callee.input_count + output {
+      is_joined(run, id, call, inner, port, node)
+    }
+  }
+
+  claim joins_conditions(run, id, call, inner)
+
+  clocks = run.signature.clocks
+  prove rules.keeps_the_rules(checked.program, checked.callees, run.signature)
+  prove checked.callees.has(call.block)
+  prove is_run(checked, callee, inner) and is_run_of_call(run, id, call, inner)
+  prove rules.shows_ports(checked.program, inner.signature, checked.callees[call.block])
+  prove checked.program.has_joined_calls(block)
+  prove call.arguments.size == callee.input_count
+  prove presence.agrees(block, checked.callees, clocks, id)
+  prove every input, argument in call.arguments { is_joined(run, id, call, inner, input, argument) }
+  prove every node: NodeId, output: Size, port: NodeId {
+    if op_at(block, node) == Op.result(id, output) and port == callee.input_count + output {
+      is_joined(run, id, call, inner, port, node)
+    }
+  } by {
+    prove presence.agrees(block, checked.callees, clocks, node)
+  }
+
+  prove every port, joined in call.signals {
+    if joined is some(signal) { is_joined(run, id, call, inner, port, signal) }
+  } by {
+    if joined is some(signal) {
+      prove block.joins(id, call, port, signal)
+      if call.arguments.get(port) is some(argument) {
+        prove presence.agrees(block, checked.callees, clocks, argument)
+        prove is_joined(run, id, call, inner, port, argument)
+      } else if block.nodes[signal].op is :defined(value) {
+        prove presence.agrees(block, checked.callees, clocks, signal)
+        prove presence.agrees(block, checked.callees, clocks, value)
+        prove is_joined(run, id, call, inner, port, value)
+      }
+    }
+  }
+}
+
+proof fn ports_are_asked_together(
+  callers: [Caller],
+  run: Run,
+  id: NodeId,
+  call: Call,
+  inner: Run,
+  port: NodeId,
+  node: NodeId,
+  read_on: Int?,
+  level: Level,
+) {
+  require is_run_of_call(run, id, call, inner) and joins_conditions(run, id, call, inner)
+  require is_joined(run, id, call, inner, port, node)
+  claim is_asked(callers + [Caller { run, call: id }], inner, port, read_on, level)
+    == is_asked(callers, run, node, read_on, level)
+
+  if read_on is some(now) and level is :after_first(samplings) {
+    ports_tick_together(callers, run, id, call, inner, port, node, samplings, now)
+  }
+}
+
+proof fn routes_keep_needs(
+  checked: Checked,
+  callers: [Caller],
+  block: Block,
+  run: Run,
+  route: Route,
+  now: Int,
+  level: Level,
+) {
+  require rules.hold_together(checked.program, checked.callees, checked.signatures)
+  require is_run(checked, block, run) and carries_value(checked.program, block, route)
+  require is_asked(callers, run, start_of(route), now, level)
+  claim is_asked(
+    callers,
+    run,
+    end_of(route),
+    tick_along(checked.program, block, run, route, now),
+    need_along(checked.program, block, route, level),
+  )
+
+  program = checked.program
+  if route is :step(before, to) | :through(before, _, to) {
+    routes_keep_needs(checked, callers, block, run, before, now, level)
+    node = end_of(before)
+    needed = need_along(program, block, before, level)
+    if tick_along(program, block, run, before, now) is some(entered)
+        and op_at(block, node) is some(op) {
+      if route is :step(_, _) {
+        prove rules.keeps_the_rules(program, checked.callees, run.signature)
+        steps_keep_needs(checked, callers, block, run, node, op, to, entered, needed)
+      } else if route is :through(_, inside, _)
+          and op is :result(id, _)
+          and op_at(block, id) is some(:call(call))
+          and callee_at(program, block, id) is some(callee)
+          and run.calls.get(id) is some(inner) {
+        a_call_is_joined(checked, block, run, id, call, callee, inner)
+        ports_are_asked_together(
+          callers,
+          run,
+          id,
+          call,
+          inner,
+          start_of(inside),
+          node,
+          entered,
+          needed,
+        )
+        routes_keep_needs(
+          checked,
+          callers + [Caller { run, call: id }],
+          callee,
+          inner,
+          inside,
+          entered,
+          needed,
+        )
+        left = tick_along(program, callee, inner, inside, entered)
+        ports_are_asked_together(
+          callers,
+          run,
+          id,
+          call,
+          inner,
+          end_of(inside),
+          to,
+          left,
+          need_along(program, callee, inside, needed),
+        )
+      }
+    }
+  }
+}
+
+proof fn trails_keep_needs(
+  checked: Checked,
+  callers: [Caller],
+  block: Block,
+  run: Run,
+  trail: Trail,
+  now: Int,
+) {
+  require rules.hold_together(checked.program, checked.callees, checked.signatures)
+  require is_run(checked, block, run) and is_trail(checked.program, block, trail)
+  claim is_asked(
+    callers,
+    run,
+    end_of(last_route(trail)),
+    tick_along_trail(checked.program, block, run, trail, now),
+    need_along(
+      checked.program,
+      block,
+      last_route(trail),
+      need_on_entry(checked.program, block, trail),
+    ),
+  )
+
+  program = checked.program
+  needed = need_on_entry(program, block, trail)
+  if trail is :own(route) {
+    routes_keep_needs(checked, callers, block, run, route, now, needed)
+  } else if trail is :from_callee(id, inside, rest)
+      and op_at(block, id) is some(:call(call))
+      and callee_at(program, block, id) is some(callee)
+      and run.calls.get(id) is some(inner) {
+    a_call_is_joined(checked, block, run, id, call, callee, inner)
+    trails_keep_needs(checked, callers + [Caller { run, call: id }], callee, inner, inside, now)
+    if tick_along_trail(program, callee, inner, inside, now) is some(left) {
+      ports_are_asked_together(
+        callers,
+        run,
+        id,
+        call,
+        inner,
+        end_of(last_route(inside)),
+        start_of(rest),
+        left,
+        needed,
+      )
+      routes_keep_needs(checked, callers, block, run, rest, left, needed)
+    }
+  }
+}
