@@ -102,6 +102,10 @@ fn compare_with_model(blocks: [Block]) -> List<Text> {
     signature = report.signatures.first_where(each => each.block == id) else continue
     verdicts.push(if block.calls.is_empty() { "passed" } else { "passed with calls" })
     model.check_types(blocks, id, claimed_sorts(report.program, signature))
+    for at, signal in block.signals {
+      if signal.is_declared { expect claimed[id][at] == signal.clock }
+    }
+
     for run in 0..3 { expansion.run(claimed, run) }
     inputs = block.with_role(:input)
     for at, output in block.with_role(:output) {
@@ -168,6 +172,18 @@ test "agrees with the model on a gap that takes two short routes through a block
 
   expect counts.keys().sorted() == ["history", "passed with calls"]
   expect counts.all((_, count) => count >= 100)
+}
+
+test "a problem points at the sort of thing that it's about" (seed: Int, style: Style) {
+  text = source_of(generate(seed, is_sloppy: true), style)
+  for problem in report_on(text).problems {
+    shown = text[problem.span.start..problem.span.end]
+    expect shown.count("(") == shown.count(")") and shown.count("\{") == shown.count("}")
+    expect not shown.is_blank() and not shown.contains(";")
+    if problem.kind is :history { expect shown.starts_with("pre ") }
+    if problem.kind is :feedback { expect problem.message.starts_with("`{shown}` needs") }
+    if problem.message.starts_with("no arm") { expect shown.starts_with("merge ") }
+  }
 }
 
 // Whether a call's result is an operand or an argument.
