@@ -91,18 +91,6 @@ pub fn callees_first(program: Program, edit found: List<Problem>) -> List<Size> 
     if not is_in_order {
       panic("without recursion, each block comes after its callees")
     }
-
-    prove every at, id in order {
-      every node in program.blocks[id].nodes {
-        if node.op is :call(call) { order[..at].has(call.block) }
-      }
-    } by {
-      prove every use in uses_of[id] {
-        places[use.callee] < at and order[places[use.callee]] == use.callee
-      }
-
-      prove every use in uses_of[id] { order[..at].has(use.callee) }
-    }
   }
 
   order

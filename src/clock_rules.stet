@@ -100,14 +100,6 @@ fn declarations(block: Block) -> List<Demand> {
 
   var demands = List<Demand>()
   for id, port in block.ports {
-    invariant every clocks: List<Clock> {
-      if meets_all(clocks, demands) {
-        every done in 0..id {
-          if block.ports[done].clock is some(clock) { clocks.get(done) == clock }
-        }
-      }
-    }
-
     clock = port.clock else continue
     demands.push(Demand { owner: id, node: id, term: :exactly(clock), reason: :declaration })
   }

@@ -197,14 +197,6 @@ fn is_tree(clocks: [Clock], signal_count: Size) -> Bool {
     if clocks[signal] is :when(condition) { [condition.signal] } else { [] }
   })
 
-  prove every walk: List<NodeId> {
-    if is_clock_cycle(clocks, walk) { loops.is_loop(conditions, walk) }
-  } by {
-    prove every at in 1..walk.size { walk[at] < signal_count }
-    prove walk[0] < signal_count
-    prove every at in 0..walk.size { walk[at] < signal_count }
-  }
-
   loops.find_loops(conditions).is_empty()
 }
 

@@ -57,9 +57,6 @@ proof fn routes_descend(
 
   if route is :step(before, to) | :through(before, _, to) {
     routes_descend(program, block, reads, ranks, before)
-    prove end_of(before) < reads.size
-    prove has_every_hop(program, block, end_of(before), reads[end_of(before)])
-    prove reads[end_of(before)].has(to)
   }
 }
 
@@ -76,9 +73,6 @@ proof fn routes_stay_reached(
 
   if route is :step(before, to) | :through(before, _, to) {
     routes_stay_reached(program, block, reads, reached, before)
-    prove end_of(before) < reads.size
-    prove has_every_hop(program, block, end_of(before), reads[end_of(before)])
-    prove reads[end_of(before)].has(to)
   }
 }
 

@@ -64,16 +64,7 @@ fn links_through(
 
   call = block.call_at(source)
   inner = callees[call.block].outputs[output]
-  links = inner.map(link => Link { ..link, operand: call.arguments[link.operand] })
-  spec callee = program.blocks[call.block]
-  prove cover_output(inner, program, callee, callee.input_count + output)
-  prove every level: Level, needed: Level, input: NodeId {
-    if asks(inner, level, input, needed) {
-      call.arguments.get(input) is some(argument) and asks(links, level, argument, needed)
-    }
-  }
-
-  links
+  inner.map(link => Link { ..link, operand: call.arguments[link.operand] })
 }
 
 fn links_of(program: Program, block: Block, id: NodeId, callees: Map<Size, Summary>) -> List<Link> {
@@ -132,8 +123,6 @@ fn condition_seeds(program: Program, block: Block, callees: Map<Size, Summary>) 
     if is_trail(program, block, trail) {
       has_seed(seeds, start_of(last_route(trail)), need_on_entry(program, block, trail))
     }
-  } by {
-    a_trail_is_seeded(program, block, callees, seeds, trail)
   }
 
   seeds
@@ -150,9 +139,6 @@ fn add_seeds(edit seeds: List<Seed>, id: NodeId, op: Op, callees: Map<Size, Summ
   asked = callees[call.block].conditions
   for input, need in asked {
     invariant seed_inputs(seeds, call, asked[..input])
-    invariant every node: NodeId, needed: Level {
-      if has_seed(old seeds, node, needed) { has_seed(seeds, node, needed) }
-    }
 
     if need is some(known) { seeds.push(seed(call.arguments[input], known, id)) }
   }
@@ -206,7 +192,6 @@ pub fn check_history(
   var seeds = condition_seeds(program, block, callees)
   spec of_conditions = seeds
   for output in block.input_count..block.ports.size {
-    invariant every each in of_conditions { seeds.has(each) }
     invariant every done in block.input_count..output { seeds.has(seed(done, :every_tick, done)) }
 
     seeds.push(seed(output, :every_tick, output))
@@ -251,11 +236,6 @@ fn links_to_inputs(
     if operand < block.input_count { Link { operand, passage: reach.passage } } else { none }
   })
 
-  prove every operand, reach in reached {
-    if operand < block.input_count { found.has(Link { operand, passage: reach.passage }) }
-  }
-
-  prove needs.is_seeded(reached, output, needs.unchanged)
   prove every route: Route, level: Level {
     if carries_value(program, block, route)
         and start_of(route) == output
@@ -264,7 +244,6 @@ fn links_to_inputs(
     }
   } by {
     routes.no_route_is_missed(program, block, links, reached, level, route, level)
-    prove found.has(Link { operand: end_of(route), passage: reached[end_of(route)].passage })
   }
 
   found

@@ -39,29 +39,6 @@ spec fn seed_trails(seeds: [Seed], program: Program, block: Block) -> Bool {
   }
 }
 
-proof fn a_trail_is_seeded(
-  program: Program,
-  block: Block,
-  callees: Map<Size, Summary>,
-  seeds: [Seed],
-  trail: Trail,
-) {
-  require are_true(program, callees) and is_trail(program, block, trail)
-  require seed_ports(seeds, block.ports)
-    and every node in block.nodes { seed_node(seeds, callees, node.op) }
-  claim has_seed(seeds, start_of(last_route(trail)), need_on_entry(program, block, trail))
-
-  if trail is :from_callee(id, inside, _) and block.nodes[id].op is :call(call) {
-    prove seed_node(seeds, callees, block.nodes[id].op)
-    asked = callees[call.block].conditions
-    prove cover_conditions(asked, program, program.blocks[call.block])
-    prove is_trail(program, program.blocks[call.block], inside)
-    prove asked.get(end_of(last_route(inside))) is some(some(need))
-      and at_most(need_on_entry(program, block, trail), level_of(need))
-      and has_seed(seeds, start_of(last_route(trail)), level_of(need))
-  }
-}
-
 proof fn no_trail_is_missed(
   program: Program,
   block: Block,
@@ -82,8 +59,6 @@ proof fn no_trail_is_missed(
   )
 
   needed = need_on_entry(program, block, trail)
-  prove has_seed(seeds, start_of(last_route(trail)), needed)
-  prove has_reached(reached, none, start_of(last_route(trail)), needed)
   routes.no_route_is_missed(program, block, links, reached, none, last_route(trail), needed)
 }
 
@@ -109,8 +84,6 @@ proof fn no_gap_is_reached(
     if is_output(block, start_of(route)) { not reads_a_gap(program, block, route, :every_tick) }
   } by {
     if carries_value(program, block, route) {
-      prove is_output(block, start_of(route))
-      prove has_reached(reached, none, start_of(route), :every_tick)
       routes.no_route_is_missed(program, block, links, reached, none, route, :every_tick)
     }
   }

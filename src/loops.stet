@@ -90,21 +90,15 @@ pub fn reached_from(reads: [List<NodeId>], start: NodeId) -> List<NodeId> {
   var is_marked = List.filled(reads.size, false), reached: List<NodeId> = [start], done: Size = 0
   is_marked[start] = true
   while done < reached.size {
-    invariant done <= reached.size and reached.has(start)
     invariant every node in 0..is_marked.size {
       if is_marked[node] { reached.has(node) }
     }
 
+    // The nodes from `done` on are the queue.
     invariant every at in 0..done { reads_among(reads, reached, reached[at]) }
 
     reader = reached[done]
     for position, other in reads[reader] {
-      invariant done < reached.size and reached[done] == reader and reached.has(start)
-      invariant every node in 0..is_marked.size {
-        if is_marked[node] { reached.has(node) }
-      }
-
-      invariant every at in 0..done { reads_among(reads, reached, reached[at]) }
       invariant every earlier in reads[reader][..position] { reached.has(earlier) }
 
       if not is_marked[other] {

@@ -143,11 +143,7 @@ fn Builder.define(edit self, signal: NodeId, value: NodeId) {
   proved require is_signal(@nodes, signal)
   claim keeps_signals(old @nodes, @nodes)
 
-  spec before = @nodes
   @nodes[signal].op = :defined(value)
-  prove every id: NodeId, named: NodeId {
-    if network.mentions(before, id, named) { network.mentions(@nodes, id, named) }
-  }
 }
 
 fn Builder.signal(self, name: Name) -> NodeId { @scope.get(name) else fail unknown(name, "signal") }
@@ -310,7 +306,6 @@ fn build_block(globals: Globals, block: syntax.Block, edit found: List<Problem>)
     invariant keeps_signals(declared_nodes, builder.nodes)
 
     signals = targets.get(id) else no_target
-    prove are_signals(declared_nodes, signals)
     node = builder.expression(expression, signals) catch problem {
       found.push(problem)
       builder.add(:input, expression.span)  // This stands in, so that later names get looked up.
@@ -318,8 +313,6 @@ fn build_block(globals: Globals, block: syntax.Block, edit found: List<Problem>)
 
     builder.node_of.push(node)
     for offset, target in signals {
-      invariant keeps_signals(declared_nodes, builder.nodes)
-
       if target is some(signal) { builder.define(signal, node + offset) }
     }
   }

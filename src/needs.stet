@@ -124,7 +124,6 @@ pub fn spread(links: [List<Link>], seeds: [Seed]) -> Map<NodeId, Reach> {
   }
 
   while pending.pop_front() is some(reader) {
-    invariant every seed in seeds { is_seeded(reached, seed.node, seed.reach.passage) }
     invariant every node: NodeId {
       pending.items().has(node) or is_settled(links, reached, node)
     }

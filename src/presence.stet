@@ -167,13 +167,9 @@ pub proof fn a_merge_has_one_value(
   }
 
   if block.nodes.get(id)?.op is some(:merge(test, arms)) {
-    prove covers_each_case_once(program, block.nodes[id].op)
     prove network.tests_one_signal(block.nodes, block.nodes[id].op)
     signal = arms[0].condition.signal
-    prove network.mentions(block.nodes, test, signal)
     prove agrees(block, callees, clocks, id) and agrees(block, callees, clocks, test)
-    prove clocks.get(id) == clocks.get(signal)
-    prove every arm in arms { arm.condition.signal == signal }
     if tick.cases.get(signal) is some(case) {
       prove arms.count(arm => is_present(clocks, tick, arm.value)) == coverage.arms_for(arms, case)
     }

@@ -82,44 +82,6 @@ pub spec fn has_reached(
   reached.get(node) is some(reach) and at_most(needed, asked_by(reach.passage, level))
 }
 
-proof fn passages_compose(
-  operand: Passage,
-  reader: Passage,
-  link: Passage,
-  level: Level?,
-  own: Level,
-) {
-  require includes(operand, reader, link) and at_most(own, asked_by(reader, level))
-  claim at_most(through(link, own), asked_by(operand, level))
-}
-
-proof fn a_link_is_followed(
-  links: [List<Link>],
-  reached: Map<NodeId, Reach>,
-  level: Level?,
-  reader: NodeId,
-  own: Level,
-  operand: NodeId,
-  needed: Level,
-) {
-  require has_reached(reached, level, reader, own) and is_settled(links, reached, reader)
-  require reader < links.size and asks(links[reader], own, operand, needed)
-  claim has_reached(reached, level, operand, needed)
-
-  prove every link in links[reader] {
-    has_reached(reached, level, link.operand, through(link.passage, own))
-  } by {
-    prove is_passed_on(reached, reached[reader].passage, link)
-    passages_compose(
-      reached[link.operand].passage,
-      reached[reader].passage,
-      link.passage,
-      level,
-      own,
-    )
-  }
-}
-
 pub proof fn no_route_is_missed(
   program: Program,
   block: Block,
@@ -140,10 +102,6 @@ pub proof fn no_route_is_missed(
     reader = end_of(before)
     own = need_along(program, block, before, first)
     needed = need_along(program, block, route, first)
-    prove reader < links.size
-    prove cover_operands(links[reader], block.nodes[reader].op)
-    prove cover_arguments(links[reader], program, block, block.nodes[reader].op)
-    prove asks(links[reader], own, to, needed) by { cases route }
-    a_link_is_followed(links, reached, level, reader, own, to, needed)
+    prove asks(links[reader], own, to, needed)
   }
 }

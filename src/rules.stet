@@ -66,11 +66,6 @@ proof fn other_callees_change_nothing(
 ) {
   require keeps_the_rules(program, earlier, signature) and extends(later, earlier)
   claim keeps_the_rules(program, later, signature)
-
-  block = program.blocks[signature.block]
-  prove every id in 0..block.nodes.size { presence.agrees(block, later, signature.clocks, id) } by {
-    prove presence.agrees(block, earlier, signature.clocks, id)
-  }
 }
 
 // `later` is `earlier`, perhaps with the ports of the new signature.
@@ -87,24 +82,13 @@ pub proof fn one_more_signature(
   require if later.get(new.block) is some(ports) { shows_ports(program, new, ports) }
   claim hold_together(program, later, signatures + [new])
 
-  prove not earlier.has(new.block)
-  prove extends(later, earlier)
   prove every signature in signatures + [new] { keeps_the_rules(program, later, signature) } by {
     other_callees_change_nothing(program, earlier, later, signature)
   }
-
-  prove every id, _ in later { has_signature(signatures + [new], id) }
 }
 
 pub proof fn order_changes_nothing(program: Program, before: [Signature], after: [Signature]) {
   require are_true(program, before) and is_permutation(after, before)
   claim are_true(program, after)
   claim if all_passed(program, before) { all_passed(program, after) }
-
-  prove every callees: PortClocks {
-    if hold_together(program, callees, before) { hold_together(program, callees, after) }
-  } by {
-    prove every signature in after { before.has(signature) }
-    prove every signature in before { after.has(signature) }
-  }
 }

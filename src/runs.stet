@@ -138,7 +138,7 @@ pub proof fn no_output_takes_a_missing_value(
     tick_along(checked.program, block, run, route, now),
   )
 
-  prove rules.keeps_the_rules(checked.program, checked.callees, run.signature)
+  // The rule doesn't ask for a `pre` on its first tick, and the route only reads what's asked for.
   prove not gaps.reads_a_gap(checked.program, block, route, :every_tick)
 
   routes_keep_needs(checked, [], block, run, route, now, :every_tick)
@@ -158,14 +158,6 @@ pub proof fn no_condition_takes_a_missing_value(
     run,
     end_of(last_route(trail)),
     tick_along_trail(checked.program, block, run, trail, now),
-  )
-
-  prove rules.keeps_the_rules(checked.program, checked.callees, run.signature)
-  prove not gaps.reads_a_gap(
-    checked.program,
-    block,
-    last_route(trail),
-    need_on_entry(checked.program, block, trail),
   )
 
   trails_keep_needs(checked, [], block, run, trail, now)

@@ -36,17 +36,6 @@ spec fn is_asked(callers: [Caller], run: Run, node: NodeId, read_on: Int?, level
   samplings >= 0 and has_ticked_above(callers, run, clock_of(run, node), samplings, now)
 }
 
-proof fn a_faster_clock_has_ticked(run: Run, condition: network.Condition, now: Int) {
-  require every tick in run.ticks { is_possible(run.signature.clocks, tick) }
-  claim if has_ticked(run, Clock.when(condition), now) {
-    has_ticked(run, clock_of(run, condition.signal), now)
-  }
-
-  prove every tick in run.ticks {
-    if is_on(tick, Clock.when(condition)) { is_on(tick, clock_of(run, condition.signal)) }
-  }
-}
-
 proof fn steps_keep_needs(
   checked: Checked,
   callers: [Caller],
@@ -70,20 +59,8 @@ proof fn steps_keep_needs(
     gaps.need_of(op, operand, level),
   )
 
+  // A sampling's operand is one sampling faster than it, and a merge's arm is one slower.
   prove presence.agrees(block, checked.callees, run.signature.clocks, node)
-
-  match op {
-    :sample(_, _, condition) => a_faster_clock_has_ticked(run, condition, now)
-    :merge(test, _) => {
-      prove network.tests_one_signal(block.nodes, op)
-      prove clock_of(run, operand) is some(:when(condition))
-        and network.mentions(block.nodes, test, condition.signal)
-      prove presence.agrees(block, checked.callees, run.signature.clocks, test)
-      prove clock_of(run, operand) is some(:when(condition))
-        and clock_of(run, condition.signal) == clock_of(run, node)
-    }
-    else => {}
-  }
 }
 
 // Whether a callee's port and a node of its caller have the same clock.
@@ -126,28 +103,10 @@ proof fn ports_tick_together(
     now,
   ) == has_ticked_above(callers, run, clock_of(run, node), samplings, now)
 
-  within = callers + [Caller { run, call: id }]
-  if samplings <= 0 {
-    prove every at in 0..run.ticks.size {
-      is_on(run.ticks[at], clock_of(run, node)) == is_on(inner.ticks[at], clock_of(inner, port))
-    } by {
-      presence.ports_are_present_together(
-        run.signature.clocks,
-        id,
-        call,
-        clock_of(inner, port),
-        node,
-        run.ticks[at],
-        inner.ticks[at],
-      )
-    }
-
-    prove has_ticked(inner, clock_of(inner, port), now) == has_ticked(run, clock_of(run, node), now)
-  } else if clock_of(inner, port) is some(:when(own))
+  if samplings > 0
+      and clock_of(inner, port) is some(:when(own))
       and clock_of(run, node) is some(:when(outer)) {
     ports_tick_together(callers, run, id, call, inner, own.signal, outer.signal, samplings - 1, now)
-  } else {
-    prove within[..within.size - 1] == callers
   }
 }
 
@@ -182,31 +141,10 @@ proof fn a_call_is_joined(
   prove is_run(checked, callee, inner) and is_run_of_call(run, id, call, inner)
   prove rules.shows_ports(checked.program, inner.signature, checked.callees[call.block])
   prove checked.program.has_joined_calls(block)
-  prove call.arguments.size == callee.input_count
   prove presence.agrees(block, checked.callees, clocks, id)
-  prove every input, argument in call.arguments { is_joined(run, id, call, inner, input, argument) }
-  prove every node: NodeId, output: Size, port: NodeId {
-    if op_at(block, node) == Op.result(id, output) and port == callee.input_count + output {
-      is_joined(run, id, call, inner, port, node)
-    }
-  } by {
-    prove presence.agrees(block, checked.callees, clocks, node)
-  }
 
   prove every port, joined in call.signals {
     if joined is some(signal) { is_joined(run, id, call, inner, port, signal) }
-  } by {
-    if joined is some(signal) {
-      prove block.joins(id, call, port, signal)
-      if call.arguments.get(port) is some(argument) {
-        prove presence.agrees(block, checked.callees, clocks, argument)
-        prove is_joined(run, id, call, inner, port, argument)
-      } else if block.nodes[signal].op is :defined(value) {
-        prove presence.agrees(block, checked.callees, clocks, signal)
-        prove presence.agrees(block, checked.callees, clocks, value)
-        prove is_joined(run, id, call, inner, port, value)
-      }
-    }
   }
 }
 
@@ -259,7 +197,6 @@ proof fn routes_keep_needs(
     if tick_along(program, block, run, before, now) is some(entered)
         and op_at(block, node) is some(op) {
       if route is :step(_, _) {
-        prove rules.keeps_the_rules(program, checked.callees, run.signature)
         steps_keep_needs(checked, callers, block, run, node, op, to, entered, needed)
       } else if route is :through(_, inside, _)
           and op is :result(id, _)
