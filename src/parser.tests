@@ -70,6 +70,7 @@ test "what could be misread is refused" {
   expect parsed("a < b < c") == "expected the comparison to end, but found `<`"
   expect parsed("a $ b") == "expected `;`, but found `$`"
   expect parsed("merge c \{}") == "expected a case, but found `}`"
+  expect parsed("merge c \{ A => a B => b }") == "expected `,` or `}`, but found `B`"
   expect parsed("f(a b)") == "expected `,` or `)`, but found `b`"
 }
 

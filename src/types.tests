@@ -1,4 +1,7 @@
+import ./generated { Sort, Term }
 import ./helpers { faults, in_block }
+import ./model
+import ./written { source_of }
 
 test "a local's type is inferred, even through feedback" {
   expect faults(in_block("y = int(sum); sum = r -> pre sum + real(x mod 2);")).is_empty()
@@ -30,4 +33,21 @@ test "a call's arguments and results have the declared types" {
   half = "block half(a: real) returns (b: real) \{ b = a / 2.0; }"
   expect faults(in_block("y = half(x);") + half)
     == ["half(x): expected int, but this is real", "x: expected real, but this is int"]
+}
+
+test "each operator takes just the types that the model says, and gives the same" {
+  operator = each(generated.Operator.all)
+  var choices: List<List<Sort>> = [[]]
+  for _ in 0..=operator.arity {
+    choices = choices.flat_map(chosen => Sort.all.map(sort => copy chosen + [sort]))
+  }
+
+  for sorts in choices {
+    term = Term.apply(operator, sorts[1..].map(sort => Term.literal(sort, 0)))
+    output = generated.Signal { role: :output, sort: sorts[0], clock: none, term }
+    blocks = [generated.Block { port_count: 1, signals: [output] }]
+    var is_right = true
+    model.check_types(blocks, 0, [sorts[0]]) catch _ { is_right = false }
+    expect faults(source_of(blocks)).is_empty() == is_right
+  }
 }
