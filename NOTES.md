@@ -20,9 +20,9 @@ SPEC.md is a brief, so each of these was decided here. The owner may want anothe
 1. Signals that I combine directly are present on exactly the same ticks, also through a block.
 2. A merge covers each case exactly once, so it never has two values to choose from, or none.
 3. Every feedback cycle passes through a delay, even if it runs through several blocks.
-4. No output depends on a previous value that doesn't exist yet.
-5. A signature tells the truth about when each signal exists, and only a block that has passed
-   every check gets one.
+4. No output or condition depends on a previous value that doesn't exist yet.
+5. A signature tells the truth about when each signal exists and which inputs an output needs, and
+   keeps the clocks that I declared. Only a block that has passed every check gets one.
 6. A program that keeps these rules isn't refused, except as README.md describes, and a refusal
    points at the place in my source.
 

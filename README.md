@@ -87,21 +87,45 @@ The checker doesn't reason about values.
 
 ## What's proved, and what's tested
 
-These are proved of each block that gets a signature. They take its parsing, its names and its types
-as given, and also what was inferred of the blocks that it calls.
+These are proved of each block that gets a signature, and each block that it calls has one too.
+src/rules.stet puts them together.
 
-- **Its clocks agree** at every operator, sampling, merge and call, so signals that it combines are
-  present on the same ticks. The inference itself isn't proved. Its answer is checked on every run,
-  by a check that's proved.
-- **Each merge covers each case exactly once,** and the merge check refuses no merge that does.
-- **It has no cycle without a delay.**
-- **No route from an output back to a `pre` is overlooked** in the search for missing first values.
-  What each operator does to a missing value is only tested, and so is the rule for conditions.
+- **Its clocks agree** at every operator, sampling and merge, and each call fits its block's own
+  signature. So signals that it combines are present on the same ticks, also through a block.
+- **Each input and output has the clock that was declared for it,** if any, and that clock mentions
+  only inputs and outputs. **No clock depends on itself.**
+- **Each merge covers each case exactly once,** and all its arms test the merge's own signal. So it
+  has one value to take when it's present, and otherwise none. The merge check refuses no merge that
+  covers each case once.
+- **It has no cycle without a delay,** even through blocks in blocks, and `needs` leaves out no input
+  that an output takes on the same tick.
+- **No output takes a previous value that doesn't exist yet,** on any tick of any run, even through
+  blocks in blocks. Nor does the condition of a `when`, a merge or a declared clock, in the block or
+  in one that it calls. In a run, each signal is present when its clock says, and the conditions may
+  have any values. src/runs.stet defines that.
 
-The rest is only tested: parsing, names, types, what a block's callers are told about it, the
-printed text, and that correct programs pass. Besides examples, 10,000 generated programs are
-compared with a separate model that expands every call, and the blocks that pass are run tick by tick
-to see that each signal is present just when its clock says, and that no output is undefined.
+Of the command, it's proved that standard output only gets the listing of such signatures, and that
+exit code 0 means that every block that was parsed got one, and that no problem was found. `--help`
+is the exception to both.
+
+**Checked on every run.** Three answers aren't proved where they're worked out, and the proofs above
+rest on checking them: the inferred clocks, the order in which blocks are checked, and which signals
+a call passes and defines. A wrong one gives a refusal or a crash, and no signature.
+
+**Where the proofs stop.** They begin once the names are looked up, and take the types as given. They
+end before a signature is turned into text. They'd all hold of a checker that refused every block.
+
+So these are only tested: parsing, names, types, the printed text, where a problem points, that
+`needs` lists no more than it should, what may be fed back, and that correct programs pass. Besides
+the examples:
+
+- 10,000 generated programs, with every type and operator, are compared with a separate model that
+  expands every call. The blocks that pass are run tick by tick, to see that each signal is present
+  just when its clock says, and that no output is undefined.
+- They're also written with calls inside expressions, and without needless parentheses, which has
+  to change no verdict and no signature.
+- The model is compared on every way of up to five steps from a `pre` to an output, on gaps that
+  take two short routes through a block, and on every operator with every choice of types.
 
 test/large.sh runs huge programs. 100,000 equations take about a second and 600 MB. A block's time
 grows with its outputs times its size, so 20,000 outputs in one chain take about 4 seconds.
@@ -110,3 +134,6 @@ grows with its outputs times its size, so 20,000 outputs in one chain take about
 
 src/checker.stet runs the passes: parser, names, call_order, types, coverage, feedback, clocks and
 history. All but the first two read the form in src/network.stet.
+
+The rules are stated apart from the passes, in files that never run: presence for clocks, flow for
+cycles, and gaps and runs for first values. routes and the files of lemmas only hold proofs.
