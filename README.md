@@ -29,9 +29,10 @@ The signature says that `value` has to exist just on the ticks when `fresh` is t
       out  held   real  always      needs fresh, value
 
 `always` means on every tick of the block, and each call may run it on a slower clock. `needs` lists
-the inputs whose values an output takes on the same tick, so feeding it back to one takes a delay. So
-does feeding it back to a condition of its own clock, or to an input that such a condition needs: the
-way there leads through a merge, which reads that condition. Any other input can have it at once.
+the inputs whose values an output takes on the same tick, so feeding it back to one takes a delay.
+So does feeding it back to a condition of its own clock, or to an input that such a condition needs:
+the way there leads through a merge, which reads that condition. Any other input can have it at
+once.
 
 Without the `0.0 ->`, the checker says:
 
@@ -97,8 +98,8 @@ src/rules.stet puts them together.
 - **Each merge covers each case exactly once,** and all its arms test the merge's own signal. So it
   has one value to take when it's present, and otherwise none. The merge check refuses no merge that
   covers each case once.
-- **It has no cycle without a delay,** even through blocks in blocks, and `needs` leaves out no input
-  that an output takes on the same tick.
+- **It has no cycle without a delay,** even through blocks in blocks, and `needs` leaves out no
+  input that an output takes on the same tick.
 - **No output takes a previous value that doesn't exist yet,** on any tick of any run, even through
   blocks in blocks. Nor does the condition of a `when`, a merge or a declared clock, in the block or
   in one that it calls. In a run, each signal is present when its clock says, and the conditions may
@@ -112,8 +113,9 @@ is the exception to both.
 rest on checking them: the inferred clocks, the order in which blocks are checked, and which signals
 a call passes and defines. A wrong one gives a refusal or a crash, and no signature.
 
-**Where the proofs stop.** They begin once the names are looked up, and take the types as given. They
-end before a signature is turned into text. They'd all hold of a checker that refused every block.
+**Where the proofs stop.** They begin once the names are looked up, and take the types as given.
+They end before a signature is turned into text. Apart from that one sentence on the merge check,
+they'd all hold of a checker that refused every block.
 
 So these are only tested: parsing, names, types, the printed text, where a problem points, that
 `needs` lists no more than it should, what may be fed back, and that correct programs pass. Besides
