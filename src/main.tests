@@ -54,6 +54,14 @@ test "files make one program, and a block that passes is printed even if another
   })
 }
 
+test "a comment that ends with a lone CR doesn't hide the next line" with scenarios {
+  with_tool(() => {
+    checked = run_command("", input: "// idle\rblock b() returns (y: int) \{ y = y; }\r")
+    expect checked.exit_code == 1
+    expect checked.stderr.starts_with("<stdin>:2:30: feedback without delay")
+  })
+}
+
 test "output that's lost gives exit code 3" with scenarios {
   with_tool(() => {
     write_file("lib", "block nothing() returns () \{}")
