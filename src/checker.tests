@@ -1,4 +1,5 @@
 // Tries the whole checker on generated programs.
+import random
 import ./chains { Step, block_of, caller_of, chains_from, contexts_for, level_after }
 import ./generated { Block, Sort, Term, Test, generate }
 import ./helpers { report_on }
@@ -19,6 +20,29 @@ test "the order of equations doesn't change the signatures" (seed: Int, is_slopp
   })
 
   expect report_on(runs.join("\n")).listing(false) == report_on(text).listing(false)
+}
+
+// The signatures, and each problem's place and message.
+fn findings_in(bytes: [u8]) -> List<Text> {
+  sources = [Source("a", bytes)]
+  report = check_program(sources)
+  report.problems.map(problem => copy problem.render(sources).lines()[0]) + [report.listing(true)]
+}
+
+test "line ends, and comments in any encoding, change no finding" (seed: Int, comment: List<u8>) {
+  text = source_of(generate(seed, is_sloppy: true))
+  var rng = random.new(seed), saved = List<u8>()
+  for line in text.lines() {
+    saved.extend(line)
+    if rng.chance(0.5) {
+      saved.extend("//")
+      saved.append(comment.filter(byte => byte is not '\r' | '\n'))
+    }
+
+    saved.extend(["\n", "\r\n", "\r"][rng.below(3)])
+  }
+
+  expect findings_in(saved) == findings_in(text.bytes)
 }
 
 test "damaged input is reported, and each block is accounted for" (
