@@ -42,4 +42,4 @@ SPEC.md is a brief, so each of these was decided here. The owner may want anothe
 - A signal can't have the name of a constant or a case.
 - A condition can't list a case twice, or rule out every case.
 - Numbers are never evaluated, so their range isn't checked, and nor is division by zero.
-- Comments may be in any encoding, and lines may end with CR LF. Columns count bytes.
+- Comments may be in any encoding, and lines may end with LF, CR LF or CR. Columns count bytes.

@@ -53,7 +53,7 @@ pub data Token { kind: Kind, span: Span }
 
 const digits = ascii_set("0123456789")
 const name_bytes = ascii_set_where(c => c is 'a'..='z' | 'A'..='Z' | '0'..='9' | '_')
-const blanks = ascii_set(" \t\r\n")
+const blanks = ascii_set(" \t\n")
 
 const by_spelling: Map<List<u8>, Kind> = Map.of(
   Kind.all.filter(kind => not kind.spelling.is_empty()),

@@ -27,9 +27,10 @@ pub data Problem {
 
 pub type Source { pub readonly name: Text, pub readonly text: Text, line_starts: List<Size> }
 
-// Comments may be in any encoding, so bytes that aren't UTF-8 are replaced and not refused.
+// Comments may be in any encoding, so bytes that aren't UTF-8 are replaced and not refused. Each
+// line end becomes an LF, which is the only one that the lexer knows.
 pub fn Source.new(name: Str, bytes: [u8]) -> Source {
-  text = bytes.utf8_lossy().trim_prefix("\u{feff}").replace("\r\n", "\n")
+  text = bytes.utf8_lossy().trim_prefix("\u{feff}").replace("\r\n", "\n").replace("\r", "\n")
   var line_starts: List<Size> = [0]
   for at, byte in text.bytes {
     if byte == '\n' { line_starts.push(at + 1) }
