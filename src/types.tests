@@ -20,6 +20,10 @@ test "operators take their own types" {
   expect faults(in_block("y = int(x);")) == ["x: expected real, but this is int"]
 }
 
+test "a bool in a sum is blamed, and the numbers that it's added to aren't" {
+  expect faults(in_block("y = c + x + x;")) == ["c: expected a number, but this is bool"]
+}
+
 test "a condition's cases have to be its signal's" {
   expect faults(in_block("y = x when r;")) == ["r: `r` is tested as bool, but it's real"]
   expect faults(in_block("y = x when c is Off;")) == ["c: `c` is tested as Mode, but it's bool"]
