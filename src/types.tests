@@ -1,5 +1,5 @@
 import ./generated { Sort, Term }
-import ./helpers { faults, in_block }
+import ./helpers { faults, in_block, report_on }
 import ./model
 import ./written { source_of }
 
@@ -53,5 +53,20 @@ test "each operator takes just the types that the model says, and gives the same
     var is_right = true
     model.check_types(blocks, 0, [sorts[0]]) catch _ { is_right = false }
     expect faults(source_of(blocks)).is_empty() == is_right
+  }
+}
+
+test "one operand that isn't a number is the only problem, wherever it is in a formula" {
+  (wrong, number) = (each("c", "m", "(-c)", "pre c"), each("x", "r"))
+  for inner in ["+", "-", "*", "/"] {
+    for outer in ["+", "-", "*", "/", "<", "<=", ">", ">="] {
+      for place in 0..4 {
+        terms = List.filled_by(4, at => if at == place { wrong } else { number })
+        formula = "{terms[..2].join(inner)} {outer} {terms[2..].join(inner)}"
+        text = in_block("y = 1; z = {formula};")
+        blamed = report_on(text).problems.map(found => text[found.span.start..found.span.end])
+        expect blamed == [if wrong == "(-c)" { "c" } else { wrong }]
+      }
+    }
   }
 }
