@@ -1,7 +1,7 @@
 // Infers the type of each local, and checks the types of all values. Clocks rely on this, since a
 // condition's cases only mean something if they're the cases of its signal.
 import graph
-import ./network { Block, Condition, NodeId, Program, Type, bool_type }
+import ./network { Block, Condition, NodeId, Op, Program, Type, bool_type }
 import ./problems { Problem, Span }
 import ./syntax { Operator }
 
@@ -15,6 +15,10 @@ type Solver {
 }
 
 fn Solver.type_of(edit self, node: NodeId) -> Type? { @known[@classes.find(node)] }
+
+fn Solver.may_be_number(edit self, node: NodeId) -> Bool {
+  @type_of(node) is not some(:enumeration(_))
+}
 
 fn Solver.report(edit self, span: Span, take message: Text) {
   @found.push(Problem { kind: :typing, span, message })
@@ -50,11 +54,17 @@ fn Solver.need_same(edit self, model: NodeId, node: NodeId) {
 }
 
 fn Solver.apply(edit self, id: NodeId, operator: Operator, operands: [NodeId]) {
+  // An operand that should be a number and isn't is left to `need_numbers`, so that its type isn't
+  // expected of the others.
   match operator {
     :negate | :add | :subtract | :multiply | :divide => for operand in operands {
-      @need_same(id, operand)
+      if @may_be_number(operand) { @need_same(id, operand) }
     }
-    :equal | :unequal | :less | :at_most | :greater | :at_least => {
+    :less | :at_most | :greater | :at_least => {
+      if operands.all(operand => @may_be_number(operand)) { @need_same(operands[0], operands[1]) }
+      @need(id, bool_type)
+    }
+    :equal | :unequal => {
       @need_same(operands[0], operands[1])
       @need(id, bool_type)
     }
@@ -99,10 +109,22 @@ fn Solver.visit(edit self, id: NodeId) {
   }
 }
 
-table takes_any_number(operator: Operator) -> Bool {
-  :negate or :add or :subtract or :multiply or :divide => true
-  :less or :at_most or :greater or :at_least => true
-  else                                       => false
+fn is_arithmetic(op: Op) -> Bool {
+  op is :apply(:negate | :add | :subtract | :multiply | :divide, _)
+}
+
+fn takes_any_number(op: Op) -> Bool {
+  is_arithmetic(op) or op is :apply(:less | :at_most | :greater | :at_least, _)
+}
+
+// Reports the first operand that isn't a number. Arithmetic is blamed at its own operands instead.
+fn Solver.need_numbers(edit self, operands: [NodeId]) {
+  for operand in operands {
+    some(:enumeration(actual)) = @type_of(operand) else continue
+    if is_arithmetic(@block.nodes[operand].op) { continue }
+    message = "expected a number, but this is {@program.enumerations[actual].name}"
+    return @report(@block.nodes[operand].span, message)
+  }
 }
 
 // Returns each signal's type. It's none for a local that no value ever enters, as in `x = pre x`.
@@ -117,11 +139,7 @@ pub fn infer(program: Program, block: Block, edit found: List<Problem>) -> List<
   }
 
   for node in block.nodes {
-    :apply(operator, operands) = node.op else continue
-    if takes_any_number(operator) and solver.type_of(operands[0]) is some(:enumeration(actual)) {
-      message = "expected a number, but this is {program.enumerations[actual].name}"
-      solver.report(block.nodes[operands[0]].span, message)
-    }
+    if takes_any_number(node.op) { solver.need_numbers(node.op.operands()) }
   }
 
   types = List.filled_by(block.signals.size, signal => solver.type_of(signal))

@@ -24,6 +24,13 @@ test "a bool in a sum is blamed, and the numbers that it's added to aren't" {
   expect faults(in_block("y = c + x + x;")) == ["c: expected a number, but this is bool"]
 }
 
+test "a bool in a sum is refused even if its type is only known later" {
+  expect faults(in_block("y = 1; z = true -> - -pre z;"))
+    == ["pre z: expected a number, but this is bool"]
+  expect faults(in_block("y = 1; a = pre a; z = not (a + a + 1);"))
+    == ["a + a + 1: expected bool, but this is int"]
+}
+
 test "a condition's cases have to be its signal's" {
   expect faults(in_block("y = x when r;")) == ["r: `r` is tested as bool, but it's real"]
   expect faults(in_block("y = x when c is Off;")) == ["c: `c` is tested as Mode, but it's bool"]
