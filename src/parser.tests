@@ -1,4 +1,5 @@
 import ./generated { generate }
+import ./helpers { faults }
 import ./written { Style, source_of }
 
 fn shown_cases(cases: Cases) -> Text { cases.names.map(name => name.text).join("|") }
@@ -98,4 +99,11 @@ test "each declaration reports its own error" {
     "expected a signal's name, but found `block`",
     "expected an equation or `}`, but found the end of the file",
   ]
+}
+
+test "a `type` or a `const` inside a block is one error" {
+  expect faults("block f(type: int) returns (y: int) \{ y = type + 1; }")
+    == ["type: expected a signal's name, but found `type`"]
+  expect faults("block f() returns (y: int) \{ const k = 1; y = k; }")
+    == ["const: expected an equation or `}`, but found `const`"]
 }
