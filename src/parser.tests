@@ -107,3 +107,23 @@ test "a `type` or a `const` inside a block is one error" {
   expect faults("block f() returns (y: int) \{ const k = 1; y = k; }")
     == ["const: expected an equation or `}`, but found `const`"]
 }
+
+test "a keyword anywhere in a declaration is one error, and the next still gets its own" (
+  seed: Int,
+) {
+  blocks = source_of(generate(seed, is_sloppy: true)[..1]).lines()[1..].join(" ")
+  for declaration in [blocks, "type Mode = A | B ;", "const k = - 1 ;"] {
+    for token in lexer.tokenize(0, declaration)[1..] {
+      if token.kind is :end_of_file { continue }
+      (before, after) = (declaration[..token.span.start], declaration[token.span.end..])
+
+      // Before a name, a keyword can't be told from the start of a declaration.
+      gap: Str = if lexer.tokenize(0, after)[0].kind is :identifier { ", " } else { " " }
+      for keyword in ["block", "type", "const"] {
+        found = faults("{before} {keyword}{gap}{after} const next = ;")
+        expect found.size == 2 and found[0].starts_with("{keyword}: ")
+        expect found[1] == ";: expected a number or a case, but found `;`"
+      }
+    }
+  }
+}
