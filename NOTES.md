@@ -27,8 +27,8 @@ SPEC.md is a brief, so each of these was decided here. The owner may want anothe
    points at the place in my source.
 
 ## Other rules that a user would notice
-- Syntax errors are reported alone, one for each declaration, and then so are name errors. Nothing
-  else is checked, and no signature is printed, until the whole program is free of both.
+- Syntax errors are reported alone, at most one for each declaration, and then so are name errors.
+  Nothing else is checked, and no signature is printed, until the whole program is free of both.
 - A block with a type error gets no other check, and one with a clock mismatch isn't checked for
   first values. A block whose callee didn't pass is only checked for types and merges, and is named
   after the problems.

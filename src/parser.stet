@@ -253,17 +253,34 @@ fn Parser.declaration(edit self, edit program: syntax.Program) {
   }
 }
 
+// The keyword alone isn't enough, since it may have been meant as a name.
+fn Parser.starts_declaration(self, at: Size) -> Bool {
+  @tokens[at].kind is :block_word | :type_word | :const_word and @tokens[at + 1].kind is :identifier
+}
+
+// Moves to the last `}` before the next block, if there is one. Only blocks have braces.
+fn Parser.skip_body(edit self) {
+  for at in @at..@tokens.size {
+    if @tokens[at].kind is :block_word and @starts_declaration(at) { return }
+    if @tokens[at].kind is :close_brace { @at = at }
+  }
+}
+
+fn Parser.skip_to_declaration(edit self) {
+  while @peek().kind is not :end_of_file and not @starts_declaration(@at) { @at += 1 }
+}
+
 // Reads all the files as one program. After an error, it carries on at the next declaration.
 pub fn parse(sources: [Source], edit problems: List<Problem>) -> syntax.Program {
   var program = syntax.Program {}
   for file, source in sources {
     var parser = Parser { text: source.text, tokens: lexer.tokenize(file, source.text) }
     while parser.peek().kind is not :end_of_file {
+      is_block = parser.peek().kind is :block_word
       parser.declaration(edit program) catch problem {
         problems.push(problem)
-        while parser.peek().kind is not :block_word | :type_word | :const_word | :end_of_file {
-          parser.at += 1
-        }
+        if is_block { parser.skip_body() }
+        parser.skip_to_declaration()
       }
     }
   }
