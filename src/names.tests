@@ -16,6 +16,11 @@ test "every unknown name is reported" {
     == ["Up: there's no case named `Up`", "float: there's no type named `float`"]
 }
 
+test "a constant with an unknown value isn't reported again where it's used" {
+  expect faults("const start = Of;" + in_block("y = 1; z = m == start;"))
+    == ["Of: there's no case named `Of`"]
+}
+
 test "each signal has exactly one definition" {
   expect faults(in_block("y = 1; y = 2;")) == ["y: `y` is defined twice"]
   expect faults(in_block("z = 1;")) == ["y: the output `y` has no equation"]
