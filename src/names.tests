@@ -1,4 +1,7 @@
+import ./generated { generate }
 import ./helpers { faults, in_block, report_on }
+import ./lexer
+import ./written { source_of }
 
 test "declarations and equations may come in any order" {
   later = "block late(a: Gear) returns (b: int) \{ b = top; } const top = 5; type Gear = Low;"
@@ -19,6 +22,20 @@ test "every unknown name is reported" {
 test "a constant with an unknown value isn't reported again where it's used" {
   expect faults("const start = Of;" + in_block("y = 1; z = m == start;"))
     == ["Of: there's no case named `Of`"]
+}
+
+test "one misspelled use of a name is one problem, in that place" (seed: Int) {
+  text = source_of(generate(seed, is_sloppy: false))
+  tokens = lexer.tokenize(0, text)
+  var is_use = false
+  for at, token in tokens {
+    // Names are used on the right of an equation or a constant.
+    if token.kind is :define { is_use = tokens[at - 2].kind is not :type_word }
+    if token.kind is :semicolon { is_use = false }
+    if not is_use or token.kind is not :identifier { continue }
+    report = report_on("{text[..token.span.start]}typo{text[token.span.end..]}")
+    expect report.problems.map(problem => problem.span.start) == [token.span.start]
+  }
 }
 
 test "each signal has exactly one definition" {
