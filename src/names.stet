@@ -81,7 +81,7 @@ fn declare_globals(program: syntax.Program, edit found: List<Problem>) -> Global
       :case(name) => :enumeration(globals.case(name).0)
     } catch problem {
       found.push(problem)
-      continue
+      :int  // This stands in, so that the constant's uses aren't reported too.
     }
 
     globals.values.declare(constant.name, :constant(value_type), edit found)
