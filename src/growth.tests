@@ -1,0 +1,25 @@
+// The memory that a check takes has to grow with the program, and no faster.
+import sim
+import ./helpers { report_on }
+
+fn bytes_to_check(text: Str) -> Int {
+  sim.bytes_allocated(() => { expect report_on(text).problems.is_empty() })
+}
+
+// A chain of equations, whose clock is all but one of a type's cases. In `step`, `_` stands for the
+// signal before.
+fn chain(case_count: Int, length: Int, step: Str) -> Text {
+  equations = List.filled_by(length, at => "s{at + 1} = {step.replace("_", "s{at}")};")
+  """
+    type Fault = {List.filled_by(case_count, at => "F{at}").join(" | ")};
+    block pass(fault: Fault, x: int when fault is not F0) returns (y: int) \{ y = x; }
+    block chain(fault: Fault, c: bool) returns () \{
+      s0 = 1 when fault is not F0;
+      {equations.join("\n")}
+    }
+    """
+}
+
+test "2,000 equations on a clock of 2,000 cases take a few megabytes" {
+  expect bytes_to_check(chain(2000, 2000, "_ + 1")) < 30_000_000
+}
