@@ -23,3 +23,8 @@ fn chain(case_count: Int, length: Int, step: Str) -> Text {
 test "2,000 equations on a clock of 2,000 cases take a few megabytes" {
   expect bytes_to_check(chain(2000, 2000, "_ + 1")) < 30_000_000
 }
+
+test "twice the cases and twice the equations take about twice the memory" {
+  step = each("_ + 1", "0 -> pre _", "pass(fault, _)", "merge c \{ true => _ when c, false => 0 }")
+  expect bytes_to_check(chain(1000, 1000, step)) * 10 < bytes_to_check(chain(500, 500, step)) * 22
+}
