@@ -57,7 +57,9 @@ test "no clock depends on itself" {
   ]
 }
 
-fn sampled_on(signal: NodeId) -> Clock { :when(Condition { signal, enumeration: 0, cases: [0] }) }
+fn sampled_on(signal: NodeId) -> Clock {
+  :when(Condition { signal, enumeration: 0, cases: Frozen.of([0]) })
+}
 
 test "the check of the solver's answer notices a cycle" {
   expect is_tree([sampled_on(1), :always, sampled_on(0)], 2)

@@ -173,7 +173,7 @@ fn Builder.condition(self, signal: Name, cases: syntax.Cases, is_negated: Bool) 
     fail misuse(cases.span, "this rules out every case of `{declared.name}`")
   }
 
-  Condition { signal: @signal(signal), enumeration, cases: kept }
+  Condition { signal: @signal(signal), enumeration, cases: Frozen.of(kept) }
 }
 
 fn Builder.port(self, port: syntax.Port) -> Port {

@@ -15,8 +15,9 @@ pub const bool_type: Type = :enumeration(0)
 pub data Enumeration { name: Text, cases: List<Text> }
 
 // Holds on the ticks when `signal` is present and has one of `cases`. They're in ascending order,
-// so that two ways to write one condition are equal.
-pub data Condition { signal: NodeId, enumeration: Size, cases: List<Size> }
+// so that two ways to write one condition are equal. They're shared, since each node on a clock
+// holds its condition.
+pub data Condition { signal: NodeId, enumeration: Size, cases: Frozen<List<Size>> }
 
 // When a node is present. `always` means on each tick of its block. A condition's signal has a
 // clock of its own, so clocks form a tree.
