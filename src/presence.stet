@@ -12,6 +12,7 @@ pub spec fn fits_port(clocks: [Clock], id: NodeId, call: Call, port: Clock?, nod
     none => false
     some(:always) => clocks.get(node) == clocks.get(id)
     some(:when(inner)) => clocks.get(node) is some(:when(outer))
+      and outer.enumeration == inner.enumeration
       and outer.cases == inner.cases
       and call.signals.get(inner.signal) is some(some(signal))
       and outer.signal == signal

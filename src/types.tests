@@ -40,6 +40,14 @@ test "a condition's cases have to be its signal's" {
     == ["x: `n` is tested as bool, but it's int"]
 }
 
+test "two declared types don't mix, even with as many cases" {
+  gear = "type Gear = Park | Reverse | Drive;"
+  expect faults(in_block("y = 1; z = m == Park;") + gear)
+    == ["Park: expected Mode, but this is Gear"]
+  expect faults(in_block("y = merge m \{ Off => 1, Reverse | Drive => 2 };") + gear)
+    == ["Reverse | Drive: `m` is tested as Gear, but it's Mode"]
+}
+
 test "a call's arguments and results have the declared types" {
   half = "block half(a: real) returns (b: real) \{ b = a / 2.0; }"
   expect faults(in_block("y = half(x);") + half)

@@ -1,8 +1,9 @@
 // Writes a generated program as source text.
 import ./generated { Arm, Block, Call, Operator, Role, Sort, Term, Test }
 
-const declarations =
-  "type Mode = A | B | C; const start = B; const yes = true; const limit = -3; const gain = 0.8;\n"
+// `Gear` is there so that `Mode` isn't the only type that's declared, or the first.
+const declarations = "type Gear = Low | High; type Mode = A | B | C; "
+  + "const start = B; const yes = true; const limit = -3; const gain = 0.8;\n"
 
 fn literal_text(sort: Sort, at: Int) -> Text { sort.literals.words().list()[at] }
 
