@@ -18,6 +18,8 @@ data Options {
 Options is cli.Cli { files as "FILE", locals as "-l --locals" }
 
 fn read_sources(files: [cli.File]) -> List<Source> {
+  claim if succeeds { result.size == max(files.size, 1) }
+
   if files.is_empty() { return [Source("<stdin>", io.read_stdin())] }
   files.map(file => Source(file.text(), io.reader(file.path()).read_all()))
 }

@@ -54,6 +54,23 @@ test "files make one program, and a block that passes is printed even if another
   })
 }
 
+test "every problem of every file is shown, in the order of the source" with scenarios {
+  with_tool(() => {
+    names = List.filled_by(12, at => "file{at}")
+    var expected = List<Text>()
+    for name in names {
+      blocks = List.filled_by(12, at => "block {name}_{at}() returns () \{\ny = y; }")
+      write_file(name, blocks.join("\n"))
+      for count in 1..=blocks.size { expected.push("{name}:{2 * count}:1:") }
+    }
+
+    shown = run_command(names.join(" ")).stderr
+    places =
+      shown.lines().filter(line => line.starts_with("file")).map(line => copy line.cut(' ').0)
+    expect places == expected
+  })
+}
+
 test "a comment that ends with a lone CR doesn't hide the next line" with scenarios {
   with_tool(() => {
     checked = run_command("", input: "// idle\rblock b() returns (y: int) \{ y = y; }\r")
