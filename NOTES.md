@@ -15,6 +15,15 @@ SPEC.md is a brief, so each of these was decided here. The owner may want anothe
    the signals that it samples exist on that tick.
 6. **Should `needs` list the conditions of an output's clock?** It doesn't, unless the output takes
    their values. The clock beside it already shows them, and README.md says how they limit feedback.
+7. **May a constant stand for a case in a condition or a merge's arm?** No, so a merge shows the
+   cases that it covers. Allowing it would let `const start = Off;` be used in `when m is start`.
+8. **Should a `when` that lists every case keep its signal's clock?** It doesn't, though the ticks
+   are the same. Otherwise adding a case to a type could turn a sum into a mismatch.
+9. **How large can one block be?** It's assumed to have at most hundreds of outputs, and clocks tens
+   deep. README.md has the times beyond that. Cutting them takes new algorithms, and new proofs, for
+   `needs` and first values.
+10. **Should a program with no blocks pass?** It does, so an empty file exits with 0. Refusing it
+    would catch a build step that wrote nothing, but also a file that only has types and constants.
 
 ## Rules that must always hold
 1. Signals that I combine directly are present on exactly the same ticks, also through a block.

@@ -10,7 +10,7 @@ undefined first values. It doesn't run programs.
 
 Several files make one program, and with none it reads standard input. `--locals` lists local
 signals too. It exits with 0 if every block passes, 1 if it found problems, 2 for a wrong option or
-a file that can't be read, and 3 if its output was lost.
+a file that can't be read, and 3 if its standard output was lost.
 
 ## An example
 
@@ -34,6 +34,9 @@ So does feeding it back to a condition of its own clock, or to an input that suc
 the way there leads through a merge, which reads that condition. Any other input can have it at
 once.
 
+A signature's `when c and d` means that `d` only exists `when c`. To declare that clock, write
+`d: bool when c, x: int when d`.
+
 Without the `0.0 ->`, the checker says:
 
     hold.tick:4:14: undefined first value: the output `held` depends on a previous value that doesn't exist yet
@@ -50,7 +53,7 @@ Declarations and equations may come in any order, and `//` begins a comment.
 | Write | For |
 |-|-|
 | `type Mode = Off \| Standby \| Active;` | A type, beside `bool`, `int` and `real`. No two types share a case's name. |
-| `const gain = 0.8;` | A name for a number or a case. Like them, it fits any clock. |
+| `const gain = 0.8;` | A name for a number or a case, to use in expressions. Like them, it fits any clock. |
 | `block f(a: int) returns (y: int, z: bool) { … }` | A block. It can't call itself. |
 | `a: int always`, `a: int when c` | An input or output whose clock is declared, and not inferred. |
 | `y = …;` | An equation, for an output or a new local, whose type is inferred. |
@@ -76,7 +79,9 @@ arms of a merge, and a call's arguments, which follow its block's signature.
 The checker doesn't reason about values.
 
 - A condition is a signal's name. Two clocks agree only if they test the same signal for the same
-  cases, so `when c` differs from `when d` even after `d = c`.
+  cases, so `when c` differs from `when d` even after `d = c`. A `when` that lists every case makes
+  a new clock too.
+- A constant can't stand for a case after `is` or before `=>`, or be another constant's value.
 - If a signature has a condition, a call has to give it a named signal. An input's or an output's
   clock can't depend on a local.
 - Every branch of an `if` or a `merge` counts toward a cycle, and so do both sides of `->`.
@@ -85,6 +90,7 @@ The checker doesn't reason about values.
   side counts as needed on every tick that its result is.
 - Every block's outputs and every condition need a first value, whatever the caller does.
 - Expressions nest at most 2,000 deep. That counts each `else if`, but not the terms of a long sum.
+  A right operand and its parentheses count one each, so `a + (b + (…))` has to stay under 1,000.
 
 ## What's proved, and what's tested
 
@@ -107,19 +113,20 @@ src/rules.stet puts them together.
 
 Of the command, it's proved that standard output only gets the listing of such signatures, and that
 exit code 0 means that every block that was parsed got one, and that no problem was found. `--help`
-is the exception to both.
+is the exception to both. It's also proved to check as many texts as it was given files.
 
 **Checked on every run.** Three answers aren't proved where they're worked out, and the proofs above
 rest on checking them: the inferred clocks, the order in which blocks are checked, and which signals
 a call passes and defines. A wrong one gives a refusal or a crash, and no signature.
 
-**Where the proofs stop.** They begin once the names are looked up, and take the types as given.
-They end before a signature is turned into text. Apart from that one sentence on the merge check,
-they'd all hold of a checker that refused every block.
+**Where the proofs stop.** They begin once the names are looked up, and take the types as given,
+including that a merge's arms list cases of its signal's own type. They end before a signature is
+turned into text. Apart from that one sentence on the merge check, they'd all hold of a checker that
+refused every block.
 
-So these are only tested: parsing, names, types, the printed text, where a problem points, that
-`needs` lists no more than it should, what may be fed back, and that correct programs pass. Besides
-the examples:
+So these are only tested: parsing, names, types, the printed text, that each problem is shown and
+where it points, that `needs` lists no more than it should, what may be fed back, that the checker
+ends without a crash, and that correct programs pass. Besides the examples:
 
 - 10,000 generated programs, with every type and operator, are compared with a separate model that
   expands every call. The blocks that pass are run tick by tick, to see that each signal is present
@@ -129,8 +136,16 @@ the examples:
 - The model is compared on every way of up to five steps from a `pre` to an output, on gaps that
   take two short routes through a block, and on every operator with every choice of types.
 
-test/large.sh runs huge programs. 100,000 equations take about a second and 600 MB. A block's time
-grows with its outputs times its size, so 20,000 outputs in one chain take about 4 seconds.
+test/large.sh runs huge programs. 100,000 equations take about a second and 600 MB. These grow
+faster than the program does:
+
+- A block's time grows with its outputs times its size, and is up to ten times as long if the block
+  is called. 1,000 outputs of 100,000 equations take 6 seconds, or a minute if it's called, and
+  20,000 outputs in one chain take 5 seconds, or 30.
+- The time for first values can grow with a block's size times the depth of its clocks. 20,000
+  conditions that each sample the next can take 30 seconds.
+- Each call takes memory for every pair of an output and an input that it depends on. 200 calls of a
+  block with 300 of each take 600 MB.
 
 ## The code
 

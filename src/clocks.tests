@@ -46,6 +46,16 @@ test "a declared clock is kept" {
   expect faults("block b(c: bool, x: int when c) returns (y: int when c) \{ y = x; }").is_empty()
 }
 
+test "a clock with two conditions is declared by its last" {
+  text = "block b(c: bool, d: bool when c, x: int when d) returns () \{}"
+  expect report_on(text).listing(false).ends_with("int   when c and d\n")
+}
+
+test "a condition that lists every case still makes a new clock" {
+  expect faults(in_block("y = x + (x when c is true | false);"))
+    == ["x + (x when c is true | false): `+` combines different clocks"]
+}
+
 test "no clock depends on itself" {
   expect faults("block b(c: bool when d, d: bool when c) returns () \{}")
     == ["d: the clock of `d` depends on itself"]

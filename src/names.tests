@@ -68,6 +68,16 @@ test "a condition lists different cases of one type, and leaves at least one" {
     == ["true | false: this rules out every case of `bool`"]
 }
 
+test "a constant can't stand for a case in a condition, an arm or another constant" {
+  for use in [
+    in_block("y = x when m is start;"),
+    in_block("y = merge m \{ start => 0, Standby | Active => 1 };"),
+    in_block("y = 1;") + "const other = start;",
+  ] {
+    expect faults("const start = Off;" + use) == ["start: there's no case named `start`"]
+  }
+}
+
 test "the check of a call's signals notices one that's in the wrong place" {
   swap_block = "block two(a: int, b: int) returns (p: int, q: int) \{ p = b; q = a; }"
   program = report_on(in_block("y, z = two(x, w); w = 1;") + swap_block).program

@@ -88,6 +88,11 @@ test "deep nesting is refused, and doesn't overflow the stack" {
   }
 }
 
+test "a right operand and its parentheses are a level each" {
+  expect parsed("1 + (".repeat(999) + "x" + ")".repeat(999)).starts_with("(+ int ")
+  expect parsed("1 + (".repeat(1000) + "x" + ")".repeat(1000)).starts_with("this is nested")
+}
+
 test "each declaration reports its own error" {
   var found = List<Problem>()
   text = "oops type A = ; const k = -2.0; block b( block c() returns () \{"
