@@ -60,6 +60,7 @@ fn check_block(program: Program, id: Size, callees: Callees, edit report: Report
   if report.problems.size > found_before { return none }
 
   coverage.check_merges(program, block, edit report.problems)
+  coverage.check_switches(program, block, signal_types, edit report.problems)
   calls = call_order.calls_in(block)
   if calls.first_where(call => not callees.clocks.has(call.callee)) is some(call) {
     callee = program.blocks[call.callee].name.text

@@ -67,7 +67,7 @@ fn demands_of(block: Block, id: NodeId, callees: PortClocks) -> List<Demand> {
     // A constant is there whenever it's wanted.
     :input | :constant(_) => []
     :defined(value) => [Demand { owner: id, node: value, term: :like(id), reason: :equation }]
-    :mention(value) | :previous(value) => [own_clock(id, :like(value))]
+    :mention(value) | :previous(value) | :switch(value, _) => [own_clock(id, :like(value))]
     :apply(_, operands) => combination(id, operands)
     :initialize(first, rest) => combination(id, [first, rest])
     :sample(value, _, condition) => [

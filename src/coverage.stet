@@ -1,5 +1,5 @@
-// A merge has to cover each case exactly once.
-import ./network { Arm, Block, Enumeration, Op, Program }
+// A merge has to cover each case exactly once, and a switch each case that's still possible.
+import ./network { Arm, Block, Enumeration, Op, Program, Switch, Type }
 import ./problems { Label, Problem, Span }
 
 // The cases that no arm covers, and those that several do.
@@ -58,5 +58,44 @@ pub fn check_merges(program: Program, block: Block, edit found: List<Problem>) {
   for node in block.nodes {
     :merge(_, arms) = node.op else continue
     check_merge(arms, program.enumerations[arms[0].condition.enumeration], node.span, edit found)
+  }
+}
+
+fn bad_switch(span: Span, take message: Text) -> Problem {
+  Problem { kind: :switch, span, message }
+}
+
+fn check_switch(switch: Switch, enumeration: Enumeration, span: Span, edit found: List<Problem>) {
+  var missing = List<Text>()
+  for case, name in enumeration.cases {
+    places = switch.listed.filter(listed => listed.case == case)
+    if switch.possible is some(possible) and not possible.has(case) {
+      place = places.first() else continue
+      found.push(bad_switch(place.span, "an arm around this switch has ruled out `{name}`"))
+    } else if places.is_empty() {
+      missing.push("`{name}`")
+    } else if places.size > 1 {
+      found.push(Problem {
+        ..bad_switch(places[1].span, "`{name}` is listed {places.size} times"),
+        labels: places.map(place => Label { span: place.span }),
+      })
+    }
+  }
+
+  if not missing.is_empty() {
+    found.push(bad_switch(span, "no arm covers {missing.join(", ")}"))
+  }
+}
+
+// `types` has each signal's type. They have to be right, so that a switch only lists cases of its
+// own signal.
+pub fn check_switches(program: Program, block: Block, types: [Type?], edit found: List<Problem>) {
+  for node in block.nodes {
+    :switch(_, switch) = node.op else continue
+    if types[switch.signal] is some(:enumeration(id)) {
+      check_switch(switch, program.enumerations[id], node.span, edit found)
+    } else {
+      found.push(bad_switch(node.span, "`{block.signals[switch.signal].text}` has no cases"))
+    }
   }
 }

@@ -16,7 +16,7 @@ pub spec fn at_most(level: Level, limit: Level) -> Bool {
 // Whether an operator's value is made from a node's, on the same tick or an earlier one.
 pub spec fn takes_value(op: Op, other: NodeId) -> Bool {
   match op {
-    :input | :constant(_) | :call(_) | :result(_, _) => false
+    :input | :constant(_) | :switch(_, _) | :call(_) | :result(_, _) => false
     :defined(value) | :mention(value) | :previous(value) | :sample(value, _, _) => other == value
     :apply(_, operands) => operands.has(other)
     :initialize(first, rest) => other == first or other == rest
@@ -80,10 +80,10 @@ pub spec fn no_output_reads_a_gap(program: Program, block: Block) -> Bool {
   }
 }
 
-// Whether a node decides which signals exist, for a `when`, a merge or a declared clock.
+// Whether a node decides which signals exist, for a `when`, a merge, a switch or a declared clock.
 pub spec fn is_condition(block: Block, id: NodeId) -> Bool {
   (any node in block.nodes {
-    node.op is :sample(_, test, _) | :merge(test, _) and test == id
+    node.op is :sample(_, test, _) | :merge(test, _) | :switch(test, _) and test == id
   })
     or any port in block.ports {
       port.clock is some(:when(condition)) and condition.signal == id

@@ -82,7 +82,7 @@ fn links_of(program: Program, block: Block, id: NodeId, callees: Map<Size, Summa
     :sample(operand, _, _) => [Link { operand, passage: Passage { shift: -1 } }]
     :merge(_, arms) => arms.map(arm => Link { operand: arm.value, passage: Passage { shift: 1 } })
     :result(source, output) => links_through(program, block, source, output, callees)
-    :call(_) => []
+    :switch(_, _) | :call(_) => []
     :input | :constant(_) | :defined(_) | :mention(_) | :apply(_, _) =>
       block.nodes[id].op.operands().map(operand => Link { operand, passage: needs.unchanged })
   }
@@ -134,7 +134,10 @@ fn add_seeds(edit seeds: List<Seed>, id: NodeId, op: Op, callees: Map<Size, Summ
     if has_seed(old seeds, node, needed) { has_seed(seeds, node, needed) }
   }
 
-  if op is :sample(_, test, _) | :merge(test, _) { seeds.push(seed(test, :every_tick, test)) }
+  if op is :sample(_, test, _) | :merge(test, _) | :switch(test, _) {
+    seeds.push(seed(test, :every_tick, test))
+  }
+
   :call(call) = op else return
   asked = callees[call.block].conditions
   for input, need in asked {

@@ -10,7 +10,7 @@ spec fn has_seed(seeds: [Seed], node: NodeId, needed: Level) -> Bool {
 // Whether the seeds ask for all that a node's condition needs, or those of the block that it calls.
 spec fn seed_node(seeds: [Seed], callees: Map<Size, Summary>, op: Op) -> Bool {
   match op {
-    :sample(_, test, _) | :merge(test, _) => has_seed(seeds, test, :every_tick)
+    :sample(_, test, _) | :merge(test, _) | :switch(test, _) => has_seed(seeds, test, :every_tick)
     :call(call) =>
       callees.get(call.block) is some(summary) and seed_inputs(seeds, call, summary.conditions)
     else => true

@@ -1,7 +1,12 @@
 // Looks up each name, and turns a syntax.Program into a network.Program.
-import ./network { Arm, Call, Clock, Condition, Enumeration, Node, NodeId, Op, Port, Type }
+part names_switches
+
+import ./bodies { Tree }
+import ./network {
+  Arm, Call, Clock, Condition, Enumeration, Listed, Node, NodeId, Op, Port, Switch, Type,
+}
 import ./problems { Label, Problem, Span }
-import ./syntax { ExpressionId, Name }
+import ./syntax { BodyId, ExpressionId, Name }
 
 // `span` is none for a name that's built in.
 data Entry<T> { meaning: T, span: Span? }
@@ -98,6 +103,7 @@ fn declare_globals(program: syntax.Program, edit found: List<Problem>) -> Global
 // Builds one block's nodes.
 type Builder {
   globals: read Globals,
+  body_clocks: List<Clock>,
   scope: Scope<NodeId> = Scope {},
   signals: List<Name> = [],
   nodes: List<Node> = [],
@@ -292,7 +298,9 @@ fn Builder.declare_targets(
 fn build_block(globals: Globals, block: syntax.Block, edit found: List<Problem>) -> network.Block {
   claim network.each_tests_one_signal(result.nodes)
 
-  var builder = Builder { globals }, ports = List<Port>()
+  tree = bodies.tree_of(block)
+  var builder = Builder { globals, body_clocks: List.filled(tree.size, :always) }
+  var ports = List<Port>()
   declared = block.inputs + block.outputs
   for port in declared { _ = builder.declare(port.name, edit found) }
   targets = builder.declare_targets(block, edit found)
@@ -315,6 +323,10 @@ fn build_block(globals: Globals, block: syntax.Block, edit found: List<Problem>)
     for offset, target in signals {
       if target is some(signal) { builder.define(signal, node + offset) }
     }
+  }
+
+  for switch in block.switches {
+    _ = builder.switch(tree, switch, edit found) catch problem { found.push(problem) }
   }
 
   network.Block {

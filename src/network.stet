@@ -25,6 +25,12 @@ pub type Clock = always | when(Condition)
 
 pub data Arm { condition: Condition, value: NodeId, span: Span }
 
+// A case, where an arm of a switch lists it.
+pub data Listed { enumeration: Size, case: Size, span: Span }
+
+// If the switch is inside an arm on the same signal, `possible` has the nearest such arm's cases.
+pub data Switch { signal: NodeId, listed: List<Listed>, possible: Frozen<List<Size>>? }
+
 pub data Call {
   block: Size,
   arguments: List<NodeId>,
@@ -44,6 +50,7 @@ pub type Op =
   | initialize(first: NodeId, rest: NodeId)
   | sample(value: NodeId, test: NodeId, condition: Condition)
   | merge(test: NodeId, arms: List<Arm>)
+  | switch(test: NodeId, switch: Switch)
   | call(Call)
   | result(call: NodeId, output: Size)
 
@@ -72,6 +79,7 @@ pub spec fn tests_one_signal(nodes: [Node], op: Op) -> Bool {
   match op {
     :sample(_, test, condition) => mentions(nodes, test, condition.signal)
     :merge(test, arms) => every arm in arms { mentions(nodes, test, arm.condition.signal) }
+    :switch(test, switch) => mentions(nodes, test, switch.signal)
     else => true
   }
 }
@@ -92,6 +100,7 @@ pub fn Op.operands(self) -> List<NodeId> {
       for arm in arms { operands.push(arm.value) }
       operands
     }
+    :switch(test, _) => [test]
     :call(call) => call.arguments
   }
 }

@@ -2,7 +2,9 @@
 import printf
 import ./lexer { Kind, Token }
 import ./problems { Problem, Source, Span }
-import ./syntax { Arm, Cases, Condition, Expression, ExpressionId, Form, Name, Operator, Port }
+import ./syntax {
+  Arm, BodyId, Cases, Condition, Expression, ExpressionId, Form, Name, Operator, Port, Switch,
+}
 
 // Deeper input is refused, since it could overflow the stack.
 const max_nesting = 2000
@@ -215,6 +217,52 @@ fn Parser.equation(edit self) -> syntax.Equation {
   syntax.Equation { targets, value }
 }
 
+// `switch` isn't a keyword, so it may begin an equation too.
+fn Parser.starts_switch(self) -> Bool {
+  @text_of(@peek().span) == "switch" and @tokens[@at + 1].kind is :identifier
+}
+
+fn Parser.switch_header(edit self, body: BodyId) -> Switch {
+  first = @peek().span
+  @at += 1
+  signal = @name("a signal's name")
+  span = @since(first)
+  @need(:open_brace)
+  Switch { signal, body, span }
+}
+
+// Reads up to the end of a block. It doesn't recurse, so switches may nest to any depth.
+fn Parser.bodies(edit self) -> (List<syntax.Equation>, List<Switch>) {
+  var equations = List<syntax.Equation>(), switches = List<Switch>(), unclosed = List<Size>()
+  var body: BodyId = 0, arm_count: Size = 0
+  loop {
+    if @starts_switch() {
+      unclosed.push(switches.size)
+      switches.push(@switch_header(body))
+    } else if @eat(:close_brace) {
+      if unclosed.is_empty() { return (equations, switches) }
+      _ = @eat(:comma)
+    } else {
+      if body > 0 { fail @unexpected("a switch or `}`") }
+      equations.push(@equation())
+      continue
+    }
+
+    // What follows a switch's header, or an arm, is either an arm or the end of the switch.
+    edit switch = switches[unclosed[unclosed.size - 1]]
+    if @eat(:close_brace) {
+      body = switch.body
+      _ = unclosed.pop()
+    } else {
+      arm_count += 1
+      body = arm_count
+      switch.arms.push(syntax.SwitchArm { cases: @cases(), body })
+      @need(:fat_arrow)
+      @need(:open_brace)
+    }
+  }
+}
+
 fn Parser.block(edit self) -> syntax.Block {
   name = @name("the block's name")
   inputs = @list(parser => parser.port())
@@ -222,9 +270,9 @@ fn Parser.block(edit self) -> syntax.Block {
   outputs = @list(parser => parser.port())
   @need(:open_brace)
   @expressions.clear()
-  var equations = List<syntax.Equation>()
-  while not @eat(:close_brace) { equations.push(@equation()) }
-  syntax.Block { name, inputs, outputs, expressions: replace(edit @expressions, []), equations }
+  (equations, switches) = @bodies()
+  expressions = replace(edit @expressions, [])
+  syntax.Block { name, inputs, outputs, expressions, equations, switches }
 }
 
 fn Parser.literal(edit self) -> syntax.Literal {

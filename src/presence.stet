@@ -36,6 +36,7 @@ pub spec fn agrees(
       own == Clock.when(condition) and clocks.get(value) == clocks.get(condition.signal)
     :merge(test, arms) => clocks.get(test) == own
       and every arm in arms { clocks.get(arm.value) == Clock.when(arm.condition) }
+    :switch(test, _) => clocks.get(test) == own
     :call(call) => every input, argument in call.arguments {
       callees.get(call.block) is some(ports)
         and fits_port(clocks, id, call, ports.get(input), argument)

@@ -10,6 +10,7 @@ pub table Kind | title: Str {
   recursion    | "recursive block"
   typing       | "type error"
   coverage     | "bad merge"
+  switch       | "bad switch"
   clock        | "clock mismatch"
   feedback     | "feedback without delay"
   history      | "undefined first value"

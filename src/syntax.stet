@@ -53,15 +53,26 @@ pub type DeclaredClock = always(Span) | when(Condition)
 // An input or an output.
 pub data Port { name: Name, type_name: Name, clock: DeclaredClock? }
 
+// A place for equations and switches. The block's own body is 0, and those of its switches' arms
+// follow in the order of the source.
+pub type BodyId = Size
+
 pub data Equation { targets: List<Name>, value: ExpressionId }
 
-// Each expression comes after its operands, so no later pass needs to recurse.
+pub data SwitchArm { cases: Cases, body: BodyId }
+
+// `body` is the one that the switch stands in, and `span` ends before its arms.
+pub data Switch { signal: Name, arms: List<SwitchArm> = [], body: BodyId, span: Span }
+
+// Each expression comes after its operands, and the equations and switches of all bodies are in the
+// order of the source, so no later pass needs to recurse.
 pub data Block {
   name: Name,
   inputs: List<Port>,
   outputs: List<Port>,
   expressions: List<Expression>,
   equations: List<Equation>,
+  switches: List<Switch>,
 }
 
 pub data Enumeration { name: Name, cases: List<Name> }

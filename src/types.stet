@@ -1,7 +1,7 @@
 // Infers the type of each local, and checks the types of all values. Clocks rely on this, since a
 // condition's cases only mean something if they're the cases of its signal.
 import graph
-import ./network { Block, Condition, NodeId, Op, Program, Type, bool_type }
+import ./network { Block, NodeId, Op, Program, Type, bool_type }
 import ./problems { Problem, Span }
 import ./syntax { Operator }
 
@@ -38,11 +38,11 @@ fn Solver.need(edit self, node: NodeId, expected: Type) {
   @report(@block.nodes[node].span, message)
 }
 
-fn Solver.need_cases(edit self, condition: Condition, span: Span) {
-  actual = @conflict(condition.signal, :enumeration(condition.enumeration)) else return
-  signal = @block.signals[condition.signal].text
-  tested = @program.enumerations[condition.enumeration].name
-  @report(span, "`{signal}` is tested as {tested}, but it's {@program.type_name(actual)}")
+fn Solver.need_cases(edit self, signal: NodeId, enumeration: Size, span: Span) {
+  actual = @conflict(signal, :enumeration(enumeration)) else return
+  name = @block.signals[signal].text
+  tested = @program.enumerations[enumeration].name
+  @report(span, "`{name}` is tested as {tested}, but it's {@program.type_name(actual)}")
 }
 
 // If they differ, `node` is the one that's blamed.
@@ -92,12 +92,15 @@ fn Solver.visit(edit self, id: NodeId) {
     :apply(operator, operands) => @apply(id, operator, operands)
     :initialize(first, rest) => for operand in [first, rest] { @need_same(id, operand) }
     :sample(value, test, condition) => {
-      @need_cases(condition, @block.nodes[test].span)
+      @need_cases(condition.signal, condition.enumeration, @block.nodes[test].span)
       @need_same(id, value)
     }
     :merge(_, arms) => for arm in arms {
-      @need_cases(arm.condition, arm.span)
+      @need_cases(arm.condition.signal, arm.condition.enumeration, arm.span)
       @need_same(id, arm.value)
+    }
+    :switch(_, switch) => for run in switch.listed.chunks_by(listed => listed.enumeration) {
+      @need_cases(switch.signal, run[0].enumeration, run[0].span)
     }
     :call(call) => for at, argument in call.arguments {
       @need(argument, @program.blocks[call.block].ports[at].value_type)
@@ -135,7 +138,9 @@ pub fn infer(program: Program, block: Block, edit found: List<Problem>) -> List<
   for id in block.operands_first() { solver.visit(id) }
 
   for port in block.ports {
-    if port.clock is some(:when(condition)) { solver.need_cases(condition, port.name.span) }
+    if port.clock is some(:when(condition)) {
+      solver.need_cases(condition.signal, condition.enumeration, port.name.span)
+    }
   }
 
   for node in block.nodes {
