@@ -1,5 +1,5 @@
 // How a block's bodies nest: its own, and those of its switches' arms.
-import ./syntax { BodyId }
+import ./syntax { BodyId, Name }
 
 // `switch` is the one that the body is an arm of, which stands in `parent`.
 pub data Nesting { switch: Size, parent: BodyId }
@@ -14,4 +14,26 @@ pub fn tree_of(block: syntax.Block) -> Tree {
   }
 
   tree
+}
+
+// Visits each name that's tested or read, which needn't be a signal's. The switches come first.
+pub fn for_each_use(block: syntax.Block, visit: fn(Name, BodyId)) {
+  for switch in block.switches { visit(switch.signal, switch.body) }
+
+  var start: Size = 0
+  for equation in block.equations {
+    for expression in block.expressions[start..equation.value + 1] {
+      match expression.form {
+        :named(name) | :merge(name, _) => visit(name, equation.body)
+        :sample(_, condition) => visit(condition.signal, equation.body)
+        else => {}
+      }
+    }
+
+    start = equation.value + 1
+  }
+
+  for port in block.inputs + block.outputs {
+    if port.clock is some(:when(condition)) { visit(condition.signal, 0) }
+  }
 }

@@ -70,8 +70,8 @@ fn sort_named(name: Str) -> Sort {
 
 fn claimed_sorts(program: Program, signature: Signature) -> List<Sort?> {
   var sorts = List<Sort?>.filled(signature.types.size, none)
-  for at, name in program.blocks[signature.block].signals {
-    sorts[number_of(name.text)] =
+  for at, signal in program.blocks[signature.block].signals {
+    sorts[number_of(signal.name)] =
       signature.types[at].map(known => sort_named(program.type_name(known)))
   }
 
@@ -81,7 +81,7 @@ fn claimed_sorts(program: Program, signature: Signature) -> List<Sort?> {
 fn claimed_clocks(report: Report) -> Claimed {
   var claimed: Claimed = List.filled(report.program.blocks.size, [])
   for signature in report.signatures {
-    numbers = report.program.blocks[signature.block].signals.map(name => number_of(name.text))
+    numbers = report.program.blocks[signature.block].signals.map(signal => number_of(signal.name))
     claimed[signature.block] = List.filled(numbers.size, none)
     for at, clock in signature.clocks[..numbers.size] {
       :when(condition) = clock else continue

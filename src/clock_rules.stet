@@ -66,6 +66,8 @@ fn demands_of(block: Block, id: NodeId, callees: PortClocks) -> List<Demand> {
   match block.nodes[id].op {
     // A constant is there whenever it's wanted.
     :input | :constant(_) => []
+    // Being read from an arm decides nothing about a signal's clock.
+    :view(_) => []
     :defined(value) => [Demand { owner: id, node: value, term: :like(id), reason: :equation }]
     :mention(value) | :previous(value) | :switch(value, _) => [own_clock(id, :like(value))]
     :apply(_, operands) => combination(id, operands)
@@ -104,10 +106,15 @@ fn declarations(block: Block) -> List<Demand> {
     demands.push(Demand { owner: id, node: id, term: :exactly(clock), reason: :declaration })
   }
 
+  for id, node in block.nodes {
+    if node.op is :view(_) { demands.push(own_clock(id, :exactly(block.body_clock(id)))) }
+  }
+
   demands
 }
 
-// Where demands conflict, the earlier one wins, so the declared clocks come first.
+// Where demands conflict, the earlier one wins, so the declared clocks come first, with those of
+// views.
 pub fn demands_in(block: Block, callees: PortClocks) -> List<Demand> {
   claim every clocks: List<Clock> {
     if meets_all(clocks, result) {

@@ -1,7 +1,7 @@
 // Proposes a clock for each node, by unification.
 import graph
 import ./clock_rules { Demand }
-import ./network { Clock, NodeId }
+import ./network { Block, Clock, NodeId }
 
 // `origin` is the node whose demand brought the clock in.
 data Binding { clock: Clock, origin: NodeId }
@@ -35,11 +35,11 @@ fn Solver.join(edit self, a: NodeId, b: NodeId) {
 pub data Solution { clocks: List<Clock>, origins: List<NodeId?> }
 
 // Meets each demand that the earlier ones allow, and passes over the others. A clock that's left
-// open is the block's own. No clock depends on itself, even if there are conflicts.
-pub fn solve(node_count: Size, demands: [Demand]) -> Solution {
+// open is that of its body. No clock depends on itself, even if there are conflicts.
+pub fn solve(block: Block, demands: [Demand]) -> Solution {
   var solver = Solver {
     classes: graph.UnionFind.new(),
-    bindings: List.filled(node_count, none),
+    bindings: List.filled(block.nodes.size, none),
     families: graph.UnionFind.new(),
   }
 
@@ -50,8 +50,15 @@ pub fn solve(node_count: Size, demands: [Demand]) -> Solution {
     }
   }
 
+  // Each class that's still open has a signal in it, and lies within one body.
+  for id, signal in block.signals {
+    if signal.body > 0 {
+      solver.bind(id, Binding { clock: block.body_clock(id), origin: id })
+    }
+  }
+
   var solution = Solution { clocks: [], origins: [] }
-  for node in 0..node_count {
+  for node in 0..block.nodes.size {
     binding = solver.binding(node)
     solution.clocks.push(binding?.clock else :always)
     solution.origins.push(binding?.origin)

@@ -5,9 +5,10 @@ import ./loops
 import ./network { Block, Clock, Condition, NodeId, Program }
 import ./presence { is_clock_cycle, is_well_clocked, ports_mention_only_ports }
 import ./problems { Label, Problem, Span }
+import ./views
 
 fn describe_condition(program: Program, block: Block, condition: Condition) -> Text {
-  signal = block.signals[condition.signal].text
+  signal = block.signals[condition.signal].name
   names = program.enumerations[condition.enumeration].cases
   match condition.cases.map(case => names[case]).join(" | ")[..] {
     "true" => signal
@@ -54,8 +55,8 @@ fn Explainer.origin(self, node: NodeId, shown: Span) -> Label? {
 fn Explainer.message(self, demand: Demand) -> Text {
   wanted = @describe(demand.term.clock(@solution.clocks))
   match (demand.reason, @block.nodes[demand.owner].op) {
-    (:declaration, _) => "the clock of `{@block.signals[demand.node].text}` depends on itself"
-    (:equation, _) => "`{@block.signals[demand.owner].text}` and its equation have different clocks"
+    (:declaration, _) => "the clock of `{@block.signals[demand.node].name}` depends on itself"
+    (:equation, _) => "`{@block.signals[demand.owner].name}` and its equation have different clocks"
     (:combination, :apply(operator, _)) => "`{operator.spelling}` combines different clocks"
     (:combination, _) => "`->` combines different clocks"
     (:sampling, _) => "a signal and the condition that samples it have different clocks"
@@ -115,9 +116,11 @@ fn Explainer.mismatch(self, demand: Demand) -> Problem {
   Problem { kind: :clock, span, message, labels, help: @advice(demand) }
 }
 
-// Leaves out a mismatch that only follows from an earlier one.
-fn mismatches(demands: [Demand], clocks: [Clock]) -> List<Demand> {
-  claim result.is_empty() == clock_rules.meets_all(clocks, demands)
+// Leaves out a mismatch that only follows from an earlier one. It also returns the nodes whose
+// clocks the mismatches put in doubt.
+fn mismatches(demands: [Demand], clocks: [Clock]) -> (List<Demand>, Set<NodeId>) {
+  claim if result.0.is_empty() { result.1.is_empty() }
+  claim result.0.is_empty() == clock_rules.meets_all(clocks, demands)
 
   var unmet = List<Demand>(), in_doubt = Set<NodeId>()
   for demand in demands {
@@ -131,7 +134,35 @@ fn mismatches(demands: [Demand], clocks: [Clock]) -> List<Demand> {
     }
   }
 
-  unmet
+  (unmet, in_doubt)
+}
+
+fn Explainer.absent_read(self, view: NodeId, outside: NodeId) -> Problem {
+  span = @span(view)
+  arm = @describe(@solution.clocks[view])
+  var labels: List<Label> = [Label { ..@label(outside), span }]
+  if @origin(outside, span) is some(label) { labels.push(label) }
+  Problem {
+    kind: :clock,
+    span,
+    message: "`{@block.signals[view].name}` has to exist on every tick of this arm, which runs {arm}",
+    labels,
+    help: "read it in an arm that tests its condition, or fill in its other ticks with `merge`",
+  }
+}
+
+fn Explainer.absent_reads(self, take in_doubt: Set<NodeId>) -> List<Problem> {
+  var found = List<Problem>()
+  for id, node in @block.nodes {
+    :view(outside) = node.op else continue
+    if views.can_see(@block, @solution.clocks, id, outside) { continue }
+    is_new = not in_doubt.has(outside)
+      and not views.ancestry(@solution.clocks, id).any(tested => in_doubt.has(tested))
+    if is_new { found.push(@absent_read(id, outside)) }
+    in_doubt.add(id)
+  }
+
+  found
 }
 
 // A clock names its condition, so a caller has to have a name for each one in a signature.
@@ -168,7 +199,7 @@ fn Explainer.hidden_conditions(self) -> List<Problem> {
   for id, port in @block.ports {
     :when(condition) = @solution.clocks[id] else continue
     if condition.signal < @block.ports.size { continue }
-    local = @block.signals[condition.signal].text
+    local = @block.signals[condition.signal].name
     var labels: List<Label> = [Label { ..@label(id), span: port.name.span }]
     if @origin(id, port.name.span) is some(label) { labels.push(label) }
     found.push(Problem {
@@ -214,10 +245,11 @@ pub fn infer(
   var faults = unnamed_conditions(program, block, callees)
   if faults.is_empty() {
     demands = clock_rules.demands_in(block, callees)
-    solution = clock_solver.solve(block.nodes.size, demands)
+    solution = clock_solver.solve(block, demands)
     if not is_tree(solution.clocks, block.signals.size) { panic("the solver never makes a cycle") }
     explainer = Explainer { program, block, solution }
-    faults = mismatches(demands, solution.clocks).map(demand => explainer.mismatch(demand))
+    (unmet, in_doubt) = mismatches(demands, solution.clocks)
+    faults = unmet.map(demand => explainer.mismatch(demand)) + explainer.absent_reads(in_doubt)
     if faults.is_empty() { faults = explainer.hidden_conditions() }
     if faults.is_empty() { return solution.clocks }
   }

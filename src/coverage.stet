@@ -95,7 +95,7 @@ pub fn check_switches(program: Program, block: Block, types: [Type?], edit found
     if types[switch.signal] is some(:enumeration(id)) {
       check_switch(switch, program.enumerations[id], node.span, edit found)
     } else {
-      found.push(bad_switch(node.span, "`{block.signals[switch.signal].text}` has no cases"))
+      found.push(bad_switch(node.span, "`{block.signals[switch.signal].name}` has no cases"))
     }
   }
 }

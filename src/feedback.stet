@@ -105,7 +105,7 @@ fn explain(program: Program, block: Block, path: [Int]) -> Problem {
     if node.op is :result(source, _) {
       through.add(", through `{program.blocks[block.call_at(source).block].name.text}`")
     } else if node.op is :mention(signal) {
-      text = "`{block.signals[reader].text}` needs `{block.signals[signal].text}`{through}"
+      text = "`{block.signals[reader].name}` needs `{block.signals[signal].name}`{through}"
       labels.push(Label { span: node.span, text })
       reader = signal
       through.clear()
@@ -115,7 +115,7 @@ fn explain(program: Program, block: Block, path: [Int]) -> Problem {
   Problem {
     kind: :feedback,
     span: block.nodes[path[0]].span,
-    message: "`{block.signals[path[0]].text}` needs its own value on the same tick",
+    message: "`{block.signals[path[0]].name}` needs its own value on the same tick",
     labels,
     help: "delay one step of the cycle with `pre`",
   }

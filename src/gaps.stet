@@ -17,7 +17,8 @@ pub spec fn at_most(level: Level, limit: Level) -> Bool {
 pub spec fn takes_value(op: Op, other: NodeId) -> Bool {
   match op {
     :input | :constant(_) | :switch(_, _) | :call(_) | :result(_, _) => false
-    :defined(value) | :mention(value) | :previous(value) | :sample(value, _, _) => other == value
+    :defined(value) | :view(value) | :mention(value) | :previous(value) | :sample(value, _, _) =>
+      other == value
     :apply(_, operands) => operands.has(other)
     :initialize(first, rest) => other == first or other == rest
     :merge(_, arms) => any arm in arms { other == arm.value }
@@ -27,7 +28,7 @@ pub spec fn takes_value(op: Op, other: NodeId) -> Bool {
 // What an operator needs of an operand, if `level` is needed of the operator.
 pub spec fn need_of(op: Op, operand: NodeId, level: Level) -> Level {
   match (op, level) {
-    (:previous(_), _) => :every_tick
+    (:previous(_) | :view(_), _) => :every_tick
     (:initialize(first, _), _) if operand != first => :after_first(0)
     (:sample(_, _, _), :after_first(samplings)) => :after_first(max(samplings - 1, 0))
     (:merge(_, _), :after_first(samplings)) => :after_first(samplings + 1)

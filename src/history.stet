@@ -75,6 +75,7 @@ fn links_of(program: Program, block: Block, id: NodeId, callees: Map<Size, Summa
   match block.nodes[id].op {
     // Any value may be the one that's read on the next tick, even the first.
     :previous(operand) => [Link { operand, passage: needs.fixed(:every_tick) }]
+    :view(operand) => [Link { operand, passage: needs.fixed(:every_tick) }]
     :initialize(first, rest) => [
       Link { operand: first, passage: needs.unchanged },
       Link { operand: rest, passage: needs.fixed(:after_first(0)) },
@@ -162,9 +163,9 @@ fn spoiler_label(program: Program, block: Block, spoiler: NodeId) -> Label {
 fn explain(program: Program, block: Block, previous: NodeId, reach: Reach) -> Problem {
   sink = block.nodes[reach.sink]
   user = match sink.op {
-    :mention(signal) => "the condition `{block.signals[signal].text}`"
+    :mention(signal) => "the condition `{block.signals[signal].name}`"
     :call(call) => "a condition in `{program.blocks[call.block].name.text}`"
-    else => "the output `{block.signals[reach.sink].text}`"
+    else => "the output `{block.signals[reach.sink].name}`"
   }
 
   span = block.nodes[previous].span

@@ -3,7 +3,7 @@ part names_switches
 
 import ./bodies { Tree }
 import ./network {
-  Arm, Call, Clock, Condition, Enumeration, Listed, Node, NodeId, Op, Port, Switch, Type,
+  Arm, Call, Clock, Condition, Enumeration, Listed, Node, NodeId, Op, Port, Signal, Switch, Type,
 }
 import ./problems { Label, Problem, Span }
 import ./syntax { BodyId, ExpressionId, Name }
@@ -105,16 +105,18 @@ type Builder {
   globals: read Globals,
   body_clocks: List<Clock>,
   scope: Scope<NodeId> = Scope {},
-  signals: List<Name> = [],
+  copies: Map<(BodyId, NodeId), NodeId> = Map(),  // of an original, in a body
+  signals: List<Signal> = [],
   nodes: List<Node> = [],
   node_of: List<NodeId> = [],  // for each expression so far
 }
   claim network.each_tests_one_signal(@nodes)
   // So giving a signal its equation never overwrites a test.
   claim every _, entry in @scope.entries { is_signal(@nodes, entry.meaning) }
+  claim every _, signal in @copies { is_signal(@nodes, signal) }
 
 spec fn is_signal(nodes: [Node], id: NodeId) -> Bool {
-  nodes.get(id)?.op is some(:input | :defined(_))
+  nodes.get(id)?.op is some(:input | :defined(_) | :view(_))
 }
 
 spec fn keeps_signals(before: [Node], after: [Node]) -> Bool {
@@ -137,11 +139,11 @@ fn Builder.add(edit self, take op: Op, span: Span) -> NodeId {
 }
 
 // Every signal starts as an input, until its equation has been built.
-fn Builder.declare(edit self, name: Name, edit found: List<Problem>) -> NodeId {
+fn Builder.declare(edit self, name: Name, body: BodyId, edit found: List<Problem>) -> NodeId {
   if @globals.values.entries.get(name.text) is some(global) { found.push(clash(name, global.span)) }
   signal = @add(:input, name.span)
   @scope.declare(name, signal, edit found)
-  @signals.push(name)
+  @signals.push(Signal { name: name.text, original: signal, body })
   signal
 }
 
@@ -152,10 +154,24 @@ fn Builder.define(edit self, signal: NodeId, value: NodeId) {
   @nodes[signal].op = :defined(value)
 }
 
-fn Builder.signal(self, name: Name) -> NodeId { @scope.get(name) else fail unknown(name, "signal") }
+// The signal that a name stands for in a body.
+fn Builder.find(self, name: Name, body: BodyId) -> NodeId? {
+  original = try @scope.get(name)
+  @copies.get((body, original)) else original
+}
 
-fn Builder.condition(self, signal: Name, cases: syntax.Cases, is_negated: Bool) -> Condition {
-  claim if succeeds { @scope.entries.get(signal.text)?.meaning == result.signal }
+fn Builder.signal(self, name: Name, body: BodyId) -> NodeId {
+  @find(name, body) else fail unknown(name, "signal")
+}
+
+fn Builder.condition(
+  self,
+  signal: Name,
+  body: BodyId,
+  cases: syntax.Cases,
+  is_negated: Bool,
+) -> Condition {
+  claim if succeeds { @find(signal, body) == result.signal }
 
   (enumeration, _) = @globals.case(cases.names[0])
   declared = @globals.enumerations[enumeration]
@@ -179,7 +195,7 @@ fn Builder.condition(self, signal: Name, cases: syntax.Cases, is_negated: Bool) 
     fail misuse(cases.span, "this rules out every case of `{declared.name}`")
   }
 
-  Condition { signal: @signal(signal), enumeration, cases: Frozen.of(kept) }
+  Condition { signal: @signal(signal, body), enumeration, cases: Frozen.of(kept) }
 }
 
 fn Builder.port(self, port: syntax.Port) -> Port {
@@ -187,13 +203,15 @@ fn Builder.port(self, port: syntax.Port) -> Port {
   clock: Clock? = match port.clock {
     none => none
     some(:always(_)) => :always
-    some(:when(test)) => :when(@condition(test.signal, test.cases, test.is_negated))
+    some(:when(test)) => :when(@condition(test.signal, 0, test.cases, test.is_negated))
   }
 
   Port { name: port.name, value_type, clock }
 }
 
-fn Builder.mention(edit self, name: Name) -> NodeId { @add(:mention(@signal(name)), name.span) }
+fn Builder.mention(edit self, name: Name, body: BodyId) -> NodeId {
+  @add(:mention(@signal(name, body)), name.span)
+}
 
 // Returns the first result. `targets` are the signals that the call defines, if it's all of an
 // equation's right side, and otherwise a single none.
@@ -228,7 +246,12 @@ fn Builder.call(
   call + 1
 }
 
-fn Builder.expression(edit self, expression: syntax.Expression, targets: [NodeId?]) -> NodeId {
+fn Builder.expression(
+  edit self,
+  expression: syntax.Expression,
+  body: BodyId,
+  targets: [NodeId?],
+) -> NodeId {
   claim (old @nodes).is_prefix_of(@nodes)
 
   span = expression.span
@@ -240,22 +263,22 @@ fn Builder.expression(edit self, expression: syntax.Expression, targets: [NodeId
     :integer => :constant(:int)
     :decimal => :constant(:real)
     :named(name) if @globals.values.get(name) is some(value) => :constant(value.value_type())
-    :named(name) => :mention(@signal(name))
+    :named(name) => :mention(@signal(name, body))
     :apply(operator, operands) => :apply(operator, operands.map(id => @node_of[id]))
     :previous(value) => :previous(@node_of[value])
     :initialize(first, rest) => :initialize(@node_of[first], @node_of[rest])
     :sample(value, test) => {
-      condition = @condition(test.signal, test.cases, test.is_negated)
-      :sample(@node_of[value], @mention(test.signal), condition)
+      condition = @condition(test.signal, body, test.cases, test.is_negated)
+      :sample(@node_of[value], @mention(test.signal, body), condition)
     }
     :merge(signal, written) => {
       arms = written.map(arm => Arm {
-        condition: @condition(signal, arm.cases, false),
+        condition: @condition(signal, body, arm.cases, false),
         value: @node_of[arm.value],
         span: arm.cases.span,
       })
 
-      :merge(@mention(signal), arms)
+      :merge(@mention(signal, body), arms)
     }
     :call(name, arguments) => return @call(name, arguments.map(id => @node_of[id]), targets, span)
   }
@@ -275,7 +298,7 @@ fn Builder.declare_targets(
   for equation in block.equations {
     for name in equation.targets {
       defined.declare(name, true, edit found)
-      signal = @scope.get(name) else @declare(name, edit found)
+      signal = @scope.get(name) else @declare(name, equation.body, edit found)
       if signal < block.inputs.size {
         found.push(misuse(name.span, "`{name.text}` is an input, so it can't have an equation"))
       }
@@ -302,19 +325,23 @@ fn build_block(globals: Globals, block: syntax.Block, edit found: List<Problem>)
   var builder = Builder { globals, body_clocks: List.filled(tree.size, :always) }
   var ports = List<Port>()
   declared = block.inputs + block.outputs
-  for port in declared { _ = builder.declare(port.name, edit found) }
+  for port in declared { _ = builder.declare(port.name, 0, edit found) }
   targets = builder.declare_targets(block, edit found)
   spec declared_nodes = builder.nodes
+  bodies.for_each_use(block, (name, body) => builder.declare_view(name, body))
   for port in declared {
     ports.push(builder.port(port)) catch problem { found.push(problem) }
   }
 
   no_target: List<NodeId?> = [none]
+  var equation: Size = 0
   for id, expression in block.expressions {
     invariant keeps_signals(declared_nodes, builder.nodes)
 
+    if id > block.equations[equation].value { equation += 1 }
+    body = block.equations[equation].body
     signals = targets.get(id) else no_target
-    node = builder.expression(expression, signals) catch problem {
+    node = builder.expression(expression, body, signals) catch problem {
       found.push(problem)
       builder.add(:input, expression.span)  // This stands in, so that later names get looked up.
     }
@@ -333,7 +360,9 @@ fn build_block(globals: Globals, block: syntax.Block, edit found: List<Problem>)
     name: block.name,
     input_count: block.inputs.size,
     ports,
+    original_count: builder.scope.entries.size,
     signals: builder.signals,
+    body_clocks: builder.body_clocks,
     nodes: builder.nodes,
   }
 }

@@ -1,8 +1,26 @@
 // Builds the nodes for a block's switches.
 part of names
 
+fn Builder.declare_copy(edit self, name: Name, original: NodeId, body: BodyId, take op: Op) {
+  signal = @add(op, name.span)
+  @copies[(body, original)] = signal
+  @signals.push(Signal { name: name.text, original, body })
+}
+
+// Gives an arm a view of a signal that it uses, unless it already has that signal.
+fn Builder.declare_view(edit self, name: Name, body: BodyId) {
+  if body == 0 { return }
+  signal = @find(name, body) else return
+  if @signals[signal].body != body { @declare_copy(name, signal, body, :view(signal)) }
+}
+
 // Returns the clock of an arm. A case that it repeats is left for the check of the switch's cases.
-fn Builder.arm_clock(self, signal: Name, cases: syntax.Cases, edit listed: List<Listed>) -> Clock {
+fn Builder.arm_clock(
+  self,
+  switch: syntax.Switch,
+  cases: syntax.Cases,
+  edit listed: List<Listed>,
+) -> Clock {
   var distinct = Map<Text, Name>()
   for name in cases.names {
     (enumeration, case) = @globals.case(name)
@@ -10,14 +28,16 @@ fn Builder.arm_clock(self, signal: Name, cases: syntax.Cases, edit listed: List<
     distinct[name.text] = name
   }
 
-  :when(@condition(signal, syntax.Cases { ..cases, names: distinct.values() }, false))
+  once_each = syntax.Cases { ..cases, names: distinct.values() }
+  :when(@condition(switch.signal, switch.body, once_each, false))
 }
 
 // The cases of the nearest arm on `signal` that a body is in.
 fn Builder.possible_cases(self, tree: Tree, body: BodyId, signal: NodeId) -> Frozen<List<Size>>? {
   var around = body
   while tree[around] is some(nesting) {
-    if @body_clocks[around] is :when(condition) and condition.signal == signal {
+    if @body_clocks[around] is :when(condition)
+        and @signals[condition.signal].original == @signals[signal].original {
       return condition.cases
     }
 
@@ -34,16 +54,16 @@ fn Builder.switch(
   written: syntax.Switch,
   edit found: List<Problem>,
 ) -> NodeId {
-  signal = @signal(written.signal)
+  signal = @signal(written.signal, written.body)
   var listed = List<Listed>()
   for arm in written.arms {
-    @body_clocks[arm.body] = @arm_clock(written.signal, arm.cases, edit listed) catch problem {
+    @body_clocks[arm.body] = @arm_clock(written, arm.cases, edit listed) catch problem {
       found.push(problem)
       continue
     }
   }
 
   switch = Switch { signal, listed, possible: @possible_cases(tree, written.body, signal) }
-  test = @mention(written.signal)
+  test = @mention(written.signal, written.body)
   @add(:switch(test, switch), written.span)
 }

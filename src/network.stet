@@ -2,9 +2,9 @@
 // each expression, which is what all the checks read.
 import graph
 import ./problems { Span }
-import ./syntax { Name, Operator }
+import ./syntax { BodyId, Name, Operator }
 
-// An index into a block's `nodes`. The signals come first: inputs, outputs and then locals.
+// An index into a block's `nodes`. The signals come first: inputs, outputs, locals and then copies.
 pub type NodeId = Size
 
 pub type Type = int | real | enumeration(Size)
@@ -39,10 +39,11 @@ pub data Call {
 }
 
 // A `test` is the node that mentions the condition's signal. A call is followed at once by its
-// results, one for each output.
+// results, one for each output. A `view` is an arm's copy of an outside signal, on the arm's ticks.
 pub type Op =
   | input
   | defined(NodeId)
+  | view(outside: NodeId)
   | mention(NodeId)
   | constant(Type)
   | apply(Operator, List<NodeId>)
@@ -59,11 +60,17 @@ pub data Node { op: Op, span: Span }
 // An input or an output, as it's declared.
 pub data Port { name: Name, value_type: Type, clock: Clock? }
 
+// An arm only mentions signals of its own body, so it has a copy of each one that it shares with
+// other bodies. A signal that isn't a copy is its own `original`.
+pub data Signal { name: Text, original: NodeId, body: BodyId }
+
 pub data Block {
   name: Name,
   input_count: Size,
   ports: List<Port>,
-  signals: List<Name>,
+  original_count: Size,
+  signals: List<Signal>,
+  body_clocks: List<Clock>,  // when each body runs
   nodes: List<Node>,
 }
 
@@ -91,7 +98,9 @@ pub spec fn each_tests_one_signal(nodes: [Node]) -> Bool {
 pub fn Op.operands(self) -> List<NodeId> {
   match self {
     :input | :constant(_) => []
-    :defined(value) | :mention(value) | :previous(value) | :result(value, _) => [value]
+    :defined(value) | :view(value) | :mention(value) | :previous(value) | :result(value, _) => [
+      value,
+    ]
     :apply(_, operands) => operands
     :initialize(first, rest) => [first, rest]
     :sample(value, test, _) => [value, test]
@@ -116,6 +125,9 @@ pub fn Block.operands_first(self) -> List<NodeId> {
 
   uses.postorder(List.filled_by(@nodes.size, id => id)).map(id => NodeId(id))
 }
+
+// When the body that has a signal runs.
+pub fn Block.body_clock(self, signal: NodeId) -> Clock { @body_clocks[@signals[signal].body] }
 
 // Returns the call that a `result` node comes from.
 pub fn Block.call_at(self, id: NodeId) -> read Call {

@@ -200,7 +200,7 @@ fn Parser.port(edit self) -> Port {
   Port { name, type_name, clock: none }
 }
 
-fn Parser.equation(edit self) -> syntax.Equation {
+fn Parser.equation(edit self, body: BodyId) -> syntax.Equation {
   var targets: List<Name> = [@name("an equation or `}`")]
   while @eat(:comma) { targets.push(@name("a signal's name")) }
   @need(:define)
@@ -214,7 +214,7 @@ fn Parser.equation(edit self) -> syntax.Equation {
   }
 
   @need(:semicolon)
-  syntax.Equation { targets, value }
+  syntax.Equation { targets, value, body }
 }
 
 // `switch` isn't a keyword, so it may begin an equation too.
@@ -243,8 +243,7 @@ fn Parser.bodies(edit self) -> (List<syntax.Equation>, List<Switch>) {
       if unclosed.is_empty() { return (equations, switches) }
       _ = @eat(:comma)
     } else {
-      if body > 0 { fail @unexpected("a switch or `}`") }
-      equations.push(@equation())
+      equations.push(@equation(body))
       continue
     }
 

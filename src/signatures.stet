@@ -25,9 +25,9 @@ fn Signature.row(self, program: Program, signal: NodeId) -> List<Text> {
   block = program.blocks[@block]
   type_name: Str = if @types[signal] is some(known) { program.type_name(known) } else { "any" }
   clock = clocks.describe(program, block, @clocks, @clocks[signal])
-  var row: List<Text> = [role(block, signal), block.signals[signal].text, type_name, clock]
+  var row: List<Text> = [role(block, signal), block.signals[signal].name, type_name, clock]
   if @feedthrough.get(signal - block.input_count) is some(inputs) and not inputs.is_empty() {
-    row.push("needs {inputs.map(input => block.signals[input].text).join(", ")}")
+    row.push("needs {inputs.map(input => block.signals[input].name).join(", ")}")
   }
 
   row
@@ -52,6 +52,6 @@ fn aligned(rows: [List<Text>]) -> Text {
 
 pub fn Signature.render(self, program: Program, with_locals: Bool) -> Text {
   block = program.blocks[@block]
-  count = if with_locals { block.signals.size } else { block.ports.size }
+  count = if with_locals { block.original_count } else { block.ports.size }
   "block {block.name.text}\n" + aligned(List.filled_by(count, signal => @row(program, signal)))
 }

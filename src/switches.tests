@@ -60,3 +60,78 @@ test "the tested signal needs a first value, even if the switch defines nothing"
   expect faults_in("y = 1; e = pre c; switch e [ true | false => [] ]")
     == ["pre c: the condition `e` depends on a previous value that doesn't exist yet"]
 }
+
+// The rows that `--locals` lists after the inputs, each without its first word.
+fn rows_of(body: Str) -> List<Text> {
+  expect faults_in(body) == []
+  report_on(program(body)).listing(true).lines()[6..].map(row => row.words().list()[1..].join(" "))
+}
+
+test "an arm sees outside signals on its own ticks, and a clock that nothing decides is the arm's" {
+  inner = "switch d [ true => [] false => [ deep = k + x; ] ]"
+  expect rows_of("y = 1; switch c [ true => [ k = 1; {inner} slow = x when d; ] false => [] ]")
+    == ["y int always", "k int when c", "deep int when c and not d", "slow int when c and d"]
+}
+
+test "an arm only runs when its tested signal exists" {
+  inner = "e = m when d; switch e [ Off => [ k = x; ] Standby | Active => [] ]"
+  expect rows_of("y = 1; {inner}")[2] == "k int when d and e is Off"
+  expect rows_of("y = 1; switch c [ true => [ {inner} ] false => [] ]")[2]
+    == "k int when c and d and e is Off"
+}
+
+fn absent(signal: Str, arm: Str) -> Text {
+  "{signal}: `{signal}` has to exist on every tick of this arm, which runs when {arm}"
+}
+
+test "an arm can only read, test or pass on a signal that exists on all its ticks" {
+  use = each(
+    "k = w and w;",
+    "k = pre w;",
+    "k = x when w;",
+    "k = merge w [ true | false => 1 ];",
+    "k = same(w);",
+    "switch w [ true => [ k = v; ] false => [] ]",
+  )
+  start = "y = 1; w = c when m is not Off; v = 1 when w;"
+  same = "block same(a: bool) returns (b: bool) \{ b = a; }"
+  expect faults(program("{start} switch m [ Active => [ {use} ] Off | Standby => [] ]") + same)
+    == []
+  expect faults(program("{start} switch m [ Off | Active => [ {use} ] Standby => [] ]") + same)
+    == [absent("w", "m is Off | Active")]
+}
+
+fn when_true(signal: Str, body: Str) -> Text {
+  "switch {signal} [ true => [ {body} ] false => [] ]"
+}
+
+test "a signal's conditions may be tested in any order, but not through another signal" {
+  start = "y = 1; w = x when c; e = c;"
+  expect faults_in(start + when_true("c", when_true("d", "k = w;"))) == []
+  expect faults_in(start + when_true("d", when_true("c", "k = w;"))) == []
+  expect faults_in(start + when_true("d", when_true("e", "k = w;"))) == [absent("w", "d and e")]
+}
+
+test "all that an arm's clock says of a signal counts together" {
+  start = "y = 1; w = x when m is Standby; e = c when m is not Off;"
+  inner = "switch m [ Off | Standby => [ k = w; ] Active => [] ]"
+  expect faults_in(start + when_true("e", inner)) == []
+  expect faults_in(start + inner) == [absent("w", "m is Off | Standby")]
+}
+
+test "a condition that lists every case only follows from a test of its signal" {
+  start = "y = 1; w = x when c is true | false;"
+  expect faults_in(start + when_true("c", "k = w;")) == []
+  expect faults_in(start + when_true("d", "k = w;")) == [absent("w", "d")]
+}
+
+test "being read from an arm decides nothing about a signal's clock" {
+  expect rows_of("y = 1; w = 1;" + when_true("c", "k = w + y;"))
+    == ["y int always", "w int always", "k int when c"]
+}
+
+test "a merge in an arm still lists every case" {
+  start = "y = 1; switch c [ false => [] true => [ k = merge c [ true => x when c"
+  expect faults_in("{start}, false => 0 ]; ] ]") == []
+  expect faults_in("{start} ]; ] ]") == ["merge c \{ true => x when c }: no arm covers `false`"]
+}

@@ -57,7 +57,7 @@ pub data Port { name: Name, type_name: Name, clock: DeclaredClock? }
 // follow in the order of the source.
 pub type BodyId = Size
 
-pub data Equation { targets: List<Name>, value: ExpressionId }
+pub data Equation { targets: List<Name>, value: ExpressionId, body: BodyId }
 
 pub data SwitchArm { cases: Cases, body: BodyId }
 

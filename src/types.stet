@@ -40,7 +40,7 @@ fn Solver.need(edit self, node: NodeId, expected: Type) {
 
 fn Solver.need_cases(edit self, signal: NodeId, enumeration: Size, span: Span) {
   actual = @conflict(signal, :enumeration(enumeration)) else return
-  name = @block.signals[signal].text
+  name = @block.signals[signal].name
   tested = @program.enumerations[enumeration].name
   @report(span, "`{name}` is tested as {tested}, but it's {@program.type_name(actual)}")
 }
@@ -86,7 +86,7 @@ fn Solver.convert(edit self, id: NodeId, operands: [NodeId], from: Type, to: Typ
 
 fn Solver.visit(edit self, id: NodeId) {
   match @block.nodes[id].op {
-    :input => {}
+    :input | :view(_) => {}
     :constant(value_type) => @need(id, value_type)
     :defined(value) | :mention(value) | :previous(value) => @need_same(id, value)
     :apply(operator, operands) => @apply(id, operator, operands)
@@ -135,6 +135,10 @@ pub fn infer(program: Program, block: Block, edit found: List<Problem>) -> List<
   var known = List<Type?>.filled(block.nodes.size, none)
   for id, port in block.ports { known[id] = port.value_type }
   var solver = Solver { program, block, classes: graph.UnionFind.new(), known }
+  for id in block.original_count..block.signals.size {
+    solver.need_same(block.signals[id].original, id)
+  }
+
   for id in block.operands_first() { solver.visit(id) }
 
   for port in block.ports {
