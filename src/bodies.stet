@@ -37,3 +37,78 @@ pub fn for_each_use(block: syntax.Block, visit: fn(Name, BodyId)) {
     if port.clock is some(:when(condition)) { visit(condition.signal, 0) }
   }
 }
+
+// A name's home is the innermost body that has all its equations and uses. A port's is the block's.
+pub type Homes { of_arm_targets: Map<Text, BodyId> }
+
+pub fn Homes.of(self, name: Name) -> BodyId { @of_arm_targets.get(name.text) else 0 }
+
+// The first and the last body that a name is in.
+data Extent { first: BodyId, last: BodyId }
+
+fn widen(edit extents: Map<Text, Extent>, name: Name, body: BodyId) {
+  edit extent = extents.get(name.text) else return
+  extent = Extent { first: min(extent.first, body), last: max(extent.last, body) }
+}
+
+pub fn Homes.new(block: syntax.Block, tree: Tree) -> Homes {
+  var extents = Map<Text, Extent>(), homes = Map<Text, BodyId>()
+  for equation in block.equations {
+    if equation.body == 0 { continue }
+    extent = Extent { first: equation.body, last: equation.body }
+    for name in equation.targets { extents[name.text] = extent }
+  }
+
+  for equation in block.equations {
+    for name in equation.targets { widen(edit extents, name, equation.body) }
+  }
+
+  for port in block.inputs + block.outputs { widen(edit extents, port.name, 0) }
+  for_each_use(block, (name, body) => widen(edit extents, name, body))
+
+  // The bodies inside one are numbered right after it, so one that has both ends has all between.
+  for name, extent in extents {
+    var home = extent.last
+    while home > extent.first and tree[home] is some(nesting) { home = nesting.parent }
+    homes[name] = home
+  }
+
+  Homes { of_arm_targets: homes }
+}
+
+// How a body defines a name: by an equation, or else by some `arms` of a switch. `name` is in the
+// first of the equations.
+pub data Definition { name: Name, body: BodyId, switch: Size? = none, arms: List<BodyId> = [] }
+
+pub type Definitions = Map<(BodyId, Text), Definition>
+
+// An equation defines its name in each body from its own out to the name's home. `on_clash` is
+// given each name that a body already defines in another way, and then the earlier one.
+pub fn definitions_in(
+  block: syntax.Block,
+  tree: Tree,
+  homes: Homes,
+  on_clash: fn(Name, Name),
+) -> Definitions {
+  var all: Definitions = Map()
+  for equation in block.equations {
+    for name in equation.targets {
+      var new = Definition { name, body: equation.body }
+      loop {
+        key = (new.body, name.text)
+        if edit all.get(key) is some(earlier) {
+          is_other_arm = new.switch is not none and new.switch == earlier.switch
+          if is_other_arm { earlier.arms.append(new.arms) } else { on_clash(name, earlier.name) }
+          break
+        }
+
+        all[key] = new
+        if new.body == homes.of(name) { break }
+        nesting = tree[new.body] else panic("a name's home is around its equations")
+        new = Definition { name, body: nesting.parent, switch: nesting.switch, arms: [new.body] }
+      }
+    }
+  }
+
+  all
+}

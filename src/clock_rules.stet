@@ -1,6 +1,6 @@
 // What each construct demands of clocks. The solver proposes clocks that meet these demands, and a
 // block is accepted only if none of them is left unmet.
-import ./network { Block, Call, Clock, Condition, NodeId }
+import ./network { Arm, Block, Call, Clock, Condition, NodeId }
 import ./presence { agrees, keeps_declared_clocks }
 
 // The clock of another node, or a particular one.
@@ -45,6 +45,10 @@ fn own_clock(id: NodeId, take term: Term) -> Demand {
   Demand { owner: id, node: id, term, reason: :own_clock }
 }
 
+fn in_its_case(id: NodeId, arm: Arm) -> Demand {
+  Demand { owner: id, node: arm.value, term: :exactly(:when(arm.condition)), reason: :arm }
+}
+
 fn combination(id: NodeId, operands: [NodeId]) -> List<Demand> {
   claim every clocks: List<Clock> {
     if meets_all(clocks, result) {
@@ -76,12 +80,11 @@ fn demands_of(block: Block, id: NodeId, callees: PortClocks) -> List<Demand> {
       own_clock(id, :exactly(:when(condition))),
       Demand { owner: id, node: value, term: :like(condition.signal), reason: :sampling },
     ]
-    :merge(test, arms) => [own_clock(id, :like(test))] + arms.map(arm => Demand {
-      owner: id,
-      node: arm.value,
-      term: :exactly(:when(arm.condition)),
-      reason: :arm,
-    })
+    :merge(test, arms) => [own_clock(id, :like(test))] + arms.map(arm => in_its_case(id, arm))
+    :join(switch, arms, only) => {
+      term: Term = if only is some(condition) { :exactly(:when(condition)) } else { :like(switch) }
+      [own_clock(id, term)] + arms.map(arm => in_its_case(id, arm))
+    }
     :call(call) => List.filled_by(call.arguments.size, input => Demand {
       owner: id,
       node: call.arguments[input],

@@ -63,7 +63,8 @@ pub spec fn reads_at_once(op: Op, other: NodeId) -> Bool {
     :apply(_, operands) => operands.has(other)
     :initialize(first, rest) => other == first or other == rest
     :sample(value, test, _) => other == value or other == test
-    :merge(test, arms) => other == test or any arm in arms { other == arm.value }
+    :merge(test, arms) | :join(test, arms, _) => other == test
+      or any arm in arms { other == arm.value }
     :switch(test, _) => other == test
     :call(call) => call.arguments.has(other)
   }

@@ -21,7 +21,7 @@ pub spec fn takes_value(op: Op, other: NodeId) -> Bool {
       other == value
     :apply(_, operands) => operands.has(other)
     :initialize(first, rest) => other == first or other == rest
-    :merge(_, arms) => any arm in arms { other == arm.value }
+    :merge(_, arms) | :join(_, arms, _) => any arm in arms { other == arm.value }
   }
 }
 
@@ -31,7 +31,15 @@ pub spec fn need_of(op: Op, operand: NodeId, level: Level) -> Level {
     (:previous(_) | :view(_), _) => :every_tick
     (:initialize(first, _), _) if operand != first => :after_first(0)
     (:sample(_, _, _), :after_first(samplings)) => :after_first(max(samplings - 1, 0))
-    (:merge(_, _), :after_first(samplings)) => :after_first(samplings + 1)
+    (:merge(_, _) | :join(_, _, none), :after_first(samplings)) => :after_first(samplings + 1)
+    // Once one arm has run, all that's known of another is that the tested signal has ticked.
+    (:join(_, arms, some(only)), :after_first(samplings)) => if every arm in arms {
+      arm.condition == only
+    } {
+      level
+    } else {
+      :after_first(max(samplings, 1))
+    }
     else => level
   }
 }

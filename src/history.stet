@@ -81,7 +81,13 @@ fn links_of(program: Program, block: Block, id: NodeId, callees: Map<Size, Summa
       Link { operand: rest, passage: needs.fixed(:after_first(0)) },
     ]
     :sample(operand, _, _) => [Link { operand, passage: Passage { shift: -1 } }]
-    :merge(_, arms) => arms.map(arm => Link { operand: arm.value, passage: Passage { shift: 1 } })
+    :merge(_, arms) | :join(_, arms, none) =>
+      arms.map(arm => Link { operand: arm.value, passage: Passage { shift: 1 } })
+    // A signal that one arm defines keeps that arm's clock, and so its first tick.
+    :join(_, arms, some(only)) => {
+      least = Need.after_first(if arms.all(arm => arm.condition == only) { 0 } else { 1 })
+      arms.map(arm => Link { operand: arm.value, passage: Passage { least, shift: 0 } })
+    }
     :result(source, output) => links_through(program, block, source, output, callees)
     :switch(_, _) | :call(_) => []
     :input | :constant(_) | :defined(_) | :mention(_) | :apply(_, _) =>
@@ -151,7 +157,7 @@ fn add_seeds(edit seeds: List<Seed>, id: NodeId, op: Op, callees: Map<Size, Summ
 fn spoiler_label(program: Program, block: Block, spoiler: NodeId) -> Label {
   node = block.nodes[spoiler]
   text: Text = match node.op {
-    :merge(_, _) =>
+    :merge(_, _) | :join(_, _, _) =>
       "that arm may first be chosen on a later tick, which a `->` outside doesn't cover"
     :result(source, _) => "`{program.blocks[block.call_at(source).block].name.text}` can pass the gap on to a later tick"
     else => "this delays the gap to a later tick, which a `->` outside doesn't cover"

@@ -1,7 +1,7 @@
 // Looks up each name, and turns a syntax.Program into a network.Program.
 part names_switches
 
-import ./bodies { Tree }
+import ./bodies { Definitions, Homes, Tree }
 import ./network {
   Arm, Call, Clock, Condition, Enumeration, Listed, Node, NodeId, Op, Port, Signal, Switch, Type,
 }
@@ -286,32 +286,55 @@ fn Builder.expression(
   @add(op, span)
 }
 
-// Declares the locals, and returns the signals that each right side defines.
-fn Builder.declare_targets(
+// Declares the locals, in the order of their first equations, and then the copies that arms define.
+fn Builder.declare_defined(
   edit self,
+  homes: Homes,
+  definitions: Definitions,
+  edit found: List<Problem>,
+) {
+  for _, definition in definitions {
+    name = definition.name
+    if @scope.get(name) is none { _ = @declare(name, homes.of(name), edit found) }
+  }
+
+  for _, definition in definitions {
+    original = @scope.get(definition.name) else panic("every target is declared")
+    if @signals[original].body == definition.body {
+      @nodes[original].span = definition.name.span
+    } else {
+      @declare_copy(definition.name, original, definition.body, :input)
+    }
+  }
+}
+
+fn Builder.target(self, name: Name, body: BodyId) -> NodeId {
+  claim is_signal(@nodes, result)
+
+  @find(name, body) else panic("every target is declared")
+}
+
+// Returns the signals that each right side defines.
+fn Builder.targets(
+  self,
   block: syntax.Block,
   edit found: List<Problem>,
 ) -> Map<ExpressionId, List<NodeId?>> {
   claim every _, signals in result { are_signals(@nodes, signals) }
 
-  var defined = Scope<Bool> {}, targets = Map<ExpressionId, List<NodeId?>>()
+  var targets = Map<ExpressionId, List<NodeId?>>()
   for equation in block.equations {
+    var signals = List<NodeId?>()
     for name in equation.targets {
-      defined.declare(name, true, edit found)
-      signal = @scope.get(name) else @declare(name, equation.body, edit found)
-      if signal < block.inputs.size {
+      signal = @target(name, equation.body)
+      if @signals[signal].original < block.inputs.size {
         found.push(misuse(name.span, "`{name.text}` is an input, so it can't have an equation"))
       }
 
-      @nodes[signal].span = name.span
-      targets.get_or_insert(equation.value, []).push(signal)
+      signals.push(signal)
     }
-  }
 
-  for output in block.outputs {
-    if defined.get(output.name) is none {
-      found.push(misuse(output.name.span, "the output `{output.name.text}` has no equation"))
-    }
+    targets[equation.value] = signals
   }
 
   targets
@@ -322,13 +345,25 @@ fn build_block(globals: Globals, block: syntax.Block, edit found: List<Problem>)
   claim network.each_tests_one_signal(result.nodes)
 
   tree = bodies.tree_of(block)
+  homes = Homes(block, tree)
+  definitions = bodies.definitions_in(block, tree, homes, (name, earlier) => {
+    found.push(clash(name, earlier.span))
+  })
+
   var builder = Builder { globals, body_clocks: List.filled(tree.size, :always) }
   var ports = List<Port>()
   declared = block.inputs + block.outputs
   for port in declared { _ = builder.declare(port.name, 0, edit found) }
-  targets = builder.declare_targets(block, edit found)
+  builder.declare_defined(homes, definitions, edit found)
+  bodies.for_each_use(block, (name, body) => builder.declare_view(tree, name, body))
+  targets = builder.targets(block, edit found)
   spec declared_nodes = builder.nodes
-  bodies.for_each_use(block, (name, body) => builder.declare_view(name, body))
+  for output in block.outputs {
+    if not definitions.has((0, output.name.text)) {
+      found.push(misuse(output.name.span, "the output `{output.name.text}` has no equation"))
+    }
+  }
+
   for port in declared {
     ports.push(builder.port(port)) catch problem { found.push(problem) }
   }
@@ -352,10 +387,7 @@ fn build_block(globals: Globals, block: syntax.Block, edit found: List<Problem>)
     }
   }
 
-  for switch in block.switches {
-    _ = builder.switch(tree, switch, edit found) catch problem { found.push(problem) }
-  }
-
+  builder.switches(block, tree, definitions, edit found)
   network.Block {
     name: block.name,
     input_count: block.inputs.size,

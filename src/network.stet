@@ -40,6 +40,8 @@ pub data Call {
 
 // A `test` is the node that mentions the condition's signal. A call is followed at once by its
 // results, one for each output. A `view` is an arm's copy of an outside signal, on the arm's ticks.
+// A `join` takes a signal's value from the arms that define it. Unless that's all the arms of their
+// switch, it exists `only` in their cases.
 pub type Op =
   | input
   | defined(NodeId)
@@ -52,6 +54,7 @@ pub type Op =
   | sample(value: NodeId, test: NodeId, condition: Condition)
   | merge(test: NodeId, arms: List<Arm>)
   | switch(test: NodeId, switch: Switch)
+  | join(switch: NodeId, arms: List<Arm>, only: Condition?)
   | call(Call)
   | result(call: NodeId, output: Size)
 
@@ -104,7 +107,7 @@ pub fn Op.operands(self) -> List<NodeId> {
     :apply(_, operands) => operands
     :initialize(first, rest) => [first, rest]
     :sample(value, test, _) => [value, test]
-    :merge(test, arms) => {
+    :merge(test, arms) | :join(test, arms, _) => {
       var operands: List<NodeId> = [test]
       for arm in arms { operands.push(arm.value) }
       operands

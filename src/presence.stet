@@ -37,6 +37,11 @@ pub spec fn agrees(
     :merge(test, arms) => clocks.get(test) == own
       and every arm in arms { clocks.get(arm.value) == Clock.when(arm.condition) }
     :switch(test, _) => clocks.get(test) == own
+    :join(switch, arms, only) => (if only is some(condition) {
+      own == Clock.when(condition)
+    } else {
+      clocks.get(switch) == own
+    }) and every arm in arms { clocks.get(arm.value) == Clock.when(arm.condition) }
     :call(call) => every input, argument in call.arguments {
       callees.get(call.block) is some(ports)
         and fits_port(clocks, id, call, ports.get(input), argument)

@@ -63,7 +63,11 @@ spec fn tick_read(run: Run, node: NodeId, op: Op, operand: NodeId, now: Int) -> 
       chosen = if has_ticked(run, clock_of(run, node), now) { rest } else { first }
       if operand == chosen { now } else { none }
     }
-    :merge(_, _) => if is_on(run.ticks[now], clock_of(run, operand)) { now } else { none }
+    :merge(_, _) | :join(_, _, _) => if is_on(run.ticks[now], clock_of(run, operand)) {
+      now
+    } else {
+      none
+    }
     else => now
   }
 }

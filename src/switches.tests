@@ -135,3 +135,78 @@ test "a merge in an arm still lists every case" {
   expect faults_in("{start}, false => 0 ]; ] ]") == []
   expect faults_in("{start} ]; ] ]") == ["merge c \{ true => x when c }: no arm covers `false`"]
 }
+
+test "a signal exists on the ticks of the arms that define it" {
+  arms = "Active => [ k = 1; y = k; ] Off => [ y = 0; rest = c; ] Standby => [ y = 1; k = 2; ]"
+  expect rows_of("sum = k + (x when m is not Off); switch m [ {arms} ]") == [
+    "y int always needs m",
+    "sum int when m is Standby | Active",
+    "k int when m is Standby | Active",
+    "rest bool when m is Off",
+  ]
+}
+
+test "a signal that every arm defines has the clock of a merge, and needs just the tested signal" {
+  text = "block b(c: bool, d: bool, x: int) returns (y: int when c) \{"
+    + "switch d \{ true => \{ y = x; } false => \{ y = 0; } } }"
+  expect report_on(text).listing(false).lines()[2..].join("\n")
+    == "  in   d  bool  when c\n  in   x  int   always\n  out  y  int   when c  needs d, x"
+}
+
+test "each arm of one switch may define a name once, and nothing else may" {
+  twice = each(
+    when_true("c", "k = 1; k = 2;"),
+    "k = 1;" + when_true("c", "k = 2;"),
+    when_true("c", "k = 1;") + "k = 2;",
+    when_true("c", "k = 1;" + when_true("d", "k = 2;")),
+    when_true("c", "k = 1;") + "switch c [ true => [] false => [ k = 2; ] ]",
+  )
+  expect faults_in("y = 1; {twice}") == ["k: `k` is defined twice"]
+}
+
+test "an arm can't define an input, and a name has one type in all arms" {
+  expect faults_in("y = 1;" + when_true("c", "x = 1;"))
+    == ["x: `x` is an input, so it can't have an equation"]
+  expect faults_in("switch c [ true => [ y = 0.5; k = 1; ] false => [ y = 1; k = r; ] ]")
+    == ["0.5: expected int, but this is real", "r: expected int, but this is real"]
+}
+
+test "an arm can read what another switch defines, but not what another of its own arms does" {
+  expect faults_in(when_true("c", "k = x;") + when_true("d", when_true("c", "z = k;")) + "y = k;")
+    == []
+  expect faults_in("switch c [ true => [ k = x; y = k; ] false => [ y = 0 -> pre k; ] ]")
+    == [absent("k", "not c")]
+}
+
+test "a condition that an arm defines is the same signal as outside" {
+  inner = "switch e [ true => [ y = w; ] false => [ y = 0; ] ]"
+  expect faults_in(
+    "w = x when e; switch c [ true => [ e = d; {inner} ] false => [ e = c; y = 1; ] ]"
+  ) == []
+}
+
+fn kinds_of(body: Str) -> Text {
+  report_on(program(body)).problems.map(problem => problem.kind.name).join(" ")
+}
+
+test "whatever a switch defines needs the tested signal" {
+  expect kinds_of("e = y > 0; switch e [ true => [ y = 0; ] false => [ y = 1; ] ]") == "feedback"
+  expect kinds_of("y = 1; switch e [ true => [ e = c; ] false => [ e = d; ] ]") == "feedback"
+  expect kinds_of("y = 1;" + when_true("e", "e = c;")) == "clock feedback"
+}
+
+test "an arm depends only on its own definitions, also from an arm inside it" {
+  inner = "switch d [ true => [ z = y; ] false => [ z = 0; ] ]"
+  expect kinds_of("switch c [ true => [ y = x; {inner} ] false => [ z = x; y = z; ] ]") == ""
+  expect kinds_of("switch c [ true => [ y = z; {inner} ] false => [ z = x; y = z; ] ]")
+    == "feedback"
+  expect kinds_of("w = z; switch c [ true => [ y = x; {inner} ] false => [ z = y; y = w; ] ]")
+    == "feedback"
+}
+
+test "a `->` outside only covers an arm's `pre` if it has that arm's clock" {
+  start = "y = 0 -> k; switch m [ Active => [ k = pre x; ]"
+  expect kinds_of("{start} Standby => [] Off => [] ]") == ""
+  expect kinds_of("{start} Standby => [ k = 0; ] Off => [] ]") == "history"
+  expect kinds_of("{start} Standby | Off => [ k = 0; ] ]") == "history"
+}
