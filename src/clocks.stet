@@ -2,7 +2,7 @@
 import ./clock_rules { Demand, PortClocks }
 import ./clock_solver { Solution }
 import ./loops
-import ./network { Block, Clock, Condition, NodeId, Program }
+import ./network { Block, Clock, Condition, Listed, NodeId, Program }
 import ./presence { is_clock_cycle, is_well_clocked, ports_mention_only_ports }
 import ./problems { Label, Problem, Span }
 import ./views
@@ -78,6 +78,10 @@ fn Explainer.step_between(self, fast: Clock, slow: Clock) -> Text? {
 
 // If the two clocks are one sampling apart, says how to get from one to the other.
 fn Explainer.advice(self, demand: Demand) -> Text? {
+  if @block.nodes[demand.node].op is :join(_, _, _) {
+    return "a signal exists on the ticks of the arms that define it"
+  }
+
   actual = @solution.clocks[demand.node]
   wanted = demand.term.clock(@solution.clocks)
   if_too_fast = @step_between(actual, wanted)
@@ -97,7 +101,50 @@ fn Explainer.advice(self, demand: Demand) -> Text? {
   "sample the condition with `when {step}` too, in an equation of its own"
 }
 
+// If `value` is a join that has to exist on the clock `wanted`, the cases where it doesn't.
+fn Explainer.forgotten(self, value: NodeId, wanted: Clock) -> List<Listed> {
+  :join(id, _, some(only)) = @block.nodes[value].op else return []
+  :switch(_, switch) = @block.nodes[id].op else panic("a join comes from a switch")
+  switch.listed.filter(listed => {
+    is_wanted = wanted is not :when(condition)
+      or condition.signal != only.signal
+      or condition.cases.has(listed.case)
+    is_wanted and not only.cases.has(listed.case)
+  })
+}
+
+// Explains a mismatch between a signal and the arms that define it.
+fn Explainer.bad_definition(self, demand: Demand) -> Problem? {
+  leaves_arm = demand.reason is :arm and @block.nodes[demand.owner].op is :join(_, _, _)
+  signal = if leaves_arm { demand.node } else { demand.owner }
+  if not leaves_arm and demand.reason is not :equation { return none }
+  :defined(value) = @block.nodes[signal].op else panic("only a definition makes these demands")
+  wanted = demand.term.clock(@solution.clocks)
+  forgotten = @forgotten(value, wanted)
+  if not leaves_arm and forgotten.is_empty() { return none }
+
+  name = @block.signals[signal].name
+  span = @span(signal)
+  var problem = Problem { kind: :clock, span, message: "`{name}` has to exist {@describe(wanted)}" }
+  if leaves_arm {
+    problem.message.add(" to leave its arm")
+    problem.help = "define it on every tick of that arm, or use a local that only that arm mentions"
+  }
+
+  if not forgotten.is_empty() {
+    cases =
+      forgotten.map(listed => "`{@program.enumerations[listed.enumeration].cases[listed.case]}`")
+    problem.message.add(", but has no equation for {cases.join(", ")}")
+  }
+
+  problem.labels = [Label { ..@label(demand.node), span }]
+    + forgotten.map(listed => Label { span: listed.span, text: "this arm doesn't define it" })
+  if @origin(signal, span) is some(label) { problem.labels.push(label) }
+  problem
+}
+
 fn Explainer.mismatch(self, demand: Demand) -> Problem {
+  if @bad_definition(demand) is some(problem) { return problem }
   message = @message(demand)
   if demand.reason is :declaration {
     return Problem { kind: :clock, span: @block.ports[demand.node].name.span, message }

@@ -192,7 +192,7 @@ fn kinds_of(body: Str) -> Text {
 test "whatever a switch defines needs the tested signal" {
   expect kinds_of("e = y > 0; switch e [ true => [ y = 0; ] false => [ y = 1; ] ]") == "feedback"
   expect kinds_of("y = 1; switch e [ true => [ e = c; ] false => [ e = d; ] ]") == "feedback"
-  expect kinds_of("y = 1;" + when_true("e", "e = c;")) == "clock feedback"
+  expect kinds_of("y = 1;" + when_true("e", "e = c;")) == "feedback clock"
 }
 
 test "an arm depends only on its own definitions, also from an arm inside it" {
@@ -209,4 +209,46 @@ test "a `->` outside only covers an arm's `pre` if it has that arm's clock" {
   expect kinds_of("{start} Standby => [] Off => [] ]") == ""
   expect kinds_of("{start} Standby => [ k = 0; ] Off => [] ]") == "history"
   expect kinds_of("{start} Standby | Off => [ k = 0; ] ]") == "history"
+}
+
+// A block whose output `y` is declared with `clock`.
+fn declared(clock: Str, body: Str) -> Text { program(body).replace("(y: int)", "(y: int {clock})") }
+
+test "a mismatch with a declared clock names the arms that forget the output" {
+  body = "switch m [ Off => [] Standby => [] Active => [ y = 1; ] ]"
+  expect faults(declared("when m is Active", body)) == []
+  expect faults(declared("always", body))
+    == ["y: `y` has to exist always, but has no equation for `Off`, `Standby`"]
+  expect faults(declared("when m is not Off", body))
+    == ["y: `y` has to exist when m is Standby | Active, but has no equation for `Standby`"]
+  expect faults(declared("when c", "switch c [ true | false => [ y = 1; ] ]"))
+    == ["switch c: `y` and its equation have different clocks"]
+  inner = when_true("d", "y = 1;")
+  expect faults(
+    declared("always", "switch m [ Off => [ {inner} ] Standby | Active => [ y = 0; ] ]")
+  ) == ["y: `y` has to exist when m is Off to leave its arm, but has no equation for `false`"]
+}
+
+test "a signal that an arm defines on only some of its ticks stays in that arm" {
+  partly = each(
+    "k = x when d;",
+    when_true("d", "k = x;"),
+    "e = c when d; switch e [ true | false => [ k = x; ] ]",
+  )
+  expect faults_in("y = 1;" + when_true("c", "{partly} z = merge d [ true => k, false => 0 ];"))
+    == []
+  for body in [
+    when_true("c", partly) + "y = 1; z = k;",
+    when_true("c", partly) + "y = 1;" + when_true("c", when_true("d", "z = k;")),
+    "y = 1; switch c [ true => [ {partly} ] false => [ k = 0; ] ]",
+    when_true("c", partly.replace("k", "y")),
+  ] {
+    found = faults_in(body)
+    expect found.size == 1 and found[0].contains("has to exist when c to leave its arm")
+  }
+}
+
+test "an output's clock can't depend on a local that a switch tests" {
+  expect faults_in("e = c;" + when_true("e", "y = 1;"))
+    == ["y: the clock of `y` depends on `e`, which a caller can't see"]
 }
