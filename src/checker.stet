@@ -12,6 +12,7 @@ import ./problems { Problem, Source }
 import ./rules
 import ./signatures { Signature }
 import ./types
+import ./windows
 
 // A block that couldn't be checked in full, since one that it calls didn't pass.
 pub data Skipped { block: Text, callee: Text }
@@ -124,7 +125,9 @@ pub fn check_program(sources: [Source]) -> Report {
   spec no_callees: PortClocks = Map()
   prove rules.hold_together(report.program, no_callees, report.signatures)
   written = parser.parse(sources, edit report.problems)
-  if report.problems.is_empty() and names.resolve(written, edit report.problems) is some(program) {
+  if report.problems.is_empty() and names.resolve(written, edit report.problems) is some(resolved) {
+    var program = resolved
+    windows.fill_in(edit program)
     check_blocks(program, edit report)
     report.program = program
   }

@@ -201,8 +201,12 @@ fn Explainer.absent_read(self, view: NodeId, outside: NodeId) -> Problem {
 fn Explainer.absent_reads(self, take in_doubt: Set<NodeId>) -> List<Problem> {
   var found = List<Problem>()
   for id, node in @block.nodes {
-    :view(outside) = node.op else continue
-    if views.can_see(@block, @solution.clocks, id, outside) { continue }
+    :view(outside, expected) = node.op else continue
+    if views.window_on(@block, @solution.clocks, id, outside) is some(window) {
+      if window != expected { panic("each window was worked out from these same clocks") }
+      continue
+    }
+
     is_new = not in_doubt.has(outside)
       and not views.ancestry(@solution.clocks, id).any(tested => in_doubt.has(tested))
     if is_new { found.push(@absent_read(id, outside)) }
@@ -276,6 +280,12 @@ fn is_tree(clocks: [Clock], signal_count: Size) -> Bool {
   })
 
   loops.find_loops(conditions).is_empty()
+}
+
+// The clocks that `infer` gives if it finds no problem. It's none if a call can't be given any.
+pub fn propose(program: Program, block: Block, callees: PortClocks) -> List<Clock>? {
+  if not unnamed_conditions(program, block, callees).is_empty() { return none }
+  clock_solver.solve(block, clock_rules.demands_in(block, callees)).clocks
 }
 
 // Returns each node's clock, or none if it finds a problem.

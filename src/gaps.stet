@@ -2,7 +2,7 @@
 // operands, and so what a route needs of the node where it ends. Nothing here runs, or uses the
 // checker's code.
 import ./flow { Route, callee_at, comes_out, end_of, goes_in, is_output, op_at, start_of }
-import ./network { Block, NodeId, Op, Program }
+import ./network { Block, NodeId, Op, Program, Window }
 
 // On which ticks a value is needed. `after_first(n)` lets off just the first tick of the clock
 // that's n samplings faster than the node's own.
@@ -17,7 +17,7 @@ pub spec fn at_most(level: Level, limit: Level) -> Bool {
 pub spec fn takes_value(op: Op, other: NodeId) -> Bool {
   match op {
     :input | :constant(_) | :switch(_, _) | :call(_) | :result(_, _) => false
-    :defined(value) | :view(value) | :mention(value) | :previous(value) | :sample(value, _, _) =>
+    :defined(value) | :view(value, _) | :mention(value) | :previous(value) | :sample(value, _, _) =>
       other == value
     :apply(_, operands) => operands.has(other)
     :initialize(first, rest) => other == first or other == rest
@@ -25,12 +25,21 @@ pub spec fn takes_value(op: Op, other: NodeId) -> Bool {
   }
 }
 
+// If the clock that's `samplings` faster than an arm's has ticked, so has the one that's this many
+// faster than that of a signal which it reads.
+pub spec fn samplings_outside(window: Window, samplings: Int) -> Int {
+  if window.limits.find_where(limit => samplings <= limit) is some(at) { return at }
+  window.limits.size + max(samplings - window.distance, 0)
+}
+
 // What an operator needs of an operand, if `level` is needed of the operator.
 pub spec fn need_of(op: Op, operand: NodeId, level: Level) -> Level {
   match (op, level) {
-    (:previous(_) | :view(_), _) => :every_tick
+    (:previous(_), _) => :every_tick
     (:initialize(first, _), _) if operand != first => :after_first(0)
     (:sample(_, _, _), :after_first(samplings)) => :after_first(max(samplings - 1, 0))
+    (:view(_, window), :after_first(samplings)) =>
+      :after_first(samplings_outside(window, samplings))
     (:merge(_, _) | :join(_, _, none), :after_first(samplings)) => :after_first(samplings + 1)
     // Once one arm has run, all that's known of another is that the tested signal has ticked.
     (:join(_, arms, some(only)), :after_first(samplings)) => if every arm in arms {

@@ -75,7 +75,9 @@ fn links_of(program: Program, block: Block, id: NodeId, callees: Map<Size, Summa
   match block.nodes[id].op {
     // Any value may be the one that's read on the next tick, even the first.
     :previous(operand) => [Link { operand, passage: needs.fixed(:every_tick) }]
-    :view(operand) => [Link { operand, passage: needs.fixed(:every_tick) }]
+    :view(operand, window) => [
+      Link { operand, passage: needs.unchanged, window: Frozen.of(window) },
+    ]
     :initialize(first, rest) => [
       Link { operand: first, passage: needs.unchanged },
       Link { operand: rest, passage: needs.fixed(:after_first(0)) },

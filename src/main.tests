@@ -102,3 +102,239 @@ test "the examples print what's saved beside them" with scenarios {
       == CommandResult { exit_code: 1, stderr: mistakes_output.utf8_lossy() }
   })
 }
+
+fn expect_listing(arguments: Str, input: Str, stdout: Str) {
+  with_tool(() => {
+    expect run_command(arguments, input: input) == CommandResult { stdout }
+  })
+}
+
+fn expect_problems(input: Str, count: Int, title: Str, stdout: Str = "") {
+  with_tool(() => {
+    checked = run_command("", input: input)
+    expect checked.exit_code == 1 and checked.stdout == stdout
+    expect checked.stderr.count(": {title}: ") == count
+    expect checked.stderr.ends_with("\n{count} problems found\n")
+  })
+}
+
+test "a controller is written mode by mode" with scenarios {
+  input = """
+    type Mode = Off | Idle | Drive;
+    block regulate(error: real) returns (u: real) \{ u = error + (0.0 -> pre u); }
+    block engine(mode: Mode, hot: bool, target: real, speed: real) returns (torque: real) \{
+      switch mode \{
+        Off => \{ torque = 0.0; rested = 0 -> pre rested + 1; }
+        Idle | Drive => \{
+          error = target - speed;
+          switch hot \{
+            true => \{ share = 0.5; torque = share * error; }
+            false => \{ torque = regulate(error); }
+          }
+        }
+      }
+    }
+    """
+  stdout = """
+    block regulate
+      in   error  real  always
+      out  u      real  always  needs error
+
+    block engine
+      in     mode    Mode  always
+      in     hot     bool  always
+      in     target  real  always
+      in     speed   real  always
+      out    torque  real  always                             needs mode, hot, target, speed
+      local  rested  int   when mode is Off
+      local  error   real  when mode is Idle | Drive
+      local  share   real  when mode is Idle | Drive and hot
+
+    """
+  expect_listing("--locals", input, stdout)
+}
+
+test "an output that some arms define has an ordinary clock" with scenarios {
+  input = """
+    type Mode = Off | Idle | Drive;
+    block meter(mode: Mode, rpm: int when mode is not Off, pedal: int) returns (fuel: int, droop: int) \{
+      switch mode \{
+        Drive => \{ fuel = rpm * pedal; },
+        Off => \{},
+        Idle => \{ droop = 800 - rpm; fuel = droop * 2; },
+      }
+    }
+    block top(m: Mode, rpm: int, pedal: int) returns (total: int) \{
+      fuel, droop = meter(m, rpm when m is Idle | Drive, pedal);
+      total = merge m \{ Off => 0, Idle | Drive => fuel };
+    }
+    """
+  stdout = """
+    block meter
+      in   mode   Mode  always
+      in   rpm    int   when mode is Idle | Drive
+      in   pedal  int   always
+      out  fuel   int   when mode is Idle | Drive  needs mode, rpm, pedal
+      out  droop  int   when mode is Idle          needs mode, rpm
+
+    block top
+      in   m      Mode  always
+      in   rpm    int   always
+      in   pedal  int   always
+      out  total  int   always  needs m, rpm, pedal
+
+    """
+  expect_listing("", input, stdout)
+}
+
+test "switches nest in any order" with scenarios {
+  input = """
+    type Mode = Off | Idle | Drive;
+    block hold(fresh: bool, value: int) returns (held: int) \{
+      held = merge fresh \{ true => value, false => 0 -> pre held when not fresh };
+    }
+    block nested(mode: Mode, set: bool, speed: int, wish: int when set, trim: int when mode is Idle) returns (y: int) \{
+      switch mode \{
+        Off => \{ y = 0; }
+        Idle | Drive => \{
+          caught = speed when set;
+          target = hold(set, caught);
+          switch set \{
+            true => \{ switch mode \{ Idle => \{ y = wish + trim; } Drive => \{ y = wish; } } }
+            false => \{ y = target; }
+          }
+        }
+      }
+    }
+    """
+  stdout = """
+    block hold
+      in   fresh  bool  always
+      in   value  int   when fresh
+      out  held   int   always      needs fresh, value
+
+    block nested
+      in     mode    Mode  always
+      in     set     bool  always
+      in     speed   int   always
+      in     wish    int   when set
+      in     trim    int   when mode is Idle
+      out    y       int   always                             needs mode, set, speed, wish, trim
+      local  caught  int   when mode is Idle | Drive and set
+      local  target  int   when mode is Idle | Drive
+
+    """
+  expect_listing("--locals", input, stdout)
+}
+
+test "arms may compute in opposite orders, and `switch` is a name" with scenarios {
+  input = """
+    block toggle(switch: bool, a: int, b: int) returns (on: bool, y: int, z: int) \{
+      on = false -> pre next;
+      old = pre b;
+      switch on \{
+        true => \{ next = not switch; y = a; z = y + 1; }
+        false => \{ next = switch; z = 0 -> old; y = z - b; }
+      }
+    }
+    block named(x: int) returns (y: int) \{
+      switch = x > 0;
+      switch switch \{ true => \{ y = x; } false => \{ y = 0; } }
+    }
+    """
+  stdout = """
+    block toggle
+      in     switch  bool  always
+      in     a       int   always
+      in     b       int   always
+      out    on      bool  always
+      out    y       int   always  needs a, b
+      out    z       int   always  needs a
+      local  old     int   always
+      local  next    bool  always
+
+    block named
+      in     x       int   always
+      out    y       int   always  needs x
+      local  switch  bool  always
+
+    """
+  expect_listing("--locals", input, stdout)
+}
+
+test "a switch's clock mismatches are found" with scenarios {
+  input = """
+    type Mode = Off | Idle | Drive;
+    block absent(mode: Mode, rpm: int when mode is Idle | Drive) returns (y: int) \{
+      switch mode \{ Idle | Off => \{ y = rpm; } Drive => \{ y = 0; } }
+    }
+    block forgotten(mode: Mode, x: int) returns (y: int always) \{
+      switch mode \{ Off => \{} Idle => \{ y = 1; } Drive => \{ y = x; } }
+    }
+    block other_arm(mode: Mode, x: int) returns (y: int) \{
+      switch mode \{ Off => \{ t = x; y = t; } Idle | Drive => \{ y = 0 -> pre t; } }
+    }
+    block escapes(mode: Mode, c: bool, x: int) returns (y: int) \{
+      switch mode \{ Off => \{ y = x when c; } Idle | Drive => \{} }
+    }
+    """
+  expect_problems(input, 4, "clock mismatch")
+}
+
+test "bad switches are found" with scenarios {
+  input = """
+    type Mode = Off | Idle | Drive;
+    block missing(mode: Mode) returns (y: int) \{
+      switch mode \{ Off => \{ y = 0; } Idle => \{ y = 1; } }
+    }
+    block twice(mode: Mode) returns (y: int) \{
+      switch mode \{ Off | Idle => \{ y = 0; } Idle | Drive => \{ y = 1; } }
+    }
+    block impossible(mode: Mode) returns (y: int) \{
+      switch mode \{
+        Off => \{ y = 0; }
+        Idle | Drive => \{ switch mode \{ Off => \{ y = 1; } Idle => \{ y = 2; } Drive => \{ y = 3; } } }
+      }
+    }
+    """
+  expect_problems(input, 3, "bad switch")
+}
+
+test "an arm's first tick may come late" with scenarios {
+  input = """
+    block late(c: bool, x: int) returns (y: int) \{
+      switch c \{ true => \{ t = pre x; } false => \{ t = x; } }
+      y = 0 -> t;
+    }
+    block covered(c: bool, x: int) returns (y: int) \{
+      switch c \{ true => \{ y = 0 -> pre x; } false => \{ y = 1; } }
+    }
+    block unknown_mode(c: bool) returns (y: int) \{
+      was = pre c;
+      switch was \{ true => \{ t = 1; } false => \{ t = 2; } }
+      y = 0 -> t;
+    }
+    """
+  stdout = """
+    block covered
+      in   c  bool  always
+      in   x  int   always
+      out  y  int   always  needs c
+
+    """
+  expect_problems(input, 2, "undefined first value", stdout)
+}
+
+test "feedback through a switch is found" with scenarios {
+  input = """
+    block chooses_itself(x: int) returns (y: int) \{
+      high = y > x;
+      switch high \{ true => \{ y = 0; } false => \{ y = 1; } }
+    }
+    block by_way_of_outside(c: bool) returns (y: int) \{
+      t = y + 1;
+      switch c \{ true => \{ y = t; } false => \{ y = 0; } }
+    }
+    """
+  expect_problems(input, 2, "feedback without delay")
+}

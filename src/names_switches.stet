@@ -16,12 +16,12 @@ fn Builder.declare_view(edit self, tree: Tree, name: Name, body: BodyId) {
   var around = body, outside = signal
   while outside == signal and tree[around] is some(nesting) {
     around = nesting.parent
-    if @copies.get((around, signal)) is some(nearer) and @nodes[nearer].op is not :view(_) {
+    if @copies.get((around, signal)) is some(nearer) and @nodes[nearer].op is not :view(_, _) {
       outside = nearer
     }
   }
 
-  @declare_copy(name, signal, body, :view(outside))
+  @declare_copy(name, signal, body, :view(outside, network.Window {}))
 }
 
 // Returns the clock of an arm. A case that it repeats is left for the check of the switch's cases.

@@ -1,5 +1,5 @@
 // On which ticks a node's value is needed, and how that spreads back from readers to operands.
-import ./network { NodeId }
+import ./network { NodeId, Window }
 import ./routes { includes, is_passed_on, is_settled }
 
 // `after_first(0)` is every tick but the first of the node's own clock. `after_first(n)` only lets
@@ -54,7 +54,22 @@ fn Passage.join(self, other: Passage) -> Passage {
   Passage { least: stricter(@least, other.least), shift }
 }
 
-pub data Link { operand: NodeId, passage: Passage }
+// A need grows by uneven steps through a window, so no one passage gives just what's needed. This
+// one always gives enough, and no more than that if `least` is what's needed of the view.
+fn passage_through(window: Window, least: Need) -> Passage {
+  :after_first(samplings) = least else return fixed(:every_tick)
+  first = window.limits.find_where(limit => samplings <= limit) else window.limits.size
+  var shift = window.limits.size - window.distance
+  for at in first..window.limits.size { shift = max(shift, at - window.limits[at]) }
+  Passage { least: :after_first(first), shift }
+}
+
+// A view's link has a `window`, which takes the place of its passage.
+pub data Link { operand: NodeId, passage: Passage, window: Frozen<Window>? = none }
+
+pub fn Link.passage_after(self, reader: Passage) -> Passage {
+  if @window is some(window) { passage_through(window, reader.least) } else { @passage }
+}
 
 // `passage` stands for all the routes from the seeds to a node. The rest describes a strictest one,
 // for a report: `sink` is what needs the value, and `spoiler` is the node, if any, that makes it
@@ -67,7 +82,7 @@ pub fn Reach.includes_first_tick(self) -> Bool { @passage.least != :after_first(
 
 fn Reach.extend(self, reader: NodeId, link: Link) -> Reach {
   spoiler: NodeId? = if @includes_first_tick() { @spoiler } else { reader }
-  Reach { passage: @passage.then(link.passage), sink: @sink, spoiler }
+  Reach { passage: @passage.then(link.passage_after(@passage)), sink: @sink, spoiler }
 }
 
 pub spec fn asks_all_of(passage: Passage, other: Passage) -> Bool {

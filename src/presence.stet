@@ -28,7 +28,7 @@ pub spec fn agrees(
 ) -> Bool {
   own = clocks.get(id)
   id < block.nodes.size and match block.nodes[id].op {
-    :input | :view(_) | :constant(_) => true
+    :input | :view(_, _) | :constant(_) => true
     :defined(value) | :mention(value) | :previous(value) => clocks.get(value) == own
     :apply(_, operands) => every operand in operands { clocks.get(operand) == own }
     :initialize(first, rest) => clocks.get(first) == own and clocks.get(rest) == own

@@ -252,3 +252,30 @@ test "an output's clock can't depend on a local that a switch tests" {
   expect faults_in("e = c;" + when_true("e", "y = 1;"))
     == ["y: the clock of `y` depends on `e`, which a caller can't see"]
 }
+
+fn or_zero(signal: Str, body: Str) -> Text {
+  "switch {signal} [ true => [ {body} ] false => [ k = 0; ] ]"
+}
+
+test "a `->` in an arm covers a `pre` that the arm reads from outside" {
+  start = each(
+    "w = pre x;",
+    "w = pre (x when c);",
+    "w = pre (x when d);",
+    "w = pre (x when d is true | false);",
+  )
+  expect kinds_of("{start} y = k;" + or_zero("c", or_zero("d", "k = 0 -> w;"))) == ""
+  expect kinds_of("{start} y = k;" + or_zero("c", or_zero("d", "k = w;"))) == "history"
+  expect kinds_of("{start} y = k;" + or_zero("c", or_zero("d", "k = 0 -> pre w;"))) == "history"
+}
+
+test "a `->` further out covers it if that `->` only runs on ticks of the `pre`" {
+  reader = or_zero("d", "k = w;")
+  in_arm = when_true("c", "y = 0 -> k; {reader}")
+  outside = "y = 0 -> k;" + or_zero("c", reader)
+  expect kinds_of("w = pre (x when c);" + in_arm) == ""
+  expect kinds_of("w = pre (x when d);" + in_arm) == "history"
+  expect kinds_of("w = pre x when d;" + in_arm) == ""
+  expect kinds_of("w = pre (x when c);" + outside) == "history"
+  expect kinds_of("w = pre x when d;" + outside) == ""
+}

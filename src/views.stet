@@ -1,5 +1,5 @@
 // An arm may only read a signal that exists on all its ticks.
-import ./network { Block, Clock, NodeId }
+import ./network { Block, Clock, NodeId, Window }
 
 // A node, the signal that it's sampled on, and so on up to one that's present on every tick.
 pub fn ancestry(clocks: [Clock], node: NodeId) -> List<NodeId> {
@@ -29,10 +29,24 @@ fn last_to_say(
   none
 }
 
-pub fn can_see(block: Block, clocks: [Clock], view: NodeId, outside: NodeId) -> Bool {
+// Returns none unless each condition of the outside signal's clock follows from the view's clock.
+pub fn window_on(block: Block, clocks: [Clock], view: NodeId, outside: NodeId) -> Window? {
   arm = ancestry(clocks, view)
-  ancestry(clocks, outside).all(node => {
-    :when(condition) = clocks[node] else return true
-    last_to_say(block, clocks, arm, condition.signal, condition.cases) is not none
-  })
+  signal = ancestry(clocks, outside)
+  var distance = arm.size - 1, unshared = signal.size - 1
+  while distance > 0
+      and unshared > 0
+      and clocks[arm[distance - 1]] == clocks[signal[unshared - 1]] {
+    distance -= 1
+    unshared -= 1
+  }
+
+  var limits = List<Size>.filled(unshared, 0), limit = distance
+  for at in reverse 0..unshared {
+    :when(condition) = clocks[signal[at]] else panic("only an ancestry's last is always present")
+    limit = min(limit, try last_to_say(block, clocks, arm, condition.signal, condition.cases))
+    limits[at] = limit
+  }
+
+  Window { distance, limits }
 }
