@@ -1,11 +1,15 @@
 // Tries the whole checker on generated blocks with switches.
 import ./helpers { report_on }
-import ./modes { Controller }
-import ./modes_generated { clock_text, generate, source_of }
+import ./modes { Controller, numbers }
+import ./modes_generated { body_text, cases_text, clock_text, generate, source_of }
+import ./modes_run { has_cycle, has_gap, needs, run_ticks }
 
 // What a signal's row says, but for its role and its type, which is `any` if no value enters it.
 fn expected_row(made: Controller, signal: Int) -> Text {
-  "s{signal} {clock_text(made.listed_clock(signal))}"
+  row: Text = "s{signal} {clock_text(made.listed_clock(signal))}"
+  if not made.outputs.has(signal) { return row }
+  inputs = numbers(made.inputs.size).filter(input => needs(made, signal, input))
+  if inputs.is_empty() { row } else { "{row} needs {inputs.map(input => "s{input}").join(", ")}" }
 }
 
 // Compares the checker with the model, and returns its verdicts.
@@ -13,10 +17,13 @@ fn compare_with_model(made: Controller, with_calls: Bool) -> List<Text> {
   report = report_on(source_of(made, with_calls))
   kinds = Set.of(report.problems.map(problem => copy problem.kind.name))
   expect kinds.has("clock") == made.has_mismatch()
+  expect kinds.has("feedback") == has_cycle(made)
+  if not kinds.has("clock") { expect kinds.has("history") == has_gap(made) }
   if not kinds.is_empty() { return kinds.keys() }
 
+  for seed in 0..3 { run_ticks(made, seed) }
   rows = report.signatures[0].render(report.program, true).lines()[1..].map(row => {
-    words = row.cut_text("needs").0.words().list()
+    words = row.words().list()
     "{words[1]} {words[3..].join(" ")}"
   })
 
@@ -37,4 +44,69 @@ test "the generated switches meet every verdict often" {
 
   expect counts.keys().sorted() == ["clock", "feedback", "history", "passed"]
   expect counts.all((_, count) => count >= 250)
+}
+
+// A block that gives one input of `body` a gap, on the first tick of the first `depth` conditions
+// of its clock. It merges one output up to `covered` conditions, and there covers it with a `->`.
+fn around_body(
+  made: Controller,
+  body: Str,
+  input: Int,
+  depth: Int,
+  output: Int,
+  covered: Int,
+) -> Text {
+  var text = "block caller() returns (y: Mode) \{\n"
+  for at in numbers(made.inputs.size) {
+    clock = made.clock_of(at, 0)
+    var value = "A"
+    for level in 0..=clock.size {
+      if at == input and level == depth { value = "pre ({value})" }
+      if clock.get(level) is some(test) { value.add(" {clock_text([test])}") }
+    }
+
+    text.add("s{at} = {value};\n")
+  }
+
+  clock = made.clock_of(output, 0)
+  var value = "s{output}"
+  for level in reverse 0..=clock.size {
+    if level == covered { value = "A -> {value}" }
+    test = clock.get(level - 1) else continue
+    others = numbers(3).filter(case => not test.cases.has(case))
+    value =
+      "merge s{test.signal} \{ {cases_text(test.cases)} => {value}, {cases_text(others)} => A }"
+  }
+
+  "{text}y = {value};\n{body}}\n"
+}
+
+fn verdict_on(text: Str) -> Text {
+  Set.of(report_on(text).problems.map(problem => copy problem.kind.name)).keys().join(" ")
+}
+
+test "a gap gets through a call just if it gets through the callee's switches, written out" {
+  set_time_limit(120s)
+  var counts = Map<Text, Int>()
+  for seed in 0..1000 {
+    made = generate(seed)
+    callee = source_of(made)
+    if not report_on(callee).problems.is_empty() { continue }
+    call = "{made.outputs.map(at => "s{at}").join(", ")} = made(s0, s1, s2, s3);"
+    for output in made.outputs {
+      for input in numbers(made.inputs.size) {
+        for depth in 0..=made.clock_of(input, 0).size {
+          covered = (seed + input) % (made.clock_of(output, 0).size + 1)
+          called = around_body(made, call, input, depth, output, covered)
+          written = around_body(made, body_text(made, 0, false), input, depth, output, covered)
+          verdict = verdict_on(written + callee)
+          expect verdict_on(called + callee) == verdict
+          counts.increment(verdict)
+        }
+      }
+    }
+  }
+
+  expect counts.keys().sorted() == ["", "history"]
+  expect counts.all((_, count) => count >= 500)
 }

@@ -130,7 +130,7 @@ pub fn generate(seed: Int) -> Controller {
   generator.made
 }
 
-fn cases_text(cases: [Int], between: Str = " | ") -> Text {
+pub fn cases_text(cases: [Int], between: Str = " | ") -> Text {
   cases.map(case => copy "ABC"[case..case + 1]).join(between)
 }
 
@@ -158,7 +158,7 @@ fn term_text(term: Term, with_calls: Bool) -> Text {
   }
 }
 
-pub const declarations = """
+const declarations = """
   type Mode = A | B | C;
   block start(a: Mode, b: Mode) returns (y: Mode) \{ y = a -> b; }
   block on_A(x: Mode, m: Mode) returns (y: Mode) \{ y = x when m is A; }

@@ -1,0 +1,232 @@
+// The model of switches, for cycles and first values, and a run of it tick by tick.
+import random { Rng }
+import ./generated { Term, Test }
+import ./model { Accident }
+import ./modes { Controller, follows, numbers }
+
+fn read_at_once(term: Term) -> List<Int> {
+  match term {
+    :signal(signal) => [signal]
+    :previous(_) => []
+    else => term.parts().flat_map(part => read_at_once(part))
+  }
+}
+
+// The equations and the signals that an equation needs on the same tick, however indirectly.
+fn needed_by(made: Controller, start: Int) -> (Set<Int>, Set<Int>) {
+  var equations = Set<Int>(), signals = Set<Int>(), pending: List<Int> = [start]
+  while pending.pop() is some(at) {
+    equation = made.equations[at]
+    var uses = read_at_once(equation.term).map(signal => (signal, equation.body))
+    for arm in made.around(equation.body) {
+      if made.bodies[arm].test is some(test) { uses.push((test.signal, made.bodies[arm].parent)) }
+    }
+
+    for (signal, body) in uses {
+      signals.add(signal)
+      for other in made.equations_of(signal, made.owner(signal, body)) {
+        if not equations.has(other) { pending.push(other) }
+        equations.add(other)
+      }
+    }
+  }
+
+  (equations, signals)
+}
+
+pub fn has_cycle(made: Controller) -> Bool {
+  numbers(made.equations.size).any(at => needed_by(made, at).0.has(at))
+}
+
+pub fn needs(made: Controller, output: Int, input: Int) -> Bool {
+  made.equations_of(output, 0).any(at => needed_by(made, at).1.has(input))
+}
+
+// A gap of n may be on the first tick that meets the first n conditions of a term's clock.
+const no_gap = -1
+const anywhere = 1000
+
+// `of_equations` grows until nothing changes.
+type Gaps { made: read Controller, of_equations: List<Int>, has_bad_test: Bool = false }
+
+fn Gaps.of_signal(self, signal: Int, body: Int) -> Int {
+  owner = @made.owner(signal, body)
+  clock = @made.clock_of(signal, owner)
+  var worst = no_gap
+  for at in @made.equations_of(signal, owner) {
+    gap = @of_equations[at]
+    if gap == no_gap { continue }
+    own = @made.clock_of(signal, @made.equations[at].body)
+    if gap > clock.size or own[..gap] != clock[..gap] { return anywhere }
+    worst = max(worst, gap)
+  }
+
+  if owner == body or worst == no_gap { return worst }
+  arm = @made.body_clock(body)
+  var seen = 0
+  while seen < min(worst, arm.size) and arm[seen] == clock[seen] { seen += 1 }
+  while not follows(clock[..worst], arm[..seen]) { seen += 1 }
+  seen
+}
+
+fn Gaps.of_term(edit self, term: Term, body: Int, depth: Int) -> Int {
+  if term is :sample(_, Test { signal, .. }) | :merge(signal, _)
+      and @of_signal(signal, body) != no_gap {
+    @has_bad_test = true
+  }
+
+  inner_depth = match term {
+    :sample(_, _) => depth - 1
+    :merge(_, _) => depth + 1
+    else => depth
+  }
+
+  inner = term.parts().map(part => @of_term(part, body, inner_depth))
+  worst = inner.max() else no_gap
+  match term {
+    :signal(signal) => @of_signal(signal, body)
+    :previous(_) => if worst == no_gap { depth } else { anywhere }
+    :initialize(_, _) if inner[1] != anywhere => inner[0]
+    else => if worst > depth { anywhere } else { worst }
+  }
+}
+
+// The clocks have to agree.
+pub fn has_gap(made: Controller) -> Bool {
+  var gaps = Gaps { made, of_equations: List.filled(made.equations.size, no_gap) }
+  loop {
+    next = made.equations.map(
+      each => gaps.of_term(each.term, each.body, made.clock_of(each.signal, each.body).size)
+    )
+    if next == gaps.of_equations { break }
+    gaps.of_equations = next
+  }
+
+  gaps.has_bad_test
+    or made.bodies.any(
+      arm => arm.test is some(test) and gaps.of_signal(test.signal, arm.parent) != no_gap
+    )
+    or made.outputs.any(output => gaps.of_signal(output, 0) != no_gap)
+}
+
+// A term is known by its equation, followed by the way down to it.
+type Place = List<Int>
+
+// A value of none is undefined. A run only uses the inputs' clocks.
+type Run {
+  made: read Controller,
+  rng: Rng,
+  memory: Map<Place, Int?> = Map(),
+  next_memory: Map<Place, Int?> = Map(),
+  values: Map<Int, Int?> = Map(),
+  started: Set<Int> = Set(),
+}
+
+fn Run.holds(edit self, test: Test) -> Bool {
+  if not @exists(test.signal) { return false }
+  test.cases.has(@value(test.signal) else fail Accident.undefined_test)
+}
+
+fn Run.runs(edit self, body: Int) -> Bool {
+  arm = copy @made.bodies[body]
+  arm.test is not some(test) or (@runs(arm.parent) and @holds(test))
+}
+
+// The equation that gives a signal its value on this tick.
+fn Run.giver(edit self, signal: Int) -> Int? {
+  made = @made
+  givers = made.equations_of(signal, 0).filter(at => {
+    @runs(made.equations[at].body)
+      and (made.equations[at].term is not :sample(_, test) or @holds(test))
+  })
+
+  if givers.size > 1 { fail Accident.not_one_arm }
+  givers.first()
+}
+
+fn Run.exists(edit self, signal: Int) -> Bool {
+  if signal >= @made.inputs.size { return @giver(signal) is not none }
+  @made.inputs[signal] is not some(test) or @holds(test)
+}
+
+fn Run.value(edit self, signal: Int) -> Int? {
+  if @values.has(signal) { return @values[signal] }
+  if @started.has(signal) { fail Accident.cycle }
+  @started.add(signal)
+  if not @exists(signal) { fail Accident.wrong_presence }
+  value = if @giver(signal) is some(at) {
+    @compute(@made.equations[at].term, [at])
+  } else {
+    @rng.below(3)
+  }
+
+  @values[signal] = value
+  value
+}
+
+fn below(place: [Int], step: Int) -> Place { copy place + [step] }
+
+fn Run.compute(edit self, term: Term, place: Place) -> Int? {
+  parts = term.parts()
+  chosen = match term {
+    :literal(_, case) => return case
+    :signal(signal) => return @value(signal)
+    :previous(_) => return if @memory.has(place) { @memory[place] } else { none }
+    :apply(_, _) => {
+      both = List.filled_by(2, at => @compute(parts[at], below(place, at)))
+      return ((try both[0]) + (try both[1])) % 3
+    }
+    :initialize(_, _) => if @memory.has(place) { 1 } else { 0 }
+    :sample(_, _) => 0
+    :merge(_, arms) => arms.find_where(arm => @holds(arm.test)) else fail Accident.not_one_arm
+  }
+
+  @compute(parts[chosen], below(place, chosen))
+}
+
+// In a body that runs, checks that a term is present just when it should be, and has its delays
+// remember this tick.
+fn Run.step(edit self, term: Term, place: Place, is_present: Bool) {
+  match term {
+    :signal(signal) => if @exists(signal) != is_present { fail Accident.wrong_presence }
+    :sample(value, test) => {
+      is_tested = @exists(test.signal)
+      @step(value, below(place, 0), is_tested)
+    }
+    :merge(_, arms) => for at, arm in arms {
+      is_chosen = @holds(arm.test)
+      @step(arm.term, below(place, at), is_chosen)
+    }
+    else => for at, part in term.parts() { @step(part, below(place, at), is_present) }
+  }
+
+  if is_present and term is :initialize(_, _) { @next_memory[place] = none }
+  if is_present and term is :previous(value) {
+    remembered = @compute(value, below(place, 0))
+    @next_memory[place] = remembered
+  }
+}
+
+// Runs some ticks on random inputs, and fails with the first Accident. Each signal has to exist
+// just when its listed clock says.
+pub fn run_ticks(made: Controller, seed: Int) {
+  var run = Run { made, rng: random.new(seed) }
+  listed = made.signals().map(signal => (signal, made.listed_clock(signal)))
+  for _ in 0..8 {
+    for (signal, clock) in listed {
+      if run.exists(signal) != clock.all(test => run.holds(test)) { fail Accident.wrong_presence }
+    }
+
+    for at, equation in made.equations {
+      if not run.runs(equation.body) { continue }
+      is_present = run.exists(equation.signal)
+      run.step(equation.term, [at], is_present)
+      is_undefined = is_present and run.value(equation.signal) is none
+      if is_undefined and made.outputs.has(equation.signal) { fail Accident.undefined_output }
+    }
+
+    run.memory = run.next_memory
+    run.values.clear()
+    run.started.clear()
+  }
+}
