@@ -3,7 +3,7 @@ import ./clock_rules { Demand, PortClocks }
 import ./clock_solver { Solution }
 import ./loops
 import ./network { Block, Clock, Condition, Listed, NodeId, Program }
-import ./presence { is_clock_cycle, is_well_clocked, ports_mention_only_ports }
+import ./presence { fits_its_arm, is_clock_cycle, is_well_clocked, ports_mention_only_ports }
 import ./problems { Label, Problem, Span }
 import ./views
 
@@ -199,8 +199,22 @@ fn Explainer.absent_read(self, view: NodeId, outside: NodeId) -> Problem {
 }
 
 fn Explainer.absent_reads(self, take in_doubt: Set<NodeId>) -> List<Problem> {
+  claim if result.is_empty() and (old in_doubt).is_empty() {
+    every id in 0..@block.nodes.size { fits_its_arm(@block, @solution.clocks, id) }
+  }
+
   var found = List<Problem>()
   for id, node in @block.nodes {
+    invariant if found.is_empty() and (old in_doubt).is_empty() {
+      in_doubt.is_empty() and every done in 0..id { fits_its_arm(@block, @solution.clocks, done) }
+    }
+
+    if node.op is :switch(_, switch)
+        and in_doubt.is_empty()
+        and not views.rules_out_the_rest(@block, @solution.clocks, switch) {
+      panic("an inner switch only runs in the cases that are still possible")
+    }
+
     :view(outside, expected) = node.op else continue
     if views.window_on(@block, @solution.clocks, id, outside) is some(window) {
       if window != expected { panic("each window was worked out from these same clocks") }

@@ -65,9 +65,26 @@ fn bad_switch(span: Span, take message: Text) -> Problem {
   Problem { kind: :switch, span, message }
 }
 
+pub spec fn is_still_possible(switch: Switch, case: Size) -> Bool {
+  switch.possible is not some(cases) or cases.has(case)
+}
+
+spec fn is_listed_rightly(switch: Switch, case: Size) -> Bool {
+  switch.listed.count(listed => listed.case == case)
+    == if is_still_possible(switch, case) { 1 } else { 0 }
+}
+
 fn check_switch(switch: Switch, enumeration: Enumeration, span: Span, edit found: List<Problem>) {
+  claim found.size >= old found.size
+  claim (found.size == old found.size)
+    == every case in 0..enumeration.cases.size { is_listed_rightly(switch, case) }
+
   var missing = List<Text>()
   for case, name in enumeration.cases {
+    invariant found.size >= old found.size
+    invariant (found.size == old found.size and missing.is_empty())
+      == every done in 0..case { is_listed_rightly(switch, done) }
+
     places = switch.listed.filter(listed => listed.case == case)
     if switch.possible is some(possible) and not possible.has(case) {
       place = places.first() else continue
@@ -87,9 +104,20 @@ fn check_switch(switch: Switch, enumeration: Enumeration, span: Span, edit found
   }
 }
 
+pub spec fn lists_each_case_once(program: Program, types: [Type?], op: Op) -> Bool {
+  :switch(_, switch) = op else return true
+  types.get(switch.signal) is some(some(:enumeration(id)))
+    and program.enumerations.get(id) is some(enumeration)
+    and every case in 0..enumeration.cases.size { is_listed_rightly(switch, case) }
+}
+
 // `types` has each signal's type. They have to be right, so that a switch only lists cases of its
 // own signal.
 pub fn check_switches(program: Program, block: Block, types: [Type?], edit found: List<Problem>) {
+  claim found.size >= old found.size
+  claim (found.size == old found.size)
+    == every node in block.nodes { lists_each_case_once(program, types, node.op) }
+
   for node in block.nodes {
     :switch(_, switch) = node.op else continue
     if types[switch.signal] is some(:enumeration(id)) {
@@ -98,4 +126,61 @@ pub fn check_switches(program: Program, block: Block, types: [Type?], edit found
       found.push(bad_switch(node.span, "`{block.signals[switch.signal].name}` has no cases"))
     }
   }
+}
+
+// Whether a join has one arm for each case in which it exists, and none for any other.
+pub spec fn joins_each_case_once(program: Program, block: Block, op: Op) -> Bool {
+  :join(source, arms, only) = op else return true
+  block.nodes.get(source)?.op is some(:switch(_, switch))
+    and (every arm in arms { arm.condition.signal == switch.signal })
+    and (only is not some(condition) or condition.signal == switch.signal)
+    and arms.size > 0
+    and program.enumerations.get(arms[0].condition.enumeration) is some(enumeration)
+    and every case in 0..enumeration.cases.size {
+      exists = if only is some(part) {
+        part.cases.has(case)
+      } else {
+        is_still_possible(switch, case)
+      }
+
+      arms_for(arms, case) == if exists { 1 } else { 0 }
+    }
+}
+
+// Returns none if two arms share a case.
+fn cases_of(arms: [Arm]) -> Set<Size>? {
+  claim if result is some(cases) {
+    every case: Size {
+      arms_for(arms, case) == if cases.has(case) { 1 } else { 0 }
+    }
+  }
+
+  var covered = Set<Size>()
+  for at, arm in arms {
+    invariant every case: Size {
+      arms_for(arms[..at], case) == if covered.has(case) { 1 } else { 0 }
+    }
+
+    if arm.condition.cases.any(case => covered.has(case)) { return none }
+    covered.extend(arm.condition.cases)
+  }
+
+  covered
+}
+
+// Joins aren't proved where they're built, so this checks one. Its switch's cases have to be right.
+pub fn is_joined_rightly(program: Program, block: Block, op: Op) -> Bool {
+  claim if result { joins_each_case_once(program, block, op) }
+
+  :join(source, arms, only) = op else return true
+  :switch(_, switch) = block.nodes[source].op else return false
+  if arms.any(arm => arm.condition.signal != switch.signal) { return false }
+  covered = cases_of(arms) else return false
+  case_count = program.enumerations[arms[0].condition.enumeration].cases.size
+  if only is some(condition) {
+    return condition.signal == switch.signal and covered == Set.of(condition.cases)
+  }
+
+  if switch.possible is some(cases) { return covered == Set.of(cases) }
+  every case in 0..case_count { covered.has(case) }
 }

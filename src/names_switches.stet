@@ -2,6 +2,8 @@
 part of names
 
 fn Builder.declare_copy(edit self, name: Name, original: NodeId, body: BodyId, take op: Op) {
+  proved require op is :input | :view(_, _)
+
   signal = @add(op, name.span)
   @copies[(body, original)] = signal
   @signals.push(Signal { name: name.text, original, body })

@@ -1,6 +1,7 @@
 // On which ticks a node's value is needed, and how that spreads back from readers to operands.
+import ./gaps { Level, at_most }
 import ./network { NodeId, Window }
-import ./routes { includes, is_passed_on, is_settled }
+import ./routes { includes, is_passed_on, is_settled, through, through_window }
 
 // `after_first(0)` is every tick but the first of the node's own clock. `after_first(n)` only lets
 // off the first tick of the clock that's n samplings faster, on which the node may not even exist,
@@ -57,10 +58,20 @@ fn Passage.join(self, other: Passage) -> Passage {
 // A need grows by uneven steps through a window, so no one passage gives just what's needed. This
 // one always gives enough, and no more than that if `least` is what's needed of the view.
 fn passage_through(window: Window, least: Need) -> Passage {
+  claim every level: Level {
+    at_most(through_window(window, level), through(result, level))
+  }
+
   :after_first(samplings) = least else return fixed(:every_tick)
   first = window.limits.find_where(limit => samplings <= limit) else window.limits.size
   var shift = window.limits.size - window.distance
-  for at in first..window.limits.size { shift = max(shift, at - window.limits[at]) }
+  for at in first..window.limits.size {
+    invariant shift >= window.limits.size - window.distance
+    invariant every done in first..at { shift >= done - window.limits[done] }
+
+    shift = max(shift, at - window.limits[at])
+  }
+
   Passage { least: :after_first(first), shift }
 }
 

@@ -1,7 +1,8 @@
 // What clocks mean on a single tick, and the proof that clocks which agree keep every operator
 // supplied. Nothing here runs.
 import ./coverage { covers_each_case_once }
-import ./network { Block, Call, Clock, Condition, NodeId, Program }
+import ./gaps
+import ./network { Block, Call, Clock, Condition, NodeId, Program, Window }
 import ./rules
 import ./signatures { Signature }
 
@@ -52,10 +53,19 @@ pub spec fn agrees(
   }
 }
 
+// When the body that has a signal runs.
+pub spec fn body_clock_of(block: Block, signal: NodeId) -> Clock? {
+  block.body_clocks.get(try block.signals.get(signal)?.body)
+}
+
+// A view's clock is as good as declared, since it's that of its arm.
 pub spec fn keeps_declared_clocks(block: Block, clocks: [Clock]) -> Bool {
-  every id, port in block.ports {
+  (every id, port in block.ports {
     if port.clock is some(declared) { clocks.get(id) == declared }
-  }
+  })
+    and every id, node in block.nodes {
+      if node.op is :view(_, _) { clocks.get(id) == body_clock_of(block, id) }
+    }
 }
 
 // A caller can only see the ports.
@@ -80,6 +90,7 @@ pub spec fn is_well_clocked(
 ) -> Bool {
   clocks.size == block.nodes.size
     and every id in 0..block.nodes.size { agrees(block, callees, clocks, id) }
+    and every id in 0..block.nodes.size { fits_its_arm(block, clocks, id) }
     and keeps_declared_clocks(block, clocks)
     and ports_mention_only_ports(block, clocks)
     and every walk: List<NodeId> { not is_clock_cycle(clocks, walk) }
@@ -99,6 +110,86 @@ pub spec fn is_on(tick: Tick, clock: Clock?) -> Bool {
 
 pub spec fn is_present(clocks: [Clock], tick: Tick, node: NodeId) -> Bool {
   is_on(tick, clocks.get(node))
+}
+
+pub spec fn are_one_signal(block: Block, a: NodeId, b: NodeId) -> Bool {
+  block.signals.get(a) is some(one)
+    and block.signals.get(b) is some(other)
+    and one.original == other.original
+}
+
+// Only a signal that's present has a case, and those of its copies that are present have the same.
+pub spec fn is_possible(block: Block, clocks: [Clock], tick: Tick) -> Bool {
+  every signal, case in tick.cases {
+    is_present(clocks, tick, signal) and every other: NodeId {
+      if are_one_signal(block, signal, other) and is_present(clocks, tick, other) {
+        tick.cases.get(other) == case
+      }
+    }
+  }
+}
+
+// Whether each tick of `slow` is one of `fast`.
+pub spec fn is_within(block: Block, clocks: [Clock], slow: Clock?, fast: Clock?) -> Bool {
+  every tick: Tick {
+    if is_possible(block, clocks, tick) and is_on(tick, slow) { is_on(tick, fast) }
+  }
+}
+
+// Whether a signal has one of `cases` on each tick of `clock` when it's present.
+pub spec fn says(
+  block: Block,
+  clocks: [Clock],
+  clock: Clock?,
+  signal: NodeId,
+  cases: [Size],
+) -> Bool {
+  every tick: Tick {
+    if is_possible(block, clocks, tick)
+        and is_on(tick, clock)
+        and is_present(clocks, tick, signal) {
+      tick.cases.get(signal) is some(case) and cases.has(case)
+    }
+  }
+}
+
+// The clock that's some samplings faster, if the block has one.
+pub spec fn faster(clocks: [Clock], clock: Clock?, samplings: Int) -> Clock? {
+  if samplings <= 0 { return clock }
+  some(:when(condition)) = faster(clocks, clock, samplings - 1) else return none
+  clocks.get(condition.signal)
+}
+
+// Whether a window is true of the clocks of an arm and of a signal that it reads.
+pub spec fn is_window(
+  block: Block,
+  clocks: [Clock],
+  arm: Clock?,
+  outside: Clock?,
+  window: Window,
+) -> Bool {
+  faster(clocks, arm, window.distance) == faster(clocks, outside, window.limits.size)
+    and (every limit in window.limits { limit <= window.distance })
+    and every samplings in 0..=window.distance {
+      faster(clocks, arm, samplings) is not none
+        and is_within(
+          block,
+          clocks,
+          faster(clocks, arm, samplings),
+          faster(clocks, outside, gaps.samplings_outside(window, samplings)),
+        )
+    }
+}
+
+// What a node takes for granted about the ticks of the arm that it's in.
+pub spec fn fits_its_arm(block: Block, clocks: [Clock], id: NodeId) -> Bool {
+  match block.nodes.get(id)?.op {
+    some(:view(outside, window)) =>
+      is_window(block, clocks, clocks.get(id), clocks.get(outside), window)
+    some(:switch(_, switch)) => switch.possible is not some(cases)
+      or says(block, clocks, clocks.get(switch.signal), switch.signal, cases)
+    else => true
+  }
 }
 
 // Whether `inner` is what the callee of the call `id` sees of a tick of its caller.
@@ -179,6 +270,71 @@ pub proof fn a_merge_has_one_value(
     prove agrees(block, callees, clocks, id) and agrees(block, callees, clocks, test)
     if tick.cases.get(signal) is some(case) {
       prove arms.count(arm => is_present(clocks, tick, arm.value)) == coverage.arms_for(arms, case)
+    }
+  }
+}
+
+// On each tick when an arm runs, each outside signal that it reads is present.
+pub proof fn an_arm_reads_what_is_present(
+  program: Program,
+  callees: Map<Size, List<Clock>>,
+  signature: Signature,
+  block: Block,
+  id: NodeId,
+  tick: Tick,
+) {
+  require rules.keeps_the_rules(program, callees, signature)
+  require block == program.blocks[signature.block] and is_possible(block, signature.clocks, tick)
+  claim if block.nodes.get(id)?.op is some(:view(outside, _))
+      and is_on(tick, body_clock_of(block, id)) {
+    is_present(signature.clocks, tick, outside)
+  }
+
+  clocks = signature.clocks
+  if block.nodes.get(id)?.op is some(:view(outside, window)) {
+    prove fits_its_arm(block, clocks, id)
+    prove gaps.samplings_outside(window, 0) == 0
+    prove is_within(
+      block,
+      clocks,
+      faster(clocks, clocks.get(id), 0),
+      faster(clocks, clocks.get(outside), 0),
+    )
+  }
+}
+
+// On a tick when a signal that a switch defines is present, exactly one arm gives it a value, and
+// otherwise none does.
+pub proof fn a_join_has_one_value(
+  program: Program,
+  callees: Map<Size, List<Clock>>,
+  signature: Signature,
+  block: Block,
+  clocks: [Clock],
+  id: NodeId,
+  tick: Tick,
+) {
+  require rules.keeps_the_rules(program, callees, signature)
+  require block == program.blocks[signature.block] and clocks == signature.clocks
+  require is_possible(block, clocks, tick)
+  claim if block.nodes.get(id)?.op is some(:join(_, arms, _))
+      and every arm in arms { can_be_tested(program, clocks, tick, arm.condition) } {
+    arms.count(arm => is_present(clocks, tick, arm.value))
+      == if is_present(clocks, tick, id) { 1 } else { 0 }
+  }
+
+  if block.nodes.get(id)?.op is some(:join(source, arms, _)) {
+    prove coverage.joins_each_case_once(program, block, block.nodes[id].op)
+    if block.nodes.get(source)?.op is some(:switch(test, switch)) {
+      prove network.tests_one_signal(block.nodes, block.nodes[source].op)
+      prove agrees(block, callees, clocks, id)
+        and agrees(block, callees, clocks, source)
+        and agrees(block, callees, clocks, test)
+      prove fits_its_arm(block, clocks, source)
+      if tick.cases.get(switch.signal) is some(case) {
+        prove arms.count(arm => is_present(clocks, tick, arm.value))
+          == coverage.arms_for(arms, case)
+      }
     }
   }
 }

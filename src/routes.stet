@@ -3,7 +3,7 @@
 import ./flow { Route, callee_at, comes_out, end_of, goes_in, op_at, start_of }
 import ./gaps { Level, at_most, carries_value, need_along, need_of, takes_value }
 import ./needs { Link, Need, Passage, Reach }
-import ./network { Block, NodeId, Op, Program }
+import ./network { Block, NodeId, Op, Program, Window }
 
 pub spec fn level_of(need: Need) -> Level {
   if need is :after_first(levels) { :after_first(levels) } else { :every_tick }
@@ -13,6 +13,19 @@ pub spec fn through(passage: Passage, level: Level) -> Level {
   shift = passage.shift else return level_of(passage.least)
   (:after_first(least), :after_first(own)) = (passage.least, level) else return :every_tick
   :after_first(max(Int(least), own + shift))
+}
+
+pub spec fn through_window(window: Window, level: Level) -> Level {
+  :after_first(samplings) = level else return :every_tick
+  :after_first(gaps.samplings_outside(window, samplings))
+}
+
+pub spec fn across(link: Link, level: Level) -> Level {
+  if link.window is some(window) {
+    through_window(window, level)
+  } else {
+    through(link.passage, level)
+  }
 }
 
 // Whether `operand` asks for all that `reader` and then `link` do.
@@ -26,7 +39,8 @@ pub spec fn includes(operand: Passage, reader: Passage, link: Passage) -> Bool {
 }
 
 pub spec fn is_passed_on(reached: Map<NodeId, Reach>, reader: Passage, link: Link) -> Bool {
-  reached.get(link.operand) is some(reach) and includes(reach.passage, reader, link.passage)
+  reached.get(link.operand) is some(reach)
+    and includes(reach.passage, reader, link.passage_after(reader))
 }
 
 // Whether nothing is left to spread from a node.
@@ -38,7 +52,7 @@ pub spec fn is_settled(links: [List<Link>], reached: Map<NodeId, Reach>, node: N
 // Whether one of a reader's links asks at least `needed` of `operand`, if `level` is asked of it.
 pub spec fn asks(links: [Link], level: Level, operand: NodeId, needed: Level) -> Bool {
   any link in links {
-    link.operand == operand and at_most(needed, through(link.passage, level))
+    link.operand == operand and at_most(needed, across(link, level))
   }
 }
 

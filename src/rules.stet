@@ -12,6 +12,7 @@ import ./signatures { Signature }
 pub spec fn is_sound(program: Program, block: Block) -> Bool {
   network.is_wired(program, block)
     and every node in block.nodes { coverage.covers_each_case_once(program, node.op) }
+    and every node in block.nodes { coverage.joins_each_case_once(program, block, node.op) }
     and flow.has_no_instant_cycle(program, block)
     and gaps.no_output_reads_a_gap(program, block)
     and gaps.no_condition_reads_a_gap(program, block)
@@ -20,6 +21,9 @@ pub spec fn is_sound(program: Program, block: Block) -> Bool {
 pub spec fn keeps_the_rules(program: Program, callees: PortClocks, signature: Signature) -> Bool {
   block = program.blocks.get(signature.block) else return false
   is_sound(program, block)
+    and every node in block.nodes {
+      coverage.lists_each_case_once(program, signature.types, node.op)
+    }
     and feedback.lists_every_need(program, block, signature.feedthrough)
     and every node in block.nodes {
       if node.op is :call(call) { callees.has(call.block) }

@@ -4,10 +4,11 @@
 part runs_lemmas
 
 import ./clock_rules { PortClocks }
+import ./coverage
 import ./flow { Route, callee_at, end_of, is_output, op_at, start_of }
 import ./gaps { Level, Trail, carries_value, is_trail, last_route, need_along, need_on_entry }
-import ./network { Block, Call, Clock, NodeId, Op, Program }
-import ./presence { Tick, fits_port, is_on, is_present, is_seen_as }
+import ./network { Block, Call, Clock, NodeId, Op, Program, Window }
+import ./presence { Tick, faster, fits_port, is_on, is_possible, is_seen_as }
 import ./rules
 import ./signatures { Signature }
 
@@ -17,11 +18,6 @@ pub spec data Run { signature: Signature, ticks: List<Tick>, calls: List<Run> }
 
 // The program, and what the checker reported of it.
 pub spec data Checked { program: Program, callees: PortClocks, signatures: List<Signature> }
-
-// Only a signal that's present has a case.
-spec fn is_possible(clocks: [Clock], tick: Tick) -> Bool {
-  every signal, _ in tick.cases { is_present(clocks, tick, signal) }
-}
 
 spec fn is_run_of_call(run: Run, id: NodeId, call: Call, inner: Run) -> Bool {
   inner.signature.block == call.block
@@ -36,7 +32,7 @@ pub spec fn is_run(checked: Checked, block: Block, run: Run) -> Bool {
   checked.signatures.has(run.signature)
     and checked.program.blocks.get(run.signature.block) == block
     and run.calls.size == block.nodes.size
-    and every tick in run.ticks { is_possible(run.signature.clocks, tick) }
+    and every tick in run.ticks { is_possible(block, run.signature.clocks, tick) }
     and every id, inner in run.calls {
       if op_at(block, id) is some(:call(call)) {
         checked.program.blocks.get(call.block) is some(callee)

@@ -36,6 +36,49 @@ spec fn is_asked(callers: [Caller], run: Run, node: NodeId, read_on: Int?, level
   samplings >= 0 and has_ticked_above(callers, run, clock_of(run, node), samplings, now)
 }
 
+proof fn samplings_add_up(
+  callers: [Caller],
+  run: Run,
+  clock: Clock?,
+  first: Int,
+  more: Int,
+  now: Int,
+) {
+  require first >= 0 and more >= 0
+  claim if faster(run.signature.clocks, clock, first) is not none {
+    has_ticked_above(callers, run, clock, first + more, now)
+      == has_ticked_above(callers, run, faster(run.signature.clocks, clock, first), more, now)
+  }
+
+  if first > 0 {
+    samplings_add_up(callers, run, clock, first - 1, more + 1, now)
+  }
+}
+
+proof fn windows_keep_needs(
+  callers: [Caller],
+  block: Block,
+  run: Run,
+  arm: Clock?,
+  outside: Clock?,
+  window: Window,
+  samplings: Int,
+  now: Int,
+) {
+  require presence.is_window(block, run.signature.clocks, arm, outside, window)
+  require every tick in run.ticks { is_possible(block, run.signature.clocks, tick) }
+  require samplings >= 0 and has_ticked_above(callers, run, arm, samplings, now)
+  claim has_ticked_above(callers, run, outside, gaps.samplings_outside(window, samplings), now)
+
+  if samplings <= window.distance {
+    samplings_add_up(callers, run, arm, samplings, 0, now)
+    samplings_add_up(callers, run, outside, gaps.samplings_outside(window, samplings), 0, now)
+  } else {
+    samplings_add_up(callers, run, arm, window.distance, samplings - window.distance, now)
+    samplings_add_up(callers, run, outside, window.limits.size, samplings - window.distance, now)
+  }
+}
+
 proof fn steps_keep_needs(
   checked: Checked,
   callers: [Caller],
@@ -61,6 +104,21 @@ proof fn steps_keep_needs(
 
   // A sampling's operand is one sampling faster than it, and a merge's arm is one slower.
   prove presence.agrees(block, checked.callees, run.signature.clocks, node)
+  prove coverage.joins_each_case_once(checked.program, block, op)
+
+  if op is :view(_, window) and level is :after_first(samplings) {
+    prove presence.fits_its_arm(block, run.signature.clocks, node)
+    windows_keep_needs(
+      callers,
+      block,
+      run,
+      clock_of(run, node),
+      clock_of(run, operand),
+      window,
+      samplings,
+      now,
+    )
+  }
 }
 
 // Whether a callee's port and a node of its caller have the same clock.

@@ -9,8 +9,33 @@ import ./views
 
 fn has_views(block: Block) -> Bool { block.nodes.any(node => node.op is :view(_, _)) }
 
+spec fn differ_only_in_windows(before: Block, after: Block) -> Bool {
+  after.input_count == before.input_count
+    and after.ports == before.ports
+    and after.nodes.size == before.nodes.size
+    and every id, node in after.nodes {
+      node.op == before.nodes[id].op
+        or (node.op is :view(_, _) and before.nodes[id].op is :view(_, _))
+    }
+}
+
+spec fn are_alike(before: Program, after: Program) -> Bool {
+  after.blocks.size == before.blocks.size
+    and every id, block in after.blocks { differ_only_in_windows(before.blocks[id], block) }
+}
+
+proof fn stays_wired(before: Program, after: Program, id: Size) {
+  require are_alike(before, after) and id < after.blocks.size
+  require network.is_wired(before, before.blocks[id])
+  claim network.is_wired(after, after.blocks[id])
+}
+
 fn fill_block(edit block: Block, node_clocks: [Clock]) {
+  claim differ_only_in_windows(old block, block)
+
   for id in 0..block.signals.size {
+    invariant differ_only_in_windows(old block, block)
+
     :view(outside, _) = block.nodes[id].op else continue
     window = views.window_on(block, node_clocks, id, outside) else continue
     block.nodes[id].op = :view(outside, window)
@@ -19,10 +44,16 @@ fn fill_block(edit block: Block, node_clocks: [Clock]) {
 
 // This passes over whatever is wrong, which the checks then report.
 pub fn fill_in(edit program: Program) {
+  proved require every block in program.blocks { network.is_wired(program, block) }
+  claim every block in program.blocks { network.is_wired(program, block) }
+  claim program.blocks.size == old program.blocks.size
+
   if not program.blocks.any(block => has_views(block)) { return }
 
   var callees: PortClocks = Map(), ignored = List<Problem>()
   for id in call_order.callees_first(program, edit ignored) {
+    invariant are_alike(old program, program)
+
     if call_order.calls_in(program.blocks[id]).any(call => not callees.has(call.callee)) {
       continue
     }
@@ -33,5 +64,9 @@ pub fn fill_in(edit program: Program) {
     if ports.all(clock => clock is not :when(condition) or condition.signal < ports.size) {
       callees[id] = ports
     }
+  }
+
+  prove every id, block in program.blocks { network.is_wired(program, block) } by {
+    stays_wired(old program, program, id)
   }
 }
