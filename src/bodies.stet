@@ -64,7 +64,9 @@ pub fn Homes.new(block: syntax.Block, tree: Tree) -> Homes {
   }
 
   for port in block.inputs + block.outputs { widen(edit extents, port.name, 0) }
-  for_each_use(block, (name, body) => widen(edit extents, name, body))
+  if not extents.is_empty() {
+    for_each_use(block, (name, body) => widen(edit extents, name, body))
+  }
 
   // The bodies inside one are numbered right after it, so one that has both ends has all between.
   for name, extent in extents {

@@ -75,9 +75,6 @@ fn links_of(program: Program, block: Block, id: NodeId, callees: Map<Size, Summa
   match block.nodes[id].op {
     // Any value may be the one that's read on the next tick, even the first.
     :previous(operand) => [Link { operand, passage: needs.fixed(:every_tick) }]
-    :view(operand, window) => [
-      Link { operand, passage: needs.unchanged, window: Frozen.of(window) },
-    ]
     :initialize(first, rest) => [
       Link { operand: first, passage: needs.unchanged },
       Link { operand: rest, passage: needs.fixed(:after_first(0)) },
@@ -92,7 +89,7 @@ fn links_of(program: Program, block: Block, id: NodeId, callees: Map<Size, Summa
     }
     :result(source, output) => links_through(program, block, source, output, callees)
     :switch(_, _) | :call(_) => []
-    :input | :constant(_) | :defined(_) | :mention(_) | :apply(_, _) =>
+    :input | :constant(_) | :defined(_) | :view(_, _) | :mention(_) | :apply(_, _) =>
       block.nodes[id].op.operands().map(operand => Link { operand, passage: needs.unchanged })
   }
 }
@@ -210,7 +207,7 @@ pub fn check_history(
   }
 
   links = links_in(program, block, callees)
-  reached = needs.spread(links, seeds)
+  reached = needs.spread(block, links, seeds)
   for id, reach in reached {
     if block.nodes[id].op is :previous(_) and reach.includes_first_tick() {
       found.push(explain(program, block, id, reach))
@@ -243,7 +240,7 @@ fn links_to_inputs(
   claim cover_output(result, program, block, output)
 
   start = Seed { node: output, reach: Reach { passage: needs.unchanged, sink: output } }
-  reached = needs.spread(links, [start])
+  reached = needs.spread(block, links, [start])
   found = reached.filter_map((operand, reach) => {
     if operand < block.input_count { Link { operand, passage: reach.passage } } else { none }
   })
@@ -271,7 +268,7 @@ fn needs_of_conditions(
   claim cover_conditions(result, program, block)
 
   seeds = condition_seeds(program, block, callees)
-  reached = needs.spread(links, seeds)
+  reached = needs.spread(block, links, seeds)
   prove every trail: Trail {
     if is_trail(program, block, trail) {
       has_reached(

@@ -48,7 +48,7 @@ proof fn no_trail_is_missed(
   trail: Trail,
 ) {
   require cover_block(links, program, block)
-    and every node: NodeId { is_settled(links, reached, node) }
+    and every node: NodeId { is_settled(block, links, reached, node) }
   require seed_trails(seeds, program, block) and is_trail(program, block, trail)
   require every each in seeds { needs.is_seeded(reached, each.node, each.reach.passage) }
   claim has_reached(
@@ -69,7 +69,7 @@ proof fn no_gap_is_reached(
   reached: Map<NodeId, Reach>,
 ) {
   require cover_block(links, program, block)
-    and every node: NodeId { is_settled(links, reached, node) }
+    and every node: NodeId { is_settled(block, links, reached, node) }
   require every output: NodeId {
     if is_output(block, output) { has_reached(reached, none, output, :every_tick) }
   }

@@ -1,6 +1,6 @@
 // On which ticks a node's value is needed, and how that spreads back from readers to operands.
 import ./gaps { Level, at_most }
-import ./network { NodeId, Window }
+import ./network { Block, NodeId, Op, Window }
 import ./routes { includes, is_passed_on, is_settled, through, through_window }
 
 // `after_first(0)` is every tick but the first of the node's own clock. `after_first(n)` only lets
@@ -75,11 +75,12 @@ fn passage_through(window: Window, least: Need) -> Passage {
   Passage { least: :after_first(first), shift }
 }
 
-// A view's link has a `window`, which takes the place of its passage.
-pub data Link { operand: NodeId, passage: Passage, window: Frozen<Window>? = none }
+pub data Link { operand: NodeId, passage: Passage }
 
-pub fn Link.passage_after(self, reader: Passage) -> Passage {
-  if @window is some(window) { passage_through(window, reader.least) } else { @passage }
+// The link to follow from an operator that `reader` leads to. Only a view's depends on that.
+pub fn Link.after(self, op: Op, reader: Passage) -> Link {
+  :view(_, window) = op else return self
+  Link { ..self, passage: passage_through(window, reader.least) }
 }
 
 // `passage` stands for all the routes from the seeds to a node. The rest describes a strictest one,
@@ -93,7 +94,7 @@ pub fn Reach.includes_first_tick(self) -> Bool { @passage.least != :after_first(
 
 fn Reach.extend(self, reader: NodeId, link: Link) -> Reach {
   spoiler: NodeId? = if @includes_first_tick() { @spoiler } else { reader }
-  Reach { passage: @passage.then(link.passage_after(@passage)), sink: @sink, spoiler }
+  Reach { passage: @passage.then(link.passage), sink: @sink, spoiler }
 }
 
 pub spec fn asks_all_of(passage: Passage, other: Passage) -> Bool {
@@ -137,9 +138,9 @@ fn offer(
 
 // Returns each node that the seeds depend on. `links[n]` leads to the operands of n. This ends if
 // the block's clocks agree, since the shifts around any cycle then add up to nothing.
-pub fn spread(links: [List<Link>], seeds: [Seed]) -> Map<NodeId, Reach> {
+pub fn spread(block: Block, links: [List<Link>], seeds: [Seed]) -> Map<NodeId, Reach> {
   claim every seed in seeds { is_seeded(result, seed.node, seed.reach.passage) }
-  claim every node: NodeId { is_settled(links, result, node) }
+  claim every node: NodeId { is_settled(block, links, result, node) }
 
   var reached = Map<NodeId, Reach>(), pending = Deque<NodeId>()
   for at, seed in seeds {
@@ -151,20 +152,28 @@ pub fn spread(links: [List<Link>], seeds: [Seed]) -> Map<NodeId, Reach> {
 
   while pending.pop_front() is some(reader) {
     invariant every node: NodeId {
-      pending.items().has(node) or is_settled(links, reached, node)
+      pending.items().has(node) or is_settled(block, links, reached, node)
     }
 
     reach = reached[reader]
+    op = block.nodes[reader].op
     for at, link in links[reader] {
       invariant every seed in seeds { is_seeded(reached, seed.node, seed.reach.passage) }
       invariant every node: NodeId {
-        node == reader or pending.items().has(node) or is_settled(links, reached, node)
+        node == reader or pending.items().has(node) or is_settled(block, links, reached, node)
       }
 
       invariant pending.items().has(reader) or reached.get(reader) == reach
-      invariant every done in links[reader][..at] { is_passed_on(reached, reach.passage, done) }
+      invariant every done in links[reader][..at] {
+        is_passed_on(reached, reach.passage, done.after(op, reach.passage))
+      }
 
-      offer(edit reached, edit pending, link.operand, reach.extend(reader, link))
+      offer(
+        edit reached,
+        edit pending,
+        link.operand,
+        reach.extend(reader, link.after(op, reach.passage)),
+      )
     }
   }
 

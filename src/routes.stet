@@ -20,14 +20,6 @@ pub spec fn through_window(window: Window, level: Level) -> Level {
   :after_first(gaps.samplings_outside(window, samplings))
 }
 
-pub spec fn across(link: Link, level: Level) -> Level {
-  if link.window is some(window) {
-    through_window(window, level)
-  } else {
-    through(link.passage, level)
-  }
-}
-
 // Whether `operand` asks for all that `reader` and then `link` do.
 pub spec fn includes(operand: Passage, reader: Passage, link: Passage) -> Bool {
   at_most(through(link, level_of(reader.least)), level_of(operand.least))
@@ -39,24 +31,36 @@ pub spec fn includes(operand: Passage, reader: Passage, link: Passage) -> Bool {
 }
 
 pub spec fn is_passed_on(reached: Map<NodeId, Reach>, reader: Passage, link: Link) -> Bool {
-  reached.get(link.operand) is some(reach)
-    and includes(reach.passage, reader, link.passage_after(reader))
+  reached.get(link.operand) is some(reach) and includes(reach.passage, reader, link.passage)
 }
 
 // Whether nothing is left to spread from a node.
-pub spec fn is_settled(links: [List<Link>], reached: Map<NodeId, Reach>, node: NodeId) -> Bool {
+pub spec fn is_settled(
+  block: Block,
+  links: [List<Link>],
+  reached: Map<NodeId, Reach>,
+  node: NodeId,
+) -> Bool {
   reach = reached.get(node) else return true
-  node < links.size and every link in links[node] { is_passed_on(reached, reach.passage, link) }
+  op = op_at(block, node) else return false
+  node < links.size and every link in links[node] {
+    is_passed_on(reached, reach.passage, link.after(op, reach.passage))
+  }
 }
 
 // Whether one of a reader's links asks at least `needed` of `operand`, if `level` is asked of it.
 pub spec fn asks(links: [Link], level: Level, operand: NodeId, needed: Level) -> Bool {
   any link in links {
-    link.operand == operand and at_most(needed, across(link, level))
+    link.operand == operand and at_most(needed, through(link.passage, level))
   }
 }
 
 pub spec fn cover_operands(links: [Link], op: Op) -> Bool {
+  // A view's passage is only chosen as its link is followed.
+  if op is :view(outside, _) {
+    return any link in links { link.operand == outside }
+  }
+
   every operand: NodeId, level: Level {
     if takes_value(op, operand) { asks(links, level, operand, need_of(op, operand, level)) }
   }
@@ -106,7 +110,7 @@ pub proof fn no_route_is_missed(
   first: Level,
 ) {
   require cover_block(links, program, block)
-    and every node: NodeId { is_settled(links, reached, node) }
+    and every node: NodeId { is_settled(block, links, reached, node) }
   require carries_value(program, block, route)
     and has_reached(reached, level, start_of(route), first)
   claim has_reached(reached, level, end_of(route), need_along(program, block, route, first))
@@ -116,6 +120,10 @@ pub proof fn no_route_is_missed(
     reader = end_of(before)
     own = need_along(program, block, before, first)
     needed = need_along(program, block, route, first)
-    prove asks(links[reader], own, to, needed)
+    if op_at(block, reader) is some(:view(_, window)) {
+      prove needed == through_window(window, own)
+    } else {
+      prove asks(links[reader], own, to, needed)
+    }
   }
 }
