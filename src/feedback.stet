@@ -99,9 +99,12 @@ fn instant_reads(
 
 // `path` begins and ends at a signal.
 fn explain(program: Program, block: Block, path: [Int]) -> Problem {
-  var labels = List<Label>(), reader = path[0], through = ""
+  var labels = List<Label>(), reader = path[0], through = "", span = block.nodes[path[0]].span
   for id in path {
     node = block.nodes[id]
+
+    // If several arms define the signal, this finds the equation that's on the cycle.
+    if labels.is_empty() and node.op is :defined(_) { span = node.span }
     if node.op is :result(source, _) {
       through.add(", through `{program.blocks[block.call_at(source).block].name.text}`")
     } else if node.op is :mention(signal) {
@@ -114,7 +117,7 @@ fn explain(program: Program, block: Block, path: [Int]) -> Problem {
 
   Problem {
     kind: :feedback,
-    span: block.nodes[path[0]].span,
+    span,
     message: "`{block.signals[path[0]].name}` needs its own value on the same tick",
     labels,
     help: "delay one step of the cycle with `pre`",

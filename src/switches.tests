@@ -279,3 +279,8 @@ test "a `->` further out covers it if that `->` only runs on ticks of the `pre`"
   expect kinds_of("w = pre (x when c);" + outside) == "history"
   expect kinds_of("w = pre x when d;" + outside) == ""
 }
+
+test "a cycle is shown at the equation of the arm that's on it" {
+  text = program("w = y; switch c [ true => [ y = 0; ] false => [ y = w; ] ]")
+  expect text[report_on(text).problems[0].span.start..].starts_with("y = w;")
+}
