@@ -74,7 +74,7 @@ fn check_block(program: Program, id: Size, callees: Callees, edit report: Report
   history.check_history(program, block, callees.history, edit report.problems)
   if report.problems.size > found_before { return none }
 
-  if not block.nodes.all(node => coverage.is_joined_rightly(program, block, node.op)) {
+  if not coverage.has_right_joins(program, block) {
     panic("a signal is joined from just the arms in which it exists")
   }
 

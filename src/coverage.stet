@@ -147,40 +147,70 @@ pub spec fn joins_each_case_once(program: Program, block: Block, op: Op) -> Bool
     }
 }
 
-// Returns none if two arms share a case.
-fn cases_of(arms: [Arm]) -> Set<Size>? {
-  claim if result is some(cases) {
+// Whether the arms take each case out of `left` once, and have no others.
+fn take_each_once(arms: [Arm], edit left: Set<Size>) -> Bool {
+  claim if result { left.is_empty() }
+  claim if result {
     every case: Size {
-      arms_for(arms, case) == if cases.has(case) { 1 } else { 0 }
+      arms_for(arms, case) == if (old left).has(case) { 1 } else { 0 }
     }
   }
 
-  var covered = Set<Size>()
   for at, arm in arms {
+    invariant every case in left { (old left).has(case) }
     invariant every case: Size {
-      arms_for(arms[..at], case) == if covered.has(case) { 1 } else { 0 }
+      arms_for(arms[..at], case) == if (old left).has(case) and not left.has(case) { 1 } else { 0 }
     }
 
-    if arm.condition.cases.any(case => covered.has(case)) { return none }
-    covered.extend(arm.condition.cases)
+    if not arm.condition.cases.all(case => left.has(case)) { return false }
+    spec before = left
+    for done, case in arm.condition.cases {
+      invariant every other: Size {
+        left.has(other) == (before.has(other) and not arm.condition.cases[..done].has(other))
+      }
+
+      _ = left.swap_remove(case)
+    }
   }
 
-  covered
+  left.is_empty()
 }
 
-// Joins aren't proved where they're built, so this checks one. Its switch's cases have to be right.
-pub fn is_joined_rightly(program: Program, block: Block, op: Op) -> Bool {
-  claim if result { joins_each_case_once(program, block, op) }
+// `cases` is only there so that its memory is reused.
+fn is_joined_rightly(program: Program, block: Block, op: Op, edit cases: Set<Size>) -> Bool {
+  proved require cases.is_empty()
+  claim if result {
+    joins_each_case_once(program, block, op) and cases.is_empty()
+  }
 
   :join(source, arms, only) = op else return true
   :switch(_, switch) = block.nodes[source].op else return false
-  if arms.any(arm => arm.condition.signal != switch.signal) { return false }
-  covered = cases_of(arms) else return false
-  case_count = program.enumerations[arms[0].condition.enumeration].cases.size
+  enumeration = program.enumerations[arms[0].condition.enumeration]
   if only is some(condition) {
-    return condition.signal == switch.signal and covered == Set.of(condition.cases)
+    if condition.signal != switch.signal { return false }
+    cases.extend(condition.cases)
+  } else if switch.possible is some(possible) {
+    cases.extend(possible)
+  } else {
+    for case in 0..enumeration.cases.size { cases.add(case) }
   }
 
-  if switch.possible is some(cases) { return covered == Set.of(cases) }
-  every case in 0..case_count { covered.has(case) }
+  arms.all(arm => arm.condition.signal == switch.signal) and take_each_once(arms, edit cases)
+}
+
+// Joins aren't proved where they're built, so this checks them. The switches' cases have to be
+// right.
+pub fn has_right_joins(program: Program, block: Block) -> Bool {
+  claim if result {
+    every node in block.nodes { joins_each_case_once(program, block, node.op) }
+  }
+
+  var cases = Set<Size>()
+  for node in block.nodes {
+    invariant cases.is_empty()
+
+    if not is_joined_rightly(program, block, node.op, edit cases) { return false }
+  }
+
+  true
 }

@@ -1,4 +1,4 @@
-import ./helpers { faults, in_block }
+import ./helpers { faults, in_block, report_on }
 
 fn merge_faults(arms: Str) -> List<Text> { faults(in_block("y = merge m \{ {arms} };")) }
 
@@ -21,4 +21,21 @@ test "a case can't have two arms, even if the number of arms is right" {
     "merge m \{ Off => 1, Off => 2, Active => 3 }: no arm covers `Standby`",
     "Off: `Off` is covered by 2 arms",
   ]
+}
+
+test "the check of a join notices an arm that's lost or repeated" {
+  last = each("y = 3;", "")
+  arms = "Off => \{ y = 1; } Standby => \{ y = 2; } Active => \{ {last} }"
+  program = report_on(in_block("switch m \{ {arms} }")).program
+  var block = copy program.blocks[0]
+  expect has_right_joins(program, block)
+
+  is_lost = each(true, false)
+  for edit node in block.nodes {
+    if edit node.op is :join(_, joined, _) {
+      if is_lost { _ = joined.pop() } else { joined.push(joined[0]) }
+    }
+  }
+
+  expect not has_right_joins(program, block)
 }

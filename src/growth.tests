@@ -28,3 +28,19 @@ test "twice the cases and twice the equations take about twice the memory" {
   step = each("_ + 1", "0 -> pre _", "pass(fault, _)", "merge c \{ true => _ when c, false => 0 }")
   expect bytes_to_check(chain(1000, 1000, step)) * 10 < bytes_to_check(chain(500, 500, step)) * 22
 }
+
+// Two arms that share all but one of a type's cases, and both define `count` signals.
+fn arms_defining(count: Int) -> Text {
+  cases = List.filled_by(count, at => "F{at}")
+  equations = List.filled_by(count, at => "s{at} = x;").join("\n")
+  """
+    type Fault = {cases.join(" | ")};
+    block arms(fault: Fault, x: int) returns () \{
+      switch fault \{ F0 => \{} F1 => \{ {equations} } {cases[2..].join(" | ")} => \{ {equations} } }
+    }
+    """
+}
+
+test "twice the cases and twice the signals that arms define take about twice the memory" {
+  expect bytes_to_check(arms_defining(1000)) * 10 < bytes_to_check(arms_defining(500)) * 22
+}

@@ -1,8 +1,11 @@
 // Tries the whole checker on generated blocks with switches.
+import random
 import ./helpers { report_on }
+import ./lexer
 import ./modes { Controller, numbers }
 import ./modes_generated { body_text, cases_text, clock_text, generate, source_of }
 import ./modes_run { has_cycle, has_gap, needs, run_ticks }
+import ./problems { Source }
 
 // What a signal's row says, but for its role and its type, which is `any` if no value enters it.
 fn expected_row(made: Controller, signal: Int) -> Text {
@@ -109,4 +112,23 @@ test "a gap gets through a call just if it gets through the callee's switches, w
 
   expect counts.keys().sorted() == ["", "history"]
   expect counts.all((_, count) => count >= 500)
+}
+
+test "a damaged switch is reported, and each block is accounted for" (seed: Int, with_calls: Bool) {
+  var rng = random.new(seed)
+  text = source_of(generate(seed), with_calls)
+  tokens = lexer.tokenize(0, text.cut_text("type Mode").0)
+  for _ in 0..20 {
+    cut = tokens[rng.below(tokens.size)]
+    keeps_kind = rng.chance(0.8)
+    patch =
+      rng.choice(tokens.filter(token => token.kind == cut.kind or not keeps_kind)) else continue
+    damaged =
+      "{text[..cut.span.start]} {text[patch.span.start..patch.span.end]} {text[cut.span.end..]}"
+    report = report_on(damaged)
+    expect report.problems.is_empty() == (report.signatures.size == text.count("block "))
+    for problem in report.problems {
+      expect problem.render([Source("a", damaged.bytes)]).starts_with("a:")
+    }
+  }
 }

@@ -19,7 +19,7 @@ spec fn differ_only_in_windows(before: Block, after: Block) -> Bool {
     }
 }
 
-spec fn are_alike(before: Program, after: Program) -> Bool {
+pub spec fn are_alike(before: Program, after: Program) -> Bool {
   after.blocks.size == before.blocks.size
     and every id, block in after.blocks { differ_only_in_windows(before.blocks[id], block) }
 }
@@ -46,7 +46,7 @@ fn fill_block(edit block: Block, node_clocks: [Clock]) {
 pub fn fill_in(edit program: Program) {
   proved require every block in program.blocks { network.is_wired(program, block) }
   claim every block in program.blocks { network.is_wired(program, block) }
-  claim program.blocks.size == old program.blocks.size
+  claim are_alike(old program, program)
 
   if not program.blocks.any(block => has_views(block)) { return }
 

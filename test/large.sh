@@ -62,3 +62,29 @@ try wide 0 'needs x' '
   print ";"; for (i = 0; i < 1000; i++) printf "y%d = sum;\n", i
   printf "} block top(x: int) returns (y0: int) { y0"; for (i = 1; i < 1000; i++) printf ", y%d", i
   printf " = b("; for (i = 0; i < 1000; i++) printf "x, "; print "); }"'
+
+try switches 0 'needs c, s0' "$header"'
+  for (i = 1; i <= 50000; i++)
+    printf "switch c { true => { s%d = s%d; } false => { s%d = 0 -> pre s%d; } }\n", i, i - 1, i, i
+  print "y = s50000; }"'
+
+try long_arms 0 'needs c, s0' "$header"'
+  print "switch c { true => { y = s50000;"
+  for (i = 1; i <= 50000; i++) printf "s%d = s%d;\n", i, i - 1
+  print "} false => { y = s1; s50000 = s0;"
+  for (i = 1; i < 50000; i++) printf "s%d = s%d;\n", i, i + 1
+  print "} } }"'
+
+try deep_switches 0 'needs c0, x' '
+  print "block b(c0: bool, x: int) returns (y: int) {"
+  for (i = 1; i <= 10000; i++) printf "c%d = c0;\n", i
+  for (i = 1; i <= 10000; i++) printf "switch c%d { false => { y = x; } true => {\n", i
+  print "y = 0;"; for (i = 1; i <= 10000; i++) print "} }"
+  print "}"'
+
+try many_arms 0 'needs m, x' '
+  printf "type Mode = M0"; for (i = 1; i < 5000; i++) printf " | M%d", i
+  print "; block b(m: Mode, x: int when m is not M0) returns (y: int) {"
+  print "switch m { M0 => { y = 0; }"
+  for (i = 1; i < 5000; i++) printf "M%d => { y = x; }\n", i
+  print "} }"'
