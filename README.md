@@ -1,8 +1,8 @@
 # ticks
 
 A clock checker for a small synchronous control language. It infers when each signal exists, prints
-each block's signature, and locates clock mismatches, bad merges, feedback without a delay and
-undefined first values. It doesn't run programs.
+each block's signature, and locates clock mismatches, bad merges and switches, feedback without a
+delay and undefined first values. It doesn't run programs.
 
     stet build                          # writes tmp/main
     tmp/main examples/cruise.tick       # prints examples/cruise.out
@@ -58,6 +58,7 @@ Declarations and equations may come in any order, and `//` begins a comment.
 | `a: int always`, `a: int when c` | An input or output whose clock is declared, and not inferred. |
 | `y = …;` | An equation, for an output or a new local, whose type is inferred. |
 | `y, z = f(a);` | A call with several outputs. One with a single output can be in any expression. |
+| `switch m { A => { … } B \| C => { … } }` | Equations for each case, wherever an equation may stand. |
 
 These expressions go from the loosest to the tightest. Operands have to share a clock, except for the
 arms of a merge, and a call's arguments, which follow its block's signature.
@@ -74,6 +75,44 @@ arms of a merge, and a call's arguments, which follow its block's signature.
 | `merge m { A => a, B \| C => b }` | Joins signals that exist `when m is A` and `when m is B \| C`. A bool's cases are `true` and `false`. |
 | `if c then a else b` | A choice, where all three exist together. `b` goes on as far as a `when`. |
 
+### Switches
+
+A switch keeps each mode's equations together:
+
+    switch mode {
+      Off => { torque = 0.0; }
+      Idle | Drive => {
+        error = target - speed;
+        switch hot {
+          true => { share = 0.5; torque = share * error; }
+          false => { torque = regulate(error); }
+        }
+      }
+    }
+
+Here `torque` has the clock of `mode`, and `--locals` adds:
+
+    local  error   real  when mode is Idle | Drive
+    local  share   real  when mode is Idle | Drive and hot
+
+- **Form.** It tests a named signal. An arm may be empty, and a comma may follow it. `switch` can
+  still be a name.
+- **Cases.** The arms list each case once. Inside an arm, another switch on the same signal lists
+  just that arm's cases, though a merge lists them all.
+- **Ticks.** An arm runs when the tested signal exists and has one of its cases, and any arm around
+  it runs. Its `pre`, `->` and calls count only those ticks, so a `->` on a faster clock doesn't
+  cover its `pre`. In an arm, a clock that nothing decides is the arm's.
+- **Reading.** An arm sees an outside signal on just its own ticks, with no `when`. Each condition of
+  the signal's clock has to follow from what the arm's clock says of the same signal, in any order.
+  So arm `Idle` can read a signal that exists `when mode is Idle | Drive`, and arm `Idle | Off`
+  can't. Being read from an arm decides nothing about a signal's clock.
+- **Defining.** A name is one signal, of one type, throughout its block. Each arm of one switch may
+  define it once, and it exists on the ticks of those that do. If they all do, it has the clock of a
+  merge. If an arm defines it on only some of its ticks, by a `when` or an inner switch, it can't be
+  an output, or be used or defined outside that arm.
+- **Feedback.** Whatever a switch defines needs the tested signal, which needs a first value like any
+  condition. An arm that reads a signal which it defines depends only on its own definition.
+
 ### What it refuses, though it might work
 
 The checker doesn't reason about values.
@@ -88,7 +127,9 @@ The checker doesn't reason about values.
 - Only `->` covers a missing first value, and `if first then 0 else pre x` doesn't. The `->` has to
   come before another `pre`, and before a merge into a faster clock than the `pre` has. Its own left
   side counts as needed on every tick that its result is.
-- Every block's outputs and every condition need a first value, whatever the caller does.
+- Outside its switch, a signal that several arms define counts as a merge of them all, for cycles and
+  first values, even in an arm of another switch that only runs with one of them.
+ condition need a first value, whatever the caller does.
 - Expressions nest at most 2,000 deep. That counts each `else if`, but not the terms of a long sum.
   A right operand and its parentheses count one each, so `a + (b + (…))` has to stay under 1,000.
 
@@ -104,25 +145,34 @@ src/rules.stet puts them together.
 - **Each merge covers each case exactly once,** and all its arms test the merge's own signal. So it
   has one value to take when it's present, and otherwise none. The merge check refuses no merge that
   covers each case once.
+- **Each switch lists each case that's still possible exactly once,** and no other. Its check refuses
+  no switch that does.
+- **An outside signal that an arm reads is present on every tick of that arm.**
+- **A signal that leaves a switch gets its value from exactly one arm** when it's present, and
+  otherwise from none.
 - **It has no cycle without a delay,** even through blocks in blocks, and `needs` leaves out no
   input that an output takes on the same tick.
 - **No output takes a previous value that doesn't exist yet,** on any tick of any run, even through
-  blocks in blocks. Nor does the condition of a `when`, a merge or a declared clock, in the block or
-  in one that it calls. In a run, each signal is present when its clock says, and the conditions may
-  have any values. src/runs.stet defines that.
+  blocks in blocks. Nor does the condition of a `when`, a merge, a switch or a declared clock, in
+  the block or in one that it calls. In a run, each signal is present when its clock says, and the
+  conditions may have any values, so long as a name has the same inside an arm as outside.
+  src/runs.stet defines that.
 
 Of the command, it's proved that standard output only gets the listing of such signatures, and that
 exit code 0 means that every block that was parsed got one, and that no problem was found. `--help`
 is the exception to both. It's also proved to check as many texts as it was given files.
 
-**Checked on every run.** Three answers aren't proved where they're worked out, and the proofs above
-rest on checking them: the inferred clocks, the order in which blocks are checked, and which signals
-a call passes and defines. A wrong one gives a refusal or a crash, and no signature.
+**Checked on every run.** These answers aren't proved where they're worked out, and the proofs above
+rest on checking them: the inferred clocks, the order in which blocks are checked, which signals a
+call passes and defines, that a signal exists in just the cases of the arms that it's taken from, and
+that the cases an inner switch leaves out can't occur. A wrong one gives a refusal or a crash, and no
+signature.
 
 **Where the proofs stop.** They begin once the names are looked up, and take the types as given,
-including that a merge's arms list cases of its signal's own type. They end before a signature is
-turned into text. Apart from that one sentence on the merge check, they'd all hold of a checker that
-refused every block.
+including that a merge's arms list cases of its signal's own type. Looking up names includes
+working out which arm each equation is in, which outside signals an arm reads, and that no name is
+defined twice. They end before a signature is turned into text. Apart from the two sentences on what
+isn't refused, they'd all hold of a checker that refused every block.
 
 So these are only tested: parsing, names, types, the printed text, that each problem is shown and
 where it points, that `needs` lists no more than it should, what may be fed back, that the checker
@@ -135,6 +185,10 @@ ends without a crash, and that correct programs pass. Besides the examples:
   to change no verdict and no signature.
 - The model is compared on every way of up to five steps from a `pre` to an output, on gaps that
   take two short routes through a block, and on every operator with every choice of types.
+- 5,000 generated blocks with nested switches are compared with a second model, on their verdicts,
+  clocks and `needs`. Those that pass are run tick by tick, to see that no arm reads an absent signal,
+  and that one equation gives each signal its value just when its listed clock says. Gaps are sent
+  through such blocks, both called and written out, which has to give one verdict.
 
 test/large.sh runs huge programs. 100,000 equations take about a second and 600 MB. These grow
 faster than the program does:
@@ -146,11 +200,17 @@ faster than the program does:
   conditions that each sample the next can take 30 seconds.
 - Each call takes memory for every pair of an output and an input that it depends on. 200 calls of a
   block with 300 of each take 600 MB.
+- Each signal that an arm reads or defines takes time for the arm's depth, and for its conditions'
+  cases. Switches 10,000 deep take two seconds.
 
 ## The code
 
-src/checker.stet runs the passes: parser, names, call_order, types, coverage, feedback, clocks and
-history. All but the first two read the form in src/network.stet.
+src/checker.stet runs the passes: parser, names, windows, call_order, types, coverage, feedback,
+clocks and history. All but the first two read the form in src/network.stet.
+
+In that form, an arm has its own copy of each signal that it shares. A *view* brings a value in, and
+a *join* takes the arms' values out. bodies works out where each name belongs, and views what an arm
+may read.
 
 The rules are stated apart from the passes, in files that never run: presence for clocks, flow for
 cycles, and gaps and runs for first values. routes and the files of lemmas only hold proofs.
