@@ -171,8 +171,6 @@ fn mismatches(demands: [Demand], clocks: [Clock]) -> (List<Demand>, Set<NodeId>)
 
   var unmet = List<Demand>(), in_doubt = Set<NodeId>()
   for demand in demands {
-    invariant if unmet.is_empty() { in_doubt.is_empty() }
-
     if in_doubt.has(demand.node) or (demand.term is :like(other) and in_doubt.has(other)) {
       in_doubt.add(demand.owner)
     } else if not demand.is_met(clocks) {

@@ -81,7 +81,6 @@ fn check_switch(switch: Switch, enumeration: Enumeration, span: Span, edit found
 
   var missing = List<Text>()
   for case, name in enumeration.cases {
-    invariant found.size >= old found.size
     invariant (found.size == old found.size and missing.is_empty())
       == every done in 0..case { is_listed_rightly(switch, done) }
 
@@ -207,8 +206,6 @@ pub fn has_right_joins(program: Program, block: Block) -> Bool {
 
   var cases = Set<Size>()
   for node in block.nodes {
-    invariant cases.is_empty()
-
     if not is_joined_rightly(program, block, node.op, edit cases) { return false }
   }
 

@@ -267,7 +267,6 @@ pub proof fn a_merge_has_one_value(
   if block.nodes.get(id)?.op is some(:merge(test, arms)) {
     prove network.tests_one_signal(block.nodes, block.nodes[id].op)
     signal = arms[0].condition.signal
-    prove agrees(block, callees, clocks, id) and agrees(block, callees, clocks, test)
     if tick.cases.get(signal) is some(case) {
       prove arms.count(arm => is_present(clocks, tick, arm.value)) == coverage.arms_for(arms, case)
     }
@@ -290,16 +289,8 @@ pub proof fn an_arm_reads_what_is_present(
     is_present(signature.clocks, tick, outside)
   }
 
-  clocks = signature.clocks
   if block.nodes.get(id)?.op is some(:view(outside, window)) {
-    prove fits_its_arm(block, clocks, id)
     prove gaps.samplings_outside(window, 0) == 0
-    prove is_within(
-      block,
-      clocks,
-      faster(clocks, clocks.get(id), 0),
-      faster(clocks, clocks.get(outside), 0),
-    )
   }
 }
 

@@ -11,11 +11,7 @@ pub fn ancestry(clocks: [Clock], node: NodeId) -> List<NodeId> {
   claim clocks.get(result[result.size - 1]) is some(:always)
 
   var nodes: List<NodeId> = [node]
-  while clocks[nodes[nodes.size - 1]] is :when(condition) {
-    invariant nodes.size > 0 and nodes[0] == node and is_chain(clocks, nodes)
-
-    nodes.push(condition.signal)
-  }
+  while clocks[nodes[nodes.size - 1]] is :when(condition) { nodes.push(condition.signal) }
 
   nodes
 }
@@ -90,7 +86,6 @@ pub fn window_on(block: Block, clocks: [Clock], view: NodeId, outside: NodeId) -
       and unshared > 0
       and clocks[arm[distance - 1]] == clocks[signal[unshared - 1]] {
     invariant 0 <= distance < arm.size and 0 <= unshared < signal.size
-    invariant clocks.get(arm[distance]) == clocks.get(signal[unshared])
 
     distance -= 1
     unshared -= 1

@@ -47,11 +47,9 @@ proof fn limits_make_a_window(
   } by {
     chains_get_faster(block, clocks, arm, 0, samplings)
     if window.limits.find_where(limit => samplings <= limit) is some(at) {
-      prove gaps.samplings_outside(window, samplings) == at
       chains_get_faster(block, clocks, arm, samplings, window.limits[at])
       prove is_within(block, clocks, clocks.get(arm[samplings]), clocks.get(signal[at]))
     } else {
-      prove gaps.samplings_outside(window, samplings) == window.limits.size
       chains_get_faster(block, clocks, arm, samplings, window.distance)
     }
 

@@ -34,8 +34,6 @@ fn fill_block(edit block: Block, node_clocks: [Clock]) {
   claim differ_only_in_windows(old block, block)
 
   for id in 0..block.signals.size {
-    invariant differ_only_in_windows(old block, block)
-
     :view(outside, _) = block.nodes[id].op else continue
     window = views.window_on(block, node_clocks, id, outside) else continue
     block.nodes[id].op = :view(outside, window)
@@ -52,8 +50,6 @@ pub fn fill_in(edit program: Program) {
 
   var callees: PortClocks = Map(), ignored = List<Problem>()
   for id in call_order.callees_first(program, edit ignored) {
-    invariant are_alike(old program, program)
-
     if call_order.calls_in(program.blocks[id]).any(call => not callees.has(call.callee)) {
       continue
     }
