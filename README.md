@@ -34,8 +34,8 @@ So does feeding it back to a condition of its own clock, or to an input that suc
 the way there leads through a merge, which reads that condition. Any other input can have it at
 once.
 
-A signature's `when c and d` means that `d` only exists `when c`. To declare that clock, write
-`d: bool when c, x: int when d`.
+An input's or output's `when c and d` means that `d` only exists `when c`. To declare that clock,
+write `d: bool when c, x: int when d`.
 
 Without the `0.0 ->`, the checker says:
 
@@ -60,8 +60,8 @@ Declarations and equations may come in any order, and `//` begins a comment.
 | `y, z = f(a);` | A call with several outputs. One with a single output can be in any expression. |
 | `switch m { A => { … } B \| C => { … } }` | Equations for each case, wherever an equation may stand. |
 
-These expressions go from the loosest to the tightest. Operands have to share a clock, except for the
-arms of a merge, and a call's arguments, which follow its block's signature.
+These expressions go from the loosest to the tightest. Operands have to share a clock, except for
+the arms of a merge, and a call's arguments, which follow its block's signature.
 
 | Write | For |
 |-|-|
@@ -102,16 +102,16 @@ Here `torque` has the clock of `mode`, and `--locals` adds:
 - **Ticks.** An arm runs when the tested signal exists and has one of its cases, and any arm around
   it runs. Its `pre`, `->` and calls count only those ticks, so a `->` on a faster clock doesn't
   cover its `pre`. In an arm, a clock that nothing decides is the arm's.
-- **Reading.** An arm sees an outside signal on just its own ticks, with no `when`. Each condition of
-  the signal's clock has to follow from what the arm's clock says of the same signal, in any order.
-  So arm `Idle` can read a signal that exists `when mode is Idle | Drive`, and arm `Idle | Off`
-  can't. Being read from an arm decides nothing about a signal's clock.
+- **Reading.** An arm sees an outside signal on just its own ticks, with no `when`. Each condition
+  of the signal's clock has to follow from what the arm's clock says of the same signal, in any
+  order. So arm `Idle` can read a signal that exists `when mode is Idle | Drive`, and arm
+  `Idle | Off` can't. Being read from an arm decides nothing about a signal's clock.
 - **Defining.** A name is one signal, of one type, throughout its block. Each arm of one switch may
   define it once, and it exists on the ticks of those that do. If they all do, it has the clock of a
   merge. If an arm defines it on only some of its ticks, by a `when` or an inner switch, it can't be
   an output, or be used or defined outside that arm.
-- **Feedback.** Whatever a switch defines needs the tested signal, which needs a first value like any
-  condition. An arm that reads a signal which it defines depends only on its own definition.
+- **Feedback.** Whatever a switch defines needs the tested signal, which needs a first value like
+  any condition. An arm that reads a signal which it defines depends only on its own definition.
 
 ### What it refuses, though it might work
 
@@ -127,9 +127,9 @@ The checker doesn't reason about values.
 - Only `->` covers a missing first value, and `if first then 0 else pre x` doesn't. The `->` has to
   come before another `pre`, and before a merge into a faster clock than the `pre` has. Its own left
   side counts as needed on every tick that its result is.
-- Outside its switch, a signal that several arms define counts as a merge of them all, for cycles and
-  first values, even in an arm of another switch that only runs with one of them.
- condition need a first value, whatever the caller does.
+- Outside its switch, a signal that several arms define counts as a merge of them all, for cycles
+  and first values, even in an arm of another switch that only runs with one of them. condition need
+  a first value, whatever the caller does.
 - Expressions nest at most 2,000 deep. That counts each `else if`, but not the terms of a long sum.
   A right operand and its parentheses count one each, so `a + (b + (…))` has to stay under 1,000.
 
@@ -145,8 +145,8 @@ src/rules.stet puts them together.
 - **Each merge covers each case exactly once,** and all its arms test the merge's own signal. So it
   has one value to take when it's present, and otherwise none. The merge check refuses no merge that
   covers each case once.
-- **Each switch lists each case that's still possible exactly once,** and no other. Its check refuses
-  no switch that does.
+- **Each switch lists each case that's still possible exactly once,** and no other. Its check
+  refuses no switch that does.
 - **An outside signal that an arm reads is present on every tick of that arm.**
 - **A signal that leaves a switch gets its value from exactly one arm** when it's present, and
   otherwise from none.
@@ -164,9 +164,9 @@ is the exception to both. It's also proved to check as many texts as it was give
 
 **Checked on every run.** These answers aren't proved where they're worked out, and the proofs above
 rest on checking them: the inferred clocks, the order in which blocks are checked, which signals a
-call passes and defines, that a signal exists in just the cases of the arms that it's taken from, and
-that the cases an inner switch leaves out can't occur. A wrong one gives a refusal or a crash, and no
-signature.
+call passes and defines, that a signal exists in just the cases of the arms that it's taken from,
+and that the cases an inner switch leaves out can't occur. A wrong one gives a refusal or a crash,
+and no signature.
 
 **Where the proofs stop.** They begin once the names are looked up, and take the types as given,
 including that a merge's arms list cases of its signal's own type. Looking up names includes
@@ -186,9 +186,9 @@ ends without a crash, and that correct programs pass. Besides the examples:
 - The model is compared on every way of up to five steps from a `pre` to an output, on gaps that
   take two short routes through a block, and on every operator with every choice of types.
 - 5,000 generated blocks with nested switches are compared with a second model, on their verdicts,
-  clocks and `needs`. Those that pass are run tick by tick, to see that no arm reads an absent signal,
-  and that one equation gives each signal its value just when its listed clock says. Gaps are sent
-  through such blocks, both called and written out, which has to give one verdict.
+  clocks and `needs`. Those that pass are run tick by tick, to see that no arm reads an absent
+  signal, and that one equation gives each signal its value just when its listed clock says. Gaps
+  are sent through such blocks, both called and written out, which has to give one verdict.
 
 test/large.sh runs huge programs. 100,000 equations take about a second and 600 MB. These grow
 faster than the program does:
