@@ -170,9 +170,10 @@ and no signature.
 
 **Where the proofs stop.** They begin once the names are looked up, and take the types as given,
 including that a merge's arms list cases of its signal's own type. Looking up names includes
-working out which arm each equation is in, which outside signals an arm reads, and that no name is
-defined twice. They end before a signature is turned into text. Apart from the two sentences on what
-isn't refused, they'd all hold of a checker that refused every block.
+working out which arm each equation is in, which outside signals an arm reads, which cases an inner
+switch has to list, and that no name is defined twice. The proofs end before a signature is turned
+into text. Apart from the two sentences on what isn't refused, they'd all hold of a checker that
+refused every block.
 
 So these are only tested: parsing, names, types, the printed text, that each problem is shown and
 where it points, that `needs` lists no more than it should, what may be fed back, that the checker
