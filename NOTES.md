@@ -1,18 +1,13 @@
 # Notes
 
 ## Open questions about the spec
-The owner has settled the first ten as they were decided. These are about switches.
+The owner has settled the first fourteen as they were decided. These are about `last`.
 
-1. **How is a clock listed that tests one signal twice?** With both conditions, as in
-   `when mode is Idle | Drive and mode is Idle`. The shorter `when mode is Idle` would look like
-   the clock of a signal that may leave its arm.
-2. **Which cases are "still possible" for an inner switch?** Those of the nearest arm around it on
-   the same signal. Clocks rule none out, so in a switch on a signal that only exists
-   `when mode is Idle`, a switch on `mode` lists every case.
-3. **Can any arm read a signal whose `when` lists every case?** No, only one whose clock tests that
-   signal too, since such a `when` makes a new clock.
-4. **Does an output need the conditions of the tested signal's clock?** No. After a switch on `d`,
-   which exists `when c`, `needs` lists `d` and not `c`, as it does after a merge.
+1. **Which `->` covers a `last(x)` that has no start?** One on whose every tick `x` exists, judged
+   as an arm's reading is. So `0.0 -> last(trim)` is refused in arm `Drive` if only `Idle` defines
+   `trim`, since `Drive` may run twice before `Idle` does. The ticket doesn't say, and rule 4 holds.
+2. **Does `start` stand in for a value that `x` lacked when it existed?** No. After `x = pre z`, an
+   output can't depend on `last(x, 0)`, which has no value on the second tick.
 
 ## Rules that must always hold
 1. Signals that I combine directly are present on exactly the same ticks, also through a block.
@@ -26,6 +21,7 @@ The owner has settled the first ten as they were decided. These are about switch
 7. An arm never reads a signal on a tick when it doesn't exist.
 8. Whenever an output or a local exists, exactly one equation gives its value.
 9. A switch lists each case that's still possible exactly once, and rules 1 to 6 hold through it.
+10. Naming a signal in `last` never changes when that signal exists.
 
 ## Other rules that a user would notice
 - Syntax errors are reported alone, at most one for each declaration, and then so are name errors.
@@ -46,6 +42,12 @@ The owner has settled the first ten as they were decided. These are about switch
   switch is a `bad switch`, and so is a switch with no arms.
 - A signal that has to stay in its arm, and doesn't, is a clock mismatch at its equation.
 - An outside signal that an arm can't read is reported once for that arm.
+- A clock that tests one signal twice is listed with both conditions, as in
+  `when mode is Idle | Drive and mode is Idle`.
+- Only an arm around an inner switch, on the same signal, rules cases out for it. A clock doesn't.
+- A `when` that lists every case only follows from a clock that tests that signal too.
+- After a switch on `d`, which exists `when c`, `needs` lists `d` and not `c`, as after a merge.
+- The name in a `last` may be in parentheses. A constant or a case there is a name error.
 - A program with no blocks passes.
 - Numbers are never evaluated, so their range isn't checked, and nor is division by zero.
 - Comments may be in any encoding, and lines may end with LF, CR LF or CR. Columns count bytes.
