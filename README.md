@@ -128,8 +128,8 @@ The checker doesn't reason about values.
   come before another `pre`, and before a merge into a faster clock than the `pre` has. Its own left
   side counts as needed on every tick that its result is.
 - Outside its switch, a signal that several arms define counts as a merge of them all, for cycles
-  and first values, even in an arm of another switch that only runs with one of them. condition need
-  a first value, whatever the caller does.
+  and first values, even in an arm of another switch that only runs with one of them.
+- Every block's outputs and every condition need a first value, whatever the caller does.
 - Expressions nest at most 2,000 deep. That counts each `else if`, but not the terms of a long sum.
   A right operand and its parentheses count one each, so `a + (b + (…))` has to stay under 1,000.
 
