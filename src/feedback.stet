@@ -89,6 +89,7 @@ fn instant_reads(
 
   match block.nodes[id].op {
     :previous(_) => []
+    :last(_, start) => [start]
     :result(source, output) => {
       call = block.call_at(source)
       callees[call.block][output].map(input => call.arguments[input])

@@ -19,6 +19,7 @@ pub spec fn takes_value(op: Op, other: NodeId) -> Bool {
     :input | :constant(_) | :switch(_, _) | :call(_) | :result(_, _) => false
     :defined(value) | :view(value, _) | :mention(value) | :previous(value) | :sample(value, _, _) =>
       other == value
+    :last(value, start) => other == value or other == start
     :apply(_, operands) => operands.has(other)
     :initialize(first, rest) => other == first or other == rest
     :merge(_, arms) | :join(_, arms, _) => any arm in arms { other == arm.value }
@@ -36,6 +37,7 @@ pub spec fn samplings_outside(window: Window, samplings: Int) -> Int {
 pub spec fn need_of(op: Op, operand: NodeId, level: Level) -> Level {
   match (op, level) {
     (:previous(_), _) => :every_tick
+    (:last(value, _), _) if operand == value => :every_tick
     (:initialize(first, _), _) if operand != first => :after_first(0)
     (:sample(_, _, _), :after_first(samplings)) => :after_first(max(samplings - 1, 0))
     (:view(_, window), :after_first(samplings)) =>

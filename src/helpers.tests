@@ -19,3 +19,22 @@ pub fn in_block(equations: Str) -> Text {
 
     """
 }
+
+// `in_block`, for a body that's written with [ and ] for its braces.
+pub fn program(body: Str) -> Text { in_block(body.replace("[", "\{").replace("]", "}")) }
+
+pub fn faults_in(body: Str) -> List<Text> { faults(program(body)) }
+
+// The rows that `--locals` lists after the inputs, each without its first word.
+pub fn rows_of(body: Str) -> List<Text> {
+  expect faults_in(body) == []
+  report_on(program(body)).listing(true).lines()[6..].map(row => row.words().list()[1..].join(" "))
+}
+
+pub fn kinds_of(body: Str) -> Text {
+  report_on(program(body)).problems.map(problem => problem.kind.name).join(" ")
+}
+
+pub fn when_true(signal: Str, body: Str) -> Text {
+  "switch {signal} [ true => [ {body} ] false => [] ]"
+}

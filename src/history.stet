@@ -75,6 +75,10 @@ fn links_of(program: Program, block: Block, id: NodeId, callees: Map<Size, Summa
   match block.nodes[id].op {
     // Any value may be the one that's read on the next tick, even the first.
     :previous(operand) => [Link { operand, passage: needs.fixed(:every_tick) }]
+    :last(value, start) => [
+      Link { operand: value, passage: needs.fixed(:every_tick) },
+      Link { operand: start, passage: needs.unchanged },
+    ]
     :initialize(first, rest) => [
       Link { operand: first, passage: needs.unchanged },
       Link { operand: rest, passage: needs.fixed(:after_first(0)) },

@@ -114,7 +114,7 @@ fn expect_problems(input: Str, count: Int, title: Str, stdout: Str = "") {
     checked = run_command("", input: input)
     expect checked.exit_code == 1 and checked.stdout == stdout
     expect checked.stderr.count(": {title}: ") == count
-    expect checked.stderr.ends_with("\n{count} problems found\n")
+    expect checked.stderr.ends_with("\n{count.with_noun("problem", "problems")} found\n")
   })
 }
 
@@ -337,4 +337,86 @@ test "feedback through a switch is found" with scenarios {
     }
     """
   expect_problems(input, 2, "feedback without delay")
+}
+
+test "`last` keeps a sampled input, and delays it for a caller too" with scenarios {
+  input = """
+    block hold(fresh: bool, value: real when fresh) returns (held: real, before: real) \{
+      held = merge fresh \{ true => value, false => last(value, 0.0) };
+      before = last(value, 0.0);
+    }
+    block sensor(due: bool, raw: real) returns (smooth: real) \{
+      smooth, old = hold(due, (raw + old) / 2.0 when due);
+    }
+    """
+  stdout = """
+    block hold
+      in   fresh   bool  always
+      in   value   real  when fresh
+      out  held    real  always      needs fresh, value
+      out  before  real  always
+
+    block sensor
+      in   due     bool  always
+      in   raw     real  always
+      out  smooth  real  always  needs due, raw
+
+    """
+  expect_listing("", input, stdout)
+}
+
+test "a switch may test the last mode, and `last` is a name" with scenarios {
+  input = """
+    type Mode = Idle | Drive | Limp;
+    block choose(pedal: real, fault: bool) returns (mode: Mode) \{
+      last = last(mode, Idle);
+      switch last \{
+        Idle | Drive => \{ mode = if fault then Limp else if pedal > 0.02 then Drive else Idle; }
+        Limp => \{ mode = Limp; spent = last(spent, 0) + 1; }
+      }
+    }
+    """
+  stdout = """
+    block choose
+      in     pedal  real  always
+      in     fault  bool  always
+      out    mode   Mode  always             needs pedal, fault
+      local  last   Mode  always
+      local  spent  int   when last is Limp
+
+    """
+  expect_listing("--locals", input, stdout)
+}
+
+test "a block named `last` is called" with scenarios {
+  input = """
+    block last(a: int, b: int) returns (y: int) \{ y = a + b; }
+    block top(x: int) returns (y: int) \{ y = last(x + 1, 0); }
+    """
+  stdout = """
+    block last
+      in   a  int  always
+      in   b  int  always
+      out  y  int  always  needs a, b
+
+    block top
+      in   x  int  always
+      out  y  int  always  needs x
+
+    """
+  expect_listing("", input, stdout)
+}
+
+test "`last` of an expression is a name error" with scenarios {
+  input = """
+    block f(x: int) returns (y: int) \{ y = last(x + 1, 0); }
+    """
+  expect_problems(input, 1, "name error")
+}
+
+test "a start of another type is a type error" with scenarios {
+  input = """
+    block f(x: real) returns (y: real) \{ y = last(x, 0); }
+    """
+  expect_problems(input, 1, "type error")
 }

@@ -246,6 +246,18 @@ fn Builder.call(
   call + 1
 }
 
+fn Builder.last(self, arguments: [NodeId], span: Span) -> Op {
+  [value, start] =
+    arguments else fail misuse(span, "`last` takes 2 arguments, but is given {arguments.size}")
+
+  // An `input` here stands in for an argument that has already been reported.
+  if @nodes[value].op is not :mention(_) | :input {
+    fail misuse(@nodes[value].span, "`last` has to be given a signal's name")
+  }
+
+  :last(value, start)
+}
+
 fn Builder.expression(
   edit self,
   expression: syntax.Expression,
@@ -266,6 +278,8 @@ fn Builder.expression(
     :named(name) => :mention(@signal(name, body))
     :apply(operator, operands) => :apply(operator, operands.map(id => @node_of[id]))
     :previous(value) => :previous(@node_of[value])
+    :recalled(name) => :mention(@signal(name, 0))
+    :last(arguments) => @last(arguments.map(id => @node_of[id]), span)
     :initialize(first, rest) => :initialize(@node_of[first], @node_of[rest])
     :sample(value, test) => {
       condition = @condition(test.signal, body, test.cases, test.is_negated)

@@ -47,7 +47,8 @@ pub data Call {
 // A `test` is the node that mentions the condition's signal. A call is followed at once by its
 // results, one for each output. A `view` is an arm's copy of an outside signal, on the arm's ticks.
 // A `join` takes a signal's value from the arms that define it. Unless that's all the arms of their
-// switch, it exists `only` in their cases.
+// switch, it exists `only` in their cases. The `value` of a `last` mentions the signal itself, and
+// never a view, so it has that signal's clock.
 pub type Op =
   | input
   | defined(NodeId)
@@ -56,6 +57,7 @@ pub type Op =
   | constant(Type)
   | apply(Operator, List<NodeId>)
   | previous(NodeId)
+  | last(value: NodeId, start: NodeId)
   | initialize(first: NodeId, rest: NodeId)
   | sample(value: NodeId, test: NodeId, condition: Condition)
   | merge(test: NodeId, arms: List<Arm>)
@@ -110,6 +112,7 @@ pub fn Op.operands(self) -> List<NodeId> {
     :defined(value) | :view(value, _) | :mention(value) | :previous(value) | :result(value, _) => [
       value,
     ]
+    :last(value, start) => [value, start]
     :apply(_, operands) => operands
     :initialize(first, rest) => [first, rest]
     :sample(value, test, _) => [value, test]

@@ -317,6 +317,19 @@ fn Parser.skip_to_declaration(edit self) {
   while @peek().kind is not :end_of_file and not @starts_declaration(@at) { @at += 1 }
 }
 
+// `last` isn't a keyword, so it's read as a call until it's known that no block has that name.
+fn recognize_lasts(edit expressions: List<Expression>) {
+  for id in 0..expressions.size {
+    :call(name, arguments) = expressions[id].form else continue
+    if name.text != "last" { continue }
+    first: ExpressionId? = arguments.first()
+    expressions[id].form = :last(copy arguments)
+    if first is some(at) and expressions[at].form is :named(signal) {
+      expressions[at].form = :recalled(signal)
+    }
+  }
+}
+
 // Reads all the files as one program. After an error, it carries on at the next declaration.
 pub fn parse(sources: [Source], edit problems: List<Problem>) -> syntax.Program {
   var program = syntax.Program {}
@@ -330,6 +343,10 @@ pub fn parse(sources: [Source], edit problems: List<Problem>) -> syntax.Program 
         parser.skip_to_declaration()
       }
     }
+  }
+
+  if not program.blocks.any(block => block.name.text == "last") {
+    for edit block in program.blocks { recognize_lasts(edit block.expressions) }
   }
 
   program

@@ -9,9 +9,10 @@ fn shown(all: [Expression], id: ExpressionId) -> Text {
   match all[id].form {
     :integer => "int"
     :decimal => "real"
-    :named(name) => name.text
+    :named(name) | :recalled(name) => name.text
     :apply(operator, ids) => "({operator.spelling} {ids.map(at => shown(all, at)).join(" ")})"
     :previous(value) => "(pre {shown(all, value)})"
+    :last(ids) => "(last {ids.map(at => shown(all, at)).join(" ")})"
     :initialize(first, rest) => "(-> {shown(all, first)} {shown(all, rest)})"
     :sample(value, condition) => {
       test: Str = if condition.is_negated { "!=" } else { "==" }

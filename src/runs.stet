@@ -55,6 +55,13 @@ spec fn tick_read(run: Run, node: NodeId, op: Op, operand: NodeId, now: Int) -> 
   if now < 0 or now >= run.ticks.size { return none }
   match op {
     :previous(_) => try run.ticks[..now].find_last_where(tick => is_on(tick, clock_of(run, node)))
+    :last(value, _) => if operand == value {
+      try run.ticks[..now].find_last_where(tick => is_on(tick, clock_of(run, value)))
+    } else if has_ticked(run, clock_of(run, value), now) {
+      none
+    } else {
+      now
+    }
     :initialize(first, rest) => {
       chosen = if has_ticked(run, clock_of(run, node), now) { rest } else { first }
       if operand == chosen { now } else { none }

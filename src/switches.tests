@@ -1,10 +1,5 @@
 // Examples of each rule for switches.
-import ./helpers { faults, in_block, report_on }
-
-// `in_block`, for a body that's written with [ and ] for its braces.
-fn program(body: Str) -> Text { in_block(body.replace("[", "\{").replace("]", "}")) }
-
-fn faults_in(body: Str) -> List<Text> { faults(program(body)) }
+import ./helpers { faults, faults_in, kinds_of, program, report_on, rows_of, when_true }
 
 test "an arm may be empty, and a comma may follow it" {
   expect faults_in("switch m [ Active => [], Off | Standby => [] ] y = 1;").is_empty()
@@ -61,12 +56,6 @@ test "the tested signal needs a first value, even if the switch defines nothing"
     == ["pre c: the condition `e` depends on a previous value that doesn't exist yet"]
 }
 
-// The rows that `--locals` lists after the inputs, each without its first word.
-fn rows_of(body: Str) -> List<Text> {
-  expect faults_in(body) == []
-  report_on(program(body)).listing(true).lines()[6..].map(row => row.words().list()[1..].join(" "))
-}
-
 test "an arm sees outside signals on its own ticks, and a clock that nothing decides is the arm's" {
   inner = "switch d [ true => [] false => [ deep = k + x; ] ]"
   expect rows_of("y = 1; switch c [ true => [ k = 1; {inner} slow = x when d; ] false => [] ]")
@@ -99,10 +88,6 @@ test "an arm can only read, test or pass on a signal that exists on all its tick
     == []
   expect faults(program("{start} switch m [ Off | Active => [ {use} ] Standby => [] ]") + same)
     == [absent("w", "m is Off | Active")]
-}
-
-fn when_true(signal: Str, body: Str) -> Text {
-  "switch {signal} [ true => [ {body} ] false => [] ]"
 }
 
 test "a signal's conditions may be tested in any order, but not through another signal" {
@@ -183,10 +168,6 @@ test "a condition that an arm defines is the same signal as outside" {
   expect faults_in(
     "w = x when e; switch c [ true => [ e = d; {inner} ] false => [ e = c; y = 1; ] ]"
   ) == []
-}
-
-fn kinds_of(body: Str) -> Text {
-  report_on(program(body)).problems.map(problem => problem.kind.name).join(" ")
 }
 
 test "whatever a switch defines needs the tested signal" {

@@ -35,6 +35,7 @@ pub type ExpressionId = Size
 
 pub data Arm { cases: Cases, value: ExpressionId }
 
+// A name is `recalled` if it's the first argument of a `last`, which doesn't read it on this tick.
 pub type Form =
   | integer
   | decimal
@@ -45,6 +46,8 @@ pub type Form =
   | sample(ExpressionId, Condition)
   | merge(Name, List<Arm>)
   | call(Name, List<ExpressionId>)
+  | recalled(Name)
+  | last(List<ExpressionId>)
 
 pub data Expression { form: Form, span: Span }
 

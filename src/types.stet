@@ -91,7 +91,7 @@ fn Solver.visit(edit self, id: NodeId) {
     :constant(value_type) => @need(id, value_type)
     :defined(value) | :mention(value) | :previous(value) => @need_same(id, value)
     :apply(operator, operands) => @apply(id, operator, operands)
-    :initialize(first, rest) => for operand in [first, rest] { @need_same(id, operand) }
+    :initialize(a, b) | :last(a, b) => for operand in [a, b] { @need_same(id, operand) }
     :sample(value, test, condition) => {
       @need_cases(condition.signal, condition.enumeration, @block.nodes[test].span)
       @need_same(id, value)
