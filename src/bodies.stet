@@ -1,5 +1,5 @@
 // How a block's bodies nest: its own, and those of its switches' arms.
-import ./syntax { BodyId, Name }
+import ./syntax { BodyId, Form, Name }
 
 // `switch` is the one that the body is an arm of, which stands in `parent`.
 pub data Nesting { switch: Size, parent: BodyId }
@@ -16,22 +16,27 @@ pub fn tree_of(block: syntax.Block) -> Tree {
   tree
 }
 
-// Visits each name that's tested or read, which needn't be a signal's. The switches come first.
-pub fn for_each_use(block: syntax.Block, visit: fn(Name, BodyId)) {
-  for switch in block.switches { visit(switch.signal, switch.body) }
-
+fn for_each_form(block: syntax.Block, visit: fn(Form, BodyId)) {
   var start: Size = 0
   for equation in block.equations {
     for expression in block.expressions[start..equation.value + 1] {
-      match expression.form {
-        :named(name) | :merge(name, _) => visit(name, equation.body)
-        :sample(_, condition) => visit(condition.signal, equation.body)
-        else => {}
-      }
+      visit(expression.form, equation.body)
     }
 
     start = equation.value + 1
   }
+}
+
+// Visits each name that's tested or read, which needn't be a signal's. The switches come first.
+// Being recalled by a `last` isn't a use.
+pub fn for_each_use(block: syntax.Block, visit: fn(Name, BodyId)) {
+  for switch in block.switches { visit(switch.signal, switch.body) }
+
+  for_each_form(block, (form, body) => match form {
+    :named(name) | :merge(name, _) => visit(name, body)
+    :sample(_, condition) => visit(condition.signal, body)
+    else => {}
+  })
 
   for port in block.inputs + block.outputs {
     if port.clock is some(:when(condition)) { visit(condition.signal, 0) }
@@ -39,12 +44,23 @@ pub fn for_each_use(block: syntax.Block, visit: fn(Name, BodyId)) {
 }
 
 // A name's home is the innermost body that has all its equations and uses. A port's is the block's.
-pub type Homes { of_arm_targets: Map<Text, BodyId> }
+pub type Homes { of_arm_targets: Map<Text, BodyId>, around_lasts: Map<Text, BodyId> }
 
 pub fn Homes.of(self, name: Name) -> BodyId { @of_arm_targets.get(name.text) else 0 }
 
+// The innermost body that also has each `last` of a name. The signal has to be able to leave its
+// arms as far as that, but keeps its home, and so the clock that's listed for it.
+pub fn Homes.outermost(self, name: Name) -> BodyId { @around_lasts.get(name.text) else @of(name) }
+
 // The first and the last body that a name is in.
 data Extent { first: BodyId, last: BodyId }
+
+// The bodies inside one are numbered right after it, so one that has both ends has all between.
+fn Extent.enclosing(self, tree: Tree) -> BodyId {
+  var body = @last
+  while body > @first and tree[body] is some(nesting) { body = nesting.parent }
+  body
+}
 
 fn widen(edit extents: Map<Text, Extent>, name: Name, body: BodyId) {
   edit extent = extents.get(name.text) else return
@@ -68,14 +84,16 @@ pub fn Homes.new(block: syntax.Block, tree: Tree) -> Homes {
     for_each_use(block, (name, body) => widen(edit extents, name, body))
   }
 
-  // The bodies inside one are numbered right after it, so one that has both ends has all between.
-  for name, extent in extents {
-    var home = extent.last
-    while home > extent.first and tree[home] is some(nesting) { home = nesting.parent }
-    homes[name] = home
-  }
+  for name, extent in extents { homes[name] = extent.enclosing(tree) }
 
-  Homes { of_arm_targets: homes }
+  var around_lasts = Map<Text, BodyId>()
+  for_each_form(block, (form, body) => {
+    :recalled(name) = form else return
+    widen(edit extents, name, body)
+    if extents.get(name.text) is some(extent) { around_lasts[name.text] = extent.enclosing(tree) }
+  })
+
+  Homes { of_arm_targets: homes, around_lasts }
 }
 
 // How a body defines a name: by an equation, or else by some `arms` of a switch. `name` is in the
@@ -84,7 +102,7 @@ pub data Definition { name: Name, body: BodyId, switch: Size? = none, arms: List
 
 pub type Definitions = Map<(BodyId, Text), Definition>
 
-// An equation defines its name in each body from its own out to the name's home. `on_clash` is
+// An equation defines its name in each body from its own out to its outermost. `on_clash` is
 // given each name that a body already defines in another way, and then the earlier one.
 pub fn definitions_in(
   block: syntax.Block,
@@ -105,7 +123,7 @@ pub fn definitions_in(
         }
 
         all[key] = new
-        if new.body == homes.of(name) { break }
+        if new.body == homes.outermost(name) { break }
         nesting = tree[new.body] else panic("a name's home is around its equations")
         new = Definition { name, body: nesting.parent, switch: nesting.switch, arms: [new.body] }
       }

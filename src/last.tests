@@ -57,3 +57,41 @@ test "a gap in the signal is carried past any `->`, and one in the start stays o
   expect kinds_of("y = last(x, pre x);") == "history"
   expect kinds_of("y = 0 -> last(x, pre x);") == ""
 }
+
+test "a signal that has to stay in its arm can only be named in a `last` there" {
+  partly = each(
+    "k = x when d;",
+    "k = 1; sum = k + (x when d);",
+    when_true("d", "k = x;"),
+    "e = c when d; switch e [ true | false => [ k = x; ] ]",
+  )
+  recall = "z = last(k, 0);"
+  expect faults_in("y = 1;" + when_true("c", partly + recall)) == []
+  expect faults_in("y = 1;" + when_true("c", partly + when_true("d", recall))) == []
+  for body in [
+    when_true("c", partly) + recall,
+    recall + when_true("c", partly),
+    when_true("c", partly) + when_true("c", recall),
+    "switch c [ true => [ {partly} ] false => [ {recall} ] ]",
+  ] {
+    expect kinds_of("y = 1; {body}") == "clock"
+  }
+}
+
+test "a `last` outside an arm says why the signal can't leave it" {
+  expect faults_in("y = last(k, 0);" + when_true("c", "k = x when d;"))
+    == ["k: `k` has to exist when c to leave its arm"]
+}
+
+test "naming a signal in `last` doesn't change its listed clock" {
+  body = each(
+    "k = 1;",
+    when_true("c", "k = 1;"),
+    when_true("c", "k = 1;" + when_true("d", "z = k;")),
+    when_true("c", "switch c [ true => [ k = 1; ] ]"),
+    "switch c [ true | false => [ k = 1; ] ]",
+  )
+  expect rows_of("y = last(k, 0); {body}") == rows_of("y = 0; {body}")
+  expect rows_of(when_true("d", "y = last(k, 0);") + body)
+    == rows_of(when_true("d", "y = 0;") + body)
+}

@@ -420,3 +420,16 @@ test "a start of another type is a type error" with scenarios {
     """
   expect_problems(input, 1, "type error")
 }
+
+test "`last` doesn't let a signal out of its arm" with scenarios {
+  input = """
+    type Mode = Idle | Drive | Limp;
+    block f(mode: Mode, due: bool, x: int) returns (y: int) \{
+      switch mode \{
+        Idle => \{ rare = x when due; y = x; }
+        Drive | Limp => \{ y = last(rare, 0); }
+      }
+    }
+    """
+  expect_problems(input, 1, "clock mismatch")
+}

@@ -103,6 +103,7 @@ fn declare_globals(program: syntax.Program, edit found: List<Problem>) -> Global
 // Builds one block's nodes.
 type Builder {
   globals: read Globals,
+  homes: read Homes,
   body_clocks: List<Clock>,
   scope: Scope<NodeId> = Scope {},
   copies: Map<(BodyId, NodeId), NodeId> = Map(),  // of an original, in a body
@@ -278,7 +279,7 @@ fn Builder.expression(
     :named(name) => :mention(@signal(name, body))
     :apply(operator, operands) => :apply(operator, operands.map(id => @node_of[id]))
     :previous(value) => :previous(@node_of[value])
-    :recalled(name) => :mention(@signal(name, 0))
+    :recalled(name) => :mention(@signal(name, @homes.outermost(name)))
     :last(arguments) => @last(arguments.map(id => @node_of[id]), span)
     :initialize(first, rest) => :initialize(@node_of[first], @node_of[rest])
     :sample(value, test) => {
@@ -301,15 +302,10 @@ fn Builder.expression(
 }
 
 // Declares the locals, in the order of their first equations, and then the copies that arms define.
-fn Builder.declare_defined(
-  edit self,
-  homes: Homes,
-  definitions: Definitions,
-  edit found: List<Problem>,
-) {
+fn Builder.declare_defined(edit self, definitions: Definitions, edit found: List<Problem>) {
   for _, definition in definitions {
     name = definition.name
-    if @scope.get(name) is none { _ = @declare(name, homes.of(name), edit found) }
+    if @scope.get(name) is none { _ = @declare(name, @homes.of(name), edit found) }
   }
 
   for _, definition in definitions {
@@ -364,11 +360,11 @@ fn build_block(globals: Globals, block: syntax.Block, edit found: List<Problem>)
     found.push(clash(name, earlier.span))
   })
 
-  var builder = Builder { globals, body_clocks: List.filled(tree.size, :always) }
+  var builder = Builder { globals, homes, body_clocks: List.filled(tree.size, :always) }
   var ports = List<Port>()
   declared = block.inputs + block.outputs
   for port in declared { _ = builder.declare(port.name, 0, edit found) }
-  builder.declare_defined(homes, definitions, edit found)
+  builder.declare_defined(definitions, edit found)
   bodies.for_each_use(block, (name, body) => builder.declare_view(tree, name, body))
   targets = builder.targets(block, edit found)
   spec declared_nodes = builder.nodes

@@ -16,7 +16,7 @@ fn Builder.declare_view(edit self, tree: Tree, name: Name, body: BodyId) {
   signal = @find(name, body) else return
   if @signals[signal].body == body { return }
   var around = body, outside = signal
-  while outside == signal and tree[around] is some(nesting) {
+  while outside == signal and around != @signals[signal].body and tree[around] is some(nesting) {
     around = nesting.parent
     if @copies.get((around, signal)) is some(nearer) and @nodes[nearer].op is not :view(_, _) {
       outside = nearer
