@@ -71,7 +71,7 @@ fn check_block(program: Program, id: Size, callees: Callees, edit report: Report
 
   feedthrough = feedback.check_feedback(program, block, callees.feedthrough, edit report.problems)
   node_clocks = try clocks.infer(program, block, callees.clocks, edit report.problems)
-  history.check_history(program, block, callees.history, edit report.problems)
+  history.check_history(program, block, node_clocks, callees.history, edit report.problems)
   if report.problems.size > found_before { return none }
 
   if not coverage.has_right_joins(program, block) {

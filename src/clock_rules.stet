@@ -75,7 +75,8 @@ fn demands_of(block: Block, id: NodeId, callees: PortClocks) -> List<Demand> {
     :defined(value) => [Demand { owner: id, node: value, term: :like(id), reason: :equation }]
     :mention(value) | :previous(value) | :switch(value, _) => [own_clock(id, :like(value))]
     // A `last` fits any clock, whatever its signal has.
-    :last(_, start) => [own_clock(id, :like(start))]
+    :last(_, none) => []
+    :last(_, some(start)) => [own_clock(id, :like(start))]
     :apply(_, operands) => combination(id, operands)
     :initialize(first, rest) => combination(id, [first, rest])
     :sample(value, _, condition) => [

@@ -88,8 +88,8 @@ fn instant_reads(
   claim has_every_hop(program, block, id, result)
 
   match block.nodes[id].op {
-    :previous(_) => []
-    :last(_, start) => [start]
+    :previous(_) | :last(_, none) => []
+    :last(_, some(start)) => [start]
     :result(source, output) => {
       call = block.call_at(source)
       callees[call.block][output].map(input => call.arguments[input])

@@ -60,7 +60,7 @@ pub spec fn reads_at_once(op: Op, other: NodeId) -> Bool {
   match op {
     :input | :constant(_) | :previous(_) | :result(_, _) => false
     :defined(value) | :view(value, _) | :mention(value) => other == value
-    :last(_, start) => other == start
+    :last(_, start) => start == other
     :apply(_, operands) => operands.has(other)
     :initialize(first, rest) => other == first or other == rest
     :sample(value, test, _) => other == value or other == test

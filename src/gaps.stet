@@ -19,7 +19,7 @@ pub spec fn takes_value(op: Op, other: NodeId) -> Bool {
     :input | :constant(_) | :switch(_, _) | :call(_) | :result(_, _) => false
     :defined(value) | :view(value, _) | :mention(value) | :previous(value) | :sample(value, _, _) =>
       other == value
-    :last(value, start) => other == value or other == start
+    :last(value, start) => other == value or start == other
     :apply(_, operands) => operands.has(other)
     :initialize(first, rest) => other == first or other == rest
     :merge(_, arms) | :join(_, arms, _) => any arm in arms { other == arm.value }

@@ -7,8 +7,9 @@ import ./gaps {
   no_condition_reads_a_gap, no_output_reads_a_gap, reads_a_gap,
 }
 import ./needs { Link, Need, Passage, Reach, Seed }
-import ./network { Block, Call, NodeId, Op, Port, Program }
+import ./network { Block, Call, Clock, NodeId, Op, Port, Program }
 import ./problems { Label, Problem }
+import ./recall
 import ./routes { asks, cover_block, has_reached, is_settled, level_of }
 
 // What a block needs of its inputs: for each output, a link to each input that it depends on, and
@@ -74,8 +75,10 @@ fn links_of(program: Program, block: Block, id: NodeId, callees: Map<Size, Summa
 
   match block.nodes[id].op {
     // Any value may be the one that's read on the next tick, even the first.
-    :previous(operand) => [Link { operand, passage: needs.fixed(:every_tick) }]
-    :last(value, start) => [
+    :previous(operand) | :last(operand, none) => [
+      Link { operand, passage: needs.fixed(:every_tick) },
+    ]
+    :last(value, some(start)) => [
       Link { operand: value, passage: needs.fixed(:every_tick) },
       Link { operand: start, passage: needs.unchanged },
     ]
@@ -169,7 +172,19 @@ fn spoiler_label(program: Program, block: Block, spoiler: NodeId) -> Label {
   Label { span: node.span, text }
 }
 
-fn explain(program: Program, block: Block, previous: NodeId, reach: Reach) -> Problem {
+fn gap_and_remedy(block: Block, delay: NodeId) -> (Text, Text) {
+  if block.nodes[delay].op is :last(value, _) and block.nodes[value].op is :mention(signal) {
+    name = block.signals[signal].name
+    return (
+      "has no value until `{name}` has existed",
+      "give this `last` a start, as in `last(x, 0)`",
+    )
+  }
+
+  ("has no value on its first tick", "give this `pre` a first value, as in `(0 -> pre x)`")
+}
+
+fn explain(program: Program, block: Block, delay: NodeId, reach: Reach) -> Problem {
   sink = block.nodes[reach.sink]
   user = match sink.op {
     :mention(signal) => "the condition `{block.signals[signal].name}`"
@@ -177,23 +192,29 @@ fn explain(program: Program, block: Block, previous: NodeId, reach: Reach) -> Pr
     else => "the output `{block.signals[reach.sink].name}`"
   }
 
-  span = block.nodes[previous].span
-  var labels: List<Label> = [Label { span, text: "has no value on its first tick" }]
-  if reach.spoiler is some(spoiler) { labels.push(spoiler_label(program, block, spoiler)) }
+  span = block.nodes[delay].span
+  (text, help) = gap_and_remedy(block, delay)
+  var labels: List<Label> = [Label { span, text }]
+  if reach.includes_first_tick() and reach.spoiler is some(spoiler) {
+    labels.push(spoiler_label(program, block, spoiler))
+  }
+
   labels.push(Label { span: sink.span, text: "{user} depends on it" })
   Problem {
     kind: :history,
     span,
     message: "{user} depends on a previous value that doesn't exist yet",
     labels,
-    help: "give this `pre` a first value, as in `(0 -> pre x)`",
+    help,
   }
 }
 
-// The block's clocks have to agree. This reports each `pre` whose first value may be needed.
+// The block's clocks have to agree. This reports each `pre` or `last` that may be needed before it
+// has a value.
 pub fn check_history(
   program: Program,
   block: Block,
+  clocks: [Clock],
   callees: Map<Size, Summary>,
   edit found: List<Problem>,
 ) {
@@ -216,6 +237,10 @@ pub fn check_history(
     if block.nodes[id].op is :previous(_) and reach.includes_first_tick() {
       found.push(explain(program, block, id, reach))
     }
+  }
+
+  for id, reach in recall.early_lasts(block, clocks, reached) {
+    found.push(explain(program, block, id, reach))
   }
 
   prove if found.size == old found.size { no_output_reads_a_gap(program, block) } by {

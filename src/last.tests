@@ -1,5 +1,5 @@
 // Examples of each rule for `last`.
-import ./helpers { faults, faults_in, kinds_of, program, rows_of, when_true }
+import ./helpers { faults, faults_in, kinds_of, program, report_on, rows_of, when_true }
 
 test "`last` takes a signal's name" {
   expect faults_in("y = last(x, 0) + last(y, x) + last((k), 0,); k = 1;") == []
@@ -94,4 +94,76 @@ test "naming a signal in `last` doesn't change its listed clock" {
   expect rows_of("y = last(k, 0); {body}") == rows_of("y = 0; {body}")
   expect rows_of(when_true("d", "y = last(k, 0);") + body)
     == rows_of(when_true("d", "y = 0;") + body)
+}
+
+test "with no start, a `last` needs a `->` on each way to an output or a condition" {
+  expect kinds_of("y = 0 -> last(y) + last(x); unused = last(x);") == ""
+  expect faults_in("y = last(x) -> 0;")
+    == ["last(x): the output `y` depends on a previous value that doesn't exist yet"]
+  expect faults_in("y = 1; e = last(c);" + when_true("e", ""))
+    == ["last(c): the condition `e` depends on a previous value that doesn't exist yet"]
+}
+
+test "that `->` has to come before another delay" {
+  expect kinds_of("k = last(x); y = 0 -> {each("pre k", "last(k)", "last(k, 0)")};") == "history"
+  expect kinds_of("k = 0 -> last(x); y = last(k, 0);") == ""
+  expect kinds_of("y = 0 -> last(y, last(x));") == ""
+}
+
+test "a `->` only covers it if the signal exists on every tick of that `->`" {
+  start = "w = x when m is not Off;"
+  covered = "y = 0 -> last(w);"
+  expect kinds_of(start + covered) == "history"
+  expect kinds_of(start + when_true("c", covered)) == "history"
+  expect kinds_of("{start} y = w -> last(w);") == ""
+  expect kinds_of("{start} y = (x when m is Active) -> last(w);") == ""
+  expect kinds_of("{start} switch m [ Off | Active => [ {covered} ] Standby => [] ]") == "history"
+  inner = "switch m [ Active => [ {covered} ] Off | Standby => [ y = 0; ] ]"
+  expect kinds_of(start + inner) == ""
+  expect kinds_of(start + when_true("c", inner)) == ""
+}
+
+test "an arm may run twice before the arm that defines the signal" {
+  other = "false => [ y = 0 -> last(k); ]"
+  expect kinds_of("switch c [ true => [ k = x; y = k; ] {other} ]") == "history"
+  expect kinds_of(when_true("c", "k = x; y = 0 -> last(k);")) == ""
+  expect kinds_of("switch c [ true | false => [ k = x; ] ] y = 0 -> last(k);") == ""
+}
+
+test "unlike its `pre`, an arm's `last` can be covered from outside" {
+  start = "w = x when c; y = 0 -> k; switch c [ false => [ k = 0; ]"
+  expect kinds_of("{start} true => [ k = last(y); ] ]") == ""
+  expect kinds_of("{start} true => [ k = last(w); ] ]") == "history"
+}
+
+const library = """
+  block same(a: int) returns (b: int) \{ b = a; }
+  block late(a: int) returns (b: int) \{ b = last(a, 0); }
+  block start(a: int) returns (b: int) \{ b = 0 -> a; }
+  block test_sign(a: int) returns (b: int) \{ k = a > 0; z = 1 when k; b = 0; }
+  """
+
+// The text of each delay that's blamed. `w` exists `when c`.
+fn gaps(body: Str) -> List<Text> {
+  faults(program("w = x when c; {body}") + library).map(fault => {
+    expect fault.ends_with("doesn't exist yet")
+    copy fault.cut(':').0
+  })
+}
+
+test "a block passes its gap on, delays it or covers it, as its equations do" {
+  expect gaps("y = start(last(x)) + (0 -> same(last(x)));") == []
+  expect gaps("y = start(last(w)) + w;") == []
+  expect gaps("y = start(last(w)) + x;") == ["last(w)"]
+  expect gaps("y = 0 -> late(last(x)) + late(pre x);") == ["last(x)", "pre x"]
+  expect gaps("y = 0 -> test_sign(last(x));") == ["last(x)"]
+}
+
+fn labels_of(body: Str) -> List<Text> {
+  report_on(program(body)).problems.flat_map(problem => problem.labels.map(label => label.text))
+}
+
+test "a report names the signal that may not have existed" {
+  expect labels_of("w = x when c; y = 0 -> last(w);")
+    == ["has no value until `w` has existed", "the output `y` depends on it"]
 }

@@ -433,3 +433,45 @@ test "`last` doesn't let a signal out of its arm" with scenarios {
     """
   expect_problems(input, 1, "clock mismatch")
 }
+
+test "a value is carried from one mode to the next" with scenarios {
+  input = """
+    type Mode = Idle | Drive | Limp;
+    block engine(mode: Mode, speed: real, pedal: real) returns (torque: real) \{
+      switch mode \{
+        Idle => \{ trim = 800.0 - speed; torque = trim; }
+        Drive => \{ torque = pedal + last(trim, 0.0); }
+        Limp => \{ torque = 50.0 -> last(torque) - 1.0; }
+      }
+    }
+    """
+  stdout = """
+    block engine
+      in     mode    Mode  always
+      in     speed   real  always
+      in     pedal   real  always
+      out    torque  real  always             needs mode, speed, pedal
+      local  trim    real  when mode is Idle
+
+    """
+  expect_listing("--locals", input, stdout)
+}
+
+test "`last` decides nothing about its signal's clock" with scenarios {
+  input = """
+    block slow(due: bool, x: int, z: int) returns (y: int when due, count: int) \{
+      y = last(x, 0) + z;
+      count = 0 -> last(count) + 1;
+    }
+    """
+  stdout = """
+    block slow
+      in   due    bool  always
+      in   x      int   always
+      in   z      int   when due
+      out  y      int   when due  needs z
+      out  count  int   always
+
+    """
+  expect_listing("", input, stdout)
+}

@@ -248,15 +248,17 @@ fn Builder.call(
 }
 
 fn Builder.last(self, arguments: [NodeId], span: Span) -> Op {
-  [value, start] =
-    arguments else fail misuse(span, "`last` takes 2 arguments, but is given {arguments.size}")
+  if arguments.size is not 1 | 2 {
+    fail misuse(span, "`last` takes 1 or 2 arguments, but is given {arguments.size}")
+  }
 
   // An `input` here stands in for an argument that has already been reported.
+  value = arguments[0]
   if @nodes[value].op is not :mention(_) | :input {
     fail misuse(@nodes[value].span, "`last` has to be given a signal's name")
   }
 
-  :last(value, start)
+  :last(value, arguments.get(1))
 }
 
 fn Builder.expression(

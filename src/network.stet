@@ -57,7 +57,7 @@ pub type Op =
   | constant(Type)
   | apply(Operator, List<NodeId>)
   | previous(NodeId)
-  | last(value: NodeId, start: NodeId)
+  | last(value: NodeId, start: NodeId?)
   | initialize(first: NodeId, rest: NodeId)
   | sample(value: NodeId, test: NodeId, condition: Condition)
   | merge(test: NodeId, arms: List<Arm>)
@@ -112,7 +112,8 @@ pub fn Op.operands(self) -> List<NodeId> {
     :defined(value) | :view(value, _) | :mention(value) | :previous(value) | :result(value, _) => [
       value,
     ]
-    :last(value, start) => [value, start]
+    :last(value, none) => [value]
+    :last(value, some(start)) => [value, start]
     :apply(_, operands) => operands
     :initialize(first, rest) => [first, rest]
     :sample(value, test, _) => [value, test]

@@ -29,9 +29,9 @@ pub spec fn agrees(
 ) -> Bool {
   own = clocks.get(id)
   id < block.nodes.size and match block.nodes[id].op {
-    :input | :view(_, _) | :constant(_) => true
+    :input | :view(_, _) | :constant(_) | :last(_, none) => true
     :defined(value) | :mention(value) | :previous(value) => clocks.get(value) == own
-    :last(_, start) => clocks.get(start) == own
+    :last(_, some(start)) => clocks.get(start) == own
     :apply(_, operands) => every operand in operands { clocks.get(operand) == own }
     :initialize(first, rest) => clocks.get(first) == own and clocks.get(rest) == own
     :sample(value, _, condition) =>

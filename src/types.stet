@@ -89,9 +89,10 @@ fn Solver.visit(edit self, id: NodeId) {
     // A copy already has its original's type.
     :input | :view(_, _) | :join(_, _, _) => {}
     :constant(value_type) => @need(id, value_type)
-    :defined(value) | :mention(value) | :previous(value) => @need_same(id, value)
+    :defined(value) | :mention(value) | :previous(value) | :last(value, none) =>
+      @need_same(id, value)
     :apply(operator, operands) => @apply(id, operator, operands)
-    :initialize(a, b) | :last(a, b) => for operand in [a, b] { @need_same(id, operand) }
+    :initialize(a, b) | :last(a, some(b)) => for operand in [a, b] { @need_same(id, operand) }
     :sample(value, test, condition) => {
       @need_cases(condition.signal, condition.enumeration, @block.nodes[test].span)
       @need_same(id, value)

@@ -111,3 +111,15 @@ pub fn window_on(block: Block, clocks: [Clock], view: NodeId, outside: NodeId) -
   proof limits_make_a_window(block, clocks, arm, signal, window)
   window
 }
+
+// Whether a signal exists on every tick of the clock that's some samplings faster than a node's.
+pub fn exists_throughout(
+  block: Block,
+  clocks: [Clock],
+  node: NodeId,
+  samplings: Size,
+  signal: NodeId,
+) -> Bool {
+  nodes = ancestry(clocks, node)
+  samplings < nodes.size and window_on(block, clocks, nodes[samplings], signal) is not none
+}
