@@ -239,9 +239,8 @@ pub fn check_history(
     }
   }
 
-  for id, reach in recall.early_lasts(block, clocks, reached) {
-    found.push(explain(program, block, id, reach))
-  }
+  search = recall.Search { block, clocks, links, seeds, reached }
+  for (id, reach) in search.early_lasts() { found.push(explain(program, block, id, reach)) }
 
   prove if found.size == old found.size { no_output_reads_a_gap(program, block) } by {
     no_gap_is_reached(program, block, links, reached)

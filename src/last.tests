@@ -167,3 +167,30 @@ test "a report names the signal that may not have existed" {
   expect labels_of("w = x when c; y = 0 -> last(w);")
     == ["has no value until `w` has existed", "the output `y` depends on it"]
 }
+
+test "that `->` may be on a slower clock than the `last`, or past a switch" {
+  start = "w = x when c; k = last(w) + 1;"
+  expect kinds_of("{start} y = 0 -> (k when c);") == ""
+  expect kinds_of("{start} y = (0 -> k) when c;") == "history"
+  inner = "switch c [ true => [ y = 0 -> k; ] false => [ y = 0; ] ]"
+  expect kinds_of(start + when_true("d", inner)) == ""
+  expect kinds_of(start + when_true("d", "y = 0 -> k;")) == "history"
+  arms = "Off => [] Standby => [ k = last(y); ] Active => [ k = last(y) + 1; ]"
+  expect kinds_of("y = 0 -> k; switch m [ {arms} ]") == ""
+}
+
+test "it doesn't help once a delay or a block has taken the value on other ticks" {
+  for taker in ["pre z", "last(z)", "last(z, 0)", "late(z)", "same(z)"] {
+    expect gaps("z = 0 -> last(w); k = {taker}; y = 0 -> (k when c);") == ["last(w)"]
+  }
+
+  expect gaps("z = 0 -> last(w); k = last(x, z); y = 0 -> same(k when c);") == []
+}
+
+test "each `last` that's too early is reported, with an output that needs it then" {
+  expect gaps("v = x when d; y = 0 -> last(w) + last(v) + last(x) + last(w);")
+    == ["last(w)", "last(v)", "last(w)"]
+  text = program("w = x when c; k = last(w); y = 0 -> (k when c); z = 0 -> 1 + 2 * k;")
+  expect faults(text.replace("(y: int)", "(y: int, z: int)"))
+    == ["last(w): the output `z` depends on a previous value that doesn't exist yet"]
+}

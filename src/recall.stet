@@ -1,31 +1,70 @@
 // `last(x)` has no value until `x` has existed. No output or condition may need it before that.
-import ./needs { Reach }
-import ./network { Block, Clock, NodeId }
+import ./needs { Link, Reach, Seed }
+import ./network { Block, Clock, NodeId, Op }
 import ./views
 
-// Whether a node is only needed after a tick when `signal` existed.
-fn is_late_enough(
-  block: Block,
+// `reached` has all that the seeds need, by way of the links.
+pub data Search {
+  block: read Block,
   clocks: [Clock],
-  node: NodeId,
-  reach: Reach,
-  signal: NodeId,
-) -> Bool {
-  reach.passage.least is :after_first(samplings)
-    and views.exists_throughout(block, clocks, node, samplings, signal)
+  links: [List<Link>],
+  seeds: [Seed],
+  reached: read Map<NodeId, Reach>,
 }
 
-// Returns each `last` that has no start, and may be needed too early. `reached` has all that the
-// outputs and conditions need.
-pub fn early_lasts(
-  block: Block,
-  clocks: [Clock],
-  reached: Map<NodeId, Reach>,
-) -> Map<NodeId, Reach> {
-  var early = Map<NodeId, Reach>()
-  for id, reach in reached {
-    :last(value, none) = block.nodes[id].op else continue
-    if not is_late_enough(block, clocks, id, reach, value) { early[id] = reach }
+// Whether a node is only needed after a tick when `signal` existed.
+fn Search.is_late_enough(self, node: NodeId, signal: NodeId) -> Bool {
+  @reached.get(node)?.passage.least is some(:after_first(samplings))
+    and views.exists_throughout(@block, @clocks, node, samplings, signal)
+}
+
+// A callee's summary doesn't say whether it delays an argument.
+fn may_delay(op: Op, operand: NodeId) -> Bool {
+  op is :previous(_) | :result(_, _) or (op is :last(value, _) and operand == value)
+}
+
+// The seeds, and each operand that's needed on other ticks than its reader is.
+fn Search.starts(self) -> List<Seed> {
+  var starts = copy @seeds
+  for reader, _ in @reached {
+    for link in @links[reader] {
+      if may_delay(@block.nodes[reader].op, link.operand) {
+        starts.push(Seed { node: link.operand, reach: @reached[link.operand] })
+      }
+    }
+  }
+
+  starts
+}
+
+// A need forgets the clock of its `->` as it passes to a faster one. So this spreads the needs
+// again, and stops at each node that's late enough for `signal`.
+fn Search.needed_before(self, signal: NodeId) -> Map<NodeId, Reach> {
+  links = List<List<Link>>.filled_by(@links.size, reader => {
+    if @is_late_enough(reader, signal) { [] } else { @links[reader] }
+  })
+
+  needs.spread(@block, links, @starts())
+}
+
+// Each `last` with no start that may be needed too early, and whose signal has the clock of this
+// one.
+fn Search.early_like(self, signal: NodeId) -> List<(NodeId, Reach)> {
+  @needed_before(signal).filter_map((node, reach) => {
+    :last(value, none) = @block.nodes[node].op else return none
+    if @clocks[value] != @clocks[signal] or @is_late_enough(node, signal) { return none }
+    (node, reach)
+  })
+}
+
+// Returns each `last` that has no start, and may be needed before its signal has existed.
+pub fn Search.early_lasts(self) -> List<(NodeId, Reach)> {
+  var early = List<(NodeId, Reach)>(), searched = Set<Clock>()
+  for node, _ in @reached {
+    :last(value, none) = @block.nodes[node].op else continue
+    if @is_late_enough(node, value) or searched.has(@clocks[value]) { continue }
+    searched.add(@clocks[value])
+    early.append(@early_like(value))
   }
 
   early
