@@ -163,6 +163,47 @@ test "the generated programs meet every verdict often" {
   }
 }
 
+// Makes about half of the right sides the start of a `last`, of any signal of the same type.
+fn with_lasts(take blocks: List<Block>, seed: Int) -> List<Block> {
+  var rng = random.new(seed)
+  for edit block in blocks {
+    sorts = block.signals.map(signal => signal.sort)
+    for edit signal in block.signals {
+      term = signal.term else continue
+      alike = List.filled_by(sorts.size, at => Int(at)).filter(at => sorts[at] == signal.sort)
+      if rng.chance(0.5) {
+        signal.term = :last(alike[rng.below(alike.size)], [copy term])
+      }
+    }
+  }
+
+  blocks
+}
+
+// For each block that passes, the clocks of its signals.
+fn inferred_clocks(blocks: [Block]) -> Map<Size, List<network.Clock>> {
+  Map.of(report_on(source_of(blocks)).signatures, signature => {
+    (signature.block, copy signature.clocks[..blocks[signature.block].signals.size])
+  })
+}
+
+test "naming signals in `last` changes no inferred clock, and agrees with the model" {
+  set_time_limit(120s)
+  var compared = 0
+  for seed in 0..1000 {
+    plain = generate(seed, is_sloppy: false)
+    recalling = with_lasts(plain, seed)
+    expect not compare_with_model(recalling).has("clock")
+    before = inferred_clocks(plain)
+    for id, after in inferred_clocks(recalling) {
+      expect before.get(id) == after
+      compared += 1
+    }
+  }
+
+  expect compared >= 500
+}
+
 test "agrees with the model on every short chain of steps from a `pre`" {
   set_time_limit(120s)
   var counts = Map<Text, Int>()

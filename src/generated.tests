@@ -41,17 +41,18 @@ pub type Term =
   | signal(Int)
   | apply(Operator, List<Term>)
   | previous(Term)
+  | last(signal: Int, start: List<Term>)  // It has one start, or none.
   | initialize(Term, Term)
   | sample(Term, Test)
   | merge(Int, List<Arm>)
 
 pub data Arm { test: Test, term: Term }
 
-// A term's operands, and then its condition, if it has one.
+// A term's operands, and then its condition, if it has one. A `last` only has its start.
 pub fn Term.parts(self) -> List<Term> {
   match self {
     :literal(_, _) | :signal(_) => []
-    :apply(_, operands) => operands
+    :apply(_, operands) | :last(_, operands) => operands
     :initialize(a, b) => [a, b]
     :previous(a) => [a]
     :sample(a, test) => [a, :signal(test.signal)]

@@ -84,6 +84,8 @@ fn gap_of(term: Term, gaps: [Int], first: Int, edit has_bad_test: Bool) -> Int {
   match term {
     :signal(signal) => gaps[first + signal]
     :previous(_) => if worst == no_gap { 0 } else { anywhere }
+    :last(_, start) if start.is_empty() => panic("only the model of switches knows these gaps")
+    :last(signal, _) if gaps[first + signal] != no_gap => anywhere
     :initialize(_, _) => if inner[1] == anywhere { anywhere } else { inner[0] }
     :sample(_, _) if is_on_first_tick => worst + 1
     :merge(_, _) if is_on_first_tick => worst - 1
@@ -127,6 +129,7 @@ fn sort_of(term: Term, sorts: [Sort?]) -> Sort? {
     :literal(sort, _) => sort
     :signal(signal) => sorts[signal]
     :previous(_) | :initialize(_, _) => shared_sort(inner)
+    :last(signal, _) => shared_sort(inner + [sorts[signal]])
     :sample(_, test) => {
       _ = shared_sort([inner[1], test.sort])
       inner[0]
@@ -176,6 +179,7 @@ type Run {
   memory: Map<Place, Int?> = Map(),
   next_memory: Map<Place, Int?> = Map(),
   values: Map<Int, Int?> = Map(),
+  latest: Map<Int, Int?> = Map(),  // from earlier ticks
   started: Set<Int> = Set(),
 }
 
@@ -224,6 +228,8 @@ fn Run.compute(edit self, term: Term, place: Place) -> Int? {
       total % value_count
     }
     :previous(_) => if @memory.has(place) { @memory[place] } else { none }
+    :last(signal, _) if @latest.has(first + signal) => @latest[first + signal]
+    :last(_, start) => @compute(try start.first(), below(place, 0))
     :initialize(start, rest) => {
       both = (@compute(start, below(place, 0)), @compute(rest, below(place, 1)))
       if @memory.has(place) { both.1 } else { both.0 }
@@ -278,6 +284,7 @@ pub fn Expansion.run(self, claimed: Claimed, seed: Int) {
     }
 
     run.memory = run.next_memory
+    for at, value in run.values { run.latest[at] = value }
     run.values.clear()
     run.started.clear()
   }

@@ -94,6 +94,16 @@ pub fn Controller.may_use(self, signal: Int, body: Int) -> Bool {
     and (owner == body or follows(@clock_of(signal, owner), @body_clock(body)))
 }
 
+// A `last` may name a signal anywhere, unless it has to stay in an arm.
+pub fn Controller.may_recall(self, signal: Int, body: Int) -> Bool {
+  @reaches(signal, @owner(signal, body))
+}
+
+fn recalled_in(term: Term) -> List<Int> {
+  inner = term.parts().flat_map(part => recalled_in(part))
+  if term is :last(signal, _) { inner + [signal] } else { inner }
+}
+
 fn mentions(term: Term, signal: Int) -> Bool {
   term == :signal(signal) or term.parts().any(part => mentions(part, signal))
 }
@@ -125,5 +135,9 @@ pub fn Controller.listed_clock(self, signal: Int) -> Conditions { @clock_of(sign
 pub fn Controller.has_mismatch(self) -> Bool {
   @signals().any(signal => {
     not @reaches(signal, @home(signal)) or @users(signal).any(body => not @may_use(signal, body))
-  }) or @outputs.any(output => @clock_of(output, 0).any(test => not @is_port(test.signal)))
+  })
+    or @outputs.any(output => @clock_of(output, 0).any(test => not @is_port(test.signal)))
+    or @equations.any(
+      each => recalled_in(each.term).any(signal => not @may_recall(signal, each.body))
+    )
 }

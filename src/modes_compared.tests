@@ -49,6 +49,27 @@ test "the generated switches meet every verdict often" {
   expect counts.all((_, count) => count >= 250)
 }
 
+test "agrees with the model on blocks with `last`, which meet every verdict often" {
+  set_time_limit(120s)
+  var counts = Map<Text, Int>()
+  for seed in 0..8000 {
+    made = generate(seed, with_last: true)
+    for verdict in compare_with_model(made, with_calls: false) { counts.increment(verdict) }
+  }
+
+  expect counts.keys().sorted() == ["clock", "feedback", "history", "passed"]
+  expect counts.all((_, count) => count >= 250)
+}
+
+// The converse doesn't hold. README.md lists that among the refusals.
+test "a block with `last` only passes with calls if it passes with them written out" (seed: Int) {
+  made = generate(seed, with_last: true)
+  called = report_on(source_of(made, with_calls: true))
+  if called.problems.is_empty() {
+    expect compare_with_model(made, with_calls: true) == ["passed"]
+  }
+}
+
 // A block that gives one input of `body` a gap, on the first tick of the first `depth` conditions
 // of its clock. It merges one output up to `covered` conditions, and there covers it with a `->`.
 fn around_body(
@@ -114,9 +135,13 @@ test "a gap gets through a call just if it gets through the callee's switches, w
   expect counts.all((_, count) => count >= 500)
 }
 
-test "a damaged switch is reported, and each block is accounted for" (seed: Int, with_calls: Bool) {
+test "a damaged switch is reported, and each block is accounted for" (
+  seed: Int,
+  with_calls: Bool,
+  with_last: Bool,
+) {
   var rng = random.new(seed)
-  text = source_of(generate(seed), with_calls)
+  text = source_of(generate(seed, with_last), with_calls)
   tokens = lexer.tokenize(0, text.cut_text("type Mode").0)
   for _ in 0..20 {
     cut = tokens[rng.below(tokens.size)]

@@ -3,7 +3,7 @@ import random { Rng }
 import ./generated { Arm, Term, Test }
 import ./modes { Body, Conditions, Controller, Equation, numbers }
 
-type Generator { rng: Rng, made: Controller = Controller {} }
+type Generator { rng: Rng, with_last: Bool, made: Controller = Controller {} }
 
 fn Generator.partition(edit self, cases: [Int]) -> List<List<Int>> {
   var groups = List.filled(3, List<Int>())
@@ -80,8 +80,20 @@ fn Generator.lay_out(edit self, body: Int, signals: [Int]) {
 const input_count = 4
 const signal_count = 10
 
+// It seldom names a signal that the body may not.
+fn Generator.last(edit self, body: Int, clock: [Test], count: Int, depth: Int) -> Term {
+  slips = @rng.chance(0.02)
+  choices = numbers(signal_count).filter(signal => slips or @made.may_recall(signal, body))
+  signal = choices[@rng.below(choices.size)]
+  :last(
+    signal,
+    if depth > 0 and @rng.chance(0.5) { [@term(body, clock, count, depth - 1)] } else { [] },
+  )
+}
+
 // The term mostly reads the first `count` signals, which closes no cycle.
 fn Generator.term(edit self, body: Int, clock: [Test], count: Int, depth: Int) -> Term {
+  if @with_last and @rng.chance(0.25) { return @last(body, clock, count, depth) }
   match if depth > 0 { @rng.below(10) } else { 9 } {
     0 => return :apply(:equal, List.filled_by(2, _ => @term(body, clock, count, depth - 1)))
     1 => return :previous(@term(body, clock, signal_count, 0))
@@ -103,8 +115,8 @@ fn Generator.term(edit self, body: Int, clock: [Test], count: Int, depth: Int) -
 }
 
 // The block's names, types and cases are right. It may have any other fault.
-pub fn generate(seed: Int) -> Controller {
-  var generator = Generator { rng: random.new(seed) }
+pub fn generate(seed: Int, with_last: Bool = false) -> Controller {
+  var generator = Generator { rng: random.new(seed), with_last }
   for input in 0..input_count {
     test = Test { signal: generator.rng.below(max(input, 1)), cases: generator.split()[0] }
     generator.made.inputs.push(if input >= 2 { test } else { none })
@@ -147,6 +159,7 @@ fn term_text(term: Term, with_calls: Bool) -> Text {
     :signal(signal) => "s{signal}"
     :apply(_, _) => "(if {parts[0]} == {parts[1]} then B else C)"
     :previous(_) => "(pre {parts[0]})"
+    :last(signal, _) => "last(s{signal}{parts.map(start => ", {start}").join("")})"
     :initialize(_, _) if with_calls => "start({parts.join(", ")})"
     :initialize(_, _) => "({parts[0]} -> {parts[1]})"
     :sample(_, test) if with_calls => "on_{cases_text(test.cases, "")}({parts.join(", ")})"

@@ -3,6 +3,7 @@ import random { Rng }
 import ./generated { Term, Test }
 import ./model { Accident }
 import ./modes { Controller, follows, numbers }
+import ./modes_last { has_gap_from_last }
 
 fn read_at_once(term: Term) -> List<Int> {
   match term {
@@ -86,13 +87,14 @@ fn Gaps.of_term(edit self, term: Term, body: Int, depth: Int) -> Int {
   match term {
     :signal(signal) => @of_signal(signal, body)
     :previous(_) => if worst == no_gap { depth } else { anywhere }
+    :last(signal, _) if @made.equations_of(signal, 0).any(at => @of_equations[at] != no_gap) =>
+      anywhere
     :initialize(_, _) if inner[1] != anywhere => inner[0]
     else => if worst > depth { anywhere } else { worst }
   }
 }
 
-// The clocks have to agree.
-pub fn has_gap(made: Controller) -> Bool {
+fn has_gap_from_pre(made: Controller) -> Bool {
   var gaps = Gaps { made, of_equations: List.filled(made.equations.size, no_gap) }
   loop {
     next = made.equations.map(
@@ -109,6 +111,9 @@ pub fn has_gap(made: Controller) -> Bool {
     or made.outputs.any(output => gaps.of_signal(output, 0) != no_gap)
 }
 
+// The clocks have to agree.
+pub fn has_gap(made: Controller) -> Bool { has_gap_from_pre(made) or has_gap_from_last(made) }
+
 // A term is known by its equation, followed by the way down to it.
 type Place = List<Int>
 
@@ -119,6 +124,7 @@ type Run {
   memory: Map<Place, Int?> = Map(),
   next_memory: Map<Place, Int?> = Map(),
   values: Map<Int, Int?> = Map(),
+  latest: Map<Int, Int?> = Map(),  // from earlier ticks
   started: Set<Int> = Set(),
 }
 
@@ -172,6 +178,8 @@ fn Run.compute(edit self, term: Term, place: Place) -> Int? {
     :literal(_, case) => return case
     :signal(signal) => return @value(signal)
     :previous(_) => return if @memory.has(place) { @memory[place] } else { none }
+    :last(signal, _) if @latest.has(signal) => return @latest[signal]
+    :last(_, start) => if start.is_empty() { return none } else { 0 }
     :apply(_, _) => {
       both = List.filled_by(2, at => @compute(parts[at], below(place, at)))
       return ((try both[0]) + (try both[1])) % 3
@@ -226,6 +234,8 @@ pub fn run_ticks(made: Controller, seed: Int) {
     }
 
     run.memory = run.next_memory
+    for signal in made.signals().filter(each => run.exists(each)) { _ = run.value(signal) }
+    for signal, value in run.values { run.latest[signal] = value }
     run.values.clear()
     run.started.clear()
   }

@@ -140,6 +140,9 @@ fn Writer.phrase(self, term: Term) -> Phrase {
     :signal(signal) => @signal(signal)
     :apply(operator, operands) => @apply(operator, operands)
     :previous(value) => @ending_in("pre", value, :tight, :tight)
+    :last(signal, start) => Phrase {
+      text: "last(s{signal}, {start.map(each => @text(each)).join("")})",
+    }
     :initialize(first, rest) =>
       @ending_in("{@operand(first, :either, true).text} ->", rest, :initialized, :initialized)
     :sample(value, test) => Phrase {
