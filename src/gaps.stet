@@ -2,7 +2,8 @@
 // operands, and so what a route needs of the node where it ends. Nothing here runs, or uses the
 // checker's code.
 import ./flow { Route, callee_at, comes_out, end_of, goes_in, is_output, op_at, start_of }
-import ./network { Block, NodeId, Op, Program, Window }
+import ./network { Block, Clock, NodeId, Op, Program, Window }
+import ./presence { stays_within }
 
 // On which ticks a value is needed. `after_first(n)` lets off just the first tick of the clock
 // that's n samplings faster than the node's own.
@@ -141,4 +142,58 @@ pub spec fn no_condition_reads_a_gap(program: Program, block: Block) -> Bool {
       not reads_a_gap(program, block, last_route(trail), need_on_entry(program, block, trail))
     }
   }
+}
+
+// Whether an operator takes the value that an operand had on an earlier tick.
+pub spec fn delays(op: Op?, operand: NodeId) -> Bool {
+  op is some(:previous(value) | :last(value, _)) and value == operand
+}
+
+// Whether a route only needs its end once `clock` has ticked. That can follow from what it needs of
+// any of its nodes since its last delay or call.
+pub spec fn waits_for(
+  program: Program,
+  block: Block,
+  clocks: [Clock],
+  route: Route,
+  level: Level,
+  clock: Clock?,
+) -> Bool {
+  (need_along(program, block, route, level) is :after_first(samplings)
+      and stays_within(block, clocks, clocks.get(end_of(route)), samplings, clock))
+    or (route is :step(before, to)
+      and not delays(op_at(block, end_of(before)), to)
+      and waits_for(program, block, clocks, before, level, clock))
+}
+
+// Whether a route ends at a `last` with no start, and may need it before its signal has existed.
+pub spec fn recalls_too_early(
+  program: Program,
+  block: Block,
+  clocks: [Clock],
+  route: Route,
+  level: Level,
+) -> Bool {
+  carries_value(program, block, route)
+    and op_at(block, end_of(route)) is some(:last(value, none))
+    and not waits_for(program, block, clocks, route, level, clocks.get(value))
+}
+
+pub spec fn nothing_recalls_too_early(program: Program, block: Block, clocks: [Clock]) -> Bool {
+  (every route: Route {
+    if is_output(block, start_of(route)) {
+      not recalls_too_early(program, block, clocks, route, :every_tick)
+    }
+  })
+    and every trail: Trail {
+      if is_trail(program, block, trail) {
+        not recalls_too_early(
+          program,
+          block,
+          clocks,
+          last_route(trail),
+          need_on_entry(program, block, trail),
+        )
+      }
+    }
 }

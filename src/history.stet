@@ -222,6 +222,7 @@ pub fn check_history(
   claim found.size >= old found.size
   claim if found.size == old found.size { no_output_reads_a_gap(program, block) }
   claim if found.size == old found.size { no_condition_reads_a_gap(program, block) }
+  claim if found.size == old found.size { gaps.nothing_recalls_too_early(program, block, clocks) }
 
   var seeds = condition_seeds(program, block, callees)
   spec of_conditions = seeds
@@ -241,6 +242,12 @@ pub fn check_history(
 
   search = recall.Search { block, clocks, links, seeds, reached }
   for (id, reach) in search.early_lasts() { found.push(explain(program, block, id, reach)) }
+
+  prove if found.size == old found.size {
+    gaps.nothing_recalls_too_early(program, block, clocks)
+  } by {
+    no_early_last_is_missed(program, search, of_conditions)
+  }
 
   prove if found.size == old found.size { no_output_reads_a_gap(program, block) } by {
     no_gap_is_reached(program, block, links, reached)

@@ -88,3 +88,48 @@ proof fn no_gap_is_reached(
     }
   }
 }
+
+proof fn no_early_last_is_missed(program: Program, search: recall.Search, of_conditions: [Seed]) {
+  require cover_block(search.links, program, search.block)
+    and every node: NodeId { is_settled(search.block, search.links, search.reached, node) }
+  require every each in search.seeds {
+    needs.is_seeded(search.reached, each.node, each.reach.passage)
+  }
+
+  require seed_trails(of_conditions, program, search.block)
+    and of_conditions.is_prefix_of(search.seeds)
+  require every output: NodeId {
+    if is_output(search.block, output) { has_seed(search.seeds, output, :every_tick) }
+  }
+
+  require recall.has_safe_lasts(search)
+  claim gaps.nothing_recalls_too_early(program, search.block, search.clocks)
+
+  block = search.block
+  prove every route: Route {
+    if is_output(block, start_of(route)) {
+      not gaps.recalls_too_early(program, block, search.clocks, route, :every_tick)
+    }
+  } by {
+    recall.no_route_is_too_early(program, search, route, :every_tick)
+  }
+
+  prove every trail: Trail {
+    if is_trail(program, block, trail) {
+      not gaps.recalls_too_early(
+        program,
+        block,
+        search.clocks,
+        last_route(trail),
+        need_on_entry(program, block, trail),
+      )
+    }
+  } by {
+    recall.no_route_is_too_early(
+      program,
+      search,
+      last_route(trail),
+      need_on_entry(program, block, trail),
+    )
+  }
+}

@@ -161,6 +161,20 @@ pub spec fn faster(clocks: [Clock], clock: Clock?, samplings: Int) -> Clock? {
   clocks.get(condition.signal)
 }
 
+// Whether `slow` is within `fast`, and so is each clock that's up to `samplings` faster than it.
+pub spec fn stays_within(
+  block: Block,
+  clocks: [Clock],
+  slow: Clock?,
+  samplings: Int,
+  fast: Clock?,
+) -> Bool {
+  every step in 0..=samplings {
+    faster(clocks, slow, step) is not none
+      and is_within(block, clocks, faster(clocks, slow, step), fast)
+  }
+}
+
 // Whether a window is true of the clocks of an arm and of a signal that it reads.
 pub spec fn is_window(
   block: Block,
@@ -230,6 +244,10 @@ pub proof fn operands_are_present_together(
 
   claim if block.nodes[id].op is :initialize(first, rest) {
     is_present(clocks, tick, first) == is_present(clocks, tick, rest)
+  }
+
+  claim if block.nodes[id].op is :last(_, some(start)) {
+    is_present(clocks, tick, start) == is_present(clocks, tick, id)
   }
 }
 

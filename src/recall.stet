@@ -1,6 +1,12 @@
 // `last(x)` has no value until `x` has existed. No output or condition may need it before that.
+part recall_lemmas
+
+import ./flow { Route, end_of, op_at, start_of }
+import ./gaps { Level, carries_value }
 import ./needs { Link, Reach, Seed }
-import ./network { Block, Clock, NodeId, Op }
+import ./network { Block, Clock, NodeId, Op, Program }
+import ./presence
+import ./routes
 import ./views
 
 // `reached` has all that the seeds need, by way of the links.
@@ -14,6 +20,8 @@ pub data Search {
 
 // Whether a node is only needed after a tick when `signal` existed.
 fn Search.is_late_enough(self, node: NodeId, signal: NodeId) -> Bool {
+  claim if result { is_late(self, node, @clocks.get(signal)) }
+
   @reached.get(node)?.passage.least is some(:after_first(samplings))
     and views.exists_throughout(@block, @clocks, node, samplings, signal)
 }
@@ -25,6 +33,8 @@ fn may_delay(op: Op, operand: NodeId) -> Bool {
 
 // The seeds, and each operand that's needed on other ticks than its reader is.
 fn Search.starts(self) -> List<Seed> {
+  claim has_starts(self, result.map(start => start.node))
+
   var starts = copy @seeds
   for reader, _ in @reached {
     for link in @links[reader] {
@@ -40,6 +50,8 @@ fn Search.starts(self) -> List<Seed> {
 // A need forgets the clock of its `->` as it passes to a faster one. So this spreads the needs
 // again, and stops at each node that's late enough for `signal`.
 fn Search.needed_before(self, signal: NodeId) -> Map<NodeId, Reach> {
+  claim is_closed(self, @clocks.get(signal), result)
+
   links = List<List<Link>>.filled_by(@links.size, reader => {
     if @is_late_enough(reader, signal) { [] } else { @links[reader] }
   })
@@ -50,6 +62,8 @@ fn Search.needed_before(self, signal: NodeId) -> Map<NodeId, Reach> {
 // Each `last` with no start that may be needed too early, and whose signal has the clock of this
 // one.
 fn Search.early_like(self, signal: NodeId) -> List<(NodeId, Reach)> {
+  claim if result.is_empty() { is_safe_for(self, @clocks.get(signal)) }
+
   @needed_before(signal).filter_map((node, reach) => {
     :last(value, none) = @block.nodes[node].op else return none
     if @clocks[value] != @clocks[signal] or @is_late_enough(node, signal) { return none }
@@ -59,8 +73,18 @@ fn Search.early_like(self, signal: NodeId) -> List<(NodeId, Reach)> {
 
 // Returns each `last` that has no start, and may be needed before its signal has existed.
 pub fn Search.early_lasts(self) -> List<(NodeId, Reach)> {
+  claim if result.is_empty() { has_safe_lasts(self) }
+
   var early = List<(NodeId, Reach)>(), searched = Set<Clock>()
   for node, _ in @reached {
+    invariant if early.is_empty() {
+      every clock in searched { is_safe_for(self, clock) }
+    }
+
+    invariant if early.is_empty() {
+      every done, _ in @reached { _rest.has(done) or is_safe_if_last(self, done) }
+    }
+
     :last(value, none) = @block.nodes[node].op else continue
     if @is_late_enough(node, value) or searched.has(@clocks[value]) { continue }
     searched.add(@clocks[value])

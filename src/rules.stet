@@ -29,6 +29,7 @@ pub spec fn keeps_the_rules(program: Program, callees: PortClocks, signature: Si
       if node.op is :call(call) { callees.has(call.block) }
     }
     and presence.is_well_clocked(block, callees, signature.clocks)
+    and gaps.nothing_recalls_too_early(program, block, signature.clocks)
 }
 
 pub spec fn shows_ports(program: Program, signature: Signature, ports: [Clock]) -> Bool {

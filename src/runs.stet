@@ -1,6 +1,7 @@
 // What the rule for first values is for: when a program runs, no output or condition takes the
-// value of a `pre` that has never ticked before. The definitions here are about ticks, and don't
-// use that rule, so a mistake in it would break these proofs. Nothing here runs.
+// value of a `pre` that has never ticked before, or of a `last` that has no start and whose signal
+// has never existed. The definitions here are about ticks, and don't use that rule, so a mistake in
+// it would break these proofs. Nothing here runs.
 part runs_lemmas
 
 import ./clock_rules { PortClocks }
@@ -121,11 +122,14 @@ pub spec fn tick_along_trail(
   }
 }
 
-// Whether a node is a `pre` that has no previous value on the tick `read_on`.
+// Whether a node is a `pre` or a `last` that has no previous value on the tick `read_on`.
 pub spec fn is_missing(block: Block, run: Run, node: NodeId, read_on: Int?) -> Bool {
-  op_at(block, node) is some(:previous(_))
-    and read_on is some(now)
-    and not has_ticked(run, clock_of(run, node), now)
+  now = read_on else return false
+  match op_at(block, node) {
+    some(:previous(_)) => not has_ticked(run, clock_of(run, node), now)
+    some(:last(value, none)) => not has_ticked(run, clock_of(run, value), now)
+    else => false
+  }
 }
 
 pub proof fn no_output_takes_a_missing_value(
@@ -149,6 +153,7 @@ pub proof fn no_output_takes_a_missing_value(
   prove not gaps.reads_a_gap(checked.program, block, route, :every_tick)
 
   routes_keep_needs(checked, [], block, run, route, now, :every_tick)
+  lasts_have_values(checked, block, run, route, now, :every_tick)
 }
 
 pub proof fn no_condition_takes_a_missing_value(
@@ -168,4 +173,24 @@ pub proof fn no_condition_takes_a_missing_value(
   )
 
   trails_keep_needs(checked, [], block, run, trail, now)
+
+  // The same trail, as far as the start of its last route.
+  start = Route.at(start_of(last_route(trail)))
+  entry: Trail = if trail is :from_callee(call, inside, _) {
+    :from_callee(call, inside, start)
+  } else {
+    :own(start)
+  }
+
+  trails_keep_needs(checked, [], block, run, entry, now)
+  if tick_along_trail(checked.program, block, run, entry, now) is some(entered) {
+    lasts_have_values(
+      checked,
+      block,
+      run,
+      last_route(trail),
+      entered,
+      need_on_entry(checked.program, block, trail),
+    )
+  }
 }

@@ -348,3 +348,53 @@ proof fn trails_keep_needs(
     }
   }
 }
+
+proof fn routes_that_wait_read_late(
+  checked: Checked,
+  block: Block,
+  run: Run,
+  route: Route,
+  now: Int,
+  level: Level,
+  clock: Clock?,
+) {
+  require rules.hold_together(checked.program, checked.callees, checked.signatures)
+  require is_run(checked, block, run) and carries_value(checked.program, block, route)
+  require is_asked([], run, start_of(route), now, level)
+  require gaps.waits_for(checked.program, block, run.signature.clocks, route, level, clock)
+  claim if tick_along(checked.program, block, run, route, now) is some(read_on) {
+    has_ticked(run, clock, read_on)
+  }
+
+  own = clock_of(run, end_of(route))
+  if need_along(checked.program, block, route, level) is :after_first(samplings)
+      and presence.stays_within(block, run.signature.clocks, own, samplings, clock) {
+    routes_keep_needs(checked, [], block, run, route, now, level)
+    if tick_along(checked.program, block, run, route, now) is some(read_on) {
+      samplings_add_up([], run, own, samplings, 0, read_on)
+    }
+  } else if route is :step(before, _) {
+    routes_that_wait_read_late(checked, block, run, before, now, level, clock)
+  }
+}
+
+proof fn lasts_have_values(
+  checked: Checked,
+  block: Block,
+  run: Run,
+  route: Route,
+  now: Int,
+  level: Level,
+) {
+  require rules.hold_together(checked.program, checked.callees, checked.signatures)
+  require is_run(checked, block, run) and carries_value(checked.program, block, route)
+  require is_asked([], run, start_of(route), now, level)
+  require not gaps.recalls_too_early(checked.program, block, run.signature.clocks, route, level)
+  claim if op_at(block, end_of(route)) is some(:last(_, _)) {
+    not is_missing(block, run, end_of(route), tick_along(checked.program, block, run, route, now))
+  }
+
+  if op_at(block, end_of(route)) is some(:last(value, none)) {
+    routes_that_wait_read_late(checked, block, run, route, now, level, clock_of(run, value))
+  }
+}

@@ -120,6 +120,13 @@ pub fn exists_throughout(
   samplings: Size,
   signal: NodeId,
 ) -> Bool {
+  claim if result {
+    presence.stays_within(block, clocks, clocks.get(node), samplings, clocks.get(signal))
+  }
+
   nodes = ancestry(clocks, node)
-  samplings < nodes.size and window_on(block, clocks, nodes[samplings], signal) is not none
+  fastest = nodes.get(samplings) else return false
+  window = window_on(block, clocks, fastest, signal) else return false
+  proof chains_stay_within(block, clocks, nodes, samplings, clocks.get(signal), window)
+  true
 }

@@ -56,3 +56,27 @@ proof fn limits_make_a_window(
     chains_get_faster(block, clocks, signal, 0, gaps.samplings_outside(window, samplings))
   }
 }
+
+proof fn chains_stay_within(
+  block: Block,
+  clocks: [Clock],
+  nodes: [NodeId],
+  samplings: Size,
+  outside: Clock?,
+  window: Window,
+) {
+  require is_chain(clocks, nodes) and samplings < nodes.size
+  require is_window(block, clocks, clocks.get(nodes[samplings]), outside, window)
+  claim presence.stays_within(block, clocks, clocks.get(nodes[0]), samplings, outside)
+
+  prove gaps.samplings_outside(window, 0) == 0
+  prove clocks.get(nodes[samplings]) is not none
+    and is_within(block, clocks, clocks.get(nodes[samplings]), outside)
+  prove every step in 0..=samplings {
+    faster(clocks, clocks.get(nodes[0]), step) is not none
+      and is_within(block, clocks, faster(clocks, clocks.get(nodes[0]), step), outside)
+  } by {
+    chains_get_faster(block, clocks, nodes, 0, step)
+    chains_get_faster(block, clocks, nodes, step, samplings)
+  }
+}
