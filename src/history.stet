@@ -118,9 +118,7 @@ fn condition_seeds(program: Program, block: Block, callees: Map<Size, Summary>) 
   claim seed_trails(result, program, block)
 
   var seeds = List<Seed>()
-  for at, port in block.ports {
-    invariant seed_ports(seeds, block.ports[..at])
-
+  for port in block.ports {
     some(:when(condition)) = port.clock else continue
     seeds.push(seed(condition.signal, :every_tick, condition.signal))
   }

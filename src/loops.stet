@@ -98,9 +98,7 @@ pub fn reached_from(reads: [List<NodeId>], start: NodeId) -> List<NodeId> {
     invariant every at in 0..done { reads_among(reads, reached, reached[at]) }
 
     reader = reached[done]
-    for position, other in reads[reader] {
-      invariant every earlier in reads[reader][..position] { reached.has(earlier) }
-
+    for other in reads[reader] {
       if not is_marked[other] {
         is_marked[other] = true
         reached.push(other)

@@ -81,10 +81,6 @@ pub fn Search.early_lasts(self) -> List<(NodeId, Reach)> {
       every clock in searched { is_safe_for(self, clock) }
     }
 
-    invariant if early.is_empty() {
-      every done, _ in @reached { _rest.has(done) or is_safe_if_last(self, done) }
-    }
-
     :last(value, none) = @block.nodes[node].op else continue
     if @is_late_enough(node, value) or searched.has(@clocks[value]) { continue }
     searched.add(@clocks[value])

@@ -70,8 +70,6 @@ proof fn chains_stay_within(
   claim presence.stays_within(block, clocks, clocks.get(nodes[0]), samplings, outside)
 
   prove gaps.samplings_outside(window, 0) == 0
-  prove clocks.get(nodes[samplings]) is not none
-    and is_within(block, clocks, clocks.get(nodes[samplings]), outside)
   prove every step in 0..=samplings {
     faster(clocks, clocks.get(nodes[0]), step) is not none
       and is_within(block, clocks, faster(clocks, clocks.get(nodes[0]), step), outside)
