@@ -88,3 +88,23 @@ try many_arms 0 'needs m, x' '
   print "switch m { M0 => { y = 0; }"
   for (i = 1; i < 5000; i++) printf "M%d => { y = x; }\n", i
   print "} }"'
+
+try lasts 0 'needs c' "$header"'
+  for (i = 1; i <= 30000; i++) {
+    printf "switch c { true => { t%d = last(s%d, 0); s%d = 0 -> last(t%d); }\n", i, i - 1, i, i
+    printf "false => { s%d = last(t%d, 0); } }\n", i, i
+  }
+  print "y = s30000; }"'
+
+many_lasts='printf "w = s0 when c; sum = 0"; for (i = 0; i < 50000; i++) print " + last(w)"'
+try covered_lasts 0 'needs c' "$header; $many_lasts"'; print "; y = 0 -> (sum when c); }"'
+try early_lasts 1 '50,000 problems found' "$header; $many_lasts"'; print "; y = 0 -> sum; }"'
+
+# Each signal has a clock of its own, and its `last` is only covered once an arm reads it.
+try many_recalled_clocks 0 'needs m' '
+  printf "type Mode = M0"; for (i = 1; i < 500; i++) printf " | M%d", i
+  print "; block b(m: Mode) returns (y: int) {"
+  for (i = 0; i < 500; i++) printf "was%d = last(s%d);\n", i, i
+  print "switch m {"
+  for (i = 0; i < 500; i++) printf "M%d => { s%d = 0 -> was%d; y = s%d; }\n", i, i, i, i
+  print "} }"'
