@@ -120,7 +120,7 @@ fn declarations(block: Block) -> List<Demand> {
 }
 
 // Where demands conflict, the earlier one wins, so the declared clocks come first, with those of
-// views.
+// views. A join that only a `last` reads comes after every equation, so it decides nothing.
 pub fn demands_in(block: Block, callees: PortClocks) -> List<Demand> {
   claim every clocks: List<Clock> {
     if meets_all(clocks, result) {
@@ -130,7 +130,7 @@ pub fn demands_in(block: Block, callees: PortClocks) -> List<Demand> {
   }
 
   var demands = declarations(block)
-  order = block.operands_first()
+  order = block.operands_first(through_lasts: false)
   for at, id in order {
     invariant every clocks: List<Clock> {
       if meets_all(clocks, demands) {

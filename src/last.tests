@@ -79,7 +79,8 @@ test "a signal that has to stay in its arm can only be named in a `last` there" 
 }
 
 test "a `last` outside an arm says why the signal can't leave it" {
-  expect faults_in("y = last(k, 0);" + when_true("c", "k = x when d;"))
+  partly = each("k = x when d;", "k = 1; sum = k + (x when d);")
+  expect faults_in("y = last(k, 0);" + when_true("c", partly))
     == ["k: `k` has to exist when c to leave its arm"]
 }
 

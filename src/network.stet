@@ -129,11 +129,15 @@ pub fn Op.operands(self) -> List<NodeId> {
 
 // Every node, after its operands wherever a cycle allows. Inferring in this order finds a conflict
 // where signals are combined, and not at the equation of one that was used before it was defined.
-pub fn Block.operands_first(self) -> List<NodeId> {
+// Unless it goes `through_lasts`, a `last` doesn't bring its signal forward.
+pub fn Block.operands_first(self, through_lasts: Bool) -> List<NodeId> {
   claim every id in 0..@nodes.size { result.has(id) }
 
   uses = graph.Graph.of(@nodes, (edges, node) => {
-    for operand in node.op.operands() { edges.add(operand) }
+    for operand in node.op.operands() {
+      is_recalled = node.op is :last(value, _) and operand == value
+      if through_lasts or not is_recalled { edges.add(operand) }
+    }
   })
 
   uses.postorder(List.filled_by(@nodes.size, id => id)).map(id => NodeId(id))

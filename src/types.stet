@@ -141,7 +141,7 @@ pub fn infer(program: Program, block: Block, edit found: List<Problem>) -> List<
     solver.need_same(block.signals[id].original, id)
   }
 
-  for id in block.operands_first() { solver.visit(id) }
+  for id in block.operands_first(through_lasts: true) { solver.visit(id) }
 
   for port in block.ports {
     if port.clock is some(:when(condition)) {
