@@ -61,7 +61,8 @@ Declarations and equations may come in any order, and `//` begins a comment.
 | `switch m { A => { … } B \| C => { … } }` | Equations for each case, wherever an equation may stand. |
 
 These expressions go from the loosest to the tightest. Operands have to share a clock, except for
-the arms of a merge, and a call's arguments, which follow its block's signature.
+the arms of a merge, the signal in a `last`, and a call's arguments, which follow its block's
+signature.
 
 | Write | For |
 |-|-|
@@ -72,6 +73,7 @@ the arms of a merge, and a call's arguments, which follow its block's signature.
 | `==` `!=` `<` `<=` `>` `>=` | Comparisons, which don't chain. |
 | `+` `-`, then `*` `/` `mod` | Arithmetic. `int(e)` and `real(e)` convert, and nothing else does. |
 | `pre e`, `-e` | `pre e` is `e` on the previous tick of its clock, and has no value on the first. |
+| `last(x)`, `last(x, start)` | The signal `x` on the latest earlier tick when it existed, or `start` until there is one. |
 | `merge m { A => a, B \| C => b }` | Joins signals that exist `when m is A` and `when m is B \| C`. A bool's cases are `true` and `false`. |
 | `if c then a else b` | A choice, where all three exist together. `b` goes on as far as a `when`. |
 
@@ -113,6 +115,30 @@ Here `torque` has the clock of `mode`, and `--locals` adds:
 - **Feedback.** Whatever a switch defines needs the tested signal, which needs a first value like
   any condition. An arm that reads a signal which it defines depends only on its own definition.
 
+### Carrying a value from one mode to the next
+
+In an arm, `pre torque` is the value from when that arm last ran. `last(torque)` is the latest
+value, whichever arm gave it:
+
+    switch mode {
+      Idle => { trim = 800.0 - speed; torque = trim; }
+      Drive => { torque = pedal + last(trim, 0.0); }
+      Limp => { torque = 50.0 -> last(torque) - 1.0; }
+    }
+
+- **Form.** `last(x)` and `last(x, start)` may stand in any expression, inside a switch or not. `x`
+  names an input, an output or a local, which needn't exist now. A signal that has to stay in its
+  arm can only be named there. `last` can still be a name, and if the program has a block named
+  `last`, then `last(…)` calls it.
+- **Type and clock.** The result has the type of `x`. Like a number it fits any clock, and it
+  decides nothing about the clock of `x`. `start` has the result's type and clock.
+- **Feedback.** It delays `x`, so `x` may be computed from it, and it doesn't put `x` in `needs`. It
+  doesn't delay `start`.
+- **First values.** With no start, it has no value until `x` has existed. A `->` covers that if `x`
+  exists on every tick of the `->`, which is judged as an arm's reading is. So the `->` above covers
+  `last(torque)`, but one in `Drive` wouldn't cover `last(trim)`, since `Drive` may run twice before
+  `Idle` does.
+
 ### What it refuses, though it might work
 
 The checker doesn't reason about values.
@@ -127,6 +153,11 @@ The checker doesn't reason about values.
 - Only `->` covers a missing first value, and `if first then 0 else pre x` doesn't. The `->` has to
   come before another `pre`, and before a merge into a faster clock than the `pre` has. Its own left
   side counts as needed on every tick that its result is.
+- A `last` carries a gap in its signal to later ticks, as a `pre` does, so the `->` has to come
+  before it. Its start counts as needed on every tick that its result is, also toward a cycle.
+- The `->` that covers a `last(x)` has to come before any `pre` or `last`. Give it a start instead
+  if it's first passed to a block, and the argument or a step inside that block may exist without
+  `x`.
 - Outside its switch, a signal that several arms define counts as a merge of them all, for cycles
   and first values, even in an arm of another switch that only runs with one of them.
 - Every block's outputs and every condition need a first value, whatever the caller does.
@@ -153,10 +184,10 @@ src/rules.stet puts them together.
 - **It has no cycle without a delay,** even through blocks in blocks, and `needs` leaves out no
   input that an output takes on the same tick.
 - **No output takes a previous value that doesn't exist yet,** on any tick of any run, even through
-  blocks in blocks. Nor does the condition of a `when`, a merge, a switch or a declared clock, in
-  the block or in one that it calls. In a run, each signal is present when its clock says, and the
-  conditions may have any values, so long as a name has the same inside an arm as outside.
-  src/runs.stet defines that.
+  blocks in blocks. That covers `pre`, and a `last(x)` before `x` has existed. Nor does the
+  condition of a `when`, a merge, a switch or a declared clock, in the block or in one that it
+  calls. In a run, each signal is present when its clock says, and the conditions may have any
+  values, so long as a name has the same inside an arm as outside. src/runs.stet defines that.
 
 Of the command, it's proved that standard output only gets the listing of such signatures, and that
 exit code 0 means that every block that was parsed got one, and that no problem was found. `--help`
@@ -171,13 +202,14 @@ and no signature.
 **Where the proofs stop.** They begin once the names are looked up, and take the types as given,
 including that a merge's arms list cases of its signal's own type. Looking up names includes
 working out which arm each equation is in, which outside signals an arm reads, which cases an inner
-switch has to list, and that no name is defined twice. The proofs end before a signature is turned
-into text. Apart from the two sentences on what isn't refused, they'd all hold of a checker that
-refused every block.
+switch has to list, which signal a `last` names and which arms that has to leave, and that no name
+is defined twice. The proofs end before a signature is turned into text. Apart from the two
+sentences on what isn't refused, they'd all hold of a checker that refused every block.
 
 So these are only tested: parsing, names, types, the printed text, that each problem is shown and
-where it points, that `needs` lists no more than it should, what may be fed back, that the checker
-ends without a crash, and that correct programs pass. Besides the examples:
+where it points, that `needs` lists no more than it should, what may be fed back, that naming a
+signal in `last` doesn't change its clock, that the checker ends without a crash, and that correct
+programs pass. Besides the examples:
 
 - 10,000 generated programs, with every type and operator, are compared with a separate model that
   expands every call. The blocks that pass are run tick by tick, to see that each signal is present
@@ -190,6 +222,8 @@ ends without a crash, and that correct programs pass. Besides the examples:
   clocks and `needs`. Those that pass are run tick by tick, to see that no arm reads an absent
   signal, and that one equation gives each signal its value just when its listed clock says. Gaps
   are sent through such blocks, both called and written out, which has to give one verdict.
+- 8,000 more such blocks have both forms of `last`, and are compared and run in the same way. In
+  1,000 programs with calls, adding `last(x, start)` has to change no inferred clock.
 
 test/large.sh runs huge programs. 100,000 equations take about a second and 600 MB. These grow
 faster than the program does:
@@ -203,6 +237,8 @@ faster than the program does:
   block with 300 of each take 600 MB.
 - Each signal that an arm reads or defines takes time for the arm's depth, and for its conditions'
   cases. Switches 10,000 deep take two seconds.
+- If a `last(x)` is refused, or only covered after a clock where `x` may not exist, its block is
+  searched again, once for each clock of such an `x`. 3,000 modes with one each take 12 seconds.
 
 ## The code
 
@@ -211,7 +247,7 @@ clocks and history. All but the first two read the form in src/network.stet.
 
 In that form, an arm has its own copy of each signal that it shares. A *view* brings a value in, and
 a *join* takes the arms' values out. bodies works out where each name belongs, and views what an arm
-may read.
+may read. history leaves the gap of a `last(x)` to recall.
 
 The rules are stated apart from the passes, in files that never run: presence for clocks, flow for
 cycles, and gaps and runs for first values. routes and the files of lemmas only hold proofs.
