@@ -166,50 +166,54 @@ The checker doesn't reason about values.
 
 ## What's proved, and what's tested
 
-These are proved of each block that gets a signature, and each block that it calls has one too.
-src/rules.stet puts them together.
+These are proved of each block that gets a signature, and so of each block that it calls. They
+start from the program as the checker has read it, and the reading is only tested. src/rules.stet
+puts them together.
 
 - **Its clocks agree** at every operator, sampling and merge, and each call fits its block's own
   signature. So signals that it combines are present on the same ticks, also through a block.
 - **Each input and output has the clock that was declared for it,** if any, and that clock mentions
   only inputs and outputs. **No clock depends on itself.**
 - **Each merge covers each case exactly once,** and all its arms test the merge's own signal. So it
-  has one value to take when it's present, and otherwise none. The merge check refuses no merge that
-  covers each case once.
-- **Each switch lists each case that's still possible exactly once,** and no other. Its check
-  refuses no switch that does.
+  has one value to take when it's present, and otherwise none. Such a merge is never called a
+  `bad merge`.
+- **Each switch lists each case that's still possible exactly once,** and no other. Such a switch is
+  never called a `bad switch`.
 - **An outside signal that an arm reads is present on every tick of that arm.**
 - **A signal that leaves a switch gets its value from exactly one arm** when it's present, and
   otherwise from none.
 - **It has no cycle without a delay,** even through blocks in blocks, and `needs` leaves out no
-  input that an output takes on the same tick.
-- **No output takes a previous value that doesn't exist yet,** on any tick of any run, even through
-  blocks in blocks. That covers `pre`, and a `last(x)` before `x` has existed. Nor does the
-  condition of a `when`, a merge, a switch or a declared clock, in the block or in one that it
-  calls. In a run, each signal is present when its clock says, and the conditions may have any
-  values, so long as a name has the same inside an arm as outside. src/runs.stet defines that.
+  input that an output takes on the same tick. The proof follows the values that are read. It's only
+  tested that this also catches a signal that decides, with no delay, whether it exists itself.
+- **No output or condition takes a previous value that doesn't exist yet,** on any tick, whatever
+  the inputs are, and even through blocks in blocks. That covers `pre`, and a `last(x)` before `x`
+  has existed. A condition is what a `when`, a merge, a switch or a declared clock tests.
+  src/runs.stet defines what it means to run a block.
 
-Of the command, it's proved that standard output only gets the listing of such signatures, and that
-exit code 0 means that every block that was parsed got one, and that no problem was found. `--help`
-is the exception to both. It's also proved to check as many texts as it was given files.
+Of the command, it's proved that standard output only gets such signatures. Exit code 0 means that
+no problem was found, and that every block that was parsed got a signature. `--help` is the
+exception to both.
 
-**Checked on every run.** These answers aren't proved where they're worked out, and the proofs above
-rest on checking them: the inferred clocks, the order in which blocks are checked, which signals a
-call passes and defines, that a signal exists in just the cases of the arms that it's taken from,
-and that the cases an inner switch leaves out can't occur. A wrong one gives a refusal or a crash,
-and no signature.
+**Checked on every run.** The proofs rely on some answers that the checker works out and then
+checks. If one is wrong, you get a refusal or a crash, and no signature. They are: the inferred
+clocks, the order in which blocks are checked, which signals a call passes and defines, that a
+signal exists in just the cases of the arms that define it, and that the cases an inner switch
+leaves out can't occur.
 
-**Where the proofs stop.** They begin once the names are looked up, and take the types as given,
-including that a merge's arms list cases of its signal's own type. Looking up names includes
-working out which arm each equation is in, which outside signals an arm reads, which cases an inner
-switch has to list, which signal a `last` names and which arms that has to leave, and that no name
-is defined twice. The proofs end before a signature is turned into text. Apart from the two
-sentences on what isn't refused, they'd all hold of a checker that refused every block.
+**Only tested.**
 
-So these are only tested: parsing, names, types, the printed text, that each problem is shown and
-where it points, that `needs` lists no more than it should, what may be fed back, that naming a
-signal in `last` doesn't change its clock, that the checker ends without a crash, and that correct
-programs pass. Besides the examples:
+- That correct programs pass. The proofs would hold of a checker that refused every block.
+- That every file you name is read, and parsed as it's written.
+- Names: which signal each one means, also in a `last`, and that none is defined twice. That
+  includes which arm an equation is in, which signals an arm reads and which have to leave it, and
+  which cases an inner switch has to list.
+- Types, including that a merge or a switch lists cases of its own signal's type.
+- That naming a signal in `last` doesn't change its clock.
+- That `needs` lists no more than it should.
+- The printed text of a signature, that each problem is shown, and where it points.
+- That the checker ends without a crash.
+
+Besides the examples, the tests do this:
 
 - 10,000 generated programs, with every type and operator, are compared with a separate model that
   expands every call. The blocks that pass are run tick by tick, to see that each signal is present
