@@ -1,13 +1,7 @@
 # Notes
 
 ## Open questions about the spec
-The owner has settled the first fourteen as they were decided. These are about `last`.
-
-1. **Which `->` covers a `last(x)` that has no start?** One on whose every tick `x` exists, judged
-   as an arm's reading is. So `0.0 -> last(trim)` is refused in arm `Drive` if only `Idle` defines
-   `trim`, since `Drive` may run twice before `Idle` does. The ticket doesn't say, and rule 4 holds.
-2. **Does `start` stand in for a value that `x` lacked when it existed?** No. After `x = pre z`, an
-   output can't depend on `last(x, 0)`, which has no value on the second tick.
+None. The owner has settled all sixteen as they were decided.
 
 ## Rules that must always hold
 1. Signals that I combine directly are present on exactly the same ticks, also through a block.
@@ -22,6 +16,7 @@ The owner has settled the first fourteen as they were decided. These are about `
 8. Whenever an output or a local exists, exactly one equation gives its value.
 9. A switch lists each case that's still possible exactly once, and rules 1 to 6 hold through it.
 10. Naming a signal in `last` never changes when that signal exists.
+11. A mismatch that only follows from another isn't reported.
 
 ## Other rules that a user would notice
 - Syntax errors are reported alone, at most one for each declaration, and then so are name errors.
@@ -30,7 +25,7 @@ The owner has settled the first fourteen as they were decided. These are about `
   first values. A block whose callee didn't pass is only checked for types and for the cases of
   merges and switches, and is named after the problems.
 - Problems come in the order of the source. Signals that all feed each other are reported as one
-  cycle, and a mismatch that only follows from another isn't reported.
+  cycle.
 - A clock that nothing decides is `always`, or in an arm, the arm's. So an input that a block never
   uses, or only reads in arms, has to be passed on that block's own clock, unless it's declared
   otherwise.
