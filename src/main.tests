@@ -475,3 +475,36 @@ test "`last` decides nothing about its signal's clock" with scenarios {
     """
   expect_listing("", input, stdout)
 }
+
+test "a `->` covers a `pre` that comes through some arms of a switch" with scenarios {
+  input = """
+    type Mode = Off | Idle | Drive | Limp;
+    block same(m: Mode, speed: int when m is Idle | Drive) returns (y: int) \{
+      before = pre speed;
+      switch m \{ Off | Limp => \{} Idle => \{ k = before; } Drive => \{ k = before + 1; } }
+      y = 0 -> k;
+    }
+    block fewer(m: Mode, speed: int when m is not Off) returns (y: int) \{
+      before = pre speed;
+      switch m \{ Off | Limp => \{} Idle => \{ k = before; } Drive => \{ k = before + 1; } }
+      y = 0 -> k;
+    }
+    """
+  stdout = """
+    block same
+      in     m       Mode  always
+      in     speed   int   when m is Idle | Drive
+      out    y       int   when m is Idle | Drive  needs m
+      local  before  int   when m is Idle | Drive
+      local  k       int   when m is Idle | Drive
+
+    block fewer
+      in     m       Mode  always
+      in     speed   int   when m is Idle | Drive | Limp
+      out    y       int   when m is Idle | Drive         needs m
+      local  before  int   when m is Idle | Drive | Limp
+      local  k       int   when m is Idle | Drive
+
+    """
+  expect_listing("--locals", input, stdout)
+}

@@ -265,3 +265,38 @@ test "a cycle is shown at the equation of the arm that's on it" {
   text = program("w = y; switch c [ true => [ y = 0; ] false => [ y = w; ] ]")
   expect text[report_on(text).problems[0].span.start..].starts_with("y = w;")
 }
+
+// A switch on `m` whose arm `Off` is empty.
+fn unless_off(standby: Str, active: Str) -> Text {
+  "switch m [ Off => [] Standby => [ {standby} ] Active => [ {active} ] ]"
+}
+
+test "a `->` after a switch covers an outside `pre` that exists on all its ticks" {
+  way = each(
+    unless_off("k = w;", "k = w + 1;"),
+    unless_off(or_zero("c", "k = w;"), "k = 0;"),
+    unless_off("j = w;", "j = w;") + unless_off("k = j;", "k = j;"),
+    unless_off("j = w;", "") + unless_off("k = j;", "k = 0;"),
+  )
+  start = "w = pre (x when m is not Off);"
+  expect kinds_of("{start} {way} y = 0 -> k;") == ""
+  expect kinds_of(start + when_true("d", "{way} y = 0 -> k;")) == ""
+  expect kinds_of("{start} {way} y = k;") == "history"
+  expect kinds_of("{start} {way} y = 0 -> pre k;") == "history"
+}
+
+test "it doesn't cover one that exists on only some of them" {
+  for case in ["Standby", "Off | Standby"] {
+    expect kinds_of("w = pre (x when m is {case}); y = 0 -> k;" + unless_off("k = w;", "k = 0;"))
+      == "history"
+  }
+}
+
+test "that switch may be in a block, with or without the `->`" {
+  body = unless_off("k = a;", "k = a + 1;").replace("[", "\{").replace("]", "}")
+  callee = "block pick(m: Mode, a: int when m is not Off) returns (k: int, covered: int) "
+    + "\{ {body} covered = 0 -> k; }"
+  call = "p, q = pick(m, pre (x when m is not Off));"
+  expect faults(program("{call} y = q + (0 -> p);") + callee) == []
+  expect faults(program("{call} y = q + p;") + callee).size == 1
+}
