@@ -6,6 +6,7 @@ import ./modes { Controller, numbers }
 import ./modes_generated { body_text, cases_text, clock_text, generate, source_of }
 import ./modes_run { has_cycle, has_gap, needs, run_ticks }
 import ./problems { Source }
+import ./relays { relay_of, source }
 
 // What a signal's row says, but for its role and its type, which is `any` if no value enters it.
 fn expected_row(made: Controller, signal: Int) -> Text {
@@ -133,6 +134,24 @@ test "a gap gets through a call just if it gets through the callee's switches, w
 
   expect counts.keys().sorted() == ["", "history"]
   expect counts.all((_, count) => count >= 500)
+}
+
+test "a `pre` that's handed from switch to switch gets the model's verdict, also through a call" {
+  set_time_limit(120s)
+  var counts = Map<Text, Int>()
+  for seed in 0..1500 {
+    relay = relay_of(seed, :previous(:signal(source)))
+    verdict = compare_with_model(relay.made, with_calls: false).join(" ")
+    counts.increment(verdict)
+    for from in 1..relay.stages.size {
+      for to in from + 1..=relay.stages.size {
+        expect verdict_on(relay.with_call(from, to)) == verdict.trim_prefix("passed")
+      }
+    }
+  }
+
+  expect counts.keys().sorted() == ["history", "passed"]
+  expect counts.all((_, count) => count >= 300)
 }
 
 test "a damaged switch is reported, and each block is accounted for" (

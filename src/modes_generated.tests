@@ -171,7 +171,7 @@ fn term_text(term: Term, with_calls: Bool) -> Text {
   }
 }
 
-const declarations = """
+pub const declarations = """
   type Mode = A | B | C;
   block start(a: Mode, b: Mode) returns (y: Mode) \{ y = a -> b; }
   block on_A(x: Mode, m: Mode) returns (y: Mode) \{ y = x when m is A; }
@@ -202,12 +202,13 @@ pub fn body_text(made: Controller, body: Int, with_calls: Bool) -> Text {
   text
 }
 
+pub fn block_text(made: Controller, name: Str, inputs: [Int], outputs: [Int], body: Str) -> Text {
+  given = inputs.map(at => "s{at}: Mode {clock_text(made.clock_of(at, 0).last_items(1))}")
+  returned = outputs.map(at => "s{at}: Mode")
+  "block {name}({given.join(", ")}) returns ({returned.join(", ")}) \{\n{body}}\n"
+}
+
 pub fn source_of(made: Controller, with_calls: Bool = false) -> Text {
-  inputs = List.filled_by(
-    made.inputs.size,
-    at => "s{at}: Mode {clock_text(made.clock_of(at, 0).last_items(1))}",
-  )
-  outputs = made.outputs.map(at => "s{at}: Mode")
-  "block made({inputs.join(", ")}) returns ({outputs.join(", ")}) \{\n"
-    + "{body_text(made, 0, with_calls)}}\n{declarations}"
+  body = body_text(made, 0, with_calls)
+  block_text(made, "made", numbers(made.inputs.size), made.outputs, body) + declarations
 }

@@ -2,7 +2,7 @@
 import random { Rng }
 import ./generated { Term, Test }
 import ./model { Accident }
-import ./modes { Controller, follows, numbers }
+import ./modes { Conditions, Controller, follows, numbers }
 import ./modes_last { has_gap_from_last }
 
 fn read_at_once(term: Term) -> List<Int> {
@@ -43,62 +43,56 @@ pub fn needs(made: Controller, output: Int, input: Int) -> Bool {
   made.equations_of(output, 0).any(at => needed_by(made, at).1.has(input))
 }
 
-// A gap of n may be on the first tick that meets the first n conditions of a term's clock.
-const no_gap = -1
-const anywhere = 1000
+// The clocks on whose first ticks a term may have no value.
+type Gap = Set<Conditions>
 
-// `of_equations` grows until nothing changes.
-type Gaps { made: read Controller, of_equations: List<Int>, has_bad_test: Bool = false }
+// Stands for a gap that may be on any tick, which no `->` covers.
+const anywhere: Conditions = [Test { signal: -1, cases: [] }]
 
-fn Gaps.of_signal(self, signal: Int, body: Int) -> Int {
-  owner = @made.owner(signal, body)
-  clock = @made.clock_of(signal, owner)
-  var worst = no_gap
-  for at in @made.equations_of(signal, owner) {
-    gap = @of_equations[at]
-    if gap == no_gap { continue }
-    own = @made.clock_of(signal, @made.equations[at].body)
-    if gap > clock.size or own[..gap] != clock[..gap] { return anywhere }
-    worst = max(worst, gap)
-  }
+fn delayed(gap: Gap) -> Gap { Set.of(gap.map(_ => copy anywhere)) }
 
-  if owner == body or worst == no_gap { return worst }
-  arm = @made.body_clock(body)
-  var seen = 0
-  while seen < min(worst, arm.size) and arm[seen] == clock[seen] { seen += 1 }
-  while not follows(clock[..worst], arm[..seen]) { seen += 1 }
-  seen
+// A gap is only still on a merge's first tick if its `pre` exists on every tick of that merge.
+fn merged(gap: Gap, clock: [Test]) -> Gap {
+  Set.of(gap.map(own => if follows(own, clock) { copy own } else { copy anywhere }))
 }
 
-fn Gaps.of_term(edit self, term: Term, body: Int, depth: Int) -> Int {
+// `of_equations` grows until nothing changes.
+type Gaps { made: read Controller, of_equations: List<Gap>, has_bad_test: Bool = false }
+
+fn Gaps.of_signal(self, signal: Int, body: Int) -> Gap {
+  owner = @made.owner(signal, body)
+  gap = Set.of(@made.equations_of(signal, owner).flat_map(at => @of_equations[at].keys()))
+  merged(gap, @made.clock_of(signal, owner))
+}
+
+fn Gaps.of_term(edit self, term: Term, body: Int, clock: Conditions) -> Gap {
   if term is :sample(_, Test { signal, .. }) | :merge(signal, _)
-      and @of_signal(signal, body) != no_gap {
+      and not @of_signal(signal, body).is_empty() {
     @has_bad_test = true
   }
 
-  inner_depth = match term {
-    :sample(_, _) => depth - 1
-    :merge(_, _) => depth + 1
-    else => depth
+  inner: List<Gap> = match term {
+    :sample(value, _) => [@of_term(value, body, clock[..clock.size - 1])]
+    :merge(_, arms) => arms.map(arm => @of_term(arm.term, body, clock + [arm.test]))
+    else => term.parts().map(part => @of_term(part, body, clock))
   }
 
-  inner = term.parts().map(part => @of_term(part, body, inner_depth))
-  worst = inner.max() else no_gap
+  all = Set.of(inner.flat_map(gap => gap.keys()))
   match term {
     :signal(signal) => @of_signal(signal, body)
-    :previous(_) => if worst == no_gap { depth } else { anywhere }
-    :last(signal, _) if @made.equations_of(signal, 0).any(at => @of_equations[at] != no_gap) =>
-      anywhere
-    :initialize(_, _) if inner[1] != anywhere => inner[0]
-    else => if worst > depth { anywhere } else { worst }
+    :previous(_) => delayed(all).union(Set.of([clock]))
+    :last(signal, _) => all.union(delayed(@of_signal(signal, 0)))
+    :initialize(_, _) if not inner[1].has(anywhere) => inner[0]
+    :merge(_, _) => merged(all, clock)
+    else => all
   }
 }
 
 fn has_gap_from_pre(made: Controller) -> Bool {
-  var gaps = Gaps { made, of_equations: List.filled(made.equations.size, no_gap) }
+  var gaps = Gaps { made, of_equations: List.filled(made.equations.size, Set<Conditions>()) }
   loop {
     next = made.equations.map(
-      each => gaps.of_term(each.term, each.body, made.clock_of(each.signal, each.body).size)
+      each => gaps.of_term(each.term, each.body, made.clock_of(each.signal, each.body))
     )
     if next == gaps.of_equations { break }
     gaps.of_equations = next
@@ -106,9 +100,9 @@ fn has_gap_from_pre(made: Controller) -> Bool {
 
   gaps.has_bad_test
     or made.bodies.any(
-      arm => arm.test is some(test) and gaps.of_signal(test.signal, arm.parent) != no_gap
+      arm => arm.test is some(test) and not gaps.of_signal(test.signal, arm.parent).is_empty()
     )
-    or made.outputs.any(output => gaps.of_signal(output, 0) != no_gap)
+    or made.outputs.any(output => not gaps.of_signal(output, 0).is_empty())
 }
 
 // The clocks have to agree.
