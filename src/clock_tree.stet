@@ -1,0 +1,204 @@
+// What follows from a tick of a clock: which cases a signal may have, and so what else exists.
+import ./network { Block, Clock, Condition, NodeId }
+import ./presence { Tick, are_one_signal, is_on, is_possible, is_present }
+
+// What's known of a tick: `node` exists on it, and each fact is true if its signal exists. The
+// facts are for ticks that no node's clock describes, such as those of either of two arms.
+pub data Known { node: NodeId, more: Frozen<List<Condition>>? = none }
+
+pub fn Known.of(node: NodeId, take facts: List<Condition>) -> Known {
+  claim result.node == node and result.facts() == facts
+
+  if facts.is_empty() { Known { node } } else { Known { node, more: Frozen.of(facts) } }
+}
+
+pub fn Known.facts(self) -> [Condition] {
+  if @more is some(facts) { facts.value } else { [] }
+}
+
+// `depths` counts the conditions in each node's clock.
+pub type ClockTree {
+  pub readonly block: read Block,
+  pub readonly clocks: [Clock],
+  depths: List<Size>,
+}
+
+// No clock may depend on itself.
+pub fn ClockTree.new(block: Block, clocks: [Clock]) -> ClockTree {
+  claim result.block == block and result.clocks == clocks
+
+  var depths = List<Size>.filled(clocks.size, 0), waiting = List<NodeId>()
+  for start in 0..clocks.size {
+    var node: NodeId = start
+    while depths[node] == 0 and clocks[node] is :when(condition) {
+      waiting.push(node)
+      node = condition.signal
+    }
+
+    while waiting.pop() is some(slower) {
+      depths[slower] = depths[node] + 1
+      node = slower
+    }
+  }
+
+  ClockTree { block, clocks, depths }
+}
+
+// Whether each copy of a signal that's present has one of `cases`.
+pub spec fn has_case(
+  block: Block,
+  clocks: [Clock],
+  tick: Tick,
+  signal: NodeId,
+  cases: [Size],
+) -> Bool {
+  every other: NodeId {
+    if are_one_signal(block, signal, other) and is_present(clocks, tick, other) {
+      tick.cases.get(other) is some(case) and cases.has(case)
+    }
+  }
+}
+
+pub spec fn holds(block: Block, clocks: [Clock], tick: Tick, known: Known) -> Bool {
+  is_possible(block, clocks, tick)
+    and is_present(clocks, tick, known.node)
+    and every fact in known.facts() { has_case(block, clocks, tick, fact.signal, fact.cases) }
+}
+
+pub spec fn ClockTree.implies(self, known: Known, other: Known) -> Bool {
+  every tick: Tick {
+    if holds(@block, @clocks, tick, known) { holds(@block, @clocks, tick, other) }
+  }
+}
+
+spec fn ClockTree.limits(self, known: Known, signal: NodeId, cases: [Size]) -> Bool {
+  every tick: Tick {
+    if holds(@block, @clocks, tick, known) { has_case(@block, @clocks, tick, signal, cases) }
+  }
+}
+
+fn narrowed(possible: List<Size>?, cases: [Size]) -> List<Size> {
+  claim every case in cases {
+    if possible is not some(earlier) or earlier.has(case) { result.has(case) }
+  }
+
+  earlier = possible else return copy cases
+  allowed = Set.of(cases)
+  earlier.filter(case => allowed.has(case))
+}
+
+// The cases that a signal may have, or none if nothing that's known tests it.
+fn ClockTree.cases_of(self, known: Known, signal: NodeId) -> List<Size>? {
+  claim are_one_signal(@block, signal, signal)
+  claim if result is some(cases) { @limits(known, signal, cases) }
+
+  original = @block.signals[signal].original
+  var possible: List<Size>? = none, node = known.node
+  for fact in known.facts() {
+    invariant if possible is some(cases) { @limits(known, signal, cases) }
+
+    if @block.signals[fact.signal].original == original {
+      possible = narrowed(possible, fact.cases)
+    }
+  }
+
+  while @clocks[node] is :when(condition) {
+    invariant if possible is some(cases) { @limits(known, signal, cases) }
+    invariant @implies(known, Known { node })
+
+    node = condition.signal
+    if @block.signals[node].original == original { possible = narrowed(possible, condition.cases) }
+  }
+
+  possible
+}
+
+// Whether a signal is known to have one of `cases`, if it exists.
+pub fn ClockTree.says(self, known: Known, signal: NodeId, cases: [Size]) -> Bool {
+  claim if result {
+    are_one_signal(@block, signal, signal) and @limits(known, signal, cases)
+  }
+
+  possible = @cases_of(known, signal) else return false
+  allowed = Set.of(cases)
+  possible.all(case => allowed.has(case))
+}
+
+// A node on the slowest clock that those of `a` and `b` are both sampled from.
+fn ClockTree.shared(self, a: NodeId, b: NodeId) -> NodeId {
+  claim @implies(Known { node: a }, Known { node: result })
+  claim @implies(Known { node: b }, Known { node: result })
+
+  var above_a = a, above_b = b
+  while @depths[above_a] != @depths[above_b] or @clocks[above_a] != @clocks[above_b] {
+    invariant @implies(Known { node: a }, Known { node: above_a })
+    invariant @implies(Known { node: b }, Known { node: above_b })
+
+    if @depths[above_a] > @depths[above_b] {
+      above_a = @condition(above_a).signal
+    } else {
+      above_b = @condition(above_b).signal
+    }
+  }
+
+  above_a
+}
+
+fn ClockTree.condition(self, node: NodeId) -> read Condition {
+  :when(condition) = @clocks[node] else panic("every clock is sampled from `always`")
+  condition
+}
+
+// Whether each condition of a node's clock follows from what's known of the same signal.
+pub fn ClockTree.exists(self, known: Known, node: NodeId) -> Bool {
+  claim if result { @implies(known, Known { node }) }
+
+  shared = @shared(known.node, node)
+  var above = node
+  while @clocks[above] != @clocks[shared] {
+    invariant if @implies(known, Known { node: above }) { @implies(known, Known { node }) }
+
+    condition = @condition(above)
+    if not @says(known, condition.signal, condition.cases) { return false }
+    above = condition.signal
+  }
+
+  true
+}
+
+// Whether `other` follows from `known`.
+pub fn ClockTree.is_within(self, known: Known, other: Known) -> Bool {
+  claim if result { @implies(known, other) }
+
+  @exists(known, other.node) and other.facts().all(fact => @says(known, fact.signal, fact.cases))
+}
+
+// All that's known of a tick if either `a` or `b` is.
+pub fn ClockTree.either(self, a: Known, b: Known) -> Known {
+  claim @implies(a, result) and @implies(b, result)
+
+  shared = @shared(a.node, b.node)
+  var facts = List<Condition>()
+  for tested in @tested_below(if @depths[a.node] < @depths[b.node] { a } else { b }, shared) {
+    invariant every fact in facts {
+      @limits(a, fact.signal, fact.cases) and @limits(b, fact.signal, fact.cases)
+    }
+
+    in_a = @cases_of(a, tested.signal) else continue
+    in_b = @cases_of(b, tested.signal) else continue
+    facts.push(Condition { ..tested, cases: Frozen.of(Set.of(in_a + in_b).keys().sorted()) })
+  }
+
+  Known.of(shared, facts)
+}
+
+// What's known beyond the clock of the node `faster`.
+fn ClockTree.tested_below(self, known: Known, faster: NodeId) -> List<Condition> {
+  var conditions = copy known.facts(), node = known.node
+  while @depths[node] > @depths[faster] {
+    conditions.push(@condition(node))
+    node = @condition(node).signal
+  }
+
+  conditions
+}
