@@ -1,6 +1,7 @@
 // Runs each check over a program.
 import ./call_order
-import ./clock_rules { PortClocks }
+import ./clock_rules { CalleeClocks }
+import ./clock_tree { ClockTree }
 import ./clocks
 import ./coverage
 import ./feedback { Feedthrough }
@@ -31,7 +32,7 @@ pub fn Report.listing(self, with_locals: Bool) -> Text {
 
 // What a call needs to know of each block that has passed.
 type Callees {
-  clocks: PortClocks = Map(),
+  clocks: CalleeClocks = Map(),
   feedthrough: Map<Size, Feedthrough> = Map(),
   history: Map<Size, history.Summary> = Map(),
 }
@@ -40,7 +41,7 @@ type Callees {
 fn check_block(program: Program, id: Size, callees: Callees, edit report: Report) -> Signature? {
   proved require every block in program.blocks { network.is_wired(program, block) }
   proved require feedback.are_true(program, callees.feedthrough)
-  proved require history.are_true(program, callees.history)
+  proved require history.are_true(program, callees.clocks, callees.history)
   claim if result is some(signature) {
     signature.block == id and rules.keeps_the_rules(program, callees.clocks, signature)
   }
@@ -71,8 +72,14 @@ fn check_block(program: Program, id: Size, callees: Callees, edit report: Report
 
   feedthrough = feedback.check_feedback(program, block, callees.feedthrough, edit report.problems)
   node_clocks = try clocks.infer(program, block, callees.clocks, edit report.problems)
-  history.check_history(program, block, node_clocks, callees.history, edit report.problems)
+  history.check_history(
+    program,
+    ClockTree(block, node_clocks),
+    callees.history,
+    edit report.problems,
+  )
   if report.problems.size > found_before { return none }
+  proof history.runs_fit(program, callees.clocks, callees.history, block, node_clocks)
 
   if not coverage.has_right_joins(program, block) {
     panic("a signal is joined from just the arms in which it exists")
@@ -102,15 +109,17 @@ fn check_blocks(program: Program, edit report: Report) {
     }
 
     invariant feedback.are_true(program, callees.feedthrough)
-    invariant history.are_true(program, callees.history)
+    invariant history.are_true(program, callees.clocks, callees.history)
 
     signature = check_block(program, id, callees, edit report) else continue
     spec earlier = callees.clocks
     if called.has(id) {
       block = program.blocks[id]
-      callees.clocks[id] = signature.clocks[..block.ports.size]
+      proof history.runs_fit(program, callees.clocks, callees.history, block, signature.clocks)
+      callees.clocks[id] = signature.clocks
       callees.feedthrough[id] = signature.feedthrough
-      callees.history[id] = history.summarize(program, block, callees.history)
+      tree = ClockTree(block, signature.clocks)
+      callees.history[id] = history.summarize(program, tree, callees.history)
     }
 
     proof rules.one_more_signature(program, earlier, callees.clocks, report.signatures, signature)
@@ -126,7 +135,7 @@ pub fn check_program(sources: [Source]) -> Report {
   }
 
   var report = Report {}
-  spec no_callees: PortClocks = Map()
+  spec no_callees: CalleeClocks = Map()
   prove rules.hold_together(report.program, no_callees, report.signatures)
   written = parser.parse(sources, edit report.problems)
   if report.problems.is_empty() and names.resolve(written, edit report.problems) is some(resolved) {

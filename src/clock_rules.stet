@@ -30,9 +30,9 @@ pub spec fn meets_all(clocks: [Clock], demands: [Demand]) -> Bool {
   every demand in demands { meets(clocks, demand) }
 }
 
-// For each block that has passed, the clocks of its inputs and outputs. They only mention each
-// other.
-pub type PortClocks = Map<Size, List<Clock>>
+// For each block that has passed, its nodes' clocks. Those of its inputs and outputs come first,
+// and only mention each other.
+pub type CalleeClocks = Map<Size, List<Clock>>
 
 // A call runs its block on a clock of its own, which is what `always` means inside that block.
 fn at_call(clock: Clock, id: NodeId, call: Call) -> Term {
@@ -62,7 +62,7 @@ fn combination(id: NodeId, operands: [NodeId]) -> List<Demand> {
   [own_clock(id, :like(first))] + others
 }
 
-fn demands_of(block: Block, id: NodeId, callees: PortClocks) -> List<Demand> {
+fn demands_of(block: Block, id: NodeId, callees: CalleeClocks) -> List<Demand> {
   claim every clocks: List<Clock> {
     if meets_all(clocks, result) { agrees(block, callees, clocks, id) }
   }
@@ -121,7 +121,7 @@ fn declarations(block: Block) -> List<Demand> {
 
 // Where demands conflict, the earlier one wins, so the declared clocks come first, with those of
 // views. A join that only a `last` reads comes after every equation, so it decides nothing.
-pub fn demands_in(block: Block, callees: PortClocks) -> List<Demand> {
+pub fn demands_in(block: Block, callees: CalleeClocks) -> List<Demand> {
   claim every clocks: List<Clock> {
     if meets_all(clocks, result) {
       keeps_declared_clocks(block, clocks)

@@ -88,7 +88,7 @@ fn narrowed(possible: List<Size>?, cases: [Size]) -> List<Size> {
 }
 
 // The cases that a signal may have, or none if nothing that's known tests it.
-fn ClockTree.cases_of(self, known: Known, signal: NodeId) -> List<Size>? {
+pub fn ClockTree.cases_of(self, known: Known, signal: NodeId) -> List<Size>? {
   claim are_one_signal(@block, signal, signal)
   claim if result is some(cases) { @limits(known, signal, cases) }
 
@@ -144,7 +144,7 @@ fn ClockTree.shared(self, a: NodeId, b: NodeId) -> NodeId {
   above_a
 }
 
-fn ClockTree.condition(self, node: NodeId) -> read Condition {
+pub fn ClockTree.condition(self, node: NodeId) -> read Condition {
   :when(condition) = @clocks[node] else panic("every clock is sampled from `always`")
   condition
 }

@@ -1,5 +1,5 @@
 // Infers a block's clocks, and explains where they don't agree.
-import ./clock_rules { Demand, PortClocks }
+import ./clock_rules { Demand, CalleeClocks }
 import ./clock_solver { Solution }
 import ./loops
 import ./network { Block, Clock, Condition, Listed, NodeId, Program }
@@ -229,13 +229,13 @@ fn Explainer.absent_reads(self, take in_doubt: Set<NodeId>) -> List<Problem> {
 }
 
 // A clock names its condition, so a caller has to have a name for each one in a signature.
-fn unnamed_conditions(program: Program, block: Block, callees: PortClocks) -> List<Problem> {
+fn unnamed_conditions(program: Program, block: Block, callees: CalleeClocks) -> List<Problem> {
   var found = List<Problem>()
   for node in block.nodes {
     :call(call) = node.op else continue
     callee = program.blocks[call.block]
     var conditions = Set<NodeId>()
-    for clock in callees[call.block] {
+    for clock in callees[call.block][..callee.ports.size] {
       if clock is :when(condition) { conditions.add(condition.signal) }
     }
 
@@ -295,7 +295,7 @@ fn is_tree(clocks: [Clock], signal_count: Size) -> Bool {
 }
 
 // The clocks that `infer` gives if it finds no problem. It's none if a call can't be given any.
-pub fn propose(program: Program, block: Block, callees: PortClocks) -> List<Clock>? {
+pub fn propose(program: Program, block: Block, callees: CalleeClocks) -> List<Clock>? {
   if not unnamed_conditions(program, block, callees).is_empty() { return none }
   clock_solver.solve(block, clock_rules.demands_in(block, callees)).clocks
 }
@@ -304,7 +304,7 @@ pub fn propose(program: Program, block: Block, callees: PortClocks) -> List<Cloc
 pub fn infer(
   program: Program,
   block: Block,
-  callees: PortClocks,
+  callees: CalleeClocks,
   edit found: List<Problem>,
 ) -> List<Clock>? {
   claim if result is some(clocks) { is_well_clocked(block, callees, clocks) }

@@ -1,149 +1,186 @@
 // `pre x` has no value on the first tick of its clock. No output or condition may need it then.
 part history_lemmas
 
-import ./flow { Route, end_of, is_output, start_of }
-import ./gaps {
-  Level, Trail, at_most, carries_value, is_trail, last_route, need_along, need_on_entry,
-  no_condition_reads_a_gap, no_output_reads_a_gap, reads_a_gap,
-}
-import ./needs { Link, Need, Passage, Reach, Seed }
+import ./clock_rules { CalleeClocks }
+import ./clock_tree { ClockTree }
+import ./flow { Route, end_of, is_output, op_at, start_of }
+import ./gaps { Trail, carries_value, is_trail, last_route }
+import ./needs { Link, Need, Passage, Reach, Seed, after_first }
 import ./network { Block, Call, Clock, NodeId, Op, Port, Program }
+import ./ports
+import ./presence
 import ./problems { Label, Problem }
 import ./recall
-import ./routes { asks, cover_block, has_reached, is_settled, level_of }
+import ./routes { cover_block, has_reached, is_needed, is_settled }
+import ./runs { Checked, Run, tick_along, tick_along_trail }
 
 // What a block needs of its inputs: for each output, a link to each input that it depends on, and
-// for each input, what the block's conditions need of it.
-pub data Summary { outputs: List<List<Link>>, conditions: List<Need?> }
+// for each input, what the block's conditions need of it. The needs come from `ports.for_callers`.
+pub data Summary { outputs: List<List<Link>>, conditions: List<Need> }
 
-// Whether some links ask of each input all that the routes from an output need of it.
-spec fn cover_output(links: [Link], program: Program, block: Block, output: Int) -> Bool {
-  every route: Route, level: Level {
+// Whether some links ask for each input on all the ticks when the routes from an output read it.
+spec fn cover_output(links: [Link], program: Program, block: Block, run: Run, output: Int) -> Bool {
+  every route: Route, now: Int {
     if carries_value(program, block, route)
         and start_of(route) == output
-        and end_of(route) < block.input_count {
-      asks(links, level, end_of(route), need_along(program, block, route, level))
+        and end_of(route) < block.input_count
+        and tick_along(program, block, run, route, now) is some(read_on) {
+      any link in links {
+        link.operand == end_of(route)
+          and (ports.is_asked(block.input_count, run, link.passage.least, read_on)
+            or (link.passage.is_open and read_on == now))
+      }
     }
   }
 }
 
-// Whether each input is asked for all that the conditions need of it.
-spec fn cover_conditions(asked: [Need?], program: Program, block: Block) -> Bool {
-  every trail: Trail {
-    if is_trail(program, block, trail) and end_of(last_route(trail)) < block.input_count {
-      asked.get(end_of(last_route(trail))) is some(some(need))
-        and at_most(
-          need_along(program, block, last_route(trail), need_on_entry(program, block, trail)),
-          level_of(need),
-        )
+// Whether each input is asked for on all the ticks when the conditions read it.
+spec fn cover_conditions(asked: [Need], program: Program, block: Block, run: Run) -> Bool {
+  every trail: Trail, now: Int {
+    if is_trail(program, block, trail)
+        and end_of(last_route(trail)) < block.input_count
+        and tick_along_trail(program, block, run, trail, now) is some(read_on) {
+      asked.get(end_of(last_route(trail))) is some(need)
+        and ports.is_asked(block.input_count, run, need, read_on)
     }
   }
 }
 
-pub spec fn is_true(program: Program, block: Block, summary: Summary) -> Bool {
-  cover_conditions(summary.conditions, program, block) and every at, links in summary.outputs {
-    cover_output(links, program, block, block.input_count + at)
+pub spec fn is_true(program: Program, block: Block, run: Run, summary: Summary) -> Bool {
+  cover_conditions(summary.conditions, program, block, run) and every at, links in summary.outputs {
+    cover_output(links, program, block, run, block.input_count + at)
   }
 }
 
-pub spec fn are_true(program: Program, callees: Map<Size, Summary>) -> Bool {
-  every id, summary in callees {
-    program.blocks.get(id) is some(block) and is_true(program, block, summary)
+pub spec fn are_true(program: Program, clocks: CalleeClocks, callees: Map<Size, Summary>) -> Bool {
+  every checked: Checked, block: Block, run: Run {
+    if runs.builds_on(checked, program, clocks)
+        and runs.is_run(checked, block, run)
+        and callees.get(run.signature.block) is some(summary) {
+      is_true(program, block, run, summary)
+    }
   }
 }
 
 // Leads from a call's result to the arguments that it depends on.
 fn links_through(
   program: Program,
-  block: Block,
+  tree: ClockTree,
   source: NodeId,
   output: Size,
   callees: Map<Size, Summary>,
 ) -> List<Link> {
-  proved require are_true(program, callees)
-  claim routes.cover_arguments(result, program, block, :result(source, output))
+  claim every run: Run {
+    if fits(program, tree.block, tree.clocks, callees, run) {
+      routes.cover_arguments(result, program, tree, run, :result(source, output))
+    }
+  }
 
-  call = block.call_at(source)
+  call = tree.block.call_at(source)
   inner = callees[call.block].outputs[output]
-  inner.map(link => Link { ..link, operand: call.arguments[link.operand] })
+  links = inner.map(link => Link {
+    operand: call.arguments[link.operand],
+    passage: Passage {
+      ..link.passage,
+      least: ports.at_call(tree, source, call, link.passage.least),
+    },
+  })
+
+  prove every run: Run {
+    if fits(program, tree.block, tree.clocks, callees, run) {
+      routes.cover_arguments(links, program, tree, run, :result(source, output))
+    }
+  } by {
+    summaries_cover_arguments(program, tree, callees, run, source, call, output, inner, links)
+  }
+
+  links
 }
 
-fn links_of(program: Program, block: Block, id: NodeId, callees: Map<Size, Summary>) -> List<Link> {
-  proved require are_true(program, callees)
-  claim routes.cover_operands(result, block.nodes[id].op)
-  claim routes.cover_arguments(result, program, block, block.nodes[id].op)
+fn links_of(
+  program: Program,
+  tree: ClockTree,
+  id: NodeId,
+  callees: Map<Size, Summary>,
+) -> List<Link> {
+  claim every run: Run {
+    if fits(program, tree.block, tree.clocks, callees, run) {
+      routes.cover_operands(result, tree, run, id, tree.block.nodes[id].op)
+        and routes.cover_arguments(result, program, tree, run, tree.block.nodes[id].op)
+    }
+  }
 
-  match block.nodes[id].op {
+  op = tree.block.nodes[id].op
+  match op {
     // Any value may be the one that's read on the next tick, even the first.
     :previous(operand) | :last(operand, none) => [
       Link { operand, passage: needs.fixed(:every_tick) },
     ]
     :last(value, some(start)) => [
       Link { operand: value, passage: needs.fixed(:every_tick) },
-      Link { operand: start, passage: needs.unchanged },
+      Link { operand: start },
     ]
     :initialize(first, rest) => [
-      Link { operand: first, passage: needs.unchanged },
-      Link { operand: rest, passage: needs.fixed(:after_first(0)) },
+      Link { operand: first },
+      Link { operand: rest, passage: needs.fixed(after_first(id)) },
     ]
-    :sample(operand, _, _) => [Link { operand, passage: Passage { shift: -1 } }]
-    :merge(_, arms) | :join(_, arms, none) =>
-      arms.map(arm => Link { operand: arm.value, passage: Passage { shift: 1 } })
-    // A signal that one arm defines keeps that arm's clock, and so its first tick.
-    :join(_, arms, some(only)) => {
-      least = Need.after_first(if arms.all(arm => arm.condition == only) { 0 } else { 1 })
-      arms.map(arm => Link { operand: arm.value, passage: Passage { least, shift: 0 } })
-    }
-    :result(source, output) => links_through(program, block, source, output, callees)
+    // A `->` that reads a faster signal only covers that signal's first tick.
+    :sample(operand, _, _) | :view(operand, _) => [
+      Link { operand, passage: Passage { least: after_first(operand) } },
+    ]
+    :merge(_, arms) | :join(_, arms, _) => arms.map(arm => Link { operand: arm.value })
+    :result(source, output) => links_through(program, tree, source, output, callees)
     :switch(_, _) | :call(_) => []
-    :input | :constant(_) | :defined(_) | :view(_, _) | :mention(_) | :apply(_, _) =>
-      block.nodes[id].op.operands().map(operand => Link { operand, passage: needs.unchanged })
+    :input | :constant(_) | :defined(_) | :mention(_) | :apply(_, _) =>
+      op.operands().map(operand => Link { operand })
   }
 }
 
-fn links_in(program: Program, block: Block, callees: Map<Size, Summary>) -> List<List<Link>> {
-  proved require are_true(program, callees)
-  claim cover_block(result, program, block)
+fn links_in(program: Program, tree: ClockTree, callees: Map<Size, Summary>) -> List<List<Link>> {
+  claim every run: Run {
+    if fits(program, tree.block, tree.clocks, callees, run) {
+      cover_block(result, program, tree, run)
+    }
+  }
 
-  List.filled_by(block.nodes.size, id => links_of(program, block, id, callees))
+  List.filled_by(tree.block.nodes.size, id => links_of(program, tree, id, callees))
 }
 
-fn seed(node: NodeId, need: Need, sink: NodeId) -> Seed {
+fn seed(node: NodeId, take need: Need, sink: NodeId) -> Seed {
   Seed { node, reach: Reach { passage: needs.fixed(need), sink } }
 }
 
 // A condition decides which signals exist, so it's needed even where they aren't.
-fn condition_seeds(program: Program, block: Block, callees: Map<Size, Summary>) -> List<Seed> {
-  proved require are_true(program, callees)
-  claim seed_trails(result, program, block)
+fn condition_seeds(tree: ClockTree, callees: Map<Size, Summary>) -> List<Seed> {
+  claim seed_conditions(result, tree, callees)
 
   var seeds = List<Seed>()
-  for port in block.ports {
+  for port in tree.block.ports {
     some(:when(condition)) = port.clock else continue
     seeds.push(seed(condition.signal, :every_tick, condition.signal))
   }
 
-  for id, node in block.nodes {
-    invariant seed_ports(seeds, block.ports)
-    invariant every done in block.nodes[..id] { seed_node(seeds, callees, done.op) }
-
-    add_seeds(edit seeds, id, node.op, callees)
-  }
-
-  prove every trail: Trail {
-    if is_trail(program, block, trail) {
-      has_seed(seeds, start_of(last_route(trail)), need_on_entry(program, block, trail))
+  for id, node in tree.block.nodes {
+    invariant seed_ports(seeds, tree.block.ports)
+    invariant every done in 0..id {
+      seed_node(seeds, tree, callees, done, tree.block.nodes[done].op)
     }
+
+    add_seeds(edit seeds, tree, id, node.op, callees)
   }
 
   seeds
 }
 
-fn add_seeds(edit seeds: List<Seed>, id: NodeId, op: Op, callees: Map<Size, Summary>) {
-  claim seed_node(seeds, callees, op)
-  claim every node: NodeId, needed: Level {
-    if has_seed(old seeds, node, needed) { has_seed(seeds, node, needed) }
-  }
+fn add_seeds(
+  edit seeds: List<Seed>,
+  tree: ClockTree,
+  id: NodeId,
+  op: Op,
+  callees: Map<Size, Summary>,
+) {
+  claim seed_node(seeds, tree, callees, id, op)
+  claim (old seeds).is_prefix_of(seeds)
 
   if op is :sample(_, test, _) | :merge(test, _) | :switch(test, _) {
     seeds.push(seed(test, :every_tick, test))
@@ -152,9 +189,10 @@ fn add_seeds(edit seeds: List<Seed>, id: NodeId, op: Op, callees: Map<Size, Summ
   :call(call) = op else return
   asked = callees[call.block].conditions
   for input, need in asked {
-    invariant seed_inputs(seeds, call, asked[..input])
+    invariant seed_inputs(seeds, tree, id, call, asked[..input])
 
-    if need is some(known) { seeds.push(seed(call.arguments[input], known, id)) }
+    if need is :no_tick { continue }
+    seeds.push(seed(call.arguments[input], ports.at_call(tree, id, call, need), id))
   }
 }
 
@@ -182,7 +220,8 @@ fn gap_and_remedy(block: Block, delay: NodeId) -> (Text, Text) {
   ("has no value on its first tick", "give this `pre` a first value, as in `(0 -> pre x)`")
 }
 
-fn explain(program: Program, block: Block, delay: NodeId, reach: Reach) -> Problem {
+fn explain(program: Program, tree: ClockTree, delay: NodeId, reach: Reach) -> Problem {
+  block = tree.block
   sink = block.nodes[reach.sink]
   user = match sink.op {
     :mention(signal) => "the condition `{block.signals[signal].name}`"
@@ -193,7 +232,7 @@ fn explain(program: Program, block: Block, delay: NodeId, reach: Reach) -> Probl
   span = block.nodes[delay].span
   (text, help) = gap_and_remedy(block, delay)
   var labels: List<Label> = [Label { span, text }]
-  if reach.includes_first_tick() and reach.spoiler is some(spoiler) {
+  if not reach.waits_for(tree, delay) and reach.spoiler is some(spoiler) {
     labels.push(spoiler_label(program, block, spoiler))
   }
 
@@ -207,22 +246,34 @@ fn explain(program: Program, block: Block, delay: NodeId, reach: Reach) -> Probl
   }
 }
 
+// Returns each `pre` that may be needed on its first tick.
+fn early_pres(search: recall.Search) -> List<(NodeId, Reach)> {
+  claim if result.is_empty() { has_safe_pres(search) }
+
+  search.reached.filter_map((id, reach) => {
+    is_early =
+      search.tree.block.nodes[id].op is :previous(_) and not reach.waits_for(search.tree, id)
+    if is_early { (id, reach) } else { none }
+  })
+}
+
 // The block's clocks have to agree. This reports each `pre` or `last` that may be needed before it
 // has a value.
 pub fn check_history(
   program: Program,
-  block: Block,
-  clocks: [Clock],
+  tree: ClockTree,
   callees: Map<Size, Summary>,
   edit found: List<Problem>,
 ) {
-  proved require are_true(program, callees)
   claim found.size >= old found.size
-  claim if found.size == old found.size { no_output_reads_a_gap(program, block) }
-  claim if found.size == old found.size { no_condition_reads_a_gap(program, block) }
-  claim if found.size == old found.size { gaps.nothing_recalls_too_early(program, block, clocks) }
+  claim every run: Run {
+    if found.size == old found.size and fits(program, tree.block, tree.clocks, callees, run) {
+      runs.takes_no_missing_value(program, tree.block, run)
+    }
+  }
 
-  var seeds = condition_seeds(program, block, callees)
+  block = tree.block
+  var seeds = condition_seeds(tree, callees)
   spec of_conditions = seeds
   for output in block.input_count..block.ports.size {
     invariant every done in block.input_count..output { seeds.has(seed(done, :every_tick, done)) }
@@ -230,62 +281,57 @@ pub fn check_history(
     seeds.push(seed(output, :every_tick, output))
   }
 
-  links = links_in(program, block, callees)
-  reached = needs.spread(block, links, seeds)
-  for id, reach in reached {
-    if block.nodes[id].op is :previous(_) and reach.includes_first_tick() {
-      found.push(explain(program, block, id, reach))
+  links = links_in(program, tree, callees)
+  reached = needs.spread(tree, links, seeds)
+  search = recall.Search { tree, links, seeds, reached }
+  early = early_pres(search) + search.early_lasts()
+  found.append(early.map(((id, reach)) => explain(program, tree, id, reach)))
+
+  prove every run: Run {
+    if early.is_empty() and fits(program, block, tree.clocks, callees, run) {
+      runs.takes_no_missing_value(program, block, run)
     }
-  }
-
-  search = recall.Search { block, clocks, links, seeds, reached }
-  for (id, reach) in search.early_lasts() { found.push(explain(program, block, id, reach)) }
-
-  prove if found.size == old found.size {
-    gaps.nothing_recalls_too_early(program, block, clocks)
   } by {
-    no_early_last_is_missed(program, search, of_conditions)
-  }
-
-  prove if found.size == old found.size { no_output_reads_a_gap(program, block) } by {
-    no_gap_is_reached(program, block, links, reached)
-  }
-
-  prove if found.size == old found.size { no_condition_reads_a_gap(program, block) } by {
-    prove every trail: Trail {
-      if is_trail(program, block, trail) {
-        not reads_a_gap(program, block, last_route(trail), need_on_entry(program, block, trail))
-      }
-    } by {
-      no_trail_is_missed(program, block, links, of_conditions, reached, trail)
-    }
+    no_gap_is_missed(program, search, callees, of_conditions, run)
   }
 }
 
 // Leads from an output straight to the inputs that it depends on.
 fn links_to_inputs(
   program: Program,
-  block: Block,
+  tree: ClockTree,
   links: [List<Link>],
   output: NodeId,
 ) -> List<Link> {
-  proved require cover_block(links, program, block)
-  claim cover_output(result, program, block, output)
+  claim every run: Run {
+    if run.signature.clocks == tree.clocks and cover_block(links, program, tree, run) {
+      cover_output(result, program, tree.block, run, output)
+    }
+  }
 
-  start = Seed { node: output, reach: Reach { passage: needs.unchanged, sink: output } }
-  reached = needs.spread(block, links, [start])
+  start = Reach { passage: Passage { least: after_first(output) }, sink: output }
+  reached = needs.spread(tree, links, [Seed { node: output, reach: start }])
   found = reached.filter_map((operand, reach) => {
-    if operand < block.input_count { Link { operand, passage: reach.passage } } else { none }
+    if operand >= tree.block.input_count { return none }
+    least = ports.for_callers(tree, operand, reach.passage.least)
+    Link { operand, passage: Passage { ..reach.passage, least } }
   })
 
-  prove every route: Route, level: Level {
-    if carries_value(program, block, route)
-        and start_of(route) == output
-        and end_of(route) < block.input_count {
-      asks(found, level, end_of(route), need_along(program, block, route, level))
+  prove every run: Run, route: Route, now: Int {
+    if cover_block(links, program, tree, run)
+        and carries_value(program, tree.block, route)
+        and start_of(route) == output {
+      has_reached(
+        tree,
+        run,
+        reached,
+        now,
+        end_of(route),
+        tick_along(program, tree.block, run, route, now),
+      )
     }
   } by {
-    routes.no_route_is_missed(program, block, links, reached, level, route, level)
+    routes.no_route_is_missed(program, tree, run, links, reached, now, route, now)
   }
 
   found
@@ -293,39 +339,56 @@ fn links_to_inputs(
 
 fn needs_of_conditions(
   program: Program,
-  block: Block,
+  tree: ClockTree,
   links: [List<Link>],
   callees: Map<Size, Summary>,
-) -> List<Need?> {
-  proved require are_true(program, callees) and cover_block(links, program, block)
-  claim cover_conditions(result, program, block)
+) -> List<Need> {
+  claim every run: Run {
+    if fits(program, tree.block, tree.clocks, callees, run)
+        and cover_block(links, program, tree, run) {
+      cover_conditions(result, program, tree.block, run)
+    }
+  }
 
-  seeds = condition_seeds(program, block, callees)
-  reached = needs.spread(block, links, seeds)
-  prove every trail: Trail {
-    if is_trail(program, block, trail) {
+  seeds = condition_seeds(tree, callees)
+  reached = needs.spread(tree, links, seeds)
+  prove every run: Run, trail: Trail, now: Int {
+    if fits(program, tree.block, tree.clocks, callees, run)
+        and cover_block(links, program, tree, run)
+        and is_trail(program, tree.block, trail) {
       has_reached(
+        tree,
+        run,
         reached,
         none,
         end_of(last_route(trail)),
-        need_along(program, block, last_route(trail), need_on_entry(program, block, trail)),
+        tick_along_trail(program, tree.block, run, trail, now),
       )
     }
   } by {
-    no_trail_is_missed(program, block, links, seeds, reached, trail)
+    trails_begin_at_seeds(program, tree, callees, seeds, run, trail, now)
+    if tick_on_entry(program, tree.block, run, trail, now) is some(first) {
+      routes.no_route_is_missed(program, tree, run, links, reached, none, last_route(trail), first)
+    }
   }
 
-  List<Need?>.filled_by(block.input_count, input => reached.get(input)?.passage.least)
+  List<Need>.filled_by(tree.block.input_count, input => {
+    ports.for_callers(tree, input, reached.get(input)?.passage.least else :no_tick)
+  })
 }
 
-pub fn summarize(program: Program, block: Block, callees: Map<Size, Summary>) -> Summary {
-  proved require are_true(program, callees)
-  claim is_true(program, block, result)
+pub fn summarize(program: Program, tree: ClockTree, callees: Map<Size, Summary>) -> Summary {
+  claim every run: Run {
+    if fits(program, tree.block, tree.clocks, callees, run) {
+      is_true(program, tree.block, run, result)
+    }
+  }
 
-  links = links_in(program, block, callees)
+  block = tree.block
+  links = links_in(program, tree, callees)
   outputs = List.filled_by(block.ports.size - block.input_count, output => {
-    links_to_inputs(program, block, links, block.input_count + output)
+    links_to_inputs(program, tree, links, block.input_count + output)
   })
 
-  Summary { outputs, conditions: needs_of_conditions(program, block, links, callees) }
+  Summary { outputs, conditions: needs_of_conditions(program, tree, links, callees) }
 }

@@ -1,135 +1,254 @@
 // Why the search from outputs and conditions finds every gap. Nothing here runs.
 part of history
 
-spec fn has_seed(seeds: [Seed], node: NodeId, needed: Level) -> Bool {
+spec fn fits_call(
+  program: Program,
+  callees: Map<Size, Summary>,
+  run: Run,
+  id: NodeId,
+  call: Call,
+) -> Bool {
+  run.calls.get(id) is some(inner)
+    and program.blocks.get(call.block) is some(callee)
+    and call.arguments.size == callee.input_count
+    and ports.is_joined(run, id, call, inner)
+    and (callees.get(call.block) is not some(summary) or is_true(program, callee, inner, summary))
+}
+
+// All that the search relies on of a run: it has these clocks, and its calls keep to their
+// summaries.
+pub spec fn fits(
+  program: Program,
+  block: Block,
+  clocks: [Clock],
+  callees: Map<Size, Summary>,
+  run: Run,
+) -> Bool {
+  run.signature.clocks == clocks
+    and (every tick in run.ticks { presence.is_possible(block, clocks, tick) })
+    and every id, node in block.nodes {
+      if node.op is :call(call) { fits_call(program, callees, run, id, call) }
+    }
+}
+
+proof fn a_run_fits(
+  checked: Checked,
+  known: CalleeClocks,
+  callees: Map<Size, Summary>,
+  block: Block,
+  run: Run,
+) {
+  require are_true(checked.program, known, callees)
+    and presence.is_well_clocked(block, known, run.signature.clocks)
+  require network.is_wired(checked.program, block)
+  require runs.builds_on(checked, checked.program, known) and runs.is_run(checked, block, run)
+  claim fits(checked.program, block, run.signature.clocks, callees, run)
+
+  prove every id, node in block.nodes {
+    if node.op is :call(call) { fits_call(checked.program, callees, run, id, call) }
+  } by {
+    prove presence.agrees(block, known, run.signature.clocks, id)
+  }
+}
+
+pub proof fn runs_fit(
+  program: Program,
+  known: CalleeClocks,
+  callees: Map<Size, Summary>,
+  block: Block,
+  clocks: [Clock],
+) {
+  require are_true(program, known, callees) and presence.is_well_clocked(block, known, clocks)
+  require network.is_wired(program, block)
+  claim every checked: Checked, run: Run {
+    if runs.builds_on(checked, program, known)
+        and runs.is_run(checked, block, run)
+        and run.signature.clocks == clocks {
+      fits(program, block, clocks, callees, run)
+    }
+  } by {
+    a_run_fits(checked, known, callees, block, run)
+  }
+}
+
+proof fn summaries_cover_arguments(
+  program: Program,
+  tree: ClockTree,
+  callees: Map<Size, Summary>,
+  run: Run,
+  id: NodeId,
+  call: Call,
+  output: Size,
+  inner: [Link],
+  outer: [Link],
+) {
+  require fits(program, tree.block, tree.clocks, callees, run)
+    and op_at(tree.block, id) == Op.call(call)
+  require callees.get(call.block) is some(summary)
+    and output < summary.outputs.size
+    and summary.outputs[output] == inner
+  require outer.size == inner.size and every at, link in inner {
+    call.arguments.get(link.operand) == outer[at].operand
+      and outer[at].passage.is_open == link.passage.is_open
+      and ports.stands_for(tree, id, call, outer[at].passage.least, link.passage.least)
+  }
+
+  claim routes.cover_arguments(outer, program, tree, run, :result(id, output))
+
+  prove fits_call(program, callees, run, id, call)
+
+  callee = program.blocks[call.block]
+  prove cover_output(inner, program, callee, run.calls[id], callee.input_count + output)
+}
+
+spec fn has_seed(seeds: [Seed], node: NodeId) -> Bool {
   any each in seeds {
-    each.node == node and at_most(needed, level_of(each.reach.passage.least))
+    each.node == node and each.reach.passage.least is :every_tick
   }
 }
 
 // Whether the seeds ask for all that a node's condition needs, or those of the block that it calls.
-spec fn seed_node(seeds: [Seed], callees: Map<Size, Summary>, op: Op) -> Bool {
+spec fn seed_node(
+  seeds: [Seed],
+  tree: ClockTree,
+  callees: Map<Size, Summary>,
+  id: NodeId,
+  op: Op,
+) -> Bool {
   match op {
-    :sample(_, test, _) | :merge(test, _) | :switch(test, _) => has_seed(seeds, test, :every_tick)
-    :call(call) =>
-      callees.get(call.block) is some(summary) and seed_inputs(seeds, call, summary.conditions)
+    :sample(_, test, _) | :merge(test, _) | :switch(test, _) => has_seed(seeds, test)
+    :call(call) => callees.get(call.block) is some(summary)
+      and seed_inputs(seeds, tree, id, call, summary.conditions)
     else => true
   }
 }
 
-spec fn seed_inputs(seeds: [Seed], call: Call, asked: [Need?]) -> Bool {
+spec fn seed_inputs(seeds: [Seed], tree: ClockTree, id: NodeId, call: Call, asked: [Need]) -> Bool {
   every input, need in asked {
-    if need is some(known) {
-      call.arguments.get(input) is some(argument) and has_seed(seeds, argument, level_of(known))
+    need is :no_tick or any each in seeds {
+      call.arguments.get(input) == each.node
+        and ports.stands_for(tree, id, call, each.reach.passage.least, need)
     }
   }
 }
 
-spec fn seed_ports(seeds: [Seed], ports: [Port]) -> Bool {
-  every port in ports {
-    if port.clock is some(:when(condition)) { has_seed(seeds, condition.signal, :every_tick) }
+spec fn seed_ports(seeds: [Seed], declared: [Port]) -> Bool {
+  every port in declared {
+    if port.clock is some(:when(condition)) { has_seed(seeds, condition.signal) }
   }
 }
 
-spec fn seed_trails(seeds: [Seed], program: Program, block: Block) -> Bool {
-  every trail: Trail {
-    if is_trail(program, block, trail) {
-      has_seed(seeds, start_of(last_route(trail)), need_on_entry(program, block, trail))
-    }
-  }
+spec fn seed_conditions(seeds: [Seed], tree: ClockTree, callees: Map<Size, Summary>) -> Bool {
+  seed_ports(seeds, tree.block.ports)
+    and every id, node in tree.block.nodes { seed_node(seeds, tree, callees, id, node.op) }
 }
 
-proof fn no_trail_is_missed(
+// The tick on which a trail reads the node where its last route begins.
+spec fn tick_on_entry(program: Program, block: Block, run: Run, trail: Trail, now: Int) -> Int? {
+  :from_callee(call, inside, _) = trail else return now
+  tick_along_trail(
+    program,
+    try flow.callee_at(program, block, call),
+    try run.calls.get(call),
+    inside,
+    now,
+  )
+}
+
+proof fn trails_begin_at_seeds(
   program: Program,
-  block: Block,
-  links: [List<Link>],
+  tree: ClockTree,
+  callees: Map<Size, Summary>,
   seeds: [Seed],
-  reached: Map<NodeId, Reach>,
+  run: Run,
   trail: Trail,
+  now: Int,
 ) {
-  require cover_block(links, program, block)
-    and every node: NodeId { is_settled(block, links, reached, node) }
-  require seed_trails(seeds, program, block) and is_trail(program, block, trail)
-  require every each in seeds { needs.is_seeded(reached, each.node, each.reach.passage) }
-  claim has_reached(
-    reached,
-    none,
-    end_of(last_route(trail)),
-    need_along(program, block, last_route(trail), need_on_entry(program, block, trail)),
+  require fits(program, tree.block, tree.clocks, callees, run)
+  require seed_conditions(seeds, tree, callees) and is_trail(program, tree.block, trail)
+  claim if tick_on_entry(program, tree.block, run, trail, now) is some(first) {
+    tick_along_trail(program, tree.block, run, trail, now)
+        == tick_along(program, tree.block, run, last_route(trail), first)
+      and recall.is_seeded_for(tree, run, seeds, start_of(last_route(trail)), first)
+  } else {
+    tick_along_trail(program, tree.block, run, trail, now) is none
+  }
+}
+
+spec fn has_safe_pres(search: recall.Search) -> Bool {
+  every id, reach in search.reached {
+    if op_at(search.tree.block, id) is some(:previous(_)) {
+      routes.at_most(search.tree, reach.passage.least, after_first(id))
+    }
+  }
+}
+
+proof fn no_route_reads_a_gap(
+  program: Program,
+  search: recall.Search,
+  run: Run,
+  route: Route,
+  first: Int,
+) {
+  require recall.has_spread(program, search, run)
+    and has_safe_pres(search)
+    and recall.has_safe_lasts(search)
+  require carries_value(program, search.tree.block, route)
+    and recall.is_seeded_for(search.tree, run, search.seeds, start_of(route), first)
+  claim not runs.is_missing(
+    search.tree.block,
+    run,
+    end_of(route),
+    tick_along(program, search.tree.block, run, route, first),
   )
 
-  needed = need_on_entry(program, block, trail)
-  routes.no_route_is_missed(program, block, links, reached, none, last_route(trail), needed)
+  routes.no_route_is_missed(
+    program, search.tree, run, search.links, search.reached, none, route, first,
+  )
+  recall.no_route_is_too_early(program, search, run, route, first)
 }
 
-proof fn no_gap_is_reached(
+proof fn no_gap_is_missed(
   program: Program,
-  block: Block,
-  links: [List<Link>],
-  reached: Map<NodeId, Reach>,
+  search: recall.Search,
+  callees: Map<Size, Summary>,
+  of_conditions: [Seed],
+  run: Run,
 ) {
-  require cover_block(links, program, block)
-    and every node: NodeId { is_settled(block, links, reached, node) }
-  require every output: NodeId {
-    if is_output(block, output) { has_reached(reached, none, output, :every_tick) }
-  }
-
-  require every id, reach in reached {
-    block.nodes.get(id)?.op is not some(:previous(_)) or not reach.includes_first_tick()
-  }
-
-  claim no_output_reads_a_gap(program, block)
-
-  prove every route: Route {
-    if is_output(block, start_of(route)) { not reads_a_gap(program, block, route, :every_tick) }
-  } by {
-    if carries_value(program, block, route) {
-      routes.no_route_is_missed(program, block, links, reached, none, route, :every_tick)
-    }
-  }
-}
-
-proof fn no_early_last_is_missed(program: Program, search: recall.Search, of_conditions: [Seed]) {
-  require cover_block(search.links, program, search.block)
-    and every node: NodeId { is_settled(search.block, search.links, search.reached, node) }
-  require every each in search.seeds {
-    needs.is_seeded(search.reached, each.node, each.reach.passage)
-  }
-
-  require seed_trails(of_conditions, program, search.block)
+  require fits(program, search.tree.block, search.tree.clocks, callees, run)
+  require recall.has_spread(program, search, run)
+    and has_safe_pres(search)
+    and recall.has_safe_lasts(search)
+  require seed_conditions(of_conditions, search.tree, callees)
     and of_conditions.is_prefix_of(search.seeds)
   require every output: NodeId {
-    if is_output(search.block, output) { has_seed(search.seeds, output, :every_tick) }
+    if is_output(search.tree.block, output) { has_seed(search.seeds, output) }
   }
 
-  require recall.has_safe_lasts(search)
-  claim gaps.nothing_recalls_too_early(program, search.block, search.clocks)
+  claim runs.takes_no_missing_value(program, search.tree.block, run)
 
-  block = search.block
-  prove every route: Route {
-    if is_output(block, start_of(route)) {
-      not gaps.recalls_too_early(program, block, search.clocks, route, :every_tick)
+  block = search.tree.block
+  prove every route: Route, now: Int {
+    if carries_value(program, block, route) and is_output(block, start_of(route)) {
+      not runs.is_missing(block, run, end_of(route), tick_along(program, block, run, route, now))
     }
   } by {
-    recall.no_route_is_too_early(program, search, route, :every_tick)
+    no_route_reads_a_gap(program, search, run, route, now)
   }
 
-  prove every trail: Trail {
+  prove every trail: Trail, now: Int {
     if is_trail(program, block, trail) {
-      not gaps.recalls_too_early(
-        program,
+      not runs.is_missing(
         block,
-        search.clocks,
-        last_route(trail),
-        need_on_entry(program, block, trail),
+        run,
+        end_of(last_route(trail)),
+        tick_along_trail(program, block, run, trail, now),
       )
     }
   } by {
-    recall.no_route_is_too_early(
-      program,
-      search,
-      last_route(trail),
-      need_on_entry(program, block, trail),
-    )
+    trails_begin_at_seeds(program, search.tree, callees, of_conditions, run, trail, now)
+    if tick_on_entry(program, block, run, trail, now) is some(first) {
+      no_route_reads_a_gap(program, search, run, last_route(trail), first)
+    }
   }
 }

@@ -1,18 +1,18 @@
 // `last(x)` has no value until `x` has existed. No output or condition may need it before that.
 part recall_lemmas
 
+import ./clock_tree { ClockTree }
 import ./flow { Route, end_of, op_at, start_of }
-import ./gaps { Level, carries_value }
-import ./needs { Link, Reach, Seed }
-import ./network { Block, Clock, NodeId, Op, Program }
-import ./presence
+import ./gaps { carries_value }
+import ./needs { Link, Need, Reach, Seed }
+import ./network { Clock, NodeId, Op, Program }
+import ./presence { Tick }
 import ./routes
-import ./views
+import ./runs { Run, has_ticked, tick_along }
 
 // `reached` has all that the seeds need, by way of the links.
 pub data Search {
-  block: read Block,
-  clocks: [Clock],
+  tree: read ClockTree,
   links: [List<Link>],
   seeds: [Seed],
   reached: read Map<NodeId, Reach>,
@@ -20,10 +20,9 @@ pub data Search {
 
 // Whether a node is only needed after a tick when `signal` existed.
 fn Search.is_late_enough(self, node: NodeId, signal: NodeId) -> Bool {
-  claim if result { is_late(self, node, @clocks.get(signal)) }
+  claim if result { is_late(self, node, @tree.clocks.get(signal)) }
 
-  @reached.get(node)?.passage.least is some(:after_first(samplings))
-    and views.exists_throughout(@block, @clocks, node, samplings, signal)
+  @reached.get(node) is some(reach) and reach.waits_for(@tree, signal)
 }
 
 // A callee's summary doesn't say whether it delays an argument.
@@ -38,7 +37,7 @@ fn Search.starts(self) -> List<Seed> {
   var starts = copy @seeds
   for reader, _ in @reached {
     for link in @links[reader] {
-      if may_delay(@block.nodes[reader].op, link.operand) {
+      if may_delay(@tree.block.nodes[reader].op, link.operand) {
         starts.push(Seed { node: link.operand, reach: @reached[link.operand] })
       }
     }
@@ -50,23 +49,23 @@ fn Search.starts(self) -> List<Seed> {
 // A need forgets the clock of its `->` as it passes to a faster one. So this spreads the needs
 // again, and stops at each node that's late enough for `signal`.
 fn Search.needed_before(self, signal: NodeId) -> Map<NodeId, Reach> {
-  claim is_closed(self, @clocks.get(signal), result)
+  claim is_closed(self, @tree.clocks.get(signal), result)
 
   links = List<List<Link>>.filled_by(@links.size, reader => {
     if @is_late_enough(reader, signal) { [] } else { @links[reader] }
   })
 
-  needs.spread(@block, links, @starts())
+  needs.spread(@tree, links, @starts())
 }
 
 // Each `last` with no start that may be needed too early, and whose signal has the clock of this
 // one.
 fn Search.early_like(self, signal: NodeId) -> List<(NodeId, Reach)> {
-  claim if result.is_empty() { is_safe_for(self, @clocks.get(signal)) }
+  claim if result.is_empty() { is_safe_for(self, @tree.clocks.get(signal)) }
 
   @needed_before(signal).filter_map((node, reach) => {
-    :last(value, none) = @block.nodes[node].op else return none
-    if @clocks[value] != @clocks[signal] or @is_late_enough(node, signal) { return none }
+    :last(value, none) = @tree.block.nodes[node].op else return none
+    if @tree.clocks[value] != @tree.clocks[signal] or @is_late_enough(node, signal) { return none }
     (node, reach)
   })
 }
@@ -81,9 +80,9 @@ pub fn Search.early_lasts(self) -> List<(NodeId, Reach)> {
       every clock in searched { is_safe_for(self, clock) }
     }
 
-    :last(value, none) = @block.nodes[node].op else continue
-    if @is_late_enough(node, value) or searched.has(@clocks[value]) { continue }
-    searched.add(@clocks[value])
+    :last(value, none) = @tree.block.nodes[node].op else continue
+    if @is_late_enough(node, value) or searched.has(@tree.clocks[value]) { continue }
+    searched.add(@tree.clocks[value])
     early.append(@early_like(value))
   }
 

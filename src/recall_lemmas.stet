@@ -1,23 +1,23 @@
 // Why the search finds every `last` that's needed too early. Nothing here runs.
 part of recall
 
-// Whether all that's needed of a node comes after a tick of `clock`.
+// Whether a need only asks for ticks after one of `clock`.
+spec fn comes_after(tree: ClockTree, need: Need, clock: Clock?) -> Bool {
+  :after(known) = need else return need is :no_tick
+  every tick: Tick {
+    if clock_tree.holds(tree.block, tree.clocks, tick, known) { presence.is_on(tick, clock) }
+  }
+}
+
 spec fn is_late(search: Search, node: NodeId, clock: Clock?) -> Bool {
-  search.reached.get(node)?.passage.least is some(:after_first(samplings))
-    and presence.stays_within(
-      search.block,
-      search.clocks,
-      search.clocks.get(node),
-      samplings,
-      clock,
-    )
+  search.reached.get(node) is some(reach) and comes_after(search.tree, reach.passage.least, clock)
 }
 
 spec fn links_from(search: Search, reader: NodeId) -> [Link] { search.links.get(reader) else [] }
 
 spec fn is_restart(search: Search, reader: NodeId, operand: NodeId) -> Bool {
-  op = op_at(search.block, reader)
-  gaps.delays(op, operand) or op is some(:result(_, _))
+  op = op_at(search.tree.block, reader)
+  op is some(:previous(_) | :result(_, _)) or (op is some(:last(value, _)) and value == operand)
 }
 
 // Whether some nodes include the seeds, and each operand of a delay or a call that's needed.
@@ -44,93 +44,99 @@ spec fn is_safe(search: Search, node: NodeId, clock: Clock?) -> Bool {
 
 spec fn is_safe_for(search: Search, clock: Clock?) -> Bool {
   every node: NodeId {
-    if op_at(search.block, node) is some(:last(value, none)) and search.clocks.get(value) == clock {
+    if op_at(search.tree.block, node) is some(:last(value, none))
+        and search.tree.clocks.get(value) == clock {
       is_safe(search, node, clock)
     }
   }
 }
 
 spec fn is_safe_if_last(search: Search, node: NodeId) -> Bool {
-  op_at(search.block, node) is not some(:last(value, none))
-    or is_safe(search, node, search.clocks.get(value))
+  op_at(search.tree.block, node) is not some(:last(value, none))
+    or is_safe(search, node, search.tree.clocks.get(value))
 }
 
 pub spec fn has_safe_lasts(search: Search) -> Bool {
   every node, _ in search.reached { is_safe_if_last(search, node) }
 }
 
-// Whether the first spread has followed every link, from a seed that asks for `level` of `start`.
-pub spec fn has_spread_from(program: Program, search: Search, start: NodeId, level: Level) -> Bool {
-  routes.cover_block(search.links, program, search.block)
+// Whether the first spread has followed every link from the seeds, and those cover a run.
+pub spec fn has_spread(program: Program, search: Search, run: Run) -> Bool {
+  run.signature.clocks == search.tree.clocks
+    and routes.cover_block(search.links, program, search.tree, run)
     and (every node: NodeId {
-      routes.is_settled(search.block, search.links, search.reached, node)
+      routes.is_settled(search.tree, search.links, search.reached, node)
     })
-    and (any seed in search.seeds { seed.node == start })
-    and routes.has_reached(search.reached, none, start, level)
+    and every seed in search.seeds {
+      needs.is_seeded(search.tree, search.reached, seed.node, seed.reach.passage)
+    }
+}
+
+pub spec fn is_seeded_for(
+  tree: ClockTree,
+  run: Run,
+  seeds: [Seed],
+  node: NodeId,
+  now: Int,
+) -> Bool {
+  any seed in seeds {
+    seed.node == node and routes.is_needed(tree, run, seed.reach.passage.least, now)
+  }
 }
 
 proof fn routes_wait_or_are_found(
   program: Program,
   search: Search,
+  run: Run,
   clock: Clock?,
   needed: Map<NodeId, Reach>,
   route: Route,
-  level: Level,
+  first: Int,
 ) {
-  require has_spread_from(program, search, start_of(route), level)
-  require carries_value(program, search.block, route) and is_closed(search, clock, needed)
-  claim needed.has(end_of(route))
-    or gaps.waits_for(program, search.block, search.clocks, route, level, clock)
+  require has_spread(program, search, run) and is_closed(search, clock, needed)
+  require carries_value(program, search.tree.block, route)
+    and is_seeded_for(search.tree, run, search.seeds, start_of(route), first)
+  claim if tick_along(program, search.tree.block, run, route, first) is some(read_on) {
+    needed.has(end_of(route)) or has_ticked(run, clock, read_on)
+  }
 
-  if route is :step(before, to) | :through(before, _, to) {
-    routes_wait_or_are_found(program, search, clock, needed, before, level)
+  if route is :step(before, _) | :through(before, _, _) {
+    routes_wait_or_are_found(program, search, run, clock, needed, before, first)
     routes.no_route_is_missed(
-      program, search.block, search.links, search.reached, none, before, level,
+      program, search.tree, run, search.links, search.reached, none, before, first,
     )
-    if op_at(search.block, end_of(before)) is not some(:view(_, _)) {
-      own = gaps.need_along(program, search.block, before, level)
-      prove routes.asks(
-        search.links[end_of(before)],
-        own,
-        to,
-        gaps.need_along(program, search.block, route, level),
-      )
-    }
-
-    prove any link in links_from(search, end_of(before)) { link.operand == to }
+    routes.each_step_has_a_link(program, search.tree, run, search.links, route, first)
   }
 }
 
-proof fn routes_to_safe_nodes_wait(
+pub proof fn no_route_is_too_early(
   program: Program,
   search: Search,
-  clock: Clock?,
+  run: Run,
   route: Route,
-  level: Level,
+  first: Int,
 ) {
-  require has_spread_from(program, search, start_of(route), level)
-  require carries_value(program, search.block, route) and is_safe(search, end_of(route), clock)
-  claim gaps.waits_for(program, search.block, search.clocks, route, level, clock)
-
-  routes.no_route_is_missed(program, search.block, search.links, search.reached, none, route, level)
-  prove every needed: Map<NodeId, Reach> {
-    if is_closed(search, clock, needed) and not needed.has(end_of(route)) {
-      gaps.waits_for(program, search.block, search.clocks, route, level, clock)
-    }
-  } by {
-    routes_wait_or_are_found(program, search, clock, needed, route, level)
+  require has_spread(program, search, run) and has_safe_lasts(search)
+  require carries_value(program, search.tree.block, route)
+    and is_seeded_for(search.tree, run, search.seeds, start_of(route), first)
+  claim if op_at(search.tree.block, end_of(route)) is some(:last(value, none))
+      and tick_along(program, search.tree.block, run, route, first) is some(read_on) {
+    has_ticked(run, search.tree.clocks.get(value), read_on)
   }
-}
 
-pub proof fn no_route_is_too_early(program: Program, search: Search, route: Route, level: Level) {
-  require has_spread_from(program, search, start_of(route), level) and has_safe_lasts(search)
-  claim not gaps.recalls_too_early(program, search.block, search.clocks, route, level)
-
-  if carries_value(program, search.block, route)
-      and op_at(search.block, end_of(route)) is some(:last(value, none)) {
-    routes.no_route_is_missed(
-      program, search.block, search.links, search.reached, none, route, level,
-    )
-    routes_to_safe_nodes_wait(program, search, search.clocks.get(value), route, level)
+  routes.no_route_is_missed(
+    program, search.tree, run, search.links, search.reached, none, route, first,
+  )
+  if op_at(search.tree.block, end_of(route)) is some(:last(value, none))
+      and tick_along(program, search.tree.block, run, route, first) is some(read_on) {
+    clock = search.tree.clocks.get(value)
+    prove is_safe(search, end_of(route), clock)
+    prove every needed: Map<NodeId, Reach> {
+      if is_closed(search, clock, needed) and not needed.has(end_of(route)) {
+        has_ticked(run, clock, read_on)
+      }
+    } by {
+      routes_wait_or_are_found(program, search, run, clock, needed, route, first)
+    }
   }
 }

@@ -1,129 +1,170 @@
-// What a passage means, and the proof that `needs.spread` misses no route, if it's given links that
-// ask for all that the operators need. Nothing here runs.
+// What a need and a passage mean in a run, and the proof that `needs.spread` misses no route, if
+// it's given links that ask for all that the operators read. Nothing here runs.
+import ./clock_tree { ClockTree, holds }
 import ./flow { Route, callee_at, comes_out, end_of, goes_in, op_at, start_of }
-import ./gaps { Level, at_most, carries_value, need_along, need_of, takes_value }
+import ./gaps { carries_value, takes_value }
 import ./needs { Link, Need, Passage, Reach }
-import ./network { Block, NodeId, Op, Program, Window }
+import ./network { NodeId, Op, Program }
+import ./runs { Run, tick_along, tick_read }
 
-pub spec fn level_of(need: Need) -> Level {
-  if need is :after_first(levels) { :after_first(levels) } else { :every_tick }
-}
-
-pub spec fn through(passage: Passage, level: Level) -> Level {
-  shift = passage.shift else return level_of(passage.least)
-  (:after_first(least), :after_first(own)) = (passage.least, level) else return :every_tick
-  :after_first(max(Int(least), own + shift))
-}
-
-pub spec fn through_window(window: Window, level: Level) -> Level {
-  :after_first(samplings) = level else return :every_tick
-  :after_first(gaps.samplings_outside(window, samplings))
+pub spec fn at_most(tree: ClockTree, need: Need, limit: Need) -> Bool {
+  match (need, limit) {
+    (:no_tick, _) | (_, :every_tick) => true
+    (:after(known), :after(other)) => tree.implies(known, other)
+    else => false
+  }
 }
 
 // Whether `operand` asks for all that `reader` and then `link` do.
-pub spec fn includes(operand: Passage, reader: Passage, link: Passage) -> Bool {
-  at_most(through(link, level_of(reader.least)), level_of(operand.least))
-    and if reader.shift is some(first) and link.shift is some(second) {
-      operand.shift is some(shift) and shift >= first + second
-    } else {
-      true
-    }
+pub spec fn includes(tree: ClockTree, operand: Passage, reader: Passage, link: Passage) -> Bool {
+  at_most(tree, link.least, operand.least)
+    and (not link.is_open
+      or (at_most(tree, reader.least, operand.least) and (operand.is_open or not reader.is_open)))
 }
 
-pub spec fn is_passed_on(reached: Map<NodeId, Reach>, reader: Passage, link: Link) -> Bool {
-  reached.get(link.operand) is some(reach) and includes(reach.passage, reader, link.passage)
+pub spec fn is_passed_on(
+  tree: ClockTree,
+  reached: Map<NodeId, Reach>,
+  reader: Passage,
+  link: Link,
+) -> Bool {
+  reached.get(link.operand) is some(reach) and includes(tree, reach.passage, reader, link.passage)
 }
 
 // Whether nothing is left to spread from a node.
 pub spec fn is_settled(
-  block: Block,
+  tree: ClockTree,
   links: [List<Link>],
   reached: Map<NodeId, Reach>,
   node: NodeId,
 ) -> Bool {
   reach = reached.get(node) else return true
-  op = op_at(block, node) else return false
-  node < links.size and every link in links[node] {
-    is_passed_on(reached, reach.passage, link.after(op, reach.passage))
-  }
+  node < links.size
+    and every link in links[node] { is_passed_on(tree, reached, reach.passage, link) }
 }
 
-// Whether one of a reader's links asks at least `needed` of `operand`, if `level` is asked of it.
-pub spec fn asks(links: [Link], level: Level, operand: NodeId, needed: Level) -> Bool {
+pub spec fn is_needed(tree: ClockTree, run: Run, need: Need, now: Int) -> Bool {
+  :after(known) = need else return need is :every_tick
+  any at, tick in run.ticks { at < now and holds(tree.block, tree.clocks, tick, known) }
+}
+
+// Whether a passage asks for its end on the tick `read_on`, if its start is needed on `now`.
+pub spec fn allows(tree: ClockTree, run: Run, passage: Passage, now: Int?, read_on: Int) -> Bool {
+  is_needed(tree, run, passage.least, read_on) or (passage.is_open and now == read_on)
+}
+
+// Whether one of a reader's links asks for `operand` on the tick `read_on`, if there is one.
+pub spec fn asks(
+  tree: ClockTree,
+  run: Run,
+  links: [Link],
+  now: Int,
+  operand: NodeId,
+  read_on: Int?,
+) -> Bool {
+  tick = read_on else return true
   any link in links {
-    link.operand == operand and at_most(needed, through(link.passage, level))
+    link.operand == operand and allows(tree, run, link.passage, now, tick)
   }
 }
 
-pub spec fn cover_operands(links: [Link], op: Op) -> Bool {
-  // A view's passage is only chosen as its link is followed.
-  if op is :view(outside, _) {
-    return any link in links { link.operand == outside }
-  }
-
-  every operand: NodeId, level: Level {
-    if takes_value(op, operand) { asks(links, level, operand, need_of(op, operand, level)) }
-  }
-}
-
-pub spec fn cover_arguments(links: [Link], program: Program, block: Block, op: Op) -> Bool {
-  :result(call, output) = op else return true
-  callee = callee_at(program, block, call) else return true
-  every inside: Route, argument: NodeId, level: Level {
-    if goes_in(callee, output, inside)
-        and carries_value(program, callee, inside)
-        and comes_out(program, block, call, inside, argument) {
-      asks(links, level, argument, need_along(program, callee, inside, level))
+pub spec fn cover_operands(links: [Link], tree: ClockTree, run: Run, id: NodeId, op: Op) -> Bool {
+  every operand: NodeId, now: Int {
+    if takes_value(op, operand) {
+      asks(tree, run, links, now, operand, tick_read(run, id, op, operand, now))
     }
   }
 }
 
-// Whether each node's links ask for all that it needs.
-pub spec fn cover_block(links: [List<Link>], program: Program, block: Block) -> Bool {
-  links.size == block.nodes.size and every id, node in block.nodes {
-    cover_operands(links[id], node.op) and cover_arguments(links[id], program, block, node.op)
+pub spec fn cover_arguments(
+  links: [Link],
+  program: Program,
+  tree: ClockTree,
+  run: Run,
+  op: Op,
+) -> Bool {
+  :result(call, output) = op else return true
+  callee = callee_at(program, tree.block, call) else return true
+  inner = run.calls.get(call) else return true
+  every inside: Route, argument: NodeId, now: Int {
+    if goes_in(callee, output, inside)
+        and carries_value(program, callee, inside)
+        and comes_out(program, tree.block, call, inside, argument) {
+      asks(tree, run, links, now, argument, tick_along(program, callee, inner, inside, now))
+    }
   }
 }
 
-// What a passage asks for if `level` is needed of its start, or with none, whatever is.
-spec fn asked_by(passage: Passage, level: Level?) -> Level {
-  if level is some(known) { through(passage, known) } else { level_of(passage.least) }
+// Whether each node's links ask for all that it reads.
+pub spec fn cover_block(links: [List<Link>], program: Program, tree: ClockTree, run: Run) -> Bool {
+  links.size == tree.block.nodes.size and every id, node in tree.block.nodes {
+    cover_operands(links[id], tree, run, id, node.op)
+      and cover_arguments(links[id], program, tree, run, node.op)
+  }
 }
 
-// Whether at least `needed` has reached a node, if `level` is needed of the seeds.
+// Whether a node has been reached for the tick `read_on`, if there is one. The seeds that are open
+// are needed on `now`.
 pub spec fn has_reached(
+  tree: ClockTree,
+  run: Run,
   reached: Map<NodeId, Reach>,
-  level: Level?,
+  now: Int?,
   node: NodeId,
-  needed: Level,
+  read_on: Int?,
 ) -> Bool {
-  reached.get(node) is some(reach) and at_most(needed, asked_by(reach.passage, level))
+  tick = read_on else return true
+  reached.get(node) is some(reach) and allows(tree, run, reach.passage, now, tick)
+}
+
+pub proof fn each_step_has_a_link(
+  program: Program,
+  tree: ClockTree,
+  run: Run,
+  links: [List<Link>],
+  route: Route,
+  first: Int,
+) {
+  require cover_block(links, program, tree, run) and carries_value(program, tree.block, route)
+  claim if route is :step(before, to) | :through(before, _, to)
+      and tick_along(program, tree.block, run, before, first) is some(entered) {
+    end_of(before) < links.size
+      and asks(
+        tree,
+        run,
+        links[end_of(before)],
+        entered,
+        to,
+        tick_along(program, tree.block, run, route, first),
+      )
+  }
 }
 
 pub proof fn no_route_is_missed(
   program: Program,
-  block: Block,
+  tree: ClockTree,
+  run: Run,
   links: [List<Link>],
   reached: Map<NodeId, Reach>,
-  level: Level?,
+  now: Int?,
   route: Route,
-  first: Level,
+  first: Int,
 ) {
-  require cover_block(links, program, block)
-    and every node: NodeId { is_settled(block, links, reached, node) }
-  require carries_value(program, block, route)
-    and has_reached(reached, level, start_of(route), first)
-  claim has_reached(reached, level, end_of(route), need_along(program, block, route, first))
+  require cover_block(links, program, tree, run)
+    and every node: NodeId { is_settled(tree, links, reached, node) }
+  require carries_value(program, tree.block, route)
+    and has_reached(tree, run, reached, now, start_of(route), first)
+  claim has_reached(
+    tree,
+    run,
+    reached,
+    now,
+    end_of(route),
+    tick_along(program, tree.block, run, route, first),
+  )
 
-  if route is :step(before, to) | :through(before, _, to) {
-    no_route_is_missed(program, block, links, reached, level, before, first)
-    reader = end_of(before)
-    own = need_along(program, block, before, first)
-    needed = need_along(program, block, route, first)
-    if op_at(block, reader) is some(:view(_, window)) {
-      prove needed == through_window(window, own)
-    } else {
-      prove asks(links[reader], own, to, needed)
-    }
+  if route is :step(before, _) | :through(before, _, _) {
+    no_route_is_missed(program, tree, run, links, reached, now, before, first)
+    each_step_has_a_link(program, tree, run, links, route, first)
   }
 }

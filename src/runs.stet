@@ -1,15 +1,12 @@
-// What the rule for first values is for: when a program runs, no output or condition takes the
-// value of a `pre` that has never ticked before, or of a `last` that has no start and whose signal
-// has never existed. The definitions here are about ticks, and don't use that rule, so a mistake in
-// it would break these proofs. Nothing here runs.
-part runs_lemmas
-
-import ./clock_rules { PortClocks }
-import ./coverage
+// The rule for first values: when a program runs, no output or condition takes the value of a `pre`
+// that has never ticked before, or of a `last` that has no start and whose signal has never
+// existed. The definitions here are about ticks, and don't use the checker's code. Nothing here
+// runs.
+import ./clock_rules { CalleeClocks }
 import ./flow { Route, callee_at, end_of, is_output, op_at, start_of }
-import ./gaps { Level, Trail, carries_value, is_trail, last_route, need_along, need_on_entry }
-import ./network { Block, Call, Clock, NodeId, Op, Program, Window }
-import ./presence { Tick, faster, fits_port, is_on, is_possible, is_seen_as }
+import ./gaps { Trail, carries_value, is_trail, last_route }
+import ./network { Block, Call, Clock, NodeId, Op, Program }
+import ./presence { Tick, is_on, is_possible, is_seen_as }
 import ./rules
 import ./signatures { Signature }
 
@@ -18,9 +15,9 @@ import ./signatures { Signature }
 pub spec data Run { signature: Signature, ticks: List<Tick>, calls: List<Run> }
 
 // The program, and what the checker reported of it.
-pub spec data Checked { program: Program, callees: PortClocks, signatures: List<Signature> }
+pub spec data Checked { program: Program, callees: CalleeClocks, signatures: List<Signature> }
 
-spec fn is_run_of_call(run: Run, id: NodeId, call: Call, inner: Run) -> Bool {
+pub spec fn is_run_of_call(run: Run, id: NodeId, call: Call, inner: Run) -> Bool {
   inner.signature.block == call.block
     and inner.ticks.size == run.ticks.size
     and every at, tick in run.ticks {
@@ -52,7 +49,7 @@ pub spec fn clock_of(run: Run, node: NodeId) -> Clock? { run.signature.clocks.ge
 
 // The tick on which a node reads an operand, to get its value for the tick `now`. It's none if the
 // value doesn't come from that operand.
-spec fn tick_read(run: Run, node: NodeId, op: Op, operand: NodeId, now: Int) -> Int? {
+pub spec fn tick_read(run: Run, node: NodeId, op: Op, operand: NodeId, now: Int) -> Int? {
   if now < 0 or now >= run.ticks.size { return none }
   match op {
     :previous(_) => try run.ticks[..now].find_last_where(tick => is_on(tick, clock_of(run, node)))
@@ -78,6 +75,8 @@ spec fn tick_read(run: Run, node: NodeId, op: Op, operand: NodeId, now: Int) -> 
 
 // The tick on which a route's end is read, to get the value that its start has on the tick `now`.
 pub spec fn tick_along(program: Program, block: Block, run: Run, route: Route, now: Int) -> Int? {
+  claim if result is some(read_on) { min(now, 0) <= read_on <= now }
+
   match route {
     :at(_) => now
     :step(before, to) => {
@@ -112,6 +111,8 @@ pub spec fn tick_along_trail(
   trail: Trail,
   now: Int,
 ) -> Int? {
+  claim if result is some(read_on) { min(now, 0) <= read_on <= now }
+
   match trail {
     :own(route) => tick_along(program, block, run, route, now)
     :from_callee(call, inside, rest) => {
@@ -132,6 +133,44 @@ pub spec fn is_missing(block: Block, run: Run, node: NodeId, read_on: Int?) -> B
   }
 }
 
+pub spec fn takes_no_missing_value(program: Program, block: Block, run: Run) -> Bool {
+  (every route: Route, now: Int {
+    if carries_value(program, block, route) and is_output(block, start_of(route)) {
+      not is_missing(block, run, end_of(route), tick_along(program, block, run, route, now))
+    }
+  })
+    and every trail: Trail, now: Int {
+      if is_trail(program, block, trail) {
+        not is_missing(
+          block,
+          run,
+          end_of(last_route(trail)),
+          tick_along_trail(program, block, run, trail, now),
+        )
+      }
+    }
+}
+
+// Whether a report gives the blocks in `callees` those clocks, whatever it says of later ones.
+pub spec fn builds_on(checked: Checked, program: Program, callees: CalleeClocks) -> Bool {
+  checked.program == program and rules.have_these_clocks(checked.signatures, callees)
+}
+
+pub spec fn has_first_values(
+  program: Program,
+  callees: CalleeClocks,
+  block: Block,
+  clocks: [Clock],
+) -> Bool {
+  every checked: Checked, run: Run {
+    if builds_on(checked, program, callees)
+        and is_run(checked, block, run)
+        and run.signature.clocks == clocks {
+      takes_no_missing_value(program, block, run)
+    }
+  }
+}
+
 pub proof fn no_output_takes_a_missing_value(
   checked: Checked,
   block: Block,
@@ -149,11 +188,7 @@ pub proof fn no_output_takes_a_missing_value(
     tick_along(checked.program, block, run, route, now),
   )
 
-  // The rule doesn't ask for a `pre` on its first tick, and the route only reads what's asked for.
-  prove not gaps.reads_a_gap(checked.program, block, route, :every_tick)
-
-  routes_keep_needs(checked, [], block, run, route, now, :every_tick)
-  lasts_have_values(checked, block, run, route, now, :every_tick)
+  prove takes_no_missing_value(checked.program, block, run)
 }
 
 pub proof fn no_condition_takes_a_missing_value(
@@ -172,25 +207,5 @@ pub proof fn no_condition_takes_a_missing_value(
     tick_along_trail(checked.program, block, run, trail, now),
   )
 
-  trails_keep_needs(checked, [], block, run, trail, now)
-
-  // The same trail, as far as the start of its last route.
-  start = Route.at(start_of(last_route(trail)))
-  entry: Trail = if trail is :from_callee(call, inside, _) {
-    :from_callee(call, inside, start)
-  } else {
-    :own(start)
-  }
-
-  trails_keep_needs(checked, [], block, run, entry, now)
-  if tick_along_trail(checked.program, block, run, entry, now) is some(entered) {
-    lasts_have_values(
-      checked,
-      block,
-      run,
-      last_route(trail),
-      entered,
-      need_on_entry(checked.program, block, trail),
-    )
-  }
+  prove takes_no_missing_value(checked.program, block, run)
 }

@@ -280,7 +280,7 @@ test "a `->` after a switch covers an outside `pre` that exists on all its ticks
   )
   start = "w = pre (x when m is not Off);"
   expect kinds_of("{start} {way} y = 0 -> k;") == ""
-  expect kinds_of(start + when_true("d", "{way} y = 0 -> k;")) == ""
+  expect kinds_of(start + when_true("d", "{way} y = 1; e = true -> k > 0; z = 1 when e;")) == ""
   expect kinds_of("{start} {way} y = k;") == "history"
   expect kinds_of("{start} {way} y = 0 -> pre k;") == "history"
 }

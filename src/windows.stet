@@ -1,7 +1,7 @@
 // Fills in the window of each view, ahead of the checks. The rule for first values is stated on the
 // program alone, and follows calls into other blocks, so it has to find the windows there.
 import ./call_order
-import ./clock_rules { PortClocks }
+import ./clock_rules { CalleeClocks }
 import ./clocks
 import ./network { Block, Clock, Program }
 import ./problems { Problem }
@@ -48,7 +48,7 @@ pub fn fill_in(edit program: Program) {
 
   if not program.blocks.any(block => has_views(block)) { return }
 
-  var callees: PortClocks = Map(), ignored = List<Problem>()
+  var callees: CalleeClocks = Map(), ignored = List<Problem>()
   for id in call_order.callees_first(program, edit ignored) {
     if call_order.calls_in(program.blocks[id]).any(call => not callees.has(call.callee)) {
       continue
