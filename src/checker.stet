@@ -13,7 +13,6 @@ import ./problems { Problem, Source }
 import ./rules
 import ./signatures { Signature }
 import ./types
-import ./windows
 
 // A block that couldn't be checked in full, since one that it calls didn't pass.
 pub data Skipped { block: Text, callee: Text }
@@ -138,9 +137,7 @@ pub fn check_program(sources: [Source]) -> Report {
   spec no_callees: CalleeClocks = Map()
   prove rules.hold_together(report.program, no_callees, report.signatures)
   written = parser.parse(sources, edit report.problems)
-  if report.problems.is_empty() and names.resolve(written, edit report.problems) is some(resolved) {
-    var program = resolved
-    windows.fill_in(edit program)
+  if report.problems.is_empty() and names.resolve(written, edit report.problems) is some(program) {
     check_blocks(program, edit report)
     report.program = program
   }

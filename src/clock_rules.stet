@@ -71,7 +71,7 @@ fn demands_of(block: Block, id: NodeId, callees: CalleeClocks) -> List<Demand> {
     // A constant is there whenever it's wanted.
     :input | :constant(_) => []
     // Being read from an arm decides nothing about a signal's clock.
-    :view(_, _) => []
+    :view(_) => []
     :defined(value) => [Demand { owner: id, node: value, term: :like(id), reason: :equation }]
     :mention(value) | :previous(value) | :switch(value, _) => [own_clock(id, :like(value))]
     // A `last` fits any clock, whatever its signal has.
@@ -113,7 +113,7 @@ fn declarations(block: Block) -> List<Demand> {
   }
 
   for id, node in block.nodes {
-    if node.op is :view(_, _) { demands.push(own_clock(id, :exactly(block.body_clock(id)))) }
+    if node.op is :view(_) { demands.push(own_clock(id, :exactly(block.body_clock(id)))) }
   }
 
   demands

@@ -149,6 +149,13 @@ pub fn ClockTree.condition(self, node: NodeId) -> read Condition {
   condition
 }
 
+// The signals that a node's clock tests, from the innermost out.
+pub fn ClockTree.tested(self, node: NodeId) -> List<NodeId> {
+  var signals = List<NodeId>()
+  while @clocks[signals.last() else node] is :when(condition) { signals.push(condition.signal) }
+  signals
+}
+
 // Whether each condition of a node's clock follows from what's known of the same signal.
 pub fn ClockTree.exists(self, known: Known, node: NodeId) -> Bool {
   claim if result { @implies(known, Known { node }) }

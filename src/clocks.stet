@@ -1,11 +1,11 @@
 // Infers a block's clocks, and explains where they don't agree.
 import ./clock_rules { Demand, CalleeClocks }
 import ./clock_solver { Solution }
+import ./clock_tree { ClockTree, Known }
 import ./loops
 import ./network { Block, Clock, Condition, Listed, NodeId, Program }
 import ./presence { fits_its_arm, is_clock_cycle, is_well_clocked, ports_mention_only_ports }
 import ./problems { Label, Problem, Span }
-import ./views
 
 fn describe_condition(program: Program, block: Block, condition: Condition) -> Text {
   signal = block.signals[condition.signal].name
@@ -201,6 +201,7 @@ fn Explainer.absent_reads(self, take in_doubt: Set<NodeId>) -> List<Problem> {
     every id in 0..@block.nodes.size { fits_its_arm(@block, @solution.clocks, id) }
   }
 
+  tree = ClockTree(@block, @solution.clocks)
   var found = List<Problem>()
   for id, node in @block.nodes {
     invariant if found.is_empty() and (old in_doubt).is_empty() {
@@ -209,18 +210,14 @@ fn Explainer.absent_reads(self, take in_doubt: Set<NodeId>) -> List<Problem> {
 
     if node.op is :switch(_, switch)
         and in_doubt.is_empty()
-        and not views.rules_out_the_rest(@block, @solution.clocks, switch) {
+        and switch.possible is some(cases)
+        and not tree.says(Known { node: switch.signal }, switch.signal, cases) {
       panic("an inner switch only runs in the cases that are still possible")
     }
 
-    :view(outside, expected) = node.op else continue
-    if views.window_on(@block, @solution.clocks, id, outside) is some(window) {
-      if window != expected { panic("each window was worked out from these same clocks") }
-      continue
-    }
-
-    is_new = not in_doubt.has(outside)
-      and not views.ancestry(@solution.clocks, id).any(tested => in_doubt.has(tested))
+    :view(outside) = node.op else continue
+    if tree.exists(Known { node: id }, outside) { continue }
+    is_new = not in_doubt.has(outside) and not tree.tested(id).any(tested => in_doubt.has(tested))
     if is_new { found.push(@absent_read(id, outside)) }
     in_doubt.add(id)
   }
@@ -292,12 +289,6 @@ fn is_tree(clocks: [Clock], signal_count: Size) -> Bool {
   })
 
   loops.find_loops(conditions).is_empty()
-}
-
-// The clocks that `infer` gives if it finds no problem. It's none if a call can't be given any.
-pub fn propose(program: Program, block: Block, callees: CalleeClocks) -> List<Clock>? {
-  if not unnamed_conditions(program, block, callees).is_empty() { return none }
-  clock_solver.solve(block, clock_rules.demands_in(block, callees)).clocks
 }
 
 // Returns each node's clock, or none if it finds a problem.

@@ -59,7 +59,7 @@ pub spec fn goes_in(callee: Block, output: Size, inside: Route) -> Bool {
 pub spec fn reads_at_once(op: Op, other: NodeId) -> Bool {
   match op {
     :input | :constant(_) | :previous(_) | :result(_, _) => false
-    :defined(value) | :view(value, _) | :mention(value) => other == value
+    :defined(value) | :view(value) | :mention(value) => other == value
     :last(_, start) => start == other
     :apply(_, operands) => operands.has(other)
     :initialize(first, rest) => other == first or other == rest

@@ -1,26 +1,19 @@
 // The ways that a missing first value can take to an output or a condition. Nothing here runs, or
 // uses the checker's code.
 import ./flow { Route, callee_at, comes_out, end_of, goes_in, op_at, start_of }
-import ./network { Block, NodeId, Op, Program, Window }
+import ./network { Block, NodeId, Op, Program }
 
 // Whether an operator's value is made from a node's, on the same tick or an earlier one.
 pub spec fn takes_value(op: Op, other: NodeId) -> Bool {
   match op {
     :input | :constant(_) | :switch(_, _) | :call(_) | :result(_, _) => false
-    :defined(value) | :view(value, _) | :mention(value) | :previous(value) | :sample(value, _, _) =>
+    :defined(value) | :view(value) | :mention(value) | :previous(value) | :sample(value, _, _) =>
       other == value
     :last(value, start) => other == value or start == other
     :apply(_, operands) => operands.has(other)
     :initialize(first, rest) => other == first or other == rest
     :merge(_, arms) | :join(_, arms, _) => any arm in arms { other == arm.value }
   }
-}
-
-// If the clock that's `samplings` faster than an arm's has ticked, so has the one that's this many
-// faster than that of a signal which it reads.
-pub spec fn samplings_outside(window: Window, samplings: Int) -> Int {
-  if window.limits.find_where(limit => samplings <= limit) is some(at) { return at }
-  window.limits.size + max(samplings - window.distance, 0)
 }
 
 // Whether a route is in the block, and each node on it takes the value of the next.

@@ -125,7 +125,7 @@ fn links_of(
       Link { operand: rest, passage: needs.fixed(after_first(id)) },
     ]
     // A `->` that reads a faster signal only covers that signal's first tick.
-    :sample(operand, _, _) | :view(operand, _) => [
+    :sample(operand, _, _) | :view(operand) => [
       Link { operand, passage: Passage { least: after_first(operand) } },
     ]
     :merge(_, arms) | :join(_, arms, _) => arms.map(arm => Link { operand: arm.value })

@@ -117,7 +117,7 @@ type Builder {
   claim every _, signal in @copies { is_signal(@nodes, signal) }
 
 spec fn is_signal(nodes: [Node], id: NodeId) -> Bool {
-  nodes.get(id)?.op is some(:input | :defined(_) | :view(_, _))
+  nodes.get(id)?.op is some(:input | :defined(_) | :view(_))
 }
 
 spec fn keeps_signals(before: [Node], after: [Node]) -> Bool {

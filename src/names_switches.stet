@@ -2,7 +2,7 @@
 part of names
 
 fn Builder.declare_copy(edit self, name: Name, original: NodeId, body: BodyId, take op: Op) {
-  proved require op is :input | :view(_, _)
+  proved require op is :input | :view(_)
 
   signal = @add(op, name.span)
   @copies[(body, original)] = signal
@@ -18,12 +18,12 @@ fn Builder.declare_view(edit self, tree: Tree, name: Name, body: BodyId) {
   var around = body, outside = signal
   while outside == signal and around != @signals[signal].body and tree[around] is some(nesting) {
     around = nesting.parent
-    if @copies.get((around, signal)) is some(nearer) and @nodes[nearer].op is not :view(_, _) {
+    if @copies.get((around, signal)) is some(nearer) and @nodes[nearer].op is not :view(_) {
       outside = nearer
     }
   }
 
-  @declare_copy(name, signal, body, :view(outside, network.Window {}))
+  @declare_copy(name, signal, body, :view(outside))
 }
 
 // Returns the clock of an arm. A case that it repeats is left for the check of the switch's cases.

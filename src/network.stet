@@ -31,12 +31,6 @@ pub data Listed { enumeration: Size, case: Size, span: Span }
 // If the switch is inside an arm on the same signal, `possible` has the nearest such arm's cases.
 pub data Switch { signal: NodeId, listed: List<Listed>, possible: Frozen<List<Size>>? }
 
-// How an arm's clock lies within that of a signal which it reads. They meet at the clock that's
-// `distance` samplings faster than the arm's, and `limits.size` faster than the signal's. Short of
-// that, the clock that's n faster than the signal's ticks whenever the one that's `limits[n]`
-// faster than the arm's does. It takes the clocks to work this out, so windows.stet fills it in.
-pub data Window { distance: Size = 0, limits: List<Size> = [] }
-
 pub data Call {
   block: Size,
   arguments: List<NodeId>,
@@ -52,7 +46,7 @@ pub data Call {
 pub type Op =
   | input
   | defined(NodeId)
-  | view(outside: NodeId, window: Window)
+  | view(outside: NodeId)
   | mention(NodeId)
   | constant(Type)
   | apply(Operator, List<NodeId>)
@@ -109,7 +103,7 @@ pub spec fn each_tests_one_signal(nodes: [Node]) -> Bool {
 pub fn Op.operands(self) -> List<NodeId> {
   match self {
     :input | :constant(_) => []
-    :defined(value) | :view(value, _) | :mention(value) | :previous(value) | :result(value, _) => [
+    :defined(value) | :view(value) | :mention(value) | :previous(value) | :result(value, _) => [
       value,
     ]
     :last(value, none) => [value]

@@ -1,8 +1,7 @@
 // What clocks mean on a single tick, and the proof that clocks which agree keep every operator
 // supplied. Nothing here runs.
 import ./coverage { covers_each_case_once }
-import ./gaps
-import ./network { Block, Call, Clock, Condition, NodeId, Program, Window }
+import ./network { Block, Call, Clock, Condition, NodeId, Program }
 import ./rules
 import ./signatures { Signature }
 
@@ -29,7 +28,7 @@ pub spec fn agrees(
 ) -> Bool {
   own = clocks.get(id)
   id < block.nodes.size and match block.nodes[id].op {
-    :input | :view(_, _) | :constant(_) | :last(_, none) => true
+    :input | :view(_) | :constant(_) | :last(_, none) => true
     :defined(value) | :mention(value) | :previous(value) => clocks.get(value) == own
     :last(_, some(start)) => clocks.get(start) == own
     :apply(_, operands) => every operand in operands { clocks.get(operand) == own }
@@ -65,7 +64,7 @@ pub spec fn keeps_declared_clocks(block: Block, clocks: [Clock]) -> Bool {
     if port.clock is some(declared) { clocks.get(id) == declared }
   })
     and every id, node in block.nodes {
-      if node.op is :view(_, _) { clocks.get(id) == body_clock_of(block, id) }
+      if node.op is :view(_) { clocks.get(id) == body_clock_of(block, id) }
     }
 }
 
@@ -154,53 +153,10 @@ pub spec fn says(
   }
 }
 
-// The clock that's some samplings faster, if the block has one.
-pub spec fn faster(clocks: [Clock], clock: Clock?, samplings: Int) -> Clock? {
-  if samplings <= 0 { return clock }
-  some(:when(condition)) = faster(clocks, clock, samplings - 1) else return none
-  clocks.get(condition.signal)
-}
-
-// Whether `slow` is within `fast`, and so is each clock that's up to `samplings` faster than it.
-pub spec fn stays_within(
-  block: Block,
-  clocks: [Clock],
-  slow: Clock?,
-  samplings: Int,
-  fast: Clock?,
-) -> Bool {
-  every step in 0..=samplings {
-    faster(clocks, slow, step) is not none
-      and is_within(block, clocks, faster(clocks, slow, step), fast)
-  }
-}
-
-// Whether a window is true of the clocks of an arm and of a signal that it reads.
-pub spec fn is_window(
-  block: Block,
-  clocks: [Clock],
-  arm: Clock?,
-  outside: Clock?,
-  window: Window,
-) -> Bool {
-  faster(clocks, arm, window.distance) == faster(clocks, outside, window.limits.size)
-    and (every limit in window.limits { limit <= window.distance })
-    and every samplings in 0..=window.distance {
-      faster(clocks, arm, samplings) is not none
-        and is_within(
-          block,
-          clocks,
-          faster(clocks, arm, samplings),
-          faster(clocks, outside, gaps.samplings_outside(window, samplings)),
-        )
-    }
-}
-
 // What a node takes for granted about the ticks of the arm that it's in.
 pub spec fn fits_its_arm(block: Block, clocks: [Clock], id: NodeId) -> Bool {
   match block.nodes.get(id)?.op {
-    some(:view(outside, window)) =>
-      is_window(block, clocks, clocks.get(id), clocks.get(outside), window)
+    some(:view(outside)) => is_within(block, clocks, clocks.get(id), clocks.get(outside))
     some(:switch(_, switch)) => switch.possible is not some(cases)
       or says(block, clocks, clocks.get(switch.signal), switch.signal, cases)
     else => true
@@ -303,13 +259,9 @@ pub proof fn an_arm_reads_what_is_present(
 ) {
   require rules.keeps_the_rules(program, callees, signature)
   require block == program.blocks[signature.block] and is_possible(block, signature.clocks, tick)
-  claim if block.nodes.get(id)?.op is some(:view(outside, _))
+  claim if block.nodes.get(id)?.op is some(:view(outside))
       and is_on(tick, body_clock_of(block, id)) {
     is_present(signature.clocks, tick, outside)
-  }
-
-  if block.nodes.get(id)?.op is some(:view(outside, window)) {
-    prove gaps.samplings_outside(window, 0) == 0
   }
 }
 

@@ -87,7 +87,7 @@ fn Solver.convert(edit self, id: NodeId, operands: [NodeId], from: Type, to: Typ
 fn Solver.visit(edit self, id: NodeId) {
   match @block.nodes[id].op {
     // A copy already has its original's type.
-    :input | :view(_, _) | :join(_, _, _) => {}
+    :input | :view(_) | :join(_, _, _) => {}
     :constant(value_type) => @need(id, value_type)
     :defined(value) | :mention(value) | :previous(value) | :last(value, none) =>
       @need_same(id, value)
