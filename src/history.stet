@@ -253,7 +253,7 @@ fn early_pres(search: recall.Search) -> List<(NodeId, Reach)> {
   search.reached.filter_map((id, reach) => {
     is_early =
       search.tree.block.nodes[id].op is :previous(_) and not reach.waits_for(search.tree, id)
-    if is_early { (id, reach) } else { none }
+    if is_early { (id, reach.culprit(search.tree, id)) } else { none }
   })
 }
 

@@ -47,14 +47,31 @@ pub data Link { operand: NodeId, passage: Passage = Passage {} }
 
 // `passage` stands for all the routes from the seeds to a node. The rest describes a strictest one,
 // for a report: `sink` is what needs the value, and `spoiler` is the node, if any, that makes it
-// needed on its first tick in spite of a `->`.
-pub data Reach { passage: Passage, sink: NodeId, spoiler: NodeId? = none }
+// needed on its first tick in spite of a `->`. If neither of two routes is stricter, `rivals` has
+// them both.
+pub data Reach {
+  passage: Passage,
+  sink: NodeId,
+  spoiler: NodeId? = none,
+  rivals: Frozen<List<Reach>>? = none,
+}
 
 pub data Seed { node: NodeId, reach: Reach }
 
 // Whether this only asks for ticks after one when `node` existed.
 pub fn Reach.waits_for(self, tree: ClockTree, node: NodeId) -> Bool {
   @passage.least.is_within(tree, after_first(node))
+}
+
+// A route to blame, if this doesn't wait for `node`.
+pub fn Reach.culprit(self, tree: ClockTree, node: NodeId) -> Reach {
+  var blamed = self
+  while blamed.rivals is some(rivals)
+      and rivals.first_where(rival => not rival.waits_for(tree, node)) is some(early) {
+    blamed = early
+  }
+
+  blamed
 }
 
 // The spoiler for the operands of the node that this has reached.
@@ -98,8 +115,9 @@ fn offer(
     if route.passage.least.is_within(tree, earlier.passage.least) {
       if is_open == earlier.passage.is_open { return }
       merged = earlier
-    } else {
+    } else if not earlier.passage.least.is_within(tree, route.passage.least) {
       merged.passage.least = earlier.passage.least.join(tree, route.passage.least)
+      merged.rivals = Frozen.of([earlier, route])
     }
 
     merged.passage.is_open = is_open
@@ -140,7 +158,8 @@ pub fn spread(tree: ClockTree, links: [List<Link>], seeds: [Seed]) -> Map<NodeId
         is_passed_on(tree, reached, reach.passage, done)
       }
 
-      route = Reach { ..reach, passage: reach.passage.then(tree, link.passage), spoiler }
+      var route = Reach { ..reach, passage: reach.passage.then(tree, link.passage), spoiler }
+      if not link.passage.is_open { route.rivals = none }
       offer(tree, edit reached, edit pending, link.operand, route)
     }
   }

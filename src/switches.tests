@@ -300,3 +300,12 @@ test "that switch may be in a block, with or without the `->`" {
   expect faults(program("{call} y = q + (0 -> p);") + callee) == []
   expect faults(program("{call} y = q + p;") + callee).size == 1
 }
+
+test "of two switches that pass a gap on, the one that moves it is blamed" {
+  good = unless_off("k = j;", "k = 0;") + "y = 0 -> k{each("", " + 1 + 1")};"
+  bad = "switch m [ Off => [ n = 0; ] Standby => [ n = j; ] Active => [] ] z = 0 -> n + 1;"
+  text = program("w = pre (x when m is not Off);" + unless_off("j = w;", "") + good + bad)
+  expect faults(text.replace("(y: int)", "(y: int, z: int)")) == [
+    "pre (x when m is not Off): the output `z` depends on a previous value that doesn't exist yet",
+  ]
+}
