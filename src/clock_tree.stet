@@ -16,11 +16,22 @@ pub fn Known.facts(self) -> [Condition] {
   if @more is some(facts) { facts.value } else { [] }
 }
 
-// `depths` counts the conditions in each node's clock.
+const shortcut_spacing = 128
+
+// `depths` counts the conditions in each node's clock. A node's shortcut is the nearest signal
+// above it whose depth is a multiple of the spacing.
 pub type ClockTree {
   pub readonly block: read Block,
   pub readonly clocks: [Clock],
   depths: List<Size>,
+  shortcuts: List<NodeId>,
+}
+  claim lead_to_faster(@block, @clocks, @shortcuts)
+
+spec fn lead_to_faster(block: Block, clocks: [Clock], shortcuts: [NodeId]) -> Bool {
+  every node, above in shortcuts {
+    presence.is_within(block, clocks, clocks.get(node), clocks.get(above))
+  }
 }
 
 // No clock may depend on itself.
@@ -28,20 +39,29 @@ pub fn ClockTree.new(block: Block, clocks: [Clock]) -> ClockTree {
   claim result.block == block and result.clocks == clocks
 
   var depths = List<Size>.filled(clocks.size, 0), waiting = List<NodeId>()
+  var shortcuts = List<NodeId>.filled_by(clocks.size, node => node)
   for start in 0..clocks.size {
+    invariant lead_to_faster(block, clocks, shortcuts)
+
     var node: NodeId = start
     while depths[node] == 0 and clocks[node] is :when(condition) {
       waiting.push(node)
       node = condition.signal
     }
 
-    while waiting.pop() is some(slower) {
-      depths[slower] = depths[node] + 1
-      node = slower
+    while waiting.pop() is some(slower) and clocks[slower] is :when(Condition { signal, .. }) {
+      invariant lead_to_faster(block, clocks, shortcuts)
+
+      depths[slower] = depths[signal] + 1
+      shortcuts[slower] = if depths[signal] % shortcut_spacing == 0 {
+        signal
+      } else {
+        shortcuts[signal]
+      }
     }
   }
 
-  ClockTree { block, clocks, depths }
+  ClockTree { block, clocks, depths, shortcuts }
 }
 
 // Whether each copy of a signal that's present has one of `cases`.
@@ -135,13 +155,20 @@ fn ClockTree.shared(self, a: NodeId, b: NodeId) -> NodeId {
     invariant @implies(Known { node: b }, Known { node: above_b })
 
     if @depths[above_a] > @depths[above_b] {
-      above_a = @condition(above_a).signal
+      above_a = @climb(above_a, @depths[above_b])
     } else {
-      above_b = @condition(above_b).signal
+      above_b = @climb(above_b, @depths[above_a])
     }
   }
 
   above_a
+}
+
+// Goes up by one sampling, or by more if that doesn't pass `depth`.
+fn ClockTree.climb(self, node: NodeId, depth: Size) -> NodeId {
+  claim @implies(Known { node }, Known { node: result })
+
+  if @depths[@shortcuts[node]] >= depth { @shortcuts[node] } else { @condition(node).signal }
 }
 
 pub fn ClockTree.condition(self, node: NodeId) -> read Condition {

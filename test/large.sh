@@ -48,6 +48,15 @@ try deep_clocks 0 'needs c0' '
   }
   print "m30000 = c30000; }"'
 
+# The same, with a gap that goes all the way down and up again.
+try deep_gap 0 'needs c0' '
+  print "block b(c0: bool) returns (y: bool) { y = true -> m0; p0 = pre c0;"
+  for (i = 1; i <= 30000; i++) {
+    printf "c%d = c%d when c%d; p%d = p%d when c%d;\n", i, i - 1, i - 1, i, i - 1, i - 1
+    printf "m%d = merge c%d { true => m%d, false => false };\n", i - 1, i - 1, i
+  }
+  print "m30000 = p30000; }"'
+
 # Expanding these calls would give 2^30000 copies of b0.
 try deep_calls 0 'needs x' '
   print "block b0(x: int) returns (y: int) { y = x + (0 -> pre y); }"
