@@ -195,3 +195,17 @@ test "each `last` that's too early is reported, with an output that needs it the
   expect faults(text.replace("(y: int)", "(y: int, z: int)"))
     == ["last(w): the output `z` depends on a previous value that doesn't exist yet"]
 }
+
+test "it does help after a block that only runs with the signal, unless that delays the gap" {
+  start = "y = 0 -> (k when c); k = merge c [ false => 0, true =>"
+  expect gaps("{start} same(same(last(w))) + start(last(w)) ];") == []
+  expect gaps("{start} same(last(w)) + late(last(w)) ];") == ["last(w)"]
+  expect gaps("{start} test_sign(last(w)) ];") == ["last(w)"]
+}
+
+test "a block may both pass the gap on, and cover it before a delay" {
+  both = "block both(a: int) returns (p: int, q: int) \{ q = 0 -> pre (0 -> a); p = a + q; }"
+  start = "w = x when c; p, q = both(last(w)); k = merge c [ true => p, false => 0 ];"
+  expect faults(program("{start} y = q + (0 -> (k when c));") + both) == []
+  expect faults(program("{start} y = q + (k when c);") + both).size == 1
+}
