@@ -2,7 +2,7 @@
 import random
 import ./helpers { report_on }
 import ./lexer
-import ./modes { Controller, numbers }
+import ./modes { Controller, follows, numbers }
 import ./modes_generated { body_text, cases_text, clock_text, generate, source_of }
 import ./modes_run { has_cycle, has_gap, needs, run_ticks }
 import ./problems { Source }
@@ -152,6 +152,27 @@ test "a `pre` that's handed from switch to switch gets the model's verdict, also
 
   expect counts.keys().sorted() == ["history", "passed"]
   expect counts.all((_, count) => count >= 300)
+}
+
+test "so does a `last`, unless a step of the call may exist without its signal" {
+  set_time_limit(120s)
+  var counts = Map<Text, Int>()
+  for seed in 0..1500 {
+    relay = relay_of(seed, :last(source, []))
+    clocks = numbers(relay.stages.size + 1).map(at => relay.made.clock_of(source + at, 0))
+    verdict = compare_with_model(relay.made, with_calls: false).join(" ")
+    for from in 1..relay.stages.size {
+      for to in from + 1..=relay.stages.size {
+        may_be_refused = clocks[from..to + 1].any(clock => not follows(clocks[0], clock))
+        if may_be_refused and verdict == "passed" { continue }
+        expect verdict_on(relay.with_call(from, to)) == verdict.trim_prefix("passed")
+        counts.increment(verdict)
+      }
+    }
+  }
+
+  expect counts.keys().sorted() == ["history", "passed"]
+  expect counts.all((_, count) => count >= 1000)
 }
 
 test "a damaged switch is reported, and each block is accounted for" (
