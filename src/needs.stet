@@ -74,10 +74,17 @@ pub fn Reach.culprit(self, tree: ClockTree, node: NodeId) -> Reach {
   blamed
 }
 
-// The spoiler for the operands of the node that this has reached.
-fn Reach.spoiler_below(self, tree: ClockTree, node: NodeId) -> NodeId? {
-  is_covered = @passage.least is :after(known) and tree.clocks[known.node] == tree.clocks[node]
-  if is_covered { node } else { @spoiler }
+// Follows a link from the node that this has reached.
+pub fn Reach.extend(self, tree: ClockTree, reader: NodeId, link: Link) -> Reach {
+  claim includes(tree, result.passage, @passage, link.passage)
+
+  is_covered = @passage.least is :after(known) and tree.clocks[known.node] == tree.clocks[reader]
+  Reach {
+    passage: @passage.then(tree, link.passage),
+    sink: @sink,
+    spoiler: if is_covered { reader } else { @spoiler },
+    rivals: if link.passage.is_open { @rivals } else { none },
+  }
 }
 
 pub spec fn is_seeded(
@@ -146,7 +153,6 @@ pub fn spread(tree: ClockTree, links: [List<Link>], seeds: [Seed]) -> Map<NodeId
     }
 
     reach = reached[reader]
-    spoiler = reach.spoiler_below(tree, reader)
     for at, link in links[reader] {
       invariant every seed in seeds { is_seeded(tree, reached, seed.node, seed.reach.passage) }
       invariant every node: NodeId {
@@ -158,9 +164,7 @@ pub fn spread(tree: ClockTree, links: [List<Link>], seeds: [Seed]) -> Map<NodeId
         is_passed_on(tree, reached, reach.passage, done)
       }
 
-      var route = Reach { ..reach, passage: reach.passage.then(tree, link.passage), spoiler }
-      if not link.passage.is_open { route.rivals = none }
-      offer(tree, edit reached, edit pending, link.operand, route)
+      offer(tree, edit reached, edit pending, link.operand, reach.extend(tree, reader, link))
     }
   }
 

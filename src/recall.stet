@@ -18,27 +18,28 @@ pub data Search {
   reached: read Map<NodeId, Reach>,
 }
 
-// Whether a node is only needed after a tick when `signal` existed.
-fn Search.is_late_enough(self, node: NodeId, signal: NodeId) -> Bool {
-  claim if result { is_late(self, node, @tree.clocks.get(signal)) }
+// Whether a need only asks for ticks after one when `signal` existed.
+fn Search.is_late_enough(self, need: Need, signal: NodeId) -> Bool {
+  claim if result { comes_after(@tree, need, @tree.clocks.get(signal)) }
 
-  @reached.get(node) is some(reach) and reach.waits_for(@tree, signal)
+  need.is_within(@tree, needs.after_first(signal))
 }
 
-// A callee's summary doesn't say whether it delays an argument.
+// A call may delay an argument, but only from the ticks in its link's `least`.
 fn may_delay(op: Op, operand: NodeId) -> Bool {
   op is :previous(_) | :result(_, _) or (op is :last(value, _) and operand == value)
 }
 
-// The seeds, and each operand that's needed on other ticks than its reader is.
-fn Search.starts(self) -> List<Seed> {
-  claim has_starts(self, result.map(start => start.node))
+// The seeds, and each operand that a delay may take before `signal` has existed.
+fn Search.starts(self, signal: NodeId) -> List<Seed> {
+  claim has_starts(self, @tree.clocks.get(signal), result.map(start => start.node))
 
   var starts = copy @seeds
-  for reader, _ in @reached {
+  for reader, reach in @reached {
     for link in @links[reader] {
-      if may_delay(@tree.block.nodes[reader].op, link.operand) {
-        starts.push(Seed { node: link.operand, reach: @reached[link.operand] })
+      if may_delay(@tree.block.nodes[reader].op, link.operand)
+          and not @is_late_enough(link.passage.least, signal) {
+        starts.push(Seed { node: link.operand, reach: reach.extend(@tree, reader, link) })
       }
     }
   }
@@ -47,15 +48,15 @@ fn Search.starts(self) -> List<Seed> {
 }
 
 // A need forgets the clock of its `->` as it passes to a faster one. So this spreads the needs
-// again, and stops at each node that's late enough for `signal`.
+// again, and stops at each `->` that's late enough for `signal`.
 fn Search.needed_before(self, signal: NodeId) -> Map<NodeId, Reach> {
   claim is_closed(self, @tree.clocks.get(signal), result)
 
-  links = List<List<Link>>.filled_by(@links.size, reader => {
-    if @is_late_enough(reader, signal) { [] } else { @links[reader] }
+  links = @links.map(own => {
+    own.filter(link => link.passage.is_open or not @is_late_enough(link.passage.least, signal))
   })
 
-  needs.spread(@tree, links, @starts())
+  needs.spread(@tree, links, @starts(signal))
 }
 
 // Each `last` with no start that may be needed too early, and whose signal has the clock of this
@@ -65,7 +66,7 @@ fn Search.early_like(self, signal: NodeId) -> List<(NodeId, Reach)> {
 
   @needed_before(signal).filter_map((node, reach) => {
     :last(value, none) = @tree.block.nodes[node].op else return none
-    if @tree.clocks[value] != @tree.clocks[signal] or @is_late_enough(node, signal) { return none }
+    if @tree.clocks[value] != @tree.clocks[signal] { return none }
     (node, reach)
   })
 }
@@ -75,13 +76,13 @@ pub fn Search.early_lasts(self) -> List<(NodeId, Reach)> {
   claim if result.is_empty() { has_safe_lasts(self) }
 
   var early = List<(NodeId, Reach)>(), searched = Set<Clock>()
-  for node, _ in @reached {
+  for node, reach in @reached {
     invariant if early.is_empty() {
       every clock in searched { is_safe_for(self, clock) }
     }
 
     :last(value, none) = @tree.block.nodes[node].op else continue
-    if @is_late_enough(node, value) or searched.has(@tree.clocks[value]) { continue }
+    if @is_late_enough(reach.passage.least, value) or searched.has(@tree.clocks[value]) { continue }
     searched.add(@tree.clocks[value])
     early.append(@early_like(value))
   }

@@ -20,20 +20,25 @@ spec fn is_restart(search: Search, reader: NodeId, operand: NodeId) -> Bool {
   op is some(:previous(_) | :result(_, _)) or (op is some(:last(value, _)) and value == operand)
 }
 
-// Whether some nodes include the seeds, and each operand of a delay or a call that's needed.
-spec fn has_starts(search: Search, nodes: [NodeId]) -> Bool {
+// Whether some nodes include the seeds, and each operand that a delay or a call may keep from
+// before `clock` has ticked.
+spec fn has_starts(search: Search, clock: Clock?, nodes: [NodeId]) -> Bool {
   (every seed in search.seeds { nodes.has(seed.node) }) and every reader, _ in search.reached {
     every link in links_from(search, reader) {
-      if is_restart(search, reader, link.operand) { nodes.has(link.operand) }
+      if is_restart(search, reader, link.operand) {
+        nodes.has(link.operand) or comes_after(search.tree, link.passage.least, clock)
+      }
     }
   }
 }
 
 // Whether `needed` has each node that may be needed before `clock` has ticked.
 spec fn is_closed(search: Search, clock: Clock?, needed: Map<NodeId, Reach>) -> Bool {
-  has_starts(search, needed.keys()) and every reader, _ in needed {
-    is_late(search, reader, clock)
-      or every link in links_from(search, reader) { needed.has(link.operand) }
+  has_starts(search, clock, needed.keys()) and every reader, _ in needed {
+    every link in links_from(search, reader) {
+      needed.has(link.operand)
+        or (not link.passage.is_open and comes_after(search.tree, link.passage.least, clock))
+    }
   }
 }
 
