@@ -125,3 +125,47 @@ test "the advice fits the place of the mismatch" {
     == "sample the condition with `when c` too, in an equation of its own"
   expect advice_on("y = (x when c) + (x when d);") is none
 }
+
+// Where each problem is, in a block whose inputs' clocks are mostly inferred.
+fn blamed_in(equations: [Str]) -> List<Text> {
+  header =
+    "block f(c: bool, d: bool, e: bool, x: int, u: int, w: int when c) returns (y: int always)"
+  faults("{header} \{ {equations.join("\n")} }").map(fault => copy fault.cut(':').0)
+}
+
+test "only the operands that disagree are blamed, in any order of operands or equations" {
+  wrong = each(
+    "(x when c) + x",
+    "x + (x when c)",
+    "(x when c) + u + x",
+    "u + (x when c) + x",
+    "if u > 0 then (x when c) else x",
+    "(x when c) -> x",
+  )
+  var equations: List<Str> = ["y = a + u;", "z = u + x;"]
+  if each(false, true) { equations.reverse() }
+  broken: Text = "a = {wrong};"
+  equations.insert(each(0..3), broken)
+  expect blamed_in(equations) is [place] and place.contains("x when c")
+}
+
+test "nor do they get another part of their equation blamed" {
+  expect blamed_in(["y = ((x when c) + u + x) * (u + x);"]).size == 1
+}
+
+test "nor an arm, if its clock was up to them" {
+  arm = "switch e \{ true => \{ k = w; } false => \{} } y = 1;"
+  wrong = each("(d when c) and d", "d and (d when c)")
+  expect blamed_in(["a = {wrong};", "b = a and e;", arm]) == [wrong]
+  expect blamed_in(["a = {wrong};", each("", "b = d and e;"), arm]) == [wrong, "w"]
+}
+
+test "a mismatch is reported if it's there whatever the wrong equation should say" {
+  start = "a = (x when c) + x; y = 1;"
+  expect blamed_in([start, "z = a + (u when d) + u;"])[1..] == ["a + (u when d) + u"]
+  expect blamed_in([start, "b = a + u; z = b + (u when d);"])[1..] == ["b + (u when d)"]
+}
+
+test "an output that doesn't have its declared clock isn't blamed where it's used" {
+  expect blamed_in(["y = x when c; k = y + u; z = k + y + w;"]) == ["x when c"]
+}

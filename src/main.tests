@@ -577,3 +577,26 @@ test "a gap that a switch or a call moves to a later tick is still refused" with
     """
   expect_problems(input, 4, "undefined first value", stdout)
 }
+
+test "operands that disagree get no other equation blamed" with scenarios {
+  input = """
+    block f(c: bool, x: int, u: int) returns (y: int always, z: int) \{
+      a = (x when c) + x;
+      y = a + u;
+      z = u + x;
+    }
+    """
+  expect_problems(input, 1, "clock mismatch")
+}
+
+test "a second, unrelated mismatch is still reported" with scenarios {
+  input = """
+    block f(c: bool, d: bool, x: int, u: int, w: int) returns (y: int always, z: int) \{
+      a = (x when c) + x;
+      y = a + u;
+      z = u + x;
+      b = (w when d) * w;
+    }
+    """
+  expect_problems(input, 2, "clock mismatch")
+}
