@@ -145,15 +145,11 @@ pub fn demands_in(block: Block, callees: CalleeClocks) -> List<Demand> {
   demands
 }
 
-pub fn Term.clock(self, clocks: [Clock]) -> Clock {
-  match self {
-    :like(node) => clocks[node]
-    :exactly(clock) => clock
-  }
-}
-
 pub fn Demand.is_met(self, clocks: [Clock]) -> Bool {
   claim result == meets(clocks, self)
 
-  clocks[@node] == @term.clock(clocks)
+  match @term {
+    :like(other) => clocks[@node] == clocks[other]
+    :exactly(clock) => clocks[@node] == clock
+  }
 }

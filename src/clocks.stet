@@ -1,6 +1,6 @@
 // Infers a block's clocks, and explains where they don't agree.
 import ./clock_rules { Demand, CalleeClocks }
-import ./clock_solver { Solution }
+import ./clock_solver { Solver }
 import ./clock_tree { ClockTree, Known }
 import ./loops
 import ./network { Block, Clock, Condition, Listed, NodeId, Program }
@@ -18,11 +18,16 @@ fn describe_condition(program: Program, block: Block, condition: Condition) -> T
 }
 
 // Gives the whole condition, as in "when mode is Active and not braking".
-pub fn describe(program: Program, block: Block, clocks: [Clock], clock: Clock) -> Text {
+pub fn describe(
+  program: Program,
+  block: Block,
+  clock: Clock,
+  clock_of: fn(NodeId) -> Clock,
+) -> Text {
   :when(innermost) = clock else return "always"
   var parts: List<Text> = [describe_condition(program, block, innermost)]
   var signal = innermost.signal
-  while clocks[signal] is :when(condition) {
+  while clock_of(signal) is :when(condition) {
     parts.push(describe_condition(program, block, condition))
     signal = condition.signal
   }
@@ -30,30 +35,30 @@ pub fn describe(program: Program, block: Block, clocks: [Clock], clock: Clock) -
   "when {parts.reversed().join(" and ")}"
 }
 
-type Explainer { program: read Program, block: read Block, solution: read Solution }
+type Explainer { program: read Program, block: read Block, solver: read Solver }
 
 fn Explainer.span(self, node: NodeId) -> Span { @block.nodes[node].span }
 
 fn Explainer.describe(self, clock: Clock) -> Text {
-  describe(@program, @block, @solution.clocks, clock)
+  describe(@program, @block, clock, signal => @solver.clock(signal))
 }
 
 fn Explainer.label(self, node: NodeId) -> Label {
-  Label { span: @span(node), text: "exists {@describe(@solution.clocks[node])}" }
+  Label { span: @span(node), text: "exists {@describe(@solver.clock(node))}" }
 }
 
 // A clock can be inferred from a far-off line, which may be the one that's really wrong.
 fn Explainer.origin(self, node: NodeId, shown: Span) -> Label? {
-  origin = try @solution.origins[node]
+  origin = try @solver.origin(node)
   is_declared = origin < @block.ports.size
   span = if is_declared { @block.ports[origin].name.span } else { @span(origin) }
   if shown.start <= span.start and span.end <= shown.end { return none }
   source: Str = if is_declared { "is declared" } else { "comes from" }
-  Label { span, text: "`{@describe(@solution.clocks[node])}` {source} here" }
+  Label { span, text: "`{@describe(@solver.clock(node))}` {source} here" }
 }
 
 fn Explainer.message(self, demand: Demand) -> Text {
-  wanted = @describe(demand.term.clock(@solution.clocks))
+  wanted = @describe(@solver.wanted(demand.term))
   match (demand.reason, @block.nodes[demand.owner].op) {
     (:declaration, _) => "the clock of `{@block.signals[demand.node].name}` depends on itself"
     (:equation, _) => "`{@block.signals[demand.owner].name}` and its equation have different clocks"
@@ -72,7 +77,7 @@ fn Explainer.message(self, demand: Demand) -> Text {
 // The condition that gives the clock `slow` if it samples the clock `fast`.
 fn Explainer.step_between(self, fast: Clock, slow: Clock) -> Text? {
   :when(condition) = slow else return none
-  if @solution.clocks[condition.signal] != fast { return none }
+  if @solver.clock(condition.signal) != fast { return none }
   describe_condition(@program, @block, condition)
 }
 
@@ -82,8 +87,8 @@ fn Explainer.advice(self, demand: Demand) -> Text? {
     return "a signal exists on the ticks of the arms that define it"
   }
 
-  actual = @solution.clocks[demand.node]
-  wanted = demand.term.clock(@solution.clocks)
+  actual = @solver.clock(demand.node)
+  wanted = @solver.wanted(demand.term)
   if_too_fast = @step_between(actual, wanted)
   if_too_slow = @step_between(wanted, actual)
   if demand.reason is :combination {
@@ -119,7 +124,7 @@ fn Explainer.bad_definition(self, demand: Demand) -> Problem? {
   signal = if leaves_arm { demand.node } else { demand.owner }
   if not leaves_arm and demand.reason is not :equation { return none }
   :defined(value) = @block.nodes[signal].op else panic("only a definition makes these demands")
-  wanted = demand.term.clock(@solution.clocks)
+  wanted = @solver.wanted(demand.term)
   forgotten = @forgotten(value, wanted)
   if not leaves_arm and forgotten.is_empty() { return none }
 
@@ -184,7 +189,7 @@ fn mismatches(demands: [Demand], clocks: [Clock]) -> (List<Demand>, Set<NodeId>)
 
 fn Explainer.absent_read(self, view: NodeId, outside: NodeId) -> Problem {
   span = @span(view)
-  arm = @describe(@solution.clocks[view])
+  arm = @describe(@solver.clock(view))
   var labels: List<Label> = [Label { ..@label(outside), span }]
   if @origin(outside, span) is some(label) { labels.push(label) }
   Problem {
@@ -196,16 +201,16 @@ fn Explainer.absent_read(self, view: NodeId, outside: NodeId) -> Problem {
   }
 }
 
-fn Explainer.absent_reads(self, take in_doubt: Set<NodeId>) -> List<Problem> {
+fn Explainer.absent_reads(self, clocks: [Clock], take in_doubt: Set<NodeId>) -> List<Problem> {
   claim if result.is_empty() and (old in_doubt).is_empty() {
-    every id in 0..@block.nodes.size { fits_its_arm(@block, @solution.clocks, id) }
+    every id in 0..@block.nodes.size { fits_its_arm(@block, clocks, id) }
   }
 
-  tree = ClockTree(@block, @solution.clocks)
+  tree = ClockTree(@block, clocks)
   var found = List<Problem>()
   for id, node in @block.nodes {
     invariant if found.is_empty() and (old in_doubt).is_empty() {
-      in_doubt.is_empty() and every done in 0..id { fits_its_arm(@block, @solution.clocks, done) }
+      in_doubt.is_empty() and every done in 0..id { fits_its_arm(@block, clocks, done) }
     }
 
     if node.op is :switch(_, switch)
@@ -252,12 +257,12 @@ fn unnamed_conditions(program: Program, block: Block, callees: CalleeClocks) -> 
 
 // A caller can't see a local, so it couldn't tell when an input or output that's sampled on one
 // exists.
-fn Explainer.hidden_conditions(self) -> List<Problem> {
-  claim result.is_empty() == ports_mention_only_ports(@block, @solution.clocks)
+fn Explainer.hidden_conditions(self, clocks: [Clock]) -> List<Problem> {
+  claim result.is_empty() == ports_mention_only_ports(@block, clocks)
 
   var found = List<Problem>()
   for id, port in @block.ports {
-    :when(condition) = @solution.clocks[id] else continue
+    :when(condition) = clocks[id] else continue
     if condition.signal < @block.ports.size { continue }
     local = @block.signals[condition.signal].name
     var labels: List<Label> = [Label { ..@label(id), span: port.name.span }]
@@ -305,13 +310,15 @@ pub fn infer(
   var faults = unnamed_conditions(program, block, callees)
   if faults.is_empty() {
     demands = clock_rules.demands_in(block, callees)
-    solution = clock_solver.solve(block, demands)
-    if not is_tree(solution.clocks, block.signals.size) { panic("the solver never makes a cycle") }
-    explainer = Explainer { program, block, solution }
-    (unmet, in_doubt) = mismatches(demands, solution.clocks)
-    faults = unmet.map(demand => explainer.mismatch(demand)) + explainer.absent_reads(in_doubt)
-    if faults.is_empty() { faults = explainer.hidden_conditions() }
-    if faults.is_empty() { return solution.clocks }
+    solver = clock_solver.solve(block, demands)
+    clocks = solver.clocks()
+    if not is_tree(clocks, block.signals.size) { panic("the solver never makes a cycle") }
+    explainer = Explainer { program, block, solver }
+    (unmet, in_doubt) = mismatches(demands, clocks)
+    faults =
+      unmet.map(demand => explainer.mismatch(demand)) + explainer.absent_reads(clocks, in_doubt)
+    if faults.is_empty() { faults = explainer.hidden_conditions(clocks) }
+    if faults.is_empty() { return clocks }
   }
 
   found.append(faults)

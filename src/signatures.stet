@@ -24,7 +24,7 @@ fn role(block: Block, signal: NodeId) -> Str {
 fn Signature.row(self, program: Program, signal: NodeId) -> List<Text> {
   block = program.blocks[@block]
   type_name: Str = if @types[signal] is some(known) { program.type_name(known) } else { "any" }
-  clock = clocks.describe(program, block, @clocks, @clocks[signal])
+  clock = clocks.describe(program, block, @clocks[signal], tested => @clocks[tested])
   var row: List<Text> = [role(block, signal), block.signals[signal].name, type_name, clock]
   if @feedthrough.get(signal - block.input_count) is some(inputs) and not inputs.is_empty() {
     row.push("needs {inputs.map(input => block.signals[input].name).join(", ")}")
