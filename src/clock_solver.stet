@@ -62,6 +62,12 @@ fn Solver.set_state(edit self, node: NodeId, take state: State) {
   @replaced.push((root, replace(edit @states[root], state)))
 }
 
+// Whether a node's clock is still open, and could be this one.
+pub fn Solver.can_bind(self, node: NodeId, clock: Clock) -> Bool {
+  @state(node) is :open(_)
+    and (clock is not :when(condition) or @families.find(node) != @families.find(condition.signal))
+}
+
 fn Solver.bind(edit self, node: NodeId, clock: Clock, origin: NodeId) -> Bool {
   if @state(node) is :bound(own, _) { return own == clock }
   if clock is :when(condition) and not @families.union(node, condition.signal) { return false }

@@ -1,4 +1,5 @@
 // Infers a block's clocks, and explains where they don't agree.
+import ./blame { Trial }
 import ./clock_rules { Demand, CalleeClocks }
 import ./clock_solver { Solver }
 import ./clock_tree { ClockTree, Known }
@@ -168,26 +169,8 @@ fn Explainer.mismatch(self, demand: Demand) -> Problem {
   Problem { kind: :clock, span, message, labels, help: @advice(demand) }
 }
 
-// Leaves out a mismatch that only follows from an earlier one. It also returns the nodes whose
-// clocks the mismatches put in doubt.
-fn mismatches(demands: [Demand], clocks: [Clock]) -> (List<Demand>, Set<NodeId>) {
-  claim if result.0.is_empty() { result.1.is_empty() }
-  claim result.0.is_empty() == clock_rules.meets_all(clocks, demands)
-
-  var unmet = List<Demand>(), in_doubt = Set<NodeId>()
-  for demand in demands {
-    if in_doubt.has(demand.node) or (demand.term is :like(other) and in_doubt.has(other)) {
-      in_doubt.add(demand.owner)
-    } else if not demand.is_met(clocks) {
-      unmet.push(demand)
-      in_doubt.add(demand.owner)
-    }
-  }
-
-  (unmet, in_doubt)
-}
-
-fn Explainer.absent_read(self, view: NodeId, outside: NodeId) -> Problem {
+fn Explainer.absent_read(self, view: NodeId) -> Problem {
+  :view(outside) = @block.nodes[view].op else panic("an arm reads through a view")
   span = @span(view)
   arm = @describe(@solver.clock(view))
   var labels: List<Label> = [Label { ..@label(outside), span }]
@@ -201,33 +184,35 @@ fn Explainer.absent_read(self, view: NodeId, outside: NodeId) -> Problem {
   }
 }
 
-fn Explainer.absent_reads(self, clocks: [Clock], take in_doubt: Set<NodeId>) -> List<Problem> {
-  claim if result.is_empty() and (old in_doubt).is_empty() {
-    every id in 0..@block.nodes.size { fits_its_arm(@block, clocks, id) }
+// The clocks can't meet all the demands, or an arm reads a signal that may be absent.
+fn mismatches(program: Program, block: Block, demands: [Demand]) -> List<Problem> {
+  var trial = Trial(block, demands), found = List<Problem>()
+  trial.for_each_mismatch((solver, demand) => {
+    found.push(Explainer { program, block, solver }.mismatch(demand))
+  })
+
+  views = trial.absent_reads()
+  found + views.map(view => Explainer { program, block, solver: trial.solver }.absent_read(view))
+}
+
+// The clocks have to meet every demand.
+fn arms_can_read(tree: ClockTree) -> Bool {
+  claim if result {
+    every id in 0..tree.block.nodes.size { fits_its_arm(tree.block, tree.clocks, id) }
   }
 
-  tree = ClockTree(@block, clocks)
-  var found = List<Problem>()
-  for id, node in @block.nodes {
-    invariant if found.is_empty() and (old in_doubt).is_empty() {
-      in_doubt.is_empty() and every done in 0..id { fits_its_arm(@block, clocks, done) }
-    }
+  for id, node in tree.block.nodes {
+    invariant every done in 0..id { fits_its_arm(tree.block, tree.clocks, done) }
 
+    if node.op is :view(outside) and not tree.exists(Known { node: id }, outside) { return false }
     if node.op is :switch(_, switch)
-        and in_doubt.is_empty()
         and switch.possible is some(cases)
         and not tree.says(Known { node: switch.signal }, switch.signal, cases) {
       panic("an inner switch only runs in the cases that are still possible")
     }
-
-    :view(outside) = node.op else continue
-    if tree.exists(Known { node: id }, outside) { continue }
-    is_new = not in_doubt.has(outside) and not tree.tested(id).any(tested => in_doubt.has(tested))
-    if is_new { found.push(@absent_read(id, outside)) }
-    in_doubt.add(id)
   }
 
-  found
+  true
 }
 
 // A clock names its condition, so a caller has to have a name for each one in a signature.
@@ -313,12 +298,13 @@ pub fn infer(
     solver = clock_solver.solve(block, demands)
     clocks = solver.clocks()
     if not is_tree(clocks, block.signals.size) { panic("the solver never makes a cycle") }
-    explainer = Explainer { program, block, solver }
-    (unmet, in_doubt) = mismatches(demands, clocks)
-    faults =
-      unmet.map(demand => explainer.mismatch(demand)) + explainer.absent_reads(clocks, in_doubt)
-    if faults.is_empty() { faults = explainer.hidden_conditions(clocks) }
-    if faults.is_empty() { return clocks }
+    if demands.all(demand => demand.is_met(clocks)) and arms_can_read(ClockTree(block, clocks)) {
+      faults = Explainer { program, block, solver }.hidden_conditions(clocks)
+      if faults.is_empty() { return clocks }
+    } else {
+      faults = mismatches(program, block, demands)
+      if faults.is_empty() { panic("nothing is in doubt until something is to blame") }
+    }
   }
 
   found.append(faults)

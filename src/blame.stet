@@ -1,0 +1,168 @@
+// Chooses what to report of a block whose clocks don't agree. It infers them again, an equation at
+// a time, and sets aside each one that doesn't fit. Such an equation decides no clock at all, so it
+// can't get another one blamed.
+import graph
+import ./clock_rules { Demand }
+import ./clock_solver { Solver }
+import ./clock_tree { ClockTree, Known }
+import ./network { Block, Clock, NodeId }
+
+// The demands of one equation, join or declaration, with operands first.
+type Equation = List<Demand>
+
+// The operands that are in the same expression as a node.
+fn parts_of(block: Block, node: NodeId) -> List<NodeId> {
+  op = block.nodes[node].op
+  if op is :join(_, _, _) { [] } else { op.operands().filter(part => part >= block.signals.size) }
+}
+
+// Each comes after those that it reads, wherever a cycle allows.
+fn equations_in(block: Block, demands: [Demand]) -> List<Equation> {
+  var together = graph.UnionFind.new()
+  for node in 0..block.nodes.size {
+    for part in parts_of(block, node) { _ = together.union(node, part) }
+  }
+
+  var equations = List<Equation>(), grouped = Map<NodeId, Equation>(), order = Set<NodeId>()
+  for demand in demands {
+    op = block.nodes[demand.owner].op
+    if demand.reason is :declaration or op is :view(_) {
+      equations.push([demand])
+      continue
+    }
+
+    key = together.find(demand.owner)
+    grouped.get_or_insert(key, []).push(demand)
+    if op is :defined(_) | :switch(_, _) { order.add(key) }
+  }
+
+  for key in order {
+    equations.push(grouped[key].sorted_by(demand => (demand.reason is :equation, demand.owner)))
+  }
+
+  equations
+}
+
+pub type Trial {
+  block: read Block,
+  pub readonly solver: Solver,
+  set_aside: List<Equation> = [],
+  // The signals that those define, which fit any clock wherever they're used.
+  doubted: Set<NodeId> = Set(),
+  // Those, and all the nodes that take their clocks from them.
+  unsure: Set<NodeId> = Set(),
+}
+
+pub fn Trial.new(block: Block, demands: [Demand]) -> Trial {
+  var trial = Trial { block, solver: Solver(block) }
+  for equation in equations_in(block, demands) { trial.add(equation) }
+  trial
+}
+
+fn involves(demand: Demand, nodes: Set<NodeId>) -> Bool {
+  nodes.has(demand.node) or (demand.term is :like(other) and nodes.has(other))
+}
+
+fn Trial.add(edit self, equation: Equation) {
+  trusted = equation.filter(demand => not involves(demand, @doubted))
+  mark = @solver.mark()
+  var fits = true
+  for demand in equation { fits = fits and @solver.meet(demand) }
+  @solver.undo(mark)
+
+  for demand in equation {
+    is_target = demand.owner < @block.signals.size
+    if is_target and not fits { @doubted.add(demand.owner) }
+    takes_clock = demand.reason is not :arm | :sampling and involves(demand, @unsure)
+    if takes_clock or @doubted.has(demand.owner) { @unsure.add(demand.owner) }
+  }
+
+  if not fits { return @set_aside.push(trusted) }
+  for demand in trusted { _ = @solver.meet(demand) }
+  @solver.keep()
+}
+
+// Tries an equation against all that fit. Each mismatch takes back all that it has decided so far,
+// so an expression is only blamed after that for what's inside it.
+fn retry(block: Block, edit solver: Solver, equation: Equation, report: fn(Solver, Demand)) {
+  mark = solver.mark()
+  var wrong = Set<NodeId>(), done: Size = 0, taken_back: Size = 0
+  var ranges = Map<NodeId, (Size, Size)>()  // of the demands within each expression
+  for own in equation.chunks_by(demand => demand.owner) {
+    owner = own[0].owner
+    var start = done
+    for part in parts_of(block, owner) {
+      (from, to) = ranges.get(part) else continue
+      start = min(start, from)
+      if to > taken_back or wrong.has(part) { continue }
+      for demand in equation[from..to] { _ = solver.meet(demand) }
+    }
+
+    for demand in own {
+      if involves(demand, wrong) {
+        wrong.add(owner)
+      } else if not solver.meet(demand) {
+        report(solver, demand)
+        wrong.add(owner)
+      }
+    }
+
+    done += own.size
+    ranges[owner] = (start, done)
+    if wrong.has(owner) {
+      solver.undo(mark)
+      taken_back = done
+    }
+  }
+
+  solver.undo(mark)
+}
+
+// `report` is given each demand that can't be met, and the clocks that it's up against.
+pub fn Trial.for_each_mismatch(edit self, report: fn(Solver, Demand)) {
+  for equation in @set_aside { retry(@block, edit @solver, equation, report) }
+}
+
+// What the equations that were set aside might have decided: any of these classes of nodes could
+// have had any of these clocks.
+data Undecided { classes: Set<NodeId>, clocks: Set<Clock> }
+
+// This also puts back those of their demands that don't combine two operands.
+fn Trial.undecided(edit self) -> Undecided {
+  var nodes = @unsure.keys(), clocks = Set<Clock>()
+  for equation in @set_aside {
+    for demand in equation {
+      clocks.add(@solver.wanted(demand.term))
+      if demand.term is :like(other) { nodes.push(other) }
+      if demand.reason is :own_clock | :sampling { _ = @solver.meet(demand) }
+    }
+  }
+
+  Undecided { classes: Set.of(nodes.map(node => @solver.class_of(node))), clocks }
+}
+
+fn Undecided.allows(self, solver: Solver, node: NodeId, clock: Clock) -> Bool {
+  @classes.has(solver.class_of(node)) and @clocks.has(clock) and solver.can_bind(node, clock)
+}
+
+// Returns each view of a signal that its arm can't read, unless a mismatch puts that in doubt.
+pub fn Trial.absent_reads(edit self) -> List<NodeId> {
+  clocks = @solver.clocks()
+  tree = ClockTree(@block, clocks)
+  mark = @solver.mark()
+  undecided = @undecided()
+  var blamed = List<NodeId>()
+  for view, node in @block.nodes {
+    :view(outside) = node.op else continue
+    if tree.exists(Known { node: view }, outside) { continue }
+    is_in_doubt = @unsure.has(outside) or tree.tested(view).any(tested => {
+      @unsure.has(tested) or undecided.allows(@solver, tested, clocks[outside])
+    })
+
+    if not is_in_doubt { blamed.push(view) }
+    @unsure.add(view)
+  }
+
+  @solver.undo(mark)
+  blamed
+}
