@@ -600,3 +600,31 @@ test "a second, unrelated mismatch is still reported" with scenarios {
     """
   expect_problems(input, 2, "clock mismatch")
 }
+
+test "a signal that an arm can't read gets one report in a merge" with scenarios {
+  input = """
+    block f(on: bool, fresh: bool, v: int when fresh) returns (y: int) \{
+      switch on \{ true => \{ y = merge fresh \{ true => v, false => 0 }; } false => \{ y = 0; } }
+    }
+    """
+  expect_problems(input, 1, "clock mismatch")
+}
+
+test "a signal that an arm can't read gets one report in a call" with scenarios {
+  input = """
+    block hold(fresh: bool, value: int) returns (held: int) \{
+      held = merge fresh \{ true => value, false => 0 -> pre held when not fresh };
+    }
+    block f(on: bool, fresh: bool, v: int when fresh) returns (y: int) \{
+      switch on \{ true => \{ y = hold(fresh, v); } false => \{ y = 0; } }
+    }
+    """
+  stdout = """
+    block hold
+      in   fresh  bool  always
+      in   value  int   when fresh
+      out  held   int   always      needs fresh, value
+
+    """
+  expect_problems(input, 1, "clock mismatch", stdout)
+}

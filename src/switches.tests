@@ -309,3 +309,24 @@ test "of two switches that pass a gap on, the one that moves it is blamed" {
     "pre (x when m is not Off): the output `z` depends on a previous value that doesn't exist yet",
   ]
 }
+
+test "a signal that an arm can't read is only blamed for that, however it's used" {
+  use = each(
+    "k = merge d [ true => w, false => 0 ];",
+    "k = merge d [ true => w, false => 0 ] + w;",
+    "j = w + 1; k = merge d [ true => j, false => 0 ];",
+    "j = 1; sum = j + w; k = merge d [ true => j, false => 0 ];",
+    "k = (x when d) -> w;",
+    "e = c when d; k = w when e;",
+    "j = w;" + when_true("c", "k = j + (x when d);"),
+  )
+  expect faults_in("y = 1; w = x when d;" + when_true("c", use)) == [absent("w", "c")]
+}
+
+test "an unrelated mismatch beside such a signal is still reported" {
+  start = "y = 1; w = x when d;"
+  expect faults_in(start + when_true("c", "k = w + ((x when d) + x);"))
+    == [absent("w", "c"), "(x when d) + x: `+` combines different clocks"]
+  expect faults_in(start + when_true("c", "k = w;") + when_true("d", "z = k;"))
+    == [absent("w", "c"), absent("k", "d")]
+}
