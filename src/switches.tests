@@ -318,7 +318,7 @@ test "a signal that an arm can't read is only blamed for that, however it's used
     "j = 1; sum = j + w; k = merge d [ true => j, false => 0 ];",
     "k = (x when d) -> w;",
     "e = c when d; k = w when e;",
-    "j = w;" + when_true("c", "k = j + (x when d);"),
+    "j = w;" + when_true("d", "k = j + (x when d);"),
   )
   expect faults_in("y = 1; w = x when d;" + when_true("c", use)) == [absent("w", "c")]
 }
