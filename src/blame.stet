@@ -47,16 +47,23 @@ pub type Trial {
   block: read Block,
   pub readonly solver: Solver,
   set_aside: List<Equation> = [],
-  // The signals that those define, which fit any clock wherever they're used.
+  // The signals that those define, and the views that may have nothing to read. They fit any clock
+  // wherever they're used.
   doubted: Set<NodeId> = Set(),
   // Those, and all the nodes that take their clocks from them.
   unsure: Set<NodeId> = Set(),
 }
 
-pub fn Trial.new(block: Block, demands: [Demand]) -> Trial {
+pub fn Trial.new(block: Block, demands: [Demand], absent: [NodeId]) -> Trial {
   var trial = Trial { block, solver: Solver(block) }
+  for view in absent { trial.doubt(view) }
   for equation in equations_in(block, demands) { trial.add(equation) }
   trial
+}
+
+fn Trial.doubt(edit self, signal: NodeId) {
+  @doubted.add(signal)
+  @unsure.add(signal)
 }
 
 fn involves(demand: Demand, nodes: Set<NodeId>) -> Bool {
@@ -64,6 +71,12 @@ fn involves(demand: Demand, nodes: Set<NodeId>) -> Bool {
 }
 
 fn Trial.add(edit self, equation: Equation) {
+  for demand in equation {
+    :like(view) = demand.term else continue
+    if @block.nodes[view].op is :view(outside) and @unsure.has(outside) { @doubt(view) }
+  }
+
+  // It has to fit with one clock for each signal, though it leaves those of doubted signals open.
   trusted = equation.filter(demand => not involves(demand, @doubted))
   mark = @solver.mark()
   var fits = true
@@ -71,10 +84,10 @@ fn Trial.add(edit self, equation: Equation) {
   @solver.undo(mark)
 
   for demand in equation {
-    is_target = demand.owner < @block.signals.size
-    if is_target and not fits { @doubted.add(demand.owner) }
-    takes_clock = demand.reason is not :arm | :sampling and involves(demand, @unsure)
-    if takes_clock or @doubted.has(demand.owner) { @unsure.add(demand.owner) }
+    if not fits and demand.owner < @block.signals.size { @doubt(demand.owner) }
+    if demand.reason is not :arm | :sampling and involves(demand, @unsure) {
+      @unsure.add(demand.owner)
+    }
   }
 
   if not fits { return @set_aside.push(trusted) }
@@ -145,13 +158,16 @@ fn Undecided.allows(self, solver: Solver, node: NodeId, clock: Clock) -> Bool {
   @classes.has(solver.class_of(node)) and @clocks.has(clock) and solver.can_bind(node, clock)
 }
 
-// Returns each view of a signal that its arm can't read, unless a mismatch puts that in doubt.
-pub fn Trial.absent_reads(edit self) -> List<NodeId> {
+// The views of signals that their arms can't read. One isn't `blamed` if that may follow from
+// another mistake.
+pub data AbsentReads { all: List<NodeId> = [], blamed: List<NodeId> = [] }
+
+pub fn Trial.absent_reads(edit self) -> AbsentReads {
   clocks = @solver.clocks()
   tree = ClockTree(@block, clocks)
   mark = @solver.mark()
   undecided = @undecided()
-  var blamed = List<NodeId>()
+  var reads = AbsentReads {}
   for view, node in @block.nodes {
     :view(outside) = node.op else continue
     if tree.exists(Known { node: view }, outside) { continue }
@@ -159,10 +175,11 @@ pub fn Trial.absent_reads(edit self) -> List<NodeId> {
       @unsure.has(tested) or undecided.allows(@solver, tested, clocks[outside])
     })
 
-    if not is_in_doubt { blamed.push(view) }
+    if not is_in_doubt { reads.blamed.push(view) }
+    reads.all.push(view)
     @unsure.add(view)
   }
 
   @solver.undo(mark)
-  blamed
+  reads
 }

@@ -184,15 +184,27 @@ fn Explainer.absent_read(self, view: NodeId) -> Problem {
   }
 }
 
-// The clocks can't meet all the demands, or an arm reads a signal that may be absent.
-fn mismatches(program: Program, block: Block, demands: [Demand]) -> List<Problem> {
-  var trial = Trial(block, demands), found = List<Problem>()
+fn unmet_in(program: Program, block: Block, take trial: Trial) -> List<Problem> {
+  var found = List<Problem>()
   trial.for_each_mismatch((solver, demand) => {
     found.push(Explainer { program, block, solver }.mismatch(demand))
   })
 
-  views = trial.absent_reads()
-  found + views.map(view => Explainer { program, block, solver: trial.solver }.absent_read(view))
+  found
+}
+
+// The clocks can't meet all the demands, or an arm reads a signal that may be absent. It takes one
+// trial to find those reads, and another to see what's wrong apart from them.
+fn mismatches(program: Program, block: Block, demands: [Demand]) -> List<Problem> {
+  var trial = Trial(block, demands, absent: [])
+  reads = trial.absent_reads()
+  if reads.all.is_empty() { return unmet_in(program, block, trial) }
+
+  found = unmet_in(program, block, Trial(block, demands, reads.all))
+    + reads.blamed.map(view => Explainer { program, block, solver: trial.solver }.absent_read(view))
+
+  // Around a cycle, a read and a mismatch can each put the other in doubt.
+  if found.is_empty() { unmet_in(program, block, trial) } else { found }
 }
 
 // The clocks have to meet every demand.
