@@ -628,3 +628,28 @@ test "a signal that an arm can't read gets one report in a call" with scenarios 
     """
   expect_problems(input, 1, "clock mismatch", stdout)
 }
+
+test "a local of an arm that lists every case has the clock of its switch" with scenarios {
+  input = """
+    type Mode = Off | Idle | Drive;
+    block f(m: Mode, x: int) returns (y: int) \{
+      switch m \{ Off | Idle | Drive => \{ unused = x; recalled = x + 1; } }
+      switch m \{
+        Off => \{}
+        Idle | Drive => \{ switch m \{ Idle | Drive => \{ inner = x; } } }
+      }
+      y = 0 -> last(recalled);
+    }
+    """
+  stdout = """
+    block f
+      in     m         Mode  always
+      in     x         int   always
+      out    y         int   always
+      local  unused    int   always
+      local  recalled  int   always
+      local  inner     int   when m is Idle | Drive
+
+    """
+  expect_listing("--locals", input, stdout)
+}

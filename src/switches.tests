@@ -330,3 +330,23 @@ test "an unrelated mismatch beside such a signal is still reported" {
   expect faults_in(start + when_true("c", "k = w;") + when_true("d", "z = k;"))
     == [absent("w", "c"), absent("k", "d")]
 }
+
+test "a local's listed clock doesn't depend on whether it's used" {
+  for (body, clock) in [
+    ("switch c [ true | false => [ k = x; ] ]", "always"),
+    ("switch c [ true | false => [ k = x; j = k; ] ]", "always"),
+    ("switch c [ true | false => [ switch d [ true | false => [ k = x; ] ] ] ]", "always"),
+    ("switch c [ true | false => [ {or_zero("d", "k = x;")} ] ]", "always"),
+    (when_true("c", "switch c [ true => [ k = x; ] ]"), "when c"),
+    ("switch e [ true | false => [ k = x; ] ] e = c when d;", "when d"),
+  ] {
+    use = each("", "z = last(k, 0);", "z = k;")
+    expect rows_of("y = 1; {body} {use}")[1] == "k int {clock}"
+  }
+}
+
+test "a local that has to stay in its arm is listed with that arm's cases" {
+  partly = each("k = x when d;", when_true("d", "k = x;"))
+  expect rows_of("y = 1; switch c [ true | false => [ {partly} ] ]")[1]
+    == "k int when c is true | false and d"
+}
