@@ -75,8 +75,9 @@ pub fn Controller.clock_of(self, signal: Int, body: Int) -> Conditions {
 
 pub fn follows(wanted: [Test], known: [Test]) -> Bool {
   wanted.all(test => numbers(3).all(case => {
-    test.cases.has(case)
-      or known.any(each => each.signal == test.signal and not each.cases.has(case))
+    known.any(
+      each => each.signal == test.signal and (test.cases.has(case) or not each.cases.has(case))
+    )
   }))
 }
 
@@ -129,7 +130,12 @@ fn Controller.home(self, signal: Int) -> Int {
   @around(places[0]).first_where(body => places.all(place => @around(place).has(body))) else 0
 }
 
-pub fn Controller.listed_clock(self, signal: Int) -> Conditions { @clock_of(signal, @home(signal)) }
+// A signal is listed as the outermost body that could use it would see it.
+pub fn Controller.listed_clock(self, signal: Int) -> Conditions {
+  first = @equations_of(signal, 0).first() else return @clock_of(signal, 0)
+  outermost = @around(@equations[first].body).last_where(body => @reaches(signal, body))
+  @clock_of(signal, outermost else panic("a signal reaches its own equation's body"))
+}
 
 // Within each equation, the clocks are taken to agree.
 pub fn Controller.has_mismatch(self) -> Bool {

@@ -34,11 +34,7 @@ fn Generator.signal(edit self, body: Int, count: Int, clock: Conditions? = none)
 fn Generator.switch(edit self, parent: Int, signals: [Int]) {
   signal = @signal(parent, if @rng.chance(0.5) { 2 } else { signals[0] }) else 0
   outer = @made.around(parent).filter_map(body => @made.bodies[body].test)
-  groups = if outer.first_where(test => test.signal == signal) is some(test) {
-    @partition(test.cases)
-  } else {
-    @split()
-  }
+  groups = @partition(outer.first_where(test => test.signal == signal)?.cases else numbers(3))
 
   var shares = List.filled(groups.size, List<Int>())
   for each in signals {
