@@ -62,12 +62,15 @@ fn Extent.enclosing(self, tree: Tree) -> BodyId {
   body
 }
 
-fn widen(edit extents: Map<Text, Extent>, name: Name, body: BodyId) {
-  edit extent = extents.get(name.text) else return
+fn widen(edit extents: Map<Text, Extent>, name: Str, body: BodyId) {
+  edit extent = extents.get(name) else return
   extent = Extent { first: min(extent.first, body), last: max(extent.last, body) }
 }
 
-pub fn Homes.new(block: syntax.Block, tree: Tree) -> Homes {
+// For some names, a body that counts as using them.
+pub type Uses = Map<Text, BodyId>
+
+pub fn Homes.new(block: syntax.Block, tree: Tree, implied: Uses) -> Homes {
   var extents = Map<Text, Extent>(), homes = Map<Text, BodyId>()
   for equation in block.equations {
     if equation.body == 0 { continue }
@@ -76,12 +79,13 @@ pub fn Homes.new(block: syntax.Block, tree: Tree) -> Homes {
   }
 
   for equation in block.equations {
-    for name in equation.targets { widen(edit extents, name, equation.body) }
+    for name in equation.targets { widen(edit extents, name.text, equation.body) }
   }
 
-  for port in block.inputs + block.outputs { widen(edit extents, port.name, 0) }
+  for port in block.inputs + block.outputs { widen(edit extents, port.name.text, 0) }
+  for name, body in implied { widen(edit extents, name, body) }
   if not extents.is_empty() {
-    for_each_use(block, (name, body) => widen(edit extents, name, body))
+    for_each_use(block, (name, body) => widen(edit extents, name.text, body))
   }
 
   for name, extent in extents { homes[name] = extent.enclosing(tree) }
@@ -89,7 +93,7 @@ pub fn Homes.new(block: syntax.Block, tree: Tree) -> Homes {
   var around_lasts = Map<Text, BodyId>()
   for_each_form(block, (form, body) => {
     :recalled(name) = form else return
-    widen(edit extents, name, body)
+    widen(edit extents, name.text, body)
     if extents.get(name.text) is some(extent) { around_lasts[name.text] = extent.enclosing(tree) }
   })
 

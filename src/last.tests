@@ -209,3 +209,8 @@ test "a block may both pass the gap on, and cover it before a delay" {
   expect faults(program("{start} y = q + (0 -> (k when c));") + both) == []
   expect faults(program("{start} y = q + (k when c);") + both).size == 1
 }
+
+test "a `last` in a switch's only arm is covered outside it, whether or not its signal is used" {
+  body = "switch c [ true | false => [ w = x; k = last(w); ] ] y = 0 -> k;"
+  expect kinds_of(body + each("", "z = w;")) == ""
+}

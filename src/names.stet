@@ -1,7 +1,7 @@
 // Looks up each name, and turns a syntax.Program into a network.Program.
 part names_switches
 
-import ./bodies { Definitions, Homes, Tree }
+import ./bodies { Definitions, Homes, Tree, Uses }
 import ./network {
   Arm, Call, Clock, Condition, Enumeration, Listed, Node, NodeId, Op, Port, Signal, Switch, Type,
 }
@@ -353,11 +353,16 @@ fn Builder.targets(
 }
 
 // If this finds a problem, the block that it returns is incomplete.
-fn build_block(globals: Globals, block: syntax.Block, edit found: List<Problem>) -> network.Block {
+fn build_block(
+  globals: Globals,
+  block: syntax.Block,
+  implied: Uses,
+  edit found: List<Problem>,
+) -> network.Block {
   claim network.each_tests_one_signal(result.nodes)
 
   tree = bodies.tree_of(block)
-  homes = Homes(block, tree)
+  homes = Homes(block, tree, implied)
   definitions = bodies.definitions_in(block, tree, homes, (name, earlier) => {
     found.push(clash(name, earlier.span))
   })
@@ -407,12 +412,17 @@ fn build_block(globals: Globals, block: syntax.Block, edit found: List<Problem>)
     original_count: builder.scope.entries.size,
     signals: builder.signals,
     body_clocks: builder.body_clocks,
+    is_sole_arm: tree.map(body => body is some(arm) and block.switches[arm.switch].arms.size == 1),
     nodes: builder.nodes,
   }
 }
 
 // Returns none if it finds a problem.
-pub fn resolve(program: syntax.Program, edit found: List<Problem>) -> network.Program? {
+pub fn resolve(
+  program: syntax.Program,
+  implied: Map<Size, Uses>,
+  edit found: List<Problem>,
+) -> network.Program? {
   claim if result is some(resolved) {
     resolved.blocks.size == program.blocks.size
       and every block in resolved.blocks { network.is_wired(resolved, block) }
@@ -422,7 +432,10 @@ pub fn resolve(program: syntax.Program, edit found: List<Problem>) -> network.Pr
 
   found_before = found.size
   globals = declare_globals(program, edit found)
-  blocks = program.blocks.map(block => build_block(globals, block, edit found))
+  blocks = List.filled_by(program.blocks.size, id => {
+    build_block(globals, program.blocks[id], implied.get(id) else Map(), edit found)
+  })
+
   if found.size > found_before { return none }
   resolved = network.Program { enumerations: globals.enumerations, blocks }
   if not resolved.blocks.all(block => resolved.has_joined_calls(block)) {
