@@ -45,6 +45,7 @@ fn equations_in(block: Block, demands: [Demand]) -> List<Equation> {
 
 pub type Trial {
   block: read Block,
+  demands: [Demand],
   pub readonly solver: Solver,
   set_aside: List<Equation> = [],
   // The signals that those define, and the views that may have nothing to read. They fit any clock
@@ -55,7 +56,7 @@ pub type Trial {
 }
 
 pub fn Trial.new(block: Block, demands: [Demand], absent: [NodeId]) -> Trial {
-  var trial = Trial { block, solver: Solver(block) }
+  var trial = Trial { block, demands, solver: Solver(block) }
   for view in absent { trial.doubt(view) }
   for equation in equations_in(block, demands) { trial.add(equation) }
   trial
@@ -136,19 +137,22 @@ pub fn Trial.for_each_mismatch(edit self, report: fn(Solver, Demand)) {
   for equation in @set_aside { retry(@block, edit @solver, equation, report) }
 }
 
-// What the equations that were set aside might have decided: any of these classes of nodes could
-// have had any of these clocks.
+// What's up to the mismatches: once they're mended, any of these classes of nodes could have any of
+// these clocks.
 data Undecided { classes: Set<NodeId>, clocks: Set<Clock> }
 
-// This also puts back those of their demands that don't combine two operands.
-fn Trial.undecided(edit self) -> Undecided {
-  var nodes = @unsure.keys(), clocks = Set<Clock>()
-  for equation in @set_aside {
-    for demand in equation {
-      clocks.add(@solver.wanted(demand.term))
-      if demand.term is :like(other) { nodes.push(other) }
-      if demand.reason is :own_clock | :sampling { _ = @solver.meet(demand) }
-    }
+// Puts back every demand but those of the very nodes that have a mismatch.
+fn Trial.put_back(edit self) -> Undecided {
+  var wrong = Set<NodeId>(), nodes = List<NodeId>(), clocks = Set<Clock>()
+  @for_each_mismatch((solver, demand) => {
+    wrong.add(demand.owner)
+    nodes.extend([demand.owner, demand.node])
+    if demand.term is :like(other) { nodes.push(other) }
+    clocks.extend([solver.clock(demand.node), solver.wanted(demand.term)])
+  })
+
+  for demand in @demands {
+    if not wrong.has(demand.owner) { _ = @solver.meet(demand) }
   }
 
   Undecided { classes: Set.of(nodes.map(node => @solver.class_of(node))), clocks }
@@ -164,16 +168,20 @@ pub data AbsentReads { all: List<NodeId> = [], blamed: List<NodeId> = [] }
 
 pub fn Trial.absent_reads(edit self) -> AbsentReads {
   clocks = @solver.clocks()
-  tree = ClockTree(@block, clocks)
   mark = @solver.mark()
-  undecided = @undecided()
+  undecided = @put_back()
+  fuller_clocks = @solver.clocks()
+  tree = ClockTree(@block, clocks)
+  fuller_tree = ClockTree(@block, fuller_clocks)
   var reads = AbsentReads {}
   for view, node in @block.nodes {
     :view(outside) = node.op else continue
     if tree.exists(Known { node: view }, outside) { continue }
-    is_in_doubt = @unsure.has(outside) or tree.tested(view).any(tested => {
-      @unsure.has(tested) or undecided.allows(@solver, tested, clocks[outside])
-    })
+    is_in_doubt = @unsure.has(outside)
+      or fuller_tree.exists(Known { node: view }, outside)
+      or tree.tested(view).any(tested => {
+        @unsure.has(tested) or undecided.allows(@solver, tested, clocks[outside])
+      })
 
     if not is_in_doubt { reads.blamed.push(view) }
     reads.all.push(view)

@@ -158,6 +158,8 @@ test "nor an arm, if its clock was up to them" {
   wrong = each("(d when c) and d", "d and (d when c)")
   expect blamed_in(["a = {wrong};", "b = a and e;", arm]) == [wrong]
   expect blamed_in(["a = {wrong};", each("", "b = d and e;"), arm]) == [wrong, "w"]
+  expect blamed_in(["a = ({wrong}) == (w > 0 when e);", arm]) == [wrong]
+  expect blamed_in(["a = e and (d when d) == d;", "b = a and w > 0;", arm]) == ["(d when d) == d"]
 }
 
 test "a mismatch is reported if it's there whatever the wrong equation should say" {
