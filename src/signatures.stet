@@ -2,6 +2,7 @@
 import ./clocks
 import ./feedback { Feedthrough }
 import ./network { Block, Clock, NodeId, Program, Type }
+import ./sole_arms
 
 // `types` has an item for each signal, and `clocks` for each node.
 pub data Signature {
@@ -24,7 +25,8 @@ fn role(block: Block, signal: NodeId) -> Str {
 fn Signature.row(self, program: Program, signal: NodeId) -> List<Text> {
   block = program.blocks[@block]
   type_name: Str = if @types[signal] is some(known) { program.type_name(known) } else { "any" }
-  clock = clocks.describe(program, block, @clocks[signal], tested => @clocks[tested])
+  alike = sole_arms.outermost_alike(block, @clocks, signal)
+  clock = clocks.describe(program, block, @clocks[alike], tested => @clocks[tested])
   var row: List<Text> = [role(block, signal), block.signals[signal].name, type_name, clock]
   if @feedthrough.get(signal - block.input_count) is some(inputs) and not inputs.is_empty() {
     row.push("needs {inputs.map(input => block.signals[input].name).join(", ")}")

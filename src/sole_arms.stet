@@ -1,5 +1,5 @@
 // A switch's only arm runs whenever the tested signal exists. So a local that exists on all its
-// ticks leaves it, as if it were used outside. It takes the clocks to tell which those are.
+// ticks has that signal's clock, even if nothing uses it outside the arm.
 import ./bodies { Uses }
 import ./call_order
 import ./clock_rules { CalleeClocks }
@@ -8,17 +8,26 @@ import ./network { Block, Clock, NodeId, Program }
 import ./problems { Problem }
 import ./types
 
+// The signal whose clock this one has once it has left each such arm that it can.
+pub fn outermost_alike(block: Block, node_clocks: [Clock], signal: NodeId) -> NodeId {
+  var alike = signal
+  while block.is_sole_arm[block.signals[alike].body]
+      and node_clocks[alike] == block.body_clock(alike)
+      and node_clocks[alike] is :when(condition) {
+    alike = condition.signal
+  }
+
+  alike
+}
+
+// A `last` with no start is judged by its signal's clock, so that signal really has to leave.
 fn uses_in(block: Block, node_clocks: [Clock]) -> Uses {
   var uses: Uses = Map()
-  for local in block.ports.size..block.original_count {
-    var alike: NodeId = local
-    while block.is_sole_arm[block.signals[alike].body]
-        and node_clocks[alike] == block.body_clock(alike)
-        and node_clocks[alike] is :when(condition) {
-      alike = condition.signal
-    }
-
-    if alike != local { uses[block.signals[local].name] = block.signals[alike].body }
+  for node in block.nodes {
+    :last(value, none) = node.op else continue
+    :mention(signal) = block.nodes[value].op else panic("a `last` names a signal")
+    alike = outermost_alike(block, node_clocks, signal)
+    if alike != signal { uses[block.signals[signal].name] = block.signals[alike].body }
   }
 
   uses

@@ -77,6 +77,19 @@ try switches 0 'needs c, s0' "$header"'
     printf "switch c { true => { s%d = s%d; } false => { s%d = 0 -> pre s%d; } }\n", i, i - 1, i, i
   print "y = s50000; }"'
 
+try absent_reads 1 '60,000 problems found' "$header"'
+  print "w = 1 when d; d = true; y = 0;"
+  for (i = 1; i <= 30000; i++) {
+    printf "switch c { true => { s%d = merge d { true => w, false => 0 }; } false => {} }\n", i
+    printf "t%d = (s0 when c) + s0;\n", i
+  }
+  print "}"'
+
+try sole_arms 0 'needs s0' "$header"'
+  for (i = 1; i <= 5000; i++) printf "switch c { true | false => { s%d = s0;\n", i
+  print "k = last(s5000);"; for (i = 1; i <= 5000; i++) print "} }"
+  print "y = s0; }"'
+
 try long_arms 0 'needs c, s0' "$header"'
   print "switch c { true => { y = s50000;"
   for (i = 1; i <= 50000; i++) printf "s%d = s%d;\n", i, i - 1
