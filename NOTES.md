@@ -36,9 +36,11 @@ None. The owner has settled all sixteen as they were decided.
 - A condition can't list a case twice, or rule out every case. A case that's twice in one arm of a
   switch is a `bad switch`, and so is a switch with no arms.
 - A signal that has to stay in its arm, and doesn't, is a clock mismatch at its equation.
-- An outside signal that an arm can't read is reported once for that arm.
+- An outside signal that an arm can't read is reported once for that arm, however it's used there.
 - A clock that tests one signal twice is listed with both conditions, as in
   `when mode is Idle | Drive and mode is Idle`.
+- A local that can leave an inner switch's only arm, but not the arm around that, is listed with the
+  clock that it has in the outer arm.
 - Only an arm around an inner switch, on the same signal, rules cases out for it. A clock doesn't.
 - A `when` that lists every case only follows from a clock that tests that signal too.
 - After a switch on `d`, which exists `when c`, `needs` lists `d` and not `c`, as after a merge.

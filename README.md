@@ -46,6 +46,10 @@ Without the `0.0 ->`, the checker says:
           |   ^^^^ the output `held` depends on it
       help: give this `pre` a first value, as in `(0 -> pre x)`
 
+An equation with a clock mismatch decides no clock, and its signals fit wherever they're used. So an
+expression whose own operands disagree gets no other equation blamed, and a mismatch that depends on
+it only shows once it's mended. Where equations only contradict each other, either may be blamed.
+
 ## The language
 
 Declarations and equations may come in any order, and `//` begins a comment.
@@ -103,15 +107,18 @@ Here `torque` has the clock of `mode`, and `--locals` adds:
   just that arm's cases, though a merge lists them all.
 - **Ticks.** An arm runs when the tested signal exists and has one of its cases, and any arm around
   it runs. Its `pre`, `->` and calls count only those ticks, so a `->` on a faster clock doesn't
-  cover its `pre`. In an arm, a clock that nothing decides is the arm's.
+  cover its `pre`. After the switch, `0 -> k` covers a `pre` that the arms of `k` read from outside,
+  if that `pre` exists on every tick of `k`, which is judged as an arm's reading is. In an arm, a
+  clock that nothing decides is the arm's.
 - **Reading.** An arm sees an outside signal on just its own ticks, with no `when`. Each condition
   of the signal's clock has to follow from what the arm's clock says of the same signal, in any
   order. So arm `Idle` can read a signal that exists `when mode is Idle | Drive`, and arm
   `Idle | Off` can't. Being read from an arm decides nothing about a signal's clock.
 - **Defining.** A name is one signal, of one type, throughout its block. Each arm of one switch may
   define it once, and it exists on the ticks of those that do. If they all do, it has the clock of a
-  merge. If an arm defines it on only some of its ticks, by a `when` or an inner switch, it can't be
-  an output, or be used or defined outside that arm.
+  merge, even if there's only one arm and nothing uses the signal. If an arm defines it on only some
+  of its ticks, by a `when` or an inner switch, it can't be an output, or be used or defined outside
+  that arm.
 - **Feedback.** Whatever a switch defines needs the tested signal, which needs a first value like
   any condition. An arm that reads a signal which it defines depends only on its own definition.
 
@@ -145,14 +152,14 @@ The checker doesn't reason about values.
 
 - A condition is a signal's name. Two clocks agree only if they test the same signal for the same
   cases, so `when c` differs from `when d` even after `d = c`. A `when` that lists every case makes
-  a new clock too.
+  a new clock too. So does an arm that lists every case, so a `->` outside doesn't cover its `pre`.
 - A constant can't stand for a case after `is` or before `=>`, or be another constant's value.
 - If a signature has a condition, a call has to give it a named signal. An input's or an output's
   clock can't depend on a local.
 - Every branch of an `if` or a `merge` counts toward a cycle, and so do both sides of `->`.
 - Only `->` covers a missing first value, and `if first then 0 else pre x` doesn't. The `->` has to
-  come before another `pre`, and before a merge into a faster clock than the `pre` has. Its own left
-  side counts as needed on every tick that its result is.
+  come before another `pre`, and before a merge that may exist without the `pre`. Its own left side
+  counts as needed on every tick that its result is.
 - A `last` carries a gap in its signal to later ticks, as a `pre` does, so the `->` has to come
   before it. Its start counts as needed on every tick that its result is, also toward a cycle.
 - The `->` that covers a `last(x)` has to come before any `pre` or `last`. Give it a start instead
@@ -210,7 +217,9 @@ leaves out can't occur.
 - Types, including that a merge or a switch lists cases of its own signal's type.
 - That naming a signal in `last` doesn't change its clock.
 - That `needs` lists no more than it should.
-- The printed text of a signature, that each problem is shown, and where it points.
+- The printed text of a signature, that each problem is shown, and where it points. That includes
+  the clock that's listed for a local of a switch's only arm.
+- That a mismatch which only follows from another isn't reported.
 - That the checker ends without a crash.
 
 Besides the examples, the tests do this:
@@ -228,6 +237,10 @@ Besides the examples, the tests do this:
   are sent through such blocks, both called and written out, which has to give one verdict.
 - 8,000 more such blocks have both forms of `last`, and are compared and run in the same way. In
   1,000 programs with calls, adding `last(x, start)` has to change no inferred clock.
+- 3,000 blocks hand one `pre` or `last` from switch to switch, and are compared and run too. Moving
+  some of those switches into a block has to change no verdict, but for the refusal above.
+- Over 1,000 programs get an expression whose operands disagree, and as many get an arm that uses a
+  signal which it can't read. Each such mistake has to get just one report.
 
 test/large.sh runs huge programs. 100,000 equations take about a second and 600 MB. These grow
 faster than the program does:
@@ -246,12 +259,13 @@ faster than the program does:
 
 ## The code
 
-src/checker.stet runs the passes: parser, names, windows, call_order, types, coverage, feedback,
+src/checker.stet runs the passes: parser, names, sole_arms, call_order, types, coverage, feedback,
 clocks and history. All but the first two read the form in src/network.stet.
 
 In that form, an arm has its own copy of each signal that it shares. A *view* brings a value in, and
-a *join* takes the arms' values out. bodies works out where each name belongs, and views what an arm
-may read. history leaves the gap of a `last(x)` to recall.
+a *join* takes the arms' values out. bodies works out where each name belongs, and clock_tree what
+exists on a clock's ticks. clocks leaves the choice of mismatches to blame. history leaves the gap
+of a `last(x)` to recall, and what a call needs of its arguments to ports.
 
 The rules are stated apart from the passes, in files that never run: presence for clocks, flow for
 cycles, and gaps and runs for first values. routes and the files of lemmas only hold proofs.
