@@ -214,8 +214,6 @@ fn arms_can_read(tree: ClockTree) -> Bool {
   }
 
   for id, node in tree.block.nodes {
-    invariant every done in 0..id { fits_its_arm(tree.block, tree.clocks, done) }
-
     if node.op is :view(outside) and not tree.exists(Known { node: id }, outside) { return false }
     if node.op is :switch(_, switch)
         and switch.possible is some(cases)

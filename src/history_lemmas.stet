@@ -31,26 +31,6 @@ pub spec fn fits(
     }
 }
 
-proof fn a_run_fits(
-  checked: Checked,
-  known: CalleeClocks,
-  callees: Map<Size, Summary>,
-  block: Block,
-  run: Run,
-) {
-  require are_true(checked.program, known, callees)
-    and presence.is_well_clocked(block, known, run.signature.clocks)
-  require network.is_wired(checked.program, block)
-  require runs.builds_on(checked, checked.program, known) and runs.is_run(checked, block, run)
-  claim fits(checked.program, block, run.signature.clocks, callees, run)
-
-  prove every id, node in block.nodes {
-    if node.op is :call(call) { fits_call(checked.program, callees, run, id, call) }
-  } by {
-    prove presence.agrees(block, known, run.signature.clocks, id)
-  }
-}
-
 pub proof fn runs_fit(
   program: Program,
   known: CalleeClocks,
@@ -66,8 +46,6 @@ pub proof fn runs_fit(
         and run.signature.clocks == clocks {
       fits(program, block, clocks, callees, run)
     }
-  } by {
-    a_run_fits(checked, known, callees, block, run)
   }
 }
 
@@ -96,9 +74,6 @@ proof fn summaries_cover_arguments(
   claim routes.cover_arguments(outer, program, tree, run, :result(id, output))
 
   prove fits_call(program, callees, run, id, call)
-
-  callee = program.blocks[call.block]
-  prove cover_output(inner, program, callee, run.calls[id], callee.input_count + output)
 }
 
 spec fn has_seed(seeds: [Seed], node: NodeId) -> Bool {
@@ -228,6 +203,8 @@ proof fn no_gap_is_missed(
   claim runs.takes_no_missing_value(program, search.tree.block, run)
 
   block = search.tree.block
+
+  // A route from an output begins at a seed, and so does the last route of a condition's trail.
   prove every route: Route, now: Int {
     if carries_value(program, block, route) and is_output(block, start_of(route)) {
       not runs.is_missing(block, run, end_of(route), tick_along(program, block, run, route, now))

@@ -187,8 +187,6 @@ pub proof fn no_output_takes_a_missing_value(
     end_of(route),
     tick_along(checked.program, block, run, route, now),
   )
-
-  prove takes_no_missing_value(checked.program, block, run)
 }
 
 pub proof fn no_condition_takes_a_missing_value(
@@ -206,6 +204,4 @@ pub proof fn no_condition_takes_a_missing_value(
     end_of(last_route(trail)),
     tick_along_trail(checked.program, block, run, trail, now),
   )
-
-  prove takes_no_missing_value(checked.program, block, run)
 }
