@@ -1,22 +1,20 @@
 # Notes
 
-## Open questions about the spec
-None. The owner has settled all sixteen as they were decided.
-
 ## Rules that must always hold
-1. Signals that I combine directly are present on exactly the same ticks, also through a block.
-2. A merge covers each case exactly once, so it never has two values to choose from, or none.
-3. Every feedback cycle passes through a delay, even if it runs through several blocks.
+Each of these also holds through calls and switches.
+
+1. No signal is read on a tick when it doesn't exist. Signals that are combined directly exist on
+   exactly the same ticks, and one that an arm reads exists on every tick of that arm.
+2. Whenever a merge, an output or a local exists, it has exactly one value to take. A merge covers
+   each case exactly once, a switch lists each case that's still possible exactly once, and one
+   equation gives a signal its value.
+3. Every feedback cycle passes through a delay.
 4. No output or condition depends on a previous value that doesn't exist yet.
 5. A signature tells the truth about when each signal exists and which inputs an output needs, and
-   keeps the clocks that I declared. Only a block that has passed every check gets one.
-6. A program that keeps these rules isn't refused, except as README.md describes, and a refusal
-   points at the place in my source.
-7. An arm never reads a signal on a tick when it doesn't exist.
-8. Whenever an output or a local exists, exactly one equation gives its value.
-9. A switch lists each case that's still possible exactly once, and rules 1 to 6 hold through it.
-10. Naming a signal in `last` never changes when that signal exists.
-11. A mismatch that only follows from another isn't reported.
+   keeps the clocks that were declared. Only a block that has passed every check gets one.
+6. Naming a signal in `last` never changes when that signal exists.
+7. A program that keeps these rules isn't refused, except as README.md describes. A refusal points
+   at its place in the source, and a mismatch that only follows from another isn't reported.
 
 ## Other rules that a user would notice
 - Syntax errors are reported alone, at most one for each declaration, and then so are name errors.
@@ -26,9 +24,8 @@ None. The owner has settled all sixteen as they were decided.
   merges and switches, and is named after the problems.
 - Problems come in the order of the source. Signals that all feed each other are reported as one
   cycle.
-- A clock that nothing decides is `always`, or in an arm, the arm's. So an input that a block never
-  uses, or only reads in arms, has to be passed on that block's own clock, unless it's declared
-  otherwise.
+- Outside an arm, a clock that nothing decides is `always`. So an input that a block never uses, or
+  only reads in arms, has to be passed on that block's own clock, unless it's declared otherwise.
 - An input may be sampled on an output, so a block can say when it wants a value.
 - A cycle is refused even if no output uses it, but a missing first value that nothing uses isn't.
 - A local that no value ever enters, as in `x = pre x`, is listed with the type `any`.
