@@ -1,5 +1,6 @@
 // These tests run the real main on a simulated machine.
 import server/scenarios { CommandResult, run_command, start_command, write_file }
+import ./helpers { faults }
 
 fn with_tool(scene: fn()) {
   scenarios.run(main, autostart: false, files: [("empty", "")], scene)
@@ -51,6 +52,78 @@ test "files make one program, and a block that passes is printed even if another
       """
     expect run_command("app lib")
       == CommandResult { exit_code: 1, stdout: "block one\n  out  n  int  always\n", stderr }
+  })
+}
+
+const good_block = "block same(x: int) returns (y: int) \{ y = x; }\n"
+const good_listing = "block same\n  in   x  int  always\n  out  y  int  always  needs x\n"
+
+test "a file may use the types, constants and blocks of a later one" with scenarios {
+  app = """
+    block top(gear: Gear, pedal: real) returns (push: real) \{
+      moving = pedal when gear is not Park;
+      push = scale(moving);
+      parked = gear == rest;
+      spare = pre spare;
+    }
+    """
+  base = """
+    type Gear = Park | Low | High;
+    const gain = 0.8;
+    const rest = Park;
+    block scale(a: real) returns (b: real) \{ b = gain * a; }
+    """
+  stdout = """
+    block top
+      in     gear    Gear  always
+      in     pedal   real  always
+      out    push    real  when gear is Low | High  needs gear, pedal
+      local  moving  real  when gear is Low | High
+      local  parked  bool  always
+      local  spare   any   always
+
+    block scale
+      in   a  real  always
+      out  b  real  always  needs a
+
+    """
+  with_tool(() => {
+    write_file("app.tick", app)
+    write_file("lib/base.tick", base)
+    expect run_command("--locals app.tick lib/base.tick") == CommandResult { stdout }
+  })
+}
+
+test "no signature is printed if another file can't be read" with scenarios {
+  with_tool(() => {
+    write_file("good.tick", good_block)
+    stderr = "ticks: \"missing.tick\": no such file or folder\n"
+    expect run_command("good.tick missing.tick") == CommandResult { exit_code: 2, stderr }
+  })
+}
+
+test "no signature is printed if another file has a syntax error" with scenarios {
+  with_tool(() => {
+    write_file("good.tick", good_block)
+    write_file("bad.tick", "block within(x: int) returns (y: bool) \{ y = 0 < x < 9; }\n")
+    checked = run_command("good.tick bad.tick")
+    expect checked.exit_code == 1 and checked.stdout == ""
+    expect checked.stderr.starts_with("bad.tick:1:52: syntax error")
+  })
+}
+
+test "a block with a bad merge gets no signature, and nor does its caller" with scenarios {
+  text = """
+    type Gear = Park | Low | High;
+    block top(gear: Gear) returns (y: int) \{ y = same(ratio(gear)); }
+    block ratio(gear: Gear) returns (r: int) \{ r = merge gear \{ Park => 0, Low => 3 }; }
+
+    """
+  with_tool(() => {
+    write_file("a.tick", text + good_block)
+    checked = run_command("a.tick")
+    expect checked.exit_code == 1 and checked.stdout == good_listing
+    expect checked.stderr.starts_with("a.tick:3:48: bad merge")
   })
 }
 
@@ -652,4 +725,94 @@ test "a local of an arm that lists every case has the clock of its switch" with 
 
     """
   expect_listing("--locals", input, stdout)
+}
+
+test "an input may be sampled on an output, in a file whose lines end with CR LF" with scenarios {
+  input = """
+    // Asks for a value on every other tick.
+    block poll(value: int when due) returns (due: bool, seen: int) \{
+      due = true -> not pre due;
+      seen = merge due \{ true => value, false => last(value, 0) };
+    }
+
+    """
+  stdout = """
+    block poll
+      in   value  int   when due
+      out  due    bool  always
+      out  seen   int   always    needs value
+
+    """
+  expect_listing("", input.replace("\n", "\r\n"), stdout)
+}
+
+test "blocks that call each other get no signature, and the others do" with scenarios {
+  input = """
+    block ping(x: int) returns (y: int) \{ y = 0 -> pre pong(x); }
+    block pong(x: int) returns (y: int) \{ y = ping(x); }
+    block same(x: int) returns (y: int) \{ y = x; }
+    """
+  stdout = """
+    block same
+      in   x  int  always
+      out  y  int  always  needs x
+
+    """
+  expect_problems(input, 2, "recursive block", stdout)
+}
+
+test "a local leaves a switch's only arm, and stays in any other arm around that" with scenarios {
+  input = """
+    block covered(c: bool, x: int) returns (y: int) \{
+      switch c \{ true | false => \{ w = x; k = last(w); } }
+      y = 0 -> k;
+    }
+    block inner(c: bool, d: bool, x: int) returns (y: int) \{
+      y = x;
+      switch c \{
+        true => \{ e = c when d; switch e \{ true | false => \{ k = x; } } }
+        false => \{}
+      }
+    }
+    """
+  stdout = """
+    block covered
+      in     c  bool  always
+      in     x  int   always
+      out    y  int   always  needs c
+      local  w  int   always
+      local  k  int   always
+
+    block inner
+      in     c  bool  always
+      in     d  bool  always
+      in     x  int   always
+      out    y  int   always        needs x
+      local  e  bool  when c and d
+      local  k  int   when c and d
+
+    """
+  expect_listing("--locals", input, stdout)
+}
+
+test "an output may be sampled on another output, but not on a local" with scenarios {
+  input = """
+    block positive(x: int) returns (y: int) \{
+      high = x > 0;
+      y = x when high;
+    }
+    block shown(x: int) returns (high: bool, y: int) \{
+      high = x > 0;
+      y = x when high;
+    }
+    """
+  stdout = """
+    block shown
+      in   x     int   always
+      out  high  bool  always     needs x
+      out  y     int   when high  needs x
+
+    """
+  expect_problems(input, 1, "clock mismatch", stdout)
+  expect faults(input) == ["y: the clock of `y` depends on `high`, which a caller can't see"]
 }
