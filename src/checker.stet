@@ -1,13 +1,12 @@
 // Runs each check over a program.
 import ./call_order
-import ./clock_rules { CalleeClocks }
 import ./clock_tree { ClockTree }
 import ./clocks
 import ./coverage
 import ./feedback { Feedthrough }
 import ./history
 import ./names
-import ./network { Program }
+import ./network { CalleeClocks, Program }
 import ./parser
 import ./problems { Problem, Source }
 import ./rules

@@ -157,7 +157,7 @@ test "the generated programs meet every verdict often" {
   }
 
   for verdict in [
-    "passed", "passed with calls", "typing", "clock", "coverage", "feedback", "history",
+    "passed", "passed with calls", "typing", "clock", "merge", "feedback", "history",
   ] {
     expect counts[verdict] >= 500
   }

@@ -1,6 +1,6 @@
 // What each construct demands of clocks. The solver proposes clocks that meet these demands, and a
 // block is accepted only if none of them is left unmet.
-import ./network { Arm, Block, Call, Clock, Condition, NodeId }
+import ./network { Arm, Block, Call, CalleeClocks, Clock, Condition, NodeId }
 import ./presence { agrees, keeps_declared_clocks }
 
 // The clock of another node, or a particular one.
@@ -29,10 +29,6 @@ pub spec fn meets(clocks: [Clock], demand: Demand) -> Bool {
 pub spec fn meets_all(clocks: [Clock], demands: [Demand]) -> Bool {
   every demand in demands { meets(clocks, demand) }
 }
-
-// For each block that has passed, its nodes' clocks. Those of its inputs and outputs come first,
-// and only mention each other.
-pub type CalleeClocks = Map<Size, List<Clock>>
 
 // A call runs its block on a clock of its own, which is what `always` means inside that block.
 fn at_call(clock: Clock, id: NodeId, call: Call) -> Term {

@@ -1,10 +1,10 @@
 // Infers a block's clocks, and explains where they don't agree.
 import ./blame { Trial }
-import ./clock_rules { Demand, CalleeClocks }
+import ./clock_rules { Demand }
 import ./clock_solver { Solver }
 import ./clock_tree { ClockTree, Known }
 import ./loops
-import ./network { Block, Clock, Condition, Listed, NodeId, Program }
+import ./network { Block, CalleeClocks, Clock, Condition, Listed, NodeId, Program }
 import ./presence { fits_its_arm, is_clock_cycle, is_well_clocked, ports_mention_only_ports }
 import ./problems { Label, Problem, Span }
 

@@ -32,13 +32,13 @@ fn check_merge(arms: [Arm], enumeration: Enumeration, span: Span, edit found: Li
   coverage = coverage_of(arms, enumeration.cases.size)
   if not coverage.missing.is_empty() {
     missing = coverage.missing.map(case => "`{enumeration.cases[case]}`").join(", ")
-    found.push(Problem { kind: :coverage, span, message: "no arm covers {missing}" })
+    found.push(Problem { kind: :merge, span, message: "no arm covers {missing}" })
   }
 
   for case in coverage.repeated {
     labels = arms.filter(arm => arm.condition.cases.has(case)).map(arm => Label { span: arm.span })
     message = "`{enumeration.cases[case]}` is covered by {labels.size} arms"
-    found.push(Problem { kind: :coverage, span: labels[1].span, message, labels })
+    found.push(Problem { kind: :merge, span: labels[1].span, message, labels })
   }
 }
 

@@ -1,12 +1,12 @@
-// `pre x` has no value on the first tick of its clock. No output or condition may need it then.
+// `pre x` has no value on the first tick of its clock, and `last(x)` has none until `x` has
+// existed. No output or condition may need either of them before it has a value.
 part history_lemmas
 
-import ./clock_rules { CalleeClocks }
 import ./clock_tree { ClockTree }
 import ./flow { Route, end_of, is_output, op_at, start_of }
 import ./gaps { Trail, carries_value, is_trail, last_route }
 import ./needs { Link, Need, Passage, Reach, Seed, after_first }
-import ./network { Block, Call, Clock, NodeId, Op, Port, Program }
+import ./network { Block, Call, CalleeClocks, Clock, NodeId, Op, Port, Program }
 import ./ports
 import ./presence
 import ./problems { Label, Problem }

@@ -23,6 +23,10 @@ pub data Condition { signal: NodeId, enumeration: Size, cases: Frozen<List<Size>
 // clock of its own, so clocks form a tree.
 pub type Clock = always | when(Condition)
 
+// For each block that has passed, its nodes' clocks. Those of its inputs and outputs come first,
+// and only mention each other.
+pub type CalleeClocks = Map<Size, List<Clock>>
+
 pub data Arm { condition: Condition, value: NodeId, span: Span }
 
 // A case, where an arm of a switch lists it.

@@ -1,7 +1,7 @@
 // What clocks mean on a single tick, and the proof that clocks which agree keep every operator
 // supplied. Nothing here runs.
 import ./coverage { covers_each_case_once }
-import ./network { Block, Call, Clock, Condition, NodeId, Program }
+import ./network { Block, Call, CalleeClocks, Clock, Condition, NodeId, Program }
 import ./rules
 import ./signatures { Signature }
 
@@ -20,12 +20,7 @@ pub spec fn fits_port(clocks: [Clock], id: NodeId, call: Call, port: Clock?, nod
 }
 
 // The clock rule of each construct.
-pub spec fn agrees(
-  block: Block,
-  callees: Map<Size, List<Clock>>,
-  clocks: [Clock],
-  id: NodeId,
-) -> Bool {
+pub spec fn agrees(block: Block, callees: CalleeClocks, clocks: [Clock], id: NodeId) -> Bool {
   own = clocks.get(id)
   id < block.nodes.size and match block.nodes[id].op {
     :input | :view(_) | :constant(_) | :last(_, none) => true
@@ -44,12 +39,12 @@ pub spec fn agrees(
       clocks.get(switch) == own
     }) and every arm in arms { clocks.get(arm.value) == Clock.when(arm.condition) }
     :call(call) => every input, argument in call.arguments {
-      callees.get(call.block) is some(ports)
-        and fits_port(clocks, id, call, ports.get(input), argument)
+      callees.get(call.block) is some(callee_clocks)
+        and fits_port(clocks, id, call, callee_clocks.get(input), argument)
     }
     :result(source, output) => block.nodes.get(source)?.op is some(:call(call))
-      and callees.get(call.block) is some(ports)
-      and fits_port(clocks, source, call, ports.get(call.arguments.size + output), id)
+      and callees.get(call.block) is some(callee_clocks)
+      and fits_port(clocks, source, call, callee_clocks.get(call.arguments.size + output), id)
   }
 }
 
@@ -83,11 +78,7 @@ pub spec fn is_clock_cycle(clocks: [Clock], walk: [NodeId]) -> Bool {
 }
 
 // All that's asked of a block's clocks.
-pub spec fn is_well_clocked(
-  block: Block,
-  callees: Map<Size, List<Clock>>,
-  clocks: [Clock],
-) -> Bool {
+pub spec fn is_well_clocked(block: Block, callees: CalleeClocks, clocks: [Clock]) -> Bool {
   clocks.size == block.nodes.size
     and every id in 0..block.nodes.size { agrees(block, callees, clocks, id) }
     and every id in 0..block.nodes.size { fits_its_arm(block, clocks, id) }
@@ -186,7 +177,7 @@ pub proof fn ports_are_present_together(
 
 pub proof fn operands_are_present_together(
   block: Block,
-  callees: Map<Size, List<Clock>>,
+  callees: CalleeClocks,
   clocks: [Clock],
   id: NodeId,
   tick: Tick,
@@ -224,7 +215,7 @@ pub spec fn can_be_tested(
 // On a tick when a merge is present, it has exactly one value to take, and otherwise none.
 pub proof fn a_merge_has_one_value(
   program: Program,
-  callees: Map<Size, List<Clock>>,
+  callees: CalleeClocks,
   signature: Signature,
   block: Block,
   clocks: [Clock],
@@ -251,7 +242,7 @@ pub proof fn a_merge_has_one_value(
 // On each tick when an arm runs, each outside signal that it reads is present.
 pub proof fn an_arm_reads_what_is_present(
   program: Program,
-  callees: Map<Size, List<Clock>>,
+  callees: CalleeClocks,
   signature: Signature,
   block: Block,
   id: NodeId,
@@ -269,7 +260,7 @@ pub proof fn an_arm_reads_what_is_present(
 // otherwise none does.
 pub proof fn a_join_has_one_value(
   program: Program,
-  callees: Map<Size, List<Clock>>,
+  callees: CalleeClocks,
   signature: Signature,
   block: Block,
   clocks: [Clock],

@@ -9,7 +9,7 @@ pub table Kind | title: Str {
   naming       | "name error"
   recursion    | "recursive block"
   typing       | "type error"
-  coverage     | "bad merge"
+  merge        | "bad merge"
   switch       | "bad switch"
   clock        | "clock mismatch"
   feedback     | "feedback without delay"

@@ -1,9 +1,8 @@
 // All that's proved of a signature. Nothing here runs.
-import ./clock_rules { CalleeClocks }
 import ./coverage
 import ./feedback
 import ./flow
-import ./network { Block, Clock, Program }
+import ./network { Block, CalleeClocks, Clock, Program }
 import ./presence
 import ./runs
 import ./signatures { Signature }

@@ -2,10 +2,9 @@
 // that has never ticked before, or of a `last` that has no start and whose signal has never
 // existed. The definitions here are about ticks, and don't use the checker's code. Nothing here
 // runs.
-import ./clock_rules { CalleeClocks }
 import ./flow { Route, callee_at, end_of, is_output, op_at, start_of }
 import ./gaps { Trail, carries_value, is_trail, last_route }
-import ./network { Block, Call, Clock, NodeId, Op, Program }
+import ./network { Block, Call, CalleeClocks, Clock, NodeId, Op, Program }
 import ./presence { Tick, is_on, is_possible, is_seen_as }
 import ./rules
 import ./signatures { Signature }

@@ -2,9 +2,8 @@
 // ticks has that signal's clock, even if nothing uses it outside the arm.
 import ./bodies { Uses }
 import ./call_order
-import ./clock_rules { CalleeClocks }
 import ./clocks
-import ./network { Block, Clock, NodeId, Program }
+import ./network { Block, CalleeClocks, Clock, NodeId, Program }
 import ./problems { Problem }
 import ./types
 
