@@ -6,6 +6,36 @@ import ./clock_rules { Demand }
 import ./clock_solver { Solver }
 import ./clock_tree { ClockTree, Known }
 import ./network { Block, Clock, NodeId }
+import ./problems { Problem }
+
+// An `absent_read` is a view of a signal that doesn't exist on every tick of its arm.
+pub type Mistake = unmet(Demand) | absent_read(view: NodeId)
+
+// The block has to have a mistake. `explain` is given each one that's chosen, and the clocks that
+// it's up against.
+pub fn choose(
+  block: Block,
+  demands: [Demand],
+  explain: fn(Solver, Mistake) -> Problem,
+) -> List<Problem> {
+  claim not result.is_empty()
+
+  var trial = Trial(block, demands, absent: []), found = List<Problem>()
+  reads = trial.absent_reads()
+  if not reads.all.is_empty() {
+    // It takes a second trial to see what's wrong apart from those reads.
+    var second = Trial(block, demands, reads.all)
+    second.for_each_mismatch((solver, demand) => found.push(explain(solver, :unmet(demand))))
+    for view in reads.blamed { found.push(explain(trial.solver, :absent_read(view))) }
+
+    // Around a cycle, a read and an equation can each put the other in doubt, and leave nothing.
+    if not found.is_empty() { return found }
+  }
+
+  trial.for_each_mismatch((solver, demand) => found.push(explain(solver, :unmet(demand))))
+  if found.is_empty() { panic("nothing is in doubt until something is to blame") }
+  found
+}
 
 // The demands of one equation, join or declaration, with operands first.
 type Equation = List<Demand>
@@ -43,10 +73,10 @@ fn equations_in(block: Block, demands: [Demand]) -> List<Equation> {
   equations
 }
 
-pub type Trial {
+type Trial {
   block: read Block,
   demands: [Demand],
-  pub readonly solver: Solver,
+  solver: Solver,
   set_aside: List<Equation> = [],
   // The signals that those define, and the views that may have nothing to read. They fit any clock
   // wherever they're used.
@@ -55,7 +85,7 @@ pub type Trial {
   unsure: Set<NodeId> = Set(),
 }
 
-pub fn Trial.new(block: Block, demands: [Demand], absent: [NodeId]) -> Trial {
+fn Trial.new(block: Block, demands: [Demand], absent: [NodeId]) -> Trial {
   var trial = Trial { block, demands, solver: Solver(block) }
   for view in absent { trial.doubt(view) }
   for equation in equations_in(block, demands) { trial.add(equation) }
@@ -133,7 +163,7 @@ fn retry(block: Block, edit solver: Solver, equation: Equation, report: fn(Solve
 }
 
 // `report` is given each demand that can't be met, and the clocks that it's up against.
-pub fn Trial.for_each_mismatch(edit self, report: fn(Solver, Demand)) {
+fn Trial.for_each_mismatch(edit self, report: fn(Solver, Demand)) {
   for equation in @set_aside { retry(@block, edit @solver, equation, report) }
 }
 
@@ -164,9 +194,9 @@ fn Undecided.allows(self, solver: Solver, node: NodeId, clock: Clock) -> Bool {
 
 // The views of signals that their arms can't read. One isn't `blamed` if that may follow from
 // another mistake.
-pub data AbsentReads { all: List<NodeId> = [], blamed: List<NodeId> = [] }
+data AbsentReads { all: List<NodeId> = [], blamed: List<NodeId> = [] }
 
-pub fn Trial.absent_reads(edit self) -> AbsentReads {
+fn Trial.absent_reads(edit self) -> AbsentReads {
   clocks = @solver.clocks()
   mark = @solver.mark()
   undecided = @put_back()

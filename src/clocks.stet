@@ -1,40 +1,13 @@
 // Infers a block's clocks, and explains where they don't agree.
-import ./blame { Trial }
+import ./blame { Mistake }
 import ./clock_rules { Demand }
 import ./clock_solver { Solver }
+import ./clock_text { describe, describe_condition }
 import ./clock_tree { ClockTree, Known }
 import ./loops
 import ./network { Block, CalleeClocks, Clock, Condition, Listed, NodeId, Program }
 import ./presence { fits_its_arm, is_clock_cycle, is_well_clocked, ports_mention_only_ports }
 import ./problems { Label, Problem, Span }
-
-fn describe_condition(program: Program, block: Block, condition: Condition) -> Text {
-  signal = block.signals[condition.signal].name
-  names = program.enumerations[condition.enumeration].cases
-  match condition.cases.map(case => names[case]).join(" | ")[..] {
-    "true" => signal
-    "false" => "not {signal}"
-    cases => "{signal} is {cases}"
-  }
-}
-
-// Gives the whole condition, as in "when mode is Active and not braking".
-pub fn describe(
-  program: Program,
-  block: Block,
-  clock: Clock,
-  clock_of: fn(NodeId) -> Clock,
-) -> Text {
-  :when(innermost) = clock else return "always"
-  var parts: List<Text> = [describe_condition(program, block, innermost)]
-  var signal = innermost.signal
-  while clock_of(signal) is :when(condition) {
-    parts.push(describe_condition(program, block, condition))
-    signal = condition.signal
-  }
-
-  "when {parts.reversed().join(" and ")}"
-}
 
 type Explainer { program: read Program, block: read Block, solver: read Solver }
 
@@ -184,27 +157,11 @@ fn Explainer.absent_read(self, view: NodeId) -> Problem {
   }
 }
 
-fn unmet_in(program: Program, block: Block, take trial: Trial) -> List<Problem> {
-  var found = List<Problem>()
-  trial.for_each_mismatch((solver, demand) => {
-    found.push(Explainer { program, block, solver }.mismatch(demand))
-  })
-
-  found
-}
-
-// The clocks can't meet all the demands, or an arm reads a signal that may be absent. It takes one
-// trial to find those reads, and another to see what's wrong apart from them.
-fn mismatches(program: Program, block: Block, demands: [Demand]) -> List<Problem> {
-  var trial = Trial(block, demands, absent: [])
-  reads = trial.absent_reads()
-  if reads.all.is_empty() { return unmet_in(program, block, trial) }
-
-  found = unmet_in(program, block, Trial(block, demands, reads.all))
-    + reads.blamed.map(view => Explainer { program, block, solver: trial.solver }.absent_read(view))
-
-  // Around a cycle, a read and a mismatch can each put the other in doubt.
-  if found.is_empty() { unmet_in(program, block, trial) } else { found }
+fn Explainer.mistake(self, mistake: Mistake) -> Problem {
+  match mistake {
+    :unmet(demand) => @mismatch(demand)
+    :absent_read(view) => @absent_read(view)
+  }
 }
 
 // The clocks have to meet every demand.
@@ -312,8 +269,9 @@ pub fn infer(
       faults = Explainer { program, block, solver }.hidden_conditions(clocks)
       if faults.is_empty() { return clocks }
     } else {
-      faults = mismatches(program, block, demands)
-      if faults.is_empty() { panic("nothing is in doubt until something is to blame") }
+      faults = blame.choose(block, demands, (partial, mistake) => {
+        Explainer { program, block, solver: partial }.mistake(mistake)
+      })
     }
   }
 
