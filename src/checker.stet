@@ -1,13 +1,15 @@
 // Runs each check over a program.
 import ./call_order
+import ./clock_problems
 import ./clock_tree { ClockTree }
 import ./clocks
 import ./coverage
 import ./feedback { Feedthrough }
 import ./history
 import ./names
-import ./network { CalleeClocks, Program }
+import ./network { CalleeClocks, Clock, Program }
 import ./parser
+import ./presence
 import ./problems { Problem, Source }
 import ./rules
 import ./signatures { Signature }
@@ -35,6 +37,26 @@ type Callees {
   clocks: CalleeClocks = Map(),
   feedthrough: Map<Size, Feedthrough> = Map(),
   history: Map<Size, history.Summary> = Map(),
+}
+
+// Returns each node's clock, or none if it finds a problem.
+fn check_clocks(
+  program: Program,
+  block: network.Block,
+  callees: CalleeClocks,
+  edit found: List<Problem>,
+) -> List<Clock>? {
+  claim if result is some(node_clocks) { presence.is_well_clocked(block, callees, node_clocks) }
+  claim (result is none) == (found.size > old found.size)
+  claim found.size >= old found.size
+
+  match clocks.infer(program, block, callees) {
+    :agreed(node_clocks) => node_clocks
+    :refused(refusal) => {
+      found.append(clock_problems.explain(program, block, refusal))
+      none
+    }
+  }
 }
 
 // Returns the block's signature, if it passes.
@@ -71,7 +93,7 @@ fn check_block(program: Program, id: Size, callees: Callees, edit report: Report
   }
 
   feedthrough = feedback.check_feedback(program, block, callees.feedthrough, edit report.problems)
-  node_clocks = try clocks.infer(program, block, callees.clocks, edit report.problems)
+  node_clocks = try check_clocks(program, block, callees.clocks, edit report.problems)
   history.check_history(
     program,
     ClockTree(block, node_clocks),

@@ -147,6 +147,8 @@ pub fn Solver.clocks(self) -> List<Clock> { List.filled_by(@states.size, node =>
 
 // Meets each demand that the earlier ones allow, and passes over the others.
 pub fn solve(block: Block, demands: [Demand]) -> Solver {
+  from block
+
   var solver = Solver(block)
   for demand in demands {
     _ = solver.meet(demand)

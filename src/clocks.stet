@@ -1,168 +1,25 @@
-// Infers a block's clocks, and explains where they don't agree.
-import ./blame { Mistake }
+// Infers a block's clocks. The solver proposes them, and the proved checks here decide.
 import ./clock_rules { Demand }
 import ./clock_solver { Solver }
-import ./clock_text { describe, describe_condition }
 import ./clock_tree { ClockTree, Known }
 import ./loops
-import ./network { Block, CalleeClocks, Clock, Condition, Listed, NodeId, Program }
+import ./network { Block, CalleeClocks, Clock, NodeId, Program }
 import ./presence { fits_its_arm, is_clock_cycle, is_well_clocked, ports_mention_only_ports }
-import ./problems { Label, Problem, Span }
 
-type Explainer { program: read Program, block: read Block, solver: read Solver }
+// A callee's port that's a condition, and that the call doesn't join to a signal.
+pub data Unnamed { call: NodeId, port: NodeId }
 
-fn Explainer.span(self, node: NodeId) -> Span { @block.nodes[node].span }
+// Why a block has no clocks, with all that clock_problems.stet needs to explain that.
+pub type Refusal =
+  | unnamed_conditions(List<Unnamed>)
+  | mismatch(all_demands: List<Demand>)
+  | ports_on_locals(List<NodeId>, Solver)
 
-fn Explainer.describe(self, clock: Clock) -> Text {
-  describe(@program, @block, clock, signal => @solver.clock(signal))
+pub spec fn has_a_cause(refusal: Refusal) -> Bool {
+  refusal is not :unnamed_conditions([]) | :ports_on_locals([], _)
 }
 
-fn Explainer.label(self, node: NodeId) -> Label {
-  Label { span: @span(node), text: "exists {@describe(@solver.clock(node))}" }
-}
-
-// A clock can be inferred from a far-off line, which may be the one that's really wrong.
-fn Explainer.origin(self, node: NodeId, shown: Span) -> Label? {
-  origin = try @solver.origin(node)
-  is_declared = origin < @block.ports.size
-  span = if is_declared { @block.ports[origin].name.span } else { @span(origin) }
-  if shown.start <= span.start and span.end <= shown.end { return none }
-  source: Str = if is_declared { "is declared" } else { "comes from" }
-  Label { span, text: "`{@describe(@solver.clock(node))}` {source} here" }
-}
-
-fn Explainer.message(self, demand: Demand) -> Text {
-  wanted = @describe(@solver.wanted(demand.term))
-  match (demand.reason, @block.nodes[demand.owner].op) {
-    (:declaration, _) => "the clock of `{@block.signals[demand.node].name}` depends on itself"
-    (:equation, _) => "`{@block.signals[demand.owner].name}` and its equation have different clocks"
-    (:combination, :apply(operator, _)) => "`{operator.spelling}` combines different clocks"
-    (:combination, _) => "`->` combines different clocks"
-    (:sampling, _) => "a signal and the condition that samples it have different clocks"
-    (:arm, _) => "this arm has to exist {wanted}"
-    (:argument(input), :call(call)) => {
-      callee = @program.blocks[call.block]
-      "the input `{callee.ports[input].name.text}` of `{callee.name.text}` has to exist {wanted}"
-    }
-    else => "this has to exist {wanted}"
-  }
-}
-
-// The condition that gives the clock `slow` if it samples the clock `fast`.
-fn Explainer.step_between(self, fast: Clock, slow: Clock) -> Text? {
-  :when(condition) = slow else return none
-  if @solver.clock(condition.signal) != fast { return none }
-  describe_condition(@program, @block, condition)
-}
-
-// If the two clocks are one sampling apart, says how to get from one to the other.
-fn Explainer.advice(self, demand: Demand) -> Text? {
-  if @block.nodes[demand.node].op is :join(_, _, _) {
-    return "a signal exists on the ticks of the arms that define it"
-  }
-
-  actual = @solver.clock(demand.node)
-  wanted = @solver.wanted(demand.term)
-  if_too_fast = @step_between(actual, wanted)
-  if_too_slow = @step_between(wanted, actual)
-  if demand.reason is :combination {
-    step = try (if_too_fast else if_too_slow)
-    return "sample the faster signal with `when {step}`, or fill in the slower one with `merge`"
-  }
-
-  if if_too_fast is some(step) { return "sample it with `when {step}`" }
-  step = try if_too_slow
-  if demand.reason is not :sampling { return "fill in its other ticks with `merge`" }
-  if actual is :when(condition) and demand.term == :like(condition.signal) {
-    return "the signal is already sampled on this condition"
-  }
-
-  "sample the condition with `when {step}` too, in an equation of its own"
-}
-
-// If `value` is a join that has to exist on the clock `wanted`, the cases where it doesn't.
-fn Explainer.forgotten(self, value: NodeId, wanted: Clock) -> List<Listed> {
-  :join(id, _, some(only)) = @block.nodes[value].op else return []
-  :switch(_, switch) = @block.nodes[id].op else panic("a join comes from a switch")
-  switch.listed.filter(listed => {
-    is_wanted = wanted is not :when(condition)
-      or condition.signal != only.signal
-      or condition.cases.has(listed.case)
-    is_wanted and not only.cases.has(listed.case)
-  })
-}
-
-// Explains a mismatch between a signal and the arms that define it.
-fn Explainer.bad_definition(self, demand: Demand) -> Problem? {
-  leaves_arm = demand.reason is :arm and @block.nodes[demand.owner].op is :join(_, _, _)
-  signal = if leaves_arm { demand.node } else { demand.owner }
-  if not leaves_arm and demand.reason is not :equation { return none }
-  :defined(value) = @block.nodes[signal].op else panic("only a definition makes these demands")
-  wanted = @solver.wanted(demand.term)
-  forgotten = @forgotten(value, wanted)
-  if not leaves_arm and forgotten.is_empty() { return none }
-
-  name = @block.signals[signal].name
-  span = @span(signal)
-  var problem = Problem { kind: :clock, span, message: "`{name}` has to exist {@describe(wanted)}" }
-  if leaves_arm {
-    problem.message.add(" to leave its arm")
-    problem.help = "define it on every tick of that arm, or use a local that only that arm mentions"
-  }
-
-  if not forgotten.is_empty() {
-    cases =
-      forgotten.map(listed => "`{@program.enumerations[listed.enumeration].cases[listed.case]}`")
-    problem.message.add(", but has no equation for {cases.join(", ")}")
-  }
-
-  problem.labels = [Label { ..@label(demand.node), span }]
-    + forgotten.map(listed => Label { span: listed.span, text: "this arm doesn't define it" })
-  if @origin(signal, span) is some(label) { problem.labels.push(label) }
-  problem
-}
-
-fn Explainer.mismatch(self, demand: Demand) -> Problem {
-  if @bad_definition(demand) is some(problem) { return problem }
-  message = @message(demand)
-  if demand.reason is :declaration {
-    return Problem { kind: :clock, span: @block.ports[demand.node].name.span, message }
-  }
-
-  sides: List<NodeId> = match (@block.nodes[demand.owner].op, demand.term) {
-    (:sample(_, test, _), _) => [demand.node, test]
-    (:call(_), _) | (_, :exactly(_)) => [demand.node]
-    (_, :like(other)) => [other, demand.node]
-  }
-
-  is_pair = demand.reason is :combination | :sampling
-  span = @span(if is_pair { demand.owner } else { demand.node })
-  var labels = sides.map(side => @label(side))
-  labels.append(sides.filter_map(side => @origin(side, span)))
-  Problem { kind: :clock, span, message, labels, help: @advice(demand) }
-}
-
-fn Explainer.absent_read(self, view: NodeId) -> Problem {
-  :view(outside) = @block.nodes[view].op else panic("an arm reads through a view")
-  span = @span(view)
-  arm = @describe(@solver.clock(view))
-  var labels: List<Label> = [Label { ..@label(outside), span }]
-  if @origin(outside, span) is some(label) { labels.push(label) }
-  Problem {
-    kind: :clock,
-    span,
-    message: "`{@block.signals[view].name}` has to exist on every tick of this arm, which runs {arm}",
-    labels,
-    help: "read it in an arm that tests its condition, or fill in its other ticks with `merge`",
-  }
-}
-
-fn Explainer.mistake(self, mistake: Mistake) -> Problem {
-  match mistake {
-    :unmet(demand) => @mismatch(demand)
-    :absent_read(view) => @absent_read(view)
-  }
-}
+pub type Verdict = agreed(node_clocks: List<Clock>) | refused(Refusal)
 
 // The clocks have to meet every demand.
 fn arms_can_read(tree: ClockTree) -> Bool {
@@ -183,52 +40,36 @@ fn arms_can_read(tree: ClockTree) -> Bool {
 }
 
 // A clock names its condition, so a caller has to have a name for each one in a signature.
-fn unnamed_conditions(program: Program, block: Block, callees: CalleeClocks) -> List<Problem> {
-  var found = List<Problem>()
-  for node in block.nodes {
+fn unnamed_conditions(program: Program, block: Block, callees: CalleeClocks) -> List<Unnamed> {
+  var unnamed = List<Unnamed>()
+  for id, node in block.nodes {
     :call(call) = node.op else continue
-    callee = program.blocks[call.block]
     var conditions = Set<NodeId>()
-    for clock in callees[call.block][..callee.ports.size] {
+    for clock in callees[call.block][..program.blocks[call.block].ports.size] {
       if clock is :when(condition) { conditions.add(condition.signal) }
     }
 
-    for port in conditions.filter(port => call.signals[port] is none) {
-      name = callee.ports[port].name.text
-      found.push(Problem {
-        kind: :clock,
-        span: if call.arguments.get(port) is some(id) { block.nodes[id].span } else { node.span },
-        message: "`{callee.name.text}` uses `{name}` as a clock, so this has to be a named signal",
-        help: "give it an equation of its own",
-      })
+    for port in conditions {
+      if call.signals[port] is none { unnamed.push(Unnamed { call: id, port }) }
     }
   }
 
-  found
+  unnamed
 }
 
 // A caller can't see a local, so it couldn't tell when an input or output that's sampled on one
 // exists.
-fn Explainer.hidden_conditions(self, clocks: [Clock]) -> List<Problem> {
-  claim result.is_empty() == ports_mention_only_ports(@block, clocks)
+fn ports_on_locals(block: Block, clocks: [Clock]) -> List<NodeId> {
+  claim result.is_empty() == ports_mention_only_ports(block, clocks)
 
-  var found = List<Problem>()
-  for id, port in @block.ports {
-    :when(condition) = clocks[id] else continue
-    if condition.signal < @block.ports.size { continue }
-    local = @block.signals[condition.signal].name
-    var labels: List<Label> = [Label { ..@label(id), span: port.name.span }]
-    if @origin(id, port.name.span) is some(label) { labels.push(label) }
-    found.push(Problem {
-      kind: :clock,
-      span: port.name.span,
-      message: "the clock of `{port.name.text}` depends on `{local}`, which a caller can't see",
-      labels,
-      help: "make `{local}` an output",
-    })
+  var ports = List<NodeId>()
+  for port in 0..block.ports.size {
+    if clocks[port] is :when(condition) and condition.signal >= block.ports.size {
+      ports.push(port)
+    }
   }
 
-  found
+  ports
 }
 
 // Only a signal can be a condition, so the search for a cycle leaves out the other nodes.
@@ -248,33 +89,22 @@ fn is_tree(clocks: [Clock], signal_count: Size) -> Bool {
   loops.find_loops(conditions).is_empty()
 }
 
-// Returns each node's clock, or none if it finds a problem.
-pub fn infer(
-  program: Program,
-  block: Block,
-  callees: CalleeClocks,
-  edit found: List<Problem>,
-) -> List<Clock>? {
-  claim if result is some(clocks) { is_well_clocked(block, callees, clocks) }
-  claim (result is none) == (found.size > old found.size)
-  claim found.size >= old found.size
+// The block's types have to be right, and `callees` has to have each block that it calls.
+pub fn infer(program: Program, block: Block, callees: CalleeClocks) -> Verdict {
+  claim if result is :agreed(clocks) { is_well_clocked(block, callees, clocks) }
+  claim if result is :refused(refusal) { has_a_cause(refusal) }
 
-  var faults = unnamed_conditions(program, block, callees)
-  if faults.is_empty() {
-    demands = clock_rules.demands_in(block, callees)
-    solver = clock_solver.solve(block, demands)
-    clocks = solver.clocks()
-    if not is_tree(clocks, block.signals.size) { panic("the solver never makes a cycle") }
-    if demands.all(demand => demand.is_met(clocks)) and arms_can_read(ClockTree(block, clocks)) {
-      faults = Explainer { program, block, solver }.hidden_conditions(clocks)
-      if faults.is_empty() { return clocks }
-    } else {
-      faults = blame.choose(block, demands, (partial, mistake) => {
-        Explainer { program, block, solver: partial }.mistake(mistake)
-      })
-    }
-  }
+  unnamed = unnamed_conditions(program, block, callees)
+  if not unnamed.is_empty() { return :refused(:unnamed_conditions(unnamed)) }
 
-  found.append(faults)
-  none
+  demands = clock_rules.demands_in(block, callees)
+  solver = clock_solver.solve(block, demands)
+  clocks = solver.clocks()
+  if not is_tree(clocks, block.signals.size) { panic("the solver never makes a cycle") }
+  agree = demands.all(demand => demand.is_met(clocks)) and arms_can_read(ClockTree(block, clocks))
+  if not agree { return :refused(:mismatch(demands)) }
+
+  ports = ports_on_locals(block, clocks)
+  if not ports.is_empty() { return :refused(:ports_on_locals(ports, solver)) }
+  :agreed(clocks)
 }

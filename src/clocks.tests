@@ -1,4 +1,5 @@
 import ./helpers { faults, in_block, report_on }
+import ./network { Condition }
 
 const hold = """
   block hold(fresh: bool, v: int) returns (held: int) \{

@@ -45,7 +45,8 @@ pub fn implied_uses(program: Program) -> Map<Size, Uses> {
     ignored.clear()
     _ = types.infer(program, block, edit ignored)
     if not ignored.is_empty() { continue }
-    callees[id] = clocks.infer(program, block, callees, edit ignored) else continue
+    :agreed(node_clocks) = clocks.infer(program, block, callees) else continue
+    callees[id] = node_clocks
     uses = uses_in(block, callees[id])
     if not uses.is_empty() { implied[id] = uses }
   }
