@@ -141,7 +141,7 @@ fn Explainer.mismatch(self, demand: Demand) -> Problem {
 }
 
 fn Explainer.absent_read(self, view: NodeId) -> Problem {
-  :view(outside) = @block.nodes[view].op else panic("an arm reads through a view")
+  outside = @block.outside_of(view)
   span = @span(view)
   arm = @describe(@solver.clock(view))
   var labels: List<Label> = [Label { ..@label(outside), span }]

@@ -79,10 +79,6 @@ test "the check of the solver's answer notices a cycle" {
   expect not is_tree([:always, sampled_on(1)], 1)
 }
 
-test "a mismatch is reported once, and not again by all that uses it" {
-  expect faults(in_block("y = z + x; z = (x when c) + x;")).size == 1
-}
-
 test "a block's clocks are checked at each call, under the caller's names" {
   expect faults(in_block("y = hold(c, x when c) + hold(d, x when d);") + hold).is_empty()
   expect faults(in_block("y = hold(c, x when d);") + hold)
@@ -125,50 +121,4 @@ test "the advice fits the place of the mismatch" {
   expect advice_on("y = x when c when d;")
     == "sample the condition with `when c` too, in an equation of its own"
   expect advice_on("y = (x when c) + (x when d);") is none
-}
-
-// Where each problem is, in a block whose inputs' clocks are mostly inferred.
-fn blamed_in(equations: [Str]) -> List<Text> {
-  header =
-    "block f(c: bool, d: bool, e: bool, x: int, u: int, w: int when c) returns (y: int always)"
-  faults("{header} \{ {equations.join("\n")} }").map(fault => copy fault.cut(':').0)
-}
-
-test "only the operands that disagree are blamed, in any order of operands or equations" {
-  wrong = each(
-    "(x when c) + x",
-    "x + (x when c)",
-    "(x when c) + u + x",
-    "u + (x when c) + x",
-    "if u > 0 then (x when c) else x",
-    "(x when c) -> x",
-  )
-  var equations: List<Str> = ["y = a + u;", "z = u + x;"]
-  if each(false, true) { equations.reverse() }
-  broken: Text = "a = {wrong};"
-  equations.insert(each(0..3), broken)
-  expect blamed_in(equations) is [place] and place.contains("x when c")
-}
-
-test "nor do they get another part of their equation blamed" {
-  expect blamed_in(["y = ((x when c) + u + x) * (u + x);"]).size == 1
-}
-
-test "nor an arm, if its clock was up to them" {
-  arm = "switch e \{ true => \{ k = w; } false => \{} } y = 1;"
-  wrong = each("(d when c) and d", "d and (d when c)")
-  expect blamed_in(["a = {wrong};", "b = a and e;", arm]) == [wrong]
-  expect blamed_in(["a = {wrong};", each("", "b = d and e;"), arm]) == [wrong, "w"]
-  expect blamed_in(["a = ({wrong}) == (w > 0 when e);", arm]) == [wrong]
-  expect blamed_in(["a = e and (d when d) == d;", "b = a and w > 0;", arm]) == ["(d when d) == d"]
-}
-
-test "a mismatch is reported if it's there whatever the wrong equation should say" {
-  start = "a = (x when c) + x; y = 1;"
-  expect blamed_in([start, "z = a + (u when d) + u;"])[1..] == ["a + (u when d) + u"]
-  expect blamed_in([start, "b = a + u; z = b + (u when d);"])[1..] == ["b + (u when d)"]
-}
-
-test "an output that doesn't have its declared clock isn't blamed where it's used" {
-  expect blamed_in(["y = x when c; k = y + u; z = k + y + w;"]) == ["x when c"]
 }

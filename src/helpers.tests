@@ -38,3 +38,8 @@ pub fn kinds_of(body: Str) -> Text {
 pub fn when_true(signal: Str, body: Str) -> Text {
   "switch {signal} [ true => [ {body} ] false => [] ]"
 }
+
+// The fault of an arm that can't read a signal.
+pub fn absent(signal: Str, arm: Str) -> Text {
+  "{signal}: `{signal}` has to exist on every tick of this arm, which runs when {arm}"
+}

@@ -145,6 +145,12 @@ pub fn Block.operands_first(self, through_lasts: Bool) -> List<NodeId> {
 // When the body that has a signal runs.
 pub fn Block.body_clock(self, signal: NodeId) -> Clock { @body_clocks[@signals[signal].body] }
 
+// The signal that a view brings into its arm.
+pub fn Block.outside_of(self, view: NodeId) -> NodeId {
+  :view(outside) = @nodes[view].op else panic("an arm reads through a view")
+  outside
+}
+
 // Returns the call that a `result` node comes from.
 pub fn Block.call_at(self, id: NodeId) -> read Call {
   :call(call) = @nodes[id].op else panic("a result comes from a call")

@@ -1,5 +1,5 @@
 // Examples of each rule for switches.
-import ./helpers { faults, faults_in, kinds_of, program, report_on, rows_of, when_true }
+import ./helpers { absent, faults, faults_in, kinds_of, program, report_on, rows_of, when_true }
 
 test "an arm may be empty, and a comma may follow it" {
   expect faults_in("switch m [ Active => [], Off | Standby => [] ] y = 1;").is_empty()
@@ -67,10 +67,6 @@ test "an arm only runs when its tested signal exists" {
   expect rows_of("y = 1; {inner}")[2] == "k int when d and e is Off"
   expect rows_of("y = 1; switch c [ true => [ {inner} ] false => [] ]")[2]
     == "k int when c and d and e is Off"
-}
-
-fn absent(signal: Str, arm: Str) -> Text {
-  "{signal}: `{signal}` has to exist on every tick of this arm, which runs when {arm}"
 }
 
 test "an arm can only read, test or pass on a signal that exists on all its ticks" {
@@ -308,27 +304,6 @@ test "of two switches that pass a gap on, the one that moves it is blamed" {
   expect faults(text.replace("(y: int)", "(y: int, z: int)")) == [
     "pre (x when m is not Off): the output `z` depends on a previous value that doesn't exist yet",
   ]
-}
-
-test "a signal that an arm can't read is only blamed for that, however it's used" {
-  use = each(
-    "k = merge d [ true => w, false => 0 ];",
-    "k = merge d [ true => w, false => 0 ] + w;",
-    "j = w + 1; k = merge d [ true => j, false => 0 ];",
-    "j = 1; sum = j + w; k = merge d [ true => j, false => 0 ];",
-    "k = (x when d) -> w;",
-    "e = c when d; k = w when e;",
-    "j = w;" + when_true("d", "k = j + (x when d);"),
-  )
-  expect faults_in("y = 1; w = x when d;" + when_true("c", use)) == [absent("w", "c")]
-}
-
-test "an unrelated mismatch beside such a signal is still reported" {
-  start = "y = 1; w = x when d;"
-  expect faults_in(start + when_true("c", "k = w + ((x when d) + x);"))
-    == [absent("w", "c"), "(x when d) + x: `+` combines different clocks"]
-  expect faults_in(start + when_true("c", "k = w;") + when_true("d", "z = k;"))
-    == [absent("w", "c"), absent("k", "d")]
 }
 
 test "a local's listed clock doesn't depend on whether it's used" {
