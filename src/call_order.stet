@@ -34,6 +34,17 @@ pub fn called_blocks(program: Program) -> Set<Size> {
   Set.of(program.blocks.flat_map(block => calls_in(block)).map(use => use.callee))
 }
 
+fn components_of(uses_of: [List<Use>]) -> graph.Components {
+  graph.Graph
+    .of(uses_of, (edges, uses) => edges.add_all(uses.map(use => Int(use.callee))))
+    .strongly_connected_components()
+}
+
+// The order of `callees_first`, without its checks.
+pub fn unchecked_order(program: Program) -> List<Size> {
+  components_of(program.blocks.map(block => calls_in(block))).order.map(block => Size(block))
+}
+
 // The library's order isn't proved, so this checks it. It returns each block's place in the order.
 fn places_in(order: [Size], block_count: Size) -> List<Size> {
   claim result.size == block_count
@@ -66,9 +77,7 @@ pub fn callees_first(program: Program, edit found: List<Problem>) -> List<Size> 
 
   found_before = found.size
   uses_of = program.blocks.map(block => calls_in(block))
-  components = graph.Graph
-    .of(uses_of, (edges, uses) => edges.add_all(uses.map(use => Int(use.callee))))
-    .strongly_connected_components()
+  components = components_of(uses_of)
   for caller, uses in uses_of {
     use = uses.first_where(each => components.labels[each.callee] == components.labels[caller])
       else continue

@@ -6,15 +6,13 @@ import ./clocks
 import ./coverage
 import ./feedback { Feedthrough }
 import ./history
-import ./names
+import ./homes
 import ./network { CalleeClocks, Clock, Program }
 import ./parser
 import ./presence
 import ./problems { Problem, Source }
 import ./rules
 import ./signatures { Signature }
-import ./sole_arms
-import ./syntax
 import ./types
 
 // A block that couldn't be checked in full, since one that it calls didn't pass.
@@ -149,13 +147,6 @@ fn check_blocks(program: Program, edit report: Report) {
   }
 }
 
-// Returns none if it finds a problem.
-fn resolve(written: syntax.Program, edit found: List<Problem>) -> Program? {
-  program = try names.resolve(written, Map(), edit found)
-  implied = sole_arms.implied_uses(program)
-  if implied.is_empty() { program } else { names.resolve(written, implied, edit found) }
-}
-
 pub fn check_program(sources: [Source]) -> Report {
   claim rules.are_true(result.program, result.signatures)
   claim if result.problems.is_empty() { rules.all_passed(result.program, result.signatures) }
@@ -167,7 +158,7 @@ pub fn check_program(sources: [Source]) -> Report {
   spec no_callees: CalleeClocks = Map()
   prove rules.hold_together(report.program, no_callees, report.signatures)
   written = parser.parse(sources, edit report.problems)
-  if report.problems.is_empty() and resolve(written, edit report.problems) is some(program) {
+  if report.problems.is_empty() and homes.resolve(written, edit report.problems) is some(program) {
     check_blocks(program, edit report)
     report.program = program
   }

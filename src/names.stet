@@ -1,7 +1,8 @@
 // Looks up each name, and turns a syntax.Program into a network.Program.
 part names_switches
 
-import ./bodies { Definitions, Homes, Tree, Uses }
+import ./bodies { Tree }
+import ./homes { Definitions, Homes, Moves }
 import ./network {
   Arm, Call, Clock, Condition, Enumeration, Listed, Node, NodeId, Op, Port, Signal, Switch, Type,
 }
@@ -281,7 +282,7 @@ fn Builder.expression(
     :named(name) => :mention(@signal(name, body))
     :apply(operator, operands) => :apply(operator, operands.map(id => @node_of[id]))
     :previous(value) => :previous(@node_of[value])
-    :recalled(name) => :mention(@signal(name, @homes.outermost(name)))
+    :recalled(name) => :mention(@signal(name, @homes.of(name).outermost))
     :last(arguments) => @last(arguments.map(id => @node_of[id]), span)
     :initialize(first, rest) => :initialize(@node_of[first], @node_of[rest])
     :sample(value, test) => {
@@ -307,7 +308,7 @@ fn Builder.expression(
 fn Builder.declare_defined(edit self, definitions: Definitions, edit found: List<Problem>) {
   for _, definition in definitions {
     name = definition.name
-    if @scope.get(name) is none { _ = @declare(name, @homes.of(name), edit found) }
+    if @scope.get(name) is none { _ = @declare(name, @homes.of(name).body, edit found) }
   }
 
   for _, definition in definitions {
@@ -356,16 +357,15 @@ fn Builder.targets(
 fn build_block(
   globals: Globals,
   block: syntax.Block,
-  implied: Uses,
+  moves: Moves,
   edit found: List<Problem>,
 ) -> network.Block {
   claim network.each_tests_one_signal(result.nodes)
 
   tree = bodies.tree_of(block)
-  homes = Homes(block, tree, implied)
-  definitions = bodies.definitions_in(block, tree, homes, (name, earlier) => {
-    found.push(clash(name, earlier.span))
-  })
+  homes = Homes(block, tree, moves)
+  definitions =
+    homes.definitions(block, tree, (name, earlier) => { found.push(clash(name, earlier.span)) })
 
   var builder = Builder { globals, homes, body_clocks: List.filled(tree.size, :always) }
   var ports = List<Port>()
@@ -412,7 +412,7 @@ fn build_block(
     original_count: builder.scope.entries.size,
     signals: builder.signals,
     body_clocks: builder.body_clocks,
-    is_sole_arm: tree.map(body => body is some(arm) and block.switches[arm.switch].arms.size == 1),
+    is_only_arm: tree.map(body => body is some(arm) and block.switches[arm.switch].arms.size == 1),
     nodes: builder.nodes,
   }
 }
@@ -420,7 +420,7 @@ fn build_block(
 // Returns none if it finds a problem.
 pub fn resolve(
   program: syntax.Program,
-  implied: Map<Size, Uses>,
+  moves: Map<Size, Moves>,
   edit found: List<Problem>,
 ) -> network.Program? {
   claim if result is some(resolved) {
@@ -433,7 +433,7 @@ pub fn resolve(
   found_before = found.size
   globals = declare_globals(program, edit found)
   blocks = List.filled_by(program.blocks.size, id => {
-    build_block(globals, program.blocks[id], implied.get(id) else Map(), edit found)
+    build_block(globals, program.blocks[id], moves.get(id) else Map(), edit found)
   })
 
   if found.size > found_before { return none }

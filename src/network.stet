@@ -80,7 +80,7 @@ pub data Block {
   original_count: Size,
   signals: List<Signal>,
   body_clocks: List<Clock>,  // when each body runs
-  is_sole_arm: List<Bool>,   // whether each body is the only arm of its switch
+  is_only_arm: List<Bool>,   // whether each body is the only arm of its switch
   nodes: List<Node>,
 }
 

@@ -1,8 +1,8 @@
 // What's known of a block that has passed, and how that's printed.
 import ./clock_text
 import ./feedback { Feedthrough }
+import ./homes
 import ./network { Block, Clock, NodeId, Program, Type }
-import ./sole_arms
 
 // `types` has an item for each signal, and `clocks` for each node.
 pub data Signature {
@@ -25,8 +25,8 @@ fn role(block: Block, signal: NodeId) -> Str {
 fn Signature.row(self, program: Program, signal: NodeId) -> List<Text> {
   block = program.blocks[@block]
   type_name: Str = if @types[signal] is some(known) { program.type_name(known) } else { "any" }
-  alike = sole_arms.outermost_alike(block, @clocks, signal)
-  clock = clock_text.describe(program, block, @clocks[alike], tested => @clocks[tested])
+  home = homes.true_home(block, @clocks, signal)
+  clock = clock_text.describe(program, block, home.clock, tested => @clocks[tested])
   var row: List<Text> = [role(block, signal), block.signals[signal].name, type_name, clock]
   if @feedthrough.get(signal - block.input_count) is some(inputs) and not inputs.is_empty() {
     row.push("needs {inputs.map(input => block.signals[input].name).join(", ")}")

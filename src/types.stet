@@ -157,3 +157,9 @@ pub fn infer(program: Program, block: Block, edit found: List<Problem>) -> List<
   found.append(solver.found)
   types
 }
+
+pub fn are_right(program: Program, block: Block) -> Bool {
+  var found = List<Problem>()
+  _ = infer(program, block, edit found)
+  found.is_empty()
+}
