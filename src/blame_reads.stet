@@ -49,7 +49,7 @@ fn Trial.has_excuse(self, view: NodeId, tree: ClockTree, mended: ClockTree, side
   if can_read(mended, view) { return true }
 
   // The arm's clock may be what's wrong, as when an arm around this switch can't read `e`.
-  tested = tree.tested(view)
+  tested = tree.conditions(Known { node: view }).map(condition => condition.signal)
   if tested.any(signal => @is_in_doubt(signal)) { return true }
 
   // The arm's clock is up to a mismatch. After `a = (d when c) and d; b = a and e`, one way to mend

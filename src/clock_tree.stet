@@ -3,19 +3,25 @@ import ./network { Block, Clock, Condition, NodeId }
 import ./presence { Tick, are_one_signal, is_on, is_possible, is_present }
 
 // What's known of a tick: `node` exists on it, and each fact is true if its signal exists. The
-// facts are for ticks that no node's clock describes, such as those of either of two arms.
-pub data Known { node: NodeId, more: Frozen<List<Condition>>? = none }
+// facts are for ticks that no node's clock describes, such as those of either of two arms. Most
+// have no facts, and so store no list.
+pub data Known { node: NodeId, stored_facts: Frozen<List<Condition>>? = none }
 
 pub fn Known.of(node: NodeId, take facts: List<Condition>) -> Known {
   claim result.node == node and result.facts() == facts
 
-  if facts.is_empty() { Known { node } } else { Known { node, more: Frozen.of(facts) } }
+  if facts.is_empty() { Known { node } } else { Known { node, stored_facts: Frozen.of(facts) } }
 }
 
 pub fn Known.facts(self) -> [Condition] {
-  if @more is some(facts) { facts.value } else { [] }
+  if @stored_facts is some(facts) { facts.value } else { [] }
 }
 
+// Comparing two clocks means climbing from both to the one that they share, and the search for gaps
+// does that at every node. Shortcuts keep this quick: without them, a gap through 30,000 samplings
+// takes 8 seconds and not half a second. A climb of n levels takes about n / spacing long steps,
+// and up to `spacing` short ones. So the best spacing is near the square root of the depth, and 128
+// suits clocks that are tens of thousands deep.
 const shortcut_spacing = 128
 
 // `depths` counts the conditions in each node's clock. A node's shortcut is the nearest signal
@@ -176,11 +182,16 @@ pub fn ClockTree.condition(self, node: NodeId) -> read Condition {
   condition
 }
 
-// The signals that a node's clock tests, from the innermost out.
-pub fn ClockTree.tested(self, node: NodeId) -> List<NodeId> {
-  var signals = List<NodeId>()
-  while @clocks[signals.last() else node] is :when(condition) { signals.push(condition.signal) }
-  signals
+// The facts, and then the conditions of the node's clock from the innermost out, but for the
+// outermost `skipped` of those.
+pub fn ClockTree.conditions(self, known: Known, skipped: Size = 0) -> List<Condition> {
+  var conditions = copy known.facts(), node = known.node
+  while @depths[node] > skipped {
+    conditions.push(@condition(node))
+    node = @condition(node).signal
+  }
+
+  conditions
 }
 
 // Whether each condition of a node's clock follows from what's known of the same signal.
@@ -213,7 +224,8 @@ pub fn ClockTree.either(self, a: Known, b: Known) -> Known {
 
   shared = @shared(a.node, b.node)
   var facts = List<Condition>()
-  for tested in @tested_below(if @depths[a.node] < @depths[b.node] { a } else { b }, shared) {
+  shallower = if @depths[a.node] < @depths[b.node] { a } else { b }
+  for tested in @conditions(shallower, @depths[shared]) {
     invariant every fact in facts {
       @limits(a, fact.signal, fact.cases) and @limits(b, fact.signal, fact.cases)
     }
@@ -224,15 +236,4 @@ pub fn ClockTree.either(self, a: Known, b: Known) -> Known {
   }
 
   Known.of(shared, facts)
-}
-
-// What's known beyond the clock of the node `faster`.
-fn ClockTree.tested_below(self, known: Known, faster: NodeId) -> List<Condition> {
-  var conditions = copy known.facts(), node = known.node
-  while @depths[node] > @depths[faster] {
-    conditions.push(@condition(node))
-    node = @condition(node).signal
-  }
-
-  conditions
 }
