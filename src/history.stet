@@ -4,14 +4,15 @@ part history_lemmas
 
 import ./clock_tree { ClockTree }
 import ./flow { Route, end_of, is_output, op_at, start_of }
+import ./gap_search {
+  Link, Need, Passage, Reach, Search, Seed, after_first, cover_block, has_reached,
+}
 import ./gaps { Trail, carries_value, is_trail, last_route }
-import ./needs { Link, Need, Passage, Reach, Seed, after_first }
 import ./network { Block, Call, CalleeClocks, Clock, NodeId, Op, Port, Program }
 import ./ports
 import ./presence
 import ./problems { Label, Problem }
 import ./recall
-import ./routes { cover_block, has_reached, is_needed, is_settled }
 import ./runs { Checked, Run, tick_along, tick_along_trail }
 
 // What a block needs of its inputs: for each output, a link to each input that it depends on, and
@@ -72,7 +73,7 @@ fn links_through(
 ) -> List<Link> {
   claim every run: Run {
     if fits(program, tree.block, tree.clocks, callees, run) {
-      routes.cover_arguments(result, program, tree, run, :result(source, output))
+      gap_search.cover_arguments(result, program, tree, run, :result(source, output))
     }
   }
 
@@ -88,7 +89,7 @@ fn links_through(
 
   prove every run: Run {
     if fits(program, tree.block, tree.clocks, callees, run) {
-      routes.cover_arguments(links, program, tree, run, :result(source, output))
+      gap_search.cover_arguments(links, program, tree, run, :result(source, output))
     }
   } by {
     summaries_cover_arguments(program, tree, callees, run, source, call, output, inner, links)
@@ -105,8 +106,8 @@ fn links_of(
 ) -> List<Link> {
   claim every run: Run {
     if fits(program, tree.block, tree.clocks, callees, run) {
-      routes.cover_operands(result, tree, run, id, tree.block.nodes[id].op)
-        and routes.cover_arguments(result, program, tree, run, tree.block.nodes[id].op)
+      gap_search.cover_operands(result, tree, run, id, tree.block.nodes[id].op)
+        and gap_search.cover_arguments(result, program, tree, run, tree.block.nodes[id].op)
     }
   }
 
@@ -114,15 +115,15 @@ fn links_of(
   match op {
     // Any value may be the one that's read on the next tick, even the first.
     :previous(operand) | :last(operand, none) => [
-      Link { operand, passage: needs.fixed(:every_tick) },
+      Link { operand, passage: gap_search.fixed(:every_tick) },
     ]
     :last(value, some(start)) => [
-      Link { operand: value, passage: needs.fixed(:every_tick) },
+      Link { operand: value, passage: gap_search.fixed(:every_tick) },
       Link { operand: start },
     ]
     :initialize(first, rest) => [
       Link { operand: first },
-      Link { operand: rest, passage: needs.fixed(after_first(id)) },
+      Link { operand: rest, passage: gap_search.fixed(after_first(id)) },
     ]
     // A `->` that reads a faster signal only covers that signal's first tick.
     :sample(operand, _, _) | :view(operand) => [
@@ -147,7 +148,7 @@ fn links_in(program: Program, tree: ClockTree, callees: Map<Size, Summary>) -> L
 }
 
 fn seed(node: NodeId, take need: Need, sink: NodeId) -> Seed {
-  Seed { node, reach: Reach { passage: needs.fixed(need), sink } }
+  Seed { node, reach: Reach { passage: gap_search.fixed(need), sink } }
 }
 
 // A condition decides which signals exist, so it's needed even where they aren't.
@@ -232,7 +233,7 @@ fn explain(program: Program, tree: ClockTree, delay: NodeId, reach: Reach) -> Pr
   span = block.nodes[delay].span
   (text, help) = gap_and_remedy(block, delay)
   var labels: List<Label> = [Label { span, text }]
-  if not reach.waits_for(tree, delay) and reach.spoiler is some(spoiler) {
+  if not reach.passage.least.waits_for(tree, delay) and reach.spoiler is some(spoiler) {
     labels.push(spoiler_label(program, block, spoiler))
   }
 
@@ -247,12 +248,12 @@ fn explain(program: Program, tree: ClockTree, delay: NodeId, reach: Reach) -> Pr
 }
 
 // Returns each `pre` that may be needed on its first tick.
-fn early_pres(search: recall.Search) -> List<(NodeId, Reach)> {
+fn early_pres(search: Search) -> List<(NodeId, Reach)> {
   claim if result.is_empty() { has_safe_pres(search) }
 
   search.reached.filter_map((id, reach) => {
-    is_early =
-      search.tree.block.nodes[id].op is :previous(_) and not reach.waits_for(search.tree, id)
+    is_early = search.tree.block.nodes[id].op is :previous(_)
+      and not reach.passage.least.waits_for(search.tree, id)
     if is_early { (id, reach.culprit(search.tree, id)) } else { none }
   })
 }
@@ -282,9 +283,9 @@ pub fn check_history(
   }
 
   links = links_in(program, tree, callees)
-  reached = needs.spread(tree, links, seeds)
-  search = recall.Search { tree, links, seeds, reached }
-  early = early_pres(search) + search.early_lasts()
+  reached = gap_search.spread(tree, links, seeds)
+  search = Search { tree, links, seeds, reached }
+  early = early_pres(search) + recall.early_lasts(search)
   found.append(early.map(((id, reach)) => explain(program, tree, id, reach)))
 
   prove every run: Run {
@@ -310,7 +311,7 @@ fn links_to_inputs(
   }
 
   start = Reach { passage: Passage { least: after_first(output) }, sink: output }
-  reached = needs.spread(tree, links, [Seed { node: output, reach: start }])
+  reached = gap_search.spread(tree, links, [Seed { node: output, reach: start }])
   found = reached.filter_map((operand, reach) => {
     if operand >= tree.block.input_count { return none }
     least = ports.for_callers(tree, operand, reach.passage.least)
@@ -331,7 +332,7 @@ fn links_to_inputs(
       )
     }
   } by {
-    routes.no_route_is_missed(program, tree, run, links, reached, now, route, now)
+    gap_search.no_route_is_missed(program, tree, run, links, reached, now, route, now)
   }
 
   found
@@ -351,7 +352,7 @@ fn needs_of_conditions(
   }
 
   seeds = condition_seeds(tree, callees)
-  reached = needs.spread(tree, links, seeds)
+  reached = gap_search.spread(tree, links, seeds)
   prove every run: Run, trail: Trail, now: Int {
     if fits(program, tree.block, tree.clocks, callees, run)
         and cover_block(links, program, tree, run)
@@ -368,7 +369,16 @@ fn needs_of_conditions(
   } by {
     trails_begin_at_seeds(program, tree, callees, seeds, run, trail, now)
     if tick_on_entry(program, tree.block, run, trail, now) is some(first) {
-      routes.no_route_is_missed(program, tree, run, links, reached, none, last_route(trail), first)
+      gap_search.no_route_is_missed(
+        program,
+        tree,
+        run,
+        links,
+        reached,
+        none,
+        last_route(trail),
+        first,
+      )
     }
   }
 

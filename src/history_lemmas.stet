@@ -71,7 +71,7 @@ proof fn summaries_cover_arguments(
       and ports.stands_for(tree, id, call, outer[at].passage.least, link.passage.least)
   }
 
-  claim routes.cover_arguments(outer, program, tree, run, :result(id, output))
+  claim gap_search.cover_arguments(outer, program, tree, run, :result(id, output))
 
   prove fits_call(program, callees, run, id, call)
 }
@@ -144,32 +144,32 @@ proof fn trails_begin_at_seeds(
   claim if tick_on_entry(program, tree.block, run, trail, now) is some(first) {
     tick_along_trail(program, tree.block, run, trail, now)
         == tick_along(program, tree.block, run, last_route(trail), first)
-      and recall.is_seeded_for(tree, run, seeds, start_of(last_route(trail)), first)
+      and gap_search.is_seeded_for(tree, run, seeds, start_of(last_route(trail)), first)
   } else {
     tick_along_trail(program, tree.block, run, trail, now) is none
   }
 }
 
-spec fn has_safe_pres(search: recall.Search) -> Bool {
+spec fn has_safe_pres(search: Search) -> Bool {
   every id, reach in search.reached {
     if op_at(search.tree.block, id) is some(:previous(_)) {
-      routes.at_most(search.tree, reach.passage.least, after_first(id))
+      gap_search.at_most(search.tree, reach.passage.least, after_first(id))
     }
   }
 }
 
 proof fn no_route_reads_a_gap(
   program: Program,
-  search: recall.Search,
+  search: Search,
   run: Run,
   route: Route,
   first: Int,
 ) {
-  require recall.has_spread(program, search, run)
+  require gap_search.has_spread(program, search, run)
     and has_safe_pres(search)
     and recall.has_safe_lasts(search)
   require carries_value(program, search.tree.block, route)
-    and recall.is_seeded_for(search.tree, run, search.seeds, start_of(route), first)
+    and gap_search.is_seeded_for(search.tree, run, search.seeds, start_of(route), first)
   claim not runs.is_missing(
     search.tree.block,
     run,
@@ -177,7 +177,7 @@ proof fn no_route_reads_a_gap(
     tick_along(program, search.tree.block, run, route, first),
   )
 
-  routes.no_route_is_missed(
+  gap_search.no_route_is_missed(
     program, search.tree, run, search.links, search.reached, none, route, first,
   )
   recall.no_route_is_too_early(program, search, run, route, first)
@@ -185,13 +185,13 @@ proof fn no_route_reads_a_gap(
 
 proof fn no_gap_is_missed(
   program: Program,
-  search: recall.Search,
+  search: Search,
   callees: Map<Size, Summary>,
   of_conditions: [Seed],
   run: Run,
 ) {
   require fits(program, search.tree.block, search.tree.clocks, callees, run)
-  require recall.has_spread(program, search, run)
+  require gap_search.has_spread(program, search, run)
     and has_safe_pres(search)
     and recall.has_safe_lasts(search)
   require seed_conditions(of_conditions, search.tree, callees)

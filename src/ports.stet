@@ -1,9 +1,8 @@
 // Carries what a block needs of an input out to its callers, who can only see its ports.
 import ./clock_tree { ClockTree, Known, holds }
-import ./needs { Need }
+import ./gap_search { Need, is_needed }
 import ./network { Call, Clock, Condition, NodeId }
 import ./presence { Tick, fits_port, is_on, is_possible, is_present }
-import ./routes { is_needed }
 import ./runs { Run }
 
 // What a Known means to a caller. A node that isn't an input stands for the block's own clock, and

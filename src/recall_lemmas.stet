@@ -1,14 +1,6 @@
 // Why the search finds every `last` that's needed too early. Nothing here runs.
 part of recall
 
-// Whether a need only asks for ticks after one of `clock`.
-spec fn comes_after(tree: ClockTree, need: Need, clock: Clock?) -> Bool {
-  :after(known) = need else return need is :no_tick
-  every tick: Tick {
-    if clock_tree.holds(tree.block, tree.clocks, tick, known) { presence.is_on(tick, clock) }
-  }
-}
-
 spec fn is_late(search: Search, node: NodeId, clock: Clock?) -> Bool {
   search.reached.get(node) is some(reach) and comes_after(search.tree, reach.passage.least, clock)
 }
@@ -65,30 +57,6 @@ pub spec fn has_safe_lasts(search: Search) -> Bool {
   every node, _ in search.reached { is_safe_if_last(search, node) }
 }
 
-// Whether the first spread has followed every link from the seeds, and those cover a run.
-pub spec fn has_spread(program: Program, search: Search, run: Run) -> Bool {
-  run.signature.clocks == search.tree.clocks
-    and routes.cover_block(search.links, program, search.tree, run)
-    and (every node: NodeId {
-      routes.is_settled(search.tree, search.links, search.reached, node)
-    })
-    and every seed in search.seeds {
-      needs.is_seeded(search.tree, search.reached, seed.node, seed.reach.passage)
-    }
-}
-
-pub spec fn is_seeded_for(
-  tree: ClockTree,
-  run: Run,
-  seeds: [Seed],
-  node: NodeId,
-  now: Int,
-) -> Bool {
-  any seed in seeds {
-    seed.node == node and routes.is_needed(tree, run, seed.reach.passage.least, now)
-  }
-}
-
 proof fn routes_wait_or_are_found(
   program: Program,
   search: Search,
@@ -107,10 +75,10 @@ proof fn routes_wait_or_are_found(
 
   if route is :step(before, _) | :through(before, _, _) {
     routes_wait_or_are_found(program, search, run, clock, needed, before, first)
-    routes.no_route_is_missed(
+    gap_search.no_route_is_missed(
       program, search.tree, run, search.links, search.reached, none, before, first,
     )
-    routes.each_step_has_a_link(program, search.tree, run, search.links, route, first)
+    gap_search.each_step_has_a_link(program, search.tree, run, search.links, route, first)
   }
 }
 
@@ -129,7 +97,7 @@ pub proof fn no_route_is_too_early(
     has_ticked(run, search.tree.clocks.get(value), read_on)
   }
 
-  routes.no_route_is_missed(
+  gap_search.no_route_is_missed(
     program, search.tree, run, search.links, search.reached, none, route, first,
   )
   if op_at(search.tree.block, end_of(route)) is some(:last(value, none))

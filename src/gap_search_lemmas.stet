@@ -1,11 +1,6 @@
-// What a need and a passage mean in a run, and the proof that `needs.spread` misses no route, if
-// it's given links that ask for all that the operators read. Nothing here runs.
-import ./clock_tree { ClockTree, holds }
-import ./flow { Route, callee_at, comes_out, end_of, goes_in, op_at, start_of }
-import ./gaps { carries_value, takes_value }
-import ./needs { Link, Need, Passage, Reach }
-import ./network { NodeId, Op, Program }
-import ./runs { Run, tick_along, tick_read }
+// What a need and a passage mean in a run, and why `spread` misses no route, if it's given links
+// that ask for all that the operators read. Nothing here runs.
+part of gap_search
 
 pub spec fn at_most(tree: ClockTree, need: Need, limit: Need) -> Bool {
   match (need, limit) {
@@ -15,14 +10,22 @@ pub spec fn at_most(tree: ClockTree, need: Need, limit: Need) -> Bool {
   }
 }
 
+// Whether a need only asks for ticks after one of `clock`.
+pub spec fn comes_after(tree: ClockTree, need: Need, clock: Clock?) -> Bool {
+  :after(known) = need else return need is :no_tick
+  every tick: Tick {
+    if holds(tree.block, tree.clocks, tick, known) { is_on(tick, clock) }
+  }
+}
+
 // Whether `operand` asks for all that `reader` and then `link` do.
-pub spec fn includes(tree: ClockTree, operand: Passage, reader: Passage, link: Passage) -> Bool {
+spec fn includes(tree: ClockTree, operand: Passage, reader: Passage, link: Passage) -> Bool {
   at_most(tree, link.least, operand.least)
     and (not link.is_open
       or (at_most(tree, reader.least, operand.least) and (operand.is_open or not reader.is_open)))
 }
 
-pub spec fn is_passed_on(
+spec fn is_passed_on(
   tree: ClockTree,
   reached: Map<NodeId, Reach>,
   reader: Passage,
@@ -49,12 +52,12 @@ pub spec fn is_needed(tree: ClockTree, run: Run, need: Need, now: Int) -> Bool {
 }
 
 // Whether a passage asks for its end on the tick `read_on`, if its start is needed on `now`.
-pub spec fn allows(tree: ClockTree, run: Run, passage: Passage, now: Int?, read_on: Int) -> Bool {
+spec fn allows(tree: ClockTree, run: Run, passage: Passage, now: Int?, read_on: Int) -> Bool {
   is_needed(tree, run, passage.least, read_on) or (passage.is_open and now == read_on)
 }
 
 // Whether one of a reader's links asks for `operand` on the tick `read_on`, if there is one.
-pub spec fn asks(
+spec fn asks(
   tree: ClockTree,
   run: Run,
   links: [Link],
@@ -166,5 +169,27 @@ pub proof fn no_route_is_missed(
   if route is :step(before, _) | :through(before, _, _) {
     no_route_is_missed(program, tree, run, links, reached, now, before, first)
     each_step_has_a_link(program, tree, run, links, route, first)
+  }
+}
+
+// Whether a search has followed every link from the seeds, and those cover a run.
+pub spec fn has_spread(program: Program, search: Search, run: Run) -> Bool {
+  run.signature.clocks == search.tree.clocks
+    and cover_block(search.links, program, search.tree, run)
+    and (every node: NodeId { is_settled(search.tree, search.links, search.reached, node) })
+    and every seed in search.seeds {
+      is_seeded(search.tree, search.reached, seed.node, seed.reach.passage)
+    }
+}
+
+pub spec fn is_seeded_for(
+  tree: ClockTree,
+  run: Run,
+  seeds: [Seed],
+  node: NodeId,
+  now: Int,
+) -> Bool {
+  any seed in seeds {
+    seed.node == node and is_needed(tree, run, seed.reach.passage.least, now)
   }
 }

@@ -1,7 +1,13 @@
-// On which ticks a node's value is needed, and how that spreads back from readers to operands.
-import ./clock_tree { ClockTree, Known }
-import ./network { NodeId }
-import ./routes { at_most, includes, is_passed_on, is_settled }
+// The search for missing first values. It works out on which ticks each node's value is needed, by
+// spreading that back from readers to operands. history.stet and recall.stet judge what it reaches.
+part gap_search_lemmas
+
+import ./clock_tree { ClockTree, Known, holds }
+import ./flow { Route, callee_at, comes_out, end_of, goes_in, start_of }
+import ./gaps { carries_value, takes_value }
+import ./network { Clock, NodeId, Op, Program }
+import ./presence { Tick, is_on }
+import ./runs { Run, tick_along, tick_read }
 
 // `after(known)` lets off the ticks up to and including the first of which that's true.
 pub type Need = no_tick | after(Known) | every_tick
@@ -17,6 +23,14 @@ pub fn Need.is_within(self, tree: ClockTree, other: Need) -> Bool {
     (:after(own), :after(others)) => tree.is_within(own, others)
     else => false
   }
+}
+
+// Whether this only asks for ticks after one when `node` existed.
+pub fn Need.waits_for(self, tree: ClockTree, node: NodeId) -> Bool {
+  claim if result { at_most(tree, self, after_first(node)) }
+  claim if result { comes_after(tree, self, tree.clocks.get(node)) }
+
+  @is_within(tree, after_first(node))
 }
 
 fn Need.join(self, tree: ClockTree, other: Need) -> Need {
@@ -58,16 +72,12 @@ pub data Reach {
 
 pub data Seed { node: NodeId, reach: Reach }
 
-// Whether this only asks for ticks after one when `node` existed.
-pub fn Reach.waits_for(self, tree: ClockTree, node: NodeId) -> Bool {
-  @passage.least.is_within(tree, after_first(node))
-}
-
 // A route to blame, if this doesn't wait for `node`.
 pub fn Reach.culprit(self, tree: ClockTree, node: NodeId) -> Reach {
   var blamed = self
   while blamed.rivals is some(rivals)
-      and rivals.first_where(rival => not rival.waits_for(tree, node)) is some(early) {
+      and rivals.first_where(rival => not rival.passage.least.waits_for(tree, node))
+        is some(early) {
     blamed = early
   }
 
@@ -169,4 +179,12 @@ pub fn spread(tree: ClockTree, links: [List<Link>], seeds: [Seed]) -> Map<NodeId
   }
 
   reached
+}
+
+// `reached` has all that the seeds need, by way of the links.
+pub data Search {
+  tree: read ClockTree,
+  links: [List<Link>],
+  seeds: [Seed],
+  reached: read Map<NodeId, Reach>,
 }
