@@ -1,6 +1,6 @@
-import ./generated { generate }
+import ./generated_tests/calls_generator { generate }
+import ./generated_tests/calls_writer { source_of }
 import ./helpers { report_on }
-import ./written { source_of }
 
 test "demands that are taken back leave no trace" (seed: Int, pairs: List<(u8, u8)>) {
   report = report_on(source_of(generate(seed, is_sloppy: false)))

@@ -1,7 +1,7 @@
-import ./generated { generate }
+import ./generated_tests/calls_generator { generate }
+import ./generated_tests/calls_writer { source_of }
 import ./helpers { faults, in_block, report_on }
 import ./lexer
-import ./written { source_of }
 
 test "declarations and equations may come in any order" {
   later = "block late(a: Gear) returns (b: int) \{ b = top; } const top = 5; type Gear = Low;"

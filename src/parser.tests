@@ -1,6 +1,6 @@
-import ./generated { generate }
+import ./generated_tests/calls_generator { generate }
+import ./generated_tests/calls_writer { Style, source_of }
 import ./helpers { faults }
-import ./written { Style, source_of }
 
 fn shown_cases(cases: Cases) -> Text { cases.names.map(name => name.text).join("|") }
 

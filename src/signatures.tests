@@ -1,7 +1,7 @@
-import ./generated { Test, generate }
+import ./generated_tests/calls_generator { Test, generate }
+import ./generated_tests/calls_model
+import ./generated_tests/calls_writer { source_of }
 import ./helpers { report_on }
-import ./model
-import ./written { source_of }
 
 test "a signature gives each signal's whole condition, in the order of the source" {
   program = """
@@ -39,22 +39,22 @@ fn condition_words(test: Test) -> Text {
 }
 
 // The conditions of a signal's clock, from the outermost in.
-fn conditions_of(block: generated.Block, signal: Int) -> List<Test> {
+fn conditions_of(block: calls_generator.Block, signal: Int) -> List<Test> {
   test = block.signals[signal].clock else return []
   conditions_of(block, test.signal) + [test]
 }
 
 // The blocks of a generated program that pass, and whose ports are all declared.
-fn declared_blocks(blocks: [generated.Block]) -> List<(Int, Text)> {
+fn declared_blocks(blocks: [calls_generator.Block]) -> List<(Int, Text)> {
   report = report_on(source_of(blocks))
   report.signatures
     .filter(signature => signature.block < blocks.size - 1)
     .map(signature => (Int(signature.block), signature.render(report.program, false)))
 }
 
-fn needed_by(blocks: [generated.Block], id: Int, signal: Int) -> Set<Int> {
+fn needed_by(blocks: [calls_generator.Block], id: Int, signal: Int) -> Set<Int> {
   clocks = blocks.map(block => block.signals.map(each => each.clock))
-  model.expand(blocks, id, clocks).needed_by(signal)
+  calls_model.expand(blocks, id, clocks).needed_by(signal)
 }
 
 test "the printed text gives each port's declared clock, and the inputs that the model needs" {
@@ -81,7 +81,7 @@ test "the printed text gives each port's declared clock, and the inputs that the
 }
 
 // A caller that feeds a block's output back to one input with no delay, and constants to the rest.
-fn feeding_back(blocks: [generated.Block], id: Int, output: Int, input: Int) -> Text {
+fn feeding_back(blocks: [calls_generator.Block], id: Int, output: Int, input: Int) -> Text {
   block = blocks[id]
   var value = "s{output} == s{output}"
   for test in reverse conditions_of(block, output) {

@@ -1,7 +1,7 @@
-import ./generated { Sort, Term }
+import ./generated_tests/calls_generator { Sort, Term }
+import ./generated_tests/calls_model
+import ./generated_tests/calls_writer { source_of }
 import ./helpers { faults, in_block, report_on }
-import ./model
-import ./written { source_of }
 
 test "a local's type is inferred, even through feedback" {
   expect faults(in_block("y = int(sum); sum = r -> pre sum + real(x mod 2);")).is_empty()
@@ -55,7 +55,7 @@ test "a call's arguments and results have the declared types" {
 }
 
 test "each operator takes just the types that the model says, and gives the same" {
-  operator = each(generated.Operator.all)
+  operator = each(calls_generator.Operator.all)
   var choices: List<List<Sort>> = [[]]
   for _ in 0..=operator.arity {
     choices = choices.flat_map(chosen => Sort.all.map(sort => copy chosen + [sort]))
@@ -63,10 +63,10 @@ test "each operator takes just the types that the model says, and gives the same
 
   for sorts in choices {
     term = Term.apply(operator, sorts[1..].map(sort => Term.literal(sort, 0)))
-    output = generated.Signal { role: :output, sort: sorts[0], clock: none, term }
-    blocks = [generated.Block { port_count: 1, signals: [output] }]
+    output = calls_generator.Signal { role: :output, sort: sorts[0], clock: none, term }
+    blocks = [calls_generator.Block { port_count: 1, signals: [output] }]
     var is_right = true
-    model.check_types(blocks, 0, [sorts[0]]) catch _ { is_right = false }
+    calls_model.check_types(blocks, 0, [sorts[0]]) catch _ { is_right = false }
     expect faults(source_of(blocks)).is_empty() == is_right
   }
 }

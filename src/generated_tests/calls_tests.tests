@@ -1,11 +1,17 @@
-// Tries the whole checker on generated programs.
-import random
-import ./chains { Step, block_of, caller_of, chains_from, contexts_for, level_after }
-import ./generated { Block, Sort, Term, Test, generate }
-import ./helpers { report_on }
-import ./model { Claimed }
-import ./problems { Kind }
-import ./written { Style, source_of }
+// Tries the whole checker on generated programs with calls.
+import random { Rng }
+import ../checker { Report, check_program }
+import ../helpers { report_on }
+import ../network { Program }
+import ../problems { Kind, Source }
+import ../signatures { Signature }
+import ./calls_chain_generator {
+  Step, block_of, caller_of, chains_from, contexts_for, deepest, level_after,
+}
+import ./calls_generator { Arm, Block, Signal, Sort, Term, Test, generate }
+import ./calls_model { Claimed }
+import ./calls_writer { Style, source_of }
+import ./switches_clock_model { numbers }
 
 test "a program whose types, clocks and merges are right is never refused for them" (seed: Int) {
   for problem in report_on(source_of(generate(seed, is_sloppy: false))).problems {
@@ -119,13 +125,13 @@ fn compare_with_model(blocks: [Block]) -> List<Text> {
     expect kinds.is_empty() == report.signatures.any(signature => signature.block == id)
     if kinds.has(:typing) { continue }
 
-    expansion = model.expand(blocks, id, claimed)
+    expansion = calls_model.expand(blocks, id, claimed)
     expect kinds.has(:feedback) == expansion.has_cycle()
     if not kinds.has(:clock) { expect kinds.has(:history) == expansion.has_gap() }
 
     signature = report.signatures.first_where(each => each.block == id) else continue
     verdicts.push(if block.calls.is_empty() { "passed" } else { "passed with calls" })
-    model.check_types(blocks, id, claimed_sorts(report.program, signature))
+    calls_model.check_types(blocks, id, claimed_sorts(report.program, signature))
     for at, signal in block.signals {
       if signal.is_declared { expect claimed[id][at] == signal.clock }
     }
@@ -207,7 +213,7 @@ test "naming signals in `last` changes no inferred clock, and agrees with the mo
 test "agrees with the model on every short chain of steps from a `pre`" {
   set_time_limit(120s)
   var counts = Map<Text, Int>()
-  for level in 0..=chains.deepest {
+  for level in 0..=deepest {
     for steps in chains_from(level, 5) {
       block = block_of(level, [List.filled(1, Step.delay) + steps])
       for verdict in compare_with_model([block]) { counts.increment(verdict) }
@@ -281,21 +287,80 @@ test "nesting calls and their arguments changes no verdict and no signature" {
 
 test "a run notices each accident" {
   test = Test { signal: 0, cases: [0] }
-  wrong: List<(Term, model.Accident)> = [
+  wrong: List<(Term, calls_model.Accident)> = [
     (:sample(:signal(0), test), :wrong_presence),
-    (:merge(0, [generated.Arm { test, term: :literal(:mode, 0) }]), :not_one_arm),
+    (:merge(0, [Arm { test, term: :literal(:mode, 0) }]), :not_one_arm),
     (:signal(1), :cycle),
     (:apply(:add, [:signal(0), :signal(0)]), :wrong_type),
     (:initialize(:literal(:mode, 0), :previous(:previous(:signal(0)))), :undefined_output),
   ]
   claimed: Claimed = [[none, none]]
   for (term, accident) in wrong {
-    input = generated.Signal { role: :input, clock: none }
-    output = generated.Signal { role: :output, clock: none, term }
+    input = Signal { role: :input, clock: none }
+    output = Signal { role: :output, clock: none, term }
     blocks = [Block { port_count: 2, signals: [input, output] }]
-    var noticed: model.Accident? = none
-    model.check_types(blocks, 0, [Sort.mode, Sort.mode]) catch e { noticed = e }
-    model.expand(blocks, 0, claimed).run(claimed, 0) catch e { noticed = e }
+    var noticed: calls_model.Accident? = none
+    calls_model.check_types(blocks, 0, [Sort.mode, Sort.mode]) catch e { noticed = e }
+    calls_model.expand(blocks, 0, claimed).run(claimed, 0) catch e { noticed = e }
     expect noticed == accident
   }
+}
+
+fn is_itself(term: Term) -> Term { :apply(:equal, [term, term]) }
+
+// Has an equation combine a condition, a sampling on it, and others of that clock, in any order.
+fn spoiled(block: Block, target: Int, edit rng: Rng) -> Term? {
+  own = block.signals[target]
+  term = try own.term
+  alike = numbers(block.signals.size).filter(at => block.signals[at].clock == own.clock)
+  signal = try rng.choice(alike.filter(at => block.signals[at].sort.case_count > 0))
+  test = Test { signal, sort: block.signals[signal].sort, cases: [0] }
+  var operands: List<Term> = [
+    term,
+    :signal(signal),
+    :signal(alike[rng.below(alike.size)]),
+    :sample(:signal(alike[rng.below(alike.size)]), test),
+  ]
+  rng.shuffle(edit operands)
+  var wrong = is_itself(operands[0])
+  for operand in operands[1..] { wrong = :apply(:both, [wrong, is_itself(operand)]) }
+  Term.apply(:choose, [wrong, term, term])
+}
+
+// The left side of the equation that each clock mismatch is in.
+fn blamed_in(text: Str) -> List<Text> {
+  report_on(text).problems.filter(problem => problem.kind is :clock).map(problem => {
+    line = text[..problem.span.end].lines().last() else panic("a span isn't empty")
+    copy line.cut('=').0.trim()
+  })
+}
+
+fn shuffled(text: Str, edit rng: Rng) -> Text {
+  var lines = List<Str>()
+  for run in text.lines().chunks_by(line => line.starts_with("  ")) {
+    start = lines.size
+    lines.extend(run)
+    if run[0].starts_with("  ") { rng.shuffle(edit lines[start..]) }
+  }
+
+  lines.join("\n")
+}
+
+test "an equation whose operands disagree is blamed once, and only an unrelated one beside it" {
+  set_time_limit(120s)
+  var tried = 0
+  for seed in 0..3000 {
+    var rng = random.new(seed), blocks = generate(seed, is_sloppy: false)
+    target = rng.below(blocks[2].signals.size)
+    blocks[2].signals[target].term = spoiled(blocks[2], target, edit rng) else continue
+    text = source_of(blocks)
+    if report_on(text).signatures.size < 2 { continue }
+    expect blamed_in(shuffled(text, edit rng)) == ["s{target}"]
+
+    both: Text = "{text.trim_suffix("}\n")}  t = true;\n  u = (t when t) and t;\n}\n"
+    expect blamed_in(shuffled(both, edit rng)).sorted() == ["s{target}", "u"]
+    tried += 1
+  }
+
+  expect tried >= 1000
 }

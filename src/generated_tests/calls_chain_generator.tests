@@ -1,6 +1,6 @@
 // Lists all the short ways from a `pre` to an output. Random programs seldom have a gap under two
 // merges, or two routes through one block, and those are where first values are hard to get right.
-import ./generated { Arm, Block, Call, Role, Signal, Term, Test }
+import ./calls_generator { Arm, Block, Call, Role, Signal, Term, Test }
 
 // `cover` is `A -> x`, and `decide` uses x as the condition of a merge.
 pub type Step = delay | cover | sample | merge | decide

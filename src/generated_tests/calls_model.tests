@@ -1,7 +1,8 @@
-// A slow, plain model of the language, which calls nothing of the checker's. It expands every call,
-// and then either runs the equations tick by tick, or looks for cycles and gaps in them.
+// A slow, plain model of a program with calls, which uses nothing of the checker's. It expands
+// every call, and then either runs the equations tick by tick, or looks for cycles and gaps in
+// them.
 import random { Rng }
-import ./generated { Block, Sort, Term, Test }
+import ./calls_generator { Block, Sort, Term, Test }
 
 // A signal of one use of a block. Its term and clock count signals from `first`, where that use's
 // variables begin. `anchor` is a variable that's present exactly when that use runs.

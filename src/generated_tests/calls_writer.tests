@@ -1,5 +1,5 @@
-// Writes a generated program as source text.
-import ./generated { Arm, Block, Call, Operator, Role, Sort, Term, Test }
+// Writes a generated program with calls as source text.
+import ./calls_generator { Arm, Block, Call, Operator, Role, Sort, Term, Test }
 
 // `Gear` is there so that `Mode` isn't the only type that's declared, or the first.
 const declarations = "type Gear = Low | High; type Mode = A | B | C; "

@@ -1,7 +1,7 @@
 // The model of switches, for the gap that `last(x)` has until `x` has existed. The checker works
 // back from outputs, so this works forward from each `last`.
-import ./generated { Term, Test }
-import ./modes { Conditions, Controller, follows }
+import ./calls_generator { Term, Test }
+import ./switches_clock_model { Conditions, Controller, follows }
 
 // The signals that have to have existed before a term has a value.
 type Awaited = Set<Int>

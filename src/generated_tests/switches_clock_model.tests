@@ -1,6 +1,6 @@
 // A slow, plain model of a block with switches, which calls nothing of the checker's. It has no
 // copies of signals, and a clock is just a list of conditions. Every signal is a Mode.
-import ./generated { Term, Test }
+import ./calls_generator { Term, Test }
 
 // The conditions go from the outermost in.
 pub type Conditions = List<Test>

@@ -1,12 +1,14 @@
 // Tries the whole checker on generated blocks with switches.
-import random
-import ./helpers { report_on }
-import ./lexer
-import ./modes { Controller, follows, numbers }
-import ./modes_generated { body_text, cases_text, clock_text, generate, source_of }
-import ./modes_run { has_cycle, has_gap, needs, run_ticks }
-import ./problems { Source }
-import ./relays { relay_of, source }
+import random { Rng }
+import ../helpers { report_on }
+import ../lexer
+import ../problems { Source }
+import ./calls_generator { Arm, Term, Test }
+import ./switches_clock_model { Controller, follows, numbers }
+import ./switches_generator { generate }
+import ./switches_relay_generator { relay_of, source }
+import ./switches_run_model { has_cycle, has_gap, needs, run_ticks }
+import ./switches_writer { body_text, cases_text, clock_text, source_of }
 
 // What a signal's row says, but for its role and its type, which is `any` if no value enters it.
 fn expected_row(made: Controller, signal: Int) -> Text {
@@ -196,4 +198,55 @@ test "a damaged switch is reported, and each block is accounted for" (
       expect problem.render([Source("a", damaged.bytes)]).starts_with("a:")
     }
   }
+}
+
+// A term that would be right if its arm could read `signal`, which exists when `test` holds.
+fn using(signal: Int, test: Test, otherwise: Term, edit rng: Rng) -> Term {
+  alike = Term.sample(:signal(test.signal), test)
+  var term = Term.signal(signal)
+  for _ in 0..rng.below(3) {
+    term = match rng.below(5) {
+      0 => :apply(:equal, [term, alike])
+      1 => :apply(:equal, [alike, term])
+      2 => :initialize(alike, term)
+      3 => :last(0, [term])
+      else => :previous(term)
+    }
+  }
+
+  rest = Test { ..test, cases: numbers(3).filter(case => not test.cases.has(case)) }
+  :merge(test.signal, [Arm { test, term }, Arm { test: rest, term: :sample(otherwise, rest) }])
+}
+
+test "a signal that an arm can't read gets just that report, with its true clock" {
+  set_time_limit(120s)
+  var tried = 0
+  for seed in 0..600 {
+    var rng = random.new(seed)
+    made = generate(seed)
+    if made.has_mismatch() { continue }
+    for at, equation in made.equations {
+      body = equation.body
+      arm = made.body_clock(body)
+      if equation.term is :sample(_, _) { continue }
+      signal = rng.choice(made.signals().filter(each => {
+        made.owner(each, body) == 0 and made.reaches(each, 0) and not made.may_use(each, body)
+      })) else continue
+
+      clock = made.clock_of(signal, 0)
+      test = clock[clock.size - 1]
+      if not made.may_use(test.signal, body) or made.clock_of(test.signal, body) != arm { continue }
+
+      var wrong = copy made
+      wrong.equations[at].term = using(signal, test, equation.term, edit rng)
+      report = report_on(source_of(wrong, with_calls: rng.chance(0.5)))
+      found = report.problems.filter(problem => problem.kind is :clock)
+      expect found.map(problem => copy problem.message.cut(',').0)
+        == ["`s{signal}` has to exist on every tick of this arm"]
+      expect found[0].labels[0].text == "exists {clock_text(clock)}"
+      tried += 1
+    }
+  }
+
+  expect tried >= 1000
 }

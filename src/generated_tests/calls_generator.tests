@@ -1,4 +1,4 @@
-// Makes random programs, in a form of their own that shares nothing with the checker.
+// Makes random programs with calls, in a form of their own that shares nothing with the checker.
 import random { Rng }
 
 // A type, with some of its values. The last is the name of a constant.

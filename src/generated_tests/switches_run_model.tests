@@ -1,9 +1,9 @@
 // The model of switches, for cycles and first values, and a run of it tick by tick.
 import random { Rng }
-import ./generated { Term, Test }
-import ./model { Accident }
-import ./modes { Conditions, Controller, follows, numbers }
-import ./modes_last { has_gap_from_last }
+import ./calls_generator { Term, Test }
+import ./calls_model { Accident }
+import ./switches_clock_model { Conditions, Controller, follows, numbers }
+import ./switches_gap_model { has_gap_from_last }
 
 fn read_at_once(term: Term) -> List<Int> {
   match term {

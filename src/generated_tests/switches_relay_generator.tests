@@ -1,9 +1,9 @@
 // Makes random blocks that hand one gap from switch to switch. Other generated blocks seldom have a
 // gap that gets through several arms, and is then covered.
 import random { Rng }
-import ./generated { Arm, Term, Test }
-import ./modes { Body, Controller, Equation, numbers }
-import ./modes_generated { block_text, body_text, declarations }
+import ./calls_generator { Arm, Term, Test }
+import ./switches_clock_model { Body, Controller, Equation, numbers }
+import ./switches_writer { block_text, body_text, declarations }
 
 // The inputs before this one are the conditions.
 pub const source = 3
