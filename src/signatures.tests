@@ -1,6 +1,7 @@
-import ./generated_tests/calls_generator { Test, generate }
+import ./generated_tests/calls_generator { generate }
 import ./generated_tests/calls_model
 import ./generated_tests/calls_writer { source_of }
+import ./generated_tests/terms { Test }
 import ./helpers { report_on }
 
 test "a signature gives each signal's whole condition, in the order of the source" {
@@ -35,7 +36,7 @@ fn condition_words(test: Test) -> Text {
     return if test.cases == [0] { "s{test.signal}" } else { "not s{test.signal}" }
   }
 
-  "s{test.signal} is {test.cases.map(case => copy "ABC"[case..case + 1]).join(" | ")}"
+  "s{test.signal} is {test.cases_text()}"
 }
 
 // The conditions of a signal's clock, from the outermost in.
@@ -85,16 +86,14 @@ fn feeding_back(blocks: [calls_generator.Block], id: Int, output: Int, input: In
   block = blocks[id]
   var value = "s{output} == s{output}"
   for test in reverse conditions_of(block, output) {
-    words = test.sort.literals.words().list()[..test.sort.case_count]
-    chosen = test.cases.map(case => words[case]).join(" | ")
-    others = words.filter(word => not chosen.contains(word)).join(" | ")
-    value = "merge s{test.signal} \{ {chosen} => {value}, {others} => false }"
+    arms = "{test.cases_text()} => {value}, {test.opposite().cases_text()} => false"
+    value = "merge s{test.signal} \{ {arms} }"
   }
 
   for test in conditions_of(block, input) { value = "({value} when {condition_words(test)})" }
   var text = "block caller() returns () \{\n"
   for at in block.with_role(:input) {
-    literal = block.signals[at].sort.literals.words().list()[0]
+    literal = block.signals[at].sort.literal_text(0)
     text.add("s{at} = ")
     if at == input { text.add("if {value} then {literal} else ") }
     text.add("{literal};\n")

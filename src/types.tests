@@ -1,6 +1,7 @@
-import ./generated_tests/calls_generator { Sort, Term }
+import ./generated_tests/calls_generator
 import ./generated_tests/calls_model
 import ./generated_tests/calls_writer { source_of }
+import ./generated_tests/terms { Sort, Term, numbers }
 import ./helpers { faults, in_block, report_on }
 
 test "a local's type is inferred, even through feedback" {
@@ -55,7 +56,7 @@ test "a call's arguments and results have the declared types" {
 }
 
 test "each operator takes just the types that the model says, and gives the same" {
-  operator = each(calls_generator.Operator.all)
+  operator = each(terms.Operator.all)
   var choices: List<List<Sort>> = [[]]
   for _ in 0..=operator.arity {
     choices = choices.flat_map(chosen => Sort.all.map(sort => copy chosen + [sort]))

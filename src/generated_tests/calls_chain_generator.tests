@@ -1,6 +1,7 @@
 // Lists all the short ways from a `pre` to an output. Random programs seldom have a gap under two
 // merges, or two routes through one block, and those are where first values are hard to get right.
-import ./calls_generator { Arm, Block, Call, Role, Signal, Term, Test }
+import ./calls_generator { Block, Call, Role, Signal }
+import ./terms { Arm, Term, Test, some_case }
 
 // `cover` is `A -> x`, and `decide` uses x as the condition of a merge.
 pub type Step = delay | cover | sample | merge | decide
@@ -24,8 +25,6 @@ pub fn chains_from(level: Int, limit: Int) -> List<List<Step>> {
 
   all
 }
-
-const some_case = Term.literal(:mode, 0)
 
 // The block's conditions are the signals from `first_condition` on, each sampled on the one before.
 type Builder { first_condition: Int, block: Block = Block { port_count: 0 } }

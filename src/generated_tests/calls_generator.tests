@@ -1,66 +1,6 @@
 // Makes random programs with calls, in a form of their own that shares nothing with the checker.
 import random { Rng }
-
-// A type, with some of its values. The last is the name of a constant.
-pub table Sort | spelling: Str | case_count: Int | literals: Str {
-  mode         | "Mode"        | 3               | "A B C start"
-  bool         | "bool"        | 2               | "true false yes"
-  int          | "int"         | 0               | "0 12 limit"
-  real         | "real"        | 0               | "0.5 1e3 gain"
-}
-
-// What an operator takes and gives.
-pub type Typing = arithmetic | ordering | equality | choice | converts(from: Sort, to: Sort)
-
-pub table Operator | spelling: Str | arity: Int | typing: Typing {
-  choose           | "if"          | 3          | :choice
-  either           | "or"          | 2          | :converts(:bool, :bool)
-  both             | "and"         | 2          | :converts(:bool, :bool)
-  invert           | "not"         | 1          | :converts(:bool, :bool)
-  equal            | "=="          | 2          | :equality
-  unequal          | "!="          | 2          | :equality
-  less             | "<"           | 2          | :ordering
-  at_most          | "<="          | 2          | :ordering
-  greater          | ">"           | 2          | :ordering
-  at_least         | ">="          | 2          | :ordering
-  add              | "+"           | 2          | :arithmetic
-  subtract         | "-"           | 2          | :arithmetic
-  multiply         | "*"           | 2          | :arithmetic
-  divide           | "/"           | 2          | :arithmetic
-  modulo           | "mod"         | 2          | :converts(:int, :int)
-  negate           | "-"           | 1          | :arithmetic
-  to_int           | "int"         | 1          | :converts(:real, :int)
-  to_real          | "real"        | 1          | :converts(:int, :real)
-}
-
-// `cases` are in ascending order. A clock is a Test?, where none is the block's own.
-pub data Test { signal: Int, sort: Sort = :mode, cases: List<Int> }
-
-pub type Term =
-  | literal(Sort, Int)
-  | signal(Int)
-  | apply(Operator, List<Term>)
-  | previous(Term)
-  | last(signal: Int, start: List<Term>)  // It has one start, or none.
-  | initialize(Term, Term)
-  | sample(Term, Test)
-  | merge(Int, List<Arm>)
-
-pub data Arm { test: Test, term: Term }
-
-// A term's operands, and then its condition, if it has one. A `last` only has its start.
-pub fn Term.parts(self) -> List<Term> {
-  match self {
-    :literal(_, _) | :signal(_) => []
-    :apply(_, operands) | :last(_, operands) => operands
-    :initialize(a, b) => [a, b]
-    :previous(a) => [a]
-    :sample(a, test) => [a, :signal(test.signal)]
-    :merge(signal, arms) => arms.map(arm => arm.term) + [Term.signal(signal)]
-  }
-}
-
-pub fn Term.size(self) -> Int { 1 + @parts().sum(part => part.size()) }
+import ./terms { Arm, Operator, Sort, Term, Test, numbers }
 
 pub type Role = input | output | local | call_result
 
@@ -80,7 +20,7 @@ pub data Call { callee: Int, first: Int }
 pub data Block { port_count: Int, signals: List<Signal> = [], calls: List<Call> = [] }
 
 pub fn Block.with_role(self, role: Role) -> List<Int> {
-  List.filled_by(@port_count, at => Int(at)).filter(at => @signals[at].role == role)
+  numbers(@port_count).filter(at => @signals[at].role == role)
 }
 
 const mode_partitions: List<List<List<Int>>> = [[[0], [1, 2]], [[1, 2], [0]], [[0], [1], [2]]]
@@ -127,7 +67,7 @@ fn Generator.rank(self, at: Int) -> (Int, Int) {
 // This mostly picks a signal that ranks before `before`, which is unlikely to close a cycle.
 fn Generator.signal_on(edit self, clock: Test?, before: Int) -> Int? {
   may_loop = @rng.chance(0.03 * @risk)
-  choices = List.filled_by(@signals.size, at => Int(at)).filter(at => {
+  choices = numbers(@signals.size).filter(at => {
     @signals[at].clock == clock and (may_loop or @rank(at) < @rank(before))
   })
 

@@ -2,7 +2,9 @@
 // every call, and then either runs the equations tick by tick, or looks for cycles and gaps in
 // them.
 import random { Rng }
-import ./calls_generator { Block, Sort, Term, Test }
+import ./calls_generator { Block }
+import ./running { Accident, Memory, Place, below }
+import ./terms { Sort, Term, Test }
 
 // A signal of one use of a block. Its term and clock count signals from `first`, where that use's
 // variables begin. `anchor` is a variable that's present exactly when that use runs.
@@ -47,18 +49,12 @@ pub fn expand(blocks: [Block], top: Int, claimed: Claimed) -> Expansion {
   expansion
 }
 
-fn Term.instant_signals(self) -> List<Int> {
-  if self is :signal(signal) { return [signal] }
-  if self is :previous(_) { return [] }
-  @parts().flat_map(part => part.instant_signals())
-}
-
 // The variables that one needs on the same tick, however indirectly.
 pub fn Expansion.needed_by(self, start: Int) -> Set<Int> {
   var needed = Set<Int>(), pending: List<Int> = [start]
   while pending.pop() is some(at) {
     term = @variables[at].term else continue
-    for signal in term.instant_signals() {
+    for signal in term.read_at_once() {
       other = @variables[at].first + signal
       if not needed.has(other) { pending.push(other) }
       needed.add(other)
@@ -109,14 +105,6 @@ pub fn Expansion.has_gap(self) -> Bool {
 
   has_bad_test or @top.with_role(:output).any(output => gaps[output] != no_gap)
 }
-
-pub type Accident =
-  | wrong_type
-  | wrong_presence
-  | not_one_arm
-  | cycle
-  | undefined_test
-  | undefined_output
 
 // The type that all of these have. None is the type of a signal that no value ever enters.
 fn shared_sort(sorts: [Sort?]) -> Sort? {
@@ -169,20 +157,8 @@ pub fn check_types(blocks: [Block], id: Int, sorts: [Sort?]) {
 // Values go from 0 to this, whatever their type. Each type's count of cases divides it.
 const value_count = 6
 
-// A term is known by its variable, followed by the way down to it.
-type Place = List<Int>
-
 // A value of none is undefined.
-type Run {
-  expansion: read Expansion,
-  claimed: read Claimed,
-  rng: Rng,
-  memory: Map<Place, Int?> = Map(),
-  next_memory: Map<Place, Int?> = Map(),
-  values: Map<Int, Int?> = Map(),
-  latest: Map<Int, Int?> = Map(),  // from earlier ticks
-  started: Set<Int> = Set(),
-}
+type Run { expansion: read Expansion, claimed: read Claimed, rng: Rng, memory: Memory = Memory() }
 
 fn Run.holds(edit self, test: Test, first: Int) -> Bool {
   if not @is_present(first + test.signal) { return false }
@@ -200,9 +176,8 @@ fn Run.is_present(edit self, at: Int) -> Bool {
 }
 
 fn Run.value(edit self, at: Int) -> Int? {
-  if @values.has(at) { return @values[at] }
-  if @started.has(at) { fail Accident.cycle }
-  @started.add(at)
+  if @memory.values.has(at) { return @memory.values[at] }
+  @memory.start(at)
   if not @is_present(at) { fail Accident.wrong_presence }
   value = if @expansion.variables[at].term is some(term) {
     @compute(term, [at])
@@ -210,11 +185,9 @@ fn Run.value(edit self, at: Int) -> Int? {
     @rng.below(value_count)
   }
 
-  @values[at] = value
+  @memory.values[at] = value
   value
 }
-
-fn below(place: [Int], step: Int) -> Place { copy place + [step] }
 
 fn Run.compute(edit self, term: Term, place: Place) -> Int? {
   first = @expansion.variables[place[0]].first
@@ -228,12 +201,12 @@ fn Run.compute(edit self, term: Term, place: Place) -> Int? {
       for value in values { total += try value }
       total % value_count
     }
-    :previous(_) => if @memory.has(place) { @memory[place] } else { none }
-    :last(signal, _) if @latest.has(first + signal) => @latest[first + signal]
+    :previous(_) => @memory.previous(place)
+    :last(signal, _) if @memory.latest.has(first + signal) => @memory.latest[first + signal]
     :last(_, start) => @compute(try start.first(), below(place, 0))
     :initialize(start, rest) => {
       both = (@compute(start, below(place, 0)), @compute(rest, below(place, 1)))
-      if @memory.has(place) { both.1 } else { both.0 }
+      if @memory.has_ticked(place) { both.1 } else { both.0 }
     }
     :sample(value, _) => @compute(value, below(place, 0))
     :merge(_, arms) => {
@@ -265,10 +238,10 @@ fn Run.step(edit self, term: Term, place: Place, is_present: Bool) {
     else => for at, part in term.parts() { @step(part, below(place, at), is_present) }
   }
 
-  if is_present and term is :initialize(_, _) { @next_memory[place] = none }
+  if is_present and term is :initialize(_, _) { @memory.remember(place, none) }
   if is_present and term is :previous(value) {
     remembered = @compute(value, below(place, 0))
-    @next_memory[place] = remembered
+    @memory.remember(place, remembered)
   }
 }
 
@@ -284,9 +257,6 @@ pub fn Expansion.run(self, claimed: Claimed, seed: Int) {
       if is_undefined and @top.with_role(:output).has(at) { fail Accident.undefined_output }
     }
 
-    run.memory = run.next_memory
-    for at, value in run.values { run.latest[at] = value }
-    run.values.clear()
-    run.started.clear()
+    run.memory.end_tick()
   }
 }

@@ -8,10 +8,11 @@ import ../signatures { Signature }
 import ./calls_chain_generator {
   Step, block_of, caller_of, chains_from, contexts_for, deepest, level_after,
 }
-import ./calls_generator { Arm, Block, Signal, Sort, Term, Test, generate }
+import ./calls_generator { Block, Signal, generate }
 import ./calls_model { Claimed }
 import ./calls_writer { Style, source_of }
-import ./switches_clock_model { numbers }
+import ./running { Accident }
+import ./terms { Arm, Sort, Term, Test, numbers }
 
 test "a program whose types, clocks and merges are right is never refused for them" (seed: Int) {
   for problem in report_on(source_of(generate(seed, is_sloppy: false))).problems {
@@ -87,14 +88,14 @@ fn claimed_sorts(program: Program, signature: Signature) -> List<Sort?> {
 fn claimed_clocks(report: Report) -> Claimed {
   var claimed: Claimed = List.filled(report.program.blocks.size, [])
   for signature in report.signatures {
-    numbers = report.program.blocks[signature.block].signals.map(signal => number_of(signal.name))
-    claimed[signature.block] = List.filled(numbers.size, none)
-    for at, clock in signature.clocks[..numbers.size] {
+    signals = report.program.blocks[signature.block].signals.map(signal => number_of(signal.name))
+    claimed[signature.block] = List.filled(signals.size, none)
+    for at, clock in signature.clocks[..signals.size] {
       :when(condition) = clock else continue
       cases = condition.cases.map(case => Int(case))
       sort = sort_named(report.program.enumerations[condition.enumeration].name)
-      claimed[signature.block][numbers[at]] = Test {
-        signal: numbers[condition.signal],
+      claimed[signature.block][signals[at]] = Test {
+        signal: signals[condition.signal],
         sort,
         cases,
       }
@@ -176,7 +177,7 @@ fn with_lasts(take blocks: List<Block>, seed: Int) -> List<Block> {
     sorts = block.signals.map(signal => signal.sort)
     for edit signal in block.signals {
       term = signal.term else continue
-      alike = List.filled_by(sorts.size, at => Int(at)).filter(at => sorts[at] == signal.sort)
+      alike = numbers(sorts.size).filter(at => sorts[at] == signal.sort)
       if rng.chance(0.5) {
         signal.term = :last(alike[rng.below(alike.size)], [copy term])
       }
@@ -287,7 +288,7 @@ test "nesting calls and their arguments changes no verdict and no signature" {
 
 test "a run notices each accident" {
   test = Test { signal: 0, cases: [0] }
-  wrong: List<(Term, calls_model.Accident)> = [
+  wrong: List<(Term, Accident)> = [
     (:sample(:signal(0), test), :wrong_presence),
     (:merge(0, [Arm { test, term: :literal(:mode, 0) }]), :not_one_arm),
     (:signal(1), :cycle),
@@ -299,7 +300,7 @@ test "a run notices each accident" {
     input = Signal { role: :input, clock: none }
     output = Signal { role: :output, clock: none, term }
     blocks = [Block { port_count: 2, signals: [input, output] }]
-    var noticed: calls_model.Accident? = none
+    var noticed: Accident? = none
     calls_model.check_types(blocks, 0, [Sort.mode, Sort.mode]) catch e { noticed = e }
     calls_model.expand(blocks, 0, claimed).run(claimed, 0) catch e { noticed = e }
     expect noticed == accident

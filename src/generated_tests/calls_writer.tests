@@ -1,24 +1,19 @@
 // Writes a generated program with calls as source text.
-import ./calls_generator { Arm, Block, Call, Operator, Role, Sort, Term, Test }
+import ./calls_generator { Block, Call, Role }
+import ./terms { Arm, Operator, Term, Test }
 
 // `Gear` is there so that `Mode` isn't the only type that's declared, or the first.
 const declarations = "type Gear = Low | High; type Mode = A | B | C; "
   + "const start = B; const yes = true; const limit = -3; const gain = 0.8;\n"
 
-fn literal_text(sort: Sort, at: Int) -> Text { sort.literals.words().list()[at] }
-
-fn cases_text(sort: Sort, cases: [Int]) -> Text {
-  cases.map(case => literal_text(sort, case)).join(" | ")
-}
-
 // One condition is spelled in different ways, as `variety` chooses.
 fn test_text(test: Test, variety: Int) -> Text {
-  others = List.filled_by(test.sort.case_count, at => Int(at)).filter(at => not test.cases.has(at))
+  backward = Test { ..test, cases: test.cases.reversed() }
   match variety % 3 {
-    0 => "when s{test.signal} is not {cases_text(test.sort, others)}"
+    0 => "when s{test.signal} is not {test.opposite().cases_text()}"
     1 if test.sort is :bool and test.cases == [0] => "when s{test.signal}"
     1 if test.sort is :bool => "when not s{test.signal}"
-    else => "when s{test.signal} is {cases_text(test.sort, test.cases.reversed())}"
+    else => "when s{test.signal} is {backward.cases_text()}"
   }
 }
 
@@ -115,9 +110,7 @@ fn Writer.apply(self, operator: Operator, operands: [Term]) -> Phrase {
   }
 }
 
-fn Writer.arm(self, arm: Arm) -> Text {
-  "{cases_text(arm.test.sort, arm.test.cases)} => {@text(arm.term)}"
-}
+fn Writer.arm(self, arm: Arm) -> Text { "{arm.test.cases_text()} => {@text(arm.term)}" }
 
 fn Writer.ports(self, call: Call, role: Role) -> List<Int> {
   @blocks[call.callee].with_role(role).map(at => call.first + at)
@@ -136,7 +129,7 @@ fn Writer.signal(self, signal: Int) -> Phrase {
 
 fn Writer.phrase(self, term: Term) -> Phrase {
   match term {
-    :literal(sort, at) => Phrase { text: literal_text(sort, at) }
+    :literal(sort, at) => Phrase { text: sort.literal_text(at) }
     :signal(signal) => @signal(signal)
     :apply(operator, operands) => @apply(operator, operands)
     :previous(value) => @ending_in("pre", value, :tight, :tight)

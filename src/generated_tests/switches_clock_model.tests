@@ -1,6 +1,6 @@
 // A slow, plain model of a block with switches, which calls nothing of the checker's. It has no
 // copies of signals, and a clock is just a list of conditions. Every signal is a Mode.
-import ./calls_generator { Term, Test }
+import ./terms { Term, Test, numbers }
 
 // The conditions go from the outermost in.
 pub type Conditions = List<Test>
@@ -19,8 +19,6 @@ pub data Controller {
   bodies: List<Body> = [Body { parent: -1, switch: -1, test: none }],
   equations: List<Equation> = [],
 }
-
-pub fn numbers(count: Size) -> List<Int> { List.filled_by(count, at => Int(at)) }
 
 // A body, and those around it, from the innermost out.
 pub fn Controller.around(self, body: Int) -> List<Int> {

@@ -1,7 +1,7 @@
 // The model of switches, for the gap that `last(x)` has until `x` has existed. The checker works
 // back from outputs, so this works forward from each `last`.
-import ./calls_generator { Term, Test }
 import ./switches_clock_model { Conditions, Controller, follows }
+import ./terms { Term, Test }
 
 // The signals that have to have existed before a term has a value.
 type Awaited = Set<Int>

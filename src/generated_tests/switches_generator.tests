@@ -1,7 +1,7 @@
 // Makes random blocks with switches.
 import random { Rng }
-import ./calls_generator { Arm, Term, Test }
-import ./switches_clock_model { Body, Conditions, Controller, Equation, numbers }
+import ./switches_clock_model { Body, Conditions, Controller, Equation }
+import ./terms { Arm, Term, Test, numbers }
 
 type Generator { rng: Rng, with_last: Bool, made: Controller = Controller {} }
 

@@ -1,9 +1,9 @@
 // Makes random blocks that hand one gap from switch to switch. Other generated blocks seldom have a
 // gap that gets through several arms, and is then covered.
 import random { Rng }
-import ./calls_generator { Arm, Term, Test }
-import ./switches_clock_model { Body, Controller, Equation, numbers }
+import ./switches_clock_model { Body, Controller, Equation }
 import ./switches_writer { block_text, body_text, declarations }
+import ./terms { Arm, Term, Test, numbers, some_case }
 
 // The inputs before this one are the conditions.
 pub const source = 3
@@ -24,10 +24,6 @@ fn Builder.test(edit self, count: Int) -> Test {
   Test { signal: @condition(count), cases: numbers(3).filter(case => (case == chosen) == is_alone) }
 }
 
-fn opposite(test: Test) -> Test {
-  Test { ..test, cases: numbers(3).filter(case => not test.cases.has(case)) }
-}
-
 fn Builder.switch(edit self, parent: Int, tests: [Test]) -> List<Int> {
   switch = @made.bodies.size
   for test in tests { @made.bodies.push(Body { parent, switch, test }) }
@@ -37,11 +33,9 @@ fn Builder.switch(edit self, parent: Int, tests: [Test]) -> List<Int> {
 // Defines a signal on just the ticks of the one before it.
 fn Builder.on_same_clock(edit self, signal: Int, term: Term) {
   test = @made.clock_of(signal - 1, 0).last() else @test(2)
-  body = @switch(0, [test, opposite(test)])[0]
+  body = @switch(0, [test, test.opposite()])[0]
   @made.equations.push(Equation { signal, body, term })
 }
-
-const some_case = Term.literal(:mode, 0)
 
 fn Builder.step(edit self, value: Term) -> Term {
   match @rng.below(20) {
@@ -52,7 +46,7 @@ fn Builder.step(edit self, value: Term) -> Term {
       test = @test(2)
       :merge(test.signal, [
         Arm { test, term: :sample(value, test) },
-        Arm { test: opposite(test), term: some_case },
+        Arm { test: test.opposite(), term: some_case },
       ])
     }
     else => value
@@ -64,7 +58,7 @@ fn Builder.fill(edit self, signal: Int, body: Int) {
   test = @test(source)
   is_new = @made.body_clock(body).all(outer => outer.signal != test.signal)
   if is_new and @made.may_use(test.signal, body) and @rng.chance(0.5) {
-    for arm in @switch(body, [test, opposite(test)]) { @fill(signal, arm) }
+    for arm in @switch(body, [test, test.opposite()]) { @fill(signal, arm) }
     return
   }
 

@@ -1,24 +1,16 @@
 // The model of switches, for cycles and first values, and a run of it tick by tick.
 import random { Rng }
-import ./calls_generator { Term, Test }
-import ./calls_model { Accident }
-import ./switches_clock_model { Conditions, Controller, follows, numbers }
+import ./running { Accident, Memory, Place, below }
+import ./switches_clock_model { Conditions, Controller, follows }
 import ./switches_gap_model { has_gap_from_last }
-
-fn read_at_once(term: Term) -> List<Int> {
-  match term {
-    :signal(signal) => [signal]
-    :previous(_) => []
-    else => term.parts().flat_map(part => read_at_once(part))
-  }
-}
+import ./terms { Term, Test, numbers }
 
 // The equations and the signals that an equation needs on the same tick, however indirectly.
 fn needed_by(made: Controller, start: Int) -> (Set<Int>, Set<Int>) {
   var equations = Set<Int>(), signals = Set<Int>(), pending: List<Int> = [start]
   while pending.pop() is some(at) {
     equation = made.equations[at]
-    var uses = read_at_once(equation.term).map(signal => (signal, equation.body))
+    var uses = equation.term.read_at_once().map(signal => (signal, equation.body))
     for arm in made.around(equation.body) {
       if made.bodies[arm].test is some(test) { uses.push((test.signal, made.bodies[arm].parent)) }
     }
@@ -108,19 +100,8 @@ fn has_gap_from_pre(made: Controller) -> Bool {
 // The clocks have to agree.
 pub fn has_gap(made: Controller) -> Bool { has_gap_from_pre(made) or has_gap_from_last(made) }
 
-// A term is known by its equation, followed by the way down to it.
-type Place = List<Int>
-
 // A value of none is undefined. A run only uses the inputs' clocks.
-type Run {
-  made: read Controller,
-  rng: Rng,
-  memory: Map<Place, Int?> = Map(),
-  next_memory: Map<Place, Int?> = Map(),
-  values: Map<Int, Int?> = Map(),
-  latest: Map<Int, Int?> = Map(),  // from earlier ticks
-  started: Set<Int> = Set(),
-}
+type Run { made: read Controller, rng: Rng, memory: Memory = Memory() }
 
 fn Run.holds(edit self, test: Test) -> Bool {
   if not @exists(test.signal) { return false }
@@ -150,9 +131,8 @@ fn Run.exists(edit self, signal: Int) -> Bool {
 }
 
 fn Run.value(edit self, signal: Int) -> Int? {
-  if @values.has(signal) { return @values[signal] }
-  if @started.has(signal) { fail Accident.cycle }
-  @started.add(signal)
+  if @memory.values.has(signal) { return @memory.values[signal] }
+  @memory.start(signal)
   if not @exists(signal) { fail Accident.wrong_presence }
   value = if @giver(signal) is some(at) {
     @compute(@made.equations[at].term, [at])
@@ -160,25 +140,23 @@ fn Run.value(edit self, signal: Int) -> Int? {
     @rng.below(3)
   }
 
-  @values[signal] = value
+  @memory.values[signal] = value
   value
 }
-
-fn below(place: [Int], step: Int) -> Place { copy place + [step] }
 
 fn Run.compute(edit self, term: Term, place: Place) -> Int? {
   parts = term.parts()
   chosen = match term {
     :literal(_, case) => return case
     :signal(signal) => return @value(signal)
-    :previous(_) => return if @memory.has(place) { @memory[place] } else { none }
-    :last(signal, _) if @latest.has(signal) => return @latest[signal]
+    :previous(_) => return @memory.previous(place)
+    :last(signal, _) if @memory.latest.has(signal) => return @memory.latest[signal]
     :last(_, start) => if start.is_empty() { return none } else { 0 }
     :apply(_, _) => {
       both = List.filled_by(2, at => @compute(parts[at], below(place, at)))
       return ((try both[0]) + (try both[1])) % 3
     }
-    :initialize(_, _) => if @memory.has(place) { 1 } else { 0 }
+    :initialize(_, _) => if @memory.has_ticked(place) { 1 } else { 0 }
     :sample(_, _) => 0
     :merge(_, arms) => arms.find_where(arm => @holds(arm.test)) else fail Accident.not_one_arm
   }
@@ -202,10 +180,10 @@ fn Run.step(edit self, term: Term, place: Place, is_present: Bool) {
     else => for at, part in term.parts() { @step(part, below(place, at), is_present) }
   }
 
-  if is_present and term is :initialize(_, _) { @next_memory[place] = none }
+  if is_present and term is :initialize(_, _) { @memory.remember(place, none) }
   if is_present and term is :previous(value) {
     remembered = @compute(value, below(place, 0))
-    @next_memory[place] = remembered
+    @memory.remember(place, remembered)
   }
 }
 
@@ -227,10 +205,7 @@ pub fn run_ticks(made: Controller, seed: Int) {
       if is_undefined and made.outputs.has(equation.signal) { fail Accident.undefined_output }
     }
 
-    run.memory = run.next_memory
     for signal in made.signals().filter(each => run.exists(each)) { _ = run.value(signal) }
-    for signal, value in run.values { run.latest[signal] = value }
-    run.values.clear()
-    run.started.clear()
+    run.memory.end_tick()
   }
 }

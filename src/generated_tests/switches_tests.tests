@@ -3,12 +3,12 @@ import random { Rng }
 import ../helpers { report_on }
 import ../lexer
 import ../problems { Source }
-import ./calls_generator { Arm, Term, Test }
-import ./switches_clock_model { Controller, follows, numbers }
+import ./switches_clock_model { Controller, follows }
 import ./switches_generator { generate }
 import ./switches_relay_generator { relay_of, source }
 import ./switches_run_model { has_cycle, has_gap, needs, run_ticks }
-import ./switches_writer { body_text, cases_text, clock_text, source_of }
+import ./switches_writer { body_text, clock_text, source_of }
+import ./terms { Arm, Term, Test, numbers }
 
 // What a signal's row says, but for its role and its type, which is `any` if no value enters it.
 fn expected_row(made: Controller, signal: Int) -> Text {
@@ -100,9 +100,8 @@ fn around_body(
   for level in reverse 0..=clock.size {
     if level == covered { value = "A -> {value}" }
     test = clock.get(level - 1) else continue
-    others = numbers(3).filter(case => not test.cases.has(case))
-    value =
-      "merge s{test.signal} \{ {cases_text(test.cases)} => {value}, {cases_text(others)} => A }"
+    arms = "{test.cases_text()} => {value}, {test.opposite().cases_text()} => A"
+    value = "merge s{test.signal} \{ {arms} }"
   }
 
   "{text}y = {value};\n{body}}\n"
@@ -214,7 +213,7 @@ fn using(signal: Int, test: Test, otherwise: Term, edit rng: Rng) -> Term {
     }
   }
 
-  rest = Test { ..test, cases: numbers(3).filter(case => not test.cases.has(case)) }
+  rest = test.opposite()
   :merge(test.signal, [Arm { test, term }, Arm { test: rest, term: :sample(otherwise, rest) }])
 }
 

@@ -1,14 +1,10 @@
 // Writes a generated block with switches as source text.
-import ./calls_generator { Term, Test }
-import ./switches_clock_model { Controller, numbers }
-
-pub fn cases_text(cases: [Int], between: Str = " | ") -> Text {
-  cases.map(case => copy "ABC"[case..case + 1]).join(between)
-}
+import ./switches_clock_model { Controller }
+import ./terms { Term, Test, numbers }
 
 pub fn clock_text(clock: [Test]) -> Text {
   if clock.is_empty() { return "always" }
-  "when " + clock.map(test => "s{test.signal} is {cases_text(test.cases)}").join(" and ")
+  "when " + clock.map(test => "s{test.signal} is {test.cases_text()}").join(" and ")
 }
 
 // `with_calls` writes `->` and `when` as calls of the blocks in `declarations`.
@@ -22,10 +18,10 @@ fn term_text(term: Term, with_calls: Bool) -> Text {
     :last(signal, _) => "last(s{signal}{parts.map(start => ", {start}").join("")})"
     :initialize(_, _) if with_calls => "start({parts.join(", ")})"
     :initialize(_, _) => "({parts[0]} -> {parts[1]})"
-    :sample(_, test) if with_calls => "on_{cases_text(test.cases, "")}({parts.join(", ")})"
+    :sample(_, test) if with_calls => "on_{test.cases_text("")}({parts.join(", ")})"
     :sample(_, test) => "({parts[0]} {clock_text([test])})"
     :merge(signal, arms) => {
-      written = List.filled_by(arms.size, at => "{cases_text(arms[at].test.cases)} => {parts[at]}")
+      written = List.filled_by(arms.size, at => "{arms[at].test.cases_text()} => {parts[at]}")
       "merge s{signal} \{ {written.join(", ")} }"
     }
   }
@@ -49,7 +45,7 @@ pub fn body_text(made: Controller, body: Int, with_calls: Bool) -> Text {
     tests = arms.filter_map(arm => made.bodies[arm].test)
     text.add("switch s{tests[0].signal} \{\n")
     for at, arm in arms {
-      text.add("{cases_text(tests[at].cases)} => \{\n{body_text(made, arm, with_calls)}}\n")
+      text.add("{tests[at].cases_text()} => \{\n{body_text(made, arm, with_calls)}}\n")
     }
 
     text.add("}\n")
