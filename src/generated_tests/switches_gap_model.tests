@@ -1,68 +1,85 @@
-// The model of switches, for the gap that `last(x)` has until `x` has existed. The checker works
-// back from outputs, so this works forward from each `last`.
+// The model of a block with switches, for first values. The checker works back from outputs, so
+// this works forward from each `pre` and `last`.
 import ./switches_clock_model { Conditions, Controller, follows }
 import ./terms { Term, Test }
 
-// The signals that have to have existed before a term has a value.
-type Awaited = Set<Int>
+// When a term may have no value.
+type Gap =
+  | first_tick_of(Conditions)  // from a `pre` on that clock
+  | until_exists(signal: Int)  // from a `last` with no start
+  | any_tick                   // which no `->` covers
 
-// A gap that has been delayed awaits this, which no `->` covers.
-const anything = -1
+type Gaps = Set<Gap>
 
-// `of_equations` grows until nothing changes.
-type Waits { made: read Controller, of_equations: List<Awaited>, has_bad_test: Bool = false }
+fn all_of(parts: [Gaps]) -> Gaps { Set.of(parts.flat_map(part => part.keys())) }
 
-fn all_of(parts: [Awaited]) -> Awaited { Set.of(parts.flat_map(part => part.keys())) }
+fn delayed(gaps: Gaps) -> Gaps { Set.of(gaps.map(_ => Gap.any_tick)) }
 
-fn delayed(awaited: Awaited) -> Awaited { Set.of(awaited.map(_ => Int(anything))) }
-
-fn Waits.of_signal(self, signal: Int, body: Int) -> Awaited {
-  all_of(@made.equations_of(signal, @made.owner(signal, body)).map(at => @of_equations[at]))
+// A gap is only still on a merge's first tick if its `pre` exists on every tick of that merge.
+fn merged(gaps: Gaps, clock: [Test]) -> Gaps {
+  Set.of(gaps.map(gap => {
+    if gap is :first_tick_of(own) and not follows(own, clock) { Gap.any_tick } else { copy gap }
+  }))
 }
 
-fn Waits.of_term(edit self, term: Term, body: Int, clock: Conditions) -> Awaited {
+// `of_equations` grows until nothing changes.
+type Spread { made: read Controller, of_equations: List<Gaps>, has_bad_test: Bool = false }
+
+// Whether a `->` on this clock covers a gap on its right side.
+fn Spread.covers(self, clock: [Test], gap: Gap) -> Bool {
+  match gap {
+    :first_tick_of(_) => true
+    :until_exists(signal) => follows(@made.listed_clock(signal), clock)
+    :any_tick => false
+  }
+}
+
+fn Spread.of_signal(self, signal: Int, body: Int) -> Gaps {
+  owner = @made.owner(signal, body)
+  gaps = all_of(@made.equations_of(signal, owner).map(at => @of_equations[at]))
+  merged(gaps, @made.clock_of(signal, owner))
+}
+
+fn Spread.of_term(edit self, term: Term, body: Int, clock: Conditions) -> Gaps {
   if term is :sample(_, Test { signal, .. }) | :merge(signal, _)
       and not @of_signal(signal, body).is_empty() {
     @has_bad_test = true
   }
 
+  inner: List<Gaps> = match term {
+    :sample(value, _) => [@of_term(value, body, clock[..clock.size - 1])]
+    :merge(_, arms) => arms.map(arm => @of_term(arm.term, body, clock + [arm.test]))
+    else => term.parts().map(part => @of_term(part, body, clock))
+  }
+
+  all = all_of(inner)
   match term {
     :signal(signal) => @of_signal(signal, body)
-    :previous(value) => delayed(@of_term(value, body, clock))
+    :previous(_) => delayed(all).union(Set.of([Gap.first_tick_of(clock)]))
     :last(signal, start) => {
-      at_first = if start.first() is some(given) {
-        @of_term(given, body, clock)
-      } else {
-        Set.of([signal])
-      }
-
+      at_first = if start.is_empty() { Set.of([Gap.until_exists(signal)]) } else { all }
       at_first.union(delayed(@of_signal(signal, 0)))
     }
-    :initialize(first, rest) => {
-      var later = @of_term(rest, body, clock)
-      later.retain(signal => signal == anything or not follows(@made.listed_clock(signal), clock))
-      later.union(@of_term(first, body, clock))
-    }
-    :sample(value, _) => @of_term(value, body, clock[..clock.size - 1])
-    :merge(_, arms) => all_of(arms.map(arm => @of_term(arm.term, body, clock + [arm.test])))
-    :literal(_, _) | :apply(_, _) => all_of(term.parts().map(part => @of_term(part, body, clock)))
+    :initialize(_, _) => inner[0].union(inner[1].filter(gap => not @covers(clock, gap)))
+    :merge(_, _) => merged(all, clock)
+    :literal(_, _) | :apply(_, _) | :sample(_, _) => all
   }
 }
 
 // The clocks have to agree.
-pub fn has_gap_from_last(made: Controller) -> Bool {
-  var waits = Waits { made, of_equations: List.filled(made.equations.size, Set<Int>()) }
+pub fn has_gap(made: Controller) -> Bool {
+  var spread = Spread { made, of_equations: List.filled(made.equations.size, Set<Gap>()) }
   loop {
     next = made.equations.map(
-      each => waits.of_term(each.term, each.body, made.clock_of(each.signal, each.body))
+      each => spread.of_term(each.term, each.body, made.clock_of(each.signal, each.body))
     )
-    if next == waits.of_equations { break }
-    waits.of_equations = next
+    if next == spread.of_equations { break }
+    spread.of_equations = next
   }
 
-  waits.has_bad_test
+  spread.has_bad_test
     or made.bodies.any(
-      arm => arm.test is some(test) and not waits.of_signal(test.signal, arm.parent).is_empty()
+      arm => arm.test is some(test) and not spread.of_signal(test.signal, arm.parent).is_empty()
     )
-    or made.outputs.any(output => not waits.of_signal(output, 0).is_empty())
+    or made.outputs.any(output => not spread.of_signal(output, 0).is_empty())
 }

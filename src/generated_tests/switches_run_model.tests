@@ -1,104 +1,8 @@
-// The model of switches, for cycles and first values, and a run of it tick by tick.
+// Runs a block with switches tick by tick.
 import random { Rng }
 import ./running { Accident, Memory, Place, below }
-import ./switches_clock_model { Conditions, Controller, follows }
-import ./switches_gap_model { has_gap_from_last }
-import ./terms { Term, Test, numbers }
-
-// The equations and the signals that an equation needs on the same tick, however indirectly.
-fn needed_by(made: Controller, start: Int) -> (Set<Int>, Set<Int>) {
-  var equations = Set<Int>(), signals = Set<Int>(), pending: List<Int> = [start]
-  while pending.pop() is some(at) {
-    equation = made.equations[at]
-    var uses = equation.term.read_at_once().map(signal => (signal, equation.body))
-    for arm in made.around(equation.body) {
-      if made.bodies[arm].test is some(test) { uses.push((test.signal, made.bodies[arm].parent)) }
-    }
-
-    for (signal, body) in uses {
-      signals.add(signal)
-      for other in made.equations_of(signal, made.owner(signal, body)) {
-        if not equations.has(other) { pending.push(other) }
-        equations.add(other)
-      }
-    }
-  }
-
-  (equations, signals)
-}
-
-pub fn has_cycle(made: Controller) -> Bool {
-  numbers(made.equations.size).any(at => needed_by(made, at).0.has(at))
-}
-
-pub fn needs(made: Controller, output: Int, input: Int) -> Bool {
-  made.equations_of(output, 0).any(at => needed_by(made, at).1.has(input))
-}
-
-// The clocks on whose first ticks a term may have no value.
-type Gap = Set<Conditions>
-
-// Stands for a gap that may be on any tick, which no `->` covers.
-const anywhere: Conditions = [Test { signal: -1, cases: [] }]
-
-fn delayed(gap: Gap) -> Gap { Set.of(gap.map(_ => copy anywhere)) }
-
-// A gap is only still on a merge's first tick if its `pre` exists on every tick of that merge.
-fn merged(gap: Gap, clock: [Test]) -> Gap {
-  Set.of(gap.map(own => if follows(own, clock) { copy own } else { copy anywhere }))
-}
-
-// `of_equations` grows until nothing changes.
-type Gaps { made: read Controller, of_equations: List<Gap>, has_bad_test: Bool = false }
-
-fn Gaps.of_signal(self, signal: Int, body: Int) -> Gap {
-  owner = @made.owner(signal, body)
-  gap = Set.of(@made.equations_of(signal, owner).flat_map(at => @of_equations[at].keys()))
-  merged(gap, @made.clock_of(signal, owner))
-}
-
-fn Gaps.of_term(edit self, term: Term, body: Int, clock: Conditions) -> Gap {
-  if term is :sample(_, Test { signal, .. }) | :merge(signal, _)
-      and not @of_signal(signal, body).is_empty() {
-    @has_bad_test = true
-  }
-
-  inner: List<Gap> = match term {
-    :sample(value, _) => [@of_term(value, body, clock[..clock.size - 1])]
-    :merge(_, arms) => arms.map(arm => @of_term(arm.term, body, clock + [arm.test]))
-    else => term.parts().map(part => @of_term(part, body, clock))
-  }
-
-  all = Set.of(inner.flat_map(gap => gap.keys()))
-  match term {
-    :signal(signal) => @of_signal(signal, body)
-    :previous(_) => delayed(all).union(Set.of([clock]))
-    :last(signal, _) => all.union(delayed(@of_signal(signal, 0)))
-    :initialize(_, _) if not inner[1].has(anywhere) => inner[0]
-    :merge(_, _) => merged(all, clock)
-    else => all
-  }
-}
-
-fn has_gap_from_pre(made: Controller) -> Bool {
-  var gaps = Gaps { made, of_equations: List.filled(made.equations.size, Set<Conditions>()) }
-  loop {
-    next = made.equations.map(
-      each => gaps.of_term(each.term, each.body, made.clock_of(each.signal, each.body))
-    )
-    if next == gaps.of_equations { break }
-    gaps.of_equations = next
-  }
-
-  gaps.has_bad_test
-    or made.bodies.any(
-      arm => arm.test is some(test) and not gaps.of_signal(test.signal, arm.parent).is_empty()
-    )
-    or made.outputs.any(output => not gaps.of_signal(output, 0).is_empty())
-}
-
-// The clocks have to agree.
-pub fn has_gap(made: Controller) -> Bool { has_gap_from_pre(made) or has_gap_from_last(made) }
+import ./switches_clock_model { Controller }
+import ./terms { Term, Test }
 
 // A value of none is undefined. A run only uses the inputs' clocks.
 type Run { made: read Controller, rng: Rng, memory: Memory = Memory() }

@@ -4,9 +4,11 @@ import ../helpers { report_on }
 import ../lexer
 import ../problems { Source }
 import ./switches_clock_model { Controller, follows }
+import ./switches_cycle_model { has_cycle, needs }
+import ./switches_gap_model { has_gap }
 import ./switches_generator { generate }
 import ./switches_relay_generator { relay_of, source }
-import ./switches_run_model { has_cycle, has_gap, needs, run_ticks }
+import ./switches_run_model { run_ticks }
 import ./switches_writer { body_text, clock_text, source_of }
 import ./terms { Arm, Term, Test, numbers }
 
@@ -155,7 +157,7 @@ test "a `pre` that's handed from switch to switch gets the model's verdict, also
   expect counts.all((_, count) => count >= 300)
 }
 
-test "so does a `last`, unless a step of the call may exist without its signal" {
+test "a `last` that's handed on gets the model's verdict, also in a call on its signal's ticks" {
   set_time_limit(120s)
   var counts = Map<Text, Int>()
   for seed in 0..1500 {
