@@ -2,7 +2,7 @@
 import ./helpers { absent, faults, faults_in, in_block, when_true }
 
 test "a mismatch is reported once, and not again by all that uses it" {
-  expect faults(in_block("y = z + x; z = (x when c) + x;")).size == 1
+  expect faults_in("y = z + x; z = (x when c) + x;").size == 1
 }
 
 // Where each problem is, in a block whose inputs' clocks are mostly inferred.

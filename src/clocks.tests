@@ -1,4 +1,4 @@
-import ./helpers { faults, in_block, report_on }
+import ./helpers { faults, faults_in, in_block, report_on }
 import ./network { Condition }
 
 const hold = """
@@ -9,35 +9,33 @@ const hold = """
   """
 
 test "signals that are combined have to agree" {
-  expect faults(in_block("y = 1; z = (x when c) + (x + 1 when c is not false) * 2;")).is_empty()
+  expect faults_in("y = 1; z = (x when c) + (x + 1 when c is not false) * 2;").is_empty()
   for other in ["x", "(x when d)", "(x when not c)"] {
-    expect faults(in_block("y = 1; z = (x when c) + {other};"))
+    expect faults_in("y = 1; z = (x when c) + {other};")
       == ["(x when c) + {other}: `+` combines different clocks"]
   }
 
-  expect faults(in_block("y = x -> (x when c);"))
-    == ["x -> (x when c): `->` combines different clocks"]
-  expect faults(in_block("y = if c then 1 else (x when c);"))
+  expect faults_in("y = x -> (x when c);") == ["x -> (x when c): `->` combines different clocks"]
+  expect faults_in("y = if c then 1 else (x when c);")
     == ["if c then 1 else (x when c): `if` combines different clocks"]
 }
 
 test "one condition may be written in several ways, but a copy of it is another clock" {
-  expect faults(in_block("y = 1; z = (x when m is not Off) + (x when m is Active | Standby);"))
-    .is_empty()
-  expect faults(in_block("y = 1; e = c; z = (x when c) + (x when e);")).size == 1
+  expect faults_in("y = 1; z = (x when m is not Off) + (x when m is Active | Standby);").is_empty()
+  expect faults_in("y = 1; e = c; z = (x when c) + (x when e);").size == 1
 }
 
 test "a condition has the clock of what it samples" {
-  expect faults(in_block("y = 1; e = d when c; z = x when c when e;")).is_empty()
-  expect faults(in_block("y = 1; z = x when c when d;"))
+  expect faults_in("y = 1; e = d when c; z = x when c when e;").is_empty()
+  expect faults_in("y = 1; z = x when c when d;")
     == ["x when c when d: a signal and the condition that samples it have different clocks"]
 }
 
 test "each arm of a merge exists exactly in its case" {
-  expect faults(in_block("y = merge c \{ true => x when c, false => 0 };")).is_empty()
-  expect faults(in_block("y = merge c \{ true => x, false => x when c };"))
+  expect faults_in("y = merge c [ true => x when c, false => 0 ];").is_empty()
+  expect faults_in("y = merge c [ true => x, false => x when c ];")
     == ["x: this arm has to exist when c", "x when c: this arm has to exist when not c"]
-  expect faults(in_block("y = merge m \{ Off => 0, Standby | Active => x when m is Active };"))
+  expect faults_in("y = merge m [ Off => 0, Standby | Active => x when m is Active ];")
     == ["x when m is Active: this arm has to exist when m is Standby | Active"]
 }
 
@@ -53,7 +51,7 @@ test "a clock with two conditions is declared by its last" {
 }
 
 test "a condition that lists every case still makes a new clock" {
-  expect faults(in_block("y = x + (x when c is true | false);"))
+  expect faults_in("y = x + (x when c is true | false);")
     == ["x + (x when c is true | false): `+` combines different clocks"]
 }
 
@@ -94,7 +92,7 @@ test "a block can run on a slower clock" {
 test "a condition in a signature needs a name on both sides" {
   expect faults(in_block("y = hold(c or d, 1);") + hold)
     == ["c or d: `hold` uses `fresh` as a clock, so this has to be a named signal"]
-  expect faults(in_block("e = x > 0; y = x when e;"))
+  expect faults_in("e = x > 0; y = x when e;")
     == ["y: the clock of `y` depends on `e`, which a caller can't see"]
 
   poll = "block poll(v: int when due) returns (due: bool) \{ due = true -> not pre due; }"

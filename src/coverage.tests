@@ -1,6 +1,6 @@
-import ./helpers { faults, in_block, report_on }
+import ./helpers { faults, faults_in, in_block, report_on }
 
-fn merge_faults(arms: Str) -> List<Text> { faults(in_block("y = merge m \{ {arms} };")) }
+fn merge_faults(arms: Str) -> List<Text> { faults_in("y = merge m [ {arms} ];") }
 
 test "arms may come in any order, and may share a value" {
   expect merge_faults("Active => 1, Off => 2, Standby => 3").is_empty()
@@ -10,7 +10,7 @@ test "arms may come in any order, and may share a value" {
 test "every missing case is named" {
   expect merge_faults("Standby => 1")
     == ["merge m \{ Standby => 1 }: no arm covers `Off`, `Active`"]
-  expect faults(in_block("y = merge c \{ true => 1 };"))
+  expect faults_in("y = merge c [ true => 1 ];")
     == ["merge c \{ true => 1 }: no arm covers `false`"]
 }
 
@@ -25,8 +25,8 @@ test "a case can't have two arms, even if the number of arms is right" {
 
 test "the check of a join notices an arm that's lost or repeated" {
   last = each("y = 3;", "")
-  arms = "Off => \{ y = 1; } Standby => \{ y = 2; } Active => \{ {last} }"
-  program = report_on(in_block("switch m \{ {arms} }")).program
+  arms = "Off => [ y = 1; ] Standby => [ y = 2; ] Active => [ {last} ]"
+  program = report_on(in_block("switch m [ {arms} ]")).program
   var block = copy program.blocks[0]
   expect has_right_joins(program, block)
 

@@ -1,4 +1,4 @@
-import ./helpers { faults, in_block, report_on }
+import ./helpers { faults, faults_in, in_block, report_on }
 
 fn loop_at(signal: Str) -> Text { "{signal}: `{signal}` needs its own value on the same tick" }
 
@@ -8,19 +8,18 @@ const split = """
   """
 
 test "a cycle needs a `pre`, and `->` alone isn't one" {
-  expect faults(in_block("y = 0 -> pre z; z = y + 1;")).is_empty()
-  expect faults(in_block("y = y + 1;")) == [loop_at("y")]
-  expect faults(in_block("y = 0 -> y;")) == [loop_at("y")]
-  expect faults(in_block("y = (0 -> pre y) + z; z = y;")) == [loop_at("y")]
+  expect faults_in("y = 0 -> pre z; z = y + 1;").is_empty()
+  expect faults_in("y = y + 1;") == [loop_at("y")]
+  expect faults_in("y = 0 -> y;") == [loop_at("y")]
+  expect faults_in("y = (0 -> pre y) + z; z = y;") == [loop_at("y")]
 }
 
 test "a cycle may run through a condition" {
-  expect faults(in_block("y = merge e \{ true => 1, false => 0 }; e = y > 0;")) == [loop_at("y")]
+  expect faults_in("y = merge e [ true => 1, false => 0 ]; e = y > 0;") == [loop_at("y")]
 }
 
 test "each cycle is reported once, even if no output uses it" {
-  expect faults(in_block("y = 1; a = b; b = a + b; p = q + a; q = p;"))
-    == [loop_at("a"), loop_at("p")]
+  expect faults_in("y = 1; a = b; b = a + b; p = q + a; q = p;") == [loop_at("a"), loop_at("p")]
 }
 
 test "a delay inside a block counts, for just the inputs and outputs that it's between" {
@@ -38,7 +37,7 @@ test "a cycle is found through blocks in blocks, and each step is shown" {
 
 // Feeds a block's output `b`, which exists `when k`, back through `back`.
 fn fed_back(call: Str, delay: Str) -> Text {
-  in_block("y = 0; back = {delay} merge k \{ true => b > 0, false => false }; {call}")
+  in_block("y = 0; back = {delay} merge k [ true => b > 0, false => false ]; {call}")
 }
 
 test "an output can't be fed back to its own condition, though `needs` doesn't list that" {

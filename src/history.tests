@@ -1,25 +1,4 @@
-import ./helpers { in_block, report_on }
-
-const library = """
-  block same(a: int) returns (b: int) \{ b = a; }
-  block late(a: int) returns (b: int) \{ b = 0 -> pre a; }
-  block start(a: int) returns (b: int) \{ b = 0 -> a; }
-  block fill(k: bool, a: int) returns (b: int) \{ b = merge k \{ true => a, false => 0 }; }
-  block test_sign(a: int) returns (b: int) \{ k = a > 0; z = 1 when k; b = 0; }
-  block declares(k: bool, a: int when k) returns (b: int) \{ b = 0; }
-  block twice(a: int) returns (b: int) \{ b = (0 -> a) + same(same(a)); }
-  block mirrored(a: int) returns (b: int) \{ b = a + (0 -> same(same(a))); }
-  block both(a: int) returns (p: int, q: int) \{ p = same(a); q = late(a); }
-  """
-
-// The text of each `pre` that's blamed.
-fn gaps(equations: Str) -> List<Text> {
-  text = in_block(equations) + library
-  report_on(text).problems.map(problem => {
-    expect problem.kind == :history
-    copy text[problem.span.start..problem.span.end]
-  })
-}
+import ./helpers { gaps, in_block, library, report_on }
 
 test "a `pre` needs a `->` somewhere on each way to an output" {
   expect gaps("y = 0 -> z * 2; z = pre x + pre y;").is_empty()
@@ -36,24 +15,24 @@ test "a `->` covers one tick, however many there are" {
 }
 
 test "a merge can choose an arm for the first time on any tick" {
-  expect gaps("y = 0 -> merge c \{ true => pre (x when c), false => 0 };") == ["pre (x when c)"]
-  expect gaps("y = merge c \{ true => 0 -> pre (x when c), false => 0 };").is_empty()
+  expect gaps("y = 0 -> merge c [ true => pre (x when c), false => 0 ];") == ["pre (x when c)"]
+  expect gaps("y = merge c [ true => 0 -> pre (x when c), false => 0 ];").is_empty()
 }
 
 test "a gap that's sampled and merged again is still on the first tick" {
-  expect gaps("y = 0 -> merge c \{ true => x when c, false => pre y when not c };").is_empty()
-  expect gaps("y = merge c \{ true => 0 -> (pre x when c), false => 0 };").is_empty()
-  expect gaps("y = merge c \{ true => pre x when c, false => 0 };") == ["pre x"]
+  expect gaps("y = 0 -> merge c [ true => x when c, false => pre y when not c ];").is_empty()
+  expect gaps("y = merge c [ true => 0 -> (pre x when c), false => 0 ];").is_empty()
+  expect gaps("y = merge c [ true => pre x when c, false => 0 ];") == ["pre x"]
 }
 
 test "a gap is on the first tick of the clock where its `pre` is, however deep the merges" {
-  inner = "y = 0 -> merge c \{ true => merge e \{ true => z when e, false => 0 }, false => 0 };"
+  inner = "y = 0 -> merge c [ true => merge e [ true => z when e, false => 0 ], false => 0 ];"
   expect gaps("{inner} e = d when c; z = pre x when c;").is_empty()
   expect gaps("{inner} e = d when c; z = pre (x when c);") == ["pre (x when c)"]
 }
 
 test "a condition always needs a value, but the test of an `if` is an ordinary operand" {
-  expect gaps("y = 0 -> merge e \{ true => 1, false => 0 }; e = pre c;") == ["pre c"]
+  expect gaps("y = 0 -> merge e [ true => 1, false => 0 ]; e = pre c;") == ["pre c"]
   expect gaps("y = 0; z = x when e; e = pre c;") == ["pre c"]
   expect gaps("y = 0 -> if pre c then 1 else 0;").is_empty()
 }

@@ -1,5 +1,5 @@
 // Examples of each rule for `last`.
-import ./helpers { faults, faults_in, kinds_of, program, report_on, rows_of, when_true }
+import ./helpers { faults, faults_in, gaps, in_block, kinds_of, report_on, rows_of, when_true }
 
 test "`last` takes a signal's name" {
   expect faults_in("y = last(x, 0) + last(y, x) + last((k), 0,); k = 1;") == []
@@ -9,7 +9,7 @@ test "`last` takes a signal's name" {
   }
 
   for name in ["typo", "Off", "true", "gain", "test"] {
-    expect faults(program("y = last({name}, 0);") + "const gain = 2;")
+    expect faults(in_block("y = last({name}, 0);") + "const gain = 2;")
       == ["{name}: there's no signal named `{name}`"]
   }
 }
@@ -20,10 +20,10 @@ test "a wrong number of arguments or of results is a name error" {
 
 test "`last` is still a name, and a block of that name is called wherever it's declared" {
   expect faults_in("last = last(last, x); y = last;") == []
-  expect faults(program("y = last(x, last);") + "const last = 2;") == []
+  expect faults(in_block("y = last(x, last);") + "const last = 2;") == []
   block = "block last(a: real) returns (b: int) \{ b = 1; }"
-  expect faults(program("y = last(r + r);") + block) == []
-  expect faults(block + program("y = last(x, 0);"))
+  expect faults(in_block("y = last(r + r);") + block) == []
+  expect faults(block + in_block("y = last(x, 0);"))
     == ["last(x, 0): `last` has 1 input, but is given 2"]
 }
 
@@ -137,31 +137,18 @@ test "unlike its `pre`, an arm's `last` can be covered from outside" {
   expect kinds_of("{start} true => [ k = last(w); ] ]") == "history"
 }
 
-const library = """
-  block same(a: int) returns (b: int) \{ b = a; }
-  block late(a: int) returns (b: int) \{ b = last(a, 0); }
-  block start(a: int) returns (b: int) \{ b = 0 -> a; }
-  block test_sign(a: int) returns (b: int) \{ k = a > 0; z = 1 when k; b = 0; }
-  """
-
-// The text of each delay that's blamed. `w` exists `when c`.
-fn gaps(body: Str) -> List<Text> {
-  faults(program("w = x when c; {body}") + library).map(fault => {
-    expect fault.ends_with("doesn't exist yet")
-    copy fault.cut(':').0
-  })
-}
+const w_when_c = "w = x when c;"
 
 test "a block passes its gap on, delays it or covers it, as its equations do" {
-  expect gaps("y = start(last(x)) + (0 -> same(last(x)));") == []
-  expect gaps("y = start(last(w)) + w;") == []
-  expect gaps("y = start(last(w)) + x;") == ["last(w)"]
-  expect gaps("y = 0 -> late(last(x)) + late(pre x);") == ["last(x)", "pre x"]
-  expect gaps("y = 0 -> test_sign(last(x));") == ["last(x)"]
+  expect gaps("{w_when_c} y = start(last(x)) + (0 -> same(last(x)));") == []
+  expect gaps("{w_when_c} y = start(last(w)) + w;") == []
+  expect gaps("{w_when_c} y = start(last(w)) + x;") == ["last(w)"]
+  expect gaps("{w_when_c} y = 0 -> recalled(last(x)) + recalled(pre x);") == ["last(x)", "pre x"]
+  expect gaps("{w_when_c} y = 0 -> test_sign(last(x));") == ["last(x)"]
 }
 
 fn labels_of(body: Str) -> List<Text> {
-  report_on(program(body)).problems.flat_map(problem => problem.labels.map(label => label.text))
+  report_on(in_block(body)).problems.flat_map(problem => problem.labels.map(label => label.text))
 }
 
 test "a report names the signal that may not have existed" {
@@ -181,33 +168,33 @@ test "that `->` may be on a slower clock than the `last`, or past a switch" {
 }
 
 test "it doesn't help once a delay or a block has taken the value on other ticks" {
-  for taker in ["pre z", "last(z)", "last(z, 0)", "late(z)", "same(z)"] {
-    expect gaps("z = 0 -> last(w); k = {taker}; y = 0 -> (k when c);") == ["last(w)"]
+  for taker in ["pre z", "last(z)", "last(z, 0)", "recalled(z)", "same(z)"] {
+    expect gaps("{w_when_c} z = 0 -> last(w); k = {taker}; y = 0 -> (k when c);") == ["last(w)"]
   }
 
-  expect gaps("z = 0 -> last(w); k = last(x, z); y = 0 -> same(k when c);") == []
+  expect gaps("{w_when_c} z = 0 -> last(w); k = last(x, z); y = 0 -> same(k when c);") == []
 }
 
 test "each `last` that's too early is reported, with an output that needs it then" {
-  expect gaps("v = x when d; y = 0 -> last(w) + last(v) + last(x) + last(w);")
+  expect gaps("{w_when_c} v = x when d; y = 0 -> last(w) + last(v) + last(x) + last(w);")
     == ["last(w)", "last(v)", "last(w)"]
-  text = program("w = x when c; k = last(w); y = 0 -> (k when c); z = 0 -> 1 + 2 * k;")
-  expect faults(text.replace("(y: int)", "(y: int, z: int)"))
+  body = "w = x when c; k = last(w); y = 0 -> (k when c); z = 0 -> 1 + 2 * k;"
+  expect faults(in_block(body, outputs: "y: int, z: int"))
     == ["last(w): the output `z` depends on a previous value that doesn't exist yet"]
 }
 
 test "it does help after a block that only runs with the signal, unless that delays the gap" {
   start = "y = 0 -> (k when c); k = merge c [ false => 0, true =>"
-  expect gaps("{start} same(same(last(w))) + start(last(w)) ];") == []
-  expect gaps("{start} same(last(w)) + late(last(w)) ];") == ["last(w)"]
-  expect gaps("{start} test_sign(last(w)) ];") == ["last(w)"]
+  expect gaps("{w_when_c} {start} same(same(last(w))) + start(last(w)) ];") == []
+  expect gaps("{w_when_c} {start} same(last(w)) + recalled(last(w)) ];") == ["last(w)"]
+  expect gaps("{w_when_c} {start} test_sign(last(w)) ];") == ["last(w)"]
 }
 
 test "a block may both pass the gap on, and cover it before a delay" {
   both = "block both(a: int) returns (p: int, q: int) \{ q = 0 -> pre (0 -> a); p = a + q; }"
   start = "w = x when c; p, q = both(last(w)); k = merge c [ true => p, false => 0 ];"
-  expect faults(program("{start} y = q + (0 -> (k when c));") + both) == []
-  expect faults(program("{start} y = q + (k when c);") + both).size == 1
+  expect faults(in_block("{start} y = q + (0 -> (k when c));") + both) == []
+  expect faults(in_block("{start} y = q + (k when c);") + both).size == 1
 }
 
 test "a `last` in a switch's only arm is covered outside it, whether or not its signal is used" {

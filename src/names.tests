@@ -1,6 +1,6 @@
 import ./generated_tests/calls_generator { generate }
 import ./generated_tests/calls_writer { source_of }
-import ./helpers { faults, in_block, report_on }
+import ./helpers { faults, faults_in, in_block, report_on }
 import ./lexer
 
 test "declarations and equations may come in any order" {
@@ -9,7 +9,7 @@ test "declarations and equations may come in any order" {
 }
 
 test "every unknown name is reported" {
-  expect faults(in_block("y = a + f(x) + (x when m is On) + (x when e);")) == [
+  expect faults_in("y = a + f(x) + (x when m is On) + (x when e);") == [
     "a: there's no signal named `a`",
     "f: there's no block named `f`",
     "On: there's no case named `On`",
@@ -39,15 +39,15 @@ test "one misspelled use of a name is one problem, in that place" (seed: Int) {
 }
 
 test "each signal has exactly one definition" {
-  expect faults(in_block("y = 1; y = 2;")) == ["y: `y` is defined twice"]
-  expect faults(in_block("z = 1;")) == ["y: the output `y` has no equation"]
-  expect faults(in_block("y = 1; x = 2;")) == ["x: `x` is an input, so it can't have an equation"]
+  expect faults_in("y = 1; y = 2;") == ["y: `y` is defined twice"]
+  expect faults_in("z = 1;") == ["y: the output `y` has no equation"]
+  expect faults_in("y = 1; x = 2;") == ["x: `x` is an input, so it can't have an equation"]
   expect faults("block b(x: int, x: int) returns () \{}") == ["x: `x` is defined twice"]
 }
 
 test "a name has one meaning" {
-  expect faults(in_block("y = 1; Off = 2;")) == ["Off: `Off` is defined twice"]
-  expect faults(in_block("y = 1; true = c;")) == ["true: `true` is built in"]
+  expect faults_in("y = 1; Off = 2;") == ["Off: `Off` is defined twice"]
+  expect faults_in("y = 1; true = c;") == ["true: `true` is built in"]
   expect faults("type A = Off; type B = Off;") == ["Off: `Off` is defined twice"]
   expect faults("block b() returns () \{} ".repeat(2)) == ["b: `b` is defined twice"]
 }
@@ -58,20 +58,20 @@ test "a call has to match its block's inputs and outputs" {
   expect faults(in_block("y, z = pair();") + pair) == ["pair(): `pair` has 1 input, but is given 0"]
   expect faults(in_block("y = 1 + pair(x);") + pair)
     == ["pair(x): `pair` has 2 outputs, but is used for 1"]
-  expect faults(in_block("y, z = x;")) == ["x: only a call can define several signals at once"]
+  expect faults_in("y, z = x;") == ["x: only a call can define several signals at once"]
 }
 
 test "a condition lists different cases of one type, and leaves at least one" {
-  expect faults(in_block("y = x when m is Off | true;")) == ["true: `true` isn't a case of `Mode`"]
-  expect faults(in_block("y = x when m is Off | Off;")) == ["Off: `Off` is listed twice"]
-  expect faults(in_block("y = x when c is not true | false;"))
+  expect faults_in("y = x when m is Off | true;") == ["true: `true` isn't a case of `Mode`"]
+  expect faults_in("y = x when m is Off | Off;") == ["Off: `Off` is listed twice"]
+  expect faults_in("y = x when c is not true | false;")
     == ["true | false: this rules out every case of `bool`"]
 }
 
 test "a constant can't stand for a case in a condition, an arm or another constant" {
   for use in [
     in_block("y = x when m is start;"),
-    in_block("y = merge m \{ start => 0, Standby | Active => 1 };"),
+    in_block("y = merge m [ start => 0, Standby | Active => 1 ];"),
     in_block("y = 1;") + "const other = start;",
   ] {
     expect faults("const start = Off;" + use) == ["start: there's no case named `start`"]

@@ -1,5 +1,7 @@
 // Examples of each rule for switches.
-import ./helpers { absent, faults, faults_in, kinds_of, program, report_on, rows_of, when_true }
+import ./helpers {
+  absent, braced, faults, faults_in, in_block, kinds_of, report_on, rows_of, when_true,
+}
 
 test "an arm may be empty, and a comma may follow it" {
   expect faults_in("switch m [ Active => [], Off | Standby => [] ] y = 1;").is_empty()
@@ -12,9 +14,9 @@ test "an arm may be empty, and a comma may follow it" {
 test "`switch` is still a name" {
   expect faults_in("y = 1; switch = c; switch switch [ true | false => [] ]").is_empty()
   pair = "block switch() returns (p: int, q: int) \{ p = 1; q = 2; }"
-  expect faults(program("switch, y = switch();") + pair).is_empty()
+  expect faults(in_block("switch, y = switch();") + pair).is_empty()
   kind = "type switch = switch;"
-  expect faults(program("y = 1; k = switch; switch k [ switch => [] ]") + kind).is_empty()
+  expect faults(in_block("y = 1; k = switch; switch k [ switch => [] ]") + kind).is_empty()
 }
 
 test "a switch lists each case exactly once" {
@@ -23,7 +25,7 @@ test "a switch lists each case exactly once" {
   expect faults_in("y = 1; switch c []") == ["switch c: no arm covers `true`, `false`"]
   for arms in ["true => [] false | true => []", "true | true => [] false => []"] {
     expect faults_in("y = 1; switch c [ {arms} ]") == ["true: `true` is listed 2 times"]
-    expect report_on(program("y = 1; switch c [ {arms} ]")).problems[0].kind.title == "bad switch"
+    expect report_on(in_block("y = 1; switch c [ {arms} ]")).problems[0].kind.title == "bad switch"
   }
 }
 
@@ -80,9 +82,9 @@ test "an arm can only read, test or pass on a signal that exists on all its tick
   )
   start = "y = 1; w = c when m is not Off; v = 1 when w;"
   same = "block same(a: bool) returns (b: bool) \{ b = a; }"
-  expect faults(program("{start} switch m [ Active => [ {use} ] Off | Standby => [] ]") + same)
+  expect faults(in_block("{start} switch m [ Active => [ {use} ] Off | Standby => [] ]") + same)
     == []
-  expect faults(program("{start} switch m [ Off | Active => [ {use} ] Standby => [] ]") + same)
+  expect faults(in_block("{start} switch m [ Off | Active => [ {use} ] Standby => [] ]") + same)
     == [absent("w", "m is Off | Active")]
 }
 
@@ -188,21 +190,21 @@ test "a `->` outside only covers an arm's `pre` if it has that arm's clock" {
   expect kinds_of("{start} Standby | Off => [ k = 0; ] ]") == "history"
 }
 
-// A block whose output `y` is declared with `clock`.
-fn declared(clock: Str, body: Str) -> Text { program(body).replace("(y: int)", "(y: int {clock})") }
-
 test "a mismatch with a declared clock names the arms that forget the output" {
   body = "switch m [ Off => [] Standby => [] Active => [ y = 1; ] ]"
-  expect faults(declared("when m is Active", body)) == []
-  expect faults(declared("always", body))
+  expect faults(in_block(body, outputs: "y: int when m is Active")) == []
+  expect faults(in_block(body, outputs: "y: int always"))
     == ["y: `y` has to exist always, but has no equation for `Off`, `Standby`"]
-  expect faults(declared("when m is not Off", body))
+  expect faults(in_block(body, outputs: "y: int when m is not Off"))
     == ["y: `y` has to exist when m is Standby | Active, but has no equation for `Standby`"]
-  expect faults(declared("when c", "switch c [ true | false => [ y = 1; ] ]"))
+  expect faults(in_block("switch c [ true | false => [ y = 1; ] ]", outputs: "y: int when c"))
     == ["switch c: `y` and its equation have different clocks"]
   inner = when_true("d", "y = 1;")
   expect faults(
-    declared("always", "switch m [ Off => [ {inner} ] Standby | Active => [ y = 0; ] ]")
+    in_block(
+      "switch m [ Off => [ {inner} ] Standby | Active => [ y = 0; ] ]",
+      outputs: "y: int always",
+    )
   ) == ["y: `y` has to exist when m is Off to leave its arm, but has no equation for `false`"]
 }
 
@@ -258,7 +260,7 @@ test "a `->` further out covers it if that `->` only runs on ticks of the `pre`"
 }
 
 test "a cycle is shown at the equation of the arm that's on it" {
-  text = program("w = y; switch c [ true => [ y = 0; ] false => [ y = w; ] ]")
+  text = in_block("w = y; switch c [ true => [ y = 0; ] false => [ y = w; ] ]")
   expect text[report_on(text).problems[0].span.start..].starts_with("y = w;")
 }
 
@@ -289,19 +291,19 @@ test "it doesn't cover one that exists on only some of them" {
 }
 
 test "that switch may be in a block, with or without the `->`" {
-  body = unless_off("k = a;", "k = a + 1;").replace("[", "\{").replace("]", "}")
+  body = braced(unless_off("k = a;", "k = a + 1;"))
   callee = "block pick(m: Mode, a: int when m is not Off) returns (k: int, covered: int) "
     + "\{ {body} covered = 0 -> k; }"
   call = "p, q = pick(m, pre (x when m is not Off));"
-  expect faults(program("{call} y = q + (0 -> p);") + callee) == []
-  expect faults(program("{call} y = q + p;") + callee).size == 1
+  expect faults(in_block("{call} y = q + (0 -> p);") + callee) == []
+  expect faults(in_block("{call} y = q + p;") + callee).size == 1
 }
 
 test "of two switches that pass a gap on, the one that moves it is blamed" {
   good = unless_off("k = j;", "k = 0;") + "y = 0 -> k{each("", " + 1 + 1")};"
   bad = "switch m [ Off => [ n = 0; ] Standby => [ n = j; ] Active => [] ] z = 0 -> n + 1;"
-  text = program("w = pre (x when m is not Off);" + unless_off("j = w;", "") + good + bad)
-  expect faults(text.replace("(y: int)", "(y: int, z: int)")) == [
+  body = "w = pre (x when m is not Off);" + unless_off("j = w;", "") + good + bad
+  expect faults(in_block(body, outputs: "y: int, z: int")) == [
     "pre (x when m is not Off): the output `z` depends on a previous value that doesn't exist yet",
   ]
 }

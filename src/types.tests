@@ -2,40 +2,39 @@ import ./generated_tests/calls_generator
 import ./generated_tests/calls_model
 import ./generated_tests/calls_writer { source_of }
 import ./generated_tests/terms { Sort, Term, numbers }
-import ./helpers { faults, in_block, report_on }
+import ./helpers { faults, faults_in, in_block, report_on }
 
 test "a local's type is inferred, even through feedback" {
-  expect faults(in_block("y = int(sum); sum = r -> pre sum + real(x mod 2);")).is_empty()
-  expect faults(in_block("y = z; z = r -> pre z;")) == ["z: expected int, but this is real"]
-  expect faults(in_block("y = 1; a = pre b + 1; b = 0.5 -> pre a;"))
+  expect faults_in("y = int(sum); sum = r -> pre sum + real(x mod 2);").is_empty()
+  expect faults_in("y = z; z = r -> pre z;") == ["z: expected int, but this is real"]
+  expect faults_in("y = 1; a = pre b + 1; b = 0.5 -> pre a;")
     == ["1: expected real, but this is int"]
 }
 
 test "operators take their own types" {
-  expect faults(in_block("y = if m == Off or r < 1.0 then -x else x / 2;")).is_empty()
-  expect faults(in_block("y = x + r;")) == ["r: expected int, but this is real"]
-  expect faults(in_block("y = if x then 1 else c;"))
+  expect faults_in("y = if m == Off or r < 1.0 then -x else x / 2;").is_empty()
+  expect faults_in("y = x + r;") == ["r: expected int, but this is real"]
+  expect faults_in("y = if x then 1 else c;")
     == ["x: expected bool, but this is int", "c: expected int, but this is bool"]
-  expect faults(in_block("y = 1; z = m < Active;")) == ["m: expected a number, but this is Mode"]
-  expect faults(in_block("y = 1; z = c + d;")) == ["c: expected a number, but this is bool"]
-  expect faults(in_block("y = int(x);")) == ["x: expected real, but this is int"]
+  expect faults_in("y = 1; z = m < Active;") == ["m: expected a number, but this is Mode"]
+  expect faults_in("y = 1; z = c + d;") == ["c: expected a number, but this is bool"]
+  expect faults_in("y = int(x);") == ["x: expected real, but this is int"]
 }
 
 test "a bool in a sum is blamed, and the numbers that it's added to aren't" {
-  expect faults(in_block("y = c + x + x;")) == ["c: expected a number, but this is bool"]
+  expect faults_in("y = c + x + x;") == ["c: expected a number, but this is bool"]
 }
 
 test "a bool in a sum is refused even if its type is only known later" {
-  expect faults(in_block("y = 1; z = true -> - -pre z;"))
-    == ["pre z: expected a number, but this is bool"]
-  expect faults(in_block("y = 1; a = pre a; z = not (a + a + 1);"))
+  expect faults_in("y = 1; z = true -> - -pre z;") == ["pre z: expected a number, but this is bool"]
+  expect faults_in("y = 1; a = pre a; z = not (a + a + 1);")
     == ["a + a + 1: expected bool, but this is int"]
 }
 
 test "a condition's cases have to be its signal's" {
-  expect faults(in_block("y = x when r;")) == ["r: `r` is tested as bool, but it's real"]
-  expect faults(in_block("y = x when c is Off;")) == ["c: `c` is tested as Mode, but it's bool"]
-  expect faults(in_block("y = merge c \{ true => 1, Standby => 2 };"))
+  expect faults_in("y = x when r;") == ["r: `r` is tested as bool, but it's real"]
+  expect faults_in("y = x when c is Off;") == ["c: `c` is tested as Mode, but it's bool"]
+  expect faults_in("y = merge c [ true => 1, Standby => 2 ];")
     == ["Standby: `c` is tested as Mode, but it's bool"]
   expect faults("block b(n: int, x: int when n) returns () \{}")
     == ["x: `n` is tested as bool, but it's int"]
@@ -45,7 +44,7 @@ test "two declared types don't mix, even with as many cases" {
   gear = "type Gear = Park | Reverse | Drive;"
   expect faults(in_block("y = 1; z = m == Park;") + gear)
     == ["Park: expected Mode, but this is Gear"]
-  expect faults(in_block("y = merge m \{ Off => 1, Reverse | Drive => 2 };") + gear)
+  expect faults(in_block("y = merge m [ Off => 1, Reverse | Drive => 2 ];") + gear)
     == ["Reverse | Drive: `m` is tested as Gear, but it's Mode"]
 }
 
