@@ -1,8 +1,21 @@
 // Examples of which mismatches are reported, and which only follow from those.
-import ./helpers { absent, faults, faults_in, in_block, when_true }
+import server/scenarios
+import ./helpers { absent, faults, faults_in, when_true }
+import ./main { expect_problems }
 
 test "a mismatch is reported once, and not again by all that uses it" {
   expect faults_in("y = z + x; z = (x when c) + x;").size == 1
+}
+
+test "operands that disagree get no other equation blamed" with scenarios {
+  input = """
+    block f(c: bool, x: int, u: int) returns (y: int always, z: int) \{
+      a = (x when c) + x;
+      y = a + u;
+      z = u + x;
+    }
+    """
+  expect_problems(input, 1, "clock mismatch")
 }
 
 // Where each problem is, in a block whose inputs' clocks are mostly inferred.
@@ -38,6 +51,18 @@ test "a mismatch is reported if it's there whatever the wrong equation should sa
   expect blamed_in([start, "b = a + u; z = b + (u when d);"])[1..] == ["b + (u when d)"]
 }
 
+test "a second, unrelated mismatch is still reported" with scenarios {
+  input = """
+    block f(c: bool, d: bool, x: int, u: int, w: int) returns (y: int always, z: int) \{
+      a = (x when c) + x;
+      y = a + u;
+      z = u + x;
+      b = (w when d) * w;
+    }
+    """
+  expect_problems(input, 2, "clock mismatch")
+}
+
 test "an output that doesn't have its declared clock isn't blamed where it's used" {
   expect blamed_in(["y = x when c; k = y + u; z = k + y + w;"]) == ["x when c"]
 }
@@ -53,6 +78,34 @@ test "a signal that an arm can't read is only blamed for that, however it's used
     "j = w;" + when_true("d", "k = j + (x when d);"),
   )
   expect faults_in("y = 1; w = x when d;" + when_true("c", use)) == [absent("w", "c")]
+}
+
+test "a signal that an arm can't read gets one report in a merge" with scenarios {
+  input = """
+    block f(on: bool, fresh: bool, v: int when fresh) returns (y: int) \{
+      switch on \{ true => \{ y = merge fresh \{ true => v, false => 0 }; } false => \{ y = 0; } }
+    }
+    """
+  expect_problems(input, 1, "clock mismatch")
+}
+
+test "a signal that an arm can't read gets one report in a call" with scenarios {
+  input = """
+    block hold(fresh: bool, value: int) returns (held: int) \{
+      held = merge fresh \{ true => value, false => 0 -> pre held when not fresh };
+    }
+    block f(on: bool, fresh: bool, v: int when fresh) returns (y: int) \{
+      switch on \{ true => \{ y = hold(fresh, v); } false => \{ y = 0; } }
+    }
+    """
+  stdout = """
+    block hold
+      in   fresh  bool  always
+      in   value  int   when fresh
+      out  held   int   always      needs fresh, value
+
+    """
+  expect_problems(input, 1, "clock mismatch", stdout)
 }
 
 test "an unrelated mismatch beside such a signal is still reported" {

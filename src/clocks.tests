@@ -1,4 +1,6 @@
+import server/scenarios
 import ./helpers { faults, faults_in, in_block, report_on }
+import ./main { expect_listing, expect_problems }
 import ./network { Condition }
 
 const hold = """
@@ -99,6 +101,47 @@ test "a condition in a signature needs a name on both sides" {
   expect faults(in_block("y = 1; e = poll(x when e);") + poll).is_empty()
   expect faults(in_block("y = 1; e = not poll(1);") + poll)
     == ["poll(1): `poll` uses `due` as a clock, so this has to be a named signal"]
+}
+
+test "an input may be sampled on an output, in a file whose lines end with CR LF" with scenarios {
+  input = """
+    // Asks for a value on every other tick.
+    block poll(value: int when due) returns (due: bool, seen: int) \{
+      due = true -> not pre due;
+      seen = merge due \{ true => value, false => last(value, 0) };
+    }
+
+    """
+  stdout = """
+    block poll
+      in   value  int   when due
+      out  due    bool  always
+      out  seen   int   always    needs value
+
+    """
+  expect_listing("", input.replace("\n", "\r\n"), stdout)
+}
+
+test "an output may be sampled on another output, but not on a local" with scenarios {
+  input = """
+    block positive(x: int) returns (y: int) \{
+      high = x > 0;
+      y = x when high;
+    }
+    block shown(x: int) returns (high: bool, y: int) \{
+      high = x > 0;
+      y = x when high;
+    }
+    """
+  stdout = """
+    block shown
+      in   x     int   always
+      out  high  bool  always     needs x
+      out  y     int   when high  needs x
+
+    """
+  expect_problems(input, 1, "clock mismatch", stdout)
+  expect faults(input) == ["y: the clock of `y` depends on `high`, which a caller can't see"]
 }
 
 test "a caller of a block that didn't pass is named, and not blamed" {

@@ -66,3 +66,8 @@ pub fn gaps(body: Str) -> List<Text> {
     copy text[problem.span.start..problem.span.end]
   })
 }
+
+// Like `when_true`, but the other arm defines `k`.
+pub fn or_zero(signal: Str, body: Str) -> Text {
+  "switch {signal} [ true => [ {body} ] false => [ k = 0; ] ]"
+}

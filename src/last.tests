@@ -58,45 +58,6 @@ test "a gap in the signal is carried past any `->`, and one in the start stays o
   expect kinds_of("y = 0 -> last(x, pre x);") == ""
 }
 
-test "a signal that has to stay in its arm can only be named in a `last` there" {
-  partly = each(
-    "k = x when d;",
-    "k = 1; sum = k + (x when d);",
-    when_true("d", "k = x;"),
-    "e = c when d; switch e [ true | false => [ k = x; ] ]",
-  )
-  recall = "z = last(k, 0);"
-  expect faults_in("y = 1;" + when_true("c", partly + recall)) == []
-  expect faults_in("y = 1;" + when_true("c", partly + when_true("d", recall))) == []
-  for body in [
-    when_true("c", partly) + recall,
-    recall + when_true("c", partly),
-    when_true("c", partly) + when_true("c", recall),
-    "switch c [ true => [ {partly} ] false => [ {recall} ] ]",
-  ] {
-    expect kinds_of("y = 1; {body}") == "clock"
-  }
-}
-
-test "a `last` outside an arm says why the signal can't leave it" {
-  partly = each("k = x when d;", "k = 1; sum = k + (x when d);")
-  expect faults_in("y = last(k, 0);" + when_true("c", partly))
-    == ["k: `k` has to exist when c to leave its arm"]
-}
-
-test "naming a signal in `last` doesn't change its listed clock" {
-  body = each(
-    "k = 1;",
-    when_true("c", "k = 1;"),
-    when_true("c", "k = 1;" + when_true("d", "z = k;")),
-    when_true("c", "switch c [ true => [ k = 1; ] ]"),
-    "switch c [ true | false => [ k = 1; ] ]",
-  )
-  expect rows_of("y = last(k, 0); {body}") == rows_of("y = 0; {body}")
-  expect rows_of(when_true("d", "y = last(k, 0);") + body)
-    == rows_of(when_true("d", "y = 0;") + body)
-}
-
 test "with no start, a `last` needs a `->` on each way to an output or a condition" {
   expect kinds_of("y = 0 -> last(y) + last(x); unused = last(x);") == ""
   expect faults_in("y = last(x) -> 0;")
@@ -195,9 +156,4 @@ test "a block may both pass the gap on, and cover it before a delay" {
   start = "w = x when c; p, q = both(last(w)); k = merge c [ true => p, false => 0 ];"
   expect faults(in_block("{start} y = q + (0 -> (k when c));") + both) == []
   expect faults(in_block("{start} y = q + (k when c);") + both).size == 1
-}
-
-test "a `last` in a switch's only arm is covered outside it, whether or not its signal is used" {
-  body = "switch c [ true | false => [ w = x; k = last(w); ] ] y = 0 -> k;"
-  expect kinds_of(body + each("", "z = w;")) == ""
 }

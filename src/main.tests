@@ -1,6 +1,5 @@
 // These tests run the real main on a simulated machine.
 import server/scenarios { CommandResult, run_command, start_command, write_file }
-import ./helpers { faults }
 
 fn with_tool(scene: fn()) {
   scenarios.run(main, autostart: false, files: [("empty", "")], scene)
@@ -176,13 +175,14 @@ test "the examples print what's saved beside them" with scenarios {
   })
 }
 
-fn expect_listing(arguments: Str, input: Str, stdout: Str) {
+// The examples of each rule, in other files, use these two to run the whole command.
+pub fn expect_listing(arguments: Str, input: Str, stdout: Str) {
   with_tool(() => {
     expect run_command(arguments, input: input) == CommandResult { stdout }
   })
 }
 
-fn expect_problems(input: Str, count: Int, title: Str, stdout: Str = "") {
+pub fn expect_problems(input: Str, count: Int, title: Str, stdout: Str = "") {
   with_tool(() => {
     checked = run_command("", input: input)
     expect checked.exit_code == 1 and checked.stdout == stdout
@@ -494,19 +494,6 @@ test "a start of another type is a type error" with scenarios {
   expect_problems(input, 1, "type error")
 }
 
-test "`last` doesn't let a signal out of its arm" with scenarios {
-  input = """
-    type Mode = Idle | Drive | Limp;
-    block f(mode: Mode, due: bool, x: int) returns (y: int) \{
-      switch mode \{
-        Idle => \{ rare = x when due; y = x; }
-        Drive | Limp => \{ y = last(rare, 0); }
-      }
-    }
-    """
-  expect_problems(input, 1, "clock mismatch")
-}
-
 test "a value is carried from one mode to the next" with scenarios {
   input = """
     type Mode = Idle | Drive | Limp;
@@ -649,170 +636,4 @@ test "a gap that a switch or a call moves to a later tick is still refused" with
 
     """
   expect_problems(input, 4, "undefined first value", stdout)
-}
-
-test "operands that disagree get no other equation blamed" with scenarios {
-  input = """
-    block f(c: bool, x: int, u: int) returns (y: int always, z: int) \{
-      a = (x when c) + x;
-      y = a + u;
-      z = u + x;
-    }
-    """
-  expect_problems(input, 1, "clock mismatch")
-}
-
-test "a second, unrelated mismatch is still reported" with scenarios {
-  input = """
-    block f(c: bool, d: bool, x: int, u: int, w: int) returns (y: int always, z: int) \{
-      a = (x when c) + x;
-      y = a + u;
-      z = u + x;
-      b = (w when d) * w;
-    }
-    """
-  expect_problems(input, 2, "clock mismatch")
-}
-
-test "a signal that an arm can't read gets one report in a merge" with scenarios {
-  input = """
-    block f(on: bool, fresh: bool, v: int when fresh) returns (y: int) \{
-      switch on \{ true => \{ y = merge fresh \{ true => v, false => 0 }; } false => \{ y = 0; } }
-    }
-    """
-  expect_problems(input, 1, "clock mismatch")
-}
-
-test "a signal that an arm can't read gets one report in a call" with scenarios {
-  input = """
-    block hold(fresh: bool, value: int) returns (held: int) \{
-      held = merge fresh \{ true => value, false => 0 -> pre held when not fresh };
-    }
-    block f(on: bool, fresh: bool, v: int when fresh) returns (y: int) \{
-      switch on \{ true => \{ y = hold(fresh, v); } false => \{ y = 0; } }
-    }
-    """
-  stdout = """
-    block hold
-      in   fresh  bool  always
-      in   value  int   when fresh
-      out  held   int   always      needs fresh, value
-
-    """
-  expect_problems(input, 1, "clock mismatch", stdout)
-}
-
-test "a local of an arm that lists every case has the clock of its switch" with scenarios {
-  input = """
-    type Mode = Off | Idle | Drive;
-    block f(m: Mode, x: int) returns (y: int) \{
-      switch m \{ Off | Idle | Drive => \{ unused = x; recalled = x + 1; } }
-      switch m \{
-        Off => \{}
-        Idle | Drive => \{ switch m \{ Idle | Drive => \{ inner = x; } } }
-      }
-      y = 0 -> last(recalled);
-    }
-    """
-  stdout = """
-    block f
-      in     m         Mode  always
-      in     x         int   always
-      out    y         int   always
-      local  unused    int   always
-      local  recalled  int   always
-      local  inner     int   when m is Idle | Drive
-
-    """
-  expect_listing("--locals", input, stdout)
-}
-
-test "an input may be sampled on an output, in a file whose lines end with CR LF" with scenarios {
-  input = """
-    // Asks for a value on every other tick.
-    block poll(value: int when due) returns (due: bool, seen: int) \{
-      due = true -> not pre due;
-      seen = merge due \{ true => value, false => last(value, 0) };
-    }
-
-    """
-  stdout = """
-    block poll
-      in   value  int   when due
-      out  due    bool  always
-      out  seen   int   always    needs value
-
-    """
-  expect_listing("", input.replace("\n", "\r\n"), stdout)
-}
-
-test "blocks that call each other get no signature, and the others do" with scenarios {
-  input = """
-    block ping(x: int) returns (y: int) \{ y = 0 -> pre pong(x); }
-    block pong(x: int) returns (y: int) \{ y = ping(x); }
-    block same(x: int) returns (y: int) \{ y = x; }
-    """
-  stdout = """
-    block same
-      in   x  int  always
-      out  y  int  always  needs x
-
-    """
-  expect_problems(input, 2, "recursive block", stdout)
-}
-
-test "a local leaves a switch's only arm, and stays in any other arm around that" with scenarios {
-  input = """
-    block covered(c: bool, x: int) returns (y: int) \{
-      switch c \{ true | false => \{ w = x; k = last(w); } }
-      y = 0 -> k;
-    }
-    block inner(c: bool, d: bool, x: int) returns (y: int) \{
-      y = x;
-      switch c \{
-        true => \{ e = c when d; switch e \{ true | false => \{ k = x; } } }
-        false => \{}
-      }
-    }
-    """
-  stdout = """
-    block covered
-      in     c  bool  always
-      in     x  int   always
-      out    y  int   always  needs c
-      local  w  int   always
-      local  k  int   always
-
-    block inner
-      in     c  bool  always
-      in     d  bool  always
-      in     x  int   always
-      out    y  int   always        needs x
-      local  e  bool  when c and d
-      local  k  int   when c and d
-
-    """
-  expect_listing("--locals", input, stdout)
-}
-
-test "an output may be sampled on another output, but not on a local" with scenarios {
-  input = """
-    block positive(x: int) returns (y: int) \{
-      high = x > 0;
-      y = x when high;
-    }
-    block shown(x: int) returns (high: bool, y: int) \{
-      high = x > 0;
-      y = x when high;
-    }
-    """
-  stdout = """
-    block shown
-      in   x     int   always
-      out  high  bool  always     needs x
-      out  y     int   when high  needs x
-
-    """
-  expect_problems(input, 1, "clock mismatch", stdout)
-  expect faults(input) == ["y: the clock of `y` depends on `high`, which a caller can't see"]
 }

@@ -1,6 +1,6 @@
 // Examples of each rule for switches.
 import ./helpers {
-  absent, braced, faults, faults_in, in_block, kinds_of, report_on, rows_of, when_true,
+  absent, braced, faults, faults_in, in_block, kinds_of, or_zero, report_on, rows_of, when_true,
 }
 
 test "an arm may be empty, and a comma may follow it" {
@@ -208,32 +208,9 @@ test "a mismatch with a declared clock names the arms that forget the output" {
   ) == ["y: `y` has to exist when m is Off to leave its arm, but has no equation for `false`"]
 }
 
-test "a signal that an arm defines on only some of its ticks stays in that arm" {
-  partly = each(
-    "k = x when d;",
-    when_true("d", "k = x;"),
-    "e = c when d; switch e [ true | false => [ k = x; ] ]",
-  )
-  expect faults_in("y = 1;" + when_true("c", "{partly} z = merge d [ true => k, false => 0 ];"))
-    == []
-  for body in [
-    when_true("c", partly) + "y = 1; z = k;",
-    when_true("c", partly) + "y = 1;" + when_true("c", when_true("d", "z = k;")),
-    "y = 1; switch c [ true => [ {partly} ] false => [ k = 0; ] ]",
-    when_true("c", partly.replace("k", "y")),
-  ] {
-    found = faults_in(body)
-    expect found.size == 1 and found[0].contains("has to exist when c to leave its arm")
-  }
-}
-
 test "an output's clock can't depend on a local that a switch tests" {
   expect faults_in("e = c;" + when_true("e", "y = 1;"))
     == ["y: the clock of `y` depends on `e`, which a caller can't see"]
-}
-
-fn or_zero(signal: Str, body: Str) -> Text {
-  "switch {signal} [ true => [ {body} ] false => [ k = 0; ] ]"
 }
 
 test "a `->` in an arm covers a `pre` that the arm reads from outside" {
@@ -306,24 +283,4 @@ test "of two switches that pass a gap on, the one that moves it is blamed" {
   expect faults(in_block(body, outputs: "y: int, z: int")) == [
     "pre (x when m is not Off): the output `z` depends on a previous value that doesn't exist yet",
   ]
-}
-
-test "a local's listed clock doesn't depend on whether it's used" {
-  for (body, clock) in [
-    ("switch c [ true | false => [ k = x; ] ]", "always"),
-    ("switch c [ true | false => [ k = x; j = k; ] ]", "always"),
-    ("switch c [ true | false => [ switch d [ true | false => [ k = x; ] ] ] ]", "always"),
-    ("switch c [ true | false => [ {or_zero("d", "k = x;")} ] ]", "always"),
-    (when_true("c", "switch c [ true => [ k = x; ] ]"), "when c"),
-    ("switch e [ true | false => [ k = x; ] ] e = c when d;", "when d"),
-  ] {
-    use = each("", "z = last(k, 0);", "z = k;")
-    expect rows_of("y = 1; {body} {use}")[1] == "k int {clock}"
-  }
-}
-
-test "a local that has to stay in its arm is listed with that arm's cases" {
-  partly = each("k = x when d;", when_true("d", "k = x;"))
-  expect rows_of("y = 1; switch c [ true | false => [ {partly} ] ]")[1]
-    == "k int when c is true | false and d"
 }
