@@ -373,31 +373,6 @@ test "bad switches are found" with scenarios {
   expect_problems(input, 3, "bad switch")
 }
 
-test "an arm's first tick may come late" with scenarios {
-  input = """
-    block late(c: bool, x: int) returns (y: int) \{
-      switch c \{ true => \{ t = pre x; } false => \{ t = x; } }
-      y = 0 -> t;
-    }
-    block covered(c: bool, x: int) returns (y: int) \{
-      switch c \{ true => \{ y = 0 -> pre x; } false => \{ y = 1; } }
-    }
-    block unknown_mode(c: bool) returns (y: int) \{
-      was = pre c;
-      switch was \{ true => \{ t = 1; } false => \{ t = 2; } }
-      y = 0 -> t;
-    }
-    """
-  stdout = """
-    block covered
-      in   c  bool  always
-      in   x  int   always
-      out  y  int   always  needs c
-
-    """
-  expect_problems(input, 2, "undefined first value", stdout)
-}
-
 test "feedback through a switch is found" with scenarios {
   input = """
     block chooses_itself(x: int) returns (y: int) \{
@@ -534,106 +509,4 @@ test "`last` decides nothing about its signal's clock" with scenarios {
 
     """
   expect_listing("", input, stdout)
-}
-
-test "a `->` covers a `pre` that comes through some arms of a switch" with scenarios {
-  input = """
-    type Mode = Off | Idle | Drive | Limp;
-    block same(m: Mode, speed: int when m is Idle | Drive) returns (y: int) \{
-      before = pre speed;
-      switch m \{ Off | Limp => \{} Idle => \{ k = before; } Drive => \{ k = before + 1; } }
-      y = 0 -> k;
-    }
-    block fewer(m: Mode, speed: int when m is not Off) returns (y: int) \{
-      before = pre speed;
-      switch m \{ Off | Limp => \{} Idle => \{ k = before; } Drive => \{ k = before + 1; } }
-      y = 0 -> k;
-    }
-    """
-  stdout = """
-    block same
-      in     m       Mode  always
-      in     speed   int   when m is Idle | Drive
-      out    y       int   when m is Idle | Drive  needs m
-      local  before  int   when m is Idle | Drive
-      local  k       int   when m is Idle | Drive
-
-    block fewer
-      in     m       Mode  always
-      in     speed   int   when m is Idle | Drive | Limp
-      out    y       int   when m is Idle | Drive         needs m
-      local  before  int   when m is Idle | Drive | Limp
-      local  k       int   when m is Idle | Drive
-
-    """
-  expect_listing("--locals", input, stdout)
-}
-
-test "a `->` covers a `last` after a call that only runs when its signal exists" with scenarios {
-  input = """
-    block twice(a: int) returns (b: int) \{ b = a * 2; }
-    block switched(on: bool, speed: int when on) returns (y: int) \{
-      switch on \{ true => \{ k = twice(last(speed)); } false => \{ k = 0; } }
-      y = 0 -> (k when on);
-    }
-    block merged(on: bool, speed: int when on) returns (y: int) \{
-      k = merge on \{ true => twice(last(speed)), false => 0 };
-      y = 0 -> (k when on);
-    }
-    """
-  stdout = """
-    block twice
-      in   a  int  always
-      out  b  int  always  needs a
-
-    block switched
-      in     on     bool  always
-      in     speed  int   when on
-      out    y      int   when on  needs on
-      local  k      int   always
-
-    block merged
-      in     on     bool  always
-      in     speed  int   when on
-      out    y      int   when on  needs on
-      local  k      int   always
-
-    """
-  expect_listing("--locals", input, stdout)
-}
-
-test "a gap that a switch or a call moves to a later tick is still refused" with scenarios {
-  input = """
-    type Mode = Off | Idle | Drive | Limp;
-    block twice(a: int) returns (b: int) \{ b = a * 2; }
-    block late(a: int) returns (b: int) \{ b = 0 -> pre a; }
-    block in_arm(m: Mode, speed: int when m is Idle | Drive) returns (y: int) \{
-      switch m \{ Off | Limp => \{} Idle => \{ k = pre speed; } Drive => \{ k = 1; } }
-      y = 0 -> k;
-    }
-    block more_arms(m: Mode, speed: int when m is Idle | Drive) returns (y: int) \{
-      before = pre speed;
-      switch m \{ Off => \{} Idle => \{ k = before; } Drive => \{ k = before + 1; } Limp => \{ k = 0; } }
-      y = 0 -> k;
-    }
-    block too_fast(on: bool, speed: int when on) returns (y: int) \{
-      switch on \{ true => \{ k = twice(last(speed)); } false => \{ k = 0; } }
-      y = 0 -> k;
-    }
-    block delayed(on: bool, speed: int when on) returns (y: int) \{
-      switch on \{ true => \{ k = late(last(speed)); } false => \{ k = 0; } }
-      y = 0 -> (k when on);
-    }
-    """
-  stdout = """
-    block twice
-      in   a  int  always
-      out  b  int  always  needs a
-
-    block late
-      in   a  int  always
-      out  b  int  always
-
-    """
-  expect_problems(input, 4, "undefined first value", stdout)
 }

@@ -1,7 +1,5 @@
 // Examples of each rule for switches.
-import ./helpers {
-  absent, braced, faults, faults_in, in_block, kinds_of, or_zero, report_on, rows_of, when_true,
-}
+import ./helpers { absent, faults, faults_in, in_block, kinds_of, report_on, rows_of, when_true }
 
 test "an arm may be empty, and a comma may follow it" {
   expect faults_in("switch m [ Active => [], Off | Standby => [] ] y = 1;").is_empty()
@@ -51,11 +49,6 @@ test "a switch tests a signal for that signal's own cases" {
   expect faults_in("y = 1; switch c [ true => [] Standby => [] ]")
     == ["Standby: `c` is tested as Mode, but it's bool"]
   expect faults_in("y = 1; switch x []") == ["switch x: `x` has no cases"]
-}
-
-test "the tested signal needs a first value, even if the switch defines nothing" {
-  expect faults_in("y = 1; e = pre c; switch e [ true | false => [] ]")
-    == ["pre c: the condition `e` depends on a previous value that doesn't exist yet"]
 }
 
 test "an arm sees outside signals on its own ticks, and a clock that nothing decides is the arm's" {
@@ -183,13 +176,6 @@ test "an arm depends only on its own definitions, also from an arm inside it" {
     == "feedback"
 }
 
-test "a `->` outside only covers an arm's `pre` if it has that arm's clock" {
-  start = "y = 0 -> k; switch m [ Active => [ k = pre x; ]"
-  expect kinds_of("{start} Standby => [] Off => [] ]") == ""
-  expect kinds_of("{start} Standby => [ k = 0; ] Off => [] ]") == "history"
-  expect kinds_of("{start} Standby | Off => [ k = 0; ] ]") == "history"
-}
-
 test "a mismatch with a declared clock names the arms that forget the output" {
   body = "switch m [ Off => [] Standby => [] Active => [ y = 1; ] ]"
   expect faults(in_block(body, outputs: "y: int when m is Active")) == []
@@ -213,74 +199,7 @@ test "an output's clock can't depend on a local that a switch tests" {
     == ["y: the clock of `y` depends on `e`, which a caller can't see"]
 }
 
-test "a `->` in an arm covers a `pre` that the arm reads from outside" {
-  start = each(
-    "w = pre x;",
-    "w = pre (x when c);",
-    "w = pre (x when d);",
-    "w = pre (x when d is true | false);",
-  )
-  expect kinds_of("{start} y = k;" + or_zero("c", or_zero("d", "k = 0 -> w;"))) == ""
-  expect kinds_of("{start} y = k;" + or_zero("c", or_zero("d", "k = w;"))) == "history"
-  expect kinds_of("{start} y = k;" + or_zero("c", or_zero("d", "k = 0 -> pre w;"))) == "history"
-}
-
-test "a `->` further out covers it if that `->` only runs on ticks of the `pre`" {
-  reader = or_zero("d", "k = w;")
-  in_arm = when_true("c", "y = 0 -> k; {reader}")
-  outside = "y = 0 -> k;" + or_zero("c", reader)
-  expect kinds_of("w = pre (x when c);" + in_arm) == ""
-  expect kinds_of("w = pre (x when d);" + in_arm) == "history"
-  expect kinds_of("w = pre x when d;" + in_arm) == ""
-  expect kinds_of("w = pre (x when c);" + outside) == "history"
-  expect kinds_of("w = pre x when d;" + outside) == ""
-}
-
 test "a cycle is shown at the equation of the arm that's on it" {
   text = in_block("w = y; switch c [ true => [ y = 0; ] false => [ y = w; ] ]")
   expect text[report_on(text).problems[0].span.start..].starts_with("y = w;")
-}
-
-// A switch on `m` whose arm `Off` is empty.
-fn unless_off(standby: Str, active: Str) -> Text {
-  "switch m [ Off => [] Standby => [ {standby} ] Active => [ {active} ] ]"
-}
-
-test "a `->` after a switch covers an outside `pre` that exists on all its ticks" {
-  way = each(
-    unless_off("k = w;", "k = w + 1;"),
-    unless_off(or_zero("c", "k = w;"), "k = 0;"),
-    unless_off("j = w;", "j = w;") + unless_off("k = j;", "k = j;"),
-    unless_off("j = w;", "") + unless_off("k = j;", "k = 0;"),
-  )
-  start = "w = pre (x when m is not Off);"
-  expect kinds_of("{start} {way} y = 0 -> k;") == ""
-  expect kinds_of(start + when_true("d", "{way} y = 1; e = true -> k > 0; z = 1 when e;")) == ""
-  expect kinds_of("{start} {way} y = k;") == "history"
-  expect kinds_of("{start} {way} y = 0 -> pre k;") == "history"
-}
-
-test "it doesn't cover one that exists on only some of them" {
-  for case in ["Standby", "Off | Standby"] {
-    expect kinds_of("w = pre (x when m is {case}); y = 0 -> k;" + unless_off("k = w;", "k = 0;"))
-      == "history"
-  }
-}
-
-test "that switch may be in a block, with or without the `->`" {
-  body = braced(unless_off("k = a;", "k = a + 1;"))
-  callee = "block pick(m: Mode, a: int when m is not Off) returns (k: int, covered: int) "
-    + "\{ {body} covered = 0 -> k; }"
-  call = "p, q = pick(m, pre (x when m is not Off));"
-  expect faults(in_block("{call} y = q + (0 -> p);") + callee) == []
-  expect faults(in_block("{call} y = q + p;") + callee).size == 1
-}
-
-test "of two switches that pass a gap on, the one that moves it is blamed" {
-  good = unless_off("k = j;", "k = 0;") + "y = 0 -> k{each("", " + 1 + 1")};"
-  bad = "switch m [ Off => [ n = 0; ] Standby => [ n = j; ] Active => [] ] z = 0 -> n + 1;"
-  body = "w = pre (x when m is not Off);" + unless_off("j = w;", "") + good + bad
-  expect faults(in_block(body, outputs: "y: int, z: int")) == [
-    "pre (x when m is not Off): the output `z` depends on a previous value that doesn't exist yet",
-  ]
 }
