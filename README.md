@@ -1,18 +1,33 @@
 # ticks
 
-A clock checker for a small synchronous control language. It infers when each signal exists, prints
-each block's signature, and locates clock mismatches, bad merges and switches, feedback without a
-delay and undefined first values. It doesn't run programs.
+ticks checks control programs before they run. They're written in a small synchronous language, in
+which a program runs in steps called *ticks*. It's made of *blocks*, whose equations compute output
+*signals* from input signals.
 
-    stet build                          # writes tmp/main
-    tmp/main examples/cruise.tick       # prints examples/cruise.out
-    tmp/main examples/mistakes.tick     # prints examples/mistakes.out, on standard error
+A signal needn't exist on every tick. A sensor's reading may only exist when it's fresh, and a
+regulator's output only while cruise control is active. The condition under which a signal exists is
+its *clock*. ticks infers every signal's clock, and prints a signature for each block. It refuses a
+block that does any of these things, and points at the place:
 
-Several files make one program, and with none it reads standard input. `--locals` lists local
-signals too. It exits with 0 if every block passes, 1 if it found problems, 2 for a wrong option or
-a file that can't be read, and 3 if its standard output was lost.
+- It combines signals whose clocks don't agree.
+- It has a merge or a switch that misses a case, or covers one twice.
+- It feeds a signal back to itself without a delay.
+- It lets an output or a condition depend on a previous value that doesn't exist yet.
+
+## Running it
+
+Build the command with `stet build`, which writes tmp/main. Then give it a program to check:
+
+    tmp/main [--locals] [FILE...]
+
+Several files make one program, and with none it reads standard input. It prints signatures on
+standard output, and problems on standard error. `--locals` lists local signals too. It exits with 0
+if every block passes, 1 if it found problems, 2 for a wrong option or a file that can't be read,
+and 3 if its standard output was lost.
 
 ## An example
+
+The block in examples/hold.tick keeps the latest value of a signal that only exists now and then:
 
     block hold(fresh: bool, value: real) returns (held: real) {
       held = merge fresh {
@@ -21,34 +36,85 @@ a file that can't be read, and 3 if its standard output was lost.
       };
     }
 
-The signature says that `value` has to exist just on the ticks when `fresh` is true:
+The `merge` takes `value` on the ticks when `fresh` is true. On the others it takes `pre held`,
+which is `held` from the tick before, and `0.0 ->` stands in for that on the very first tick. The
+`when` keeps just the ticks on which `fresh` is false.
 
+    $ tmp/main examples/hold.tick
     block hold
       in   fresh  bool  always
       in   value  real  when fresh
       out  held   real  always      needs fresh, value
 
-`always` means on every tick of the block, and each call may run it on a slower clock. `needs` lists
-the inputs whose values an output takes on the same tick, so feeding it back to one takes a delay.
-So does feeding it back to a condition of its own clock, or to an input that such a condition needs:
-the way there leads through a merge, which reads that condition. Any other input can have it at
-once.
+The checker has inferred that `value` has to exist just on the ticks when `fresh` is true. The other
+signals exist `always`, and `held` needs the values that both inputs have on the same tick.
 
-An input's or output's `when c and d` means that `d` only exists `when c`. To declare that clock,
-write `d: bool when c, x: int when d`.
+Without the `0.0 ->`, the block is refused:
 
-Without the `0.0 ->`, the checker says:
-
-    hold.tick:4:14: undefined first value: the output `held` depends on a previous value that doesn't exist yet
+    $ sed 's/0.0 -> //' examples/hold.tick | tmp/main
+    <stdin>:4:14: undefined first value: the output `held` depends on a previous value that doesn't exist yet
         4 |     false => pre held when not fresh,
           |              ^^^^^^^^ has no value on its first tick
         2 |   held = merge fresh {
           |   ^^^^ the output `held` depends on it
       help: give this `pre` a first value, as in `(0 -> pre x)`
 
-An equation with a clock mismatch decides no clock, and its signals fit wherever they're used. So an
-expression whose own operands disagree gets no other equation blamed, and a mismatch that depends on
-it only shows once it's mended. Where equations only contradict each other, either may be blamed.
+    1 problem found
+
+There are two larger examples. `tmp/main examples/cruise.tick` checks a cruise controller, and
+prints what's in examples/cruise.out. `tmp/main examples/mistakes.tick` finds four kinds of mistake,
+and prints what's in examples/mistakes.out.
+
+## What's proved, and what's tested
+
+These are proved of each block that gets a signature, and so of each block that it calls. They
+start from the program as the checker has read it, and the reading is only tested. src/rules.stet
+puts them together.
+
+- **Its clocks agree** at every operator, sampling and merge, and each call fits its block's own
+  signature. So signals that it combines are present on the same ticks, also through a block.
+- **Each input and output has the clock that was declared for it,** if any, and that clock mentions
+  only inputs and outputs. **No clock depends on itself.**
+- **Each merge covers each case exactly once,** and all its arms test the merge's own signal. So it
+  has one value to take when it's present, and otherwise none. Such a merge is never called a
+  `bad merge`.
+- **Each switch lists each case that's still possible exactly once,** and no other. Such a switch is
+  never called a `bad switch`.
+- **An outside signal that an arm reads is present on every tick of that arm.**
+- **A signal that leaves a switch gets its value from exactly one arm** when it's present, and
+  otherwise from none.
+- **It has no cycle without a delay,** even through blocks in blocks, and `needs` leaves out no
+  input that an output takes on the same tick. The proof follows the values that are read. It's only
+  tested that this also catches a signal that decides, with no delay, whether it exists itself.
+- **No output or condition takes a previous value that doesn't exist yet,** on any tick, whatever
+  the inputs are, and even through blocks in blocks. That covers `pre`, and a `last(x)` before `x`
+  has existed. A condition is what a `when`, a merge, a switch or a declared clock tests.
+  src/runs.stet defines what it means to run a block.
+
+Of the command, it's proved that standard output only gets such signatures. Exit code 0 means that
+no problem was found, and that every block that was parsed got a signature. `--help` is the
+exception to both.
+
+**Checked on every run.** The proofs rely on some answers that the checker works out and then
+checks. If one is wrong, you get a refusal or a crash, and no signature. They are: the inferred
+clocks, the order in which blocks are checked, which signals a call passes and defines, that a
+signal exists in just the cases of the arms that define it, and that the cases an inner switch
+leaves out can't occur.
+
+**Only tested.**
+
+- That correct programs pass. The proofs would hold of a checker that refused every block.
+- That every file you name is read, and parsed as it's written.
+- Names: which signal each one means, also in a `last`, and that none is defined twice. That
+  includes which arm an equation is in, which signals an arm reads and which have to leave it, and
+  which cases an inner switch has to list.
+- Types, including that a merge or a switch lists cases of its own signal's type.
+- That naming a signal in `last` doesn't change its clock.
+- That `needs` lists no more than it should.
+- The printed text of a signature, that each problem is shown, and where it points. That includes
+  the clock that's listed for a local of a switch's only arm.
+- That a mismatch which only follows from another isn't reported.
+- That the checker ends without a crash.
 
 ## The language
 
@@ -146,7 +212,22 @@ value, whichever arm gave it:
   `last(torque)`, but one in `Drive` wouldn't cover `last(trim)`, since `Drive` may run twice before
   `Idle` does.
 
-### What it refuses, though it might work
+## Reading its answers
+
+`always` means on every tick of the block, and each call may run it on a slower clock. `needs` lists
+the inputs whose values an output takes on the same tick, so feeding it back to one takes a delay.
+So does feeding it back to a condition of its own clock, or to an input that such a condition needs:
+the way there leads through a merge, which reads that condition. Any other input can have it at
+once.
+
+An input's or output's `when c and d` means that `d` only exists `when c`. To declare that clock,
+write `d: bool when c, x: int when d`.
+
+An equation with a clock mismatch decides no clock, and its signals fit wherever they're used. So an
+expression whose own operands disagree gets no other equation blamed, and a mismatch that depends on
+it only shows once it's mended. Where equations only contradict each other, either may be blamed.
+
+## What it refuses, though it might work
 
 The checker doesn't reason about values.
 
@@ -168,79 +249,11 @@ The checker doesn't reason about values.
 - Outside its switch, a signal that several arms define counts as a merge of them all, for cycles
   and first values, even in an arm of another switch that only runs with one of them.
 - Every block's outputs and every condition need a first value, whatever the caller does.
-- Expressions nest at most 2,000 deep. That counts each `else if`, but not the terms of a long sum.
-  A right operand and its parentheses count one each, so `a + (b + (…))` has to stay under 1,000.
 
-## What's proved, and what's tested
+## Limits
 
-These are proved of each block that gets a signature, and so of each block that it calls. They
-start from the program as the checker has read it, and the reading is only tested. src/rules.stet
-puts them together.
-
-- **Its clocks agree** at every operator, sampling and merge, and each call fits its block's own
-  signature. So signals that it combines are present on the same ticks, also through a block.
-- **Each input and output has the clock that was declared for it,** if any, and that clock mentions
-  only inputs and outputs. **No clock depends on itself.**
-- **Each merge covers each case exactly once,** and all its arms test the merge's own signal. So it
-  has one value to take when it's present, and otherwise none. Such a merge is never called a
-  `bad merge`.
-- **Each switch lists each case that's still possible exactly once,** and no other. Such a switch is
-  never called a `bad switch`.
-- **An outside signal that an arm reads is present on every tick of that arm.**
-- **A signal that leaves a switch gets its value from exactly one arm** when it's present, and
-  otherwise from none.
-- **It has no cycle without a delay,** even through blocks in blocks, and `needs` leaves out no
-  input that an output takes on the same tick. The proof follows the values that are read. It's only
-  tested that this also catches a signal that decides, with no delay, whether it exists itself.
-- **No output or condition takes a previous value that doesn't exist yet,** on any tick, whatever
-  the inputs are, and even through blocks in blocks. That covers `pre`, and a `last(x)` before `x`
-  has existed. A condition is what a `when`, a merge, a switch or a declared clock tests.
-  src/runs.stet defines what it means to run a block.
-
-Of the command, it's proved that standard output only gets such signatures. Exit code 0 means that
-no problem was found, and that every block that was parsed got a signature. `--help` is the
-exception to both.
-
-**Checked on every run.** The proofs rely on some answers that the checker works out and then
-checks. If one is wrong, you get a refusal or a crash, and no signature. They are: the inferred
-clocks, the order in which blocks are checked, which signals a call passes and defines, that a
-signal exists in just the cases of the arms that define it, and that the cases an inner switch
-leaves out can't occur.
-
-**Only tested.**
-
-- That correct programs pass. The proofs would hold of a checker that refused every block.
-- That every file you name is read, and parsed as it's written.
-- Names: which signal each one means, also in a `last`, and that none is defined twice. That
-  includes which arm an equation is in, which signals an arm reads and which have to leave it, and
-  which cases an inner switch has to list.
-- Types, including that a merge or a switch lists cases of its own signal's type.
-- That naming a signal in `last` doesn't change its clock.
-- That `needs` lists no more than it should.
-- The printed text of a signature, that each problem is shown, and where it points. That includes
-  the clock that's listed for a local of a switch's only arm.
-- That a mismatch which only follows from another isn't reported.
-- That the checker ends without a crash.
-
-Besides the examples, the tests do this:
-
-- 10,000 generated programs, with every type and operator, are compared with a separate model that
-  expands every call. The blocks that pass are run tick by tick, to see that each signal is present
-  just when its clock says, and that no output is undefined.
-- They're also written with calls inside expressions, and without needless parentheses, which has
-  to change no verdict and no signature.
-- The model is compared on every way of up to five steps from a `pre` to an output, on gaps that
-  take two short routes through a block, and on every operator with every choice of types.
-- 5,000 generated blocks with nested switches are compared with a second model, on their verdicts,
-  clocks and `needs`. Those that pass are run tick by tick, to see that no arm reads an absent
-  signal, and that one equation gives each signal its value just when its listed clock says. Gaps
-  are sent through such blocks, both called and written out, which has to give one verdict.
-- 8,000 more such blocks have both forms of `last`, and are compared and run in the same way. In
-  1,000 programs with calls, adding `last(x, start)` has to change no inferred clock.
-- 3,000 blocks hand one `pre` or `last` from switch to switch, and are compared and run too. Moving
-  some of those switches into a block has to change no verdict, but for the refusal above.
-- Over 1,000 programs get an expression whose operands disagree, and as many get an arm that uses a
-  signal which it can't read. Each such mistake has to get just one report.
+Expressions nest at most 2,000 deep. That counts each `else if`, but not the terms of a long sum.
+A right operand and its parentheses count one each, so `a + (b + (…))` has to stay under 1,000.
 
 test/large.sh runs huge programs. 100,000 equations take about a second and 600 MB. These grow
 faster than the program does:
@@ -259,13 +272,48 @@ faster than the program does:
 
 ## The code
 
-src/checker.stet runs the passes: parser, names, sole_arms, call_order, types, coverage, feedback,
-clocks and history. All but the first two read the form in src/network.stet.
+The command is in src/main.stet, and src/checker.stet runs these passes in order. All but the first
+two read the form of a program that src/network.stet defines. In that form, an arm has its own copy
+of each signal that it shares. A *view* brings a value in, and a *join* takes the arms' values out.
 
-In that form, an arm has its own copy of each signal that it shares. A *view* brings a value in, and
-a *join* takes the arms' values out. bodies works out where each name belongs, and clock_tree what
-exists on a clock's ticks. clocks leaves the choice of mismatches to blame. history leaves the gap
-of a `last(x)` to recall, and what a call needs of its arguments to ports.
+| Pass | Where it is in src/ |
+|-|-|
+| Parsing | The tokens come from `lexer.stet`, and `parser.stet` builds the form in `syntax.stet`. |
+| Names | The lookup is in `names.stet`, and `homes.stet` decides which arms a local leaves. |
+| Order | The blocks are sorted by `call_order.stet`, so that each comes after those that it calls. |
+| Types | They're inferred in `types.stet`. |
+| Cases | Those of merges and switches are checked in `coverage.stet`. |
+| Feedback | Cycles, and what each output needs, are found in `feedback.stet`. |
+| Clocks | They're inferred in `clocks.stet`. If they don't agree, `blame.stet` chooses what to report, and `clock_problems.stet` words it. |
+| First values | They're checked in `history.stet`, with the search in `gap_search.stet`. The extra work for `last` is in `recall.stet`, and for calls in `ports.stet`. |
 
-The rules are stated apart from the passes, in files that never run: presence for clocks, flow for
-cycles, and gaps and runs for first values. routes and the files of lemmas only hold proofs.
+The rules are stated apart from the passes, in files that never run. Those for clocks are in
+`presence.stet`, those for cycles in `flow.stet`, and those for first values in `gaps.stet` and
+`runs.stet`. A file whose name ends in `_lemmas` only holds proofs.
+
+### The tests
+
+The examples of each rule are in the .tests files of src/. The generated tests are in
+src/generated_tests/, in two families. The files that begin with `calls_` are for programs with
+calls and every type and operator, and those that begin with `switches_` are for blocks with nested
+switches. Each name ends with the file's job: a generator makes programs, a writer turns them into
+text, a model says what the answer should be, and the tests compare that with the checker's. Both
+families use `terms.tests` and `running.tests`. The generated tests do this:
+
+- 10,000 generated programs, with every type and operator, are compared with a separate model that
+  expands every call. The blocks that pass are run tick by tick, to see that each signal is present
+  just when its clock says, and that no output is undefined.
+- They're also written with calls inside expressions, and without needless parentheses, which has
+  to change no verdict and no signature.
+- The model is compared on every way of up to five steps from a `pre` to an output, on gaps that
+  take two short routes through a block, and on every operator with every choice of types.
+- 5,000 generated blocks with nested switches are compared with a second model, on their verdicts,
+  clocks and `needs`. Those that pass are run tick by tick, to see that no arm reads an absent
+  signal, and that one equation gives each signal its value just when its listed clock says. Gaps
+  are sent through such blocks, both called and written out, which has to give one verdict.
+- 8,000 more such blocks have both forms of `last`, and are compared and run in the same way. In
+  1,000 programs with calls, adding `last(x, start)` has to change no inferred clock.
+- 3,000 blocks hand one `pre` or `last` from switch to switch, and are compared and run too. Moving
+  some of those switches into a block has to change no verdict, but for the refusal above.
+- Over 1,000 programs get an expression whose operands disagree, and as many get an arm that uses a
+  signal which it can't read. Each such mistake has to get just one report.

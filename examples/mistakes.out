@@ -1,4 +1,4 @@
-mistakes.tick:6:11: clock mismatch: `+` combines different clocks
+examples/mistakes.tick:6:11: clock mismatch: `+` combines different clocks
     6 |   total = torque + boost;
       |           ^^^^^^ exists always
       |                    ^^^^^ exists when active
@@ -6,11 +6,11 @@ mistakes.tick:6:11: clock mismatch: `+` combines different clocks
       |           ^^^^^^^^^^^^^^^^^^^^^^^^ `when active` comes from here
   help: sample the faster signal with `when active`, or fill in the slower one with `merge`
 
-mistakes.tick:10:11: bad merge: no arm covers `Park`
+examples/mistakes.tick:10:11: bad merge: no arm covers `Park`
    10 |   limit = merge gear { Drive => 180.0, Reverse => 20.0 };
       |           ^^^^^^^^^^^^^^^^^^^^^^^^^^^^^^^^^^^^^^^^^^^^^^
 
-mistakes.tick:15:3: feedback without delay: `valve` needs its own value on the same tick
+examples/mistakes.tick:15:3: feedback without delay: `valve` needs its own value on the same tick
    15 |   valve = 0.1 * error;
       |                 ^^^^^ `valve` needs `error`
    14 |   error = target - rpm;
@@ -19,7 +19,7 @@ mistakes.tick:15:3: feedback without delay: `valve` needs its own value on the s
       |                        ^^^^^ `rpm` needs `valve`
   help: delay one step of the cycle with `pre`
 
-mistakes.tick:21:50: undefined first value: the output `rise` depends on a previous value that doesn't exist yet
+examples/mistakes.tick:21:50: undefined first value: the output `rise` depends on a previous value that doesn't exist yet
    21 |   rise = 0.0 -> merge moving { true => sampled - pre sampled, false => 0.0 };
       |                                                  ^^^^^^^^^^^ has no value on its first tick
       |                 ^^^^^^^^^^^^^^^^^^^^^^^^^^^^^^^^^^^^^^^^^^^^^^^^^^^^^^^^^^^^ that arm may first be chosen on a later tick, which a `->` outside doesn't cover

@@ -167,11 +167,32 @@ const mistakes_output: [u8] = embed "../examples/mistakes.out"
 
 test "the examples print what's saved beside them" with scenarios {
   with_tool(() => {
-    write_file("cruise.tick", cruise)
-    write_file("mistakes.tick", mistakes)
-    expect run_command("cruise.tick") == CommandResult { stdout: cruise_output.utf8_lossy() }
-    expect run_command("mistakes.tick")
+    write_file("examples/cruise.tick", cruise)
+    write_file("examples/mistakes.tick", mistakes)
+    expect run_command("examples/cruise.tick")
+      == CommandResult { stdout: cruise_output.utf8_lossy() }
+    expect run_command("examples/mistakes.tick")
       == CommandResult { exit_code: 1, stderr: mistakes_output.utf8_lossy() }
+  })
+}
+
+const readme: [u8] = embed "../README.md"
+const hold: [u8] = embed "../examples/hold.tick"
+
+// Whether README.md has some lines, indented, and then a blank one.
+fn readme_shows(text: Str) -> Bool {
+  lines = text.lines().map(line => copy "    {line}".trim_end())
+  readme.contains("\n{lines.join("\n")}\n\n")
+}
+
+test "the example in README.md runs as it's shown" with scenarios {
+  text = hold.utf8_lossy()
+  expect readme_shows(text)
+  with_tool(() => {
+    write_file("examples/hold.tick", hold)
+    expect readme_shows("$ tmp/main examples/hold.tick\n{run_command("examples/hold.tick").stdout}")
+    refused = run_command("", input: text.replace("0.0 -> ", ""))
+    expect readme_shows("$ sed 's/0.0 -> //' examples/hold.tick | tmp/main\n{refused.stderr}")
   })
 }
 
