@@ -1,13 +1,13 @@
 # ticks
 
-ticks checks control programs before they run. They're written in a small synchronous language, in
-which a program runs in steps called *ticks*. It's made of *blocks*, whose equations compute output
-*signals* from input signals.
+This command checks control programs, without running them. They're written in a small synchronous
+language, where time passes in steps called *ticks*. A program is made of *blocks*, whose equations
+compute output *signals* from input signals.
 
 A signal needn't exist on every tick. A sensor's reading may only exist when it's fresh, and a
 regulator's output only while cruise control is active. The condition under which a signal exists is
-its *clock*. ticks infers every signal's clock, and prints a signature for each block. It refuses a
-block that does any of these things, and points at the place:
+its *clock*. The checker infers every signal's clock, and prints a signature for each block. It
+refuses a block that does any of these things, and points at the place:
 
 - It combines signals whose clocks don't agree.
 - It has a merge or a switch that misses a case, or covers one twice.
